@@ -1,0 +1,36 @@
+# Notes
+
+## Open questions for the owner
+- **Can someone hold two passes at once,** say for a saw on a scaffold? For now they can't, so a leader's limit counts people and passes alike. A coordinator can list such a pairing as a tool of its own.
+- **May anyone join?** For now, anyone who confirms an email address becomes a volunteer, sees the names on the board, and can take a place in line. Coordinators can disable them. share/joining.stet switches to invitations only.
+- **How long is a working day?** A check-in or a pass that's forgotten ends after 12 hours.
+- **How long should the log be kept?** For now it's kept for good.
+
+## Rules that always hold
+Supervision
+1. No leader ever watches more people than their limit, even when two volunteers ask at once.
+2. A pass is only covered by a leader who is checked in, and who may supervise its tool.
+3. Passes are covered in the order requested. One is paused only if no reshuffling can cover it without displacing an earlier pass.
+4. Nobody jumps the line. A new pass goes to the back, and a pass never changes its holder, its tool or its place.
+5. Nobody holds two passes, and a leader who is checked in holds none. So nobody watches themselves.
+
+Who may see and do what
+
+6. A visitor who isn't signed in sees nothing of the site.
+7. A **volunteer** sees the board, and requests and returns their own pass.
+8. A **leader** is anyone whom a coordinator has recorded as one. They also check themselves in and out, end a pass that they're watching, and confirm that anyone's tool is down.
+9. A **coordinator** may do all of that for anyone. Only coordinators change the tools and the leaders, close the day, and see the log or anyone's email address.
+10. An **admin** is a coordinator who also gives out roles.
+11. Nothing in the log is ever changed or removed.
+
+## Other rules that a user would notice
+- A reshuffle moves as few people to another leader as it can.
+- Requesting a pass, returning one or checking in never stops anyone else's work.
+- When a leader checks out, the person who has to stop may be in another crew, if theirs is the later pass.
+- Someone who loses their cover is listed under "Tools down" until it's confirmed that their tool is down, or they're covered again.
+- A paused pass keeps its place, and is covered again without anyone asking.
+- A check-out is never refused for the sake of those being watched. The leader is first shown whom it would stop or move.
+- Changing a leader's tools or limit takes effect at once, even while they're checked in.
+- A limit is from 1 to 50 people.
+- Two tools can't share a name. A tool can't be removed while someone has a pass for it, and removing it takes it off every leader's list.
+- Disabling or removing someone ends their pass, checks them out, and takes them off the list of leaders.
