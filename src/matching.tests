@@ -1,0 +1,99 @@
+import random
+
+fn leader(tools: Str, limit: Size) -> Leader {
+  Leader { tools: tools.words().list().map(tool => Text(tool)), limit }
+}
+
+fn pass(tool: Str, had: Size? = none) -> Pass { Pass { tool, leader: had } }
+
+// Writes a plan as one character for each pass: its leader, or a dash if it's paused.
+fn shown(plan: [Size?]) -> Text {
+  plan.map(watcher => watcher.map(at => "{at}") else "-").join("")
+}
+
+expect shown(cover([], [pass("saw")])) == "-"
+expect shown(cover([leader("saw", 2)], [])) == ""
+
+test "the earliest passes are covered, and one that can't be holds nobody up" {
+  passes = [pass("drill"), pass("saw"), pass("saw"), pass("saw")]
+  expect shown(cover([leader("saw", 2)], passes)) == "-00-"
+}
+
+test "people move along a chain of leaders to make room" {
+  leaders = [leader("saw drill", 1), leader("drill ladder", 1), leader("ladder", 1)]
+  expect shown(cover(leaders, [pass("drill", 0), pass("ladder", 1), pass("saw")])) == "120"
+}
+
+test "an earlier pass that has lost its leader displaces the latest one in its way" {
+  passes = [pass("saw"), pass("drill", 0), pass("drill", 0)]
+  expect shown(cover([leader("saw drill", 2)], passes)) == "00-"
+}
+
+test "a new pass goes to the leader with the most room, and nobody moves just to even things out" {
+  passes = [pass("saw", 0), pass("saw", 0), pass("saw")]
+  expect shown(cover([leader("saw", 3), leader("saw", 3)], passes)) == "001"
+}
+
+// ## Against a model that tries every plan
+
+fn every_safe_plan(leaders: [Leader], passes: [Pass]) -> List<List<Size?>> {
+  var plans: List<List<Size?>> = [[]]
+  for wanted in passes {
+    var longer = List<List<Size?>>()
+    for plan in plans {
+      longer.push(plan + [none])
+      for at, candidate in leaders {
+        has_room = plan.count(watcher => watcher == some(at)) < candidate.limit
+        if has_room and candidate.tools.has(wanted.tool) { longer.push(plan + [some(at)]) }
+      }
+    }
+
+    plans = longer
+  }
+
+  plans
+}
+
+// A lower score is better. It puts covering early passes first, and then moving few people.
+fn score(passes: [Pass], plan: [Size?]) -> (List<Bool>, Int) {
+  var moves = 0
+  for at, watcher in plan {
+    if watcher is not none and passes[at].leader is not none and watcher != passes[at].leader {
+      moves += 1
+    }
+  }
+
+  (plan.map(watcher => watcher is none), moves)
+}
+
+const tool_names: List<Text> = ["saw", "drill", "ladder", "nailer"]
+
+fn random_site(edit dice: random.Rng) -> (List<Leader>, List<Pass>) {
+  var leaders = List<Leader>(), passes = List<Pass>()
+  for _ in 0..=dice.below(4) {
+    var tools = List<Text>()
+    for name in tool_names {
+      if dice.below(2) == 0 { tools.push(name) }
+    }
+
+    leaders.push(Leader { tools, limit: 1 + dice.below(2) })
+  }
+
+  for _ in 0..dice.below(8) {
+    had = dice.below(leaders.size + 1)
+    passes.push(pass(tool_names[dice.below(4)], if had < leaders.size { Size(had) } else { none }))
+  }
+
+  (leaders, passes)
+}
+
+test "no safe plan covers earlier passes, or covers the same ones with fewer moves" (seed: u64) {
+  set_time_limit(2m)
+  var dice = random.new(seed)
+  for _ in 0..10 {
+    (leaders, passes) = random_site(edit dice)
+    (plan, candidates) = (cover(leaders, passes), every_safe_plan(leaders, passes))
+    expect candidates.has(plan)
+    expect score(passes, plan) == candidates.map(other => score(passes, other)).min()
+  }
+}
