@@ -4,6 +4,7 @@
 // The passes are added one at a time. To make room for one, earlier passes may move along a chain
 // of leaders, but none of them is ever dropped. Taking the chain that disturbs the fewest people
 // each time gives the plan that disturbs the fewest overall, as in any minimum-cost matching.
+part fairness
 
 pub data Leader { tools: List<Text>, limit: Size }
 
@@ -12,17 +13,39 @@ pub data Pass { tool: Text, leader: Size? = none }
 
 // Returns each pass's leader, or none for one that has to be paused.
 pub fn cover(leaders: [Leader], passes: [Pass]) -> List<Size?> {
+  claim result.size == passes.size
+  claim is_safe(leaders, passes, result)
+  claim is_fair(leaders, passes, result)
+
   var plan = List<Size?>()
-  for _ in passes { add_next(leaders, passes, edit plan) }
+  while plan.size < passes.size {
+    invariant is_safe(leaders, passes, plan) and is_fair(leaders, passes, plan)
+
+    add_next(leaders, passes, edit plan)
+  }
 
   plan
 }
 
 // Extends the plan by one pass, and covers that if any reshuffling can.
 fn add_next(leaders: [Leader], passes: [Pass], edit plan: List<Size?>) {
+  proved require plan.size < passes.size
+  proved require is_safe(leaders, passes, plan) and is_fair(leaders, passes, plan)
+  claim plan.size == (old plan).size + 1
+  claim is_safe(leaders, passes, plan)
+  claim is_fair(leaders, passes, plan)
+
   plan.push(none)
   links = find_chains(leaders, passes, plan)
-  if best_opening(leaders, plan, links) is some(opening) { shift_along(links, opening, edit plan) }
+  if best_opening(leaders, plan, links) is some(opening) {
+    return shift_along(leaders, passes, links, opening, edit plan)
+  }
+
+  prove every other: List<Size?> {
+    not (is_safe(leaders, passes, other) and makes_room_for(other, plan, plan.size - 1))
+  } by {
+    full_leaders_leave_no_room(leaders, passes, plan, links, other)
+  }
 }
 
 // The last link of a chain that ends at some leader. `pass` would join that leader, and `moves` is
@@ -32,10 +55,23 @@ data Link { pass: Size, moves: Int }
 // Finds the cheapest chain from the plan's newest pass to each leader, by Bellman and Ford's
 // method.
 fn find_chains(leaders: [Leader], passes: [Pass], plan: [Size?]) -> List<Link?> {
+  proved require 0 < plan.size <= passes.size and plan[plan.size - 1] is none
+  claim are_sound(leaders, passes, plan, result)
+  claim every pass in 0..plan.size {
+    if is_movable(plan, result, pass) { reach_all_for(leaders, result, passes[pass]) }
+  }
+
   var links: List<Link?> = List.filled(leaders.size, none)
   loop {
+    invariant are_sound(leaders, passes, plan, links)
+
     var has_improved = false
     for pass in reverse 0..plan.size {
+      invariant are_sound(leaders, passes, plan, links)
+      invariant has_improved or every done in pass + 1..plan.size {
+        if is_movable(plan, links, done) { reach_all_for(leaders, links, passes[done]) }
+      }
+
       if extend_chains(leaders, passes, plan, pass, edit links) { has_improved = true }
     }
 
@@ -51,15 +87,29 @@ fn extend_chains(
   pass: Size,
   edit links: List<Link?>,
 ) -> Bool {
+  proved require pass < plan.size and plan[plan.size - 1] is none
+  proved require are_sound(leaders, passes, plan, links)
+  claim are_sound(leaders, passes, plan, links)
+  claim result or identical(links, old links)
+  claim if is_movable(plan, old links, pass) { reach_all_for(leaders, links, passes[pass]) }
+
   var moves_so_far = 0
   if plan[pass] is some(current) {
     // A pass only leaves its leader to make room for another.
     link = links[current] else return false
     moves_so_far = link.moves - moves_to(passes[pass], current)
+  } else if pass != plan.size - 1 {
+    return false  // This pass has had its turn, and stays paused.
   }
 
   var has_improved = false
   for at, leader in leaders {
+    invariant are_sound(leaders, passes, plan, links) and is_movable(plan, links, pass)
+    invariant has_improved or identical(links, old links)
+    invariant every done in 0..at {
+      if leaders[done].tools.has(passes[pass].tool) { links[done] is not none }
+    }
+
     moves = moves_so_far + moves_to(passes[pass], at)
     if links[at] is some(known) and known.moves <= moves { continue }
     if not leader.tools.has(passes[pass].tool) { continue }
@@ -78,6 +128,17 @@ fn moves_to(pass: Pass, leader: Size) -> Int {
 // Picks a leader who has room and whom a chain reaches. If several disturb as few people, it's the
 // one with the most room, which spreads the work.
 fn best_opening(leaders: [Leader], plan: [Size?], links: [Link?]) -> Size? {
+  proved require links.size == leaders.size
+  claim if result is some(at) {
+    is_reached(links, result) and load(plan, at) < leaders[at].limit
+  }
+
+  claim if result is none {
+    every at in 0..leaders.size {
+      if links[at] is not none { load(plan, at) >= leaders[at].limit }
+    }
+  }
+
   var best: Size? = none, best_rank = (0, 0)
   for at, leader in leaders {
     link = links[at] else continue
@@ -91,9 +152,25 @@ fn best_opening(leaders: [Leader], plan: [Size?], links: [Link?]) -> Size? {
 
 // Works back along a chain from its end. Each pass takes the opening and leaves one behind, until
 // the new pass has a leader.
-fn shift_along(links: [Link?], end: Size, edit plan: List<Size?>) {
+fn shift_along(
+  leaders: [Leader],
+  passes: [Pass],
+  links: [Link?],
+  end: Size,
+  edit plan: List<Size?>,
+) {
+  proved require is_safe(leaders, passes, plan) and are_sound(leaders, passes, plan, links)
+  proved require end < leaders.size and load(plan, end) < leaders[end].limit
+  claim is_safe(leaders, passes, plan) and plan.size == (old plan).size
+  claim plan.last() is some(some(_))
+  claim every pass in 0..plan.size - 1 { (plan[pass] is none) == ((old plan)[pass] is none) }
+
   var opening = end
   loop {
+    invariant is_safe(leaders, passes, plan) and plan.size == (old plan).size
+    invariant opening < leaders.size and load(plan, opening) < leaders[opening].limit
+    invariant every pass in 0..plan.size { (plan[pass] is none) == ((old plan)[pass] is none) }
+
     link = links[opening] else panic("a chain leads back to the new pass")
     vacated = replace(edit plan[link.pass], some(opening))
     opening = vacated else return
