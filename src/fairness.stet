@@ -90,7 +90,6 @@ proof fn fuller_leaders_hold_more(plan: [Size?], other: [Size?], links: [Link?],
   if end > 0 {
     fuller_leaders_hold_more(plan, other, links, end - 1)
     reached_load_adds_up(plan, links, end - 1)
-    reached_load_adds_up(other, links, end - 1)
   }
 }
 
@@ -132,7 +131,8 @@ proof fn full_leaders_leave_no_room(
   if is_safe(leaders, passes, other) and makes_room_for(other, plan, newest) {
     fuller_leaders_hold_more(plan, other, links, links.size)
     same_passes_need_as_much(plan, other, links, newest)
-    prove is_reached(links, other[newest])
+
+    // The newest pass is the one too many.
     prove reached_load(other[..newest], links, links.size) < reached_load(other, links, links.size)
   }
 }

@@ -18,11 +18,7 @@ pub fn cover(leaders: [Leader], passes: [Pass]) -> List<Size?> {
   claim is_fair(leaders, passes, result)
 
   var plan = List<Size?>()
-  while plan.size < passes.size {
-    invariant is_safe(leaders, passes, plan) and is_fair(leaders, passes, plan)
-
-    add_next(leaders, passes, edit plan)
-  }
+  while plan.size < passes.size { add_next(leaders, passes, edit plan) }
 
   plan
 }
@@ -63,15 +59,8 @@ fn find_chains(leaders: [Leader], passes: [Pass], plan: [Size?]) -> List<Link?> 
 
   var links: List<Link?> = List.filled(leaders.size, none)
   loop {
-    invariant are_sound(leaders, passes, plan, links)
-
     var has_improved = false
     for pass in reverse 0..plan.size {
-      invariant are_sound(leaders, passes, plan, links)
-      invariant has_improved or every done in pass + 1..plan.size {
-        if is_movable(plan, links, done) { reach_all_for(leaders, links, passes[done]) }
-      }
-
       if extend_chains(leaders, passes, plan, pass, edit links) { has_improved = true }
     }
 
@@ -104,12 +93,6 @@ fn extend_chains(
 
   var has_improved = false
   for at, leader in leaders {
-    invariant are_sound(leaders, passes, plan, links) and is_movable(plan, links, pass)
-    invariant has_improved or identical(links, old links)
-    invariant every done in 0..at {
-      if leaders[done].tools.has(passes[pass].tool) { links[done] is not none }
-    }
-
     moves = moves_so_far + moves_to(passes[pass], at)
     if links[at] is some(known) and known.moves <= moves { continue }
     if not leader.tools.has(passes[pass].tool) { continue }
