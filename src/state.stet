@@ -4,6 +4,8 @@ import server/members
 import server/saved_state
 import server/store
 import ./roles { Role }
+import ./site_rules
+import ./supervision
 
 // A form shows the message that follows each `where`.
 pub type UserName = Text
@@ -17,10 +19,51 @@ pub type ToolKind = saw | height | drill | nailer | masonry | machine | other
 
 pub data Tool { name: ToolName, kind: ToolKind }
 
+pub type Limit = Int where 1 <= it <= 50, "Choose a number from 1 to 50."
+
+// What a coordinator has recorded that someone may supervise.
+pub data Leader { tool_ids: List<Text>, limit: Limit }
+
+// A leader who went home without checking out mustn't cover tomorrow's passes, and nor should a
+// forgotten pass be first in tomorrow's line. So each ends by itself after this long.
+const working_day = 12h
+
+// A leader has one of these for as long as they're checked in.
+pub data Shift { started: Moment }
+
+pub fn Shift.ends(self) -> Moment { @started + working_day }
+
+// A pass that isn't covered is paused. If it has lost its cover, it's `must_stop` until someone
+// confirms that the tool is down.
+pub type PassStatus = covered(leader_id: Text) | must_stop | paused
+
+pub data Pass { holder_id: Text, tool_id: Text, requested: Moment, status: PassStatus = :paused }
+
+pub fn Pass.ends(self) -> Moment { @requested + working_day }
+
+pub fn Pass.is_watched_by(self, person_id: Str) -> Bool {
+  @status is :covered(leader_id) and leader_id == person_id
+}
+
+pub data PassIndexes { holder: store.Index<Text> }
+
+pub PassIndexes is store.Indexes<Int, Pass> {
+  fn add_keys(edit self, _number: Int, pass: Pass) {
+    @holder.add_unique(pass.holder_id)  // Nobody holds two passes.
+  }
+}
+
 pub type State {
   // By person id. Show these to others, and not email addresses.
   pub names: store.Table<Text, UserName> = store.Table(),
-  pub tools: store.Table<Text, Tool> = store.Table(),  // by id
+  pub tools: store.Table<Text, Tool> = store.Table(),      // by id
+  pub leaders: store.Table<Text, Leader> = store.Table(),  // by person id
+  pub shifts: store.Table<Text, Shift> = store.Table(),    // by person id
+
+  // The passes that are still open. They're numbered in the order requested, and a number is never
+  // used again, so a screen that's out of date can't act on someone's newer pass.
+  pub passes: store.Table<Int, Pass, store.InMemory, PassIndexes> = store.Table(),
+  pub last_pass_number: Int = 0,
 }
 
 pub State is store.Tables
@@ -45,17 +88,81 @@ pub State is saved_state.Stored {
   keeps_jobs = true
   staff_role = Role.coordinator.rank()  // The lowest rank for an export that takes `Staff`.
 
-  // This runs after every change, whichever mutation, job or sign-up made it. If a rule is broken,
-  // nothing is saved.
+  // No mutation has to remember to reshuffle, since every change ends here.
+  fn add_to_change(_before: State, edit after: State, edit _tx: saved_state.Tx) {
+    supervision.reshuffle(edit after)
+  }
+
+  // These say who may change what. If one is broken, nothing is saved.
   fn rules(before: State, after: State, edit tx: saved_state.Tx) {
-    State { names, tools } = after
+    State { names, tools, leaders, shifts, passes, last_pass_number } = after
     is_coordinator = tx.role >= Role.coordinator.rank()
 
     only_own_name = names.all_changes(before.names, (id, _, _) => id == tx.user_id)
     tx.guard_rule("only a coordinator sets someone else's name", only_own_name or is_coordinator)
 
-    same_tools = tools.all_changes(before.tools, (_, _, _) => false)
-    kept_tools = tx.keeps_rule("only a coordinator changes the tools", same_tools or is_coordinator)
-    proved require kept_tools
+    same_setup = tools.all_changes(before.tools, (_, _, _) => false)
+      and leaders.all_changes(before.leaders, (_, _, _) => false)
+    kept_setup = tx.keeps_rule(
+      "only a coordinator changes the tools or the leaders",
+      same_setup or is_coordinator,
+    )
+    proved require kept_setup
+
+    only_own_shift = shifts.all_changes(before.shifts, (id, old_shift, new_shift) => {
+      id == tx.user_id
+        or (new_shift is none and old_shift is some(shift) and shift.ends() <= tx.now)
+    })
+
+    tx.guard_rule(
+      "only a coordinator checks someone else in or out",
+      only_own_shift or is_coordinator,
+    )
+
+    only_own_pass = passes.all_changes(
+      before.passes,
+      (_, old_pass, new_pass) => match (old_pass, new_pass) {
+        (none, some(pass)) => pass.holder_id == tx.user_id
+        (some(pass), none) =>
+          pass.holder_id == tx.user_id or pass.is_watched_by(tx.user_id) or pass.ends() <= tx.now
+        else => true
+      },
+    )
+    tx.guard_rule("nobody meddles with someone else's pass", only_own_pass or is_coordinator)
+
+    in_order = passes.all_changes(
+      before.passes,
+      (number, old_pass, new_pass) => match (old_pass, new_pass) {
+        (none, some(_)) => before.last_pass_number < number <= last_pass_number
+        (some(was), some(now)) => was.holder_id == now.holder_id and was.tool_id == now.tool_id
+        else => true
+      },
+    )
+    kept_order = tx.keeps_rule(
+      "nobody jumps the line",
+      in_order and last_pass_number >= before.last_pass_number,
+    )
+    proved require kept_order
+  }
+
+  // These look at every open pass, of which there's at most one for each person on the site.
+  fn invariants(_before: State, after: State, edit checks: saved_state.Checks) {
+    checks.guard_rule(
+      "no leader watches more people than their limit",
+      site_rules.are_within_limits(after),
+    )
+    checks.guard_rule(
+      "a pass is only covered by a qualified leader who is checked in",
+      site_rules.are_watchers_qualified(after),
+    )
+    checks.guard_rule(
+      "passes are covered in the order requested",
+      site_rules.are_covered_in_order(after),
+    )
+    checks.guard_rule(
+      "a leader who is checked in holds no pass",
+      site_rules.are_leaders_hands_free(after),
+    )
+    checks.guard_rule("whatever a row refers to exists", site_rules.are_references_sound(after))
   }
 }

@@ -1,17 +1,40 @@
 // These tests break each rule on purpose. The mutations never do, so nothing else would notice if a
 // rule were weakened or removed.
 
+// Lena and Max may each watch one person with a saw, and only Lena is checked in. She is watching
+// Ann, who has pass 2, while Bo waits with pass 3.
 fn sample_site() -> State {
   var site = State {}
   site.tools.insert("saw", Tool { name: "Saw", kind: :saw })
+  site.tools.insert("drill", Tool { name: "Drill", kind: :drill })
+  for id in ["ann", "bo", "cy", "lena", "max"] { site.names.insert(id, "Someone") }
+  for id in ["lena", "max"] {
+    site.leaders.insert(id, Leader { tool_ids: ["saw"], limit: 1 })
+  }
+
+  site.shifts.insert("lena", new_shift)
+  site.passes.insert(2, pass_for("ann", status: :covered("lena")))
+  site.passes.insert(3, pass_for("bo"))
+  site.last_pass_number = 3
   site
 }
 
+const new_shift = Shift { started: Moment.epoch() }
+
+fn pass_for(holder_id: Str, tool_id: Str = "saw", status: PassStatus = :paused) -> Pass {
+  Pass { holder_id, tool_id, requested: Moment.epoch(), status }
+}
+
+fn join_line(edit site: State, holder_id: Str) {
+  site.last_pass_number = 4
+  site.passes.insert(4, pass_for(holder_id))
+}
+
 // Returns the rule that stops `user_id` from making this edit to the sample. Cora is a coordinator.
-fn broken_rule(user_id: Str, make_edit: fn(edit State)) -> Text? {
+fn broken_rule(user_id: Str, later: Duration = 0s, make_edit: fn(edit State)) -> Text? {
   role: Role = if user_id == "cora" { :coordinator } else { :volunteer }
   before = sample_site()
-  var after = copy before, tx = saved_state.fake_tx(user_id, Moment.epoch(), role.rank())
+  var after = copy before, tx = saved_state.fake_tx(user_id, Moment.epoch() + later, role.rank())
   make_edit(edit after)
   saved_state.run_rules(before, after, edit tx)
   tx.broken_rule.map(rule => "{rule.text()}")
@@ -23,9 +46,82 @@ test "only a coordinator sets someone else's name" {
     == "only a coordinator sets someone else's name"
 }
 
-test "only a coordinator changes the tools" {
-  (id, drill) = (each("saw", "drill"), Tool { name: "Drill", kind: :drill })
-  expect broken_rule("cora", site => site.tools.put(id, drill)) is none
-  expect broken_rule("ann", site => site.tools.put(id, drill))
-    == "only a coordinator changes the tools"
+test "only a coordinator changes the tools or the leaders" {
+  rule = "only a coordinator changes the tools or the leaders"
+  (id, leader) = (each("max", "cy"), Leader { tool_ids: ["drill"], limit: 9 })
+  expect broken_rule("cora", site => site.leaders.put(id, leader)) is none
+  expect broken_rule(id, site => site.leaders.put(id, leader)) == rule
+  expect broken_rule("cora", site => site.tools.remove("drill")) is none
+  expect broken_rule("lena", site => site.tools.remove("drill")) == rule
+}
+
+test "only a coordinator checks someone else in or out, until their day is over" {
+  rule = "only a coordinator checks someone else in or out"
+  expect broken_rule(each("lena", "cora"), check_lena_out) is none
+  expect broken_rule(each("max", ""), later: 11h, check_lena_out) == rule
+  expect broken_rule("", later: 12h, check_lena_out) is none
+  expect broken_rule("lena", site => site.shifts.put("max", new_shift)) == rule
+}
+
+fn check_lena_out(edit site: State) {
+  site.shifts.remove("lena")
+  site.passes.put(2, pass_for("ann", status: :must_stop))
+}
+
+test "nobody meddles with someone else's pass" {
+  rule = "nobody meddles with someone else's pass"
+  expect broken_rule(each("cy", "cora"), site => join_line(edit site, "cy")) is none
+  expect broken_rule("lena", site => join_line(edit site, "cy")) == rule
+  expect broken_rule(each("bo", "cora"), site => site.passes.remove(3)) is none
+  expect broken_rule(each("ann", "lena", ""), later: 11h, site => site.passes.remove(3)) == rule
+  expect broken_rule("", later: 12h, site => site.passes.remove(3)) is none
+}
+
+test "nobody jumps the line, even with a coordinator's help" {
+  rule = "nobody jumps the line"
+  expect broken_rule("cora", site => site.passes.put(each(1, 3), pass_for("cy"))) == rule
+  expect broken_rule("cora", site => site.passes.put(3, pass_for("bo", "drill"))) == rule
+  expect broken_rule("cora", site => { site.last_pass_number = 0 }) == rule
+}
+
+test "a leader who is checked in holds no pass" {
+  expect broken_rule("lena", site => join_line(edit site, "lena"))
+    == "a leader who is checked in holds no pass"
+}
+
+test "whatever a row refers to exists" {
+  rule = "whatever a row refers to exists"
+  expect broken_rule("cora", site => site.tools.remove("saw")) == rule
+  expect broken_rule("cora", site => site.names.remove(each("bo", "max"))) == rule
+  expect broken_rule("cora", site => site.leaders.put("max", Leader {
+    tool_ids: ["axe"],
+    limit: 1,
+  })) == rule
+}
+
+// ## The rules about supervision
+// A change is reshuffled before the rules see it, which would mend these edits. So they're given
+// straight to each rule, as if the reshuffle had a bug.
+
+test "no leader watches more people than their limit" {
+  var site = sample_site()
+  expect site_rules.are_within_limits(site)
+  site.passes.put(3, pass_for("bo", status: :covered("lena")))
+  expect not site_rules.are_within_limits(site)
+}
+
+test "a pass is only covered by a qualified leader who is checked in" {
+  var site = sample_site()
+  expect site_rules.are_watchers_qualified(site)
+  (tool_id, leader_id) = each(("drill", "lena"), ("saw", "max"), ("saw", "bo"))
+  site.passes.put(2, pass_for("ann", tool_id, :covered(leader_id)))
+  expect not site_rules.are_watchers_qualified(site)
+}
+
+test "a pass isn't paused needlessly, or for a later one" {
+  var site = sample_site()
+  expect site_rules.are_covered_in_order(site)
+  site.passes.put(2, pass_for("ann"))
+  site.passes.put(3, pass_for("bo", status: each(:paused, :covered("lena"))))
+  expect not site_rules.are_covered_in_order(site)
 }

@@ -1,0 +1,40 @@
+// What has to be true of the saved rows. `State.invariants` refuses any change that would leave one
+// of these false.
+import ./state { State }
+import ./supervision
+
+pub fn are_within_limits(site: State) -> Bool {
+  passes = site.passes.all().values()
+  site.leaders.all()
+    .to_map()
+    .all((id, leader) => passes.count(pass => pass.is_watched_by(id)) <= leader.limit)
+}
+
+pub fn are_watchers_qualified(site: State) -> Bool {
+  site.passes.all().values().all(pass => {
+    :covered(id) = pass.status else return true
+    site.shifts.has(id)
+      and site.leaders.get(id) is some(leader)
+      and leader.tool_ids.has(pass.tool_id)
+  })
+}
+
+// Leaders may be swapped in many ways, but there's only one fair choice of which passes to cover.
+pub fn are_covered_in_order(site: State) -> Bool {
+  supervision.plan(site).all((number, leader_id) => {
+    (leader_id is not none) == (site.passes.get(number)?.status is some(:covered(_)))
+  })
+}
+
+pub fn are_leaders_hands_free(site: State) -> Bool {
+  site.passes.all().values().all(pass => not site.shifts.has(pass.holder_id))
+}
+
+pub fn are_references_sound(site: State) -> Bool {
+  site.passes.all()
+      .values()
+      .all(pass => site.names.has(pass.holder_id) and site.tools.has(pass.tool_id))
+    and site.shifts.all().keys().all(id => site.leaders.has(id))
+    and site.leaders.all().keys().all(id => site.names.has(id))
+    and site.leaders.all().values().all(leader => leader.tool_ids.all(id => site.tools.has(id)))
+}
