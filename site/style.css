@@ -25,3 +25,10 @@
 .sign-in-again > .row { order: -1 }
 .sign-in-again::backdrop { background: var(--background) }
 fieldset[name=code] { display: contents }
+
+.tool-icon { display: inline-grid; place-items: center; flex: none; width: 2.25em; height: 2.25em; border-radius: var(--radius); background: var(--muted) }
+.tool-icon svg { width: 1.3em; height: 1.3em }
+
+/* A main column, with a narrower one beside it if there's room. */
+.with-side { display: grid; grid-template-columns: minmax(0, 1fr); gap: 1.5rem; align-items: start }
+@media (min-width: 60rem) { .with-side { grid-template-columns: minmax(0, 1fr) 21rem } }

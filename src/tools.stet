@@ -1,6 +1,7 @@
 // The tools that need a pass, which coordinators keep a list of.
+import calls { Edit, Seen }
 import unicode
-import server/backend { Staff }
+import server/backend { Staff, Tx }
 import ./state { State }
 
 pub type ToolKind = state.ToolKind
@@ -18,3 +19,69 @@ pub fn by_name(db: State) -> List<Tool> {
 }
 
 export query list(_: Staff, db: State) -> List<Tool> { by_name(db) }
+
+export mutation add(_: Staff, edit db: State, edit tx: Tx, details: ToolDetails) -> Text {
+  id = tx.new_id()
+  _ = save(edit db, id, details)
+  id
+}
+
+const usual_tools: List<ToolDetails> = [
+  ToolDetails { name: "Circular saw", kind: :saw },
+  ToolDetails { name: "Miter saw", kind: :saw },
+  ToolDetails { name: "Nail gun", kind: :nailer },
+  ToolDetails { name: "Power drill", kind: :drill },
+  ToolDetails { name: "Scaffold", kind: :height },
+]
+
+// Gives a new site a list to start from.
+export mutation add_usual(_: Staff, edit db: State, edit tx: Tx) {
+  for details in usual_tools {
+    if id_for_name(db, details.name) is none { _ = save(edit db, tx.new_id(), details) }
+  }
+}
+
+export mutation update(
+  _: Staff,
+  edit db: State,
+  id: Text,
+  change: Edit<ToolDetails>,
+) -> ToolDetails {
+  details = change.over(details_of(find(db, id)))
+  save(edit db, id, details)
+}
+
+export mutation remove(_: Staff, edit db: State, seen: Seen<Tool>) {
+  id = seen.value.id
+  saved = db.tools.get(id) else return
+  seen.check_unchanged(Tool { id, details: details_of(saved) })
+  if db.passes.all().values().first_where(pass => pass.tool_id == id) is some(pass) {
+    fail calls.invalid("{db.name_of(pass.holder_id)} still has a pass for this tool.")
+  }
+
+  for person_id in db.leaders.all().keys() {
+    _ = db.leaders.update(person_id, leader => leader.tool_ids.retain(tool_id => tool_id != id))
+  }
+
+  db.tools.remove(id)
+}
+
+pub fn find(db: State, id: Str) -> state.Tool {
+  db.tools.get(id) else fail calls.not_found("That tool has been taken off the list.")
+}
+
+fn id_for_name(db: State, name: Str) -> Text? {
+  wanted = unicode.name_key(name)
+  by_name(db).first_where(tool => unicode.name_key(tool.details.name) == wanted)?.id
+}
+
+fn save(edit db: State, id: Str, details: ToolDetails) -> ToolDetails {
+  name = state.ToolName.of(Text(unicode.trim(details.name)))
+    else fail calls.invalid("Name the tool.", field: "name")
+  if id_for_name(db, name) is some(other_id) and other_id != id {
+    fail calls.invalid("There's already a tool with that name.", field: "name")
+  }
+
+  db.tools.put(id, state.Tool { name, kind: details.kind })
+  ToolDetails { name, kind: details.kind }
+}
