@@ -32,3 +32,9 @@ fieldset[name=code] { display: contents }
 /* A main column, with a narrower one beside it if there's room. */
 .with-side { display: grid; grid-template-columns: minmax(0, 1fr); gap: 1.5rem; align-items: start }
 @media (min-width: 60rem) { .with-side { grid-template-columns: minmax(0, 1fr) 21rem } }
+
+/* A MultiSelect goes in one of these, since a label would read out its chips as its name. */
+.field { display: grid; gap: 0.375rem; font-weight: 500 }
+
+/* A dialog that's drawn in a table's cell would otherwise inherit the cell's alignment. */
+dialog { text-align: start; white-space: normal }

@@ -4,6 +4,7 @@
 //
 // Nothing here sets a password or an address, since whoever can do that can sign in as anyone, and
 // read what's private to them. People choose their own passwords, by a link that's mailed to them.
+import calls
 import server/backend { After, Staff, Tx }
 import server/members
 import server/password_reset
@@ -23,6 +24,12 @@ pub fn add_first_admin() {
     Role.admin.rank(),
     (draft, admin) => { draft.state.names.insert(admin.id, "Admin") },
   )
+}
+
+// Refuses an id that's nobody's, or whose account is disabled.
+pub fn check_active(db: State, tx: Tx, id: Str) {
+  name = db.names.get(id) else fail calls.not_found("That person is no longer listed.")
+  if tx.members.get(id)?.disabled == true { fail calls.invalid("{name}'s account is disabled.") }
 }
 
 pub data Person {

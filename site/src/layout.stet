@@ -59,6 +59,9 @@ view CoordinatorLinks() {
     <a href="/" aria-current={if @screen == "" { "page" }}>
       <Icon name={icons.layout_grid}/>"Board"
     </a>
+    <a href="/leaders" aria-current={if @screen == "leaders" { "page" }}>
+      <Icon name={icons.hard_hat}/>"Leaders"
+    </a>
     <a href="/tools" aria-current={if @screen == "tools" { "page" }}>
       <Icon name={icons.drill}/>"Tools"
     </a>
