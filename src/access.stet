@@ -1,7 +1,49 @@
 // Who may see and do what. Queries and mutations ask these functions, and don't test the user
 // themselves. An export that's only for coordinators takes `Staff` instead.
+import calls
 import server/backend { User }
 import ./roles { Role }
+import ./state { Pass, State }
 
 pub fn is_coordinator(user: User) -> Bool { user.role >= Role.coordinator.rank() }
 pub fn is_admin(user: User) -> Bool { user.role >= Role.admin.rank() }
+
+// The board asks these three too, so it offers only what the server would allow.
+pub fn may_act_for(user: User, person_id: Str) -> Bool {
+  person_id == user.id or is_coordinator(user)
+}
+
+pub fn may_end(user: User, pass: Pass) -> Bool {
+  may_act_for(user, pass.holder_id) or pass.is_watched_by(user.id)
+}
+
+// A leader needn't be checked in for this, since it's often the last thing they do before leaving.
+pub fn may_confirm(db: State, user: User, pass: Pass) -> Bool {
+  may_act_for(user, pass.holder_id) or db.leaders.has(user.id)
+}
+
+pub fn check_shift(user: User, leader_id: Str) {
+  if not may_act_for(user, leader_id) {
+    fail calls.forbidden("Only a coordinator can check someone else in or out.")
+  }
+}
+
+pub fn check_request(user: User, holder_id: Str) {
+  if not may_act_for(user, holder_id) {
+    fail calls.forbidden("Only a coordinator can request a pass for someone else.")
+  }
+}
+
+pub fn check_end(user: User, pass: Pass) {
+  if not may_end(user, pass) {
+    fail calls.forbidden(
+      "Only its holder, the leader who is watching it or a coordinator can end a pass."
+    )
+  }
+}
+
+pub fn check_confirm(db: State, user: User, pass: Pass) {
+  if not may_confirm(db, user, pass) {
+    fail calls.forbidden("Only a leader or a coordinator can confirm that for someone else.")
+  }
+}

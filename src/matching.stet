@@ -23,6 +23,13 @@ pub fn cover(leaders: [Leader], passes: [Pass]) -> List<Size?> {
   plan
 }
 
+// Whether one more pass would be covered. The others' leaders have to be those that `cover` gave.
+pub fn has_room_for(leaders: [Leader], take passes: List<Pass>, tool: Str) -> Bool {
+  passes.push(Pass { tool })
+  plan = passes.map(pass => pass.leader)
+  best_opening(leaders, plan, find_chains(leaders, passes, plan)) is not none
+}
+
 // Extends the plan by one pass, and covers that if any reshuffling can.
 fn add_next(leaders: [Leader], passes: [Pass], edit plan: List<Size?>) {
   proved require plan.size < passes.size

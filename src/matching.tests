@@ -97,3 +97,32 @@ test "no safe plan covers earlier passes, or covers the same ones with fewer mov
     expect score(passes, plan) == candidates.map(other => score(passes, other)).min()
   }
 }
+
+test "a request, a return or a check-in stops nobody, and room is foretold rightly" (seed: u64) {
+  var dice = random.new(seed)
+  (leaders, unsettled) = random_site(edit dice)
+  plan = cover(leaders, unsettled)
+  passes = List.filled_by(plan.size, at => pass(unsettled[at].tool, plan[at]))
+  expect cover(leaders, passes) == plan
+
+  for tool in tool_names {
+    after_request = cover(leaders, passes + [pass(tool)])
+    expect stops_nobody(plan, after_request)
+    expect has_room_for(leaders, passes, tool) == (after_request[plan.size] is not none)
+    expect stops_nobody(plan, cover(leaders + [leader(tool, 1)], passes))
+  }
+
+  for returned in 0..passes.size {
+    var rest = copy passes
+    _ = rest.remove(returned)
+    expect stops_nobody(rest.map(other => other.leader), cover(leaders, rest))
+  }
+}
+
+fn stops_nobody(before: [Size?], after: [Size?]) -> Bool {
+  for at, watcher in before {
+    if watcher is not none and after[at] is none { return false }
+  }
+
+  true
+}

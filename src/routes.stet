@@ -3,9 +3,12 @@ import server/backend
 import server/http
 import ./account
 import ./account_mail
+import ./board
 import ./leaders
+import ./passes
 import ./people
 import ./reset
+import ./shifts
 import ./state { database }
 import ./tools
 
@@ -19,9 +22,12 @@ pub fn config() -> http.Config {
 // A file's add_routes serves its queries and mutations.
 pub fn add(edit router: backend.Router) {
   account.add_routes(edit router)
+  board.add_routes(edit router)
   leaders.add_routes(edit router)
+  passes.add_routes(edit router)
   people.add_routes(edit router)
   reset.add_routes(edit router)
+  shifts.add_routes(edit router)
   tools.add_routes(edit router)
   backend.add_sign_out(edit router, database)
   router.background(() => account_mail.send_codes(database))

@@ -37,7 +37,13 @@ pub fn Shift.ends(self) -> Moment { @started + working_day }
 // confirms that the tool is down.
 pub type PassStatus = covered(leader_id: Text) | must_stop | paused
 
-pub data Pass { holder_id: Text, tool_id: Text, requested: Moment, status: PassStatus = :paused }
+pub data Pass {
+  holder_id: Text,
+  tool_id: Text,
+  requested: Moment,
+  status: PassStatus = :paused,
+  moved_from: Text? = none,  // The name of its last leader, if it came straight from them.
+}
 
 pub fn Pass.ends(self) -> Moment { @requested + working_day }
 
@@ -70,6 +76,10 @@ pub State is store.Tables
 
 pub fn State.name_of(self, person_id: Str) -> Text { @names.get(person_id) else "" }
 
+pub fn State.pass_held_by(self, person_id: Str) -> Int? {
+  @passes.find(it => it.holder, person_id).map(((number, _)) => number)
+}
+
 pub const database = saved_state.Database<State>.new()
 
 // Users sign in with an email address that they've shown is theirs. Their session is in a cookie.
@@ -89,8 +99,8 @@ pub State is saved_state.Stored {
   staff_role = Role.coordinator.rank()  // The lowest rank for an export that takes `Staff`.
 
   // No mutation has to remember to reshuffle, since every change ends here.
-  fn add_to_change(_before: State, edit after: State, edit _tx: saved_state.Tx) {
-    supervision.reshuffle(edit after)
+  fn add_to_change(before: State, edit after: State, edit _tx: saved_state.Tx) {
+    supervision.reshuffle(before, edit after)
   }
 
   // These say who may change what. If one is broken, nothing is saved.

@@ -2,8 +2,9 @@
 import ./matching
 import ./state { Pass, PassStatus, State }
 
-// Gives every pass the status that it should have now.
-pub fn reshuffle(edit site: State) {
+// Gives every pass the status that it should have now. `before` still has the names of any leaders
+// whom this change has removed.
+pub fn reshuffle(before: State, edit site: State) {
   // It changes nothing but statuses, so no pass is lost, added, or given another place in line.
   claim identical(site, State { ..old site, passes: site.passes })
   claim every number: Int {
@@ -13,7 +14,13 @@ pub fn reshuffle(edit site: State) {
   for number, leader_id in plan(site) {
     pass = site.passes.get(number) else panic("the plan is for the open passes")
     status = next_status(pass.status, leader_id)
-    if status != pass.status { site.passes.put(number, Pass { ..pass, status }) }
+    if status == pass.status { continue }
+    moved_from = match (pass.status, status) {
+      (:covered(last_id), :covered(_)) => some(before.name_of(last_id))
+      else => none
+    }
+
+    site.passes.put(number, Pass { ..pass, status, moved_from })
   }
 }
 
@@ -43,6 +50,16 @@ pub fn plan(site: State) -> Map<Int, Text?> {
   }
 
   by_number
+}
+
+// Whether a pass for this tool would be covered, if it were requested now.
+pub fn has_room_for(site: State, tool_id: Str) -> Bool {
+  leader_ids = site.shifts.all().keys()
+  matching.has_room_for(
+    leaders_to_match(site, leader_ids),
+    passes_to_match(site, leader_ids),
+    tool_id,
+  )
 }
 
 fn leaders_to_match(site: State, leader_ids: [Text]) -> List<matching.Leader> {

@@ -1,0 +1,107 @@
+// The board, which shows everyone who is signed in the whole site as it is now.
+import unicode
+import server/backend { User }
+import ./access
+import ./state { State }
+import ./supervision
+import ./tools
+import ./tools { ToolKind }
+
+pub type PassStatus = state.PassStatus
+
+pub data Pass {
+  key number: Int,
+  holder: Text,
+  tool_id: Text,
+  tool: Text,
+  kind: ToolKind,
+  requested: Moment,
+  status: PassStatus,
+  moved_from: Text?,
+  is_mine: Bool,
+  may_end: Bool,
+  may_confirm: Bool,
+}
+
+pub data Leader {
+  key id: Text,
+  name: Text,
+  tools: List<Text>,
+  limit: Int,
+  is_checked_in: Bool,
+  is_me: Bool,
+  may_check_in_or_out: Bool,
+}
+
+// What would become of a pass that was requested now.
+pub type Outlook = has_room | leaders_full | no_leader
+
+pub data Tool { key id: Text, name: Text, kind: ToolKind, outlook: Outlook, waiting: Int }
+
+// The passes are in the order requested, and the rest are by name.
+pub data Board { passes: List<Pass>, leaders: List<Leader>, tools: List<Tool> }
+
+export query current(user: User, db: State) -> Board {
+  all_tools = tools.by_name(db)
+  leaders = db.leaders.all().map(row => shown_leader(db, user, all_tools, row.key(), row.value()))
+  Board {
+    passes: db.passes.all().map(row => shown_pass(db, user, row.key(), row.value())),
+    leaders: leaders.sorted_by(leader => unicode.name_key(leader.name)),
+    tools: all_tools.map(tool => shown_tool(db, tool)),
+  }
+}
+
+fn shown_pass(db: State, user: User, number: Int, pass: state.Pass) -> Pass {
+  tool = db.tools.get(pass.tool_id) else panic("a pass's tool can't be removed")
+  Pass {
+    number,
+    holder: db.name_of(pass.holder_id),
+    tool_id: pass.tool_id,
+    tool: tool.name,
+    kind: tool.kind,
+    requested: pass.requested,
+    status: pass.status,
+    moved_from: pass.moved_from,
+    is_mine: pass.holder_id == user.id,
+    may_end: access.may_end(user, pass),
+    may_confirm: access.may_confirm(db, user, pass),
+  }
+}
+
+fn shown_leader(
+  db: State,
+  user: User,
+  all_tools: [tools.Tool],
+  id: Str,
+  leader: state.Leader,
+) -> Leader {
+  their_tools = all_tools.filter(tool => leader.tool_ids.has(tool.id))
+  Leader {
+    id,
+    name: db.name_of(id),
+    tools: their_tools.map(tool => Text(tool.details.name)),
+    limit: leader.limit,
+    is_checked_in: db.shifts.has(id),
+    is_me: id == user.id,
+    may_check_in_or_out: access.may_act_for(user, id),
+  }
+}
+
+fn shown_tool(db: State, tool: tools.Tool) -> Tool {
+  waiting = db.passes.all()
+    .values()
+    .count(pass => pass.tool_id == tool.id and pass.status is not :covered(_))
+  Tool {
+    id: tool.id,
+    name: tool.details.name,
+    kind: tool.details.kind,
+    outlook: outlook(db, tool.id),
+    waiting,
+  }
+}
+
+fn outlook(db: State, tool_id: Str) -> Outlook {
+  if supervision.has_room_for(db, tool_id) { return :has_room }
+  has_leader = db.shifts.all().keys().any(id => db.leaders.get(id)?.tool_ids.has(tool_id) == true)
+  if has_leader { :leaders_full } else { :no_leader }
+}

@@ -1,0 +1,55 @@
+// A small site for scenes to start from.
+import server/scenarios { TestClient }
+import ./account { joined, signed_in }
+import ./board
+import ./leaders { Training }
+import ./passes
+import ./shifts
+import ./tools { ToolDetails }
+
+pub data Worker { client: TestClient, id: Text }
+pub data Site { admin: TestClient, saw: Text, scaffold: Text }
+
+pub fn new_site() -> Site {
+  admin = signed_in("admin")
+  saw = admin.send(Server.tools.add(ToolDetails { name: "Saw" }))
+  scaffold = admin.send(Server.tools.add(ToolDetails { name: "Scaffold", kind: :height }))
+  Site { admin, saw, scaffold }
+}
+
+pub fn volunteer(name: Str) -> Worker {
+  client = joined(name)
+  Worker { id: client.send(Server.account.me()).id, client }
+}
+
+// Returns a new leader who has checked in.
+pub fn Site.leader(self, name: Str, tool_ids: List<Text>, limit: Int) -> Worker {
+  leader = volunteer(name)
+  @admin.send(Server.leaders.add(Training { tool_ids, limit }, leader.id))
+  leader.check_in()
+  leader
+}
+
+// Returns a new volunteer who has requested a pass.
+pub fn holder(name: Str, tool_id: Str) -> Worker {
+  worker = volunteer(name)
+  worker.request(tool_id)
+  worker
+}
+
+pub fn Worker.check_in(self) { @client.send(Server.shifts.check_in(@id)) }
+pub fn Worker.check_out(self) { @client.send(Server.shifts.check_out(@id)) }
+pub fn Worker.request(self, tool_id: Str) { _ = @client.send(Server.passes.request(@id, tool_id)) }
+
+// The open passes in order, as in "Ann with Lena, Bo paused".
+pub fn Site.line(self) -> Text {
+  now = @admin.send(Server.board.current())
+  names = Map.of(now.leaders, leader => (copy leader.id, copy leader.name))
+  described = now.passes.map(pass => match pass.status {
+    :covered(id) => "{pass.holder} with {names.get(id) else "nobody"}"
+    :must_stop => "{pass.holder} must stop"
+    :paused => "{pass.holder} paused"
+  })
+
+  described.join(", ")
+}
