@@ -1,9 +1,12 @@
 import server/access_test { Customer }
-import server/scenarios { anonymous }
+import server/scenarios { TestClient, anonymous }
 import server/two_worlds
 import ./account { joined, signed_in }
+import ./helpers { Worker }
+import ./leaders { Training }
 import ./main { play }
 import ./people { invited }
+import ./tools { ToolDetails }
 
 // This fails if a user can see or change what's another's, or use what's only for staff. It finds
 // each export by itself, so only what everyone is meant to share is listed here.
@@ -44,6 +47,7 @@ fn set_up_users(name: Str) -> Customer {
   expect signed_out.post("/_calls/sign_out", "").status() == 204
   ((clerk, _), (leaver, leaver_id)) =
     (invited("clerk-{name}", :coordinator), invited("left-{name}", :coordinator))
+  work_a_day(admin, user, name)
   Customer {
     people: [user],
     staff: [copy admin, copy clerk],  // They may see every user's data.
@@ -51,4 +55,14 @@ fn set_up_users(name: Str) -> Customer {
     refused: [(signed_out, "/_calls/account/me"), (clerk, only_for_admins)],
     leavers: [(leaver, admin.new_call(Server.people.set_disabled(leaver_id, true)))],
   }
+}
+
+// Has someone lead for a while and then take a pass, so that each route has something to act on.
+fn work_a_day(admin: TestClient, client: TestClient, name: Str) {
+  worker = Worker { client, id: client.send(Server.account.me()).id }
+  tool_id = admin.send(Server.tools.add(ToolDetails { name: "{name}'s saw" }))
+  admin.send(Server.leaders.add(Training { tool_ids: [tool_id], limit: 1 }, worker.id))
+  worker.check_in()
+  worker.check_out()
+  worker.request(tool_id)
 }
