@@ -38,3 +38,44 @@ fieldset[name=code] { display: contents }
 
 /* A dialog that's drawn in a table's cell would otherwise inherit the cell's alignment. */
 dialog { text-align: start; white-space: normal }
+
+/* The board */
+.board-column { display: grid; grid-template-columns: minmax(0, 1fr); gap: 1.5rem }
+.board section { display: grid; grid-template-columns: minmax(0, 1fr); gap: 0.6rem }
+.board .empty { padding-block: 1.5rem }
+
+.totals { display: grid; grid-template-columns: repeat(4, 1fr); gap: 0; margin: 0; padding-block: 0.8rem; border-radius: var(--radius); background: #292524; color: #fff }
+.totals div { display: grid; justify-items: center }
+.totals div + div { border-inline-start: 1px solid #fff3 }
+.totals dt { order: 1; font-size: 0.85em; color: #e7e5e4 }
+.totals dd { margin: 0; font-size: 1.9em; font-weight: 800; line-height: 1.2; color: var(--hold) }
+
+.crews { display: grid; grid-template-columns: repeat(auto-fill, minmax(min(17em, 100%), 1fr)); gap: 1rem }
+.crew { display: flex; flex-direction: column; gap: 0.5rem; padding: 1rem 1rem 0.4rem }
+.crew > header { display: flex; align-items: center; gap: 0.6rem }
+.crew h3 { flex: 1; font-size: 1.1em; overflow-wrap: anywhere }
+.crew-tools { font-size: 0.875em; color: var(--muted-foreground) }
+.load { display: flex; align-items: center; gap: 0.75rem; font-weight: 700; white-space: nowrap }
+.places { display: flex; flex: 1; gap: 2px }
+.places span { flex: 1; height: 0.6em; border-radius: 2px; background: var(--border) }
+.places .taken { background: #16a34a }
+
+.pass-list { margin: 0; padding: 0; list-style: none }
+.pass-list.card { padding: 0.25rem 1rem }
+.pass-list > li { display: flex; align-items: center; gap: 0.75em; padding-block: 0.6em }
+.pass-list > li + li { border-top: 1px solid var(--border) }
+.pass-list small { color: var(--muted-foreground) }
+.pass-summary { display: grid; flex: 1; justify-items: start; min-width: 0; line-height: 1.35; overflow-wrap: anywhere }
+.pass-summary .badge { margin-top: 0.2em; white-space: normal }
+.reason { display: grid; flex: 1; font-size: 0.9em; line-height: 1.35; text-align: end }
+.waiting .tool-icon { background: var(--hold); color: var(--ink) }
+
+.tools-down {
+  padding: 1.75rem 1rem 1rem;
+  border-radius: var(--radius);
+  background: repeating-linear-gradient(135deg, var(--hold) 0 14px, var(--ink) 14px 28px) top / 100% 0.75rem no-repeat, var(--stop);
+  color: #fff;
+}
+.tools-down h2 { display: flex; align-items: center; gap: 0.4em; font-size: 1.6em; font-weight: 800; text-transform: uppercase }
+.tools-down ul { display: grid; grid-template-columns: repeat(auto-fit, minmax(min(19em, 100%), 1fr)); gap: 0.5rem }
+.tools-down li { padding-inline: 0.75em; border-radius: var(--radius); background: var(--card); color: var(--foreground) }

@@ -1,7 +1,35 @@
 // The first screen, which everyone on the site shares.
+import ../../src/board { Board }
+import ./crews { AwayLeaders, Crews }
 import ./layout { Shell }
+import ./paused_passes { ToolsDown, WaitingLine }
 
 view BoardScreen() at "/" in Shell {
+  live site = await Server.board.current()
+
   <title>"Site board"</title>
-  <h1>"Site board"</h1>
+  <header><h1>"Site board"</h1></header>
+  <div class="with-side board">
+    <div class="board-column">
+      <ToolsDown site={@site}/>
+      <Totals site={@site}/>
+      <Crews site={@site}/>
+      <WaitingLine site={@site}/>
+    </div>
+    <div class="board-column">
+      <AwayLeaders site={@site}/>
+    </div>
+  </div>
+}
+
+view Totals(site: Board) {
+  live working = site.passes.count(pass => pass.status is :covered(_))
+  live present = site.leaders.filter(leader => leader.is_checked_in)
+
+  <dl class="totals">
+    <div><dt>"Working"</dt><dd>"{@working}"</dd></div>
+    <div><dt>"Paused"</dt><dd>"{site.passes.size - @working}"</dd></div>
+    <div><dt>"Leaders in"</dt><dd>"{@present.size}"</dd></div>
+    <div><dt>"Free places"</dt><dd>"{@present.sum(leader => leader.limit) - @working}"</dd></div>
+  </dl>
 }

@@ -1,0 +1,93 @@
+// The leaders on the board, and whom each is watching.
+import avatar { Avatar }
+import ../../src/board { Board, Leader }
+import ../../src/shifts
+import ./pass_parts { EndButton, PassSummary }
+
+pub view Crews(site: Board) {
+  live present = site.leaders.filter(leader => leader.is_checked_in)
+
+  <section>
+    <h2>"Crews"</h2>
+    if @present.is_empty() {
+      <p class="empty">"No leader is checked in, so no pass can be used."</p>
+    }
+    <div class="crews">
+      for leader in @present { <Crew site={site} leader={leader}/> }
+    </div>
+  </section>
+}
+
+view Crew(site: Board, leader: Leader) {
+  live watched = site.passes.filter(pass => pass.status == :covered(leader.id))
+
+  <article class="card crew" aria-label="{leader.name}'s crew">
+    <header>
+      <Avatar name={leader.name}/>
+      <h3>{leader.name}</h3>
+      if leader.may_check_in_or_out {
+        <button
+          class="small"
+          aria-label="Check out {leader.name}"
+          on.click={await Server.shifts.check_out(leader.id)}
+        >
+          "Check out"
+        </button>
+      }
+    </header>
+    <p class="crew-tools">{leader.tools.join(", ")}</p>
+    <div class="load">
+      <div class="places" aria-hidden="true">
+        for place in 0..leader.limit { <span class.taken={place < @watched.size}></span> }
+      </div>
+      <p>"{@watched.size} of {leader.limit}"</p>
+    </div>
+    if @watched.is_empty() { <p class="muted">"Nobody to watch yet."</p> }
+    <ul class="pass-list">
+      for pass in @watched {
+        <li>
+          <PassSummary pass={pass}>
+            if pass.moved_from is some(name) {
+              <span class="badge primary">"Moved from {name}"</span>
+            }
+          </PassSummary>
+          <EndButton pass={pass}/>
+        </li>
+      }
+    </ul>
+  </article>
+}
+
+pub view AwayLeaders(site: Board) {
+  live away = site.leaders.filter(leader => not leader.is_checked_in)
+
+  if not @away.is_empty() {
+    <section class="away">
+      <h2>"Leaders who are away"</h2>
+      <ul class="list card">
+        for leader in @away { <AwayLeader site={site} leader={leader}/> }
+      </ul>
+    </section>
+  }
+}
+
+view AwayLeader(site: Board, leader: Leader) {
+  live is_needed = site.tools.any(tool => tool.waiting > 0 and leader.tools.has(tool.name))
+
+  <li>
+    <div>
+      <strong>{leader.name}</strong>
+      if @is_needed { " " <span class="badge warning">"Needed"</span> }
+      <small>{leader.tools.join(", ")}</small>
+    </div>
+    if leader.may_check_in_or_out {
+      <button
+        class="small"
+        aria-label="Check in {leader.name}"
+        on.click={await Server.shifts.check_in(leader.id)}
+      >
+        "Check in"
+      </button>
+    }
+  </li>
+}

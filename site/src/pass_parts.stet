@@ -1,0 +1,37 @@
+// The pieces that each list of passes is made of.
+import icons { Icon }
+import widgets/dialog
+import ../../src/board { Pass }
+import ../../src/passes
+import ./tool_icon { ToolIcon }
+
+// `children` goes under the holder's name and tool.
+pub view PassSummary(pass: Pass, children: view()) {
+  <ToolIcon kind={pass.kind}/>
+  <div class="pass-summary">
+    <strong>
+      {pass.holder} if pass.is_mine { " (you)" }
+    </strong>
+    <small>"{pass.tool} · #{pass.number}"</small>
+    children()
+  </div>
+}
+
+// This asks first, since the holder loses their place in line.
+pub view EndButton(pass: Pass) {
+  if pass.may_end and not pass.is_mine {
+    <button
+      class="ghost icon"
+      aria-label="End {pass.holder}'s pass"
+      data-tip="End this pass"
+      on.click={
+        detail = "Make sure that they've put the tool down."
+        if await dialog.confirm("End {pass.holder}'s pass?", detail, accept: "End pass") {
+          await Server.passes.end(pass.number)
+        }
+      }
+    >
+      <Icon name={icons.x}/>
+    </button>
+  }
+}

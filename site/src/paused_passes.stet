@@ -1,0 +1,63 @@
+// The passes that nobody can watch: who has to stop, and who is waiting.
+import icons { Icon }
+import widgets/relative_time { RelativeTime }
+import ../../src/board { Board, Pass }
+import ../../src/passes
+import ./pass_parts { EndButton, PassSummary }
+
+pub view ToolsDown(site: Board) {
+  live stopping = site.passes.filter(pass => pass.status is :must_stop)
+
+  if not @stopping.is_empty() {
+    <section class="tools-down" role="alert">
+      <h2><Icon name={icons.octagon_alert}/>"Tools down"</h2>
+      <p>
+        "Nobody is watching these people now. They may not have seen this, so go and tell them."
+      </p>
+      <ul class="pass-list">
+        for pass in @stopping {
+          <li>
+            <PassSummary pass={pass}/>
+            if pass.may_confirm {
+              <button
+                aria-label="{pass.holder}'s tool is down"
+                on.click={await Server.passes.confirm_tool_down(pass.number)}
+              >
+                "Tool is down"
+              </button>
+            }
+          </li>
+        }
+      </ul>
+    </section>
+  }
+}
+
+pub view WaitingLine(site: Board) {
+  live waiting = site.passes.filter(pass => pass.status is not :covered(_))
+
+  <section class="waiting">
+    <h2>"Paused, in the order requested"</h2>
+    if @waiting.is_empty() {
+      <p class="empty">"Nobody is waiting."</p>
+    } else {
+      <ol class="pass-list card">
+        for pass in @waiting {
+          <li>
+            <PassSummary pass={pass}/>
+            <p class="reason">
+              <span>{why_paused(site, pass)}</span>
+              <small>"Asked " <RelativeTime at={pass.requested} is_past={true}/></small>
+            </p>
+            <EndButton pass={pass}/>
+          </li>
+        }
+      </ol>
+    }
+  </section>
+}
+
+pub fn why_paused(site: Board, pass: Pass) -> Text {
+  has_no_leader = site.tools.any(tool => tool.id == pass.tool_id and tool.outlook is :no_leader)
+  if has_no_leader { "No leader here for this tool" } else { "Its leaders are full" }
+}

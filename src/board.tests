@@ -1,0 +1,70 @@
+// These scenes read the board back from the page.
+import test_tabs { BrowserTab, css }
+import server/scenarios { becomes_true, wait }
+import ./account { signed_in }
+import ./helpers { Site, holder, new_site }
+import ./main { play }
+
+with scenarios
+
+// Lena watches Bo and Cy, and Max has taken Ann from her to make room. Di waits for the scaffold,
+// and Noor is away.
+pub fn busy_site() -> Site {
+  site = new_site()
+  site.leader("Noor", [site.scaffold], 4).check_out()
+  _ = site.leader("Lena", [site.saw, site.scaffold], 2)
+  _ = (holder("Ann", site.saw), holder("Bo", site.scaffold), site.leader("Max", [site.saw], 5))
+  _ = (holder("Cy", site.scaffold), holder("Di", site.scaffold))
+  site
+}
+
+pub fn crew(tab: BrowserTab, leader: Str) -> List<Text> {
+  tab.texts(css("[aria-label=\"{leader}'s crew\"] li strong"))
+}
+
+test "an empty board says so" with test_tabs {
+  play(() => {
+    tab = new_site().admin.open_tab("/")
+    expect tab.texts(css(".totals dd")) == ["0", "0", "0", "0"]
+    expect tab.is_visible("No leader is checked in, so no pass can be used.")
+    expect tab.is_visible("Nobody is waiting.") and tab.count(css(".tools-down")) == 0
+  })
+}
+
+test "the board shows each crew, the line and the totals" with test_tabs {
+  play(() => {
+    tab = busy_site().admin.open_tab("/")
+    expect tab.texts(css(".totals dt")) == ["Working", "Paused", "Leaders in", "Free places"]
+    expect tab.texts(css(".totals dd")) == ["3", "1", "2", "4"]
+    expect crew(tab, "Lena") == ["Bo", "Cy"] and crew(tab, "Max") == ["Ann"]
+    expect tab.texts(css(".crew-tools")) == ["Saw, Scaffold", "Saw"]
+    expect tab.texts(css(".crew li small")) == ["Scaffold · #2", "Scaffold · #3", "Saw · #1"]
+    expect tab.texts(css(".crew .badge")) == ["Moved from Lena"]
+    expect tab.texts(css(".load p")) == ["2 of 2", "1 of 5"]
+    expect (tab.count(css(".places .taken")), tab.count(css(".places span"))) == (3, 7)
+    expect tab.texts(css(".waiting strong, .reason span")) == ["Di", "Its leaders are full"]
+    expect tab.texts(css(".away strong, .away .badge")) == ["Noor", "Needed"]
+    expect tab.count(css(".tools-down")) == 0
+  })
+}
+
+test "a check-out shows everyone who must stop, until each tool is confirmed down" with test_tabs {
+  play(() => {
+    (desk, ann) = (busy_site().admin.open_tab("/"), signed_in("Ann").open_tab("/"))
+    desk.click("Check out Lena")
+    expect becomes_true(2s, () => ann.texts(css(".tools-down strong")) == ["Bo", "Cy"])
+    expect ann.texts(css(".totals dd")) == ["1", "3", "1", "4"]
+    expect ann.texts(css(".reason span")).all(text => text == "No leader here for this tool")
+    expect ann.count(css(".tools-down button, .crew button, .waiting button, .away button")) == 0
+
+    desk.click("Bo's tool is down")
+    expect desk.texts(css(".tools-down strong")) == ["Cy"]
+    expect desk.texts(css(".waiting strong")) == ["Bo", "Cy", "Di"]
+
+    desk.click("End Cy's pass")
+    desk.click("End pass")
+    desk.click("Check in Noor")
+    expect crew(desk, "Noor") == ["Bo", "Di"]
+    expect desk.texts(css(".away strong, .away .badge")) == ["Lena"]
+  })
+}
