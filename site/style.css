@@ -26,6 +26,9 @@
 .sign-in-again::backdrop { background: var(--background) }
 fieldset[name=code] { display: contents }
 
+.list.card { padding: 0.25rem 1rem }
+.list small { white-space: normal }
+
 .tool-icon { display: inline-grid; place-items: center; flex: none; width: 2.25em; height: 2.25em; border-radius: var(--radius); background: var(--muted) }
 .tool-icon svg { width: 1.3em; height: 1.3em }
 
@@ -42,6 +45,7 @@ dialog { text-align: start; white-space: normal }
 /* The board */
 .board-column { display: grid; grid-template-columns: minmax(0, 1fr); gap: 1.5rem }
 .board section { display: grid; grid-template-columns: minmax(0, 1fr); gap: 0.6rem }
+.board section > *, .crew > *, .pass-list p { margin: 0 }
 .board .empty { padding-block: 1.5rem }
 
 .totals { display: grid; grid-template-columns: repeat(4, 1fr); gap: 0; margin: 0; padding-block: 0.8rem; border-radius: var(--radius); background: #292524; color: #fff }
@@ -50,7 +54,7 @@ dialog { text-align: start; white-space: normal }
 .totals dt { order: 1; font-size: 0.85em; color: #e7e5e4 }
 .totals dd { margin: 0; font-size: 1.9em; font-weight: 800; line-height: 1.2; color: var(--hold) }
 
-.crews { display: grid; grid-template-columns: repeat(auto-fill, minmax(min(17em, 100%), 1fr)); gap: 1rem }
+.crews { display: grid; grid-template-columns: repeat(auto-fill, minmax(min(16em, 100%), 1fr)); gap: 1rem }
 .crew { display: flex; flex-direction: column; gap: 0.5rem; padding: 1rem 1rem 0.4rem }
 .crew > header { display: flex; align-items: center; gap: 0.6rem }
 .crew h3 { flex: 1; font-size: 1.1em; overflow-wrap: anywhere }
@@ -79,3 +83,24 @@ dialog { text-align: start; white-space: normal }
 .tools-down h2 { display: flex; align-items: center; gap: 0.4em; font-size: 1.6em; font-weight: 800; text-transform: uppercase }
 .tools-down ul { display: grid; grid-template-columns: repeat(auto-fit, minmax(min(19em, 100%), 1fr)); gap: 0.5rem }
 .tools-down li { padding-inline: 0.75em; border-radius: var(--radius); background: var(--card); color: var(--foreground) }
+
+/* What's the viewer's own */
+.ticket { padding: 1rem; border-radius: calc(var(--radius) * 2); background: var(--hold); color: var(--ink); overflow-wrap: anywhere }
+.ticket.go { background: var(--go); color: #fff }
+.ticket.stop { background: var(--stop); color: #fff }
+.ticket > header { display: flex; align-items: center; gap: 0.6rem; padding-bottom: 0.9rem; border-bottom: 2px dashed; font-size: 1.1rem; font-weight: 700 }
+.ticket > header strong { flex: 1 }
+.ticket .tool-icon { background: #0002 }
+.ticket h2 { display: flex; align-items: center; gap: 0.4em; margin-block: 0.4rem; font-size: 1.6rem; font-weight: 800; line-height: 1.15 }
+.ticket button { min-height: 3rem; margin-top: 0.4rem; border: 0; background: #fff; color: var(--ink); font-weight: 700 }
+
+.tool-picker button { display: flex; align-items: center; gap: 0.75rem; padding: 0.6rem 0.9rem; border: 1px solid var(--border); border-radius: var(--radius); background: var(--card) }
+.tool-picker button:hover { border-color: var(--primary) }
+
+/* In one column, what someone has to act on comes first. */
+@media (width < 60rem) {
+  .board-column { display: contents }
+  .ticket { order: -3 }
+  .tools-down { order: -2 }
+  .board:not(.coordinating) .tool-picker { order: -1 }
+}

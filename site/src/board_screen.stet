@@ -1,15 +1,19 @@
 // The first screen, which everyone on the site shares.
+import ../../src/account
 import ../../src/board { Board }
 import ./crews { AwayLeaders, Crews }
 import ./layout { Shell }
+import ./my_pass { MyPass, ToolPicker }
 import ./paused_passes { ToolsDown, WaitingLine }
 
 view BoardScreen() at "/" in Shell {
   live site = await Server.board.current()
+  live me = await Server.account.me()
+  live is_checked_in = @site.leaders.any(leader => leader.is_me and leader.is_checked_in)
 
   <title>"Site board"</title>
   <header><h1>"Site board"</h1></header>
-  <div class="with-side board">
+  <div class="with-side board" class.coordinating={@me.is_coordinator}>
     <div class="board-column">
       <ToolsDown site={@site}/>
       <Totals site={@site}/>
@@ -17,6 +21,11 @@ view BoardScreen() at "/" in Shell {
       <WaitingLine site={@site}/>
     </div>
     <div class="board-column">
+      if @site.passes.first_where(it => it.is_mine) is some(pass) {
+        <MyPass site={@site} pass={pass}/>
+      } else if not @is_checked_in {
+        <ToolPicker site={@site} my_id={@me.id}/>
+      }
       <AwayLeaders site={@site}/>
     </div>
   </div>

@@ -1,0 +1,98 @@
+// A volunteer's own pass, and the list of tools that they ask for one from.
+import icons { Icon }
+import widgets/dialog
+import ../../src/board { Board, Pass, Tool }
+import ../../src/passes
+import ./paused_passes { why_paused }
+import ./tool_icon { ToolIcon }
+
+// This is meant to be read at arm's length, so its color and its heading each say whether to work.
+pub view MyPass(site: Board, pass: Pass) {
+  <section
+    class="ticket"
+    class.go={pass.status is :covered(_)}
+    class.stop={pass.status is :must_stop}
+    aria-label="Your pass"
+  >
+    <header>
+      <ToolIcon kind={pass.kind}/><strong>{pass.tool}</strong><span>"#{pass.number}"</span>
+    </header>
+    <div role="status"><Instruction site={site} pass={pass}/></div>
+    if pass.status is :must_stop {
+      <button on.click={await Server.passes.confirm_tool_down(pass.number)}>
+        "My tool is down"
+      </button>
+    } else {
+      <button on.click={await return_pass(pass)}>"Return my pass"</button>
+    }
+  </section>
+}
+
+// Someone who is waiting is asked first, since a slip of the thumb would cost them their place.
+fn return_pass(take pass: Pass) {
+  if pass.status is :paused {
+    is_sure = await dialog.confirm("Give up your place in line?", accept: "Give it up")
+    if not is_sure { return }
+  }
+
+  await Server.passes.end(pass.number)
+}
+
+view Instruction(site: Board, pass: Pass) {
+  match pass.status {
+    :covered(leader_id) => {
+      leader = site.leaders.first_where(it => it.id == leader_id) else return
+      <h2><Icon name={icons.circle_check}/>"Work with {leader.name}"</h2>
+      if pass.moved_from is some(last_leader) {
+        <p>"You've been moved from {last_leader}. Find {leader.name} before you carry on."</p>
+      } else {
+        <p>"Stay where they can see you."</p>
+      }
+    }
+    :must_stop => {
+      <title>"Put your tool down"</title>
+      <h2><Icon name={icons.octagon_alert}/>"Put your tool down"</h2>
+      <p>"No leader can watch you now. You keep your place in line."</p>
+    }
+    :paused => {
+      <h2><Icon name={icons.hourglass}/>"Please wait"</h2>
+      <p>"{why_paused(site, pass)}. {place_in_line(site, pass)}"</p>
+    }
+  }
+}
+
+fn place_in_line(site: Board, pass: Pass) -> Text {
+  ahead = site.passes.count(other => {
+    other.number < pass.number and other.tool_id == pass.tool_id and other.status is not :covered(_)
+  })
+
+  if ahead == 0 {
+    "You're first in line for it."
+  } else {
+    "You're number {ahead + 1} in line for it."
+  }
+}
+
+pub view ToolPicker(site: Board, my_id: Text) {
+  <section class="tool-picker">
+    <h2>"Request a pass"</h2>
+    if site.tools.is_empty() { <p class="empty">"No tools have been listed yet."</p> }
+    for tool in site.tools {
+      <button class="plain" on.click={_ = await Server.passes.request(my_id, tool.id)}>
+        <ToolIcon kind={tool.kind}/>
+        <span class="pass-summary"><strong>{tool.name}</strong><ToolOutlook tool={tool}/></span>
+        <Icon name={icons.plus}/>
+      </button>
+    }
+  </section>
+}
+
+view ToolOutlook(tool: Tool) {
+  live line = if tool.waiting == 0 { "" } else { ", {tool.waiting} waiting" }
+
+  match tool.outlook {
+    :has_room => <small class="status success">"Ready now"</small>
+    :leaders_full => <small class="status warning">"Leaders full{@line}"</small>
+    :no_leader => <small class="status">"No leader here{@line}"</small>
+  }
+}
