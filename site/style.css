@@ -87,12 +87,13 @@ dialog { text-align: start; white-space: normal }
 /* What's the viewer's own */
 .ticket { padding: 1rem; border-radius: calc(var(--radius) * 2); background: var(--hold); color: var(--ink); overflow-wrap: anywhere }
 .ticket.go { background: var(--go); color: #fff }
+.ticket.shift { background: #1d4f91; color: #fff }
 .ticket.stop { background: var(--stop); color: #fff }
 .ticket > header { display: flex; align-items: center; gap: 0.6rem; padding-bottom: 0.9rem; border-bottom: 2px dashed; font-size: 1.1rem; font-weight: 700 }
 .ticket > header strong { flex: 1 }
 .ticket .tool-icon { background: #0002 }
-.ticket h2 { display: flex; align-items: center; gap: 0.4em; margin-block: 0.4rem; font-size: 1.6rem; font-weight: 800; line-height: 1.15 }
-.ticket button { min-height: 3rem; margin-top: 0.4rem; border: 0; background: #fff; color: var(--ink); font-weight: 700 }
+.ticket [role=status] h2 { display: flex; align-items: center; gap: 0.4em; margin-block: 0.4rem; font-size: 1.6rem; font-weight: 800; line-height: 1.15 }
+.ticket > button { min-height: 3rem; margin-top: 0.4rem; border: 0; background: #fff; color: var(--ink); font-weight: 700 }
 
 .tool-picker button { display: flex; align-items: center; gap: 0.75rem; padding: 0.6rem 0.9rem; border: 1px solid var(--border); border-radius: var(--radius); background: var(--card) }
 .tool-picker button:hover { border-color: var(--primary) }

@@ -52,6 +52,7 @@ test "a check-out shows everyone who must stop, until each tool is confirmed dow
   play(() => {
     (desk, ann) = (busy_site().admin.open_tab("/"), signed_in("Ann").open_tab("/"))
     desk.click("Check out Lena")
+    desk.click("Check out now")
     expect becomes_true(2s, () => ann.texts(css(".tools-down strong")) == ["Bo", "Cy"])
     expect ann.texts(css(".totals dd")) == ["1", "3", "1", "4"]
     expect ann.texts(css(".reason span")).all(text => text == "No leader here for this tool")

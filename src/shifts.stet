@@ -3,6 +3,8 @@ import calls
 import server/backend { Tx, User }
 import ./access
 import ./state { Shift, State }
+import ./supervision
+import ./tools
 
 export mutation check_in(user: User, edit db: State, edit tx: Tx, id: Text) {
   access.check_shift(user, id)
@@ -22,4 +24,25 @@ export mutation check_in(user: User, edit db: State, edit tx: Tx, id: Text) {
 export mutation check_out(user: User, edit db: State, id: Text) {
   access.check_shift(user, id)
   db.shifts.remove(id)
+}
+
+// What would become of someone who is working. With no next leader, they would have to stop.
+pub data Handover { key number: Int, holder: Text, tool: Text, next_leader: Text? }
+
+export query preview_check_out(user: User, db: State, id: Text) -> List<Handover> {
+  access.check_shift(user, id)
+  var handovers = List<Handover>()
+  for number, next_id in supervision.plan(db, without: id) {
+    pass = db.passes.get(number) else panic("the plan is for the open passes")
+    :covered(current_id) = pass.status else continue
+    if next_id == current_id { continue }
+    handovers.push(Handover {
+      number,
+      holder: db.name_of(pass.holder_id),
+      tool: tools.find(db, pass.tool_id).name,
+      next_leader: next_id.map(leader_id => db.name_of(leader_id)),
+    })
+  }
+
+  handovers
 }

@@ -40,9 +40,9 @@ fn next_status(status: PassStatus, leader_id: Text?) -> PassStatus {
   if status is :covered(_) { :must_stop } else { status }
 }
 
-// Who should watch each open pass, by its number.
-pub fn plan(site: State) -> Map<Int, Text?> {
-  leader_ids = site.shifts.all().keys()
+// Who should watch each open pass, by its number. `without` names a leader to leave out.
+pub fn plan(site: State, without: Str? = none) -> Map<Int, Text?> {
+  leader_ids = site.shifts.all().keys().filter(id => without != id)
   watchers = matching.cover(leaders_to_match(site, leader_ids), passes_to_match(site, leader_ids))
   var by_number = Map<Int, Text?>()
   for place, number in site.passes.all().keys() {

@@ -4,12 +4,12 @@ import ../../src/board { Board }
 import ./crews { AwayLeaders, Crews }
 import ./layout { Shell }
 import ./my_pass { MyPass, ToolPicker }
+import ./my_shift { MyShift }
 import ./paused_passes { ToolsDown, WaitingLine }
 
 view BoardScreen() at "/" in Shell {
   live site = await Server.board.current()
   live me = await Server.account.me()
-  live is_checked_in = @site.leaders.any(leader => leader.is_me and leader.is_checked_in)
 
   <title>"Site board"</title>
   <header><h1>"Site board"</h1></header>
@@ -21,14 +21,22 @@ view BoardScreen() at "/" in Shell {
       <WaitingLine site={@site}/>
     </div>
     <div class="board-column">
-      if @site.passes.first_where(it => it.is_mine) is some(pass) {
-        <MyPass site={@site} pass={pass}/>
-      } else if not @is_checked_in {
-        <ToolPicker site={@site} my_id={@me.id}/>
-      }
+      <Mine site={@site} my_id={@me.id}/>
       <AwayLeaders site={@site}/>
     </div>
   </div>
+}
+
+// Nobody leads and holds a pass at once, so each hides the way to the other.
+view Mine(site: Board, my_id: Text) {
+  live as_leader = site.leaders.first_where(leader => leader.is_me)
+
+  if site.passes.first_where(it => it.is_mine) is some(pass) {
+    <MyPass site={site} pass={pass}/>
+  } else {
+    if @as_leader is some(leader) { <MyShift site={site} leader={leader}/> }
+    if @as_leader?.is_checked_in != true { <ToolPicker site={site} my_id={my_id}/> }
+  }
 }
 
 view Totals(site: Board) {

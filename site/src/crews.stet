@@ -2,6 +2,7 @@
 import avatar { Avatar }
 import ../../src/board { Board, Leader }
 import ../../src/shifts
+import ./check_out { CheckOutButton }
 import ./pass_parts { EndButton, PassSummary }
 
 pub view Crews(site: Board) {
@@ -26,13 +27,7 @@ view Crew(site: Board, leader: Leader) {
       <Avatar name={leader.name}/>
       <h3>{leader.name}</h3>
       if leader.may_check_in_or_out {
-        <button
-          class="small"
-          aria-label="Check out {leader.name}"
-          on.click={await Server.shifts.check_out(leader.id)}
-        >
-          "Check out"
-        </button>
+        <CheckOutButton leader={leader} class="small" aria-label="Check out {leader.name}"/>
       }
     </header>
     <p class="crew-tools">{leader.tools.join(", ")}</p>

@@ -1,0 +1,36 @@
+// A leader's own card, from which they check in and out.
+import icons { Icon }
+import ../../src/board { Board, Leader }
+import ../../src/shifts
+import ./check_out { CheckOutButton }
+
+pub view MyShift(site: Board, leader: Leader) {
+  live watched = site.passes.filter(pass => pass.status == :covered(leader.id))
+
+  <section class="ticket shift" aria-label="Your shift">
+    <header>
+      <span class="tool-icon"><Icon name={icons.hard_hat}/></span>
+      <strong>
+        if leader.is_checked_in { "You're checked in" } else { "You're checked out" }
+      </strong>
+    </header>
+    if leader.is_checked_in {
+      <div role="status">
+        <h2>"Watching {@watched.size} of {leader.limit}"</h2>
+        for pass in @watched {
+          <p>
+            <strong>{pass.holder}</strong>
+            ": {pass.tool}"
+            if pass.moved_from is some(name) { ", from {name}" }
+          </p>
+        }
+      </div>
+      <CheckOutButton leader={leader}/>
+    } else {
+      <p>
+        "Check in when you're ready to watch up to {leader.limit.with_noun("person", "people")}."
+      </p>
+      <button on.click={await Server.shifts.check_in(leader.id)}>"Check in"</button>
+    }
+  </section>
+}

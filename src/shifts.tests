@@ -1,0 +1,36 @@
+import test_tabs { css }
+import server/scenarios { becomes_true, wait }
+import ./helpers { holder, new_site }
+import ./main { play }
+
+with scenarios
+
+test "a leader sees whom leaving would stop or move, and that's what happens" with test_tabs {
+  play(() => {
+    site = new_site()
+    lena = site.leader("Lena", [site.saw], 1)
+    _ = (holder("Ann", site.saw), site.leader("Max", [site.saw, site.scaffold], 2))
+    (bo, tab) = (holder("Bo", site.scaffold), lena.client.open_tab("/"))
+    expect tab.texts(css(".shift h2, .shift p")) == ["Watching 1 of 1", "Ann: Saw"]
+    expect not tab.is_visible("Request a pass") and not tab.is_visible("Check out Max")
+    expect bo.client.send(Server.shifts.preview_check_out(lena.id)) fails e and e.kind is :forbidden
+
+    tab.click(css(".shift > button"))
+    preview = css(".handovers strong, .handovers .badge")
+    expect tab.texts(preview) == ["Ann", "Moves to Max"]
+
+    // Max's last place is taken while she's deciding, and Di joins the line.
+    _ = (holder("Cy", site.scaffold), holder("Di", site.saw))
+    expect becomes_true(
+      2s,
+      () => tab.texts(preview) == ["Cy", "Has to stop", "Ann", "Moves to Max"],
+    )
+    wait(1s)
+    tab.click("Check out now")
+    expect site.line() == "Ann with Max, Bo with Max, Cy must stop, Di paused"
+
+    tab.click("Cy's tool is down")
+    tab.click(css(".shift > button"))
+    expect tab.texts(css(".shift p")) == ["Ann: Saw, from Max"]
+  })
+}
