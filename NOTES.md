@@ -34,3 +34,5 @@ Who may see and do what
 - A limit is from 1 to 50 people.
 - Two tools can't share a name. A tool can't be removed while someone has a pass for it, and removing it takes it off every leader's list.
 - Disabling or removing someone ends their pass, checks them out, and takes them off the list of leaders.
+- A page that has lost touch with the server says so, and stops telling its holder to work.
+- Someone who must stop is told on the page, in its title, and by a buzz if their browser allows it. A locked phone gets nothing, so the board asks others to go and tell them.

@@ -139,3 +139,29 @@ test "a request is made once, whatever the network does" with test_tabs {
     expect not tab.has_text(css("body"), "already has")
   })
 }
+
+test "a phone that has lost its signal stops saying that it's safe to work" with test_tabs {
+  play(() => {
+    site = new_site()
+    (lena, tab) = (site.leader("Lena", [site.saw], 1), holder("Ann", site.saw).client.open_tab("/"))
+    expect tab.count(css(".ticket.go")) == 1 and tab.count(css(".connection-warning")) == 0
+    tab.set_network(:offline)
+    lena.check_out()
+    wait(15s)
+    expect instruction(tab)[0] == "Check with a leader"
+    expect tab.count(css(".ticket.go")) == 0 and tab.count(css(".connection-warning")) == 1
+    tab.set_network(:ok)
+    expect becomes_true(10s, () => instruction(tab)[0] == "Put your tool down")
+  })
+}
+
+test "a hidden tab hears that its holder must stop" with test_tabs {
+  play(() => {
+    site = new_site()
+    (lena, tab) = (site.leader("Lena", [site.saw], 1), holder("Ann", site.saw).client.open_tab("/"))
+    tab.hide()
+    wait(1m)
+    lena.check_out()
+    expect becomes_true(6s, () => tab.title() == "Put your tool down")
+  })
+}

@@ -1,6 +1,7 @@
 // The first screen, which everyone on the site shares.
 import ../../src/account
 import ../../src/board { Board }
+import ./connection { ConnectionWarning }
 import ./crews { AwayLeaders, Crews }
 import ./layout { Shell }
 import ./my_pass { MyPass, ToolPicker }
@@ -13,6 +14,7 @@ view BoardScreen() at "/" in Shell {
 
   <title>"Site board"</title>
   <header><h1>"Site board"</h1></header>
+  <ConnectionWarning/>
   <div class="with-side board" class.coordinating={@me.is_coordinator}>
     <div class="board-column">
       <ToolsDown site={@site}/>

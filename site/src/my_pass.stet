@@ -1,16 +1,27 @@
 // A volunteer's own pass, and the list of tools that they ask for one from.
+import browser
 import icons { Icon }
 import widgets/dialog
 import ../../src/board { Board, Pass, Tool }
 import ../../src/passes
+import ./connection
 import ./paused_passes { why_paused }
 import ./tool_icon { ToolIcon }
 
 // This is meant to be read at arm's length, so its color and its heading each say whether to work.
 pub view MyPass(site: Board, pass: Pass) {
+  task buzz {
+    run while pass.status is :must_stop
+
+    loop {
+      _ = browser.window.navigator.vibrate(600) catch _ { return }  // Not every device can.
+      await sleep(3s)
+    }
+  }
+
   <section
     class="ticket"
-    class.go={pass.status is :covered(_)}
+    class.go={pass.status is :covered(_) and not connection.is_behind}
     class.stop={pass.status is :must_stop}
     aria-label="Your pass"
   >
@@ -40,6 +51,10 @@ fn return_pass(take pass: Pass) {
 
 view Instruction(site: Board, pass: Pass) {
   match pass.status {
+    :covered(_) if connection.is_behind => {
+      <h2><Icon name={icons.wifi_off}/>"Check with a leader"</h2>
+      <p>"This device can't tell whether you're still being watched."</p>
+    }
     :covered(leader_id) => {
       leader = site.leaders.first_where(it => it.id == leader_id) else return
       <h2><Icon name={icons.circle_check}/>"Work with {leader.name}"</h2>

@@ -1,0 +1,23 @@
+// Signal is poor on a building site, and a board that has fallen behind mustn't tell anyone that
+// it's safe to work.
+import icons { Icon }
+import notices
+
+pub live is_behind = notices.all.any(notice => notice.kind is :out_of_date | :saved_but_out_of_date)
+
+pub view ConnectionWarning() {
+  // Following changes takes 40 seconds to notice a dead line, and rests while the tab is hidden.
+  task keep_asking {
+    loop {
+      await sleep(5s)
+      Server.refresh()
+    }
+  }
+
+  if @is_behind {
+    <p class="alert danger connection-warning" role="alert">
+      <Icon name={icons.wifi_off}/>
+      "This board may be out of date. Ask a leader before you use a tool."
+    </p>
+  }
+}
