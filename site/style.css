@@ -26,6 +26,7 @@
 .sign-in-again::backdrop { background: var(--background) }
 fieldset[name=code] { display: contents }
 
+.capitalized { text-transform: capitalize }
 .list.card { padding: 0.25rem 1rem }
 .list small { white-space: normal }
 

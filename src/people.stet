@@ -1,6 +1,6 @@
-// What staff and admins do to other people's accounts. Each can change those of a lower rank, and
-// admins can also demote or disable each other. Nobody can change their own, so an admin is always
-// left.
+// What coordinators and admins do to other people's accounts. Each can change those of a lower
+// rank, and admins can also demote or disable each other. Nobody can change their own, so an admin
+// is always left.
 //
 // Nothing here sets a password or an address, since whoever can do that can sign in as anyone, and
 // read what's private to them. People choose their own passwords, by a link that's mailed to them.
@@ -75,8 +75,9 @@ Invitation is backend.Change {
 }
 
 // Removes someone who hasn't accepted, which ends their link and frees their address.
-export mutation withdraw(staff: Staff, edit db: State, edit tx: Tx, id: Text) {
+export mutation remove(staff: Staff, edit db: State, edit tx: Tx, id: Text) {
   members.withdraw_invitation(edit tx, id, members.as_staff(staff), database)
+  send_home(edit db, id)
   db.names.remove(id)
 }
 
@@ -85,17 +86,24 @@ export mutation set_role(staff: Staff, edit _db: State, edit tx: Tx, id: Text, r
   members.set_role(edit tx, id, role.rank(), members.as_staff(staff), database)
 }
 
-// For someone who has left. They're signed out and can't sign in, and their rows stay.
+// For someone who has left. They're signed out, and can't sign in.
 export mutation set_disabled(
   staff: Staff,
-  edit _db: State,
+  edit db: State,
   edit tx: Tx,
   id: Text,
   is_disabled: Bool,
 ) {
   if is_disabled {
     members.disable(edit tx, id, members.as_staff(staff), database)
+    send_home(edit db, id)
   } else {
     members.enable(edit tx, id, members.as_staff(staff), database)
   }
+}
+
+fn send_home(edit db: State, id: Str) {
+  if db.pass_held_by(id) is some(number) { db.passes.remove(number) }
+  db.shifts.remove(id)
+  db.leaders.remove(id)
 }

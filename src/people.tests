@@ -1,10 +1,13 @@
-import test_tabs { open_tab }
+import test_tabs { css }
 import server/scenarios { TestClient, anonymous, checkpoint }
 import ./account { address_of, mailed_code, signed_in }
+import ./helpers { holder, new_site }
 import ./main { play }
 import ./people
 import ./reset
 import ./roles { Role }
+import ./passes
+import ./shifts
 
 // Returns someone whom the admin has invited, and their account's id.
 pub fn invited(name: Str, role: Role = :volunteer) -> (TestClient, Text) {
@@ -24,6 +27,7 @@ test "an admin invites someone as a coordinator, demotes them, and disables them
   play(() => {
     (office, since) = (signed_in("admin").open_tab("/account"), checkpoint())
     office.click("People")
+    office.click("Invite someone")
     office.type("Their name", "ann")
     office.type("Their email", "ann@example.com")
     office.type("Their role", "coordinator")
@@ -32,9 +36,15 @@ test "an admin invites someone as a coordinator, demotes them, and disables them
 
     ann = signed_in("ann")
     expect ann.send(Server.people.list()).size == 2
-    office.click("Make ann@example.com volunteer")
+    office.reload()
+    expect office.texts(css("tbody td"))[5..9]
+      == ["ann", "ann@example.com", "coordinator", "Active"]
+    office.click("Manage ann")
+    office.click("Make volunteer")
     expect ann.send(Server.people.list()) fails e and e.kind is :forbidden
-    office.click("Disable ann@example.com")
+    office.click("Manage ann")
+    office.click("Disable")
+    office.click(css("dialog .danger"))
     expect ann.send(Server.people.list()) fails e and e.kind is :signed_out
   })
 }
@@ -56,5 +66,20 @@ test "an admin can disable another, even the first, but not themselves" with sce
     ann.send(Server.people.set_disabled(id_of(ann, "admin"), true))
     expect first.send(Server.people.list()) fails e and e.kind is :signed_out
     expect ann.send(Server.people.set_disabled(ann_id, true)) fails e and e.kind is :forbidden
+  })
+}
+
+test "someone who is disabled stops leading, and loses their pass" with scenarios {
+  play(() => {
+    site = new_site()
+    (lena, ann) = (site.leader("Lena", [site.saw], 1), holder("Ann", site.saw))
+    _ = holder("Bo", site.saw)
+    site.admin.send(Server.people.set_disabled(ann.id, true))
+    expect site.line() == "Bo with Lena"
+    expect site.admin.send(Server.passes.request(ann.id, site.saw)) fails e
+      and e.message == "Ann's account is disabled."
+    site.admin.send(Server.people.set_disabled(lena.id, true))
+    expect site.line() == "Bo must stop"
+    expect site.admin.send(Server.shifts.check_in(lena.id)) fails e and e.kind is :forbidden
   })
 }

@@ -1,76 +1,118 @@
-// The staff's list of accounts. For anyone else the query is refused, and they get the error page.
+// The coordinators' table of everyone who works on the site.
+import fields
+import icons { Icon }
+import extra/data_table { DataTable }
+import widgets/dialog
+import widgets/menus
 import ../../src/account
 import ../../src/people { Person }
 import ../../src/roles { Role }
-import ./layout { Field, Shell }
+import ./layout { Shell }
+import ./people_forms { InviteDialog }
+
+data PersonRow { id: Text, name: Text, email: Text, role: Text, status: Text }
+
+PersonRow is fields.Fields
+
+fn row_for(person: Person) -> PersonRow {
+  PersonRow {
+    id: person.id,
+    name: person.name,
+    email: person.email,
+    role: person.role.name,
+    status: status_of(person),
+  }
+}
+
+fn status_of(person: Person) -> Text {
+  if person.is_disabled { return "Disabled" }
+  if person.is_invited { "Invited" } else { "Active" }
+}
 
 view PeopleScreen() at "/people" in Shell {
   live everyone = await Server.people.list()
   live me = await Server.account.me()
+  var is_inviting = false
 
   <title>"People"</title>
-  <h1>"People"</h1>
-  <ul class="list">
-    for person in @everyone { <PersonRow person={person} is_admin={@me.is_admin}/> }
-  </ul>
-  <h2>"Invite someone"</h2>
-  <form
-    class="card"
-    on.submit={
-      await Server.people.invite(form)
-      form.reset()
-    }
-  >
-    <Field label="Their name" name="name" required autocomplete="off"/>
-    <Field label="Their email" name="email" type="email" required autocomplete="off"/>
-    <label>
-      "Their role"
-      <select name="role">
-        for role in Role.all.filter(it => @me.is_admin or it is :volunteer) key role {
-          <option value={role}>{role.name}</option>
-        }
-      </select>
-    </label>
-    if @me.is_admin {
-      <p class="muted">"An admin can demote or disable any other admin, including you."</p>
-    }
-    <button class="primary">"Invite"</button>
-  </form>
+  <header>
+    <hgroup><h1>"People"</h1><p>"Everyone who can hold a pass or be made a leader."</p></hgroup>
+    <button class="primary" on.click={@is_inviting = true}>"Invite someone"</button>
+  </header>
+  <PeopleTable everyone={@everyone} is_admin={@me.is_admin}/>
+  if @is_inviting {
+    <InviteDialog is_admin={@me.is_admin} on.close={@is_inviting = false}/>
+  }
 }
 
-view PersonRow(person: Person, is_admin: Bool) {
-  <li tabindex="-1">
-    <div>
-      "{person.name} ({person.email})"
-      <small>
-        {person.role.name}
-        if person.is_invited { ", invited" }
-      </small>
-    </div>
-    if person.may_change {
-      for role in Role.all.filter(it => is_admin and it != person.role) key role {
-        <button
-          aria-label="Make {person.email} {role.name}"
-          on.click={await Server.people.set_role(person.id, role)}
-        >
-          "Make {role.name}"
-        </button>
-      }
-      verb = if person.is_disabled { "Enable" } else { "Disable" }
-      <button
-        aria-label="{verb} {person.email}"
-        on.click={await Server.people.set_disabled(person.id, not person.is_disabled)}
-      >
-        {verb}
-      </button>
-      if person.is_invited {
-        <button
-          aria-label="Delete {person.email}"
-          on.click={await Server.people.withdraw(person.id)}
-        >
-          "Delete"
-        </button>
+view PeopleTable(everyone: List<Person>, is_admin: Bool) {
+  live columns = [
+    data_table.column("name", "Name"),
+    data_table.column("email", "Email"),
+    data_table.column("role", "Role", filter: true, cell_class: "capitalized"),
+    data_table.column("status", "Account", filter: true),
+    data_table.actions_column("Actions"),
+  ]
+  live table =
+    data_table.table(everyone.map(row_for), row => row.id, @columns, default_sort: "name")
+
+  <DataTable table={@table} label="Everyone">
+    view cell(row, field) {
+      person = everyone.first_where(it => it.id == row.id) else return
+      match field {
+        "name" => <strong>{row.name}</strong>
+        "actions" => if person.may_change { <PersonMenu person={person} is_admin={is_admin}/> }
+        else => "{@table.cell_text(row, field)}"
       }
     }
-  </li>
+  </DataTable>
+}
+
+view PersonMenu(person: Person, is_admin: Bool) {
+  <menus.Menu class="ghost icon small" aria-label="Manage {person.name}">
+    view label() { <Icon name={icons.ellipsis}/> }
+    for role in Role.all.filter(it => is_admin and it != person.role) key role {
+      <menus.MenuItem on.click={await Server.people.set_role(person.id, role)}>
+        "Make {role.name}"
+      </menus.MenuItem>
+    }
+    if person.is_disabled {
+      <menus.MenuItem on.click={await Server.people.set_disabled(person.id, false)}>
+        "Enable"
+      </menus.MenuItem>
+    } else {
+      <menus.MenuItem on.click={disable(person)}>"Disable"</menus.MenuItem>
+    }
+    if person.is_invited {
+      <menus.MenuItem on.click={remove(person)}>"Remove"</menus.MenuItem>
+    }
+  </menus.Menu>
+}
+
+const leaving_detail = "Any pass of theirs ends now. If they're a leader, they stop being one."
+
+action disable(person: Person) {
+  queue if running
+
+  if await dialog.confirm(
+    "Disable {person.name}?",
+    leaving_detail,
+    accept: "Disable",
+    is_destructive: true,
+  ) {
+    await Server.people.set_disabled(person.id, true)
+  }
+}
+
+action remove(person: Person) {
+  queue if running
+
+  if await dialog.confirm(
+    "Remove {person.name}?",
+    leaving_detail,
+    accept: "Remove",
+    is_destructive: true,
+  ) {
+    await Server.people.remove(person.id)
+  }
 }
