@@ -36,3 +36,4 @@ Who may see and do what
 - Disabling or removing someone ends their pass, checks them out, and takes them off the list of leaders.
 - A page that has lost touch with the server says so, and stops telling its holder to work.
 - Someone who must stop is told on the page, in its title, and by a buzz if their browser allows it. A locked phone gets nothing, so the board asks others to go and tell them.
+- A coordinator can add a walk-in, who has a name but no account, and act for them. The name can't be one that's already listed.

@@ -5,6 +5,7 @@
 // Nothing here sets a password or an address, since whoever can do that can sign in as anyone, and
 // read what's private to them. People choose their own passwords, by a link that's mailed to them.
 import calls
+import unicode
 import server/backend { After, Staff, Tx }
 import server/members
 import server/password_reset
@@ -35,14 +36,23 @@ pub fn check_active(db: State, tx: Tx, id: Str) {
 pub data Person {
   key id: Text,
   name: Text,
-  email: Text,
-  role: Role,
-  is_invited: Bool,
-  is_disabled: Bool,
+  email: Text? = none,  // A walk-in has no account, and so no address.
+  role: Role = :volunteer,
+  is_invited: Bool = false,
+  is_disabled: Bool = false,
   may_change: Bool,
 }
 
 export query list(staff: Staff) -> List<Person> {
+  var everyone = account_holders(staff)
+  for id, name in database.state().names.all().to_map() {
+    if database.members().get(id) is none { everyone.push(Person { id, name, may_change: true }) }
+  }
+
+  everyone
+}
+
+fn account_holders(staff: Staff) -> List<Person> {
   database.members().list().items.map(member => Person {
     id: member.id,
     name: database.state().name_of(member.id),
@@ -53,6 +63,20 @@ export query list(staff: Staff) -> List<Person> {
     may_change: member.role < staff.role
       or (member.role == staff.role and staff.role >= Role.admin.rank() and member.id != staff.id),
   })
+}
+
+// Adds someone who has no phone or no email address. Coordinators then act for them.
+export mutation add_walk_in(_: Staff, edit db: State, edit tx: Tx, name: UserName) -> Text {
+  if db.names.all().values().any(other => unicode.name_key(other) == unicode.name_key(name)) {
+    fail calls.invalid(
+      "That name is already listed. If this is someone else, add an initial.",
+      field: "name",
+    )
+  }
+
+  id = tx.new_id()
+  db.names.insert(id, name)
+  id
 }
 
 // Adds a member, and mails them a link. Until they've used it, inviting them again sends a new one.
@@ -74,9 +98,12 @@ Invitation is backend.Change {
   }
 }
 
-// Removes someone who hasn't accepted, which ends their link and frees their address.
+// Removes a walk-in, or someone who hasn't accepted their invitation.
 export mutation remove(staff: Staff, edit db: State, edit tx: Tx, id: Text) {
-  members.withdraw_invitation(edit tx, id, members.as_staff(staff), database)
+  if tx.members.get(id) is not none {
+    members.withdraw_invitation(edit tx, id, members.as_staff(staff), database)
+  }
+
   send_home(edit db, id)
   db.names.remove(id)
 }

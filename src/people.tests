@@ -1,4 +1,4 @@
-import test_tabs { css }
+import test_tabs { css, role }
 import server/scenarios { TestClient, anonymous, checkpoint }
 import ./account { address_of, mailed_code, signed_in }
 import ./helpers { holder, new_site }
@@ -81,5 +81,33 @@ test "someone who is disabled stops leading, and loses their pass" with scenario
     site.admin.send(Server.people.set_disabled(lena.id, true))
     expect site.line() == "Bo must stop"
     expect site.admin.send(Server.shifts.check_in(lena.id)) fails e and e.kind is :forbidden
+  })
+}
+
+test "a coordinator adds a walk-in, gives them a pass, and removes them" with scenarios, test_tabs {
+  play(() => {
+    site = new_site()
+    (_, desk) = (site.leader("Lena", [site.scaffold], 1), site.admin.open_tab("/people"))
+    desk.click("Add a walk-in")
+    desk.type("Their name", "lena")
+    desk.click("Add")
+    expect desk.has_text(css("dialog"), "That name is already listed.")
+    desk.type("Their name", "Walt")
+    desk.click("Add")
+    expect desk.texts(css("tbody td"))[10..14] == ["Walt", "", "volunteer", "Walk-in"]
+
+    desk.click("Board")
+    desk.click("Give a pass")
+    desk.type("Volunteer", "wa")
+    desk.click(role(:option, "Walt"))
+    desk.type("Tool", "Scaffold")
+    desk.click("Add to the line")
+    expect site.line() == "Walt with Lena"
+
+    desk.click("People")
+    desk.click("Manage Walt")
+    desk.click("Remove")
+    desk.click(css("dialog .danger"))
+    expect site.line() == "" and desk.texts(css("tbody strong")) == ["Admin", "Lena"]
   })
 }

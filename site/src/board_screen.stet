@@ -3,6 +3,7 @@ import ../../src/account
 import ../../src/board { Board }
 import ./connection { ConnectionWarning }
 import ./crews { AwayLeaders, Crews }
+import ./desk { DeskButtons }
 import ./layout { Shell }
 import ./my_pass { MyPass, ToolPicker }
 import ./my_shift { MyShift }
@@ -13,7 +14,10 @@ view BoardScreen() at "/" in Shell {
   live me = await Server.account.me()
 
   <title>"Site board"</title>
-  <header><h1>"Site board"</h1></header>
+  <header>
+    <h1>"Site board"</h1>
+    if @me.is_coordinator { <div class="row"><DeskButtons site={@site}/></div> }
+  </header>
   <ConnectionWarning/>
   <div class="with-side board" class.coordinating={@me.is_coordinator}>
     <div class="board-column">

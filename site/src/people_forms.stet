@@ -33,3 +33,24 @@ pub view InviteDialog(is_admin: Bool, on.close) {
     </form>
   </dialog.Dialog>
 }
+
+pub view WalkInDialog(on.close) {
+  <dialog.Dialog aria-label="New walk-in" on.close={on.close()}>
+    <form
+      on.submit={
+        _ = await Server.people.add_walk_in(form)
+        on.close()
+      }
+    >
+      <h2>"New walk-in"</h2>
+      <p class="muted">
+        "A walk-in has no account. You request their passes, or check them in as a leader, from the board."
+      </p>
+      <Field label="Their name" name="name" required autocomplete="off"/>
+      <footer>
+        <button type="button" on.click={on.close()}>"Cancel"</button>
+        <button class="primary">"Add"</button>
+      </footer>
+    </form>
+  </dialog.Dialog>
+}

@@ -8,7 +8,7 @@ import ../../src/account
 import ../../src/people { Person }
 import ../../src/roles { Role }
 import ./layout { Shell }
-import ./people_forms { InviteDialog }
+import ./people_forms { InviteDialog, WalkInDialog }
 
 data PersonRow { id: Text, name: Text, email: Text, role: Text, status: Text }
 
@@ -18,13 +18,14 @@ fn row_for(person: Person) -> PersonRow {
   PersonRow {
     id: person.id,
     name: person.name,
-    email: person.email,
+    email: person.email else "",
     role: person.role.name,
     status: status_of(person),
   }
 }
 
 fn status_of(person: Person) -> Text {
+  if person.email is none { return "Walk-in" }
   if person.is_disabled { return "Disabled" }
   if person.is_invited { "Invited" } else { "Active" }
 }
@@ -33,13 +34,18 @@ view PeopleScreen() at "/people" in Shell {
   live everyone = await Server.people.list()
   live me = await Server.account.me()
   var is_inviting = false
+  var is_adding = false
 
   <title>"People"</title>
   <header>
     <hgroup><h1>"People"</h1><p>"Everyone who can hold a pass or be made a leader."</p></hgroup>
-    <button class="primary" on.click={@is_inviting = true}>"Invite someone"</button>
+    <div class="row">
+      <button on.click={@is_adding = true}>"Add a walk-in"</button>
+      <button class="primary" on.click={@is_inviting = true}>"Invite someone"</button>
+    </div>
   </header>
   <PeopleTable everyone={@everyone} is_admin={@me.is_admin}/>
+  if @is_adding { <WalkInDialog on.close={@is_adding = false}/> }
   if @is_inviting {
     <InviteDialog is_admin={@me.is_admin} on.close={@is_inviting = false}/>
   }
@@ -83,7 +89,7 @@ view PersonMenu(person: Person, is_admin: Bool) {
     } else {
       <menus.MenuItem on.click={disable(person)}>"Disable"</menus.MenuItem>
     }
-    if person.is_invited {
+    if person.is_invited or person.email is none {
       <menus.MenuItem on.click={remove(person)}>"Remove"</menus.MenuItem>
     }
   </menus.Menu>

@@ -27,5 +27,5 @@ pub view PersonPicker(label: Str, candidates: List<Person>) {
 
 fn distinct_name(person: Person, everyone: [Person]) -> Text {
   is_shared = everyone.count(other => other.name == person.name) > 1
-  if is_shared { "{person.name} ({person.email})" } else { person.name }
+  if is_shared { "{person.name} ({person.email else "walk-in"})" } else { person.name }
 }
