@@ -4,6 +4,7 @@ import server/http
 import ./account
 import ./account_mail
 import ./board
+import ./day
 import ./leaders
 import ./passes
 import ./people
@@ -23,6 +24,7 @@ pub fn config() -> http.Config {
 pub fn add(edit router: backend.Router) {
   account.add_routes(edit router)
   board.add_routes(edit router)
+  day.add_routes(edit router)
   leaders.add_routes(edit router)
   passes.add_routes(edit router)
   people.add_routes(edit router)
@@ -30,6 +32,7 @@ pub fn add(edit router: backend.Router) {
   shifts.add_routes(edit router)
   tools.add_routes(edit router)
   backend.add_sign_out(edit router, database)
+  day.add_jobs(edit router)
   router.background(() => account_mail.send_codes(database))
   router.background(() => account_mail.send_links(database))
 }

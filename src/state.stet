@@ -33,6 +33,12 @@ pub data Shift { started: Moment }
 
 pub fn Shift.ends(self) -> Moment { @started + working_day }
 
+pub data ShiftIndexes { ends: store.Due }
+
+pub ShiftIndexes is store.Indexes<Text, Shift> {
+  fn add_keys(edit self, _id: Text, shift: Shift) { @ends.add(shift.ends()) }
+}
+
 // A pass that isn't covered is paused. If it has lost its cover, it's `must_stop` until someone
 // confirms that the tool is down.
 pub type PassStatus = covered(leader_id: Text) | must_stop | paused
@@ -51,11 +57,12 @@ pub fn Pass.is_watched_by(self, person_id: Str) -> Bool {
   @status is :covered(leader_id) and leader_id == person_id
 }
 
-pub data PassIndexes { holder: store.Index<Text> }
+pub data PassIndexes { holder: store.Index<Text>, ends: store.Due }
 
 pub PassIndexes is store.Indexes<Int, Pass> {
   fn add_keys(edit self, _number: Int, pass: Pass) {
     @holder.add_unique(pass.holder_id)  // Nobody holds two passes.
+    @ends.add(pass.ends())
   }
 }
 
@@ -64,7 +71,8 @@ pub type State {
   pub names: store.Table<Text, UserName> = store.Table(),
   pub tools: store.Table<Text, Tool> = store.Table(),      // by id
   pub leaders: store.Table<Text, Leader> = store.Table(),  // by person id
-  pub shifts: store.Table<Text, Shift> = store.Table(),    // by person id
+  // by person id
+  pub shifts: store.Table<Text, Shift, store.InMemory, ShiftIndexes> = store.Table(),
 
   // The passes that are still open. They're numbered in the order requested, and a number is never
   // used again, so a screen that's out of date can't act on someone's newer pass.

@@ -1,7 +1,10 @@
 // What a coordinator does from the board for other people.
+import calls { Seen }
+import locale
 import widgets/dialog
 import widgets/toasts
-import ../../src/board { Board }
+import ../../src/board { Board, Pass }
+import ../../src/day
 import ../../src/passes
 import ../../src/people
 import ./person_picker { PersonPicker }
@@ -9,11 +12,27 @@ import ./person_picker { PersonPicker }
 pub view DeskButtons(site: Board) {
   var is_giving = false
 
+  if not site.passes.is_empty() or site.leaders.any(leader => leader.is_checked_in) {
+    <button on.click={await close_day(site.passes.filter(pass => pass.status != :paused))}>
+      "Close the day"
+    </button>
+  }
   <button class="primary" disabled={site.tools.is_empty()} on.click={@is_giving = true}>
     "Give a pass"
   </button>
   if @is_giving {
     <GivePassDialog site={site} on.close={@is_giving = false}/>
+  }
+}
+
+fn close_day(take working: List<Pass>) {
+  var detail = "Every leader is checked out, and every pass ends."
+  if not working.is_empty() {
+    detail += " First see that tools are down for {locale.list(working.map(pass => copy pass.holder))}."
+  }
+
+  if await dialog.confirm("Close the day?", detail, accept: "Close it", is_destructive: true) {
+    await Server.day.close(Seen.of(working.map(pass => pass.number)))
   }
 }
 

@@ -91,7 +91,11 @@ fn place_in_line(site: Board, pass: Pass) -> Text {
 pub view ToolPicker(site: Board, my_id: Text) {
   <section class="tool-picker">
     <h2>"Request a pass"</h2>
-    if site.tools.is_empty() { <p class="empty">"No tools have been listed yet."</p> }
+    if site.tools.is_empty() {
+      <p class="empty">"No tools have been listed yet."</p>
+    } else {
+      <p class="muted">"You have no pass right now."</p>
+    }
     for tool in site.tools {
       <button class="plain" on.click={_ = await Server.passes.request(my_id, tool.id)}>
         <ToolIcon kind={tool.kind}/>
