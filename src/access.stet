@@ -2,8 +2,9 @@
 // themselves. An export that's only for coordinators takes `Staff` instead.
 import calls
 import server/backend { User }
+import server/private_rows { Private }
 import ./roles { Role }
-import ./state { Pass, State }
+import ./state { LogEntry, Pass, State }
 
 pub fn is_coordinator(user: User) -> Bool { user.role >= Role.coordinator.rank() }
 pub fn is_admin(user: User) -> Bool { user.role >= Role.admin.rank() }
@@ -46,4 +47,13 @@ pub fn check_confirm(db: State, user: User, pass: Pass) {
   if not may_confirm(db, user, pass) {
     fail calls.forbidden("Only a leader or a coordinator can confirm that for someone else.")
   }
+}
+
+pub const log_owner = "coordinators"
+
+pub fn log_entry(rank: Int, stored: Private<LogEntry>) -> LogEntry? {
+  claim if rank < Role.coordinator.rank() { result is none }
+
+  if rank < Role.coordinator.rank() { return none }
+  copy try stored.read(private_rows.read_as(log_owner))
 }

@@ -51,7 +51,10 @@ fn set_up_users(name: Str) -> Customer {
   Customer {
     people: [user],
     staff: [copy admin, copy clerk],  // They may see every user's data.
-    staff_only: ["/_calls/people/*", "/_calls/day/*", "/_calls/tools/*", "/_calls/leaders/*"],
+    staff_only: [
+      "/_calls/people/*", "/_calls/day/*", "/_calls/site_log/*", "/_calls/tools/*",
+      "/_calls/leaders/*",
+    ],
     refused: [(signed_out, "/_calls/account/me"), (clerk, only_for_admins)],
     leavers: [(leaver, admin.new_call(Server.people.set_disabled(leaver_id, true)))],
   }

@@ -4,7 +4,6 @@ import server/backend { Tx, User }
 import ./access
 import ./state { Shift, State }
 import ./supervision
-import ./tools
 
 export mutation check_in(user: User, edit db: State, edit tx: Tx, id: Text) {
   access.check_shift(user, id)
@@ -39,7 +38,7 @@ export query preview_check_out(user: User, db: State, id: Text) -> List<Handover
     handovers.push(Handover {
       number,
       holder: db.name_of(pass.holder_id),
-      tool: tools.find(db, pass.tool_id).name,
+      tool: db.tool_name(pass.tool_id),
       next_leader: next_id.map(leader_id => db.name_of(leader_id)),
     })
   }

@@ -1,8 +1,10 @@
 // What the server saves, and the rules that it follows. Rows are held in memory, and each change is
 // synced to a log on disk before the reply is sent.
 import server/members
+import server/private_rows { Private }
 import server/saved_state
 import server/store
+import ./log_writer
 import ./roles { Role }
 import ./site_rules
 import ./supervision
@@ -66,6 +68,20 @@ pub PassIndexes is store.Indexes<Int, Pass> {
   }
 }
 
+pub type Event =
+  | checked_in
+  | checked_out
+  | training_changed
+  | requested
+  | covered
+  | moved
+  | stopped
+  | tool_down
+  | ended
+
+// An entry has names as they were at the time, so it outlasts a renaming or a removal.
+pub data LogEntry { person: Text, event: Event, detail: Text, caused_by: Text }
+
 pub type State {
   // By person id. Show these to others, and not email addresses.
   pub names: store.Table<Text, UserName> = store.Table(),
@@ -78,11 +94,15 @@ pub type State {
   // used again, so a screen that's out of date can't act on someone's newer pass.
   pub passes: store.Table<Int, Pass, store.InMemory, PassIndexes> = store.Table(),
   pub last_pass_number: Int = 0,
+
+  pub log: store.Table<(Moment, Text), Private<LogEntry>> = store.Table(),  // by time and id
 }
 
 pub State is store.Tables
 
 pub fn State.name_of(self, person_id: Str) -> Text { @names.get(person_id) else "" }
+
+pub fn State.tool_name(self, tool_id: Str) -> Text { @tools.get(tool_id)?.name else "" }
 
 pub fn State.pass_held_by(self, person_id: Str) -> Int? {
   @passes.find(it => it.holder, person_id).map(((number, _)) => number)
@@ -106,14 +126,15 @@ pub State is saved_state.Stored {
   keeps_jobs = true
   staff_role = Role.coordinator.rank()  // The lowest rank for an export that takes `Staff`.
 
-  // No mutation has to remember to reshuffle, since every change ends here.
-  fn add_to_change(before: State, edit after: State, edit _tx: saved_state.Tx) {
+  // No mutation has to remember to reshuffle or to log, since every change ends here.
+  fn add_to_change(before: State, edit after: State, edit tx: saved_state.Tx) {
     supervision.reshuffle(before, edit after)
+    log_writer.record(before, edit after, edit tx)
   }
 
   // These say who may change what. If one is broken, nothing is saved.
   fn rules(before: State, after: State, edit tx: saved_state.Tx) {
-    State { names, tools, leaders, shifts, passes, last_pass_number } = after
+    State { names, tools, leaders, shifts, passes, last_pass_number, log } = after
     is_coordinator = tx.role >= Role.coordinator.rank()
 
     only_own_name = names.all_changes(before.names, (id, _, _) => id == tx.user_id)
@@ -161,6 +182,9 @@ pub State is saved_state.Stored {
       in_order and last_pass_number >= before.last_pass_number,
     )
     proved require kept_order
+
+    kept_log = tx.keeps_rule("the log is only added to", log.all_old_rows(before.log, _ => false))
+    proved require kept_log
   }
 
   // These look at every open pass, of which there's at most one for each person on the site.

@@ -16,6 +16,7 @@ fn sample_site() -> State {
   site.passes.insert(2, pass_for("ann", status: :covered("lena")))
   site.passes.insert(3, pass_for("bo"))
   site.last_pass_number = 3
+  site.log.insert((Moment.epoch(), "1"), entry_about("Lena"))
   site
 }
 
@@ -23,6 +24,10 @@ const new_shift = Shift { started: Moment.epoch() }
 
 fn pass_for(holder_id: Str, tool_id: Str = "saw", status: PassStatus = :paused) -> Pass {
   Pass { holder_id, tool_id, requested: Moment.epoch(), status }
+}
+
+fn entry_about(person: Str) -> Private<LogEntry> {
+  Private("coordinators", LogEntry { person, event: :checked_in, detail: "", caused_by: person })
 }
 
 fn join_line(edit site: State, holder_id: Str) {
@@ -82,6 +87,13 @@ test "nobody jumps the line, even with a coordinator's help" {
   expect broken_rule("cora", site => site.passes.put(each(1, 3), pass_for("cy"))) == rule
   expect broken_rule("cora", site => site.passes.put(3, pass_for("bo", "drill"))) == rule
   expect broken_rule("cora", site => { site.last_pass_number = 0 }) == rule
+}
+
+test "the log is only added to" {
+  rule = "the log is only added to"
+  key: (Moment, Text) = (Moment.epoch(), "1")
+  expect broken_rule("cora", site => site.log.remove(key)) == rule
+  expect broken_rule("cora", site => site.log.put(key, entry_about("Max"))) == rule
 }
 
 test "a leader who is checked in holds no pass" {

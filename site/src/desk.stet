@@ -32,6 +32,7 @@ fn close_day(take working: List<Pass>) {
   }
 
   if await dialog.confirm("Close the day?", detail, accept: "Close it", is_destructive: true) {
+    // allow(unchecked-edit): This is the copy that the question was worded from.
     await Server.day.close(Seen.of(working.map(pass => pass.number)))
   }
 }
@@ -42,6 +43,7 @@ view GivePassDialog(site: Board, on.close) {
   <dialog.Dialog aria-label="A pass for someone else" on.close={on.close()}>
     <form
       on.submit={
+        // allow(unchecked-edit): This form only adds a pass.
         number = await Server.passes.request(form)
         toasts.show("Pass #{number} is on the board.")
         on.close()

@@ -72,6 +72,9 @@ view CoordinatorLinks() {
     <a href="/people" aria-current={if @screen == "people" { "page" }}>
       <Icon name={icons.users}/>"People"
     </a>
+    <a href="/log" aria-current={if @screen == "log" { "page" }}>
+      <Icon name={icons.scroll_text}/>"Log"
+    </a>
   </nav>
 }
 

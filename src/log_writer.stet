@@ -1,0 +1,83 @@
+// Writes the log by comparing the site before and after each change, so that no mutation can leave
+// something out.
+import server/private_rows { Private }
+import server/saved_state { Tx }
+import ./access
+import ./state { Event, LogEntry, Pass, State }
+
+pub fn record(before: State, edit after: State, edit tx: Tx) {
+  claim identical(after, State { ..old after, log: after.log })
+  claim every key: (Moment, Text) {
+    (old after).log.row(key) is none or identical(after.log.row(key), (old after).log.row(key))
+  }
+
+  caused_by = after.names.get(tx.user_id) else "Time limit"
+  for happening in leader_changes(before, after) + pass_changes(before, after) {
+    person = after.names.get(happening.person_id) else before.name_of(happening.person_id)
+    entry = LogEntry { person, event: happening.event, detail: happening.detail, caused_by }
+    after.log.insert((tx.now, tx.new_id()), Private(access.log_owner, entry))
+  }
+}
+
+data Happening { person_id: Text, event: Event, detail: Text = "" }
+
+fn leader_changes(before: State, after: State) -> List<Happening> {
+  var found = List<Happening>()
+  for person_id in Set.of(before.leaders.all().keys() + after.leaders.all().keys()) {
+    if before.shifts.has(person_id) != after.shifts.has(person_id) {
+      event: Event = if after.shifts.has(person_id) { :checked_in } else { :checked_out }
+      found.push(Happening { person_id, event })
+    }
+
+    if before.leaders.get(person_id) != after.leaders.get(person_id) {
+      found.push(Happening {
+        person_id,
+        event: :training_changed,
+        detail: training(after, person_id),
+      })
+    }
+  }
+
+  found
+}
+
+fn training(site: State, person_id: Str) -> Text {
+  leader = site.leaders.get(person_id) else return "No longer a leader"
+  names = leader.tool_ids.map(id => site.tool_name(id))
+  (names + ["limit {leader.limit}"]).join(", ")
+}
+
+fn pass_changes(before: State, after: State) -> List<Happening> {
+  var found = List<Happening>()
+  for number, pass in before.passes.all().to_map() {
+    if not after.passes.has(number) { found.push(about_pass(before, number, pass, :ended)) }
+  }
+
+  for number, pass in after.passes.all().to_map() {
+    earlier = before.passes.get(number)?.status
+    if earlier is none { found.push(about_pass(after, number, pass, :requested)) }
+    if status_event(earlier else :paused, pass.status) is some(event) {
+      found.push(about_pass(after, number, pass, event))
+    }
+  }
+
+  found
+}
+
+fn status_event(was: state.PassStatus, now: state.PassStatus) -> Event? {
+  if was == now { return none }
+  match now {
+    :covered(_) => if was is :covered(_) { :moved } else { :covered }
+    :must_stop => :stopped
+    :paused => :tool_down
+  }
+}
+
+fn about_pass(site: State, number: Int, pass: Pass, event: Event) -> Happening {
+  var detail = "{site.tool_name(pass.tool_id)} #{number}"
+  if event is :covered | :moved and pass.status is :covered(leader_id) {
+    detail += ", with {site.name_of(leader_id)}"
+  }
+
+  Happening { person_id: pass.holder_id, event, detail }
+}

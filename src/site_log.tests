@@ -1,0 +1,67 @@
+import test_tabs { BrowserTab, css, open_blank_tab }
+import server/scenarios { kill, start, wait }
+import ./account { sign_in_by_form }
+import ./helpers { holder, new_site }
+import ./main { play }
+import ./passes
+
+with scenarios
+
+// Each row without its time, oldest first.
+fn rows(tab: BrowserTab) -> List<Text> {
+  cells = tab.texts(css("tbody td"))
+  List.filled_by(cells.size / 5, row => cells[row * 5 + 1..row * 5 + 5].join(" / ")).reversed()
+}
+
+test "the log tells the story of a pass, and only to coordinators" with test_tabs {
+  play(() => {
+    site = new_site()
+    (lena, ann) = (site.leader("Lena", [site.saw], 1), holder("Ann", site.saw))
+    max = site.leader("Max", [site.saw, site.scaffold], 2)
+    lena.check_out()
+    max.check_out()
+    max.client.send(Server.passes.confirm_tool_down(1))
+    ann.client.send(Server.passes.end(1))
+    tab = site.admin.open_tab("/log")
+    expect rows(tab) == [
+      "Lena / Training changed / Saw, limit 1 / Admin",
+      "Lena / Checked in /  / Lena",
+      "Ann / Requested / Saw #1 / Ann",
+      "Ann / Covered / Saw #1, with Lena / Ann",
+      "Max / Training changed / Saw, Scaffold, limit 2 / Admin",
+      "Max / Checked in /  / Max",
+      "Lena / Checked out /  / Lena",
+      "Ann / Moved / Saw #1, with Max / Lena",
+      "Max / Checked out /  / Max",
+      "Ann / Told to stop / Saw #1 / Max",
+      "Ann / Tool down / Saw #1 / Max",
+      "Ann / Pass ended / Saw #1 / Ann",
+    ]
+
+    today = Server.site_log.for_day(Clock.now() - 1h, Clock.now() + 1h)
+    expect lena.client.send(today) fails e and e.kind is :forbidden
+  })
+}
+
+test "the log is divided into the reader's days" with test_tabs {
+  play(() => {
+    site = new_site()
+    _ = holder("Ann", site.saw)
+    kill()
+    wait(13h)
+    start([])
+
+    // Both are on March 1 in UTC, at 09:00 and 22:00.
+    tab = open_blank_tab()
+    tab.set_time_zone("Asia/Tokyo")
+    tab.visit("/log")
+    sign_in_by_form(tab, "admin", "a-password")
+    expect tab.value("Day") == "2027-03-02"
+    expect rows(tab) == ["Ann / Pass ended / Saw #1 / Time limit"]
+    expect tab.texts(css("tbody td"))[0].starts_with("7:00")
+    tab.type("Day", "2027-03-01")
+    expect rows(tab) == ["Ann / Requested / Saw #1 / Ann"]
+    tab.type("Day", "2027-02-28")
+    expect tab.is_visible("Nothing happened on this day.")
+  })
+}
