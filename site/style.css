@@ -106,3 +106,14 @@ dialog { text-align: start; white-space: normal }
   .tools-down { order: -2 }
   .board:not(.coordinating) .tool-picker { order: -1 }
 }
+
+/* The wall display grows with its screen, so that it can be read from across a room. */
+.wall { display: grid; gap: 1em; padding: 1.25em; font-size: max(1rem, 1.1vw) }
+.wall > header { display: flex; flex-wrap: wrap; align-items: center; justify-content: space-between; gap: 1em }
+.wall h1 { margin: 0; font-size: 1.8em }
+.wall h1 a { text-decoration: none }
+.wall .with-side h2 { font-size: 1.2em }
+.wall small, .wall .badge { font-size: 0.85em }
+.wall .totals { flex: 0 1 36em }
+.wall .tools-down { padding: 1.75em 1em 1em }
+@media (min-width: 60rem) { .wall .with-side { grid-template-columns: minmax(0, 1fr) 26em } }

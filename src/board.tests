@@ -70,6 +70,18 @@ test "a check-out shows everyone who must stop, until each tool is confirmed dow
   })
 }
 
+test "the wall display follows the site, and has no buttons" with test_tabs {
+  play(() => {
+    site = new_site()
+    (lena, _) = (site.leader("Lena", [site.saw], 1), holder("Ann", site.saw))
+    wall = site.admin.open_tab("/wall")
+    expect crew(wall, "Lena") == ["Ann"] and wall.count(css("main button")) == 0
+    lena.check_out()
+    expect becomes_true(2s, () => wall.texts(css(".tools-down strong")) == ["Ann"])
+    expect wall.count(css("main button")) == 0
+  })
+}
+
 // ## A volunteer's own pass
 
 fn request(tab: BrowserTab, tool: Str) { tab.click(css(".tool-picker strong", text: tool)) }

@@ -16,7 +16,10 @@ view BoardScreen() at "/" in Shell {
   <title>"Site board"</title>
   <header>
     <h1>"Site board"</h1>
-    if @me.is_coordinator { <div class="row"><DeskButtons site={@site}/></div> }
+    <div class="row">
+      <a class="button ghost wide-only" href="/wall">"Wall display"</a>
+      if @me.is_coordinator { <DeskButtons site={@site}/> }
+    </div>
   </header>
   <ConnectionWarning/>
   <div class="with-side board" class.coordinating={@me.is_coordinator}>
@@ -45,7 +48,7 @@ view Mine(site: Board, my_id: Text) {
   }
 }
 
-view Totals(site: Board) {
+pub view Totals(site: Board) {
   live working = site.passes.count(pass => pass.status is :covered(_))
   live present = site.leaders.filter(leader => leader.is_checked_in)
 
