@@ -21,6 +21,7 @@ table label(event: Event) -> Str {
   :checked_in       => "Checked in"
   :checked_out      => "Checked out"
   :training_changed => "Training changed"
+  :renamed          => "Renamed"
   :requested        => "Requested"
   :covered          => "Covered"
   :moved            => "Moved"

@@ -65,3 +65,15 @@ test "the log is divided into the reader's days" with test_tabs {
     expect tab.is_visible("Nothing happened on this day.")
   })
 }
+
+test "a change of name shows on the board, and the log keeps the old one" with test_tabs {
+  play(() => {
+    site = new_site()
+    tab = holder("Ann", site.saw).client.open_tab("/account")
+    tab.type("Your name on the board", "Ann B.")
+    tab.click("Change name")
+    expect site.line() == "Ann B. paused"
+    expect rows(site.admin.open_tab("/log"))
+      == ["Ann / Requested / Saw #1 / Ann", "Ann B. / Renamed / Was Ann / Ann B."]
+  })
+}

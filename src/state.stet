@@ -71,6 +71,7 @@ pub PassIndexes is store.Indexes<Int, Pass> {
 pub type Event =
   | checked_in
   | checked_out
+  | renamed
   | training_changed
   | requested
   | covered

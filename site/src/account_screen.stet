@@ -1,12 +1,31 @@
 // A user's own account.
-import ../../src/account
+import editing { Draft }
+import ../../src/account { Me }
 import ./layout { Field, Shell }
 
 view AccountScreen() at "/account" in Shell {
-  var is_changed = false
+  live me = await Server.account.me()
 
   <title>"Your account"</title>
-  <h1>"Your account"</h1>
+  <header><h1>"Your account"</h1><a class="button" href="/">"Back to the board"</a></header>
+  <div class="columns">
+    <NameForm me={@me}/>
+    <PasswordForm/>
+  </div>
+}
+
+view NameForm(me: Me) {
+  var draft = Draft.of(me.name)
+
+  <form class="card" edits={edit @draft} key={me.id} on.submit={await Server.account.rename(form)}>
+    <Field label="Your name on the board" value={edit @draft} required autocomplete="name"/>
+    <button>"Change name"</button>
+  </form>
+}
+
+view PasswordForm() {
+  var is_changed = false
+
   <form
     class="card"
     on.submit={
