@@ -42,22 +42,25 @@ fieldset[name=code] { display: contents }
 
 /* A dialog that's drawn in a table's cell would otherwise inherit the cell's alignment. */
 dialog { text-align: start; white-space: normal }
+label [role=combobox] { width: 100% }
+form.card { align-content: start }
 
 /* The board */
 .board-column { display: grid; grid-template-columns: minmax(0, 1fr); gap: 1.5rem }
 .board section { display: grid; grid-template-columns: minmax(0, 1fr); gap: 0.6rem }
-.board section > *, .crew > *, .pass-list p { margin: 0 }
+.board section > :not(dialog), .crew > *, .pass-list p { margin: 0 }
 .board .empty { padding-block: 1.5rem }
 
 .totals { display: grid; grid-template-columns: repeat(4, 1fr); gap: 0; margin: 0; padding-block: 0.8rem; border-radius: var(--radius); background: #292524; color: #fff }
 .totals div { display: grid; justify-items: center }
 .totals div + div { border-inline-start: 1px solid #fff3 }
-.totals dt { order: 1; font-size: 0.85em; color: #e7e5e4 }
+.totals dt { order: 1; font-size: 0.8em; color: #e7e5e4 }
 .totals dd { margin: 0; font-size: 1.9em; font-weight: 800; line-height: 1.2; color: var(--hold) }
 
 .crews { display: grid; grid-template-columns: repeat(auto-fill, minmax(min(16em, 100%), 1fr)); gap: 1rem }
 .crew { display: flex; flex-direction: column; gap: 0.5rem; padding: 1rem 1rem 0.4rem }
 .crew > header { display: flex; align-items: center; gap: 0.6rem }
+.crew > header > button { flex: none }
 .crew h3 { flex: 1; font-size: 1.1em; overflow-wrap: anywhere }
 .crew-tools { font-size: 0.875em; color: var(--muted-foreground) }
 .load { display: flex; align-items: center; gap: 0.75rem; font-weight: 700; white-space: nowrap }
@@ -94,6 +97,8 @@ dialog { text-align: start; white-space: normal }
 .ticket > header strong { flex: 1 }
 .ticket .tool-icon { background: #0002 }
 .ticket [role=status] h2 { display: flex; align-items: center; gap: 0.4em; margin-block: 0.4rem; font-size: 1.6rem; font-weight: 800; line-height: 1.15 }
+.ticket p + p { margin-top: 0.25rem }
+.ticket p { margin-bottom: 0 }
 .ticket > button { min-height: 3rem; margin-top: 0.4rem; border: 0; background: #fff; color: var(--ink); font-weight: 700 }
 
 .tool-picker button { display: flex; align-items: center; gap: 0.75rem; padding: 0.6rem 0.9rem; border: 1px solid var(--border); border-radius: var(--radius); background: var(--card) }

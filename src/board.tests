@@ -27,6 +27,7 @@ test "an empty board says so" with test_tabs {
     tab = new_site().admin.open_tab("/")
     expect tab.texts(css(".totals dd")) == ["0", "0", "0", "0"]
     expect tab.is_visible("No leader is checked in, so no pass can be used.")
+    expect tab.is_visible("record your leaders")
     expect tab.is_visible("Nobody is waiting.") and tab.count(css(".tools-down")) == 0
   })
 }

@@ -3,7 +3,7 @@ import ../../src/account
 import ../../src/board { Board }
 import ./connection { ConnectionWarning }
 import ./crews { AwayLeaders, Crews }
-import ./desk { DeskButtons }
+import ./desk { DeskButtons, FirstSteps }
 import ./layout { Shell }
 import ./my_pass { MyPass, ToolPicker }
 import ./my_shift { MyShift }
@@ -22,6 +22,7 @@ view BoardScreen() at "/" in Shell {
     </div>
   </header>
   <ConnectionWarning/>
+  if @me.is_coordinator and @site.leaders.is_empty() { <FirstSteps/> }
   <div class="with-side board" class.coordinating={@me.is_coordinator}>
     <div class="board-column">
       <ToolsDown site={@site}/>

@@ -9,6 +9,15 @@ import ../../src/passes
 import ../../src/people
 import ./person_picker { PersonPicker }
 
+pub view FirstSteps() {
+  <p class="alert primary">
+    <span>
+      "To open the site, " <a href="/tools">"list the tools"</a> " that need a pass, and then "
+      <a href="/leaders">"record your leaders"</a> "."
+    </span>
+  </p>
+}
+
 pub view DeskButtons(site: Board) {
   var is_giving = false
 

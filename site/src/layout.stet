@@ -21,7 +21,10 @@ pub view Layout(children: view()) {
 }
 
 // Goes around the screens that need no account.
-pub view Doorway(children: view()) in Layout {
+pub view VisitorLayout(children: view()) in Layout { <Doorway>children()</Doorway> }
+
+// The error page draws this itself, since it only gets the layouts of the screen that it replaces.
+pub view Doorway(children: view()) {
   <main class="flow narrow doorway">
     <hgroup>
       <p class="wordmark"><Icon name={icons.hard_hat}/>"Tool Passes"</p>
