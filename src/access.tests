@@ -1,3 +1,4 @@
+import calls { Edit, Seen }
 import server/access_test { Customer }
 import server/scenarios { TestClient, anonymous }
 import server/two_worlds
@@ -7,6 +8,7 @@ import ./leaders { Training }
 import ./main { play }
 import ./people { invited }
 import ./tools { ToolDetails }
+import ./day
 
 // This fails if a user can see or change what's another's, or use what's only for staff. It finds
 // each export by itself, so only what everyone is meant to share is listed here.
@@ -31,6 +33,10 @@ test "only coordinators can tell what a member's email address is" with scenario
       () => admin.post_call(Server.people.invite("Ann", "ann@example.com", :volunteer)),
       () => admin.post_call(Server.people.invite("Ann", "amy@example.com", :volunteer)),
     )
+
+    // The test can't make up arguments for these two.
+    _ = bo.post_call(Server.day.close(Seen.of(List<Int>())))
+    _ = bo.post_call(Server.leaders.update("lena", Edit.of(Training {}, Training { limit: 1 })))
   })
 }
 

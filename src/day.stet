@@ -38,11 +38,11 @@ pub fn add_jobs(edit router: backend.Router) {
 // This ends them all in one change. Otherwise a server that was off overnight would hand
 // yesterday's passes from one absent leader to the next.
 fn end_overdue(edit db: State, tx: Tx) {
-  for id in db.shifts.all().keys() {
-    if db.shifts.get(id) is some(shift) and shift.ends() <= tx.now { db.shifts.remove(id) }
+  for id, shift in db.shifts.all().to_map() {
+    if shift.ends() <= tx.now { db.shifts.remove(id) }
   }
 
-  for number in db.passes.all().keys() {
-    if db.passes.get(number) is some(pass) and pass.ends() <= tx.now { db.passes.remove(number) }
+  for number, pass in db.passes.all().to_map() {
+    if pass.ends() <= tx.now { db.passes.remove(number) }
   }
 }

@@ -4,6 +4,7 @@ import server/members
 import server/private_rows { Private }
 import server/saved_state
 import server/store
+import ./change_rules
 import ./log_writer
 import ./roles { Role }
 import ./site_rules
@@ -116,8 +117,7 @@ pub const store_options: saved_state.Options = saved_state.Options {
   members: members.Options {
     token_transport: :cookie,
     names: :confirmed_emails,
-    // So that an admin who leaves can be removed by another. Any admin can then demote or disable
-    // the rest, so say that in your README.
+    // So that an admin who leaves can be removed by another.
     top_role: Role.admin.rank(),
   },
 }
@@ -135,53 +135,40 @@ pub State is saved_state.Stored {
 
   // These say who may change what. If one is broken, nothing is saved.
   fn rules(before: State, after: State, edit tx: saved_state.Tx) {
-    State { names, tools, leaders, shifts, passes, last_pass_number, log } = after
+    // A new table won't compile until it's listed here, as a reminder to give it a rule.
+    State { names, tools: _, leaders: _, shifts: _, passes: _, last_pass_number: _, log } = after
     is_coordinator = tx.role >= Role.coordinator.rank()
 
     only_own_name = names.all_changes(before.names, (id, _, _) => id == tx.user_id)
     tx.guard_rule("only a coordinator sets someone else's name", only_own_name or is_coordinator)
 
-    same_setup = tools.all_changes(before.tools, (_, _, _) => false)
-      and leaders.all_changes(before.leaders, (_, _, _) => false)
+    same_setup = change_rules.has_same_setup(before, after)
     kept_setup = tx.keeps_rule(
       "only a coordinator changes the tools or the leaders",
       same_setup or is_coordinator,
     )
     proved require kept_setup
 
-    only_own_shift = shifts.all_changes(before.shifts, (id, old_shift, new_shift) => {
-      id == tx.user_id
-        or (new_shift is none and old_shift is some(shift) and shift.ends() <= tx.now)
-    })
-
-    tx.guard_rule(
+    only_own_shift = change_rules.touches_only_own_shift(before, after, tx)
+    kept_shifts = tx.keeps_rule(
       "only a coordinator checks someone else in or out",
       only_own_shift or is_coordinator,
     )
+    proved require kept_shifts
 
-    only_own_pass = passes.all_changes(
-      before.passes,
-      (_, old_pass, new_pass) => match (old_pass, new_pass) {
-        (none, some(pass)) => pass.holder_id == tx.user_id
-        (some(pass), none) =>
-          pass.holder_id == tx.user_id or pass.is_watched_by(tx.user_id) or pass.ends() <= tx.now
-        else => true
-      },
-    )
-    tx.guard_rule("nobody meddles with someone else's pass", only_own_pass or is_coordinator)
+    only_own_pass = change_rules.touches_only_own_pass(before, after, tx)
+    kept_passes =
+      tx.keeps_rule("nobody meddles with someone else's pass", only_own_pass or is_coordinator)
+    proved require kept_passes
 
-    in_order = passes.all_changes(
-      before.passes,
-      (number, old_pass, new_pass) => match (old_pass, new_pass) {
-        (none, some(_)) => before.last_pass_number < number <= last_pass_number
-        (some(was), some(now)) => was.holder_id == now.holder_id and was.tool_id == now.tool_id
-        else => true
-      },
+    has_witness = change_rules.has_witness_for_tools_down(before, after, tx)
+    tx.guard_rule(
+      "a volunteer can't say that another's tool is down",
+      has_witness or is_coordinator,
     )
-    kept_order = tx.keeps_rule(
-      "nobody jumps the line",
-      in_order and last_pass_number >= before.last_pass_number,
-    )
+
+    in_order = change_rules.keeps_line_in_order(before, after)
+    kept_order = tx.keeps_rule("nobody jumps the line", in_order)
     proved require kept_order
 
     kept_log = tx.keeps_rule("the log is only added to", log.all_old_rows(before.log, _ => false))

@@ -2,7 +2,7 @@
 // rule were weakened or removed.
 
 // Lena and Max may each watch one person with a saw, and only Lena is checked in. She is watching
-// Ann, who has pass 2, while Bo waits with pass 3.
+// Ann, who has pass 2, while Bo, with pass 3, has been told to stop.
 fn sample_site() -> State {
   var site = State {}
   site.tools.insert("saw", Tool { name: "Saw", kind: :saw })
@@ -14,7 +14,7 @@ fn sample_site() -> State {
 
   site.shifts.insert("lena", new_shift)
   site.passes.insert(2, pass_for("ann", status: :covered("lena")))
-  site.passes.insert(3, pass_for("bo"))
+  site.passes.insert(3, pass_for("bo", status: :must_stop))
   site.last_pass_number = 3
   site.log.insert((Moment.epoch(), "1"), entry_about("Lena"))
   site
@@ -80,6 +80,12 @@ test "nobody meddles with someone else's pass" {
   expect broken_rule(each("bo", "cora"), site => site.passes.remove(3)) is none
   expect broken_rule(each("ann", "lena", ""), later: 11h, site => site.passes.remove(3)) == rule
   expect broken_rule("", later: 12h, site => site.passes.remove(3)) is none
+}
+
+test "a volunteer can't say that another's tool is down" {
+  rule = "a volunteer can't say that another's tool is down"
+  expect broken_rule(each("bo", "max", "cora"), site => site.passes.put(3, pass_for("bo"))) is none
+  expect broken_rule("ann", site => site.passes.put(3, pass_for("bo"))) == rule
 }
 
 test "nobody jumps the line, even with a coordinator's help" {

@@ -1,0 +1,44 @@
+// Who may change which rows, and how. `State.rules` refuses any change that breaks one of these,
+// and says which of them a coordinator is let off.
+import server/saved_state { Tx }
+import ./state { State }
+
+pub fn has_same_setup(before: State, after: State) -> Bool {
+  after.tools.all_changes(before.tools, (_, _, _) => false)
+    and after.leaders.all_changes(before.leaders, (_, _, _) => false)
+}
+
+pub fn touches_only_own_shift(before: State, after: State, tx: Tx) -> Bool {
+  after.shifts.all_changes(before.shifts, (id, was, now) => {
+    id == tx.user_id or (now is none and was is some(shift) and shift.ends() <= tx.now)
+  })
+}
+
+pub fn touches_only_own_pass(before: State, after: State, tx: Tx) -> Bool {
+  after.passes.all_changes(before.passes, (_, was, now) => match (was, now) {
+    (none, some(pass)) => pass.holder_id == tx.user_id
+    (some(pass), none) =>
+      pass.holder_id == tx.user_id or pass.is_watched_by(tx.user_id) or pass.ends() <= tx.now
+    else => true  // Anyone's change may reshuffle it.
+  })
+}
+
+// A pass that's merely paused isn't listed under "Tools down", so it takes a witness to get there.
+pub fn has_witness_for_tools_down(before: State, after: State, tx: Tx) -> Bool {
+  before.leaders.has(tx.user_id) or after.passes.all_changes(before.passes, (_, was, now) => {
+    pass = was else return true
+    pass.status is :paused or now?.status != :paused or pass.holder_id == tx.user_id
+  })
+}
+
+pub fn keeps_line_in_order(before: State, after: State) -> Bool {
+  after.last_pass_number >= before.last_pass_number
+    and after.passes.all_changes(
+      before.passes,
+      (number, old_pass, new_pass) => match (old_pass, new_pass) {
+        (none, some(_)) => before.last_pass_number < number <= after.last_pass_number
+        (some(was), some(now)) => was.holder_id == now.holder_id and was.tool_id == now.tool_id
+        else => true
+      },
+    )
+}
