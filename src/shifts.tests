@@ -34,3 +34,20 @@ test "a leader sees whom leaving would stop or move, and that's what happens" wi
     expect tab.texts(css(".shift p")) == ["Ann: Saw, from Max"]
   })
 }
+
+test "each screen shows who is in, how full they are, and who is needed" with test_tabs {
+  play(() => {
+    site = new_site()
+    site.leader("Max", [site.saw], 1).check_out()
+    site.leader("Noor", [site.scaffold], 1).check_out()
+    lena = site.leader("Lena", [site.saw], 3)
+    _ = (holder("Ann", site.saw), holder("Bo", site.scaffold))
+    lena.check_in()  // A second check-in changes nothing.
+
+    tab = lena.client.open_tab("/")
+    expect tab.texts(css(".shift h2")) == ["Watching 1 of 3"]
+    expect tab.texts(css(".away strong, .away .badge")) == ["Max", "Noor", "Needed"]
+    expect site.admin.open_tab("/leaders").texts(css("tbody .status"))
+      == ["Checked in", "Away", "Away"]
+  })
+}
