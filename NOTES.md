@@ -39,3 +39,4 @@ Who may see and do what
 - A coordinator can add a walk-in, who has a name but no account, and act for them. The name can't be one that's already listed.
 - Closing the day checks every leader out and ends every pass. The coordinator is first told who is still working.
 - A pass that ends leaves the board at once, so whoever ends someone else's is asked to see that the tool is down.
+- Anyone can change their own name, and two accounts may share one. The log records the change.
