@@ -163,7 +163,11 @@ test "a phone that has lost its signal stops saying that it's safe to work" with
     wait(15s)
     expect instruction(tab)[0] == "Check with a leader"
     expect tab.count(css(".ticket.go")) == 0 and tab.count(css(".connection-warning")) == 1
+    tab.click("Dismiss")
+    expect instruction(tab)[0] == "Check with a leader"
+
     tab.set_network(:ok)
+    expect becomes_true(15s, () => tab.count(css(".connection-warning")) == 0)
     expect becomes_true(10s, () => instruction(tab)[0] == "Put your tool down")
   })
 }

@@ -2,8 +2,14 @@
 // it's safe to work.
 import icons { Icon }
 import notices
+import ../../src/account
 
-pub live is_behind = notices.all.any(notice => notice.kind is :out_of_date | :saved_but_out_of_date)
+// Stet's own notice can be dismissed while the line is still dead, so this doesn't rest on it
+// alone.
+var is_cut_off = false
+
+pub live is_behind =
+  @is_cut_off or notices.all.any(notice => notice.kind is :out_of_date | :saved_but_out_of_date)
 
 pub view ConnectionWarning() {
   // Following changes takes 40 seconds to notice a dead line, and rests while the tab is hidden.
@@ -11,6 +17,13 @@ pub view ConnectionWarning() {
     loop {
       await sleep(5s)
       Server.refresh()
+      @is_cut_off = not await race(
+        () => await server_answers(),
+        () => {
+          await sleep(8s)
+          false
+        },
+      )
     }
   }
 
@@ -20,4 +33,9 @@ pub view ConnectionWarning() {
       "This board may be out of date. Ask a leader before you use a tool."
     </p>
   }
+}
+
+fn server_answers() -> Bool {
+  _ = await Server.account.me() catch _ { return false }
+  true
 }
