@@ -37,7 +37,9 @@ pub fn keeps_line_in_order(before: State, after: State) -> Bool {
       before.passes,
       (number, old_pass, new_pass) => match (old_pass, new_pass) {
         (none, some(_)) => before.last_pass_number < number <= after.last_pass_number
-        (some(was), some(now)) => was.holder_id == now.holder_id and was.tool_id == now.tool_id
+        (some(was), some(now)) => was.holder_id == now.holder_id
+          and was.tool_id == now.tool_id
+          and was.requested == now.requested
         else => true
       },
     )

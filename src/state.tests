@@ -92,6 +92,8 @@ test "nobody jumps the line, even with a coordinator's help" {
   rule = "nobody jumps the line"
   expect broken_rule("cora", site => site.passes.put(each(1, 3), pass_for("cy"))) == rule
   expect broken_rule("cora", site => site.passes.put(3, pass_for("bo", "drill"))) == rule
+  redated = Pass { ..pass_for("bo"), requested: Moment.epoch() + 1h }
+  expect broken_rule("cora", site => site.passes.put(3, redated)) == rule
   expect broken_rule("cora", site => { site.last_pass_number = 0 }) == rule
 }
 

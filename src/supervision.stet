@@ -26,7 +26,9 @@ pub fn reshuffle(before: State, edit site: State) {
 
 spec fn is_same_request(before: Pass?, after: Pass?) -> Bool {
   match (before, after) {
-    (some(was), some(now)) => was.holder_id == now.holder_id and was.tool_id == now.tool_id
+    (some(was), some(now)) => was.holder_id == now.holder_id
+      and was.tool_id == now.tool_id
+      and was.requested == now.requested
     (none, none) => true
     else => false
   }
