@@ -17,6 +17,7 @@
 .account-link { display: flex; align-items: center; gap: 0.5rem; color: inherit; text-decoration: none }
 
 .doorway > hgroup { margin-top: 8vh; text-align: center }
+.doorway > hgroup p { margin-inline: auto }
 .doorway .wordmark { font-size: 2rem }
 .sign-in { width: 100%; max-width: 24rem; margin-inline: auto }
 .signed-out { visibility: hidden }
@@ -49,7 +50,8 @@ form.card { align-content: start }
 .board-column { display: grid; grid-template-columns: minmax(0, 1fr); gap: 1.5rem }
 .board section { display: grid; grid-template-columns: minmax(0, 1fr); gap: 0.6rem }
 .board section > :not(dialog), .crew > *, .pass-list p { margin: 0 }
-.board .empty { padding-block: 1.5rem }
+.board .empty { max-width: none; padding-block: 1.5rem; border: 1px dashed var(--border); border-radius: var(--radius) }
+main > .alert { max-width: none }
 
 .totals { display: grid; grid-template-columns: repeat(4, 1fr); gap: 0; margin: 0; padding-block: 0.8rem; border-radius: var(--radius); background: #292524; color: #fff }
 .totals div { display: grid; justify-items: center }
