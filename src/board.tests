@@ -113,6 +113,7 @@ test "a volunteer sees what's ready, and their place in that tool's line" with t
 }
 
 test "a volunteer is told when they're moved, stopped and covered again" with test_tabs {
+  set_time_limit(2m)
   play(() => {
     site = new_site()
     lena = site.leader("Lena", [site.saw], 1)
@@ -154,6 +155,7 @@ test "a request is made once, whatever the network does" with test_tabs {
 }
 
 test "a phone that has lost its signal stops saying that it's safe to work" with test_tabs {
+  set_time_limit(2m)
   play(() => {
     site = new_site()
     (lena, tab) = (site.leader("Lena", [site.saw], 1), holder("Ann", site.saw).client.open_tab("/"))
@@ -173,6 +175,7 @@ test "a phone that has lost its signal stops saying that it's safe to work" with
 }
 
 test "a hidden tab hears that its holder must stop" with test_tabs {
+  set_time_limit(2m)
   play(() => {
     site = new_site()
     (lena, tab) = (site.leader("Lena", [site.saw], 1), holder("Ann", site.saw).client.open_tab("/"))

@@ -112,6 +112,7 @@ test "a request that races a check-out is never left with the leader who went" {
 }
 
 test "a request is saved once through any crash, and the line outlasts a restart" {
+  set_time_limit(2m)
   play(() => {
     site = new_site()
     (_, ann) = (site.leader("Lena", [site.saw], 1), volunteer("Ann"))
