@@ -23,6 +23,13 @@ pub fn touches_only_own_pass(before: State, after: State, tx: Tx) -> Bool {
   })
 }
 
+pub fn tells_whoever_loses_cover(before: State, after: State) -> Bool {
+  after.passes.all_changes(before.passes, (_, was, now) => match (was?.status, now?.status) {
+    (some(:covered(_)), some(status)) => status is :covered(_) | :must_stop
+    else => true
+  })
+}
+
 // A pass that's merely paused isn't listed under "Tools down", so it takes a witness to get there.
 pub fn has_witness_for_tools_down(before: State, after: State, tx: Tx) -> Bool {
   before.leaders.has(tx.user_id) or after.passes.all_changes(before.passes, (_, was, now) => {

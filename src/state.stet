@@ -161,11 +161,16 @@ pub State is saved_state.Stored {
       tx.keeps_rule("nobody meddles with someone else's pass", only_own_pass or is_coordinator)
     proved require kept_passes
 
+    are_told = change_rules.tells_whoever_loses_cover(before, after)
+    kept_told = tx.keeps_rule("whoever loses their cover is told to stop", are_told)
+    proved require kept_told
+
     has_witness = change_rules.has_witness_for_tools_down(before, after, tx)
-    tx.guard_rule(
+    kept_witness = tx.keeps_rule(
       "a volunteer can't say that another's tool is down",
       has_witness or is_coordinator,
     )
+    proved require kept_witness
 
     in_order = change_rules.keeps_line_in_order(before, after)
     kept_order = tx.keeps_rule("nobody jumps the line", in_order)

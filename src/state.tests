@@ -82,6 +82,13 @@ test "nobody meddles with someone else's pass" {
   expect broken_rule("", later: 12h, site => site.passes.remove(3)) is none
 }
 
+test "whoever loses their cover is told to stop, even by a coordinator's change" {
+  expect broken_rule(each("lena", "cora"), site => {
+    site.shifts.remove("lena")
+    site.passes.put(2, pass_for("ann", status: :paused))
+  }) == "whoever loses their cover is told to stop"
+}
+
 test "a volunteer can't say that another's tool is down" {
   rule = "a volunteer can't say that another's tool is down"
   expect broken_rule(each("bo", "max", "cora"), site => site.passes.put(3, pass_for("bo"))) is none

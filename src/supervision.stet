@@ -11,6 +11,13 @@ pub fn reshuffle(before: State, edit site: State) {
     is_same_request((old site).passes.row(number), site.passes.row(number))
   }
 
+  // Whoever loses their cover is told to stop, and it never says that a tool is down.
+  claim every number: Int {
+    if site.passes.row(number)?.status == :paused {
+      (old site).passes.row(number)?.status == :paused
+    }
+  }
+
   for number, leader_id in plan(site) {
     pass = site.passes.get(number) else panic("the plan is for the open passes")
     status = next_status(pass.status, leader_id)
