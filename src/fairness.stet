@@ -4,12 +4,12 @@ part of matching
 
 // ## What `cover` promises
 
-spec fn load(plan: [Size?], leader: Int) -> Int {
+pub spec fn load(plan: [Size?], leader: Int) -> Int {
   plan.count(watcher => watcher is some(at) and at == leader)
 }
 
 // Each covered pass has a leader who may supervise its tool, and no leader is over their limit.
-spec fn is_safe(leaders: [Leader], passes: [Pass], plan: [Size?]) -> Bool {
+pub spec fn is_safe(leaders: [Leader], passes: [Pass], plan: [Size?]) -> Bool {
   plan.size <= passes.size
     and (every pass in 0..plan.size {
       if plan[pass] is some(at) {
@@ -20,14 +20,14 @@ spec fn is_safe(leaders: [Leader], passes: [Pass], plan: [Size?]) -> Bool {
 }
 
 // `other` covers `pass` without displacing any earlier one that `plan` covers.
-spec fn makes_room_for(other: [Size?], plan: [Size?], pass: Int) -> Bool {
+pub spec fn makes_room_for(other: [Size?], plan: [Size?], pass: Int) -> Bool {
   0 <= pass < min(plan.size, other.size) and other[pass] is not none and every earlier in 0..pass {
     if plan[earlier] is not none { other[earlier] is not none }
   }
 }
 
 // A pass is only paused if no safe plan at all makes room for it.
-spec fn is_fair(leaders: [Leader], passes: [Pass], plan: [Size?]) -> Bool {
+pub spec fn is_fair(leaders: [Leader], passes: [Pass], plan: [Size?]) -> Bool {
   every pass in 0..plan.size {
     every other: List<Size?> {
       if is_safe(leaders, passes, other) and makes_room_for(other, plan, pass) {

@@ -31,8 +31,9 @@ pub data Handover { key number: Int, holder: Text, tool: Text, next_leader: Text
 export query preview_check_out(user: User, db: State, id: Text) -> List<Handover> {
   access.check_shift(user, id)
   var handovers = List<Handover>()
-  for number, next_id in supervision.plan(db, without: id) {
-    pass = db.passes.get(number) else panic("the plan is for the open passes")
+  next_ids = supervision.plan(db, without: id)
+  for place, (number, pass) in db.passes.all().to_list() {
+    next_id = next_ids[place]
     :covered(current_id) = pass.status else continue
     if next_id == current_id { continue }
     handovers.push(Handover {

@@ -21,9 +21,8 @@ pub fn are_watchers_qualified(site: State) -> Bool {
 
 // Leaders may be swapped in many ways, but there's only one fair choice of which passes to cover.
 pub fn are_covered_in_order(site: State) -> Bool {
-  supervision.plan(site).all((number, leader_id) => {
-    (leader_id is not none) == (site.passes.get(number)?.status is some(:covered(_)))
-  })
+  supervision.plan(site).map(leader_id => leader_id is not none)
+    == site.passes.all().values().map(pass => pass.status is :covered(_))
 }
 
 pub fn are_leaders_hands_free(site: State) -> Bool {

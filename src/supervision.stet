@@ -1,10 +1,16 @@
 // Applies the matching to the leaders who are checked in and the passes that are open.
+part supervision_proofs
+
 import ./matching
+import ./promises { crews, is_fair, is_safe, line }
 import ./state { Pass, PassStatus, State }
 
 // Gives every pass the status that it should have now. `before` still has the names of any leaders
 // whom this change has removed.
 pub fn reshuffle(before: State, edit site: State) {
+  claim is_safe(site, crews(site))
+  claim is_fair(site, crews(site))
+
   // It changes nothing but statuses, so no pass is lost, added, or given another place in line.
   claim identical(site, State { ..old site, passes: site.passes })
   claim every number: Int {
@@ -18,9 +24,23 @@ pub fn reshuffle(before: State, edit site: State) {
     }
   }
 
-  for number, leader_id in plan(site) {
-    pass = site.passes.get(number) else panic("the plan is for the open passes")
-    status = next_status(pass.status, leader_id)
+  watchers = plan(site)
+  open = site.passes.all().to_list()
+  for place, (number, pass) in open {
+    invariant identical(site, State { ..old site, passes: site.passes })
+    invariant site.passes.entries().size == open.size
+    invariant every at in 0..open.size { site.passes.entries()[at].0 == open[at].0 }
+    invariant every at in place..open.size {
+      identical(site.passes.row(open[at].0), some(open[at].1))
+    }
+
+    invariant every at in 0..place {
+      site.passes.row(open[at].0) is some(saved)
+        and saved.tool_id == open[at].1.tool_id
+        and promises.watcher(saved) == watchers[at]
+    }
+
+    status = next_status(pass.status, watchers[place])
     if status == pass.status { continue }
     moved_from = match (pass.status, status) {
       (:covered(last_id), :covered(_)) => some(before.name_of(last_id))
@@ -29,6 +49,10 @@ pub fn reshuffle(before: State, edit site: State) {
 
     site.passes.put(number, Pass { ..pass, status, moved_from })
   }
+
+  prove crews(site) == watchers
+  prove every at in 0..open.size { line(site)[at].tool_id == line(old site)[at].tool_id }
+  prove every other: List<Text?> { is_safe(site, other) == is_safe(old site, other) }
 }
 
 spec fn is_same_request(before: Pass?, after: Pass?) -> Bool {
@@ -49,16 +73,37 @@ fn next_status(status: PassStatus, leader_id: Text?) -> PassStatus {
   if status is :covered(_) { :must_stop } else { status }
 }
 
-// Who should watch each open pass, by its number. `without` names a leader to leave out.
-pub fn plan(site: State, without: Str? = none) -> Map<Int, Text?> {
-  leader_ids = site.shifts.all().keys().filter(id => without != id)
-  watchers = matching.cover(leaders_to_match(site, leader_ids), passes_to_match(site, leader_ids))
-  var by_number = Map<Int, Text?>()
-  for place, number in site.passes.all().keys() {
-    by_number[number] = watchers[place].map(at => copy leader_ids[at])
+// Who should watch each open pass, in the order requested. `without` names a leader to leave out.
+pub fn plan(site: State, without: Str? = none) -> List<Text?> {
+  claim is_safe(site, result)
+  claim if without is none { is_fair(site, result) }
+
+  leader_ids = leaders_present(site, without)
+  (leaders, passes) = (leaders_to_match(site, leader_ids), passes_to_match(site, leader_ids))
+  numbered = matching.cover(leaders, passes)
+  named = numbered.map(watcher => watcher.map(at => copy leader_ids[at]))
+
+  proof safety_carries_over(site, leader_ids, leaders, passes, numbered, named)
+  prove every place in 0..named.size {
+    every other: List<Text?> {
+      if without is none and is_safe(site, other) and promises.makes_room_for(other, named, place) {
+        named[place] is not none
+      }
+    }
+  } by {
+    fairness_carries_over(site, leader_ids, leaders, passes, numbered, named, other, place)
   }
 
-  by_number
+  named
+}
+
+fn leaders_present(site: State, without: Str? = none) -> List<Text> {
+  claim are_distinct(result)
+  claim every id: Text {
+    result.has(id) == (site.shifts.row(id) is not none and without != id)
+  }
+
+  site.shifts.all().keys().filter(id => without != id)
 }
 
 // Whether a pass for this tool would be covered, if it were requested now.
@@ -72,6 +117,8 @@ pub fn has_room_for(site: State, tool_id: Str) -> Bool {
 }
 
 fn leaders_to_match(site: State, leader_ids: [Text]) -> List<matching.Leader> {
+  claim are_same_leaders(site, leader_ids, result)
+
   leader_ids.map(id => match site.leaders.get(id) {
     some(leader) => matching.Leader { tools: leader.tool_ids, limit: leader.limit }
     none => panic("only a leader is checked in")
@@ -79,6 +126,8 @@ fn leaders_to_match(site: State, leader_ids: [Text]) -> List<matching.Leader> {
 }
 
 fn passes_to_match(site: State, leader_ids: [Text]) -> List<matching.Pass> {
+  claim are_same_passes(site, result)
+
   site.passes.all().values().map(pass => matching.Pass {
     tool: pass.tool_id,
     leader: leader_ids.find_where(id => pass.is_watched_by(id)),

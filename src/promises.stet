@@ -1,0 +1,57 @@
+// Rules 1 to 3 of NOTES.md, said of the saved rows. Nothing here runs, and it calls nothing that
+// does, so a slip in the code can't change what's promised.
+//
+// A plan has a leader's id for each place in the line, or none where that pass isn't covered.
+import ./state { Pass, State }
+
+// The open passes, in the order requested.
+pub spec fn line(site: State) -> [Pass] { site.passes.entries().map(entry => entry.1) }
+
+pub spec fn watcher(pass: Pass) -> Text? {
+  if pass.status is :covered(id) { some(id) } else { none }
+}
+
+// The plan that's saved, and so is on the board.
+pub spec fn crews(site: State) -> [Text?] { line(site).map(pass => watcher(pass)) }
+
+pub spec fn load(plan: [Text?], leader_id: Text) -> Int { plan.count(id => id == some(leader_id)) }
+
+pub spec fn may_watch(site: State, leader_id: Text, tool_id: Text) -> Bool {
+  site.shifts.row(leader_id) is not none
+    and site.leaders.row(leader_id) is some(leader)
+    and leader.tool_ids.has(tool_id)
+}
+
+// Rule 1.
+pub spec fn is_within_limits(site: State, plan: [Text?]) -> Bool {
+  every id: Text {
+    if site.leaders.row(id) is some(leader) { load(plan, id) <= leader.limit }
+  }
+}
+
+// Rule 2.
+pub spec fn is_qualified(site: State, plan: [Text?]) -> Bool {
+  plan.size == line(site).size and every place in 0..plan.size {
+    if plan[place] is some(id) { may_watch(site, id, line(site)[place].tool_id) }
+  }
+}
+
+pub spec fn is_safe(site: State, plan: [Text?]) -> Bool {
+  is_within_limits(site, plan) and is_qualified(site, plan)
+}
+
+// `other` covers the pass at `place` without displacing any earlier one that `plan` covers.
+pub spec fn makes_room_for(other: [Text?], plan: [Text?], place: Int) -> Bool {
+  0 <= place < plan.size == other.size and other[place] is not none and every earlier in 0..place {
+    if plan[earlier] is not none { other[earlier] is not none }
+  }
+}
+
+// Rule 3. A pass is only paused if no safe plan at all makes room for it.
+pub spec fn is_fair(site: State, plan: [Text?]) -> Bool {
+  every place in 0..plan.size {
+    every other: List<Text?> {
+      if is_safe(site, other) and makes_room_for(other, plan, place) { plan[place] is not none }
+    }
+  }
+}
