@@ -1,9 +1,12 @@
 // What has to be true of the saved rows. `State.invariants` refuses any change that would leave one
 // of these false.
+import ./promises { crews }
 import ./state { State }
 import ./supervision
 
 pub fn are_within_limits(site: State) -> Bool {
+  claim result == promises.is_within_limits(site, crews(site))
+
   passes = site.passes.all().values()
   site.leaders.all()
     .to_map()
@@ -11,6 +14,8 @@ pub fn are_within_limits(site: State) -> Bool {
 }
 
 pub fn are_watchers_qualified(site: State) -> Bool {
+  claim result == promises.is_qualified(site, crews(site))
+
   site.passes.all().values().all(pass => {
     :covered(id) = pass.status else return true
     site.shifts.has(id)

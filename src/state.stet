@@ -182,14 +182,18 @@ pub State is saved_state.Stored {
 
   // These look at every open pass, of which there's at most one for each person on the site.
   fn invariants(_before: State, after: State, edit checks: saved_state.Checks) {
-    checks.guard_rule(
+    kept_limits = checks.keeps_rule(
       "no leader watches more people than their limit",
       site_rules.are_within_limits(after),
     )
-    checks.guard_rule(
+    proved require kept_limits
+
+    kept_qualified = checks.keeps_rule(
       "a pass is only covered by a qualified leader who is checked in",
       site_rules.are_watchers_qualified(after),
     )
+    proved require kept_qualified
+
     checks.guard_rule(
       "passes are covered in the order requested",
       site_rules.are_covered_in_order(after),
