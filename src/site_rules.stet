@@ -2,7 +2,6 @@
 // of these false.
 import ./promises { crews }
 import ./state { State }
-import ./supervision
 
 pub fn are_within_limits(site: State) -> Bool {
   claim result == promises.is_within_limits(site, crews(site))
@@ -22,12 +21,6 @@ pub fn are_watchers_qualified(site: State) -> Bool {
       and site.leaders.get(id) is some(leader)
       and leader.tool_ids.has(pass.tool_id)
   })
-}
-
-// Leaders may be swapped in many ways, but there's only one fair choice of which passes to cover.
-pub fn are_covered_in_order(site: State) -> Bool {
-  supervision.plan(site).map(leader_id => leader_id is not none)
-    == site.passes.all().values().map(pass => pass.status is :covered(_))
 }
 
 pub fn are_leaders_hands_free(site: State) -> Bool {

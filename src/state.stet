@@ -6,6 +6,7 @@ import server/saved_state
 import server/store
 import ./change_rules
 import ./log_writer
+import ./order_check
 import ./roles { Role }
 import ./site_rules
 import ./supervision
@@ -194,10 +195,12 @@ pub State is saved_state.Stored {
     )
     proved require kept_qualified
 
-    checks.guard_rule(
+    kept_order = checks.keeps_rule(
       "passes are covered in the order requested",
-      site_rules.are_covered_in_order(after),
+      order_check.are_covered_in_order(after),
     )
+    proved require kept_order
+
     checks.guard_rule(
       "a leader who is checked in holds no pass",
       site_rules.are_leaders_hands_free(after),

@@ -147,8 +147,17 @@ test "a pass is only covered by a qualified leader who is checked in" {
 
 test "a pass isn't paused needlessly, or for a later one" {
   var site = sample_site()
-  expect site_rules.are_covered_in_order(site)
+  expect order_check.are_covered_in_order(site)
   site.passes.put(2, pass_for("ann"))
   site.passes.put(3, pass_for("bo", status: each(:paused, :covered("lena"))))
-  expect not site_rules.are_covered_in_order(site)
+  expect not order_check.are_covered_in_order(site)
+}
+
+test "a pass isn't left paused when moving someone would make room for it" {
+  var site = sample_site()
+  site.leaders.put("lena", Leader { tool_ids: ["saw", "drill"], limit: 1 })
+  site.passes.put(3, pass_for("bo", "drill"))
+  expect order_check.are_covered_in_order(site)
+  site.shifts.insert("max", new_shift)
+  expect not order_check.are_covered_in_order(site)
 }

@@ -1,0 +1,109 @@
+// Checks that the saved crews cover the passes in the order requested. It shares no code with the
+// reshuffle, and searches the other way: back from the leaders who have room, to a paused pass.
+part order_check_proofs
+
+import ./promises { crews, is_fair, is_safe, line, load, makes_room_for, may_watch }
+import ./state { Pass, State }
+
+pub fn are_covered_in_order(site: State) -> Bool {
+  claim if is_safe(site, crews(site)) { result == is_fair(site, crews(site)) }
+
+  passes = site.passes.all().values()
+  var full_tools = List<Text>()  // If there's no room for one pass, there's none for a later one.
+  for place, pass in passes {
+    invariant every at in 0..place {
+      if crews(site)[at] is none { has_no_room(site, at, passes[at].tool_id) }
+    }
+
+    invariant every tool_id in full_tools { has_no_room(site, place, tool_id) }
+
+    if pass.status is :covered(_) or full_tools.has(pass.tool_id) { continue }
+    if could_cover(site, passes, place) { return false }
+    full_tools.push(pass.tool_id)
+  }
+
+  true
+}
+
+// Whether some reshuffling would cover the paused pass at `place`, and displace no earlier one.
+fn could_cover(site: State, passes: [Pass], place: Size) -> Bool {
+  proved require identical(passes, line(site)) and passes.size <= longest_list
+  proved require place < passes.size and crews(site)[place] is none
+  claim if result and is_safe(site, crews(site)) { not is_fair(site, crews(site)) }
+  claim if not result { has_no_room(site, place, passes[place].tool_id) }
+
+  // The leaders who have room, or could make some by handing a pass to another of these.
+  var available = leaders_with_room(site, passes, place), done: Size = 0
+  proof room_is_there(site, place, available)
+  while done < available.size {
+    invariant done <= available.size and are_others_full(site, place, available)
+    invariant if is_safe(site, crews(site)) { can_all_make_room(site, place, available) }
+    invariant every at in 0..done {
+      not may_watch(site, available[at], passes[place].tool_id)
+        and relieves_only(site, place, available[at], available)
+    }
+
+    id = copy available[done]
+    tool_ids = tools_on_offer(site, id)
+    if tool_ids.has(passes[place].tool_id) {
+      proof room_makes_it_unfair(site, place, available, id)
+      return true
+    }
+
+    add_relieved(site, passes, place, id, edit available)
+    done += 1
+  }
+
+  proof others_leave_no_room(site, place, passes[place].tool_id, available)
+  false
+}
+
+// Those who would have room, if only the passes before `place` counted.
+fn leaders_with_room(site: State, passes: [Pass], place: Size) -> List<Text> {
+  proved require identical(passes, line(site)) and place <= passes.size
+  claim every id: Text { result.has(id) == has_room(site, crews(site)[..place], id) }
+
+  prove every id: Text {
+    passes[..place].count(pass => pass.status == :covered(id)) == load(crews(site)[..place], id)
+  }
+
+  site.leaders.all().keys().filter(id => {
+    site.leaders.get(id) is some(leader)
+      and passes[..place].count(pass => pass.status is :covered(watcher) and watcher == id)
+        < leader.limit
+  })
+}
+
+// Adds each leader who could hand one of the passes before `place` to the leader `id`.
+fn add_relieved(site: State, passes: [Pass], place: Size, id: Text, edit available: List<Text>) {
+  proved require identical(passes, line(site)) and place < passes.size and available.has(id)
+  claim available.size >= (old available).size
+    and every at, kept in old available { available[at] == kept }
+  claim relieves_only(site, place, id, available)
+  claim if can_all_make_room(site, place, old available) {
+    can_all_make_room(site, place, available)
+  }
+
+  tool_ids = tools_on_offer(site, id)
+  for at in 0..place {
+    invariant available.has(id) and relieves_only(site, at, id, available)
+    invariant available.size >= (old available).size
+      and every i, kept in old available { available[i] == kept }
+    invariant if can_all_make_room(site, place, old available) {
+      can_all_make_room(site, place, available)
+    }
+
+    :covered(watcher) = passes[at].status else continue
+    if tool_ids.has(passes[at].tool_id) and not available.has(watcher) {
+      proof handover_makes_room(site, place, available, id, at, watcher)
+      available.push(watcher)
+    }
+  }
+}
+
+// A leader who isn't checked in has none.
+fn tools_on_offer(site: State, id: Text) -> List<Text> {
+  claim every tool_id: Text { result.has(tool_id) == may_watch(site, id, tool_id) }
+
+  if site.shifts.has(id) and site.leaders.get(id) is some(leader) { leader.tool_ids } else { [] }
+}
