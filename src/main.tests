@@ -17,11 +17,16 @@ pub fn play(scene: fn()) {
 
 // Runs a scene on the data that `earlier_release` saves. The scene has to start the server.
 pub fn play_after(earlier_release: concurrent fn(), scene: fn()) {
-  scenarios.run(main, autostart: false, other_programs: _ => {
-    earlier_release()
-    0
-  }, () => {
-    expect scenarios.run_command("", program: "earlier-release").exit_code == 0
-    scene()
-  })
+  scenarios.run(
+    main,
+    autostart: false,
+    other_programs: _ => {
+      earlier_release()
+      0
+    },
+    () => {
+      expect scenarios.run_command("", program: "earlier-release").exit_code == 0
+      scene()
+    },
+  )
 }

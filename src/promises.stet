@@ -1,5 +1,5 @@
-// Rules 1 to 3 of NOTES.md, said of the saved rows. Nothing here runs, and it calls nothing that
-// does, so a slip in the code can't change what's promised.
+// Rules 1 to 3 and 5 of NOTES.md, said of the saved rows. Nothing here runs, and it calls nothing
+// that does, so a slip in the code can't change what's promised.
 //
 // A plan has a leader's id for each place in the line, or none where that pass isn't covered.
 import ./state { Pass, State }
@@ -24,6 +24,7 @@ pub spec fn may_watch(site: State, leader_id: Text, tool_id: Text) -> Bool {
 
 // Rule 1.
 pub spec fn is_within_limits(site: State, plan: [Text?]) -> Bool {
+  opaque
   every id: Text {
     if site.leaders.row(id) is some(leader) { load(plan, id) <= leader.limit }
   }
@@ -31,6 +32,7 @@ pub spec fn is_within_limits(site: State, plan: [Text?]) -> Bool {
 
 // Rule 2.
 pub spec fn is_qualified(site: State, plan: [Text?]) -> Bool {
+  opaque
   plan.size == line(site).size and every place in 0..plan.size {
     if plan[place] is some(id) { may_watch(site, id, line(site)[place].tool_id) }
   }
@@ -49,9 +51,51 @@ pub spec fn makes_room_for(other: [Text?], plan: [Text?], place: Int) -> Bool {
 
 // Rule 3. A pass is only paused if no safe plan at all makes room for it.
 pub spec fn is_fair(site: State, plan: [Text?]) -> Bool {
+  opaque
   every place in 0..plan.size {
     every other: List<Text?> {
       if is_safe(site, other) and makes_room_for(other, plan, place) { plan[place] is not none }
     }
   }
+}
+
+// Rule 5, apart from the index that gives each person one pass.
+pub spec fn are_leaders_hands_free(site: State) -> Bool {
+  opaque
+  every number: Int {
+    if site.passes.row(number) is some(pass) { site.shifts.row(pass.holder_id) is none }
+  }
+}
+
+pub spec fn are_references_sound(site: State) -> Bool {
+  opaque
+  (every number: Int {
+    if site.passes.row(number) is some(pass) {
+      site.names.row(pass.holder_id) is not none and site.tools.row(pass.tool_id) is not none
+    }
+  })
+    and (every id: Text {
+      if site.shifts.row(id) is not none { site.leaders.row(id) is not none }
+    })
+    and (every id: Text {
+      if site.leaders.row(id) is some(leader) {
+        site.names.row(id) is not none
+          and every tool_id in leader.tool_ids { site.tools.row(tool_id) is not none }
+      }
+    })
+}
+
+pub spec fn is_consistent(site: State) -> Bool {
+  are_leaders_hands_free(site) and are_references_sound(site)
+}
+
+pub proof fn new_site_is_consistent() { claim is_consistent(State {}) }
+
+// The log is written after the reshuffle, and this says that it spoils nothing.
+pub proof fn log_is_ignored(site: State, logged: State) {
+  require identical(logged, State { ..site, log: logged.log })
+  require is_safe(site, crews(site)) and is_fair(site, crews(site))
+  claim is_safe(logged, crews(logged)) and is_fair(logged, crews(logged))
+
+  prove every other: List<Text?> { is_safe(logged, other) == is_safe(site, other) }
 }

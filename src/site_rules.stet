@@ -1,5 +1,6 @@
 // What has to be true of the saved rows. `State.invariants` refuses any change that would leave one
 // of these false.
+import server/saved_state { Checks }
 import ./promises { crews }
 import ./state { State }
 
@@ -23,11 +24,23 @@ pub fn are_watchers_qualified(site: State) -> Bool {
   })
 }
 
-pub fn are_leaders_hands_free(site: State) -> Bool {
+pub fn guard_consistency(site: State, edit checks: Checks) {
+  // So whatever rows a start finds, it only accepts consistent ones.
+  claim if checks.have_passed() { promises.is_consistent(site) }
+
+  checks.guard_rule("a leader who is checked in holds no pass", are_leaders_hands_free(site))
+  checks.guard_rule("whatever a row refers to exists", are_references_sound(site))
+}
+
+fn are_leaders_hands_free(site: State) -> Bool {
+  claim result == promises.are_leaders_hands_free(site)
+
   site.passes.all().values().all(pass => not site.shifts.has(pass.holder_id))
 }
 
-pub fn are_references_sound(site: State) -> Bool {
+fn are_references_sound(site: State) -> Bool {
+  claim result == promises.are_references_sound(site)
+
   site.passes.all()
       .values()
       .all(pass => site.names.has(pass.holder_id) and site.tools.has(pass.tool_id))

@@ -7,6 +7,7 @@ import server/store
 import ./change_rules
 import ./log_writer
 import ./order_check
+import ./promises { is_consistent }
 import ./roles { Role }
 import ./site_rules
 import ./supervision
@@ -131,7 +132,9 @@ pub State is saved_state.Stored {
   // No mutation has to remember to reshuffle or to log, since every change ends here.
   fn add_to_change(before: State, edit after: State, edit tx: saved_state.Tx) {
     supervision.reshuffle(before, edit after)
+    spec reshuffled = after
     log_writer.record(before, edit after, edit tx)
+    proof promises.log_is_ignored(reshuffled, after)
   }
 
   // These say who may change what. If one is broken, nothing is saved.
@@ -179,6 +182,11 @@ pub State is saved_state.Stored {
 
     kept_log = tx.keeps_rule("the log is only added to", log.all_old_rows(before.log, _ => false))
     proved require kept_log
+
+    // So `guard_consistency` never refuses a change either.
+    if not tx.skips_proof {
+      proved require if is_consistent(before) { is_consistent(after) }
+    }
   }
 
   // These look at every open pass, of which there's at most one for each person on the site.
@@ -201,10 +209,6 @@ pub State is saved_state.Stored {
     )
     proved require kept_order
 
-    checks.guard_rule(
-      "a leader who is checked in holds no pass",
-      site_rules.are_leaders_hands_free(after),
-    )
-    checks.guard_rule("whatever a row refers to exists", site_rules.are_references_sound(after))
+    site_rules.guard_consistency(after, edit checks)
   }
 }

@@ -128,7 +128,8 @@ test "whatever a row refers to exists" {
 
 // ## The rules about supervision
 // A change is reshuffled before the rules see it, which would mend these edits. So they're given
-// straight to each rule, as if the reshuffle had a bug. site_rules.tests shows that the server applies them.
+// straight to each rule, as if the reshuffle had a bug. site_rules.tests shows that the server
+// applies them.
 
 test "no leader watches more people than their limit" {
   var site = sample_site()

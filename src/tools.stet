@@ -2,6 +2,7 @@
 import calls { Edit, Seen }
 import unicode
 import server/backend { Staff, Tx }
+import server/store
 import ./state { State }
 
 pub type ToolKind = state.ToolKind
@@ -59,11 +60,37 @@ export mutation remove(_: Staff, edit db: State, seen: Seen<Tool>) {
     fail calls.invalid("{db.name_of(pass.holder_id)} still has a pass for this tool.")
   }
 
-  for person_id in db.leaders.all().keys() {
-    _ = db.leaders.update(person_id, leader => leader.tool_ids.retain(tool_id => tool_id != id))
+  take_off_lists(edit db.leaders, id)
+  db.tools.remove(id)
+}
+
+fn take_off_lists(edit leaders: store.Table<Text, state.Leader>, id: Str) {
+  claim every person_id: Text {
+    is_without(id, (old leaders).row(person_id), leaders.row(person_id))
   }
 
-  db.tools.remove(id)
+  person_ids = leaders.all().keys()
+  for done, person_id in person_ids {
+    invariant every other: Text {
+      if person_ids[..done].has(other) {
+        is_without(id, (old leaders).row(other), leaders.row(other))
+      } else {
+        identical(leaders.row(other), (old leaders).row(other))
+      }
+    }
+
+    _ = leaders.update(person_id, leader => leader.tool_ids.retain(tool_id => tool_id != id))
+  }
+}
+
+spec fn is_without(id: Str, before: state.Leader?, after: state.Leader?) -> Bool {
+  match (before, after) {
+    (some(was), some(now)) => now.limit == was.limit and every tool_id: Text {
+      now.tool_ids.has(tool_id) == (was.tool_ids.has(tool_id) and tool_id != id)
+    }
+    (none, none) => true
+    else => false
+  }
 }
 
 pub fn find(db: State, id: Str) -> state.Tool {
