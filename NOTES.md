@@ -4,7 +4,7 @@
 - **Can someone hold two passes at once,** say for a saw on a scaffold? For now they can't, so a leader's limit counts people and passes alike. A coordinator can list such a pairing as a tool of its own.
 - **May anyone join?** For now, anyone who confirms an email address becomes a volunteer, sees the names on the board, and can take a place in line. Coordinators can disable them. share/joining.stet switches to invitations only.
 - **How long is a working day?** A check-in or a pass that's forgotten ends after 12 hours.
-- **How long should the log be kept?** For now it's kept for good.
+- **How long should the log be kept?** For now it's kept for good, in memory, and any account can add to it without limit. If it ever fills the server's memory, **a check-out that stops or moves many people is refused**: a crew of 10 still gets through, but one of 50 doesn't, or one of 10 with very long names. The cure is to expire old entries, which rule 11 forbids, or to move the log to one of Stet's tables on disk, which are experimental and hard to go back from.
 
 ## Rules that always hold
 Supervision
@@ -30,6 +30,7 @@ Who may see and do what
 - Someone who loses their cover is listed under "Tools down" until it's confirmed that their tool is down, or they're covered again.
 - A paused pass keeps its place, and is covered again without anyone asking.
 - A check-out is never refused for the sake of those being watched. The leader is first shown whom it would stop or move.
+- A server that's short of memory refuses new work, but still saves the end of a pass, that a tool is down, and the check-out of a small crew.
 - Changing a leader's tools or limit takes effect at once, even while they're checked in.
 - A limit is from 1 to 50 people.
 - Two tools can't share a name. A tool can't be removed while someone has a pass for it, and removing it takes it off every leader's list.

@@ -51,3 +51,12 @@ pub fn keeps_line_in_order(before: State, after: State) -> Bool {
       },
     )
 }
+
+// Whether the change ends a shift or a pass, stops someone, or confirms that a tool is down.
+pub fn winds_work_down(before: State, after: State) -> Bool {
+  not (after.shifts.all_changes(before.shifts, (_, _, now) => now is not none)
+    and after.passes.all_changes(
+      before.passes,
+      (_, was, now) => was is none or now?.status is some(:covered(_)),
+    ))
+}

@@ -135,6 +135,9 @@ pub State is saved_state.Stored {
     spec reshuffled = after
     log_writer.record(before, edit after, edit tx)
     proof promises.log_is_ignored(reshuffled, after)
+
+    // A server that's short of memory keeps a little back, which is enough for a small change.
+    if change_rules.winds_work_down(before, after) { tx.allow_when_full() }
   }
 
   // These say who may change what. If one is broken, nothing is saved.

@@ -1,46 +1,10 @@
 // Sends requests 20 at a time to the real server, which has several cores taking them, and then
 // checks half of the leaders out at once.
 import assert from "node:assert/strict";
-import { spawn } from "node:child_process";
-import { once } from "node:events";
-import { mkdtempSync, rmSync } from "node:fs";
-import { createServer } from "node:net";
-import { tmpdir } from "node:os";
-import { setTimeout as sleep } from "node:timers/promises";
+import { admin, atOnce, newCaller, withServer } from "./server.mjs";
 
 const [toolCount, leaderCount, limit, volunteerCount, batchSize] = [10, 40, 6, 400, 20];
-const admin = { email: "admin@example.com", password: "a-long-test-password" };
-const port = await freePort();
-const origin = `http://127.0.0.1:${port}`;
-let cookie = "";
-
-async function freePort() {
-  const probe = createServer().listen(0, "127.0.0.1");
-  await once(probe, "listening");
-  const { port } = probe.address();
-  await once(probe.close(), "close");
-  return port;
-}
-
-async function waitForServer() {
-  for (let tries = 0; tries < 300; tries++) {
-    if (await fetch(`${origin}/healthz`).then((reply) => reply.ok, () => false)) return;
-    await sleep(100);
-  }
-  assert.fail("the server didn't start");
-}
-
-async function call(name, args = {}) {
-  const headers = { origin, cookie, "content-type": "application/json" };
-  const body = JSON.stringify(args);
-  const reply = await fetch(`${origin}/_calls/${name}`, { method: "POST", headers, body });
-  const text = await reply.text();
-  assert.ok(reply.ok, `${name}: ${reply.status} ${text}`);
-  cookie ||= reply.headers.getSetCookie().map((line) => line.split(";")[0]).join("; ");
-  return text && JSON.parse(text);
-}
-
-const atOnce = (count, work) => Promise.all(Array.from({ length: count }, (_, i) => work(i)));
+const call = newCaller();
 
 // Every tool is in demand, so each leader who is present should be exactly full.
 async function expectFullCrews() {
@@ -78,15 +42,4 @@ async function runBusyDay() {
   await expectFullCrews();
 }
 
-const data = mkdtempSync(`${tmpdir()}/crowd-`);
-const env = { PORT: port, DATA: data, ADMIN_EMAIL: admin.email, ADMIN_PASSWORD: admin.password };
-const server = spawn(process.argv[2], [], { env, stdio: "ignore", timeout: 300_000 });
-const exited = once(server, "exit");
-try {
-  await waitForServer();
-  await runBusyDay();
-} finally {
-  server.kill();
-  await exited;
-  rmSync(data, { recursive: true });
-}
+await withServer(process.argv[2], {}, runBusyDay);

@@ -1,0 +1,81 @@
+// Fills the real server's memory with entries in the log. New work is then refused, but a leader
+// with a crew of ten can still check out, and their crew can still put their tools down.
+import assert from "node:assert/strict";
+import { once } from "node:events";
+import { createServer } from "node:net";
+import { createInterface } from "node:readline";
+import { admin, atOnce, newCaller, origin, withServer } from "./server.mjs";
+
+// A mail relay that accepts everything, and announces the first line of each message's body.
+const relay = createServer(async (socket) => {
+  let message = null;
+  socket.write("220 ready\r\n");
+  for await (const line of createInterface({ input: socket, crlfDelay: Infinity })) {
+    if (!message) {
+      if (line === "DATA") message = [];
+      socket.write(message ? "354 go on\r\n" : "250 ok\r\n");
+    } else if (line !== ".") {
+      message.push(line);
+    } else {
+      relay.emit("mail", message[message.indexOf("") + 1]);
+      message = null;
+      socket.write("250 ok\r\n");
+    }
+  }
+});
+
+async function join(name, suffix) {
+  const call = newCaller();
+  const details = { name: name + suffix, email: `${name}@example.com`, password: admin.password };
+  const mail = once(relay, "mail", { signal: AbortSignal.timeout(60_000) });
+  await call("account/join", details);
+  await call("account/join", { ...details, code: (await mail)[0] });
+  return { call, id: (await call("account/me")).id };
+}
+
+// Returns a leader who is watching a full crew, and its first member. The others are walk-ins.
+async function startCrew(desk, name, limit, suffix) {
+  const tool_id = await desk("tools/add", { details: { name } });
+  const [leader, first] = [await join(name, suffix), await join(`${name}0`, suffix)];
+  await desk("leaders/add", { person_id: leader.id, training: { tool_ids: [tool_id], limit } });
+  await leader.call("shifts/check_in", { id: leader.id });
+  await first.call("passes/request", { person_id: first.id, tool_id });
+  await atOnce(limit - 1, async (i) => {
+    const person_id = await desk("people/add_walk_in", { name: `${name}${i + 1}${suffix}` });
+    await desk("passes/request", { person_id, tool_id });
+  });
+  return [leader, first];
+}
+
+async function fillLog({ call, id }) {
+  for (let round = 0; round < 10_000; round++) {
+    await call("shifts/check_out", { id });
+    await call("shifts/check_in", { id });
+  }
+}
+
+async function runFullDay() {
+  const desk = newCaller();
+  await desk("account/sign_in", admin);
+  const [lena, ann] = await startCrew(desk, "lena", 10, " Surname");
+  const [max] = await startCrew(desk, "max", 50, "🔨".repeat(90)); // Long names fill the log sooner.
+  const statusOf = async (number) =>
+    (await desk("board/current")).passes.find((pass) => pass.number === number)?.status;
+
+  await assert.rejects(fillLog(max), /: 507 /);
+  await lena.call("shifts/check_out", { id: lena.id });
+  assert.deepEqual([await statusOf(1), await statusOf(10)], ["must_stop", "must_stop"]);
+  await lena.call("passes/confirm_tool_down", { number: 1 });
+  assert.equal(await statusOf(1), "paused");
+  await ann.call("passes/end", { number: 1 });
+  assert.equal(await statusOf(1), undefined);
+}
+
+await once(relay.listen(0, "127.0.0.1").unref(), "listening");
+const settings = {
+  STET_MEMORY: "256M",
+  SMTP: `127.0.0.1:${relay.address().port}`,
+  MAIL_FROM: "app@example.com",
+  SITE_URL: origin,
+};
+await withServer(process.argv[2], settings, runFullDay);
