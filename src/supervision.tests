@@ -1,82 +1,209 @@
-// Plays random days through the server, and compares the board with a model that does no matching.
-import random
-import server/scenarios { TestClient }
+// Plays random days through the server, and compares it with site_model.tests after every step.
+import calls { Edit, Seen }
+import random { Rng }
+import server/scenarios { TestClient, move_clock, wait }
 import ./account { signed_in }
 import ./board { Board }
+import ./day
+import ./helpers { volunteer }
 import ./leaders { Training }
 import ./main { play }
 import ./passes
-import ./people
+import ./people { invited }
 import ./shifts
+import ./site_model { Model, Status, Step, coordinator }
 import ./tools
 
-// By Hall's theorem, some passes can all be covered just if no set of tools has more of them than
-// there are places with its leaders.
-fn can_cover(now: Board, wanted: [Text]) -> Bool {
-  var tool_sets: List<List<Text>> = [[]]
-  for tool in now.tools { tool_sets += tool_sets.map(set => set + [copy tool.name]) }
+// Any of these may hold a pass, and the first five may be made leaders.
+const cast: List<Text> = [
+  "Lena", "Max", "Noor", "Omar", "Walt", "Ann", "Bo", "Cy", "Di", "Ed", "Flo", "Gus", "Wanda",
+  "Wes", "Will", "Wyn",
+]
 
-  tool_sets.all(set => {
-    able =
-      now.leaders.filter(leader => leader.is_checked_in and leader.tools.any(tool => set.has(tool)))
-    wanted.count(tool => set.has(tool)) <= able.sum(leader => leader.limit)
+fn is_walk_in(name: Str) -> Bool { name.starts_with("W") }
+
+// ## The server's side
+
+// Each of these is by name.
+data Site {
+  clients: Map<Text, TestClient>,
+  ids: Map<Text, Text> = Map(),
+  tool_ids: Map<Text, Text>,
+}
+
+fn open_site() -> Site {
+  (desk, _) = invited(coordinator, :coordinator)
+  desk.send(Server.tools.add_usual())
+  tool_ids = Map.of(desk.send(Server.tools.list()), tool => (Text(tool.details.name), copy tool.id))
+  var site = Site { clients: Map(), tool_ids }
+  site.clients[coordinator] = desk
+  for name in cast { site.admit(name) }
+
+  site
+}
+
+fn Site.desk(self) -> TestClient { @clients[coordinator] }
+
+// Adds someone, or brings them back after they've been removed or disabled.
+fn Site.admit(edit self, name: Str) {
+  if is_walk_in(name) {
+    @ids[name] = @desk().send(Server.people.add_walk_in(name))
+  } else if @ids.get(name) is some(id) {
+    @desk().send(Server.people.set_disabled(id, false))
+    @clients[name] = signed_in(name)
+  } else {
+    worker = volunteer(name)
+    @ids[name] = worker.id
+    @clients[name] = worker.client
+  }
+}
+
+fn Site.send(self, actor: Str, step: Step) {
+  client = @clients[actor]
+  match step {
+    :check_in(name) => client.send(Server.shifts.check_in(@ids[name]))
+    :check_out(name) => client.send(Server.shifts.check_out(@ids[name]))
+    :request(name, tool) => _ = client.send(Server.passes.request(@ids[name], @tool_ids[tool]))
+    :end(pass) => client.send(Server.passes.end(pass.number))
+    :confirm(pass) => client.send(Server.passes.confirm_tool_down(pass.number))
+    :train(name, leader) => {
+      training = Training {
+        tool_ids: leader.tools.map(tool => copy @tool_ids[tool]),
+        limit: leader.limit,
+      }
+
+      match @record_of(name) {
+        some(saved) =>
+          _ = client.send(Server.leaders.update(saved.id, Edit.of(saved.training, training)))
+        none => client.send(Server.leaders.add(training, @ids[name]))
+      }
+    }
+    :remove_leader(name) =>
+      client.send(Server.leaders.remove(Seen.of(@record_of(name) else panic("not a leader"))))
+    :remove_person(name) if is_walk_in(name) => client.send(Server.people.remove(@ids[name]))
+    :remove_person(name) => client.send(Server.people.set_disabled(@ids[name], true))
+    :close_day => {
+      working = client.send(Server.board.current()).passes.filter(pass => pass.status != :paused)
+      client.send(Server.day.close(Seen.of(working.map(pass => pass.number))))
+    }
+    :let_hours_pass(hours) => {
+      move_clock(1h * hours)
+      wait(3s)
+    }
+  }
+}
+
+// Returns false if the server refuses the step. An error of its own, as from a broken rule, fails
+// the test.
+fn Site.accepts(self, actor: Str, step: Step) -> Bool {
+  @send(actor, step) catch refusal {
+    expect refusal.kind is :forbidden | :invalid
+    return false
+  }
+
+  true
+}
+
+fn Site.record_of(self, name: Str) -> leaders.Leader? {
+  copy try @desk().send(Server.leaders.list()).first_where(leader => leader.name == name)
+}
+
+fn status_on(shown: Board, pass: board.Pass) -> Status {
+  match pass.status {
+    :covered(id) =>
+      :watched_by(shown.leaders.first_where(leader => leader.id == id)?.name else "nobody")
+    :must_stop => :must_stop
+    :paused => :paused
+  }
+}
+
+fn watchers_on(shown: Board) -> List<Text?> {
+  shown.passes.map(pass => if status_on(shown, pass) is :watched_by(name) {
+    some(name)
+  } else {
+    none
   })
 }
 
-fn expect_safe_and_fair(now: Board) {
-  var covered = List<Text>()
-  for pass in now.passes {
-    expect (pass.status is :covered(_)) == can_cover(now, covered + [copy pass.tool])
-    if pass.status is :covered(_) { covered.push(pass.tool) }
-  }
+// ## Choosing steps
 
-  for leader in now.leaders {
-    watched = now.passes.filter(pass => pass.status == :covered(leader.id))
-    expect watched.size <= (if leader.is_checked_in { leader.limit } else { 0 })
-    expect watched.all(pass => leader.tools.has(pass.tool))
+fn pick<T: Copy>(choices: [T], edit dice: Rng) -> T { copy choices[dice.below(choices.size)] }
+
+fn random_training(tools: [Text], edit dice: Rng) -> site_model.Leader {
+  drawn = List.filled_by(3, _ => pick(tools, edit dice))
+  site_model.Leader { tools: tools.filter(tool => drawn.has(tool)), limit: 1 + dice.below(3) }
+}
+
+fn random_step(model: Model, tools: [Text], edit dice: Rng) -> Step {
+  leader = pick(cast[..5], edit dice)
+  stopped = model.passes.filter(pass => pass.status is :must_stop)
+  match dice.below(100) {
+    0..=21 => :check_in(leader)
+    22..=32 => :check_out(leader)
+    33..=41 => :train(leader, random_training(tools, edit dice))
+    42..=43 if model.leaders.has(leader) => :remove_leader(leader)
+    44..=47 => :remove_person(pick(cast, edit dice))
+    48..=53 if not model.passes.is_empty() => :end(pick(model.passes, edit dice))
+    54..=55 if not model.passes.is_empty() => :confirm(pick(model.passes, edit dice))
+    56..=65 if not stopped.is_empty() => :confirm(pick(stopped, edit dice))
+    66..=70 => :let_hours_pass(1 + dice.below(6))
+    71 => :close_day
+    else => :request(pick(cast, edit dice), pick(tools, edit dice))
   }
 }
 
-fn take_random_step(desk: TestClient, now: Board, step: Int, edit dice: random.Rng) {
-  if dice.below(2) == 0 {
-    leader = now.leaders[dice.below(now.leaders.size)]
-    desk.send(
-      if leader.is_checked_in {
-        Server.shifts.check_out(leader.id)
-      } else {
-        Server.shifts.check_in(leader.id)
-      }
-    )
-  } else if now.passes.get(dice.below(14)) is some(pass) {
-    desk.send(Server.passes.end(pass.number))
-  } else {
-    person_id = desk.send(Server.people.add_walk_in("Volunteer {step}"))
-    _ = desk.send(Server.passes.request(person_id, now.tools[dice.below(now.tools.size)].id))
+// It's usually someone who has a reason to take the step, and now and then just anyone.
+fn random_actor(step: Step, edit dice: Rng) -> Text {
+  concerned: List<Text> = match step {
+    :check_in(name) | :check_out(name) | :request(name, _) => [name, name, name]
+    :end(pass) if pass.status is :watched_by(name) => [pass.holder, name, name]
+    :end(pass) | :confirm(pass) => [pass.holder, pass.holder, pick(cast[..5], edit dice)]
+    else => [coordinator, coordinator, coordinator]
   }
+
+  actor = pick(concerned + [coordinator, pick(cast, edit dice)], edit dice)
+  if is_walk_in(actor) { coordinator } else { actor }
+}
+
+// ## Comparing
+
+fn expect_same(model: Model, shown: Board) {
+  expect shown.passes.map(
+    pass => (pass.number, copy pass.holder, copy pass.tool, status_on(shown, pass))
+  ) == model.passes.map(pass => (pass.number, copy pass.holder, copy pass.tool, copy pass.status))
+  expect shown.leaders.size == model.leaders.size
+  for leader in shown.leaders {
+    expect model.leaders.get(leader.name)
+      == site_model.Leader { tools: leader.tools, limit: leader.limit }
+    expect leader.is_checked_in == model.shifts.has(leader.name)
+  }
+}
+
+fn take_step(edit site: Site, edit model: Model, actor: Str, step: Step) {
+  is_allowed = model.allows(actor, step)
+  expect site.accepts(actor, step) == is_allowed
+  if is_allowed { model.apply(step) }
+  if is_allowed and step is :remove_person(name) { site.admit(name) }
+
+  shown = site.clients[actor].send(Server.board.current())
+  expect shown.passes.size == model.passes.size
+  model.reshuffle_as(watchers_on(shown))
+  expect_same(model, shown)
 }
 
 test "all day the board is safe and fair, and nobody loses cover untold" with scenarios {
-  set_time_limit(2m)
+  set_time_limit(5m)
   seed: u64 = each(1, 2, 3, 4)
   play(() => {
-    var dice = random.new(seed)
-    desk = signed_in("admin")
-    desk.send(Server.tools.add_usual())
-    all_tools = desk.send(Server.tools.list())
-    for number in 0..5 {
-      tool_ids = List.filled_by(3, _ => copy all_tools[dice.below(all_tools.size)].id)
-      person_id = desk.send(Server.people.add_walk_in("Leader {number}"))
-      desk.send(Server.leaders.add(Training { tool_ids, limit: 1 + dice.below(2) }, person_id))
+    var dice = random.new(seed), site = open_site(), model = Model {}
+    tools = site.tool_ids.keys()
+    for name in cast[..5] {
+      take_step(edit site, edit model, coordinator, :train(name, random_training(tools, edit dice)))
     }
 
-    for step in 0..80 {
-      before = desk.send(Server.board.current())
-      take_random_step(desk, before, step, edit dice)
-      after = desk.send(Server.board.current())
-      expect_safe_and_fair(after)
-      for was in before.passes.filter(pass => pass.status != :paused) {
-        expect not after.passes.any(pass => pass.number == was.number and pass.status is :paused)
-      }
+    for _ in 0..200 {
+      step = random_step(model, tools, edit dice)
+      take_step(edit site, edit model, random_actor(step, edit dice), step)
     }
   })
 }

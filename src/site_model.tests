@@ -1,0 +1,114 @@
+// A plain model of the site, written from NOTES.md. It does no matching, and calls none of the
+// server's code.
+
+pub type Status = watched_by(Text) | must_stop | paused
+
+// People and tools are known by name, and times are whole hours since the start.
+pub data Pass { number: Int, holder: Text, tool: Text, hour: Int, status: Status = :paused }
+pub data Leader { tools: List<Text>, limit: Int }
+
+pub data Model {
+  leaders: Map<Text, Leader> = Map(),
+  shifts: Map<Text, Int> = Map(),  // When each began.
+  passes: List<Pass> = [],
+  last_number: Int = 0,
+  hour: Int = 0,
+}
+
+pub const coordinator = "Cora"
+
+pub type Step =
+  | check_in(Text)
+  | check_out(Text)
+  | request(holder: Text, tool: Text)
+  | end(Pass)
+  | confirm(Pass)
+  | train(Text, Leader)
+  | remove_leader(Text)
+  | remove_person(Text)
+  | close_day
+  | let_hours_pass(Int)
+
+pub fn Model.allows(self, actor: Str, step: Step) -> Bool {
+  is_coordinator = actor == coordinator
+  match step {
+    :check_in(name) =>
+      (is_coordinator or actor == name) and @leaders.has(name) and not @has_pass(name)
+    :check_out(name) => is_coordinator or actor == name
+    :request(name, _) =>
+      (is_coordinator or actor == name) and not @shifts.has(name) and not @has_pass(name)
+    :end(pass) => is_coordinator or actor == pass.holder or pass.status == :watched_by(actor)
+    :confirm(pass) => is_coordinator or actor == pass.holder or @leaders.has(actor)
+    :train(_, _) | :remove_leader(_) | :remove_person(_) | :close_day => is_coordinator
+    :let_hours_pass(_) => true
+  }
+}
+
+fn Model.has_pass(self, name: Str) -> Bool { @passes.any(pass => pass.holder == name) }
+
+// This leaves out the reshuffle.
+pub fn Model.apply(edit self, step: Step) {
+  match step {
+    :check_in(name) => if not @shifts.has(name) { @shifts[name] = @hour }
+    :check_out(name) => _ = @shifts.swap_remove(name)
+    :request(holder, tool) => {
+      @last_number += 1
+      @passes.push(Pass { number: @last_number, holder, tool, hour: @hour })
+    }
+    :end(ended) => @passes.retain(pass => pass != ended)
+    :confirm(confirmed) => {
+      for edit pass in @passes {
+        if pass == confirmed and pass.status is :must_stop { pass.status = :paused }
+      }
+    }
+    :train(name, leader) => @leaders[name] = leader
+    :remove_leader(name) => _ = (@shifts.swap_remove(name), @leaders.swap_remove(name))
+    :remove_person(name) => {
+      @apply(:remove_leader(name))
+      @passes.retain(pass => pass.holder != name)
+    }
+    :close_day => (@shifts, @passes) = (Map(), [])
+    :let_hours_pass(hours) => {
+      now = @hour + hours
+      @hour = now
+      @shifts.retain((_, began) => now - began < 12)
+      @passes.retain(pass => now - pass.hour < 12)
+    }
+  }
+}
+
+// Several reshuffles may be as good as each other. So this takes the one that the server chose, as
+// each pass's leader, and expects it to keep the rules.
+pub fn Model.reshuffle_as(edit self, watchers: [Text?]) {
+  var covered = List<Text>()
+  for place, pass in @passes {
+    expect (watchers[place] is not none) == @can_cover(covered + [copy pass.tool])
+    name = watchers[place] else continue
+    covered.push(pass.tool)
+    expect @shifts.has(name) and @leaders[name].tools.has(pass.tool)
+    expect watchers.count(watcher => watcher == name) <= @leaders[name].limit
+  }
+
+  for place, watcher in watchers {
+    edit pass = @passes[place]
+    if watcher is some(name) {
+      pass.status = :watched_by(name)
+    } else if pass.status is :watched_by(_) {
+      pass.status = :must_stop
+    }
+  }
+}
+
+// By Hall's theorem, some passes can all be covered just if no set of tools has more of them than
+// there are places with its leaders.
+pub fn Model.can_cover(self, wanted: [Text]) -> Bool {
+  var tool_sets: List<List<Text>> = [[]]
+  for tool in Set.of(wanted) { tool_sets += tool_sets.map(set => set + [copy tool]) }
+
+  present = @shifts.keys().map(name => copy @leaders[name])
+  tool_sets.all(set => {
+    places =
+      present.sum(leader => if leader.tools.any(tool => set.has(tool)) { leader.limit } else { 0 })
+    wanted.count(tool => set.has(tool)) <= places
+  })
+}
