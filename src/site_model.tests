@@ -89,6 +89,13 @@ pub fn Model.reshuffle_as(edit self, watchers: [Text?]) {
     expect watchers.count(watcher => watcher == name) <= @leaders[name].limit
   }
 
+  var moves = 0
+  for place, watcher in watchers {
+    if watcher is some(name) { moves += @passes[place].moves_to(name) }
+  }
+
+  expect moves == @fewest_moves(watchers)
+
   for place, watcher in watchers {
     edit pass = @passes[place]
     if watcher is some(name) {
@@ -111,4 +118,84 @@ pub fn Model.can_cover(self, wanted: [Text]) -> Bool {
       present.sum(leader => if leader.tools.any(tool => set.has(tool)) { leader.limit } else { 0 })
     wanted.count(tool => set.has(tool)) <= places
   })
+}
+
+fn Pass.moves_to(self, name: Str) -> Int {
+  if @status is :watched_by(last) and last != name { 1 } else { 0 }
+}
+
+// Tries every way to cover the same passes as `watchers` does.
+fn Model.fewest_moves(self, watchers: [Text?]) -> Int? {
+  present = @shifts.keys()
+  var fewest = Map<List<Int>, Int>()  // By how many places each leader has left.
+  fewest[present.map(name => @leaders[name].limit)] = 0
+  for place, pass in @passes {
+    if watchers[place] is none { continue }
+    for room, moves_so_far in replace(edit fewest, Map()) {
+      for at, name in present {
+        if room[at] == 0 or not @leaders[name].tools.has(pass.tool) { continue }
+        var left = copy room
+        left[at] -= 1
+        moves = moves_so_far + pass.moves_to(name)
+        fewest[left] = min(moves, fewest.get(left) else moves)
+      }
+    }
+  }
+
+  fewest.values().min()
+}
+
+// ## What the log should say
+
+pub data Line { person: Text, event: Text, detail: Text = "" }
+
+pub Line is Ordered
+
+pub fn Model.log_since(self, before: Model) -> List<Line> {
+  var lines = List<Line>()
+  for person in Set.of(before.leaders.keys() + @leaders.keys()) {
+    if @shifts.has(person) != before.shifts.has(person) {
+      lines.push(Line {
+        person,
+        event: if @shifts.has(person) { "Checked in" } else { "Checked out" },
+      })
+    }
+
+    if @leaders.get(person) != before.leaders.get(person) {
+      training = @leaders.get(person).map(it => "{it.tools.join(", ")}, limit {it.limit}")
+      lines.push(Line {
+        person,
+        event: "Training changed",
+        detail: training else "No longer a leader",
+      })
+    }
+  }
+
+  for number in 1..=@last_number {
+    was = before.passes.first_where(pass => pass.number == number)
+    now = @passes.first_where(pass => pass.number == number)
+    pass = now else was else continue
+    detail = "{pass.tool} #{number}"
+    if was is none {
+      lines.push(Line { person: pass.holder, event: "Requested", detail })
+    }
+
+    if now?.status == (was?.status else :paused) { continue }
+    leader = if now?.status is some(:watched_by(name)) { ", with {name}" } else { "" }
+    lines.push(Line {
+      person: pass.holder,
+      event: event_for(was?.status, now?.status),
+      detail: detail + leader,
+    })
+  }
+
+  lines
+}
+
+table event_for(was: Status?, now: Status?) -> Str {
+  _                    | none                 => "Pass ended"
+  some(:watched_by(_)) | some(:watched_by(_)) => "Moved"
+  _                    | some(:watched_by(_)) => "Covered"
+  _                    | some(:must_stop)     => "Told to stop"
+  _                    | some(:paused)        => "Tool down"
 }

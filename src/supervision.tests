@@ -11,7 +11,8 @@ import ./main { play }
 import ./passes
 import ./people { invited }
 import ./shifts
-import ./site_model { Model, Status, Step, coordinator }
+import ./site_log
+import ./site_model { Line, Model, Status, Step, coordinator }
 import ./tools
 
 // Any of these may hold a pass, and the first five may be made leaders.
@@ -131,24 +132,37 @@ fn pick<T: Copy>(choices: [T], edit dice: Rng) -> T { copy choices[dice.below(ch
 
 fn random_training(tools: [Text], edit dice: Rng) -> site_model.Leader {
   drawn = List.filled_by(3, _ => pick(tools, edit dice))
-  site_model.Leader { tools: tools.filter(tool => drawn.has(tool)), limit: 1 + dice.below(3) }
+  site_model.Leader {
+    tools: tools.filter(tool => drawn.has(tool)),
+    limit: pick([1, 1, 2, 2, 3], edit dice),
+  }
 }
 
 fn random_step(model: Model, tools: [Text], edit dice: Rng) -> Step {
   leader = pick(cast[..5], edit dice)
+  watchers = model.passes.filter_map(pass => if pass.status is :watched_by(name) {
+    some(copy name)
+  } else {
+    none
+  })
+
+  busy_leader = pick(watchers + [copy leader], edit dice)
   stopped = model.passes.filter(pass => pass.status is :must_stop)
   match dice.below(100) {
-    0..=21 => :check_in(leader)
-    22..=32 => :check_out(leader)
-    33..=41 => :train(leader, random_training(tools, edit dice))
-    42..=43 if model.leaders.has(leader) => :remove_leader(leader)
-    44..=47 => :remove_person(pick(cast, edit dice))
-    48..=53 if not model.passes.is_empty() => :end(pick(model.passes, edit dice))
-    54..=55 if not model.passes.is_empty() => :confirm(pick(model.passes, edit dice))
-    56..=65 if not stopped.is_empty() => :confirm(pick(stopped, edit dice))
-    66..=70 => :let_hours_pass(1 + dice.below(6))
-    71 => :close_day
-    else => :request(pick(cast, edit dice), pick(tools, edit dice))
+    0..=29 if not model.leaders.has(leader) => :train(leader, random_training(tools, edit dice))
+    0..=29 => :check_in(leader)
+    30..=35 => :check_out(busy_leader)
+    36..=41 => :train(busy_leader, random_training(tools, edit dice))
+    42..=45 if model.leaders.has(busy_leader) => :remove_leader(busy_leader)
+    46..=49 => :remove_person(busy_leader)
+    50..=51 => :remove_person(pick(cast, edit dice))
+    52..=57 if not model.passes.is_empty() => :end(pick(model.passes, edit dice))
+    58..=59 if not model.passes.is_empty() => :confirm(pick(model.passes, edit dice))
+    60..=65 if not stopped.is_empty() => :confirm(pick(stopped, edit dice))
+    66..=69 => :let_hours_pass(1 + dice.below(8))
+    70 => :close_day
+    71..=72 => :request(leader, pick(tools, edit dice))
+    else => :request(pick(cast[5..], edit dice), pick(tools, edit dice))
   }
 }
 
@@ -177,10 +191,33 @@ fn expect_same(model: Model, shown: Board) {
       == site_model.Leader { tools: leader.tools, limit: leader.limit }
     expect leader.is_checked_in == model.shifts.has(leader.name)
   }
+
+  in_use = model.passes.filter(pass => pass.status is :watched_by(_)).map(pass => copy pass.tool)
+  for tool in shown.tools {
+    expect (tool.outlook is :has_room) == model.can_cover(in_use + [copy tool.name])
+  }
 }
 
-fn take_step(edit site: Site, edit model: Model, actor: Str, step: Step) {
+// Those who have been stopped or moved, as a check-out's preview would list them.
+fn handovers(before: Model, after: Model) -> List<shifts.Handover> {
+  before.passes.filter_map(was => {
+    now = try after.passes.first_where(pass => pass.number == was.number)
+    if was.status is not :watched_by(_) or was.status == now.status { return none }
+    next_leader = if now.status is :watched_by(name) { some(copy name) } else { none }
+    some(shifts.Handover { number: now.number, holder: now.holder, tool: now.tool, next_leader })
+  })
+}
+
+// Returns what the step added to the log.
+fn take_step(edit site: Site, edit model: Model, actor: Str, step: Step) -> List<Line> {
+  wait(1s)  // So that the log's times tell one step from the next.
+  (before, start) = (copy model, Clock.now() - 500ms)
   is_allowed = model.allows(actor, step)
+  var foretold = List<shifts.Handover>()
+  if is_allowed and step is :check_out(name) {
+    foretold = site.clients[actor].send(Server.shifts.preview_check_out(site.ids[name]))
+  }
+
   expect site.accepts(actor, step) == is_allowed
   if is_allowed { model.apply(step) }
   if is_allowed and step is :remove_person(name) { site.admit(name) }
@@ -189,21 +226,58 @@ fn take_step(edit site: Site, edit model: Model, actor: Str, step: Step) {
   expect shown.passes.size == model.passes.size
   model.reshuffle_as(watchers_on(shown))
   expect_same(model, shown)
+  if step is :check_out(_) { expect handovers(before, model) == foretold }
+  if step is :request(_, _) | :end(_) | :confirm(_) | :check_in(_) {
+    expect handovers(before, model).all(handover => handover.next_leader is not none)
+  }
+
+  entries = site.desk().send(Server.site_log.for_day(start, start + 24h))
+  lines = entries.map(it => Line { person: it.person, event: it.event, detail: it.detail })
+  expect lines.sorted() == model.log_since(before).sorted()
+  cause = if step is :let_hours_pass(_) { "Time limit" } else { actor }
+  expect entries.all(entry => entry.caused_by == cause)
+  lines
 }
 
-test "all day the board is safe and fair, and nobody loses cover untold" with scenarios {
+// A day on which any of these never happened would show little.
+type Sighting =
+  | stop_by_check_out
+  | stop_by_new_training
+  | stop_by_removed_leader
+  | stop_by_removed_person
+  | stop_by_time_limit
+  | pass_ended_by_time_limit
+  | move_to_make_room
+  | tool_down
+  | day_closed
+
+table sighting(step: Step, event: Str) -> Sighting? {
+  :check_out(_)      | "Told to stop" => :stop_by_check_out
+  :train(_, _)       | "Told to stop" => :stop_by_new_training
+  :remove_leader(_)  | "Told to stop" => :stop_by_removed_leader
+  :remove_person(_)  | "Told to stop" => :stop_by_removed_person
+  :let_hours_pass(_) | "Told to stop" => :stop_by_time_limit
+  :let_hours_pass(_) | "Pass ended"   => :pass_ended_by_time_limit
+  :request(_, _)     | "Moved"        => :move_to_make_room
+  :confirm(_)        | "Tool down"    => :tool_down
+  :close_day         | "Pass ended"   => :day_closed
+  _                  | _              => none
+}
+
+test "all day the board and the log agree with the model" with scenarios {
   set_time_limit(5m)
   seed: u64 = each(1, 2, 3, 4)
   play(() => {
     var dice = random.new(seed), site = open_site(), model = Model {}
-    tools = site.tool_ids.keys()
-    for name in cast[..5] {
-      take_step(edit site, edit model, coordinator, :train(name, random_training(tools, edit dice)))
+    var unseen = Set.of(Sighting.all)
+    for count in 0..2000 {
+      if count >= 400 and unseen.size == 0 { break }
+      step = random_step(model, site.tool_ids.keys(), edit dice)
+      for line in take_step(edit site, edit model, random_actor(step, edit dice), step) {
+        if sighting(step, line.event) is some(seen) { _ = unseen.swap_remove(seen) }
+      }
     }
 
-    for _ in 0..200 {
-      step = random_step(model, tools, edit dice)
-      take_step(edit site, edit model, random_actor(step, edit dice), step)
-    }
+    expect unseen == Set<Sighting>()
   })
 }
