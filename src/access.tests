@@ -3,12 +3,16 @@ import server/access_test { Customer }
 import server/scenarios { TestClient, anonymous }
 import server/two_worlds
 import ./account { joined, signed_in }
-import ./helpers { Worker }
+import ./helpers { Worker, new_site }
 import ./leaders { Training }
 import ./main { play }
 import ./people { invited }
 import ./tools { ToolDetails }
 import ./day
+import ./shifts
+import ./site_log
+import ./reset
+import ./passes
 
 // This fails if a user can see or change what's another's, or use what's only for staff. It finds
 // each export by itself, so only what everyone is meant to share is listed here.
@@ -33,11 +37,35 @@ test "only coordinators can tell what a member's email address is" with scenario
       () => admin.post_call(Server.people.invite("Ann", "ann@example.com", :volunteer)),
       () => admin.post_call(Server.people.invite("Ann", "amy@example.com", :volunteer)),
     )
-
-    // The test can't make up arguments for these two.
-    _ = bo.post_call(Server.day.close(Seen.of(List<Int>())))
-    _ = bo.post_call(Server.leaders.update("lena", Edit.of(Training {}, Training { limit: 1 })))
+    try_awkward_writes(bo)
   })
+}
+
+test "only coordinators can tell what's in the log, or even how much" with scenarios {
+  set_time_limit(5m)
+  two_worlds.run(play, worlds => {
+    site = new_site()
+    (lena, max) = (site.leader("Lena", [site.saw], 1), site.leader("Max", [site.scaffold], 1))
+    lena.check_out()
+    (bo, bo_id) = invited("Bo")
+    _ = bo.send(Server.passes.request(bo_id, site.scaffold))
+
+    // A shift that's over leaves no trace but its entries.
+    _ = worlds.secretly(owner: site.admin, outsiders: [max.client, bo, anonymous()], () => {
+      site.admin.send(Server.shifts.check_in(lena.id))
+      site.admin.post_call(Server.shifts.check_out(lena.id))
+    })
+
+    today = Server.site_log.for_day(Clock.now() - 1h, Clock.now() + 1h)
+    for client in [site.admin, max.client, bo] { _ = client.post_call(today) }
+    for client in [max.client, bo, anonymous()] { try_awkward_writes(client) }
+  })
+}
+
+// `two_worlds` can't make up arguments for these.
+fn try_awkward_writes(outsider: TestClient) {
+  _ = outsider.post_call(Server.day.close(Seen.of(List<Int>())))
+  _ = outsider.post_call(Server.leaders.update("lena", Edit.of(Training {}, Training { limit: 1 })))
 }
 
 // List what a lower role may use after `except`, so that a route that's added later is refused too.

@@ -15,10 +15,14 @@ import server/saved_state
 import ./access
 import ./people
 import ./routes
+import ./site_log
 import ./state { database }
 
 // Only this one function can look inside a saved entry of the log.
 claim never uses private_rows.read_as except [access.log_entry]
+
+// That believes whatever rank it's given, so only the coordinators' query may call it.
+claim never uses access.log_entry except [site_log.for_day]
 
 fn main() {
   system.private_file_modes()  // so that this machine's other users can't read what it saves
