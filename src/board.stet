@@ -42,12 +42,24 @@ pub data Tool { key id: Text, name: Text, kind: ToolKind, outlook: Outlook, wait
 pub data Board { passes: List<Pass>, leaders: List<Leader>, tools: List<Tool> }
 
 export query current(user: User, db: State) -> Board {
+  claim if succeeds { shows_every_pass(db, user, result.passes) }
+
   all_tools = tools.by_name(db)
   leaders = db.leaders.all().map(row => shown_leader(db, user, all_tools, row.key(), row.value()))
   Board {
-    passes: db.passes.all().map(row => shown_pass(db, user, row.key(), row.value())),
+    passes: db.passes.all().to_list().map(((number, pass)) => shown_pass(db, user, number, pass)),
     leaders: leaders.sorted_by(leader => unicode.name_key(leader.name)),
     tools: all_tools.map(tool => shown_tool(db, tool)),
+  }
+}
+
+// They're in order and have their saved statuses, so whoever has to stop is sent word of it.
+spec fn shows_every_pass(db: State, user: User, shown: [Pass]) -> Bool {
+  shown.size == db.passes.entries().size and every place, entry in db.passes.entries() {
+    shown[place].number == entry.0
+      and shown[place].status == entry.1.status
+      and shown[place].tool_id == entry.1.tool_id
+      and shown[place].is_mine == (entry.1.holder_id == user.id)
   }
 }
 
