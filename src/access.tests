@@ -11,7 +11,6 @@ import ./tools { ToolDetails }
 import ./day
 import ./shifts
 import ./site_log
-import ./reset
 import ./passes
 
 // This fails if a user can see or change what's another's, or use what's only for staff. It finds

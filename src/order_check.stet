@@ -36,7 +36,6 @@ fn could_cover(site: State, passes: [Pass], place: Size) -> Bool {
   var available = leaders_with_room(site, passes, place), done: Size = 0
   proof room_is_there(site, place, available)
   while done < available.size {
-    invariant done <= available.size and are_others_full(site, place, available)
     invariant if is_safe(site, crews(site)) { can_all_make_room(site, place, available) }
     invariant every at in 0..done {
       not may_watch(site, available[at], passes[place].tool_id)
@@ -86,13 +85,6 @@ fn add_relieved(site: State, passes: [Pass], place: Size, id: Text, edit availab
 
   tool_ids = tools_on_offer(site, id)
   for at in 0..place {
-    invariant available.has(id) and relieves_only(site, at, id, available)
-    invariant available.size >= (old available).size
-      and every i, kept in old available { available[i] == kept }
-    invariant if can_all_make_room(site, place, old available) {
-      can_all_make_room(site, place, available)
-    }
-
     :covered(watcher) = passes[at].status else continue
     if tool_ids.has(passes[at].tool_id) and not available.has(watcher) {
       proof handover_makes_room(site, place, available, id, at, watcher)

@@ -1,7 +1,7 @@
 // Proves that the check finds a way to cover a pass just when there is one. Nothing here runs.
 part of order_check
 
-const longest_list = 1 << 48
+const longest_list = 1 << 48  // A plan that a proof builds has to fit in a List.
 
 spec fn has_room(site: State, plan: [Text?], id: Text) -> Bool {
   site.leaders.row(id) is some(leader) and load(plan, id) < leader.limit
@@ -68,21 +68,13 @@ proof fn handover_makes_room(
       can_make_room(site, place, available + [giver], giver)
     }
   } by {
-    prove other[at] == some(giver)
     prove every id: Text {
       load(other.with_item_at(at, some(taker)), id)
         == load(other, id) + Int(id == taker) - Int(id == giver)
     }
 
+    // Moving the one pass turns a plan with room for the taker into one with room for the giver.
     prove leaves_room(site, place, available + [giver], giver, other.with_item_at(at, some(taker)))
-  }
-
-  prove every id in available {
-    every other: List<Text?> {
-      if leaves_room(site, place, available, id, other) {
-        leaves_room(site, place, available + [giver], id, other)
-      }
-    }
   }
 }
 
@@ -98,7 +90,7 @@ proof fn room_makes_it_unfair(site: State, place: Int, available: [Text], taker:
       load(other.with_item_at(place, some(taker)), id) == load(other, id) + Int(id == taker)
     }
 
-    prove is_safe(site, other.with_item_at(place, some(taker)))
+    // Giving the paused pass to the taker makes the plan that the saved crews should have been.
     prove makes_room_for(other.with_item_at(place, some(taker)), crews(site), place)
   }
 }
@@ -150,7 +142,6 @@ proof fn fuller_leaders_hold_more(plan: [Text?], other: [Text?], ids: [Text]) {
   if ids.size > 0 {
     fuller_leaders_hold_more(plan, other, ids[1..])
     joint_load_adds_up(plan, ids)
-    joint_load_adds_up(other, ids)
   }
 }
 

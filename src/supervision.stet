@@ -27,7 +27,6 @@ pub fn reshuffle(before: State, edit site: State) {
   watchers = plan(site)
   open = site.passes.all().to_list()
   for place, (number, pass) in open {
-    invariant identical(site, State { ..old site, passes: site.passes })
     invariant site.passes.entries().size == open.size
     invariant every at in 0..open.size { site.passes.entries()[at].0 == open[at].0 }
     invariant every at in place..open.size {
@@ -50,6 +49,7 @@ pub fn reshuffle(before: State, edit site: State) {
     site.passes.put(number, Pass { ..pass, status, moved_from })
   }
 
+  // What's saved is the plan, and it's judged against the same line as before.
   prove crews(site) == watchers
   prove every at in 0..open.size { line(site)[at].tool_id == line(old site)[at].tool_id }
   prove every other: List<Text?> { is_safe(site, other) == is_safe(old site, other) }

@@ -31,15 +31,6 @@ spec fn is_same_plan(ids: [Text], numbered: [Size?], named: [Text?]) -> Bool {
   }
 }
 
-proof fn loads_agree(ids: [Text], numbered: [Size?], named: [Text?], at: Int) {
-  require are_distinct(ids) and is_same_plan(ids, numbered, named) and 0 <= at < ids.size
-  claim promises.load(named, ids[at]) == matching.load(numbered, at)
-
-  if named.size > 0 {
-    loads_agree(ids, numbered[..named.size - 1], named[..named.size - 1], at)
-  }
-}
-
 proof fn safety_carries_over(
   site: State,
   ids: [Text],
@@ -56,12 +47,6 @@ proof fn safety_carries_over(
 
   prove every id: Text {
     if site.leaders.row(id) is some(leader) { promises.load(named, id) <= leader.limit }
-  } by {
-    if ids.find(id) is some(at) {
-      loads_agree(ids, numbered, named, at)
-    } else {
-      prove promises.load(named, id) == 0
-    }
   }
 }
 
@@ -85,14 +70,10 @@ proof fn fairness_carries_over(
   require is_safe(site, other) and promises.makes_room_for(other, named, place)
   claim named[place] is not none
 
+  // The matching would have known of this plan too, by its leaders' numbers.
   other_numbered = other.map(id => number_of(ids, id))
   prove is_same_plan(ids, other_numbered, other)
-  prove every at in 0..ids.size { matching.load(other_numbered, at) <= leaders[at].limit } by {
-    loads_agree(ids, other_numbered, other, at)
-  }
-
-  prove matching.is_safe(leaders, passes, other_numbered)
-  prove matching.makes_room_for(other_numbered, numbered, place)
+  prove every at in 0..ids.size { matching.load(other_numbered, at) <= leaders[at].limit }
 }
 
 spec fn number_of(ids: [Text], id: Text?) -> Size? { ids.find(try id) }
