@@ -19,26 +19,39 @@ To check a change, run `stet prove --thorough` and `stet test --thorough --scrip
 
 ## How sure the rules are
 
-**Proved**
-- Whatever leaders and passes the matching is given, its plan puts no leader over their limit, and puts each covered pass with a leader who may supervise its tool.
-- It pauses a pass only if no such plan at all covers it along with the earlier passes that are covered.
-- No call lets anyone jump the line, changes a pass's holder or tool, or rewrites the log.
+**Proved of every change,** whichever call or job makes it
+- In the saved crews, no leader is over their limit, and each covered pass has a leader who is checked in and may supervise its tool.
+- A pass is paused only if no such crews at all could cover it along with the earlier passes that are covered.
+- A pass that loses its cover, and hasn't ended, is marked to stop. Only a change by its holder, a leader or a coordinator can make it merely paused.
+- Nobody jumps the line, a pass never changes its holder or tool, and the log is never rewritten.
+- A leader who is checked in holds no pass, and no pass, shift or leader's record names a person or a tool that's gone.
 - Only a coordinator can change the tools or the leaders, request a pass for someone else, or check someone else in. Until its 12 hours are up, a shift can only be ended by its leader or a coordinator, and a pass by its holder, its leader or a coordinator.
 
-**Checked on every change,** which isn't saved if the check fails
-- The saved crews are within their limits, and their leaders are qualified and checked in. Feeding the saved rows to the matching, and saving its answer, isn't proved.
-- The passes that are covered are those that the matching chooses.
-- Nobody holds two passes or leads while holding one, and a volunteer can't say that another's tool is down.
+The server still checks all of that on every change, and it's proved that none of those checks refuses one. The checks of the rows are also proved to say just what their rules do, and the server won't start on rows from another release that fail them.
+
+**Proved of what's sent**
+- The board's query gives every open pass, in order and with its saved status.
+- The log makes no difference to the three queries that a volunteer or a leader can use, or to their refusals. Only the coordinators' query can open an entry.
+
+**Where the proofs stop**
+- They're about calls that finish. That the matching always does, with no panic, is only tested.
+- They take the store's word for its tables, and the server library's for who is calling.
+- They don't cover memory or the disk. A server that has run short of either can refuse a check-out (see the open questions in NOTES.md).
+- They end at the server's reply, so what the page draws is only tested.
+
+**Only checked on every change,** which isn't saved if the check fails
+- Nobody holds two passes, and only a coordinator sets someone else's name.
 
 **Only tested**
-- That the matching finishes, and moves as few people as it can, against a model that tries every plan.
-- That the server gives it the passes in order, over random days, against a model that does no matching.
-- Requests at the same moment, lost replies, crashes, restarts, the 12-hour limit, and a site of 400 volunteers.
-- That only coordinators see the log and email addresses, what the log says, and all that the page shows. The buzz hasn't been tried on a real phone.
+- That the matching moves as few people as it can, against a model that tries every plan.
+- Random days against a model of the whole site. People check in and out, and request, end and confirm passes, while a coordinator changes and removes leaders, removes people and closes the day, and the 12 hours run out. Each step has to be accepted or refused as the rules say. The board, the number of moves, the log, a check-out's preview and each tool's room then have to agree with the model.
+- Requests at the same moment, lost replies, crashes, restarts, a site of 400 volunteers, and a small crew's check-out when memory is full.
+- That a visitor sees nothing, that only admins give out roles, and that no reply to anyone but a coordinator gives away an email address, nor a mutation's the log.
+- All that the page shows. The buzz hasn't been tried on a real phone.
 
 ## Reading the code
 
-Start at src/state.stet, which has the data and its rules. src/matching.stet decides who watches whom, src/fairness.stet says what it promises, and src/supervision.stet applies it after every change. src/access.stet says who may do what. The screens are in site/src/.
+Start at src/state.stet, which has the data and its rules. src/promises.stet says what has to be true of the saved crews. src/matching.stet decides who watches whom, src/supervision.stet applies that after every change, and src/site_rules.stet and src/order_check.stet check the result without it. src/access.stet says who may do what. The screens are in site/src/.
 
 The page uses Stet's look, data tables, dialogs, menus, comboboxes, toasts, tooltips and icons. It leaves out extra/sortable, since nobody may reorder the line or the crews by hand; tabs and panes, since each screen has an address and has to fit a phone; and shortcuts, since most people here have no keyboard.
 
