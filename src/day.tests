@@ -1,9 +1,15 @@
 import test_tabs { css }
-import server/scenarios { kill, start, wait }
+import server/scenarios { kill, move_clock, start, wait }
 import ./helpers { holder, new_site }
 import ./main { play }
 
 with scenarios
+
+// Jumps ahead, and lets the server end whatever is then overdue.
+fn skip(time: Duration) {
+  move_clock(time)
+  wait(3s)
+}
 
 test "closing the day names who is still working, and then clears the board" with test_tabs {
   play(() => {
@@ -38,6 +44,22 @@ test "a forgotten check-in and a forgotten pass each end after 12 hours" {
     expect site.line() == "Ann must stop"
     wait(1h)
     expect site.line() == ""
+  })
+}
+
+test "someone who is still working after 12 hours stays on the board, and is told to stop" {
+  play(() => {
+    site = new_site()
+    _ = holder("Ann", site.saw)
+    skip(4h)
+    (lena, _) = (site.leader("Lena", [site.saw], 1), holder("Bo", site.saw))
+    skip(9h)
+    expect site.line() == "Ann with Lena, Bo paused"
+    lena.check_out()
+    skip(59m)
+    expect site.line() == "Ann must stop, Bo paused"
+    skip(1m)
+    expect site.line() == "Bo paused"
   })
 }
 
