@@ -30,6 +30,15 @@ pub fn tells_whoever_loses_cover(before: State, after: State) -> Bool {
   })
 }
 
+// Whoever ends a pass sees to it that the tool is down, which a clock can't do.
+pub fn has_witness_for_ended_work(before: State, after: State, tx: Tx) -> Bool {
+  after.passes.all_changes(before.passes, (_, was, now) => match (was, now) {
+    (some(pass), none) if pass.status is :covered(leader_id) =>
+      tx.user_id == pass.holder_id or tx.user_id == leader_id
+    else => true
+  })
+}
+
 // A pass that's merely paused isn't listed under "Tools down", so it takes a witness to get there.
 pub fn has_witness_for_tools_down(before: State, after: State, tx: Tx) -> Bool {
   before.leaders.has(tx.user_id) or after.passes.all_changes(before.passes, (_, was, now) => {

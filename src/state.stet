@@ -172,6 +172,13 @@ pub State is saved_state.Stored {
     kept_told = tx.keeps_rule("whoever loses their cover is told to stop", are_told)
     proved require kept_told
 
+    is_seen_off = change_rules.has_witness_for_ended_work(before, after, tx)
+    kept_seen_off = tx.keeps_rule(
+      "nobody who is working leaves the board unnoticed",
+      is_seen_off or is_coordinator,
+    )
+    proved require kept_seen_off
+
     has_witness = change_rules.has_witness_for_tools_down(before, after, tx)
     kept_witness = tx.keeps_rule(
       "a volunteer can't say that another's tool is down",

@@ -89,6 +89,11 @@ test "whoever loses their cover is told to stop, even by a coordinator's change"
   }) == "whoever loses their cover is told to stop"
 }
 
+test "nobody who is working leaves the board unnoticed, however old their pass is" {
+  expect broken_rule(each("ann", "lena", "cora"), site => site.passes.remove(2)) is none
+  expect broken_rule(each("max", ""), later: 100h, site => site.passes.remove(2)) is not none
+}
+
 test "a volunteer can't say that another's tool is down" {
   rule = "a volunteer can't say that another's tool is down"
   expect broken_rule(each("bo", "max", "cora"), site => site.passes.put(3, pass_for("bo"))) is none
