@@ -3,7 +3,7 @@
 ## Open questions for the owner
 - **Can someone hold two passes at once,** say for a saw on a scaffold? For now they can't, so a leader's limit counts people and passes alike. A coordinator can list such a pairing as a tool of its own.
 - **May anyone join?** For now, anyone who confirms an email address becomes a volunteer, sees the names on the board, and can take a place in line. Coordinators can disable them. share/joining.stet switches to invitations only.
-- **How long is a working day?** A check-in or a pass that's forgotten ends after 12 hours. A pass ends then even if it's in use, and leaves the board without being listed under "Tools down". Should it be listed first?
+- **How long is a working day?** A check-in that's forgotten ends after 12 hours. So does a pass, but never while it's covered, or within an hour of losing its cover. So on a site that always has a leader in, someone has to end a forgotten pass by hand.
 - **How long should the log be kept?** For now it's kept for good, in memory, and any account can add to it without limit. If it ever fills the server's memory, **a check-out that stops or moves many people is refused**: a crew of 10 still gets through, but one of 50 doesn't, or one of 10 with very long names. The cure is to expire old entries, which rule 11 forbids, or to move the log to one of Stet's tables on disk, which are experimental and hard to go back from.
 
 ## Rules that always hold
@@ -26,6 +26,7 @@ Who may see and do what
 Stopping
 
 12. Someone who loses their cover is listed under "Tools down" until it's confirmed that their tool is down, they're covered again, or their pass ends.
+13. A pass that's in use is only ended by a person, and never by the clock.
 
 ## Other rules that a user would notice
 - A reshuffle moves as few people to another leader as it can.

@@ -25,7 +25,7 @@ To check a change, run `stet prove --thorough` and `stet test --thorough --scrip
 - A pass that loses its cover, and hasn't ended, is marked to stop. Only a change by its holder, a leader or a coordinator can make it merely paused.
 - Nobody jumps the line, a pass never changes its holder or tool, and the log is never rewritten.
 - A leader who is checked in holds no pass, and no pass, shift or leader's record names a person or a tool that's gone.
-- Only a coordinator can change the tools or the leaders, request a pass for someone else, or check someone else in. Until its 12 hours are up, a shift can only be ended by its leader or a coordinator, and a pass by its holder, its leader or a coordinator.
+- Only a coordinator can change the tools or the leaders, request a pass for someone else, or check someone else in. Until its 12 hours are up, a shift can only be ended by its leader or a coordinator, and a pass by its holder, its leader or a coordinator. That goes for an older pass too, while it's covered and for an hour after the time that's saved for its last stop. Saving the right time is only tested.
 
 The server still checks all of that on every change, and it's proved that none of those checks refuses one. The checks of the rows are also proved to say just what their rules do, and the server won't start on rows from another release that fail them.
 

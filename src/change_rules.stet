@@ -18,7 +18,7 @@ pub fn touches_only_own_pass(before: State, after: State, tx: Tx) -> Bool {
   after.passes.all_changes(before.passes, (_, was, now) => match (was, now) {
     (none, some(pass)) => pass.holder_id == tx.user_id
     (some(pass), none) =>
-      pass.holder_id == tx.user_id or pass.is_watched_by(tx.user_id) or pass.ends() <= tx.now
+      pass.holder_id == tx.user_id or pass.is_watched_by(tx.user_id) or pass.is_overdue(tx.now)
     else => true  // Anyone's change may reshuffle it.
   })
 }

@@ -43,6 +43,6 @@ fn end_overdue(edit db: State, tx: Tx) {
   }
 
   for number, pass in db.passes.all().to_map() {
-    if pass.ends() <= tx.now { db.passes.remove(number) }
+    if pass.is_overdue(tx.now) { db.passes.remove(number) }
   }
 }

@@ -4,7 +4,15 @@
 pub type Status = watched_by(Text) | must_stop | paused
 
 // People and tools are known by name, and times are whole hours since the start.
-pub data Pass { number: Int, holder: Text, tool: Text, hour: Int, status: Status = :paused }
+pub data Pass {
+  number: Int,
+  holder: Text,
+  tool: Text,
+  hour: Int,
+  status: Status = :paused,
+  last_watched: Int? = none,
+}
+
 pub data Leader { tools: List<Text>, limit: Int }
 
 pub data Model {
@@ -71,10 +79,21 @@ pub fn Model.apply(edit self, step: Step) {
     :let_hours_pass(hours) => {
       now = @hour + hours
       @hour = now
+      for edit pass in @passes {
+        if pass.status is :watched_by(name) { pass.last_watched = min(now, @shifts[name] + 12) }
+      }
+
       @shifts.retain((_, began) => now - began < 12)
-      @passes.retain(pass => now - pass.hour < 12)
+      @end_forgotten_passes()
     }
   }
+}
+
+pub fn Model.end_forgotten_passes(edit self) {
+  now = @hour
+  @passes.retain(pass => {
+    now - pass.hour < 12 or pass.status is :watched_by(_) or pass.last_watched == now
+  })
 }
 
 // Several reshuffles may be as good as each other. So this takes the one that the server chose, as
@@ -100,6 +119,7 @@ pub fn Model.reshuffle_as(edit self, watchers: [Text?]) {
     edit pass = @passes[place]
     if watcher is some(name) {
       pass.status = :watched_by(name)
+      pass.last_watched = @hour
     } else if pass.status is :watched_by(_) {
       pass.status = :must_stop
     }

@@ -33,10 +33,18 @@ pub data Leader { tool_ids: List<Text>, limit: Limit }
 // forgotten pass be first in tomorrow's line. So each ends by itself after this long.
 const working_day = 12h
 
+// Someone who has been told to stop stays on the board this long, so that word can reach them.
+const time_to_stop = 1h
+
 // A leader has one of these for as long as they're checked in.
 pub data Shift { started: Moment }
 
-pub fn Shift.ends(self) -> Moment { @started + working_day }
+// The rules about ending a shift or a pass rest on each `ends`, so those have claims of their own.
+pub fn Shift.ends(self) -> Moment {
+  claim result == @started + 12h
+
+  @started + working_day
+}
 
 pub data ShiftIndexes { ends: store.Due }
 
@@ -53,10 +61,22 @@ pub data Pass {
   tool_id: Text,
   requested: Moment,
   status: PassStatus = :paused,
-  moved_from: Text? = none,  // The name of its last leader, if it came straight from them.
+  moved_from: Text? = none,      // The name of its last leader, if it came straight from them.
+  last_stopped: Moment? = none,  // When it last lost its cover.
 }
 
-pub fn Pass.ends(self) -> Moment { @requested + working_day }
+// A pass that's in use doesn't end by itself, since nobody would be told to stop its holder.
+pub fn Pass.ends(self) -> Moment? {
+  claim (result is none) == (@status is :covered(_))
+  claim if result is some(end) { end >= @requested + 12h }
+  claim if result is some(end) and @last_stopped is some(stop) { end >= stop + 1h }
+
+  if @status is :covered(_) { return none }
+  stopped = @last_stopped else return @requested + working_day
+  max(@requested + working_day, stopped + time_to_stop)
+}
+
+pub fn Pass.is_overdue(self, now: Moment) -> Bool { @ends() is some(end) and end <= now }
 
 pub fn Pass.is_watched_by(self, person_id: Str) -> Bool {
   @status is :covered(leader_id) and leader_id == person_id
@@ -131,7 +151,7 @@ pub State is saved_state.Stored {
 
   // No mutation has to remember to reshuffle or to log, since every change ends here.
   fn add_to_change(before: State, edit after: State, edit tx: saved_state.Tx) {
-    supervision.reshuffle(before, edit after)
+    supervision.reshuffle(before, edit after, tx.now)
     spec reshuffled = after
     log_writer.record(before, edit after, edit tx)
     proof promises.log_is_ignored(reshuffled, after)

@@ -5,9 +5,9 @@ import ./matching
 import ./promises { crews, is_fair, is_safe, line }
 import ./state { Pass, PassStatus, State }
 
-// Gives every pass the status that it should have now. `before` still has the names of any leaders
-// whom this change has removed.
-pub fn reshuffle(before: State, edit site: State) {
+// Gives every pass the status that it should have now. `before` still has the names and shifts of
+// any leaders whom this change has removed.
+pub fn reshuffle(before: State, edit site: State, now: Moment) {
   claim is_safe(site, crews(site))
   claim is_fair(site, crews(site))
 
@@ -46,7 +46,12 @@ pub fn reshuffle(before: State, edit site: State) {
       else => none
     }
 
-    site.passes.put(number, Pass { ..pass, status, moved_from })
+    last_stopped = match (pass.status, status) {
+      (:covered(last_id), :must_stop) => some(end_of_cover(before, last_id, now))
+      else => pass.last_stopped
+    }
+
+    site.passes.put(number, Pass { ..pass, status, moved_from, last_stopped })
   }
 
   // What's saved is the plan, and it's judged against the same line as before.
@@ -71,6 +76,13 @@ fn next_status(status: PassStatus, leader_id: Text?) -> PassStatus {
 
   if leader_id is some(id) { return :covered(id) }
   if status is :covered(_) { :must_stop } else { status }
+}
+
+// A shift may have run out while the server was off. Dating the stop from then keeps yesterday's
+// passes out of today's line.
+fn end_of_cover(before: State, leader_id: Str, now: Moment) -> Moment {
+  shift = before.shifts.get(leader_id) else panic("a pass's leader is checked in")
+  min(shift.ends(), now)
 }
 
 // Who should watch each open pass, in the order requested. `without` names a leader to leave out.

@@ -118,12 +118,9 @@ fn status_on(shown: Board, pass: board.Pass) -> Status {
   }
 }
 
-fn watchers_on(shown: Board) -> List<Text?> {
-  shown.passes.map(pass => if status_on(shown, pass) is :watched_by(name) {
-    some(name)
-  } else {
-    none
-  })
+fn watcher_on(shown: Board, number: Int) -> Text? {
+  pass = try shown.passes.first_where(it => it.number == number)
+  if status_on(shown, pass) is :watched_by(name) { some(name) } else { none }
 }
 
 // ## Choosing steps
@@ -223,8 +220,9 @@ fn take_step(edit site: Site, edit model: Model, actor: Str, step: Step) -> List
   if is_allowed and step is :remove_person(name) { site.admit(name) }
 
   shown = site.clients[actor].send(Server.board.current())
-  expect shown.passes.size == model.passes.size
-  model.reshuffle_as(watchers_on(shown))
+  model.reshuffle_as(model.passes.map(pass => watcher_on(shown, pass.number)))
+  reshuffled = copy model
+  model.end_forgotten_passes()  // If hours have passed, some stops are already old.
   expect_same(model, shown)
   if step is :check_out(_) { expect handovers(before, model) == foretold }
   if step is :request(_, _) | :end(_) | :confirm(_) | :check_in(_) {
@@ -233,7 +231,7 @@ fn take_step(edit site: Site, edit model: Model, actor: Str, step: Step) -> List
 
   entries = site.desk().send(Server.site_log.for_day(start, start + 24h))
   lines = entries.map(it => Line { person: it.person, event: it.event, detail: it.detail })
-  expect lines.sorted() == model.log_since(before).sorted()
+  expect lines.sorted() == (reshuffled.log_since(before) + model.log_since(reshuffled)).sorted()
   cause = if step is :let_hours_pass(_) { "Time limit" } else { actor }
   expect entries.all(entry => entry.caused_by == cause)
   lines
