@@ -71,6 +71,28 @@ test "a check-out shows everyone who must stop, until each tool is confirmed dow
   })
 }
 
+test "word that a tool is down doesn't count for a stop that came after it" with test_tabs {
+  play(() => {
+    site = new_site()
+    (lena, _) = (site.leader("Lena", [site.saw], 1), holder("Ann", site.saw))
+    lena.check_out()
+    desk = site.admin.open_tab("/")
+    desk.set_network(:offline)
+    desk.click("Ann's tool is down")
+
+    lena.check_in()
+    wait(10s)
+    lena.check_out()
+    desk.set_network(:ok)
+    wait(20s)
+    expect site.line() == "Ann must stop"
+    expect desk.has_text(css("body"), "Ann has been told to stop again.")
+
+    desk.click("Ann's tool is down")
+    expect site.line() == "Ann paused"
+  })
+}
+
 test "the wall display follows the site, and has no buttons" with test_tabs {
   play(() => {
     site = new_site()
