@@ -11,6 +11,7 @@ pub data Pass {
   hour: Int,
   status: Status = :paused,
   last_watched: Int? = none,
+  stop_count: Int = 0,
 }
 
 pub data Leader { tools: List<Text>, limit: Int }
@@ -30,7 +31,7 @@ pub type Step =
   | check_out(Text)
   | request(holder: Text, tool: Text)
   | end(Pass)
-  | confirm(Pass)
+  | confirm(Pass)  // The pass as it was seen, which may have been at an earlier stop.
   | train(Text, Leader)
   | remove_leader(Text)
   | remove_person(Text)
@@ -46,6 +47,7 @@ pub fn Model.allows(self, actor: Str, step: Step) -> Bool {
     :request(name, _) =>
       (is_coordinator or actor == name) and not @shifts.has(name) and not @has_pass(name)
     :end(pass) => is_coordinator or actor == pass.holder or pass.status == :watched_by(actor)
+    :confirm(pass) if @has_stopped_since(pass) => false
     :confirm(pass) => is_coordinator or actor == pass.holder or @leaders.has(actor)
     :train(_, _) | :remove_leader(_) | :remove_person(_) | :close_day => is_coordinator
     :let_hours_pass(_) => true
@@ -53,6 +55,12 @@ pub fn Model.allows(self, actor: Str, step: Step) -> Bool {
 }
 
 fn Model.has_pass(self, name: Str) -> Bool { @passes.any(pass => pass.holder == name) }
+
+pub fn Model.has_stopped_since(self, seen: Pass) -> Bool {
+  @passes.any(pass => {
+    pass.number == seen.number and pass.status is :must_stop and pass.stop_count > seen.stop_count
+  })
+}
 
 // This leaves out the reshuffle.
 pub fn Model.apply(edit self, step: Step) {
@@ -122,6 +130,7 @@ pub fn Model.reshuffle_as(edit self, watchers: [Text?]) {
       pass.last_watched = @hour
     } else if pass.status is :watched_by(_) {
       pass.status = :must_stop
+      pass.stop_count += 1
     }
   }
 }

@@ -159,6 +159,10 @@ fn random_step(model: Model, tools: [Text], edit dice: Rng) -> Step {
     66..=69 => :let_hours_pass(1 + dice.below(8))
     70 => :close_day
     71..=72 => :request(leader, pick(tools, edit dice))
+    73..=76 if not stopped.is_empty() => {
+      pass = pick(stopped, edit dice)
+      :confirm(site_model.Pass { ..pass, stop_count: dice.below(pass.stop_count) })
+    }
     else => :request(pick(cast[5..], edit dice), pick(tools, edit dice))
   }
 }
@@ -247,6 +251,7 @@ type Sighting =
   | pass_ended_by_time_limit
   | move_to_make_room
   | tool_down
+  | late_confirmation
   | day_closed
 
 table sighting(step: Step, event: Str) -> Sighting? {
@@ -271,6 +276,10 @@ test "all day the board and the log agree with the model" with scenarios {
     for count in 0..2000 {
       if count >= 400 and unseen.size == 0 { break }
       step = random_step(model, site.tool_ids.keys(), edit dice)
+      if step is :confirm(pass) and model.has_stopped_since(pass) and pass.stop_count > 0 {
+        _ = unseen.swap_remove(:late_confirmation)
+      }
+
       for line in take_step(edit site, edit model, random_actor(step, edit dice), step) {
         if sighting(step, line.event) is some(seen) { _ = unseen.swap_remove(seen) }
       }
