@@ -18,6 +18,7 @@ pub data Pass {
   requested: Moment,
   status: PassStatus,
   moved_from: Text?,
+  last_stopped: Moment?,
   is_mine: Bool,
   may_end: Bool,
   may_confirm: Bool,
@@ -74,6 +75,7 @@ fn shown_pass(db: State, user: User, number: Int, pass: state.Pass) -> Pass {
     requested: pass.requested,
     status: pass.status,
     moved_from: pass.moved_from,
+    last_stopped: pass.last_stopped,
     is_mine: pass.holder_id == user.id,
     may_end: access.may_end(user, pass),
     may_confirm: access.may_confirm(db, user, pass),

@@ -41,6 +41,12 @@ pub fn Worker.check_in(self) { @client.send(Server.shifts.check_in(@id)) }
 pub fn Worker.check_out(self) { @client.send(Server.shifts.check_out(@id)) }
 pub fn Worker.request(self, tool_id: Str) { _ = @client.send(Server.passes.request(@id, tool_id)) }
 
+pub fn Worker.confirm_tool_down(self, number: Int) {
+  shown = @client.send(Server.board.current())
+  last_stopped = shown.passes.first_where(pass => pass.number == number)?.last_stopped
+  @client.send(Server.passes.confirm_tool_down(number, last_stopped))
+}
+
 // The open passes in order, as in "Ann with Lena, Bo paused".
 pub fn Site.line(self) -> Text {
   now = @admin.send(Server.board.current())

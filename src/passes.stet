@@ -37,8 +37,16 @@ export mutation end(user: User, edit db: State, number: Int) {
   db.passes.remove(number)
 }
 
-export mutation confirm_tool_down(user: User, edit db: State, number: Int) {
+// `last_stopped` is what the board showed. If this call was held up, the holder may have gone back
+// to work and been stopped again.
+export mutation confirm_tool_down(user: User, edit db: State, number: Int, last_stopped: Moment?) {
   pass = db.passes.get(number) else return
   access.check_confirm(db, user, pass)
-  if pass.status is :must_stop { db.passes.put(number, Pass { ..pass, status: :paused }) }
+  if pass.status is not :must_stop { return }
+  if pass.last_stopped != last_stopped {
+    holder = db.name_of(pass.holder_id)
+    fail calls.invalid("{holder} has been told to stop again. Check that the tool is still down.")
+  }
+
+  db.passes.put(number, Pass { ..pass, status: :paused })
 }

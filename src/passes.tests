@@ -37,7 +37,7 @@ test "when a leader steps away the latest pass stops, even if it's in another cr
     lena.check_out()
     expect site.line() == "Ann with Max, Bo must stop"
 
-    bo.client.send(Server.passes.confirm_tool_down(2))
+    bo.confirm_tool_down(2)
     _ = holder("Cy", site.saw)
     expect site.line() == "Ann with Max, Bo paused, Cy paused"
 
@@ -134,7 +134,7 @@ test "a late call about an old pass or an old stop changes nothing" {
     ann.client.send(Server.passes.end(1))
     ann.request(site.saw)
     site.admin.send(Server.passes.end(1))
-    site.admin.send(Server.passes.confirm_tool_down(2))
+    site.admin.send(Server.passes.confirm_tool_down(2, none))
     expect site.line() == "Ann with Lena"
   })
 }
@@ -185,7 +185,7 @@ test "the board offers each person just what the server lets them do to a pass" 
     client = signed_in(who)
     pass = copy client.send(Server.board.current()).passes[0]
     expect (pass.may_confirm, pass.may_end) == (may_confirm, may_end)
-    expect client.post_call(Server.passes.confirm_tool_down(1)).status()
+    expect client.post_call(Server.passes.confirm_tool_down(1, none)).status()
       == (if may_confirm { 200 } else { 403 })
     expect client.post_call(Server.passes.end(1)).status() == (if may_end { 200 } else { 403 })
   })

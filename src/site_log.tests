@@ -20,7 +20,7 @@ test "the log tells the story of a pass, and only to coordinators" with test_tab
     max = site.leader("Max", [site.saw, site.scaffold], 2)
     lena.check_out()
     max.check_out()
-    max.client.send(Server.passes.confirm_tool_down(1))
+    max.confirm_tool_down(1)
     ann.client.send(Server.passes.end(1))
     tab = site.admin.open_tab("/log")
     expect rows(tab) == [

@@ -25,11 +25,12 @@ fn is_walk_in(name: Str) -> Bool { name.starts_with("W") }
 
 // ## The server's side
 
-// Each of these is by name.
+// People and tools are by name.
 data Site {
   clients: Map<Text, TestClient>,
   ids: Map<Text, Text> = Map(),
   tool_ids: Map<Text, Text>,
+  stop_times: Map<(Int, Int), Moment?> = Map(),  // By a pass's number and its count of stops.
 }
 
 fn open_site() -> Site {
@@ -66,7 +67,10 @@ fn Site.send(self, actor: Str, step: Step) {
     :check_out(name) => client.send(Server.shifts.check_out(@ids[name]))
     :request(name, tool) => _ = client.send(Server.passes.request(@ids[name], @tool_ids[tool]))
     :end(pass) => client.send(Server.passes.end(pass.number))
-    :confirm(pass) => client.send(Server.passes.confirm_tool_down(pass.number))
+    :confirm(pass) => {
+      last_stopped = @stop_times[(pass.number, pass.stop_count)]
+      client.send(Server.passes.confirm_tool_down(pass.number, last_stopped))
+    }
     :train(name, leader) => {
       training = Training {
         tool_ids: leader.tools.map(tool => copy @tool_ids[tool]),
@@ -135,6 +139,19 @@ fn random_training(tools: [Text], edit dice: Rng) -> site_model.Leader {
   }
 }
 
+// Those that can only be covered by moving someone, which a random request seldom asks for.
+fn tight_tools(model: Model, tools: [Text]) -> List<Text> {
+  in_use = model.passes.filter(pass => pass.status is :watched_by(_)).map(pass => copy pass.tool)
+  with_room = model.shifts.keys().filter(name => {
+    model.passes.count(pass => pass.status == :watched_by(name)) < model.leaders[name].limit
+  })
+
+  tools.filter(tool => {
+    not with_room.any(name => model.leaders[name].tools.has(tool))
+      and model.can_cover(in_use + [copy tool])
+  })
+}
+
 fn random_step(model: Model, tools: [Text], edit dice: Rng) -> Step {
   leader = pick(cast[..5], edit dice)
   watchers = model.passes.filter_map(pass => if pass.status is :watched_by(name) {
@@ -145,6 +162,7 @@ fn random_step(model: Model, tools: [Text], edit dice: Rng) -> Step {
 
   busy_leader = pick(watchers + [copy leader], edit dice)
   stopped = model.passes.filter(pass => pass.status is :must_stop)
+  tight = tight_tools(model, tools)
   match dice.below(100) {
     0..=29 if not model.leaders.has(leader) => :train(leader, random_training(tools, edit dice))
     0..=29 => :check_in(leader)
@@ -163,6 +181,7 @@ fn random_step(model: Model, tools: [Text], edit dice: Rng) -> Step {
       pass = pick(stopped, edit dice)
       :confirm(site_model.Pass { ..pass, stop_count: dice.below(pass.stop_count) })
     }
+    77..=86 if not tight.is_empty() => :request(pick(cast[5..], edit dice), pick(tight, edit dice))
     else => :request(pick(cast[5..], edit dice), pick(tools, edit dice))
   }
 }
@@ -228,6 +247,10 @@ fn take_step(edit site: Site, edit model: Model, actor: Str, step: Step) -> List
   reshuffled = copy model
   model.end_forgotten_passes()  // If hours have passed, some stops are already old.
   expect_same(model, shown)
+  for place, pass in model.passes {
+    site.stop_times[(pass.number, pass.stop_count)] = shown.passes[place].last_stopped
+  }
+
   if step is :check_out(_) { expect handovers(before, model) == foretold }
   if step is :request(_, _) | :end(_) | :confirm(_) | :check_in(_) {
     expect handovers(before, model).all(handover => handover.next_leader is not none)

@@ -30,7 +30,7 @@ pub view MyPass(site: Board, pass: Pass) {
     </header>
     <div role="status"><Instruction site={site} pass={pass}/></div>
     if pass.status is :must_stop {
-      <button on.click={await Server.passes.confirm_tool_down(pass.number)}>
+      <button on.click={await Server.passes.confirm_tool_down(pass.number, pass.last_stopped)}>
         "My tool is down"
       </button>
     } else {

@@ -21,7 +21,7 @@ pub view ToolsDown(site: Board) {
             if pass.may_confirm {
               <button
                 aria-label="{pass.holder}'s tool is down"
-                on.click={await Server.passes.confirm_tool_down(pass.number)}
+                on.click={await Server.passes.confirm_tool_down(pass.number, pass.last_stopped)}
               >
                 "Tool is down"
               </button>

@@ -59,13 +59,15 @@ async function runFullDay() {
   await desk("account/sign_in", admin);
   const [lena, ann] = await startCrew(desk, "lena", 10, " Surname");
   const [max] = await startCrew(desk, "max", 50, "🔨".repeat(90)); // Long names fill the log sooner.
-  const statusOf = async (number) =>
-    (await desk("board/current")).passes.find((pass) => pass.number === number)?.status;
+  const shown = async (number) =>
+    (await desk("board/current")).passes.find((pass) => pass.number === number);
+  const statusOf = async (number) => (await shown(number))?.status;
 
   await assert.rejects(fillLog(max), /: 507 /);
   await lena.call("shifts/check_out", { id: lena.id });
   assert.deepEqual([await statusOf(1), await statusOf(10)], ["must_stop", "must_stop"]);
-  await lena.call("passes/confirm_tool_down", { number: 1 });
+  const { last_stopped } = await shown(1);
+  await lena.call("passes/confirm_tool_down", { number: 1, last_stopped });
   assert.equal(await statusOf(1), "paused");
   await ann.call("passes/end", { number: 1 });
   assert.equal(await statusOf(1), undefined);
