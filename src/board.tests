@@ -207,3 +207,17 @@ test "a hidden tab hears that its holder must stop" with test_tabs {
     expect becomes_true(6s, () => tab.title() == "Put your tool down")
   })
 }
+
+test "someone who is on their account's screen hears that they must stop" with test_tabs {
+  set_time_limit(2m)
+  play(() => {
+    site = new_site()
+    lena = site.leader("Lena", [site.saw], 1)
+    tab = holder("Ann", site.saw).client.open_tab("/account")
+    lena.check_out()
+    expect becomes_true(2s, () => tab.title() == "Put your tool down")
+    tab.click("See your pass")
+    tab.click("My tool is down")
+    expect tab.title() == "Site board" and not tab.has_text(css("body"), "Put your tool down")
+  })
+}
