@@ -2,7 +2,7 @@
 import test_tabs { BrowserTab, css }
 import server/scenarios { becomes_true, wait }
 import ./account { signed_in }
-import ./helpers { Site, holder, new_site, volunteer }
+import ./helpers { Site, Worker, holder, new_site, volunteer }
 import ./main { play }
 
 with scenarios
@@ -219,5 +219,25 @@ test "someone who is on their account's screen hears that they must stop" with t
     tab.click("See your pass")
     tab.click("My tool is down")
     expect tab.title() == "Site board" and not tab.has_text(css("body"), "Put your tool down")
+  })
+}
+
+// A coordinator has every link, so a screen that's added later is tried too.
+test "every screen in the header tells its reader to stop" with test_tabs {
+  set_time_limit(3m)
+  play(() => {
+    site = new_site()
+    lena = site.leader("Lena", [site.saw], 1)
+    Worker { client: site.admin, id: site.admin.send(Server.account.me()).id }.request(site.saw)
+    tab = site.admin.open_tab("/")
+    for link in tab.texts(css("header nav a")) + ["Your account"] {
+      tab.click(link)
+      lena.check_out()
+      expect becomes_true(2s, () => tab.title() == "Put your tool down")
+      expect tab.has_text(css("main"), "Put your tool down")
+      lena.check_in()
+      expect becomes_true(2s, () => not tab.has_text(css("main"), "Put your tool down"))
+      wait(1s)
+    }
   })
 }
