@@ -80,6 +80,23 @@ main > .alert { max-width: none }
 .reason { display: grid; flex: 1; font-size: 0.9em; line-height: 1.35; text-align: end }
 .waiting .tool-icon { background: var(--hold); color: var(--ink) }
 
+.stop-alarm {
+  position: fixed;
+  inset: auto 0 0;
+  z-index: 10;
+  display: flex;
+  flex-wrap: wrap;
+  align-items: center;
+  gap: 0.5rem;
+  max-width: none;
+  margin: 0;
+  padding: 1.25rem 1rem;
+  background: var(--stop);
+  color: #fff;
+}
+.stop-alarm strong { flex: 1; font-size: 1.3rem; font-weight: 800 }
+.stop-alarm a { color: inherit; font-weight: 700; text-decoration: underline }
+
 .tools-down {
   padding: 1.75rem 1rem 1rem;
   border-radius: var(--radius);

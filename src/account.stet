@@ -8,7 +8,7 @@ import ./state { database, State }
 
 pub type UserName = state.UserName
 
-pub data Me { id: Text, name: UserName, is_coordinator: Bool, is_admin: Bool }
+pub data Me { id: Text, name: UserName, is_coordinator: Bool, is_admin: Bool, must_stop: Bool }
 
 export query me(user: User, db: State) -> Me {
   Me {
@@ -16,6 +16,8 @@ export query me(user: User, db: State) -> Me {
     name: own_name(db, user),
     is_coordinator: access.is_coordinator(user),
     is_admin: access.is_admin(user),
+    must_stop: db.pass_held_by(user.id) is some(number)
+      and db.passes.get(number)?.status == :must_stop,
   }
 }
 

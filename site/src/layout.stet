@@ -7,6 +7,7 @@ import widgets/toasts
 import widgets/tooltips
 import ../../src/account
 import ./sign_in { SignInAgain }
+import ./stop_alarm { StopAlarm }
 
 // Goes around every screen.
 pub view Layout(children: view()) {
@@ -52,7 +53,10 @@ pub view Shell(children: view()) in Layout {
         <button class="ghost small" on.click={Server.sign_out("/")}>"Sign out"</button>
       </div>
     </header>
-    <main class="flow">children()</main>
+    <main class="flow">
+      children()
+      if @me.must_stop { <StopAlarm/> }
+    </main>
   </div>
   <dialog.ConfirmDialog/>
   <toasts.ToastList/>

@@ -1,5 +1,4 @@
 // A volunteer's own pass, and the list of tools that they ask for one from.
-import browser
 import icons { Icon }
 import widgets/dialog
 import ../../src/board { Board, Pass, Tool }
@@ -10,15 +9,6 @@ import ./tool_icon { ToolIcon }
 
 // This is meant to be read at arm's length, so its color and its heading each say whether to work.
 pub view MyPass(site: Board, pass: Pass) {
-  task buzz {
-    run while pass.status is :must_stop
-
-    loop {
-      _ = browser.window.navigator.vibrate(600) catch _ { return }  // Not every device can.
-      await sleep(3s)
-    }
-  }
-
   <section
     class="ticket"
     class.go={pass.status is :covered(_) and not connection.is_behind}
@@ -65,7 +55,6 @@ view Instruction(site: Board, pass: Pass) {
       }
     }
     :must_stop => {
-      <title>"Put your tool down"</title>
       <h2><Icon name={icons.octagon_alert}/>"Put your tool down"</h2>
       <p>"No leader can watch you now. You keep your place in line."</p>
     }
