@@ -196,6 +196,20 @@ test "a phone that has lost its signal stops saying that it's safe to work" with
   })
 }
 
+test "going back to the board with no signal doesn't say that it's safe to work" with test_tabs {
+  play(() => {
+    site = new_site()
+    (lena, tab) = (site.leader("Lena", [site.saw], 1), holder("Ann", site.saw).client.open_tab("/"))
+    tab.click("Your account")
+    tab.set_network(:offline)
+    lena.check_out()
+    wait(1m)
+    tab.click("Dismiss")
+    tab.back()
+    expect instruction(tab)[0] == "Check with a leader"
+  })
+}
+
 test "a hidden tab hears that its holder must stop" with test_tabs {
   set_time_limit(2m)
   play(() => {
