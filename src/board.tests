@@ -1,4 +1,5 @@
 // These scenes read the board back from the page.
+import test_server
 import test_tabs { BrowserTab, css }
 import server/scenarios { becomes_true, wait }
 import ./account { signed_in }
@@ -207,6 +208,36 @@ test "going back to the board with no signal doesn't say that it's safe to work"
     tab.click("Dismiss")
     tab.back()
     expect instruction(tab)[0] == "Check with a leader"
+  })
+}
+
+// On a weak signal, a small reply may get through where the board's doesn't.
+type Outage = no_signal | no_replies | no_board
+type Whereabouts = on_board | on_account | hidden
+
+test "no outage leaves a pass green for 15 seconds, wherever its holder is" with test_tabs {
+  set_time_limit(5m)
+  (outage, whereabouts) = (each(Outage.all), each(Whereabouts.all))
+  play(() => {
+    site = new_site()
+    (lena, tab) = (site.leader("Lena", [site.saw], 1), holder("Ann", site.saw).client.open_tab("/"))
+    if whereabouts is :on_account { tab.click("Your account") }
+    if whereabouts is :hidden { tab.hide() }
+    tab.set_network(:offline)
+    lena.check_out()
+    if outage is not :no_signal {
+      lost = if outage is :no_board { "board/current" } else { "/_calls/" }
+      tab.set_network(:lost_reply(test_server.every_time), only: lost)
+    }
+
+    wait(15s)
+    if whereabouts is :on_account { tab.back() }
+    if whereabouts is :hidden { tab.show() }
+    for _ in 0..20 {
+      if tab.is_visible("Dismiss") { tab.click("Dismiss") }
+      expect tab.count(css(".ticket")) == 1 and tab.count(css(".ticket.go")) == 0
+      wait(1s)
+    }
   })
 }
 
