@@ -1,7 +1,6 @@
 // The first screen, which everyone on the site shares.
-import ../../src/account
-import ../../src/board { Board }
-import ./connection { ConnectionWarning }
+import ../../src/account { Me }
+import ../../src/board { Board, Pass }
 import ./crews { AwayLeaders, Crews }
 import ./desk { DeskButtons, FirstSteps }
 import ./layout { Shell }
@@ -21,7 +20,6 @@ view BoardScreen() at "/" in Shell {
       if @me.is_coordinator { <DeskButtons site={@site}/> }
     </div>
   </header>
-  <ConnectionWarning/>
   if @me.is_coordinator and @site.leaders.is_empty() { <FirstSteps/> }
   <div class="with-side board" class.coordinating={@me.is_coordinator}>
     <div class="board-column">
@@ -31,21 +29,23 @@ view BoardScreen() at "/" in Shell {
       <WaitingLine site={@site}/>
     </div>
     <div class="board-column">
-      <Mine site={@site} my_id={@me.id}/>
+      <Mine site={@site} me={@me}/>
       <AwayLeaders site={@site}/>
     </div>
   </div>
 }
 
 // Nobody leads and holds a pass at once, so each hides the way to the other.
-view Mine(site: Board, my_id: Text) {
+view Mine(site: Board, me: Me) {
   live as_leader = site.leaders.first_where(leader => leader.is_me)
 
   if site.passes.first_where(it => it.is_mine) is some(pass) {
-    <MyPass site={site} pass={pass}/>
+    // Back shows the board as it was left, so `me` may have later news.
+    status = if me.must_stop { :must_stop } else { pass.status }
+    <MyPass site={site} pass={Pass { ..pass, status }}/>
   } else {
     if @as_leader is some(leader) { <MyShift site={site} leader={leader}/> }
-    if @as_leader?.is_checked_in != true { <ToolPicker site={site} my_id={my_id}/> }
+    if @as_leader?.is_checked_in != true { <ToolPicker site={site} my_id={me.id}/> }
   }
 }
 

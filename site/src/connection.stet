@@ -30,7 +30,7 @@ pub view ConnectionWarning() {
   if @is_behind {
     <p class="alert danger connection-warning" role="alert">
       <Icon name={icons.wifi_off}/>
-      "This board may be out of date. Ask a leader before you use a tool."
+      "This page may be out of date. Ask a leader before you use a tool."
     </p>
   }
 }

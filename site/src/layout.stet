@@ -6,6 +6,7 @@ import widgets/dialog
 import widgets/toasts
 import widgets/tooltips
 import ../../src/account
+import ./connection { ConnectionWarning }
 import ./sign_in { SignInAgain }
 import ./stop_alarm { StopAlarm }
 
@@ -54,6 +55,7 @@ pub view Shell(children: view()) in Layout {
       </div>
     </header>
     <main class="flow">
+      <ConnectionWarning/>
       children()
       if @me.must_stop { <StopAlarm/> }
     </main>
