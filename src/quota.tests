@@ -1,8 +1,12 @@
+import calls { Edit }
 import test_tabs { css }
-import server/scenarios
-import ./helpers { Site, new_site, volunteer }
+import server/scenarios { kill, move_clock, start, wait }
+import ./account
+import ./helpers { Site, Worker, new_site, volunteer }
+import ./leaders { Training }
 import ./main { play }
 import ./passes
+import ./people { invited }
 import ./site_log
 
 with scenarios
@@ -27,5 +31,58 @@ test "a volunteer can't request and return passes without end" with test_tabs {
 
     _ = site.admin.send(Server.passes.request(eve.id, site.saw))
     expect site.line() == "Eve paused"
+  })
+}
+
+// Each way for someone who isn't a coordinator to add to the log, and end where they began.
+type Errand = take_pass | lead | rename
+
+// Returns false if the start is refused. The end never may be.
+fn run_errand(site: Site, worker: Worker, errand: Errand) -> Bool {
+  match errand {
+    :take_pass => {
+      request = Server.passes.request(worker.id, site.saw)
+      number = worker.client.send(request) catch _ { return false }
+      worker.client.send(Server.passes.end(number))
+    }
+    :lead => {
+      worker.check_in() catch _ { return false }
+      worker.check_out()
+    }
+    :rename => {
+      name = worker.client.send(Server.account.me()).name
+      renaming = Server.account.rename(Edit.of(name, if name == "Eve" { "Eva" } else { "Eve" }))
+      _ = worker.client.send(renaming) catch _ { return false }
+    }
+  }
+
+  true
+}
+
+test "any mix of changes is cut off at 200 a day, even by way of a restart" {
+  set_time_limit(3m)
+  mix: List<Errand> = each([:take_pass], [:lead], [:rename], [:lead, :take_pass, :rename])
+  play(() => {
+    site = new_site()
+    eve = volunteer("Eve")
+    site.admin.send(Server.leaders.add(Training { tool_ids: [site.saw] }, eve.id))
+    for count in 0..200 { expect run_errand(site, eve, mix[count % mix.size]) }
+
+    kill()
+    wait(23h)
+    start([])
+    expect not Errand.all.any(errand => run_errand(site, eve, errand)) and log_size(site) == 0
+    expect run_errand(site, volunteer("Ann"), :take_pass)
+
+    move_clock(1h)
+    expect Errand.all.all(errand => run_errand(site, eve, errand))
+  })
+}
+
+test "a coordinator, who may act for a whole site, isn't cut off" {
+  set_time_limit(2m)
+  play(() => {
+    (site, (client, id)) = (new_site(), invited("Cora", :coordinator))
+    for _ in 0..=200 { expect run_errand(site, Worker { client, id }, :take_pass) }
   })
 }
