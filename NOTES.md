@@ -4,7 +4,7 @@
 - **Can someone hold two passes at once,** say for a saw on a scaffold? For now they can't, so a leader's limit counts people and passes alike. A coordinator can list such a pairing as a tool of its own.
 - **May anyone join?** For now, anyone who confirms an email address becomes a volunteer, sees the names on the board, and can take a place in line. Coordinators can disable them. share/joining.stet switches to invitations only.
 - **How long is a working day?** A check-in that's forgotten ends after 12 hours. So does a pass, but never while it's covered, or within an hour of losing its cover. So on a site that always has a leader in, someone has to end a forgotten pass by hand.
-- **How long should the log be kept?** For now it's kept for good, in memory, and any account can add to it without limit. If it ever fills the server's memory, **a check-out that stops or moves many people is refused**: a crew of 10 still gets through, but one of 50 doesn't, or one of 10 with very long names. The cure is to expire old entries, which rule 11 forbids, or to move the log to one of Stet's tables on disk, which are experimental and hard to go back from.
+- **How long should the log be kept?** For now it's kept for good, in memory. An account has a daily limit, but a coordinator has none, and a stranger could join many times over. If it ever fills the server's memory, **a check-out that stops or moves many people is refused**: a crew of 10 still gets through, but one of 50 doesn't, or one of 10 with very long names. The cure is to expire old entries, which rule 11 forbids, or to move the log to one of Stet's tables on disk, which are experimental and hard to go back from.
 
 ## Rules that always hold
 Supervision
@@ -35,6 +35,7 @@ Stopping
 - A paused pass keeps its place, and is covered again without anyone asking.
 - Word that a tool is down only counts for the stop that its sender's screen showed. If there has been another since, they're asked to check again.
 - A check-out is never refused for the sake of those being watched. The leader is first shown whom it would stop or move.
+- In 24 hours, someone who isn't a coordinator can request a pass, check in or change their name 200 times in all. After that they have to ask a coordinator. Returning a pass, checking out and confirming that a tool is down are never limited.
 - A server that's short of memory refuses new work, but still saves the end of a pass, that a tool is down, and the check-out of a small crew.
 - Changing a leader's tools or limit takes effect at once, even while they're checked in.
 - A limit is from 1 to 50 people.

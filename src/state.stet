@@ -8,6 +8,7 @@ import ./change_rules
 import ./log_writer
 import ./order_check
 import ./promises { is_consistent }
+import ./quota
 import ./roles { Role }
 import ./site_rules
 import ./supervision
@@ -120,6 +121,7 @@ pub type State {
   pub last_pass_number: Int = 0,
 
   pub log: store.Table<(Moment, Text), Private<LogEntry>> = store.Table(),  // by time and id
+  pub tallies: store.Table<Text, quota.Tally> = store.Table(),              // by person id
 }
 
 pub State is store.Tables
@@ -154,16 +156,30 @@ pub State is saved_state.Stored {
     supervision.reshuffle(before, edit after, tx.now)
     spec reshuffled = after
     log_writer.record(before, edit after, edit tx)
-    proof promises.log_is_ignored(reshuffled, after)
+    if change_rules.winds_work_down(before, after) {
+      // A server that's short of memory keeps a little back, which is enough for a small change.
+      tx.allow_when_full()
+    } else if after.log.size() > before.log.size() {
+      quota.count_change(edit after.tallies, edit tx)
+    }
 
-    // A server that's short of memory keeps a little back, which is enough for a small change.
-    if change_rules.winds_work_down(before, after) { tx.allow_when_full() }
+    proof promises.log_is_ignored(reshuffled, after)
   }
 
   // These say who may change what. If one is broken, nothing is saved.
   fn rules(before: State, after: State, edit tx: saved_state.Tx) {
     // A new table won't compile until it's listed here, as a reminder to give it a rule.
-    State { names, tools: _, leaders: _, shifts: _, passes: _, last_pass_number: _, log } = after
+    State {
+      names,
+      tools: _,
+      leaders: _,
+      shifts: _,
+      passes: _,
+      last_pass_number: _,
+      log,
+      tallies: _,
+    } = after
+
     is_coordinator = tx.role >= Role.coordinator.rank()
 
     only_own_name = names.all_changes(before.names, (id, _, _) => id == tx.user_id)

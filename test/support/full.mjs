@@ -47,7 +47,8 @@ async function startCrew(desk, name, limit, suffix) {
   return [leader, first];
 }
 
-async function fillLog({ call, id }) {
+// Only a coordinator can add to the log without limit.
+async function fillLog(call, id) {
   for (let round = 0; round < 10_000; round++) {
     await call("shifts/check_out", { id });
     await call("shifts/check_in", { id });
@@ -63,7 +64,7 @@ async function runFullDay() {
     (await desk("board/current")).passes.find((pass) => pass.number === number);
   const statusOf = async (number) => (await shown(number))?.status;
 
-  await assert.rejects(fillLog(max), /: 507 /);
+  await assert.rejects(fillLog(desk, max.id), /: 507 /);
   await lena.call("shifts/check_out", { id: lena.id });
   assert.deepEqual([await statusOf(1), await statusOf(10)], ["must_stop", "must_stop"]);
   const { last_stopped } = await shown(1);

@@ -1,0 +1,24 @@
+// The log is kept for good, so this limits how fast one account can add to it.
+import server/saved_state { Tx }
+import server/store
+import ./roles { Role }
+
+// That's one every few minutes, all through a working day.
+const changes_per_day = 200
+
+// An account's day begins with its first change.
+pub data Tally { since: Moment, changes: Int = 0 }
+
+// Refuses the change if it's one too many.
+pub fn count_change(edit tallies: store.Table<Text, Tally>, edit tx: Tx) {
+  if tx.role >= Role.coordinator.rank() { return }
+  var tally = Tally { since: tx.now }
+  if tallies.get(tx.user_id) is some(saved) and tx.now < saved.since + 24h { tally = saved }
+  tally.changes += 1
+  tallies.put(tx.user_id, tally)
+  tx.guard_rule(
+    "no account floods the log",
+    tally.changes <= changes_per_day,
+    message: "You've made too many changes today. Ask a coordinator.",
+  )
+}
