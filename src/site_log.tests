@@ -4,6 +4,7 @@ import ./account { sign_in_by_form }
 import ./helpers { holder, new_site }
 import ./main { play }
 import ./passes
+import ./people
 
 with scenarios
 
@@ -75,5 +76,14 @@ test "a change of name shows on the board, and the log keeps the old one" with t
     expect site.line() == "Ann B. paused"
     expect rows(site.admin.open_tab("/log"))
       == ["Ann / Requested / Saw #1 / Ann", "Ann B. / Renamed / Was Ann / Ann B."]
+  })
+}
+
+test "inviting someone again under another name is logged as a change of name" with test_tabs {
+  play(() => {
+    site = new_site()
+    site.admin.send(Server.people.invite("Ann", "ann@example.com", :volunteer))
+    site.admin.send(Server.people.invite("Zoe", "ann@example.com", :volunteer))
+    expect rows(site.admin.open_tab("/log")) == ["Zoe / Renamed / Was Ann / Admin"]
   })
 }
