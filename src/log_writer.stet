@@ -12,9 +12,8 @@ pub fn record(before: State, edit after: State, edit tx: Tx) {
   }
 
   caused_by = after.names.get(tx.user_id) else "Time limit"
-  happenings = renaming(before, after, tx.user_id)
-    + leader_changes(before, after)
-    + pass_changes(before, after)
+  happenings =
+    renamings(before, after) + leader_changes(before, after) + pass_changes(before, after)
   for happening in happenings {
     person = after.names.get(happening.person_id) else before.name_of(happening.person_id)
     entry = LogEntry { person, event: happening.event, detail: happening.detail, caused_by }
@@ -25,10 +24,17 @@ pub fn record(before: State, edit after: State, edit tx: Tx) {
 data Happening { person_id: Text, event: Event, detail: Text = "" }
 
 // Without this, someone could put their own doings in the log under another's name.
-fn renaming(before: State, after: State, person_id: Str) -> List<Happening> {
-  was = before.names.get(person_id) else return []
-  if was == after.name_of(person_id) { return [] }
-  [Happening { person_id, event: :renamed, detail: "Was {was}" }]
+fn renamings(before: State, after: State) -> List<Happening> {
+  var found = List<Happening>()
+  _ = after.names.all_changes(before.names, (person_id, old_name, new_name) => {
+    if (old_name, new_name) is (some(was), some(_)) {
+      found.push(Happening { person_id, event: :renamed, detail: "Was {was}" })
+    }
+
+    true
+  })
+
+  found
 }
 
 fn leader_changes(before: State, after: State) -> List<Happening> {
