@@ -106,6 +106,7 @@ test "a coordinator adds a walk-in, gives them a pass, and removes them" with sc
 
     desk.click("People")
     desk.click("Manage Walt")
+    expect desk.texts(css("[role=menuitem]")) == ["Remove"]
     desk.click("Remove")
     desk.click(css("dialog .danger"))
     expect site.line() == "" and desk.texts(css("tbody strong")) == ["Admin", "Lena"]
