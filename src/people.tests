@@ -1,7 +1,7 @@
 import test_tabs { css, role }
 import server/scenarios { TestClient, anonymous, checkpoint }
 import ./account { address_of, mailed_code, signed_in }
-import ./helpers { holder, new_site }
+import ./helpers { Site, holder, new_site, volunteer }
 import ./main { play }
 import ./people
 import ./reset
@@ -110,5 +110,38 @@ test "a coordinator adds a walk-in, gives them a pass, and removes them" with sc
     desk.click("Remove")
     desk.click(css("dialog .danger"))
     expect site.line() == "" and desk.texts(css("tbody strong")) == ["Admin", "Lena"]
+  })
+}
+
+type Standing = walk_in | invitee | member | disabled
+
+// Pat is working, unless they're disabled.
+fn add_pat(site: Site, standing: Standing) {
+  id = match standing {
+    :walk_in => site.admin.send(Server.people.add_walk_in("Pat"))
+    :invitee => {
+      site.admin.send(Server.people.invite("Pat", address_of("pat"), :volunteer))
+      id_of(site.admin, "pat")
+    }
+    :member | :disabled => volunteer("Pat").id
+  }
+
+  _ = (site.leader("Lena", [site.saw], 1), site.admin.send(Server.passes.request(id, site.saw)))
+  if standing is :disabled { site.admin.send(Server.people.set_disabled(id, true)) }
+}
+
+test "everything that a person's menu offers can be done" with scenarios, test_tabs {
+  set_time_limit(3m)
+  (standing, place) = (each(Standing.all), each(0..4))
+  play(() => {
+    site = new_site()
+    add_pat(site, standing)
+    (before, desk) = (site.admin.send(Server.people.list()), site.admin.open_tab("/people"))
+    desk.click("Manage Pat")
+    choices = desk.texts(css("[role=menuitem]"))
+    expect 1 <= choices.size <= 4
+    desk.click(choices.get(place) else return)
+    if desk.is_visible(css("dialog .danger")) { desk.click(css("dialog .danger")) }
+    expect site.admin.send(Server.people.list()) != before
   })
 }
