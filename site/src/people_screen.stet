@@ -77,17 +77,19 @@ view PeopleTable(everyone: List<Person>, is_admin: Bool) {
 view PersonMenu(person: Person, is_admin: Bool) {
   <menus.Menu class="ghost icon small" aria-label="Manage {person.name}">
     view label() { <Icon name={icons.ellipsis}/> }
-    for role in Role.all.filter(it => is_admin and it != person.role) key role {
-      <menus.MenuItem on.click={await Server.people.set_role(person.id, role)}>
-        "Make {role.name}"
-      </menus.MenuItem>
-    }
-    if person.is_disabled {
-      <menus.MenuItem on.click={await Server.people.set_disabled(person.id, false)}>
-        "Enable"
-      </menus.MenuItem>
-    } else {
-      <menus.MenuItem on.click={disable(person)}>"Disable"</menus.MenuItem>
+    if person.email is not none {
+      for role in Role.all.filter(it => is_admin and it != person.role) key role {
+        <menus.MenuItem on.click={await Server.people.set_role(person.id, role)}>
+          "Make {role.name}"
+        </menus.MenuItem>
+      }
+      if person.is_disabled {
+        <menus.MenuItem on.click={await Server.people.set_disabled(person.id, false)}>
+          "Enable"
+        </menus.MenuItem>
+      } else {
+        <menus.MenuItem on.click={disable(person)}>"Disable"</menus.MenuItem>
+      }
     }
     if person.is_invited or person.email is none {
       <menus.MenuItem on.click={remove(person)}>"Remove"</menus.MenuItem>
