@@ -108,6 +108,7 @@ test "a coordinator adds a walk-in, gives them a pass, and removes them" with sc
     desk.click("Manage Walt")
     expect desk.texts(css("[role=menuitem]")) == ["Remove"]
     desk.click("Remove")
+    expect desk.has_text(css("dialog"), "put the tool down")
     desk.click(css("dialog .danger"))
     expect site.line() == "" and desk.texts(css("tbody strong")) == ["Admin", "Lena"]
   })
