@@ -131,7 +131,7 @@ fn add_pat(site: Site, standing: Standing) {
   if standing is :disabled { site.admin.send(Server.people.set_disabled(id, true)) }
 }
 
-test "everything that a person's menu offers can be done" with scenarios, test_tabs {
+test "all of a person's menu works, and asks before it ends their pass" with scenarios, test_tabs {
   set_time_limit(3m)
   (standing, place) = (each(Standing.all), each(0..4))
   play(() => {
@@ -142,7 +142,9 @@ test "everything that a person's menu offers can be done" with scenarios, test_t
     choices = desk.texts(css("[role=menuitem]"))
     expect 1 <= choices.size <= 4
     desk.click(choices.get(place) else return)
+    (line, was_asked) = (site.line(), desk.has_text(css("body"), "put the tool down"))
     if desk.is_visible(css("dialog .danger")) { desk.click(css("dialog .danger")) }
     expect site.admin.send(Server.people.list()) != before
+    expect site.line() == line or was_asked
   })
 }
