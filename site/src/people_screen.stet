@@ -97,7 +97,8 @@ view PersonMenu(person: Person, is_admin: Bool) {
   </menus.Menu>
 }
 
-const leaving_detail = "Any pass of theirs ends now. If they're a leader, they stop being one."
+const leaving_detail = "Any pass of theirs ends now, so make sure that they've put the tool down. "
+  + "If they're a leader, they stop being one."
 
 action disable(person: Person) {
   queue if running
