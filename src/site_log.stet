@@ -36,7 +36,7 @@ export query for_day(staff: Staff, db: State, start: Moment, end: Moment) -> Lis
   var entries = List<Entry>()
   for row in db.log.all().from((start, "")).before((end, "")).reversed() {
     (at, id) = row.key()
-    saved = access.log_entry(staff.role, row.value()) else continue
+    saved = access.log_entry(staff.role, row.value()) else panic("staff may read every entry")
     state.LogEntry { person, event, detail, caused_by } = saved
     entries.push(Entry {
       id,
