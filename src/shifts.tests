@@ -51,3 +51,25 @@ test "each screen shows who is in, how full they are, and who is needed" with te
       == ["Checked in", "Away", "Away"]
   })
 }
+
+test "a check-in that was held up doesn't bring back a leader who has since left" with test_tabs {
+  play(() => {
+    site = new_site()
+    lena = site.leader("Lena", [site.saw], 1)
+    lena.check_out()
+    (_, desk) = (holder("Ann", site.saw), site.admin.open_tab("/"))
+    desk.set_network(:offline)
+    desk.click("Check in Lena")
+
+    lena.check_in()
+    wait(10s)
+    lena.check_out()
+    desk.set_network(:ok)
+    wait(20s)
+    expect site.line() == "Ann must stop"
+    expect desk.has_text(css("body"), "Lena has checked out since.")
+
+    desk.click("Check in Lena")
+    expect site.line() == "Ann with Lena"
+  })
+}
