@@ -19,6 +19,7 @@ pub data Leader { tools: List<Text>, limit: Int }
 pub data Model {
   leaders: Map<Text, Leader> = Map(),
   shifts: Map<Text, Int> = Map(),  // When each began.
+  have_checked_out: Set<Text> = Set(),
   passes: List<Pass> = [],
   last_number: Int = 0,
   hour: Int = 0,
@@ -28,6 +29,7 @@ pub const coordinator = "Cora"
 
 pub type Step =
   | check_in(Text)
+  | late_check_in(Text)  // It was sent before their last check-out.
   | check_out(Text)
   | request(holder: Text, tool: Text)
   | end(Pass)
@@ -43,6 +45,7 @@ pub fn Model.allows(self, actor: Str, step: Step) -> Bool {
   match step {
     :check_in(name) =>
       (is_coordinator or actor == name) and @leaders.has(name) and not @has_pass(name)
+    :late_check_in(name) => @allows(actor, :check_in(name)) and @shifts.has(name)
     :check_out(name) => is_coordinator or actor == name
     :request(name, _) =>
       (is_coordinator or actor == name) and not @shifts.has(name) and not @has_pass(name)
@@ -66,7 +69,8 @@ pub fn Model.has_stopped_since(self, seen: Pass) -> Bool {
 pub fn Model.apply(edit self, step: Step) {
   match step {
     :check_in(name) => if not @shifts.has(name) { @shifts[name] = @hour }
-    :check_out(name) => _ = @shifts.swap_remove(name)
+    :late_check_in(_) => {}
+    :check_out(name) => if @shifts.swap_remove(name) is not none { _ = @have_checked_out.add(name) }
     :request(holder, tool) => {
       @last_number += 1
       @passes.push(Pass { number: @last_number, holder, tool, hour: @hour })
@@ -81,6 +85,7 @@ pub fn Model.apply(edit self, step: Step) {
     :remove_leader(name) => _ = (@shifts.swap_remove(name), @leaders.swap_remove(name))
     :remove_person(name) => {
       @apply(:remove_leader(name))
+      _ = @have_checked_out.swap_remove(name)
       @passes.retain(pass => pass.holder != name)
     }
     :close_day => (@shifts, @passes) = (Map(), [])

@@ -63,7 +63,7 @@ fn Site.admit(edit self, name: Str) {
 fn Site.send(self, actor: Str, step: Step) {
   client = @clients[actor]
   match step {
-    :check_in(name) => client.send(Server.shifts.check_in(@ids[name]))
+    :check_in(name) | :late_check_in(name) => client.send(Server.shifts.check_in(@ids[name]))
     :check_out(name) => client.send(Server.shifts.check_out(@ids[name]))
     :request(name, tool) => _ = client.send(Server.passes.request(@ids[name], @tool_ids[tool]))
     :end(pass) => client.send(Server.passes.end(pass.number))
@@ -165,6 +165,7 @@ fn random_step(model: Model, tools: [Text], edit dice: Rng) -> Step {
   tight = tight_tools(model, tools)
   match dice.below(100) {
     0..=29 if not model.leaders.has(leader) => :train(leader, random_training(tools, edit dice))
+    0..=4 if model.have_checked_out.has(leader) => :late_check_in(leader)
     0..=29 => :check_in(leader)
     30..=35 => :check_out(busy_leader)
     36..=41 => :train(busy_leader, random_training(tools, edit dice))
@@ -189,7 +190,11 @@ fn random_step(model: Model, tools: [Text], edit dice: Rng) -> Step {
 // It's usually someone who has a reason to take the step, and now and then just anyone.
 fn random_actor(step: Step, edit dice: Rng) -> Text {
   concerned: List<Text> = match step {
-    :check_in(name) | :check_out(name) | :request(name, _) => [name, name, name]
+    :check_in(name) | :late_check_in(name) | :check_out(name) | :request(name, _) => [
+      name,
+      name,
+      name,
+    ]
     :end(pass) if pass.status is :watched_by(name) => [pass.holder, name, name]
     :end(pass) | :confirm(pass) => [pass.holder, pass.holder, pick(cast[..5], edit dice)]
     else => [coordinator, coordinator, coordinator]
@@ -275,6 +280,7 @@ type Sighting =
   | move_to_make_room
   | tool_down
   | late_confirmation
+  | late_check_in
   | day_closed
 
 table sighting(step: Step, event: Str) -> Sighting? {
@@ -290,6 +296,16 @@ table sighting(step: Step, event: Str) -> Sighting? {
   _                  | _              => none
 }
 
+// These are refused, so they leave nothing in the log.
+fn late_arrival(model: Model, step: Step) -> Sighting? {
+  match step {
+    :confirm(pass) if model.has_stopped_since(pass) and pass.stop_count > 0 => :late_confirmation
+    :late_check_in(name) if model.allows(name, :check_in(name)) and not model.shifts.has(name) =>
+      :late_check_in
+    else => none
+  }
+}
+
 test "all day the board and the log agree with the model" with scenarios {
   set_time_limit(5m)
   seed: u64 = each(1, 2, 3, 4)
@@ -299,10 +315,7 @@ test "all day the board and the log agree with the model" with scenarios {
     for count in 0..2000 {
       if count >= 400 and unseen.size == 0 { break }
       step = random_step(model, site.tool_ids.keys(), edit dice)
-      if step is :confirm(pass) and model.has_stopped_since(pass) and pass.stop_count > 0 {
-        _ = unseen.swap_remove(:late_confirmation)
-      }
-
+      if late_arrival(model, step) is some(seen) { _ = unseen.swap_remove(seen) }
       for line in take_step(edit site, edit model, random_actor(step, edit dice), step) {
         if sighting(step, line.event) is some(seen) { _ = unseen.swap_remove(seen) }
       }
