@@ -33,7 +33,7 @@ Stopping
 - Requesting a pass, returning one or checking in never stops anyone else's work.
 - When a leader checks out, the person who has to stop may be in another crew, if theirs is the later pass.
 - A paused pass keeps its place, and is covered again without anyone asking.
-- Word that a tool is down only counts for the stop that its sender's screen showed. If there has been another since, they're asked to check again.
+- A press can be held up by a poor signal. So word that a tool is down is refused if there has been another stop since, and a check-in if the leader has checked out since.
 - A check-out is never refused for the sake of those being watched. The leader is first shown whom it would stop or move.
 - In 24 hours, someone who isn't a coordinator can request a pass, check in or change their name 200 times in all. After that they have to ask a coordinator. Returning a pass, checking out and confirming that a tool is down are never limited.
 - A server that's short of memory refuses new work, but still saves the end of a pass, that a tool is down, and the check-out of a small crew.

@@ -9,7 +9,6 @@ import ./main { play }
 import ./people { invited }
 import ./tools { ToolDetails }
 import ./day
-import ./shifts
 import ./site_log
 import ./passes
 
@@ -49,10 +48,12 @@ test "only coordinators can tell what's in the log, or even how much" with scena
     (bo, bo_id) = invited("Bo")
     _ = bo.send(Server.passes.request(bo_id, site.scaffold))
 
-    // A shift that's over leaves no trace but its entries.
+    // A change that's undone leaves no trace but its entries.
+    (one, two) =
+      (Training { tool_ids: [site.saw], limit: 1 }, Training { tool_ids: [site.saw], limit: 2 })
     _ = worlds.secretly(owner: site.admin, outsiders: [max.client, bo, anonymous()], () => {
-      site.admin.send(Server.shifts.check_in(lena.id))
-      site.admin.post_call(Server.shifts.check_out(lena.id))
+      _ = site.admin.send(Server.leaders.update(lena.id, Edit.of(one, two)))
+      site.admin.post_call(Server.leaders.update(lena.id, Edit.of(two, one)))
     })
 
     today = Server.site_log.for_day(Clock.now() - 1h, Clock.now() + 1h)

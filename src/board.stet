@@ -30,6 +30,7 @@ pub data Leader {
   tools: List<Text>,
   limit: Int,
   is_checked_in: Bool,
+  last_check_out: Moment?,
   is_me: Bool,
   may_check_in_or_out: Bool,
 }
@@ -96,6 +97,7 @@ fn shown_leader(
     tools: their_tools.map(tool => Text(tool.details.name)),
     limit: leader.limit,
     is_checked_in: db.shifts.has(id),
+    last_check_out: db.last_check_outs.get(id),
     is_me: id == user.id,
     may_check_in_or_out: access.may_act_for(user, id),
   }

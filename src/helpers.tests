@@ -37,7 +37,12 @@ pub fn holder(name: Str, tool_id: Str) -> Worker {
   worker
 }
 
-pub fn Worker.check_in(self) { @client.send(Server.shifts.check_in(@id)) }
+pub fn Worker.check_in(self) {
+  shown = @client.send(Server.board.current())
+  last_check_out = shown.leaders.first_where(leader => leader.id == @id)?.last_check_out
+  @client.send(Server.shifts.check_in(@id, last_check_out))
+}
+
 pub fn Worker.check_out(self) { @client.send(Server.shifts.check_out(@id)) }
 pub fn Worker.request(self, tool_id: Str) { _ = @client.send(Server.passes.request(@id, tool_id)) }
 

@@ -163,7 +163,7 @@ test "only a coordinator acts for others, and a visitor sees nothing" {
     expect anonymous().send(Server.board.current()) fails e and e.kind is :signed_out
     expect ann.check_in() fails e and e.kind is :forbidden
     expect max.client.send(Server.shifts.check_out(lena.id)) fails e and e.kind is :forbidden
-    expect max.client.send(Server.shifts.check_in(lena.id)) fails e and e.kind is :forbidden
+    expect max.client.send(Server.shifts.check_in(lena.id, none)) fails e and e.kind is :forbidden
     expect max.client.send(Server.passes.request(ann.id, site.saw)) fails e and e.kind is :forbidden
     promotion = Server.leaders.add(Training { tool_ids: [site.saw] }, ann.id)
     expect ann.client.send(promotion) fails e and e.kind is :forbidden

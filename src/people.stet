@@ -132,5 +132,6 @@ export mutation set_disabled(
 fn send_home(edit db: State, id: Str) {
   if db.pass_held_by(id) is some(number) { db.passes.remove(number) }
   db.shifts.remove(id)
+  db.last_check_outs.remove(id)
   db.leaders.remove(id)
 }

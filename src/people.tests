@@ -80,7 +80,7 @@ test "someone who is disabled stops leading, and loses their pass" with scenario
       and e.message == "Ann's account is disabled."
     site.admin.send(Server.people.set_disabled(lena.id, true))
     expect site.line() == "Bo must stop"
-    expect site.admin.send(Server.shifts.check_in(lena.id)) fails e and e.kind is :forbidden
+    expect site.admin.send(Server.shifts.check_in(lena.id, none)) fails e and e.kind is :forbidden
   })
 }
 

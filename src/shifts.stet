@@ -5,7 +5,15 @@ import ./access
 import ./state { Shift, State }
 import ./supervision
 
-export mutation check_in(user: User, edit db: State, edit tx: Tx, id: Text) {
+// `last_check_out` is what the board showed. If this call was held up, the leader may have come and
+// gone again.
+export mutation check_in(
+  user: User,
+  edit db: State,
+  edit tx: Tx,
+  id: Text,
+  last_check_out: Moment?,
+) {
   access.check_shift(user, id)
   if not db.leaders.has(id) {
     fail calls.forbidden("Only someone whom a coordinator has recorded as a leader can check in.")
@@ -15,14 +23,21 @@ export mutation check_in(user: User, edit db: State, edit tx: Tx, id: Text) {
     fail calls.invalid("{db.name_of(id)}'s own pass has to be returned first.")
   }
 
-  if not db.shifts.has(id) { db.shifts.insert(id, Shift { started: tx.now }) }
+  if db.shifts.has(id) { return }
+  if db.last_check_outs.get(id) != last_check_out {
+    fail calls.invalid("{db.name_of(id)} has checked out since. Try again if they're back.")
+  }
+
+  db.shifts.insert(id, Shift { started: tx.now })
 }
 
 // This is never refused for the sake of those being watched. The leader is walking away whatever
 // the answer is, and the board has to know.
-export mutation check_out(user: User, edit db: State, id: Text) {
+export mutation check_out(user: User, edit db: State, edit tx: Tx, id: Text) {
   access.check_shift(user, id)
+  if not db.shifts.has(id) { return }
   db.shifts.remove(id)
+  db.last_check_outs.put(id, tx.now)
 }
 
 // What would become of someone who is working. With no next leader, they would have to stop.

@@ -114,6 +114,7 @@ pub type State {
   pub leaders: store.Table<Text, Leader> = store.Table(),  // by person id
   // by person id
   pub shifts: store.Table<Text, Shift, store.InMemory, ShiftIndexes> = store.Table(),
+  pub last_check_outs: store.Table<Text, Moment> = store.Table(),  // by person id
 
   // The passes that are still open. They're numbered in the order requested, and a number is never
   // used again, so a screen that's out of date can't act on someone's newer pass.
@@ -174,6 +175,7 @@ pub State is saved_state.Stored {
       tools: _,
       leaders: _,
       shifts: _,
+      last_check_outs: _,
       passes: _,
       last_pass_number: _,
       log,

@@ -30,6 +30,7 @@ data Site {
   clients: Map<Text, TestClient>,
   ids: Map<Text, Text> = Map(),
   tool_ids: Map<Text, Text>,
+  check_outs: Map<Text, List<Moment?>> = Map(),  // Each `last_check_out` that the board has shown.
   stop_times: Map<(Int, Int), Moment?> = Map(),  // By a pass's number and its count of stops.
 }
 
@@ -63,7 +64,11 @@ fn Site.admit(edit self, name: Str) {
 fn Site.send(self, actor: Str, step: Step) {
   client = @clients[actor]
   match step {
-    :check_in(name) | :late_check_in(name) => client.send(Server.shifts.check_in(@ids[name]))
+    :check_in(name) | :late_check_in(name) => {
+      shown = (@check_outs.get(name) else [none]).reversed()
+      age = if step is :late_check_in(_) { 1 } else { 0 }
+      client.send(Server.shifts.check_in(@ids[name], shown[age]))
+    }
     :check_out(name) => client.send(Server.shifts.check_out(@ids[name]))
     :request(name, tool) => _ = client.send(Server.passes.request(@ids[name], @tool_ids[tool]))
     :end(pass) => client.send(Server.passes.end(pass.number))
@@ -107,6 +112,18 @@ fn Site.accepts(self, actor: Str, step: Step) -> Bool {
   }
 
   true
+}
+
+// Keeps what a later call brings back, so that one can be sent as if it had been held up.
+fn Site.note_times(edit self, model: Model, shown: Board) {
+  for place, pass in model.passes {
+    @stop_times[(pass.number, pass.stop_count)] = shown.passes[place].last_stopped
+  }
+
+  for leader in shown.leaders {
+    edit times = @check_outs.get_or_insert(leader.name, [none])
+    if times[times.size - 1] != leader.last_check_out { times.push(leader.last_check_out) }
+  }
 }
 
 fn Site.record_of(self, name: Str) -> leaders.Leader? {
@@ -252,10 +269,7 @@ fn take_step(edit site: Site, edit model: Model, actor: Str, step: Step) -> List
   reshuffled = copy model
   model.end_forgotten_passes()  // If hours have passed, some stops are already old.
   expect_same(model, shown)
-  for place, pass in model.passes {
-    site.stop_times[(pass.number, pass.stop_count)] = shown.passes[place].last_stopped
-  }
-
+  site.note_times(model, shown)
   if step is :check_out(_) { expect handovers(before, model) == foretold }
   if step is :request(_, _) | :end(_) | :confirm(_) | :check_in(_) {
     expect handovers(before, model).all(handover => handover.next_leader is not none)

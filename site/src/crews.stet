@@ -79,7 +79,7 @@ view AwayLeader(site: Board, leader: Leader) {
       <button
         class="small"
         aria-label="Check in {leader.name}"
-        on.click={await Server.shifts.check_in(leader.id)}
+        on.click={await Server.shifts.check_in(leader.id, leader.last_check_out)}
       >
         "Check in"
       </button>

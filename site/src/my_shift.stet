@@ -30,7 +30,9 @@ pub view MyShift(site: Board, leader: Leader) {
       <p>
         "Check in when you're ready to watch up to {leader.limit.with_noun("person", "people")}."
       </p>
-      <button on.click={await Server.shifts.check_in(leader.id)}>"Check in"</button>
+      <button on.click={await Server.shifts.check_in(leader.id, leader.last_check_out)}>
+        "Check in"
+      </button>
     }
   </section>
 }

@@ -6,6 +6,8 @@ import { createServer } from "node:net";
 import { createInterface } from "node:readline";
 import { admin, atOnce, newCaller, origin, withServer } from "./server.mjs";
 
+const longSuffix = "🔨".repeat(90); // Long names fill the log sooner.
+
 // A mail relay that accepts everything, and announces the first line of each message's body.
 const relay = createServer(async (socket) => {
   let message = null;
@@ -47,11 +49,17 @@ async function startCrew(desk, name, limit, suffix) {
   return [leader, first];
 }
 
-// Only a coordinator can add to the log without limit.
-async function fillLog(call, id) {
-  for (let round = 0; round < 10_000; round++) {
-    await call("shifts/check_out", { id });
-    await call("shifts/check_in", { id });
+// Leaders take turns with one crew, since each may only check in 200 times. A coordinator has no
+// such limit, but Stet would let them use up the reserve that's being tested.
+async function fillLog(desk, training) {
+  for (let turn = 0; turn < 50; turn++) {
+    const { call, id } = await join(`relief${turn}`, longSuffix);
+    await desk("leaders/add", { person_id: id, training });
+    for (let round = 0; round < 200; round++) {
+      const { last_check_out } = (await call("board/current")).leaders.find((it) => it.id === id);
+      await call("shifts/check_in", { id, last_check_out });
+      await call("shifts/check_out", { id });
+    }
   }
 }
 
@@ -59,12 +67,14 @@ async function runFullDay() {
   const desk = newCaller();
   await desk("account/sign_in", admin);
   const [lena, ann] = await startCrew(desk, "lena", 10, " Surname");
-  const [max] = await startCrew(desk, "max", 50, "🔨".repeat(90)); // Long names fill the log sooner.
+  const [max] = await startCrew(desk, "max", 50, longSuffix);
+  const { training } = (await desk("leaders/list")).find((it) => it.id === max.id);
+  await max.call("shifts/check_out", { id: max.id });
   const shown = async (number) =>
     (await desk("board/current")).passes.find((pass) => pass.number === number);
   const statusOf = async (number) => (await shown(number))?.status;
 
-  await assert.rejects(fillLog(desk, max.id), /: 507 /);
+  await assert.rejects(fillLog(desk, training), /: 507 /);
   await lena.call("shifts/check_out", { id: lena.id });
   assert.deepEqual([await statusOf(1), await statusOf(10)], ["must_stop", "must_stop"]);
   const { last_stopped } = await shown(1);
