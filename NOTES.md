@@ -4,7 +4,9 @@
 - **Can someone hold two passes at once,** say for a saw on a scaffold? For now they can't, so a leader's limit counts people and passes alike. A coordinator can list such a pairing as a tool of its own.
 - **May anyone join?** For now, anyone who confirms an email address becomes a volunteer, sees the names on the board, and can take a place in line. Coordinators can disable them. share/joining.stet switches to invitations only.
 - **How long is a working day?** A check-in that's forgotten ends after 12 hours. So does a pass, but never while it's covered, or within an hour of losing its cover. So on a site that always has a leader in, someone has to end a forgotten pass by hand.
-- **How long should the log be kept?** For now it's kept for good, in memory. An account has a daily limit, but a coordinator has none, and a stranger could join many times over. If it ever fills the server's memory, **a check-out that stops or moves many people is refused**: a crew of 10 still gets through, but one of 50 doesn't, or one of 10 with very long names. The cure is to expire old entries, which rule 11 forbids, or to move the log to one of Stet's tables on disk, which are experimental and hard to go back from.
+- **How long should the log be kept?** For now it's kept for good, in memory. An account has a daily limit, but a stranger could join many times over, and make a day's log too big to open. If it ever fills the server's memory, **a check-out that stops or moves many people is refused**: a crew of 10 still gets through, but one of 16 may not, or one of 10 with very long names. A coordinator can often still do it for them. The cure is to expire old entries, which rule 11 forbids, or to move the log to one of Stet's tables on disk. That's a small change, but they're experimental and hard to go back from, and one damaged file would stop every check-out.
+- **Should a name have to be checked, or unique?** For now anyone can join under another's name, or one that's invisible, and the board and the log know people only by name. So "Tools down" and the log can point to the wrong person. The alternative is that only coordinators set names.
+- **Should a pass that someone else ends be listed under "Tools down"?** For now whoever ends it is asked to see that the tool is down, and its holder's phone just says that they have no pass, with no buzz.
 
 ## Rules that always hold
 Supervision
@@ -41,9 +43,9 @@ Stopping
 - A limit is from 1 to 50 people.
 - Two tools can't share a name. A tool can't be removed while someone has a pass for it, and removing it takes it off every leader's list.
 - Disabling or removing someone ends their pass, checks them out, and takes them off the list of leaders.
-- A page that has lost touch with the server says so within 15 seconds, and stops telling its holder to work.
+- A page that has lost touch with the server says so within 15 seconds, and stops telling its holder to work. On a phone that was asleep, those count from when it wakes.
 - Someone who must stop is told on the board or any other screen in the header, in the page's title, and by a buzz if their browser allows it. A locked phone gets nothing, so the board asks others to go and tell them.
 - A coordinator can add a walk-in, who has a name but no account, and act for them. The name can't be one that's already listed.
 - Closing the day checks every leader out and ends every pass. The coordinator is first told who is still working.
 - A pass that ends leaves the board at once, so whoever ends someone else's is asked to see that the tool is down.
-- Anyone can change their own name, and two accounts may share one. The log records the change.
+- Anyone can change their own name, and two accounts may share one. Inviting someone again replaces their name and role. The log records each change of a person's name, but not of a tool's.

@@ -25,7 +25,8 @@ To check a change, run `stet prove --thorough` and `stet test --thorough --scrip
 - A pass that loses its cover, and hasn't ended, is marked to stop. Only a change by its holder, a leader or a coordinator can make it merely paused.
 - Nobody jumps the line, a pass never changes its holder or tool, and the log is never rewritten.
 - A leader who is checked in holds no pass, and no pass, shift or leader's record names a person or a tool that's gone.
-- Only a coordinator can change the tools or the leaders, request a pass for someone else, or check someone else in. Until its 12 hours are up, a shift can only be ended by its leader or a coordinator, and a pass by its holder, its leader or a coordinator. That goes for an older pass too, while it's covered and for an hour after the time that's saved for its last stop. Saving the right time is only tested.
+- Only a coordinator can change the tools or the leaders, request a pass for someone else, or check someone else in. Until its 12 hours are up, a shift can only be ended by its leader or a coordinator.
+- Only its holder, its leader or a coordinator can end a pass that's covered, under 12 hours old, or within an hour of the time that's saved for its last stop. Saving the right time is only tested.
 
 The server still checks all of that on every change, and it's proved that none of those checks refuses one. The checks of the rows are also proved to say just what their rules do, and the server won't start on rows from another release that fail them.
 
@@ -40,14 +41,14 @@ The server still checks all of that on every change, and it's proved that none o
 - They end at the server's reply, so what the page draws is only tested.
 
 **Only checked on every change,** which isn't saved if the check fails
-- Nobody holds two passes, and only a coordinator sets someone else's name.
+- Nobody holds two passes, only a coordinator sets someone else's name, and an account keeps to its daily limit of changes.
 
 **Only tested**
 - That the matching moves as few people as it can, against a model that tries every plan.
-- Random days against a model of the whole site. People check in and out, and request, end and confirm passes, while a coordinator changes and removes leaders, removes people and closes the day, and the 12 hours run out. Each step has to be accepted or refused as the rules say. The board, the number of moves, the log, a check-out's preview and each tool's room then have to agree with the model.
+- Random days against a model of the whole site. People check in and out, and request, end and confirm passes, while a coordinator changes and removes leaders, removes people and closes the day, and the 12 hours run out. Some check-ins and confirmations arrive late. Each step has to be accepted or refused as the rules say. The board, the number of moves, the log, a check-out's preview and each tool's room then have to agree with the model.
 - Requests at the same moment, lost replies, crashes, restarts, a site of 400 volunteers, and a small crew's check-out when memory is full.
 - That a visitor sees nothing, that only admins give out roles, and that no reply to anyone but a coordinator gives away an email address, nor a mutation's the log.
-- All that the page shows. The buzz hasn't been tried on a real phone.
+- All that the page shows, and the answer from the server that sets off its title and its buzz. The buzz hasn't been tried on a real phone.
 
 ## Reading the code
 
