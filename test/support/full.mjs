@@ -1,44 +1,15 @@
 // Fills the real server's memory with entries in the log. New work is then refused, but a leader
 // with a crew of ten can still check out, and their crew can still put their tools down.
 import assert from "node:assert/strict";
-import { once } from "node:events";
-import { createServer } from "node:net";
-import { createInterface } from "node:readline";
-import { admin, atOnce, newCaller, origin, withServer } from "./server.mjs";
+import { join, mailSettings } from "./mail.mjs";
+import { admin, atOnce, newCaller, withServer } from "./server.mjs";
 
 const longSuffix = "🔨".repeat(90); // Long names fill the log sooner.
-
-// A mail relay that accepts everything, and announces the first line of each message's body.
-const relay = createServer(async (socket) => {
-  let message = null;
-  socket.write("220 ready\r\n");
-  for await (const line of createInterface({ input: socket, crlfDelay: Infinity })) {
-    if (!message) {
-      if (line === "DATA") message = [];
-      socket.write(message ? "354 go on\r\n" : "250 ok\r\n");
-    } else if (line !== ".") {
-      message.push(line);
-    } else {
-      relay.emit("mail", message[message.indexOf("") + 1]);
-      message = null;
-      socket.write("250 ok\r\n");
-    }
-  }
-});
-
-async function join(name, suffix) {
-  const call = newCaller();
-  const details = { name: name + suffix, email: `${name}@example.com`, password: admin.password };
-  const mail = once(relay, "mail", { signal: AbortSignal.timeout(60_000) });
-  await call("account/join", details);
-  await call("account/join", { ...details, code: (await mail)[0] });
-  return { call, id: (await call("account/me")).id };
-}
 
 // Returns a leader who is watching a full crew, and its first member. The others are walk-ins.
 async function startCrew(desk, name, limit, suffix) {
   const tool_id = await desk("tools/add", { details: { name } });
-  const [leader, first] = [await join(name, suffix), await join(`${name}0`, suffix)];
+  const [leader, first] = [await join(name + suffix), await join(`${name}0${suffix}`)];
   await desk("leaders/add", { person_id: leader.id, training: { tool_ids: [tool_id], limit } });
   await leader.call("shifts/check_in", { id: leader.id });
   await first.call("passes/request", { person_id: first.id, tool_id });
@@ -53,7 +24,7 @@ async function startCrew(desk, name, limit, suffix) {
 // such limit, but Stet would let them use up the reserve that's being tested.
 async function fillLog(desk, training) {
   for (let turn = 0; turn < 50; turn++) {
-    const { call, id } = await join(`relief${turn}`, longSuffix);
+    const { call, id } = await join(`relief${turn}${longSuffix}`);
     await desk("leaders/add", { person_id: id, training });
     for (let round = 0; round < 200; round++) {
       const { last_check_out } = (await call("board/current")).leaders.find((it) => it.id === id);
@@ -84,11 +55,4 @@ async function runFullDay() {
   assert.equal(await statusOf(1), undefined);
 }
 
-await once(relay.listen(0, "127.0.0.1").unref(), "listening");
-const settings = {
-  STET_MEMORY: "256M",
-  SMTP: `127.0.0.1:${relay.address().port}`,
-  MAIL_FROM: "app@example.com",
-  SITE_URL: origin,
-};
-await withServer(process.argv[2], settings, runFullDay);
+await withServer(process.argv[2], { ...mailSettings, STET_MEMORY: "256M" }, runFullDay);
