@@ -3,9 +3,14 @@ import assert from "node:assert/strict";
 import { join, mailSettings } from "./mail.mjs";
 import { admin, atOnce, newCaller, withServer } from "./server.mjs";
 
-const [filler, nameLength, entryCount] = ["🔨", 100, 160_000];
+const { filler, entryCount } = {
+  longest: { filler: "🔨".repeat(100), entryCount: 160_000 },
+  ordinary: { filler: "x".repeat(30), entryCount: 1_000_000 },
+  shortest: { filler: "", entryCount: 2_000_000 },
+}[process.argv[3]];
 const [crewSize, busyCrewCount, checkInsPerDay] = [50, 4, 200];
-const padded = (name, length = nameLength) => name + filler.repeat(length - name.length);
+const padded = (name, length = [...filler].length) =>
+  name + [...filler, ...filler].slice(name.length, length).join("");
 const desk = newCaller();
 
 // Returns a new tool, for which a full crew of walk-ins is waiting.
@@ -36,7 +41,7 @@ async function fillLog() {
   const entriesPerTurn = busyCrewCount * checkInsPerDay * 2 * (crewSize + 1);
   for (let turn = 0; turn * entriesPerTurn < entryCount; turn++) {
     const leaders = [];
-    for (const [i, tool_id] of tools.entries()) leaders.push(await addLeader(`r${turn}-${i}`, tool_id));
+    for (const tool of tools) leaders.push(await addLeader(`r${turn}-${leaders.length}`, tool));
     await atOnce(busyCrewCount, async (i) => {
       for (let round = 0; round < checkInsPerDay; round++) {
         await checkIn(leaders[i]);
@@ -46,7 +51,25 @@ async function fillLog() {
   }
 }
 
-async function runLongDay() {
+// Leaves the board empty.
+async function doEveryKindOfWork(lena, [first, second]) {
+  const { number, last_stopped, tool_id } = first;
+  await lena.call("passes/confirm_tool_down", { number, last_stopped });
+  await checkIn(lena);
+  await lena.call("passes/end", { number: second.number });
+
+  const ann = await join(padded("Ann"));
+  const request = () => ann.call("passes/request", { person_id: ann.id, tool_id });
+  await ann.call("passes/end", { number: await request() });
+  await request();
+  await desk("people/set_disabled", { id: ann.id, is_disabled: true });
+
+  const working = (await desk("board/current")).passes.filter((pass) => pass.status !== "paused");
+  await desk("day/close", { working: working.map((pass) => pass.number) });
+  assert.deepEqual((await desk("board/current")).passes, []);
+}
+
+async function runLongDay(restart) {
   await desk("account/sign_in", admin);
   const saw = await addCrew("saw");
   const lena = await addLeader("Lena", saw);
@@ -56,6 +79,9 @@ async function runLongDay() {
   await lena.call("shifts/check_out", { id: lena.id });
   const crew = (await desk("board/current")).passes.filter((pass) => pass.tool_id === saw);
   assert.deepEqual(crew.map((pass) => pass.status), Array(crewSize).fill("must_stop"));
+
+  await restart();
+  await doEveryKindOfWork(lena, crew);
 }
 
 await withServer(process.argv[2], { ...mailSettings, STET_MEMORY: "256M" }, runLongDay);

@@ -1,6 +1,7 @@
 // Starts the built server for a script, and calls it as the page would.
 import assert from "node:assert/strict";
 import { spawn } from "node:child_process";
+import { randomUUID } from "node:crypto";
 import { once } from "node:events";
 import { mkdtempSync, rmSync } from "node:fs";
 import { createServer } from "node:net";
@@ -32,6 +33,7 @@ export function newCaller() {
   let cookie = "";
   return async (name, args = {}) => {
     const headers = { origin, cookie, "content-type": "application/json" };
+    headers["idempotency-key"] = randomUUID(); // The server keeps these in memory for a day.
     const body = JSON.stringify(args);
     const reply = await fetch(`${origin}/_calls/${name}`, { method: "POST", headers, body });
     const text = await reply.text();
@@ -44,18 +46,24 @@ export function newCaller() {
 export const atOnce = (count, work) =>
   Promise.all(Array.from({ length: count }, (_, i) => work(i)));
 
+// `work` is given a function that kills the server, and starts it again on the same data.
 export async function withServer(program, settings, work) {
   const data = mkdtempSync(`${tmpdir()}/passes-`);
   const env = { PORT: port, DATA: data, ADMIN_EMAIL: admin.email, ADMIN_PASSWORD: admin.password };
-  const options = { env: { ...env, ...settings }, stdio: "ignore", timeout: 300_000 };
-  const server = spawn(program, [], options);
-  const exited = once(server, "exit");
-  try {
+  const options = { env: { ...env, ...settings }, stdio: "ignore", timeout: 600_000 };
+  let kill = () => {};
+  const restart = async () => {
+    await kill();
+    const server = spawn(program, [], options);
+    const exited = once(server, "exit");
+    kill = () => (server.kill("SIGKILL"), exited);
     await waitForServer();
-    await work();
+  };
+  try {
+    await restart();
+    await work(restart);
   } finally {
-    server.kill();
-    await exited;
+    await kill();
     rmSync(data, { recursive: true });
   }
 }
