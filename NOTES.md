@@ -4,7 +4,6 @@
 - **Can someone hold two passes at once,** say for a saw on a scaffold? For now they can't, so a leader's limit counts people and passes alike. A coordinator can list such a pairing as a tool of its own.
 - **May anyone join?** For now, anyone who confirms an email address becomes a volunteer, sees the names on the board, and can take a place in line. Coordinators can disable them. share/joining.stet switches to invitations only.
 - **How long is a working day?** A check-in that's forgotten ends after 12 hours. So does a pass, but never while it's covered, or within an hour of losing its cover. So on a site that always has a leader in, someone has to end a forgotten pass by hand.
-- **How long should the log be kept?** For now it's kept for good, in memory. An account has a daily limit, but a stranger could join many times over, and make a day's log too big to open. If it ever fills the server's memory, **a check-out that stops or moves many people is refused**: a crew of 10 still gets through, but one of 16 may not, or one of 10 with very long names. A coordinator can often still do it for them. The cure is to expire old entries, which rule 11 forbids, or to move the log to one of Stet's tables on disk. That's a small change, but they're experimental and hard to go back from, and one damaged file would stop every check-out.
 - **Should a name have to be checked, or unique?** For now anyone can join under another's name, or one that's invisible, and the board and the log know people only by name. So "Tools down" and the log can point to the wrong person. The alternative is that only coordinators set names.
 - **Should a pass that someone else ends be listed under "Tools down"?** For now whoever ends it is asked to see that the tool is down, and its holder's phone just says that they have no pass, with no buzz.
 
@@ -23,7 +22,7 @@ Who may see and do what
 8. A **leader** is anyone whom a coordinator has recorded as one. They also check themselves in and out, end a pass that they're watching, and confirm that anyone's tool is down.
 9. A **coordinator** may do all of that for anyone. Only coordinators change the tools and the leaders, close the day, and see the log or anyone's email address.
 10. An **admin** is a coordinator who also gives out roles.
-11. Nothing in the log is ever changed or removed.
+11. No entry in the log is ever changed. The log has a fixed size, and only its oldest entries go, only to make room. So its size never causes a check-out, the end of a pass, or word that a tool is down to be refused.
 
 Stopping
 

@@ -57,3 +57,10 @@ pub fn log_entry(rank: Int, stored: Private<LogEntry>) -> LogEntry? {
   if rank < Role.coordinator.rank() { return none }
   copy try stored.read(private_rows.read_as(log_owner))
 }
+
+// The memory that's allowed for an entry. A short one gets as much as any ordinary one, since a new
+// release needs more for each row while it starts.
+pub fn log_entry_bytes(stored: Private<LogEntry>) -> Int {
+  entry = stored.read(private_rows.read_as(stored.owner)) else panic("an owner may read their row")
+  max(250, 100 + entry.person.size + entry.detail.size + entry.caused_by.size)
+}

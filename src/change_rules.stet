@@ -1,6 +1,7 @@
 // Who may change which rows, and how. `State.rules` refuses any change that breaks one of these,
 // and says which of them a coordinator is let off.
 import server/saved_state { Tx }
+import ./log_limit
 import ./state { State }
 
 pub fn has_same_setup(before: State, after: State) -> Bool {
@@ -59,6 +60,17 @@ pub fn keeps_line_in_order(before: State, after: State) -> Bool {
         else => true
       },
     )
+}
+
+// No entry is changed. One can only go if it's older than all the rest, and the log is still full.
+pub fn only_makes_room_in_log(before: State, after: State) -> Bool {
+  oldest = after.log.all().limit(1).keys()
+  after.log.all_changes(before.log, (key, was, now) => {
+    was is none
+      or (now is none
+        and oldest.all(kept => key < kept)
+        and after.log_bytes >= log_limit.full_bytes)
+  })
 }
 
 // Whether the change ends a shift or a pass, stops someone, or confirms that a tool is down.

@@ -3,11 +3,11 @@
 import server/private_rows { Private }
 import server/saved_state { Tx }
 import ./access
-import ./state { Event, LogEntry, Pass, State }
+import ./state { Event, LogEntry, LogKey, Pass, State }
 
 pub fn record(before: State, edit after: State, edit tx: Tx) {
-  claim identical(after, State { ..old after, log: after.log })
-  claim every key: (Moment, Text) {
+  claim identical(after, State { ..old after, log: after.log, log_bytes: after.log_bytes })
+  claim every key: LogKey {
     (old after).log.row(key) is none or identical(after.log.row(key), (old after).log.row(key))
   }
 
@@ -17,7 +17,9 @@ pub fn record(before: State, edit after: State, edit tx: Tx) {
   for happening in happenings {
     person = after.names.get(happening.person_id) else before.name_of(happening.person_id)
     entry = LogEntry { person, event: happening.event, detail: happening.detail, caused_by }
-    after.log.insert((tx.now, tx.new_id()), Private(access.log_owner, entry))
+    stored = Private(access.log_owner, entry)
+    after.log_bytes += access.log_entry_bytes(stored)
+    after.log.insert((tx.now, tx.new_id()), stored)
   }
 }
 

@@ -13,16 +13,17 @@ import server/http
 import server/private_rows
 import server/saved_state
 import ./access
+import ./log_limit
 import ./people
 import ./privacy
 import ./routes
 import ./site_log
 import ./state { database }
 
-// Only this one function can look inside a saved entry of the log.
-claim never uses private_rows.read_as except [access.log_entry]
+// Only these can look inside a saved entry of the log, and the second gives just its size.
+claim never uses private_rows.read_as except [access.log_entry, access.log_entry_bytes]
 
-// That believes whatever rank it's given, so only the coordinators' query may call it.
+// The first believes whatever rank it's given, so only the coordinators' query may call it.
 claim never uses access.log_entry except [site_log.for_day]
 
 fn main() {
@@ -34,6 +35,7 @@ fn main() {
   with saved_state.Store = database.open(state.store_options) {
     // After a deploy, a returning visitor then downloads only what has changed in the scripts.
     earlier_pages.remember(edit page, database.upload_folder().path)
+    log_limit.fit_saved_log()
     people.add_first_admin()
 
     // Up to four cores serve requests. They share what's provided above, and each has its own

@@ -3,16 +3,16 @@ import server/scenarios
 import ./account { joined }  // so that stet eval has it
 
 // Starts the server and runs a scene.
-pub fn play(scene: fn()) {
-  settings: [Str] = [
+pub fn play(scene: fn()) { scenarios.run(main, settings: usual_settings(), scene) }
+
+fn usual_settings() -> List<Text> {
+  [
     "ADMIN_EMAIL=admin@example.com",
     "ADMIN_PASSWORD=a-password",
     "SMTP={scenarios.mail_relay_address("smtp")}",
     "MAIL_FROM=app@example.com",
     "SITE_URL=https://app.example",
   ]
-
-  scenarios.run(main, settings: settings, scene)
 }
 
 // Runs a scene on the data that `earlier_release` saves. The scene has to start the server.
@@ -20,6 +20,7 @@ pub fn play_after(earlier_release: concurrent fn(), scene: fn()) {
   scenarios.run(
     main,
     autostart: false,
+    settings: usual_settings(),
     other_programs: _ => {
       earlier_release()
       0

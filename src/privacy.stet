@@ -26,6 +26,7 @@ pub fn log_changes_no_reply(
   me = outcome(() => account.me(user, db))
 
   db.log = copy other.log
+  (db.log_bytes, db.log_dropped_through) = (other.log_bytes, other.log_dropped_through)
   shown_again = outcome(() => board.current(user, db))
   preview_again = outcome(() => shifts.preview_check_out(user, db, leader_id))
   me_again = outcome(() => account.me(user, db))

@@ -93,7 +93,14 @@ pub proof fn new_site_is_consistent() { claim is_consistent(State {}) }
 
 // The log and its tallies are written after the reshuffle, and this says that they spoil nothing.
 pub proof fn log_is_ignored(site: State, logged: State) {
-  require identical(logged, State { ..site, log: logged.log, tallies: logged.tallies })
+  require identical(logged, State {
+    ..site,
+    log: logged.log,
+    log_bytes: logged.log_bytes,
+    log_dropped_through: logged.log_dropped_through,
+    tallies: logged.tallies,
+  })
+
   require is_safe(site, crews(site)) and is_fair(site, crews(site))
   claim is_safe(logged, crews(logged)) and is_fair(logged, crews(logged))
 

@@ -1,4 +1,4 @@
-// The log is kept for good, so this limits how fast one account can add to it.
+// New entries push old ones out of the log, so this limits how fast one account can add them.
 import server/saved_state { Tx }
 import server/store
 import ./roles { Role }

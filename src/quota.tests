@@ -4,7 +4,8 @@ import server/scenarios { kill, move_clock, start, wait }
 import ./account
 import ./helpers { Site, Worker, new_site, volunteer }
 import ./leaders { Training }
-import ./main { play }
+import ./main { play, play_after }
+import ./old_data { save_old_log }
 import ./passes
 import ./people { invited }
 import ./site_log
@@ -77,6 +78,20 @@ test "any mix of changes is cut off at 200 a day, even by way of a restart" {
     move_clock(1h)
     expect Errand.all.all(errand => run_errand(site, eve, errand))
   })
+}
+
+test "changes still count when the log is full, and so has stopped growing" {
+  set_time_limit(2m)
+  play_after(
+    () => save_old_log(List.filled(400, 250) + List.filled(10, 7_990_000)),
+    () => {
+      start([])
+      (site, eve) = (new_site(), volunteer("Eve"))
+      for _ in 0..200 { expect run_errand(site, eve, :rename) }
+
+      expect not run_errand(site, eve, :rename)
+    },
+  )
 }
 
 test "a coordinator, who may act for a whole site, isn't cut off" {

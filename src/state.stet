@@ -5,6 +5,7 @@ import server/private_rows { Private }
 import server/saved_state
 import server/store
 import ./change_rules
+import ./log_limit
 import ./log_writer
 import ./order_check
 import ./promises { is_consistent }
@@ -107,6 +108,8 @@ pub type Event =
 // An entry has names as they were at the time, so it outlasts a renaming or a removal.
 pub data LogEntry { person: Text, event: Event, detail: Text, caused_by: Text }
 
+pub type LogKey = (Moment, Text)  // An entry's time and id.
+
 pub type State {
   // By person id. Show these to others, and not email addresses.
   pub names: store.Table<Text, UserName> = store.Table(),
@@ -121,8 +124,10 @@ pub type State {
   pub passes: store.Table<Int, Pass, store.InMemory, PassIndexes> = store.Table(),
   pub last_pass_number: Int = 0,
 
-  pub log: store.Table<(Moment, Text), Private<LogEntry>> = store.Table(),  // by time and id
-  pub tallies: store.Table<Text, quota.Tally> = store.Table(),              // by person id
+  pub log: store.Table<LogKey, Private<LogEntry>> = store.Table(),
+  pub log_bytes: Int = 0,  // The total of `access.log_entry_bytes`.
+  pub log_dropped_through: Moment? = none,  // The time of the latest entry that has been dropped.
+  pub tallies: store.Table<Text, quota.Tally> = store.Table(),  // by person id
 }
 
 pub State is store.Tables
@@ -157,10 +162,12 @@ pub State is saved_state.Stored {
     supervision.reshuffle(before, edit after, tx.now)
     spec reshuffled = after
     log_writer.record(before, edit after, edit tx)
+    is_logged = after.log.size() > before.log.size()
+    log_limit.shrink_to(edit after, log_limit.full_bytes)
     if change_rules.winds_work_down(before, after) {
       // A server that's short of memory keeps a little back, which is enough for a small change.
       tx.allow_when_full()
-    } else if after.log.size() > before.log.size() {
+    } else if is_logged {
       quota.count_change(edit after.tallies, edit tx)
     }
 
@@ -178,7 +185,9 @@ pub State is saved_state.Stored {
       last_check_outs: _,
       passes: _,
       last_pass_number: _,
-      log,
+      log: _,
+      log_bytes: _,
+      log_dropped_through: _,
       tallies: _,
     } = after
 
@@ -228,7 +237,8 @@ pub State is saved_state.Stored {
     kept_order = tx.keeps_rule("nobody jumps the line", in_order)
     proved require kept_order
 
-    kept_log = tx.keeps_rule("the log is only added to", log.all_old_rows(before.log, _ => false))
+    only_makes_room = change_rules.only_makes_room_in_log(before, after)
+    kept_log = tx.keeps_rule("the log only loses its oldest entries, to make room", only_makes_room)
     proved require kept_log
 
     // So `guard_consistency` never refuses a change either.

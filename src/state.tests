@@ -1,5 +1,6 @@
 // These tests break each rule on purpose. The mutations never do, so nothing else would notice if a
 // rule were weakened or removed.
+import ./old_data { entry_about }
 
 // Lena and Max may each watch one person with a saw, and only Lena is checked in. She is watching
 // Ann, who has pass 2, while Bo, with pass 3, has been told to stop.
@@ -16,7 +17,8 @@ fn sample_site() -> State {
   site.passes.insert(2, pass_for("ann", status: :covered("lena")))
   site.passes.insert(3, pass_for("bo", status: :must_stop))
   site.last_pass_number = 3
-  site.log.insert((Moment.epoch(), "1"), entry_about("Lena"))
+  for id in ["1", "2"] { site.log.insert((Moment.epoch(), id), entry_about("Lena")) }
+
   site
 }
 
@@ -24,10 +26,6 @@ const new_shift = Shift { started: Moment.epoch() }
 
 fn pass_for(holder_id: Str, tool_id: Str = "saw", status: PassStatus = :paused) -> Pass {
   Pass { holder_id, tool_id, requested: Moment.epoch(), status }
-}
-
-fn entry_about(person: Str) -> Private<LogEntry> {
-  Private("coordinators", LogEntry { person, event: :checked_in, detail: "", caused_by: person })
 }
 
 fn join_line(edit site: State, holder_id: Str) {
@@ -109,11 +107,21 @@ test "nobody jumps the line, even with a coordinator's help" {
   expect broken_rule("cora", site => { site.last_pass_number = 0 }) == rule
 }
 
-test "the log is only added to" {
-  rule = "the log is only added to"
-  key: (Moment, Text) = (Moment.epoch(), "1")
-  expect broken_rule("cora", site => site.log.remove(key)) == rule
-  expect broken_rule("cora", site => site.log.put(key, entry_about("Max"))) == rule
+test "the log only loses its oldest entries, to make room" {
+  rule = "the log only loses its oldest entries, to make room"
+  (oldest, newest): (LogKey, LogKey) = ((Moment.epoch(), "1"), (Moment.epoch(), "2"))
+  (full, any_size) = (80_000_000, each(79_999_999, 80_000_000))
+  expect broken_leaving(full, site => site.log.remove(oldest)) is none
+  expect broken_leaving(full - 1, site => site.log.remove(oldest)) == rule
+  expect broken_leaving(any_size, site => site.log.remove(newest)) == rule
+  expect broken_leaving(any_size, site => site.log.put(oldest, entry_about("Max"))) == rule
+}
+
+fn broken_leaving(log_bytes: Int, make_edit: fn(edit State)) -> Text? {
+  broken_rule("cora", site => {
+    make_edit(edit site)
+    site.log_bytes = log_bytes
+  })
 }
 
 test "a leader who is checked in holds no pass" {

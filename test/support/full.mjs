@@ -1,5 +1,5 @@
-// Fills the real server's memory with entries in the log. New work is then refused, but a leader
-// with a crew of ten can still check out, and their crew can still put their tools down.
+// Fills the memory of a server that's too small for a full log. New work is then refused, but a
+// leader with a crew of ten can still check out, and their crew can still put their tools down.
 import assert from "node:assert/strict";
 import { join, mailSettings } from "./mail.mjs";
 import { admin, atOnce, newCaller, withServer } from "./server.mjs";
@@ -55,4 +55,4 @@ async function runFullDay() {
   assert.equal(await statusOf(1), undefined);
 }
 
-await withServer(process.argv[2], { ...mailSettings, STET_MEMORY: "256M" }, runFullDay);
+await withServer(process.argv[2], { ...mailSettings, STET_MEMORY: "96M" }, runFullDay);

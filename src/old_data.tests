@@ -1,0 +1,43 @@
+// Saves rows as the release did that had no limit on its log and took any name, for `play_after`.
+import server/private_rows { Private }
+import server/rules
+import server/saved_state
+import server/store
+import ./access
+import ./state { LogEntry, LogKey, Tool, UserName }
+
+data OldState {
+  names: store.Table<Text, UserName> = store.Table(),
+  tools: store.Table<Text, Tool> = store.Table(),
+  log: store.Table<LogKey, Private<LogEntry>> = store.Table(),
+}
+
+OldState is store.Tables
+
+OldState is saved_state.Stored {
+  keeps_members = true
+  keeps_jobs = true
+
+  fn rules(_before: OldState, _after: OldState, edit _tx: saved_state.Tx) {}
+}
+
+const old_database = saved_state.Database<OldState>.new()
+
+pub fn entry_about(person: Str, detail: Str = "") -> Private<LogEntry> {
+  Private(access.log_owner, LogEntry { person, event: :checked_in, detail, caused_by: "" })
+}
+
+// Saves an entry of each size, a minute apart. They're about P0, P1 and so on.
+pub fn save_old_log(sizes: [Int], start: Moment = Moment.epoch()) {
+  with saved_state.Store = old_database.open(state.store_options) {
+    for number, size in sizes {
+      person = "P{number}"
+      entry = entry_about(person, "x".repeat(size - 100 - person.size))
+      old_database.change(rules.no_caller(), (site, tx) => {
+        site.log.insert((start + 1m * number, tx.new_id()), entry)
+      })
+    }
+
+    old_database.close()
+  }
+}
