@@ -12,6 +12,7 @@ const [crewSize, busyCrewCount, checkInsPerDay] = [50, 4, 200];
 const padded = (name, length = [...filler].length) =>
   name + [...filler, ...filler].slice(name.length, length).join("");
 const desk = newCaller();
+const today = { start: new Date(Date.now() - 3_600_000), end: new Date(Date.now() + 3_600_000) };
 
 // Returns a new tool, for which a full crew of walk-ins is waiting.
 async function addCrew(name) {
@@ -79,6 +80,7 @@ async function runLongDay(restart) {
   await lena.call("shifts/check_out", { id: lena.id });
   const crew = (await desk("board/current")).passes.filter((pass) => pass.tool_id === saw);
   assert.deepEqual(crew.map((pass) => pass.status), Array(crewSize).fill("must_stop"));
+  await desk("site_log/for_day", today);
 
   await restart();
   await doEveryKindOfWork(lena, crew);
