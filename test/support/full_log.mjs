@@ -52,6 +52,12 @@ async function fillLog() {
   }
 }
 
+// Each open screen asks again after every change, so a reply has to be small however large the day.
+async function openLogAtManyDesks() {
+  const replies = await atOnce(10, () => desk("site_log/for_day", today));
+  for (const reply of replies) assert.ok(Buffer.byteLength(JSON.stringify(reply)) < 2_000_000);
+}
+
 // Leaves the board empty.
 async function doEveryKindOfWork(lena, [first, second]) {
   const { number, last_stopped, tool_id } = first;
@@ -80,9 +86,10 @@ async function runLongDay(restart) {
   await lena.call("shifts/check_out", { id: lena.id });
   const crew = (await desk("board/current")).passes.filter((pass) => pass.tool_id === saw);
   assert.deepEqual(crew.map((pass) => pass.status), Array(crewSize).fill("must_stop"));
-  await desk("site_log/for_day", today);
+  await openLogAtManyDesks();
 
   await restart();
+  await openLogAtManyDesks();
   await doEveryKindOfWork(lena, crew);
 }
 
