@@ -48,3 +48,4 @@ Stopping
 - Closing the day checks every leader out and ends every pass. The coordinator is first told who is still working.
 - A pass that ends leaves the board at once, so whoever ends someone else's is asked to see that the tool is down.
 - Anyone can change their own name, and two accounts may share one. Inviting someone again replaces their name and role. The log records each change of a person's name, but not of a tool's.
+- A day of over 4,000 entries, or fewer with very long names, opens a part at a time. Searching, filtering and sorting then cover just that part.

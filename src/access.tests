@@ -57,7 +57,7 @@ test "only coordinators can tell what's in the log, or even how much" with scena
     })
 
     today = Server.site_log.for_day(Clock.now() - 1h, Clock.now() + 1h)
-    for client in [site.admin, max.client, bo] { _ = client.post_call(today) }
+    for client in [site.admin, max.client, bo, anonymous()] { _ = client.post_call(today) }
     for client in [max.client, bo, anonymous()] { try_awkward_writes(client) }
   })
 }

@@ -31,8 +31,9 @@ test "a log that an earlier release left too large is cut to 80 MB" with scenari
     () => save_old_log(List.filled(84, 1_000_000)),
     () => {
       start([])
-      first_minutes = Server.site_log.for_day(Moment.epoch(), Moment.epoch() + 6m)
-      expect signed_in("admin").send(first_minutes).map(entry => copy entry.person) == ["P5", "P4"]
+      first_day = Server.site_log.for_day(Moment.epoch(), Moment.epoch() + 24h, :oldest)
+      part = signed_in("admin").send(first_day)
+      expect part.entries.map(entry => copy entry.person) == ["P4"] and part.newer_count == 79
     },
   )
 }

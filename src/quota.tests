@@ -13,7 +13,7 @@ import ./site_log
 with scenarios
 
 fn log_size(site: Site) -> Int {
-  site.admin.send(Server.site_log.for_day(Clock.now() - 1h, Clock.now() + 1h)).size
+  site.admin.send(Server.site_log.for_day(Clock.now() - 1h, Clock.now() + 1h)).entries.size
 }
 
 test "a volunteer can't request and return passes without end" with test_tabs {

@@ -2,8 +2,10 @@
 import calls
 import fields
 import server/backend { Staff }
+import server/private_rows { Private }
+import server/store
 import ./access
-import ./state { Event, State }
+import ./state { Event, LogKey, State }
 
 pub data Entry {
   id: Text,
@@ -30,24 +32,62 @@ table label(event: Event) -> Str {
   :ended            => "Pass ended"
 }
 
-// Gives the newest first. The page says when the day starts and ends, since it knows the time zone.
-export query for_day(staff: Staff, db: State, start: Moment, end: Moment) -> List<Entry> {
+// Where in a day to read. A part that's next to an entry stays put as others are added or dropped.
+pub type Place = newest | oldest | before(at: Moment, id: Text) | after(at: Moment, id: Text)
+
+// The entries have the newest first, and the counts are of the rest of their day.
+pub data Part { entries: List<Entry>, newer_count: Int, older_count: Int }
+
+// That's 4,000 ordinary entries, so most days have only one part.
+const part_bytes = 1_000_000
+
+// The page says when the day starts and ends, since it knows the time zone.
+export query for_day(
+  staff: Staff,
+  db: State,
+  start: Moment,
+  end: Moment,
+  place: Place = :newest,
+) -> Part {
   if not (0s < end - start <= 26h) { fail calls.invalid("Ask for one day of the log at a time.") }
-  var entries = List<Entry>()
-  for row in db.log.all().from((start, "")).before((end, "")).reversed() {
-    (at, id) = row.key()
-    saved = access.log_entry(staff.role, row.value()) else panic("staff may read every entry")
-    state.LogEntry { person, event, detail, caused_by } = saved
-    entries.push(Entry {
-      id,
-      at,
-      person,
-      event: label(event),
-      is_stop: event is :stopped,
-      detail,
-      caused_by,
-    })
+  day_count = db.log.all().from(start).before(end).count()
+  rows_ahead = rows_from(db, start, end, place).count()
+  var entries = List<Entry>(), bytes = 0
+  for row in rows_from(db, start, end, place) {
+    stored = row.value()
+    entries.push(shown_entry(staff, row.key(), stored))
+    bytes += access.log_entry_bytes(stored)
+    if bytes >= part_bytes { break }
   }
 
-  entries
+  (skipped, unread) = (day_count - rows_ahead, rows_ahead - entries.size)
+  if place is :newest | :before(_, _) {
+    Part { entries, newer_count: skipped, older_count: unread }
+  } else {
+    Part { entries: entries.reversed(), newer_count: unread, older_count: skipped }
+  }
+}
+
+fn rows_from(
+  db: State,
+  start: Moment,
+  end: Moment,
+  place: Place,
+) -> store.Iter<LogKey, Private<state.LogEntry>> {
+  from db
+
+  day = db.log.all().from(start).before(end)
+  match place {
+    :newest => day.reversed()
+    :oldest => day
+    :before(at, id) => day.before((at, id)).reversed()
+    :after(at, id) => day.after((at, id))
+  }
+}
+
+fn shown_entry(staff: Staff, key: LogKey, stored: Private<state.LogEntry>) -> Entry {
+  (at, id) = key
+  saved = access.log_entry(staff.role, stored) else panic("staff may read every entry")
+  state.LogEntry { person, event, detail, caused_by } = saved
+  Entry { id, at, person, event: label(event), is_stop: event is :stopped, detail, caused_by }
 }

@@ -1,8 +1,9 @@
 import test_tabs { BrowserTab, css, open_blank_tab }
 import server/scenarios { kill, start, wait }
-import ./account { sign_in_by_form }
+import ./account { sign_in_by_form, signed_in }
 import ./helpers { holder, new_site }
-import ./main { play }
+import ./main { play, play_after }
+import ./old_data { save_old_log }
 import ./passes
 import ./people
 
@@ -86,4 +87,36 @@ test "inviting someone again under another name is logged as a change of name" w
     site.admin.send(Server.people.invite("Zoe", "ann@example.com", :volunteer))
     expect rows(site.admin.open_tab("/log")) == ["Zoe / Renamed / Was Ann / Admin"]
   })
+}
+
+fn people_on(tab: BrowserTab) -> List<Text> { tab.texts(css("tbody td:nth-child(2)")) }
+
+test "a large day opens a part at a time, from either end" with test_tabs {
+  set_time_limit(2m)
+
+  // P0 is on the day before, and three of these make a part.
+  play_after(
+    () => save_old_log(List.filled(9, 340_000), Moment.epoch() + 24h - 1m),
+    () => {
+      start([])
+      tab = signed_in("admin").open_tab("/log")
+      tab.type("Day", "1970-01-02")
+      expect people_on(tab) == ["P8", "P7", "P6"] and tab.is_disabled("Newer")
+      tab.click("Older")
+      expect people_on(tab) == ["P5", "P4", "P3"]
+      expect tab.has_text(css(".log-parts"), "Entries 4 to 6 of this day's 8.")
+      tab.click("Older")
+      expect people_on(tab) == ["P2", "P1"] and tab.is_disabled("Older")
+      tab.click("Newest")
+      expect people_on(tab) == ["P8", "P7", "P6"]
+      tab.click("Oldest")
+      expect people_on(tab) == ["P3", "P2", "P1"]
+      tab.click("Newer")
+      expect people_on(tab) == ["P6", "P5", "P4"]
+      expect tab.has_text(css(".log-parts"), "Entries 3 to 5 of this day's 8.")
+
+      tab.type("Day", "1970-01-01")
+      expect people_on(tab) == ["P0"] and tab.count(css(".log-parts")) == 0
+    },
+  )
 }

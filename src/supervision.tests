@@ -275,7 +275,7 @@ fn take_step(edit site: Site, edit model: Model, actor: Str, step: Step) -> List
     expect handovers(before, model).all(handover => handover.next_leader is not none)
   }
 
-  entries = site.desk().send(Server.site_log.for_day(start, start + 24h))
+  entries = site.desk().send(Server.site_log.for_day(start, start + 24h)).entries
   lines = entries.map(it => Line { person: it.person, event: it.event, detail: it.detail })
   expect lines.sorted() == (reshuffled.log_since(before) + model.log_since(reshuffled)).sorted()
   cause = if step is :let_hours_pass(_) { "Time limit" } else { actor }

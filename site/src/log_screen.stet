@@ -2,7 +2,7 @@
 import locale
 import time
 import extra/data_table { DataTable }
-import ../../src/site_log
+import ../../src/site_log { Part, Place }
 import ./layout { Shell }
 
 view LogScreen() at "/log" in Shell {
@@ -16,7 +16,7 @@ view LogScreen() at "/log" in Shell {
     <div><input type="date" aria-label="Day" value={edit @day}/></div>
   </header>
   if bounds_of(@day) is some((start, end)) {
-    <LogTable start={start} end={end}/>
+    <LogTable key={start} start={start} end={end}/>
   } else {
     <p class="empty">"Choose a day."</p>
   }
@@ -29,7 +29,8 @@ fn bounds_of(chosen: time.Date?) -> (Moment, Moment)? {
 }
 
 view LogTable(start: Moment, end: Moment) {
-  live entries = Server.site_log.for_day(start, end)
+  var place = Place.newest
+  live part = Server.site_log.for_day(start, end, @place)
   live columns = [
     data_table.column("at", "Time", searchable: false),
     data_table.column("person", "Person", filter: true),
@@ -37,8 +38,11 @@ view LogTable(start: Moment, end: Moment) {
     data_table.column("detail", "Details", cell_class: "wrap"),
     data_table.column("caused_by", "Caused by"),
   ]
-  live table = data_table.table(@entries, entry => entry.id, @columns)
+  live table = data_table.table(@part?.entries, entry => entry.id, @columns)
 
+  if @part is some(part) and part.newer_count + part.older_count > 0 {
+    <PartChooser part={part} place={edit @place}/>
+  }
   <DataTable table={@table} label="The day's log" empty="Nothing happened on this day.">
     view cell(entry, field) {
       match field {
@@ -48,4 +52,34 @@ view LogTable(start: Moment, end: Moment) {
       }
     }
   </DataTable>
+}
+
+view PartChooser(part: Part, edit place: Place) {
+  live last = part.newer_count + part.entries.size
+
+  <div class="row log-parts">
+    if not part.entries.is_empty() {
+      <p role="status">
+        "Entries {(part.newer_count + 1).with_commas()} to {@last.with_commas()} "
+        "of this day's {(@last + part.older_count).with_commas()}. "
+        "Searching, filtering and sorting cover only these."
+      </p>
+    }
+    <div class="row end">
+      <button disabled={@place is :newest} on.click={@place = :newest}>"Newest"</button>
+      <button
+        disabled={part.newer_count == 0}
+        on.click={@place = part.entries.first().map(it => Place.after(it.at, it.id)) else :oldest}
+      >
+        "Newer"
+      </button>
+      <button
+        disabled={part.older_count == 0}
+        on.click={@place = part.entries.last().map(it => Place.before(it.at, it.id)) else :oldest}
+      >
+        "Older"
+      </button>
+      <button disabled={part.older_count == 0} on.click={@place = :oldest}>"Oldest"</button>
+    </div>
+  </div>
 }

@@ -3,10 +3,10 @@ import assert from "node:assert/strict";
 import { join, mailSettings } from "./mail.mjs";
 import { admin, atOnce, newCaller, withServer } from "./server.mjs";
 
-const { filler, entryCount } = {
-  longest: { filler: "🔨".repeat(100), entryCount: 160_000 },
-  ordinary: { filler: "x".repeat(30), entryCount: 1_000_000 },
-  shortest: { filler: "", entryCount: 2_000_000 },
+const { filler, entryCount, leastKept } = {
+  longest: { filler: "🔨".repeat(100), entryCount: 160_000, leastKept: 50_000 },
+  ordinary: { filler: "x".repeat(30), entryCount: 1_000_000, leastKept: 320_000 },
+  shortest: { filler: "", entryCount: 2_000_000, leastKept: 320_000 },
 }[process.argv[3]];
 const [crewSize, busyCrewCount, checkInsPerDay] = [50, 4, 200];
 const padded = (name, length = [...filler].length) =>
@@ -58,6 +58,29 @@ async function openLogAtManyDesks() {
   for (const reply of replies) assert.ok(Buffer.byteLength(JSON.stringify(reply)) < 2_000_000);
 }
 
+// Returns all of today's entries, newest first.
+async function readLog() {
+  const entries = [];
+  for (let place = "newest"; ; ) {
+    const part = await desk("site_log/for_day", { ...today, place });
+    assert.equal(part.newer_count, entries.length);
+    entries.push(...part.entries);
+    if (part.older_count === 0) return entries;
+    const { at, id } = entries.at(-1);
+    place = { before: [at, id] };
+  }
+}
+
+async function expectNewestEntries(lena, veryFirst) {
+  await openLogAtManyDesks();
+  const entries = await readLog();
+  assert.ok(leastKept <= entries.length && entries.length * 2 <= entryCount, `${entries.length}`);
+  assert.ok(entries.every((entry, i) => entry.id > (entries[i + 1] ?? veryFirst).id));
+  const hers = entries.slice(0, crewSize + 1).filter((entry) => entry.caused_by === lena.name);
+  const stops = Array(crewSize).fill("Told to stop");
+  assert.deepEqual(hers.map((entry) => entry.event), [...stops, "Checked out"]);
+}
+
 // Leaves the board empty.
 async function doEveryKindOfWork(lena, [first, second]) {
   const { number, last_stopped, tool_id } = first;
@@ -81,15 +104,16 @@ async function runLongDay(restart) {
   const saw = await addCrew("saw");
   const lena = await addLeader("Lena", saw);
   await checkIn(lena);
+  const veryFirst = (await readLog()).at(-1);
   await fillLog();
 
   await lena.call("shifts/check_out", { id: lena.id });
   const crew = (await desk("board/current")).passes.filter((pass) => pass.tool_id === saw);
   assert.deepEqual(crew.map((pass) => pass.status), Array(crewSize).fill("must_stop"));
-  await openLogAtManyDesks();
+  await expectNewestEntries(lena, veryFirst);
 
   await restart();
-  await openLogAtManyDesks();
+  await expectNewestEntries(lena, veryFirst);
   await doEveryKindOfWork(lena, crew);
 }
 
