@@ -27,14 +27,14 @@ pub fn entry_about(person: Str, detail: Str = "") -> Private<LogEntry> {
   Private(access.log_owner, LogEntry { person, event: :checked_in, detail, caused_by: "" })
 }
 
-// Saves an entry of each size, a minute apart. They're about P0, P1 and so on.
-pub fn save_old_log(sizes: [Int], start: Moment = Moment.epoch()) {
+// Saves an entry of each size. They're about P0, P1 and so on.
+pub fn save_old_log(sizes: [Int], start: Moment = Moment.epoch(), apart: Duration = 1m) {
   with saved_state.Store = old_database.open(state.store_options) {
     for number, size in sizes {
       person = "P{number}"
       entry = entry_about(person, "x".repeat(size - 100 - person.size))
       old_database.change(rules.no_caller(), (site, tx) => {
-        site.log.insert((start + 1m * number, tx.new_id()), entry)
+        site.log.insert((start + apart * number, tx.new_id()), entry)
       })
     }
 

@@ -36,7 +36,12 @@ table label(event: Event) -> Str {
 pub type Place = newest | oldest | before(at: Moment, id: Text) | after(at: Moment, id: Text)
 
 // The entries have the newest first, and the counts are of the rest of their day.
-pub data Part { entries: List<Entry>, newer_count: Int, older_count: Int }
+pub data Part {
+  entries: List<Entry>,
+  newer_count: Int,
+  older_count: Int,
+  dropped_through: Moment?,  // The log is complete after this. It's none if nothing has gone.
+}
 
 // That's 4,000 ordinary entries, so most days have only one part.
 const part_bytes = 1_000_000
@@ -61,10 +66,11 @@ export query for_day(
   }
 
   (skipped, unread) = (day_count - rows_ahead, rows_ahead - entries.size)
+  dropped_through = db.log_dropped_through
   if place is :newest | :before(_, _) {
-    Part { entries, newer_count: skipped, older_count: unread }
+    Part { entries, newer_count: skipped, older_count: unread, dropped_through }
   } else {
-    Part { entries: entries.reversed(), newer_count: unread, older_count: skipped }
+    Part { entries: entries.reversed(), newer_count: unread, older_count: skipped, dropped_through }
   }
 }
 

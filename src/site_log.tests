@@ -1,4 +1,5 @@
 import test_tabs { BrowserTab, css, open_blank_tab }
+import time
 import server/scenarios { kill, start, wait }
 import ./account { sign_in_by_form, signed_in }
 import ./helpers { holder, new_site }
@@ -117,6 +118,43 @@ test "a large day opens a part at a time, from either end" with test_tabs {
 
       tab.type("Day", "1970-01-01")
       expect people_on(tab) == ["P0"] and tab.count(css(".log-parts")) == 0
+    },
+  )
+}
+
+test "the screen says from when the log is complete, and calls no dropped day quiet"
+    with test_tabs {
+  set_time_limit(2m)
+
+  // P0 and P1 don't fit. P1 was the only entry of January 2, at its very start.
+  play_after(
+    () => save_old_log(List.filled(82, 1_000_000), apart: 24h),
+    () => {
+      start([])
+      tab = signed_in("admin").open_tab("/log")
+      for (day, has_gone) in [("1969-12-31", true), ("1970-01-02", true), ("2027-03-01", false)] {
+        tab.type("Day", day)
+        expect tab.has_text(css("main .alert"), "The log is complete from Jan 2, 1970, 12:00:01")
+        expect tab.is_visible("The log no longer goes back this far.") == has_gone
+        expect tab.is_visible("Nothing happened on this day.") != has_gone
+      }
+    },
+  )
+}
+
+test "a small log loses nothing, however old it is" with test_tabs {
+  set_time_limit(2m)
+  two_years_ago = time.parse("2025-03-01T00:00:00Z") else panic("that's a time")
+  play_after(
+    () => save_old_log(List.filled(1_000, 120), two_years_ago),
+    () => {
+      start([])
+      site = new_site()
+      (_, tab) = (holder("Ann", site.saw), site.admin.open_tab("/log"))
+      part = site.admin.send(Server.site_log.for_day(two_years_ago, two_years_ago + 24h))
+      expect part.entries.size == 1_000
+      tab.type("Day", "2025-03-01")
+      expect people_on(tab)[0] == "P999" and tab.count(css("main .alert, .log-parts")) == 0
     },
   )
 }

@@ -39,11 +39,23 @@ view LogTable(start: Moment, end: Moment) {
     data_table.column("caused_by", "Caused by"),
   ]
   live table = data_table.table(@part?.entries, entry => entry.id, @columns)
+  live if_empty = if @part?.dropped_through is some(dropped) and start <= dropped {
+    "The log no longer goes back this far."
+  } else {
+    "Nothing happened on this day."
+  }
 
+  if @part?.dropped_through is some(dropped) {
+    // Showing a time cuts off its fraction of a second, so this rounds it up.
+    <p class="alert warning">
+      "The log is complete from {locale.date_time(dropped + 1s, time_style: :medium)}. "
+      "Older entries have been dropped to make room."
+    </p>
+  }
   if @part is some(part) and part.newer_count + part.older_count > 0 {
     <PartChooser part={part} place={edit @place}/>
   }
-  <DataTable table={@table} label="The day's log" empty="Nothing happened on this day.">
+  <DataTable table={@table} label="The day's log" empty={@if_empty}>
     view cell(entry, field) {
       match field {
         "at" => "{locale.moment_time(entry.at)}"

@@ -76,6 +76,11 @@ async function expectNewestEntries(lena, veryFirst) {
   const entries = await readLog();
   assert.ok(leastKept <= entries.length && entries.length * 2 <= entryCount, `${entries.length}`);
   assert.ok(entries.every((entry, i) => entry.id > (entries[i + 1] ?? veryFirst).id));
+  const oldest = await desk("site_log/for_day", { ...today, place: "oldest" });
+  assert.deepEqual(oldest.entries.at(-1), entries.at(-1));
+  const dropped = Date.parse(oldest.dropped_through);
+  assert.ok(Date.parse(veryFirst.at) <= dropped && dropped <= Date.parse(entries.at(-1).at));
+
   const hers = entries.slice(0, crewSize + 1).filter((entry) => entry.caused_by === lena.name);
   const stops = Array(crewSize).fill("Told to stop");
   assert.deepEqual(hers.map((entry) => entry.event), [...stops, "Checked out"]);
