@@ -15,6 +15,13 @@ pub fn joined(name: Str) -> TestClient {
   as_user(name).with_login(post_join(name, mailed_code(name, since)))
 }
 
+// Joins from `mailbox`'s address, and fails as the page's call would.
+pub fn join_as(name: Str, mailbox: Str) {
+  (email, since) = (address_of(mailbox), checkpoint())
+  anonymous().send(Server.account.join(name, email, "a-password", none))
+  anonymous().send(Server.account.join(name, email, "a-password", mailed_code(mailbox, since)))
+}
+
 pub fn address_of(name: Str) -> Text { "{name.lower_ascii().replace(" ", ".")}@example.com" }
 
 fn post_join(name: Str, code: Text?) -> Reply {
