@@ -2,7 +2,15 @@
 // and says which of them a coordinator is let off.
 import server/saved_state { Tx }
 import ./log_limit
+import ./names
 import ./state { State }
+
+pub fn gives_only_free_names(before: State, after: State) -> Bool {
+  after.names.all_changes(before.names, (_, _, now) => {
+    name = now else return true
+    names.count_called(after, name) <= 1
+  })
+}
 
 pub fn has_same_setup(before: State, after: State) -> Bool {
   after.tools.all_changes(before.tools, (_, _, _) => false)

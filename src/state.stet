@@ -7,6 +7,7 @@ import server/store
 import ./change_rules
 import ./log_limit
 import ./log_writer
+import ./names { NameIndexes }
 import ./order_check
 import ./promises { is_consistent }
 import ./quota
@@ -112,7 +113,7 @@ pub type LogKey = (Moment, Text)  // An entry's time and id.
 
 pub type State {
   // By person id. Show these to others, and not email addresses.
-  pub names: store.Table<Text, UserName> = store.Table(),
+  pub names: store.Table<Text, UserName, store.InMemory, NameIndexes> = store.Table(),
   pub tools: store.Table<Text, Tool> = store.Table(),      // by id
   pub leaders: store.Table<Text, Leader> = store.Table(),  // by person id
   // by person id
@@ -178,7 +179,7 @@ pub State is saved_state.Stored {
   fn rules(before: State, after: State, edit tx: saved_state.Tx) {
     // A new table won't compile until it's listed here, as a reminder to give it a rule.
     State {
-      names,
+      names: _,
       tools: _,
       leaders: _,
       shifts: _,
@@ -193,8 +194,12 @@ pub State is saved_state.Stored {
 
     is_coordinator = tx.role >= Role.coordinator.rank()
 
-    only_own_name = names.all_changes(before.names, (id, _, _) => id == tx.user_id)
+    only_own_name = after.names.all_changes(before.names, (id, _, _) => id == tx.user_id)
     tx.guard_rule("only a coordinator sets someone else's name", only_own_name or is_coordinator)
+
+    are_free = change_rules.gives_only_free_names(before, after)
+    kept_names = tx.keeps_rule("nobody takes another listed person's name", are_free)
+    proved require kept_names
 
     same_setup = change_rules.has_same_setup(before, after)
     kept_setup = tx.keeps_rule(

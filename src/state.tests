@@ -49,6 +49,13 @@ test "only a coordinator sets someone else's name" {
     == "only a coordinator sets someone else's name"
 }
 
+test "nobody takes another listed person's name" {
+  id = each("ann", "new")
+  expect broken_rule("cora", site => site.names.put(id, "Someone else")) is none
+  expect broken_rule("cora", site => site.names.put(id, " SOMEONE "))
+    == "nobody takes another listed person's name"
+}
+
 test "only a coordinator changes the tools or the leaders" {
   rule = "only a coordinator changes the tools or the leaders"
   (id, leader) = (each("max", "cy"), Leader { tool_ids: ["drill"], limit: 9 })
