@@ -4,7 +4,6 @@
 - **Can someone hold two passes at once,** say for a saw on a scaffold? For now they can't, so a leader's limit counts people and passes alike. A coordinator can list such a pairing as a tool of its own.
 - **May anyone join?** For now, anyone who confirms an email address becomes a volunteer, sees the names on the board, and can take a place in line. Coordinators can disable them. share/joining.stet switches to invitations only.
 - **How long is a working day?** A check-in that's forgotten ends after 12 hours. So does a pass, but never while it's covered, or within an hour of losing its cover. So on a site that always has a leader in, someone has to end a forgotten pass by hand.
-- **Should a name have to be checked, or unique?** For now anyone can join under another's name, or one that's invisible, and the board and the log know people only by name. So "Tools down" and the log can point to the wrong person. The alternative is that only coordinators set names.
 - **Should a pass that someone else ends be listed under "Tools down"?** For now whoever ends it is asked to see that the tool is down, and its holder's phone just says that they have no pass, with no buzz.
 
 ## Rules that always hold
@@ -29,6 +28,10 @@ Stopping
 12. Someone who loses their cover is listed under "Tools down" until it's confirmed that their tool is down, they're covered again, or their pass ends.
 13. A pass that's in use is only ended by a person, and never by the clock.
 
+Names
+
+14. Nobody can take another listed person's name, even when two ask at once. Names that were saved before this rule stay, and block nobody's work.
+
 ## Other rules that a user would notice
 - A reshuffle moves as few people to another leader as it can.
 - Requesting a pass, returning one or checking in never stops anyone else's work.
@@ -44,8 +47,11 @@ Stopping
 - Disabling or removing someone ends their pass, checks them out, and takes them off the list of leaders.
 - A page that has lost touch with the server says so within 15 seconds, and stops telling its holder to work. On a phone that was asleep, those count from when it wakes.
 - Someone who must stop is told on the board or any other screen in the header, in the page's title, and by a buzz if their browser allows it. A locked phone gets nothing, so the board asks others to go and tell them.
-- A coordinator can add a walk-in, who has a name but no account, and act for them. The name can't be one that's already listed.
+- A coordinator can add a walk-in, who has a name but no account, and act for them.
 - Closing the day checks every leader out and ends every pass. The coordinator is first told who is still working.
 - A pass that ends leaves the board at once, so whoever ends someone else's is asked to see that the tool is down.
-- Anyone can change their own name, and two accounts may share one. Inviting someone again replaces their name and role. The log records each change of a person's name, but not of a tool's.
+- People's names count as the same if they differ only in case, in spaces at either end, or in the length of a run of spaces. Walk-ins, and people who are invited or disabled, are listed too.
+- Someone who is joining only learns that a name is taken once they give the right code, and can then choose another.
+- An admin who is added at a start is called "Admin", or "Admin 2" and so on if that's taken.
+- Anyone can change their own name. Inviting someone again replaces their name and role. The log records each change of a person's name, but not of a tool's.
 - A day of over 4,000 entries, or fewer with very long names, opens a part at a time. Searching, filtering and sorting then cover just that part.

@@ -25,7 +25,7 @@
 .sign-in-again[open] { display: grid; gap: 1rem }
 .sign-in-again > .row { order: -1 }
 .sign-in-again::backdrop { background: var(--background) }
-fieldset[name=code] { display: contents }
+fieldset[name=code], fieldset[name=name] { display: contents }
 
 .capitalized { text-transform: capitalize }
 .list.card { padding: 0.25rem 1rem }

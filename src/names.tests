@@ -1,9 +1,14 @@
 import calls { Edit }
-import server/scenarios
-import ./account { joined }
-import ./helpers { new_site }
-import ./main { play }
+import tasks
+import test_tabs { BrowserTab, css, open_tab }
+import server/scenarios { anonymous, checkpoint, start }
+import ./account { joined, mailed_code, signed_in }
+import ./helpers { Worker, new_site }
+import ./main { play, play_after }
+import ./old_data { save_old_names }
+import ./passes
 import ./people
+import ./tools { ToolDetails }
 
 const taken = "That name is already listed. If this is someone else, add an initial."
 
@@ -16,4 +21,101 @@ test "nobody joins, is renamed or is invited under a listed person's name" with 
     expect site.admin.send(invitation) fails e and e.message == taken
     expect ann.send(Server.account.rename(Edit.of("Ann Lee", "ann lee"))) == "ann lee"
   })
+}
+
+test "of several who ask for one name at once, just one gets it" with scenarios {
+  play(() => {
+    (admin, ann, bo) = (signed_in("admin"), joined("Ann"), joined("Bo"))
+    replies = simulate(only: [], () => tasks.map_index(3, i => match i {
+      0 => ann.post_call(Server.account.rename(Edit.of("Ann", "Cy")))
+      1 => bo.post_call(Server.account.rename(Edit.of("Bo", "Cy")))
+      else => admin.post_call(Server.people.invite("Cy", "cy@example.com", :volunteer))
+    }))
+
+    expect replies.map(reply => reply.status()).sorted() == [200, 400, 400]
+    expect admin.send(Server.people.list()).count(person => person.name == "Cy") == 1
+  })
+}
+
+// Returns the text that comes straight after a field.
+fn reason_beside(tab: BrowserTab, field: Str) -> Text {
+  parts = tab.texts(css("label, .field-error, button"))
+  copy parts[(parts.find(field) else panic("no such field")) + 1]
+}
+
+test "a visitor only hears that a name is taken once they give the right code"
+    with scenarios, test_tabs {
+  play(() => {
+    _ = joined("Ann Lee")
+    codes: List<Text?> = [none, "000000"]
+    for code in codes {
+      used =
+        anonymous().post_call(Server.account.join("Ann Lee", "a@example.com", "a-password", code))
+      unused =
+        anonymous().post_call(Server.account.join("Zoe", "b@example.com", "a-password", code))
+      expect (used.status(), used.body) == (unused.status(), unused.body)
+    }
+
+    (tab, since) = (open_tab("/"), checkpoint())
+    tab.click("Create an account")
+    tab.type("Email", "other@example.com")
+    tab.type("Name", "Ann Lee")
+    tab.type("Password", "a-password")
+    tab.click("Join")
+    tab.type("Code", mailed_code("other", since))
+    for name in ["Ann Lee", "ann lee", "ANN LEE", "Ann  Lee", "Admin", "admin"] {
+      tab.type("Name", name)
+      tab.click("Join")
+      expect reason_beside(tab, "Name") == taken
+    }
+
+    tab.type("Name", "Ann Lee B")
+    tab.click("Join")
+    expect tab.has_text(css(".account-link"), "Ann Lee B")
+  })
+}
+
+test "each form gives its reason beside the name" with scenarios, test_tabs {
+  play(() => {
+    (_, tab) = (joined("Ann"), signed_in("admin").open_tab("/account"))
+    tab.type("Your name on the board", "ann")
+    tab.click("Change name")
+    expect reason_beside(tab, "Your name on the board") == taken
+
+    tab.click("People")
+    tab.click("Invite someone")
+    tab.type("Their name", "ann")
+    tab.type("Their email", "new@example.com")
+    tab.click("Invite")
+    expect reason_beside(tab, "Their name") == taken
+  })
+}
+
+fn save_awkward_names() {
+  save_old_names(
+    [("first", "Ann", :volunteer), ("second", "Ann", :volunteer), ("boss", "Admin", :admin)],
+    state.Tool { name: "Miter\nsaw", kind: :saw },
+  )
+}
+
+test "names from an earlier release stay, and block nobody's work" with scenarios {
+  play_after(
+    () => save_awkward_names(),
+    () => {
+      start([])
+      admin = signed_in("admin")
+      tool = copy admin.send(Server.tools.list())[0]
+      for client in [signed_in("first"), signed_in("second")] {
+        number = client.send(Server.passes.request(client.send(Server.account.me()).id, tool.id))
+        client.send(Server.passes.end(number))
+        expect client.send(Server.account.rename(Edit.of("Ann", "Ann"))) == "Ann"
+      }
+
+      as_machine = ToolDetails { name: "Miter\nsaw", kind: :machine }
+      expect admin.send(Server.tools.update(tool.id, Edit.of(tool.details, as_machine)))
+        == as_machine
+      expect admin.send(Server.people.list()).map(person => copy person.name).sorted()
+        == ["Admin", "Admin 2", "Ann", "Ann"]
+    },
+  )
 }

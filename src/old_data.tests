@@ -1,9 +1,11 @@
 // Saves rows as the release did that had no limit on its log and took any name, for `play_after`.
+import server/members
 import server/private_rows { Private }
 import server/rules
 import server/saved_state
 import server/store
 import ./access
+import ./roles { Role }
 import ./state { LogEntry, LogKey, Tool, UserName }
 
 data OldState {
@@ -37,6 +39,25 @@ pub fn save_old_log(sizes: [Int], start: Moment = Moment.epoch(), apart: Duratio
         site.log.insert((start + apart * number, tx.new_id()), entry)
       })
     }
+
+    old_database.close()
+  }
+}
+
+// Each account is a mailbox, a name and a role.
+pub fn save_old_names(accounts: [(Text, UserName, Role)], tool: Tool) {
+  with saved_state.Store = old_database.open(state.store_options) {
+    password = members.hash_password("a-password", old_database)
+    old_database.change(rules.no_caller(), (site, tx) => {
+      site.tools.insert(tx.new_id(), tool)
+      for (mailbox, name, role) in accounts {
+        email = "{mailbox}@example.com"
+        member = members.add_account(edit tx, email, password, old_database)
+        members.confirm_address(edit tx, member.id, email, members.allowed_by_app(), old_database)
+        members.set_role(edit tx, member.id, role.rank(), members.allowed_by_app(), old_database)
+        site.names.insert(member.id, name)
+      }
+    })
 
     old_database.close()
   }

@@ -5,12 +5,12 @@
 // Nothing here sets a password or an address, since whoever can do that can sign in as anyone, and
 // read what's private to them. People choose their own passwords, by a link that's mailed to them.
 import calls
-import unicode
 import server/backend { After, Staff, Tx }
 import server/members
 import server/password_reset
 import ./account { UserName }
 import ./account_mail
+import ./names
 import ./roles
 import ./roles { Role }
 import ./state { database, State }
@@ -23,7 +23,9 @@ pub fn add_first_admin() {
     "ADMIN_PASSWORD",
     database,
     Role.admin.rank(),
-    (draft, admin) => { draft.state.names.insert(admin.id, "Admin") },
+    (draft, admin) => {
+      draft.state.names.insert(admin.id, names.for_new_admin(draft.state))
+    },
   )
 }
 
@@ -67,15 +69,8 @@ fn account_holders(staff: Staff) -> List<Person> {
 
 // Adds someone who has no phone or no email address. Coordinators then act for them.
 export mutation add_walk_in(_: Staff, edit db: State, edit tx: Tx, name: UserName) -> Text {
-  if db.names.all().values().any(other => unicode.name_key(other) == unicode.name_key(name)) {
-    fail calls.invalid(
-      "That name is already listed. If this is someone else, add an initial.",
-      field: "name",
-    )
-  }
-
   id = tx.new_id()
-  db.names.insert(id, name)
+  names.give(edit db, id, name)
   id
 }
 
@@ -94,7 +89,7 @@ Invitation is backend.Change {
     if @role is not :volunteer { roles.check_at_least(staff.role, :admin) }
     member = password_reset.invite(edit tx, @email, members.as_staff(staff), database)
     members.set_role(edit tx, member.id, @role.rank(), members.as_staff(staff), database)
-    db.names.put(member.id, @name)
+    names.give(edit db, member.id, @name)
   }
 }
 

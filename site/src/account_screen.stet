@@ -18,7 +18,10 @@ view NameForm(me: Me) {
   var draft = Draft.of(me.name)
 
   <form class="card" edits={edit @draft} key={me.id} on.submit={await Server.account.rename(form)}>
-    <Field label="Your name on the board" value={edit @draft} required autocomplete="name"/>
+    // A draft of one text has no field's name for a refusal to point at, so this gives it one.
+    <fieldset name="name">
+      <Field label="Your name on the board" value={edit @draft} required autocomplete="name"/>
+    </fieldset>
     <button>"Change name"</button>
   </form>
 }
