@@ -119,3 +119,18 @@ test "names from an earlier release stay, and block nobody's work" with scenario
     },
   )
 }
+
+// ## Names that can be read
+
+const invisible = "A name needs at least one visible character."
+const broken = "A name can't have a line break or any other control character."
+
+test "a name can't be invisible, or have a line break" with scenarios {
+  play(() => {
+    admin = signed_in("admin")
+    for (name, reason) in [("\u{3164}", invisible), ("a\nb", broken)] {
+      expect account.join_as(name, "ann") fails e and e.message == reason
+      expect admin.send(Server.tools.add(ToolDetails { name })) fails e and e.message == reason
+    }
+  })
+}
