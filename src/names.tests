@@ -1,7 +1,7 @@
 import calls { Edit }
 import tasks
 import test_tabs { BrowserTab, css, open_tab }
-import server/scenarios { anonymous, checkpoint, start }
+import server/scenarios { TestClient, anonymous, checkpoint, start }
 import ./account { joined, mailed_code, signed_in }
 import ./helpers { Worker, new_site }
 import ./main { play, play_after }
@@ -131,6 +131,72 @@ test "a name can't be invisible, or have a line break" with scenarios {
     for (name, reason) in [("\u{3164}", invisible), ("a\nb", broken)] {
       expect account.join_as(name, "ann") fails e and e.message == reason
       expect admin.send(Server.tools.add(ToolDetails { name })) fails e and e.message == reason
+    }
+  })
+}
+
+type Way = join | rename | invite | add_walk_in | add_tool | rename_tool
+
+// Returns why the name is refused, or none if it's saved. `number` makes each address a new one.
+fn refusal_of(admin: TestClient, way: Way, name: Str, number: Int) -> Text? {
+  {
+    match way {
+      :join => account.join_as(name, "new{number}")
+      :rename => {
+        was = admin.send(Server.account.me()).name
+        _ = admin.send(Server.account.rename(Edit.of(was, name)))
+      }
+      :invite => admin.send(Server.people.invite(name, "new{number}@example.com", :volunteer))
+      :add_walk_in => _ = admin.send(Server.people.add_walk_in(name))
+      :add_tool => _ = admin.send(Server.tools.add(ToolDetails { name }))
+      :rename_tool => {
+        tool = copy admin.send(Server.tools.list())[0]
+        _ = admin.send(Server.tools.update(tool.id, Edit.of(tool.details, ToolDetails { name })))
+      }
+    }
+  } catch e {
+    expect e.kind is :invalid and e.field == "name"
+    return copy e.message
+  }
+
+  none
+}
+
+const unseen = "\u{AD}\u{34F}\u{115F}\u{1160}\u{180E}\u{200B}\u{200D}\u{200E}\u{2060}\u{2800}"
+  + "\u{3164}\u{FE0F}\u{FEFF}\u{FFA0}\u{FFF9}\u{E0041}"
+
+const controls = "\u{0}\t\n\u{B}\u{C}\r\u{1B}\u{7F}\u{85}\u{9F}\u{2028}\u{2029}\u{202E}\u{2067}"
+
+test "however a name is given, it's accepted just if it can be read" with scenarios {
+  set_time_limit(3m)
+  way = each(Way.all)
+
+  // The last two have joiners, as Persian and many emoji do.
+  good: List<Text> = ["José", "李明", "O'Neil", "\u{639}\u{200C}\u{631}", "👩\u{200D}🔧"]
+  var cases: List<(Text, Text?)> = good.map(name => (copy name, none))
+  for char in unseen.chars {
+    cases += [("{char}", invisible), ("{char} {char}", invisible)]
+  }
+
+  for char in controls.chars { cases += [("a{char}b", broken), ("ab{char}", broken)] }
+
+  play(() => {
+    admin = new_site().admin
+    for number, (name, reason) in cases { expect refusal_of(admin, way, name, number) == reason }
+  })
+}
+
+test "a character that can't be seen doesn't make a name a different one" with scenarios {
+  play(() => {
+    (admin, _) = (signed_in("admin"), joined("Ann Lee"))
+    for char in unseen.chars {
+      for name in ["{char}Ann Lee", "Ann {char} Lee", "Ann Lee{char}"] {
+        expect refusal_of(admin, :rename, name, 0) == taken
+      }
+    }
+
+    for gap in "\u{A0}\u{2800}\u{3000}\u{3164}".chars {
+      expect refusal_of(admin, :rename, "Ann{gap}Lee", 0) == taken
     }
   })
 }
