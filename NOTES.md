@@ -50,7 +50,8 @@ Names
 - A coordinator can add a walk-in, who has a name but no account, and act for them.
 - Closing the day checks every leader out and ends every pass. The coordinator is first told who is still working.
 - A pass that ends leaves the board at once, so whoever ends someone else's is asked to see that the tool is down.
-- People's names count as the same if they differ only in case, in spaces at either end, or in the length of a run of spaces. Walk-ins, and people who are invited or disabled, are listed too.
+- People's names count as the same if they differ only in case, in spaces at either end, in the length of a run of spaces, or in characters that can't be seen. Walk-ins, and people who are invited or disabled, are listed too.
+- A new name, of a person or a tool, needs a visible character. It can't have a line break or any other control character, which includes those that reverse the direction of text.
 - Someone who is joining only learns that a name is taken once they give the right code, and can then choose another.
 - An admin who is added at a start is called "Admin", or "Admin 2" and so on if that's taken.
 - Anyone can change their own name. Inviting someone again replaces their name and role. The log records each change of a person's name, but not of a tool's.

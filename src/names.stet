@@ -4,8 +4,43 @@ import unicode
 import server/store
 import ./state { State, UserName }
 
+// Unicode calls these letters or symbols, but each is drawn as a gap.
+const blanks: List<Char> = ['\u{115F}', '\u{2800}', '\u{3164}', '\u{FFA0}', '\u{1D159}']
+
+// Leaves out the characters that aren't drawn, and turns each gap into a space.
+fn as_seen(name: Str) -> Text {
+  var seen = ""
+  for char in name.chars {
+    if char.is_space() or blanks.has(char) {
+      seen.push(' ')
+    } else if not unicode.is_default_ignorable(char)
+        and unicode.category(char) is not :control | :format {
+      seen.push_char(char)
+    }
+  }
+
+  seen
+}
+
+// Those in the two ranges set the direction of text, and so can make "nnA" read as "Ann".
+fn is_control(char: Char) -> Bool {
+  unicode.category(char) is :control | :line_separator | :paragraph_separator
+    or char is '\u{202A}'..='\u{202E}' | '\u{2066}'..='\u{2069}'
+}
+
+// This is for a new name, of a person or a tool. As a `where`, it would refuse saved ones too.
+pub fn check_readable(name: Str) {
+  for char in name.chars {
+    if is_control(char) {
+      fail refusal("A name can't have a line break or any other control character.")
+    }
+  }
+
+  if as_seen(name).is_blank() { fail refusal("A name needs at least one visible character.") }
+}
+
 // Two people's names count as the same if they have the same key.
-pub fn key_of(name: Str) -> Text { unicode.name_key(unicode.words(name).join(" ")) }
+pub fn key_of(name: Str) -> Text { unicode.name_key(unicode.words(as_seen(name)).join(" ")) }
 
 pub data NameIndexes { name: store.Index<Text> }
 
@@ -21,6 +56,7 @@ pub fn count_called(site: State, name: Str) -> Int {
 // Someone may keep the name that they have, even if it couldn't be given today.
 pub fn give(edit site: State, person_id: Str, name: UserName) {
   if site.names.get(person_id) == name { return }
+  check_readable(name)
   site.names.put(person_id, name)
   if count_called(site, name) > 1 {
     fail refusal("That name is already listed. If this is someone else, add an initial.")

@@ -77,7 +77,7 @@ test "a visitor only hears that a name is taken once they give the right code"
 
 test "each form gives its reason beside the name" with scenarios, test_tabs {
   play(() => {
-    (_, tab) = (joined("Ann"), signed_in("admin").open_tab("/account"))
+    (_, tab) = (joined("Ann"), new_site().admin.open_tab("/account"))
     tab.type("Your name on the board", "ann")
     tab.click("Change name")
     expect reason_beside(tab, "Your name on the board") == taken
@@ -88,6 +88,16 @@ test "each form gives its reason beside the name" with scenarios, test_tabs {
     tab.type("Their email", "new@example.com")
     tab.click("Invite")
     expect reason_beside(tab, "Their name") == taken
+
+    tab.click("Cancel")
+    tab.click("Tools")
+    tab.type("New tool", "\u{3164}")
+    tab.click("Add tool")
+    expect reason_beside(tab, "New tool") == invisible
+    tab.click("Edit Saw")
+    tab.type("Name", "\u{3164}")
+    tab.click("Save")
+    expect reason_beside(tab, "Name") == invisible
   })
 }
 
@@ -180,6 +190,7 @@ test "however a name is given, it's accepted just if it can be read" with scenar
 
   for char in controls.chars { cases += [("a{char}b", broken), ("ab{char}", broken)] }
 
+  cases.retain(((name, _)) => not name.is_blank())  // A name's type already refuses those.
   play(() => {
     admin = new_site().admin
     for number, (name, reason) in cases { expect refusal_of(admin, way, name, number) == reason }

@@ -3,6 +3,7 @@ import calls { Edit, Seen }
 import unicode
 import server/backend { Staff, Tx }
 import server/store
+import ./names
 import ./state { State }
 
 pub type ToolKind = state.ToolKind
@@ -103,6 +104,7 @@ fn id_for_name(db: State, name: Str) -> Text? {
 }
 
 fn save(edit db: State, id: Str, details: ToolDetails) -> ToolDetails {
+  if db.tools.get(id)?.name != details.name { names.check_readable(details.name) }
   name = state.ToolName.of(Text(unicode.trim(details.name)))
     else fail calls.invalid("Name the tool.", field: "name")
   if id_for_name(db, name) is some(other_id) and other_id != id {
