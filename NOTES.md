@@ -1,10 +1,7 @@
 # Notes
 
 ## Open questions for the owner
-- **Can someone hold two passes at once,** say for a saw on a scaffold? For now they can't, so a leader's limit counts people and passes alike. A coordinator can list such a pairing as a tool of its own.
-- **May anyone join?** For now, anyone who confirms an email address becomes a volunteer, sees the names on the board, and can take a place in line. Coordinators can disable them. share/joining.stet switches to invitations only.
-- **How long is a working day?** A check-in that's forgotten ends after 12 hours. So does a pass, but never while it's covered, or within an hour of losing its cover. So on a site that always has a leader in, someone has to end a forgotten pass by hand.
-- **Should a pass that someone else ends be listed under "Tools down"?** For now whoever ends it is asked to see that the tool is down, and its holder's phone just says that they have no pass, with no buzz.
+- **Should someone who is disabled while they work get the alarm?** For now they don't, since disabling signs them out, and a visitor sees nothing (rule 6). Their page asks them to sign in again, and the coordinator is asked to see that their tool is down.
 
 ## Rules that always hold
 Supervision
@@ -27,17 +24,20 @@ Stopping
 
 12. Someone who loses their cover is listed under "Tools down" until it's confirmed that their tool is down, they're covered again, or their pass ends.
 13. A pass that's in use is only ended by a person, and never by the clock.
+14. If another person ends a pass that's covered or under "Tools down", its holder is told to put their tool down. That lasts until they dismiss it, they get a new pass, or an hour goes by.
 
 Names
 
-14. Nobody can take another listed person's name, even when two ask at once. Names that were saved before this rule stay, and block nobody's work.
+15. Nobody can take another listed person's name, even when two ask at once. Names that were saved before this rule stay, and block nobody's work.
 
 ## Other rules that a user would notice
+- Anyone who confirms an email address becomes a volunteer. share/joining.stet switches to invitations only.
+- A check-in that's forgotten ends after 12 hours. So does a pass, but never while it's covered, or within an hour of losing its cover.
 - A reshuffle moves as few people to another leader as it can.
 - Requesting a pass, returning one or checking in never stops anyone else's work.
 - When a leader checks out, the person who has to stop may be in another crew, if theirs is the later pass.
 - A paused pass keeps its place, and is covered again without anyone asking.
-- A press can be held up by a poor signal. So word that a tool is down is refused if there has been another stop since, and a check-in if the leader has checked out since.
+- A press can be held up by a poor signal. So word that a tool is down is refused if there has been another stop since, and a check-in if the leader has checked out since. Dismissing the alarm for one pass doesn't dismiss a later pass's.
 - A check-out is never refused for the sake of those being watched. The leader is first shown whom it would stop or move.
 - In 24 hours, someone who isn't a coordinator can request a pass, check in or change their name 200 times in all. After that they have to ask a coordinator. Returning a pass, checking out and confirming that a tool is down are never limited.
 - A server that's short of memory refuses new work, but still saves the end of a pass, that a tool is down, and the check-out of a small crew.
@@ -46,7 +46,7 @@ Names
 - Two tools can't share a name. A tool can't be removed while someone has a pass for it, and removing it takes it off every leader's list.
 - Disabling or removing someone ends their pass, checks them out, and takes them off the list of leaders.
 - A page that has lost touch with the server says so within 15 seconds, and stops telling its holder to work. On a phone that was asleep, those count from when it wakes.
-- Someone who must stop is told on the board or any other screen in the header, in the page's title, and by a buzz if their browser allows it. A locked phone gets nothing, so the board asks others to go and tell them.
+- Someone who must stop, or whose pass is ended for them, is told on the board or any other screen in the header, in the page's title, and by a buzz if their browser allows it. A locked phone gets nothing, so others are asked to go and tell them.
 - A coordinator can add a walk-in, who has a name but no account, and act for them.
 - Closing the day checks every leader out and ends every pass. The coordinator is first told who is still working.
 - A pass that ends leaves the board at once, so whoever ends someone else's is asked to see that the tool is down.
