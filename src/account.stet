@@ -9,7 +9,14 @@ import ./state { database, State }
 
 pub type UserName = state.UserName
 
-pub data Me { id: Text, name: UserName, is_coordinator: Bool, is_admin: Bool, must_stop: Bool }
+pub data Me {
+  id: Text,
+  name: UserName,
+  is_coordinator: Bool,
+  is_admin: Bool,
+  must_stop: Bool,
+  ended_pass: Int?,  // The number of a pass that was ended for them, while its alarm lasts.
+}
 
 export query me(user: User, db: State) -> Me {
   Me {
@@ -19,6 +26,7 @@ export query me(user: User, db: State) -> Me {
     is_admin: access.is_admin(user),
     must_stop: db.pass_held_by(user.id) is some(number)
       and db.passes.get(number)?.status == :must_stop,
+    ended_pass: db.alarms.get(user.id)?.pass_number,
   }
 }
 

@@ -48,6 +48,26 @@ pub fn has_witness_for_ended_work(before: State, after: State, tx: Tx) -> Bool {
   })
 }
 
+// A job's `user_id` is "".
+pub fn alerts_whoever_loses_pass(before: State, after: State, tx: Tx) -> Bool {
+  tx.user_id == "" or after.passes.all_changes(before.passes, (_, was, now) => match (was, now) {
+    (some(pass), none) if pass.status is :covered(_) | :must_stop =>
+      tx.user_id == pass.holder_id or after.alarms.get(pass.holder_id)?.raised == tx.now
+    else => true
+  })
+}
+
+// An alarm lasts until its holder dismisses it, an hour goes by, or they get a new pass.
+pub fn keeps_alarms(before: State, after: State, tx: Tx) -> Bool {
+  after.alarms.all_changes(before.alarms, (id, was, now) => match (was, now) {
+    (some(alarm), none) => id == tx.user_id
+      or alarm.raised + 1h <= tx.now
+      or after.passes.get(before.last_pass_number + 1)?.holder_id == id
+    (_, some(alarm)) => alarm.raised == tx.now
+    else => true
+  })
+}
+
 // A pass that's merely paused isn't listed under "Tools down", so it takes a witness to get there.
 pub fn has_witness_for_tools_down(before: State, after: State, tx: Tx) -> Bool {
   before.leaders.has(tx.user_id) or after.passes.all_changes(before.passes, (_, was, now) => {

@@ -33,6 +33,14 @@ pub fn add_jobs(edit router: backend.Router) {
       (db, tx, _) => end_overdue(edit db, tx),
     )
   })
+
+  router.background(() => {
+    jobs.when_due(
+      database,
+      db => db.alarms.times(it => it.ends),
+      (db, tx, _) => end_overdue(edit db, tx),
+    )
+  })
 }
 
 // This ends them all in one change. Otherwise a server that was off overnight would hand
@@ -44,5 +52,9 @@ fn end_overdue(edit db: State, tx: Tx) {
 
   for number, pass in db.passes.all().to_map() {
     if pass.is_overdue(tx.now) { db.passes.remove(number) }
+  }
+
+  for id, alarm in db.alarms.all().to_map() {
+    if alarm.ends() <= tx.now { db.alarms.remove(id) }
   }
 }

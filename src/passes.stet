@@ -26,6 +26,7 @@ export mutation request(
     fail calls.invalid("A leader has to check out before taking a pass.")
   }
 
+  db.alarms.remove(person_id)
   db.last_pass_number += 1
   db.passes.insert(db.last_pass_number, Pass { holder_id: person_id, tool_id, requested: tx.now })
   db.last_pass_number
@@ -35,6 +36,12 @@ export mutation end(user: User, edit db: State, number: Int) {
   pass = db.passes.get(number) else return
   access.check_end(user, pass)
   db.passes.remove(number)
+}
+
+// `number` is the ended pass that the page showed. If this call was held up, there may be a new
+// one.
+export mutation dismiss_alarm(user: User, edit db: State, number: Int) {
+  if db.alarms.get(user.id)?.pass_number == number { db.alarms.remove(user.id) }
 }
 
 // `last_stopped` is what the board showed. If this call was held up, the holder may have gone back

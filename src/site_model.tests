@@ -21,6 +21,7 @@ pub data Model {
   shifts: Map<Text, Int> = Map(),  // When each began.
   have_checked_out: Set<Text> = Set(),
   passes: List<Pass> = [],
+  alarms: Map<Text, Int> = Map(),  // The number of the pass that was ended.
   last_number: Int = 0,
   hour: Int = 0,
 }
@@ -34,6 +35,7 @@ pub type Step =
   | request(holder: Text, tool: Text)
   | end(Pass)
   | confirm(Pass)  // The pass as it was seen, which may have been at an earlier stop.
+  | dismiss(holder: Text, number: Int)
   | train(Text, Leader)
   | remove_leader(Text)
   | remove_person(Text)
@@ -53,7 +55,7 @@ pub fn Model.allows(self, actor: Str, step: Step) -> Bool {
     :confirm(pass) if @has_stopped_since(pass) => false
     :confirm(pass) => is_coordinator or actor == pass.holder or @leaders.has(actor)
     :train(_, _) | :remove_leader(_) | :remove_person(_) | :close_day => is_coordinator
-    :let_hours_pass(_) => true
+    :dismiss(_, _) | :let_hours_pass(_) => true
   }
 }
 
@@ -66,10 +68,24 @@ pub fn Model.has_stopped_since(self, seen: Pass) -> Bool {
 }
 
 // This leaves out the reshuffle.
-pub fn Model.apply(edit self, step: Step) {
+pub fn Model.apply(edit self, actor: Str, step: Step) {
+  held = copy @passes
+  @change_board(step)
+  if step is :request(name, _) | :dismiss(name, _) { _ = @alarms.swap_remove(name) }
+  for pass in held {
+    is_ended = not @has_pass(pass.holder)
+    if is_ended and pass.holder != actor and pass.status is :watched_by(_) | :must_stop {
+      @alarms[pass.holder] = pass.number
+    }
+  }
+
+  if step is :let_hours_pass(_) { @alarms = Map() }
+}
+
+fn Model.change_board(edit self, step: Step) {
   match step {
     :check_in(name) => if not @shifts.has(name) { @shifts[name] = @hour }
-    :late_check_in(_) => {}
+    :late_check_in(_) | :dismiss(_, _) => {}
     :check_out(name) => if @shifts.swap_remove(name) is not none { _ = @have_checked_out.add(name) }
     :request(holder, tool) => {
       @last_number += 1
@@ -84,7 +100,7 @@ pub fn Model.apply(edit self, step: Step) {
     :train(name, leader) => @leaders[name] = leader
     :remove_leader(name) => _ = (@shifts.swap_remove(name), @leaders.swap_remove(name))
     :remove_person(name) => {
-      @apply(:remove_leader(name))
+      @change_board(:remove_leader(name))
       _ = @have_checked_out.swap_remove(name)
       @passes.retain(pass => pass.holder != name)
     }

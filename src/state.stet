@@ -4,6 +4,7 @@ import server/members
 import server/private_rows { Private }
 import server/saved_state
 import server/store
+import ./alarms { Alarm, AlarmIndexes }
 import ./change_rules
 import ./log_limit
 import ./log_writer
@@ -124,6 +125,8 @@ pub type State {
   // used again, so a screen that's out of date can't act on someone's newer pass.
   pub passes: store.Table<Int, Pass, store.InMemory, PassIndexes> = store.Table(),
   pub last_pass_number: Int = 0,
+  // by person id
+  pub alarms: store.Table<Text, Alarm, store.InMemory, AlarmIndexes> = store.Table(),
 
   pub log: store.Table<LogKey, Private<LogEntry>> = store.Table(),
   pub log_bytes: Int = 0,  // The total of `access.log_entry_bytes`.
@@ -158,8 +161,9 @@ pub State is saved_state.Stored {
   keeps_jobs = true
   staff_role = Role.coordinator.rank()  // The lowest rank for an export that takes `Staff`.
 
-  // No mutation has to remember to reshuffle or to log, since every change ends here.
+  // No mutation has to remember to raise an alarm, reshuffle or log, since every change ends here.
   fn add_to_change(before: State, edit after: State, edit tx: saved_state.Tx) {
+    alarms.raise(before, edit after, tx)
     supervision.reshuffle(before, edit after, tx.now)
     spec reshuffled = after
     log_writer.record(before, edit after, edit tx)
@@ -186,6 +190,7 @@ pub State is saved_state.Stored {
       last_check_outs: _,
       passes: _,
       last_pass_number: _,
+      alarms: _,
       log: _,
       log_bytes: _,
       log_dropped_through: _,
@@ -230,6 +235,14 @@ pub State is saved_state.Stored {
       is_seen_off or is_coordinator,
     )
     proved require kept_seen_off
+
+    are_alerted = change_rules.alerts_whoever_loses_pass(before, after, tx)
+    kept_alerted = tx.keeps_rule("whoever has their pass ended for them is told", are_alerted)
+    proved require kept_alerted
+
+    alarms_last = change_rules.keeps_alarms(before, after, tx)
+    kept_alarms = tx.keeps_rule("nobody silences someone else's alarm", alarms_last)
+    proved require kept_alarms
 
     has_witness = change_rules.has_witness_for_tools_down(before, after, tx)
     kept_witness = tx.keeps_rule(

@@ -3,7 +3,7 @@
 import ./old_data { entry_about }
 
 // Lena and Max may each watch one person with a saw, and only Lena is checked in. She is watching
-// Ann, who has pass 2, while Bo, with pass 3, has been told to stop.
+// Ann, who has pass 2, while Bo, with pass 3, has been told to stop. Cy's pass has just been ended.
 fn sample_site() -> State {
   var site = State {}
   site.tools.insert("saw", Tool { name: "Saw", kind: :saw })
@@ -17,6 +17,7 @@ fn sample_site() -> State {
   site.passes.insert(2, pass_for("ann", status: :covered("lena")))
   site.passes.insert(3, pass_for("bo", status: :must_stop))
   site.last_pass_number = 3
+  site.alarms.insert("cy", Alarm { pass_number: 1, raised: Moment.epoch() })
   for id in ["1", "2"] { site.log.insert((Moment.epoch(), id), entry_about("Lena")) }
 
   site
@@ -97,6 +98,27 @@ test "whoever loses their cover is told to stop, even by a coordinator's change"
 test "nobody who is working leaves the board unnoticed, however old their pass is" {
   expect broken_rule(each("ann", "lena", "cora"), site => site.passes.remove(2)) is none
   expect broken_rule(each("max", ""), later: 100h, site => site.passes.remove(2)) is not none
+}
+
+// A change raises its alarms before the rules see it, so this goes straight to the rule.
+test "whoever has their pass ended for them is told" {
+  (before, tx) = (sample_site(), saved_state.fake_tx("cora", Moment.epoch()))
+  var after = copy before
+  after.passes.remove(each(2, 3))
+  expect not change_rules.alerts_whoever_loses_pass(before, after, tx)
+  alarms.raise(before, edit after, tx)
+  expect change_rules.alerts_whoever_loses_pass(before, after, tx)
+}
+
+test "nobody silences someone else's alarm, until they have a new pass or an hour has gone by" {
+  rule = "nobody silences someone else's alarm"
+  expect broken_rule("cy", site => site.alarms.remove("cy")) is none
+  expect broken_rule(each("cora", ""), later: 59m, site => site.alarms.remove("cy")) == rule
+  expect broken_rule("", later: 1h, site => site.alarms.remove("cy")) is none
+  expect broken_rule("cora", site => {
+    join_line(edit site, "cy")
+    site.alarms.remove("cy")
+  }) is none
 }
 
 test "a volunteer can't say that another's tool is down" {

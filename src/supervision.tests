@@ -76,6 +76,7 @@ fn Site.send(self, actor: Str, step: Step) {
       last_stopped = @stop_times[(pass.number, pass.stop_count)]
       client.send(Server.passes.confirm_tool_down(pass.number, last_stopped))
     }
+    :dismiss(_, number) => client.send(Server.passes.dismiss_alarm(number))
     :train(name, leader) => {
       training = Training {
         tool_ids: leader.tools.map(tool => copy @tool_ids[tool]),
@@ -180,6 +181,7 @@ fn random_step(model: Model, tools: [Text], edit dice: Rng) -> Step {
   busy_leader = pick(watchers + [copy leader], edit dice)
   stopped = model.passes.filter(pass => pass.status is :must_stop)
   tight = tight_tools(model, tools)
+  alarmed = model.alarms.keys().filter(name => not is_walk_in(name))
   match dice.below(100) {
     0..=29 if not model.leaders.has(leader) => :train(leader, random_training(tools, edit dice))
     0..=4 if model.have_checked_out.has(leader) => :late_check_in(leader)
@@ -200,12 +202,17 @@ fn random_step(model: Model, tools: [Text], edit dice: Rng) -> Step {
       :confirm(site_model.Pass { ..pass, stop_count: dice.below(pass.stop_count) })
     }
     77..=86 if not tight.is_empty() => :request(pick(cast[5..], edit dice), pick(tight, edit dice))
+    87..=88 if not alarmed.is_empty() => {
+      name = pick(alarmed, edit dice)
+      :dismiss(name, model.alarms[name])
+    }
     else => :request(pick(cast[5..], edit dice), pick(tools, edit dice))
   }
 }
 
 // It's usually someone who has a reason to take the step, and now and then just anyone.
 fn random_actor(step: Step, edit dice: Rng) -> Text {
+  if step is :dismiss(name, _) { return name }
   concerned: List<Text> = match step {
     :check_in(name) | :late_check_in(name) | :check_out(name) | :request(name, _) => [
       name,
@@ -240,6 +247,15 @@ fn expect_same(model: Model, shown: Board) {
   }
 }
 
+// To save time, this only asks those who had an alarm, or whose pass has changed.
+fn expect_same_alarms(site: Site, before: Model, model: Model) {
+  changed = before.passes.filter(pass => not model.passes.has(pass)).map(pass => copy pass.holder)
+  for name in before.alarms.keys() + changed {
+    client = site.clients.get(name) else continue
+    expect client.send(Server.account.me()).ended_pass == model.alarms.get(name)
+  }
+}
+
 // Those who have been stopped or moved, as a check-out's preview would list them.
 fn handovers(before: Model, after: Model) -> List<shifts.Handover> {
   before.passes.filter_map(was => {
@@ -261,7 +277,7 @@ fn take_step(edit site: Site, edit model: Model, actor: Str, step: Step) -> List
   }
 
   expect site.accepts(actor, step) == is_allowed
-  if is_allowed { model.apply(step) }
+  if is_allowed { model.apply(actor, step) }
   if is_allowed and step is :remove_person(name) { site.admit(name) }
 
   shown = site.clients[actor].send(Server.board.current())
@@ -269,6 +285,7 @@ fn take_step(edit site: Site, edit model: Model, actor: Str, step: Step) -> List
   reshuffled = copy model
   model.end_forgotten_passes()  // If hours have passed, some stops are already old.
   expect_same(model, shown)
+  expect_same_alarms(site, before, model)
   site.note_times(model, shown)
   if step is :check_out(_) { expect handovers(before, model) == foretold }
   if step is :request(_, _) | :end(_) | :confirm(_) | :check_in(_) {
