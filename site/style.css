@@ -94,7 +94,9 @@ main > .alert { max-width: none }
   background: var(--stop);
   color: #fff;
 }
-.stop-alarm strong { flex: 1; font-size: 1.3rem; font-weight: 800 }
+.stop-alarm strong { flex: 1 0 auto; font-size: 1.3rem; font-weight: 800 }
+/* On the board, their pass says it. The address can't decide, since Back changes that first. */
+main:has(.ticket.stop) .stop-alarm { display: none }
 .stop-alarm a { color: inherit; font-weight: 700; text-decoration: underline }
 
 .tools-down {

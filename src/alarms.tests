@@ -1,5 +1,8 @@
-import server/scenarios { kill, start, wait }
+import calls
+import test_tabs { css }
+import server/scenarios { becomes_true, kill, start, wait }
 import ./account
+import ./day
 import ./helpers { Worker, holder, new_site }
 import ./main { play }
 import ./passes
@@ -37,5 +40,55 @@ test "nobody else can dismiss an alarm, and nor can a press that was meant for a
     expect ended_pass(ann) == 2
     ann.client.send(Server.passes.dismiss_alarm(2))
     expect ended_pass(ann) is none
+  })
+}
+
+test "someone whose pass is ended for them is told, until they dismiss it" with test_tabs {
+  set_time_limit(2m)
+  play(() => {
+    site = new_site()
+    (_, ann, bo) =
+      (site.leader("Lena", [site.saw], 1), holder("Ann", site.saw), holder("Bo", site.saw))
+    tab = ann.client.open_tab("/account")
+    for number in [2, 1] { site.admin.send(Server.passes.end(number)) }
+
+    expect becomes_true(2s, () => tab.title() == "Put your tool down")
+    tab.reload()
+    expect tab.is_visible("Put your tool down") and tab.is_visible("Your pass was ended.")
+    expect ended_pass(bo) is none and site.line() == ""
+
+    tab.click("Dismiss")
+    expect tab.title() == "Your account"
+    tab.reload()
+    expect not tab.is_visible("Put your tool down")
+    ann.request(site.saw)
+    ann.client.send(Server.passes.end(3))
+    expect ended_pass(ann) is none
+  })
+}
+
+test "closing the day turns a pass red, even on a board that Back brings up" with test_tabs {
+  set_time_limit(2m)
+  play(() => {
+    site = new_site()
+    (_, tab) = (site.leader("Lena", [site.saw], 1), holder("Ann", site.saw).client.open_tab("/"))
+    tab.click("Your account")
+    site.admin.send(Server.day.close(calls.Seen.of([1])))
+    expect becomes_true(2s, () => tab.title() == "Put your tool down")
+    tab.set_network(:offline)
+    tab.back()
+    for _ in 0..5 {
+      expect tab.is_visible("Put your tool down") and tab.count(css(".ticket.go")) == 0
+      wait(1s)
+    }
+
+    expect not tab.is_visible(css(".stop-alarm"))
+    expect tab.texts(css(".ticket h2, .ticket.stop p"))
+      == ["Put your tool down", "Your pass was ended."]
+
+    tab.set_network(:ok)
+    wait(5s)
+    tab.click(css(".ticket button", text: "Dismiss"))
+    expect tab.count(css(".ticket")) == 0 and tab.title() == "Site board"
   })
 }

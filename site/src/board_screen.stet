@@ -4,7 +4,7 @@ import ../../src/board { Board, Pass }
 import ./crews { AwayLeaders, Crews }
 import ./desk { DeskButtons, FirstSteps }
 import ./layout { Shell }
-import ./my_pass { MyPass, ToolPicker }
+import ./my_pass { EndedPass, MyPass, ToolPicker }
 import ./my_shift { MyShift }
 import ./paused_passes { ToolsDown, WaitingLine }
 
@@ -39,8 +39,9 @@ view BoardScreen() at "/" in Shell {
 view Mine(site: Board, me: Me) {
   live as_leader = site.leaders.first_where(leader => leader.is_me)
 
-  if site.passes.first_where(it => it.is_mine) is some(pass) {
-    // Back shows the board as it was left, so `me` may have later news.
+  // Back shows the board as it was left, so `me` may have later news.
+  if me.ended_pass is some(number) { <EndedPass number={number}/> }
+  if me.ended_pass is none and site.passes.first_where(it => it.is_mine) is some(pass) {
     status = if me.must_stop { :must_stop } else { pass.status }
     <MyPass site={site} pass={Pass { ..pass, status }}/>
   } else {

@@ -57,7 +57,7 @@ pub view Shell(children: view()) in Layout {
     <main class="flow">
       <ConnectionWarning/>
       children()
-      if @me.must_stop { <StopAlarm/> }
+      if @me.must_stop or @me.ended_pass is not none { <StopAlarm ended_pass={@me.ended_pass}/> }
     </main>
   </div>
   <dialog.ConfirmDialog/>

@@ -29,6 +29,16 @@ pub view MyPass(site: Board, pass: Pass) {
   </section>
 }
 
+pub view EndedPass(number: Int) {
+  <section class="ticket stop" aria-label="Your pass">
+    <div role="status">
+      <h2><Icon name={icons.octagon_alert}/>"Put your tool down"</h2>
+      <p>"Your pass was ended."</p>
+    </div>
+    <button on.click={await Server.passes.dismiss_alarm(number)}>"Dismiss"</button>
+  </section>
+}
+
 // Someone who is waiting is asked first, since a slip of the thumb would cost them their place.
 fn return_pass(take pass: Pass) {
   if pass.status is :paused {
