@@ -1,7 +1,7 @@
 // These scenes read the board back from the page.
 import test_server
 import test_tabs { BrowserTab, css }
-import server/scenarios { becomes_true, wait }
+import server/scenarios { becomes_true, consistently, move_clock, wait }
 import ./account { signed_in }
 import ./helpers { Site, Worker, holder, new_site, volunteer }
 import ./main { play }
@@ -284,5 +284,25 @@ test "every screen in the header tells its reader to stop" with test_tabs {
       expect becomes_true(2s, () => not tab.has_text(css("main"), "Put your tool down"))
       wait(1s)
     }
+  })
+}
+
+// ## A phone that sleeps
+
+// Its timers stand still, and only its date moves on.
+fn sleep_for(time: Duration) { move_clock(time) }
+
+test "a phone that wakes with no signal doesn't say that it's safe to work" with test_tabs {
+  play(() => {
+    site = new_site()
+    (_, tab) = (site.leader("Lena", [site.saw], 1), holder("Ann", site.saw).client.open_tab("/"))
+    expect instruction(tab)[0] == "Work with Lena"
+    tab.set_network(:offline)
+    sleep_for(10m)
+    wait(1s)
+    expect consistently(20s, () => instruction(tab)[0] == "Check with a leader")
+
+    tab.set_network(:ok)
+    expect becomes_true(10s, () => instruction(tab)[0] == "Work with Lena")
   })
 }
