@@ -215,6 +215,14 @@ test "going back to the board with no signal doesn't say that it's safe to work"
 type Outage = no_signal | no_replies | no_board
 type Whereabouts = on_board | on_account | hidden
 
+fn set_outage(tab: BrowserTab, outage: Outage) {
+  match outage {
+    :no_signal => tab.set_network(:offline)
+    :no_replies => tab.set_network(:lost_reply(test_server.every_time), only: "/_calls/")
+    :no_board => tab.set_network(:lost_reply(test_server.every_time), only: "board/current")
+  }
+}
+
 test "no outage leaves a pass green for 15 seconds, wherever its holder is" with test_tabs {
   set_time_limit(5m)
   (outage, whereabouts) = (each(Outage.all), each(Whereabouts.all))
@@ -225,11 +233,7 @@ test "no outage leaves a pass green for 15 seconds, wherever its holder is" with
     if whereabouts is :hidden { tab.hide() }
     tab.set_network(:offline)
     lena.check_out()
-    if outage is not :no_signal {
-      lost = if outage is :no_board { "board/current" } else { "/_calls/" }
-      tab.set_network(:lost_reply(test_server.every_time), only: lost)
-    }
-
+    set_outage(tab, outage)
     wait(15s)
     if whereabouts is :on_account { tab.back() }
     if whereabouts is :hidden { tab.show() }
@@ -304,5 +308,48 @@ test "a phone that wakes with no signal doesn't say that it's safe to work" with
 
     tab.set_network(:ok)
     expect becomes_true(10s, () => instruction(tab)[0] == "Work with Lena")
+  })
+}
+
+test "time asleep counts toward the 15 seconds, whatever gets through afterward" with test_tabs {
+  set_time_limit(5m)
+  (asleep, outage) = (each(6s, 14s, 10m), each(Outage.all))
+  play(() => {
+    site = new_site()
+    (lena, tab) = (site.leader("Lena", [site.saw], 1), holder("Ann", site.saw).client.open_tab("/"))
+    tab.set_network(:offline)
+    lena.check_out()
+    lena.confirm_tool_down(1)  // So Ann isn't covered, but has no alarm either.
+    sleep_for(asleep)
+    set_outage(tab, outage)
+    wait(max(15s - asleep, 1s))
+    expect consistently(20s, () => {
+      if tab.is_visible("Dismiss") { tab.click("Dismiss") }
+      tab.count(css(".ticket")) == 1 and tab.count(css(".ticket.go")) == 0
+    })
+  })
+}
+
+test "an answer from before the sleep doesn't count" with test_tabs {
+  play(() => {
+    site = new_site()
+    (_, tab) = (site.leader("Lena", [site.saw], 1), holder("Ann", site.saw).client.open_tab("/"))
+    tab.set_network(:late_reply(1900ms), only: "account/me")
+    wait(each(5s, 5500ms, 6s, 6500ms))
+    tab.set_network(:lost_reply(test_server.every_time), only: "/_calls/")
+    sleep_for(10m)
+    wait(1s)
+    expect consistently(10s, () => instruction(tab)[0] == "Check with a leader")
+  })
+}
+
+test "a pass is soon green again if the phone wakes with a signal, or its clock is set back"
+    with test_tabs {
+  play(() => {
+    site = new_site()
+    (_, tab) = (site.leader("Lena", [site.saw], 1), holder("Ann", site.saw).client.open_tab("/"))
+    move_clock(each(10m, -10m))
+    wait(2s)
+    expect consistently(40s, () => instruction(tab)[0] == "Work with Lena")
   })
 }
