@@ -45,7 +45,7 @@ Names
 - A limit is from 1 to 50 people.
 - Two tools can't share a name. A tool can't be removed while someone has a pass for it, and removing it takes it off every leader's list.
 - Disabling or removing someone ends their pass, checks them out, and takes them off the list of leaders.
-- A page that has lost touch with the server says so within 15 seconds, and stops telling its holder to work. On a phone that was asleep, those count from when it wakes.
+- A page that has lost touch with the server says so within 15 seconds, and stops telling its holder to work. Time that a phone spends asleep counts toward those. A pass only turns green again when the server says that it's covered.
 - Someone who must stop, or whose pass is ended for them, is told on the board or any other screen in the header, in the page's title, and by a buzz if their browser allows it. A locked phone gets nothing, so others are asked to go and tell them.
 - A coordinator can add a walk-in, who has a name but no account, and act for them.
 - Closing the day checks every leader out and ends every pass. The coordinator is first told who is still working.

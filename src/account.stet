@@ -14,18 +14,20 @@ pub data Me {
   name: UserName,
   is_coordinator: Bool,
   is_admin: Bool,
+  watched_by: Text?,  // A leader's id.
   must_stop: Bool,
   ended_pass: Int?,  // The number of a pass that was ended for them, while its alarm lasts.
 }
 
 export query me(user: User, db: State) -> Me {
+  status = db.passes.find(it => it.holder, user.id).map(((_, pass)) => copy pass.status)
   Me {
     id: user.id,
     name: own_name(db, user),
     is_coordinator: access.is_coordinator(user),
     is_admin: access.is_admin(user),
-    must_stop: db.pass_held_by(user.id) is some(number)
-      and db.passes.get(number)?.status == :must_stop,
+    watched_by: if status is some(:covered(id)) { some(id) } else { none },
+    must_stop: status == :must_stop,
     ended_pass: db.alarms.get(user.id)?.pass_number,
   }
 }

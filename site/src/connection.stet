@@ -2,20 +2,33 @@
 // it's safe to work.
 import icons { Icon }
 import notices
-import ../../src/account
+import ../../src/account { Me }
 
 // Stet's own notice can be dismissed while the line is still dead, so this doesn't rest on it
 // alone.
 var is_cut_off = false
 
+var last_heard = Clock.now()
+var latest_news: Me? = none
+
 pub live is_behind =
   @is_cut_off or notices.all.any(notice => notice.kind is :out_of_date | :saved_but_out_of_date)
+
+// This is for a change that the server sends, which comes sooner than the next answer would.
+pub fn hear(news: Me) { @latest_news = news }
+
+// A small reply may get through where the board's doesn't, so the two have to agree.
+pub fn confirms_cover_by(leader_id: Str) -> Bool {
+  not @is_behind and (@latest_news is none or @latest_news?.watched_by == leader_id)
+}
 
 pub view ConnectionWarning() {
   // Following changes takes 40 seconds to notice a dead line, and rests while the tab is hidden.
   task keep_asking {
+    restart on @is_cut_off
+
+    if not @is_cut_off { await sleep(5s) }
     loop {
-      await sleep(5s)
       Server.refresh()
       @is_cut_off = not await race(
         () => await server_answers(),
@@ -24,6 +37,15 @@ pub view ConnectionWarning() {
           false
         },
       )
+      await sleep(5s)
+    }
+  }
+
+  // Timers stand still while a phone sleeps, so only the date shows how old an answer is.
+  task watch_clock {
+    loop {
+      await sleep(500ms)
+      if not is_recent(@last_heard) { @is_cut_off = true }
     }
   }
 
@@ -35,7 +57,13 @@ pub view ConnectionWarning() {
   }
 }
 
+// An answer is dated from when it was asked for, since the phone may have slept in between.
 fn server_answers() -> Bool {
-  _ = await Server.account.me() catch _ { return false }
-  true
+  asked = Clock.now()
+  @latest_news = await Server.account.me() catch _ { return false }
+  @last_heard = asked
+  is_recent(asked)
 }
+
+// If the clock has been set back, there's no telling.
+fn is_recent(moment: Moment) -> Bool { 0s <= Clock.now() - moment < 14s }

@@ -42,6 +42,12 @@ pub view Shell(children: view()) in Layout {
 
   task live { await Server.follow_changes() }
 
+  task pass_on_news {
+    restart on @me
+
+    connection.hear(@me)
+  }
+
   <div class="shell">
     <header>
       <a class="brand wordmark" href="/"><Icon name={icons.hard_hat}/>"Tool Passes"</a>
