@@ -331,15 +331,16 @@ test "time asleep counts toward the 15 seconds, whatever gets through afterward"
 }
 
 test "an answer from before the sleep doesn't count" with test_tabs {
+  set_time_limit(3m)
   play(() => {
-    site = new_site()
-    (_, tab) = (site.leader("Lena", [site.saw], 1), holder("Ann", site.saw).client.open_tab("/"))
+    // Any other screen makes the same call for its header, and only one reply can be held.
+    tab = volunteer("Ann").client.open_tab("/wall")
     tab.set_network(:late_reply(1900ms), only: "account/me")
-    wait(each(5s, 5500ms, 6s, 6500ms))
+    wait(5s + 200ms * each(0..10))  // In one of these, it comes before the page sees the date.
     tab.set_network(:lost_reply(test_server.every_time), only: "/_calls/")
     sleep_for(10m)
     wait(1s)
-    expect consistently(10s, () => instruction(tab)[0] == "Check with a leader")
+    expect consistently(10s, () => tab.count(css(".connection-warning")) == 1)
   })
 }
 
