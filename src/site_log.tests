@@ -158,3 +158,26 @@ test "a small log loses nothing, however old it is" with test_tabs {
     },
   )
 }
+
+test "another part opens at its first page, and another day keeps the search" with test_tabs {
+  set_time_limit(2m)
+  play_after(
+    () => save_old_log(List.filled(80, 25_000)),
+    () => {
+      start([])
+      tab = signed_in("admin").open_tab("/log")
+      tab.type("Day", "1970-01-01")
+      tab.click("Next page")
+      tab.click("Older")
+      expect people_on(tab)[0] == "P39"
+
+      tab.type(css("[type=search]"), "P77")
+      wait(1s)
+
+      // Typing would clear the field first, which the date picker doesn't.
+      for key in ["up", "down"] { tab.press_in("Day", key) }
+
+      expect people_on(tab) == ["P77"]
+    },
+  )
+}

@@ -16,7 +16,7 @@ view LogScreen() at "/log" in Shell {
     <div><input type="date" aria-label="Day" value={edit @day}/></div>
   </header>
   if bounds_of(@day) is some((start, end)) {
-    <LogTable key={start} start={start} end={end}/>
+    <LogTable start={start} end={end}/>
   } else {
     <p class="empty">"Choose a day."</p>
   }
@@ -43,6 +43,18 @@ view LogTable(start: Moment, end: Moment) {
     "The log no longer goes back this far."
   } else {
     "Nothing happened on this day."
+  }
+
+  task open_new_day {
+    restart on start
+
+    @place = :newest
+  }
+
+  task open_new_part {
+    restart on @place
+
+    @table.show(@table.shown_query.with_page(1))
   }
 
   if @part?.dropped_through is some(dropped) {
