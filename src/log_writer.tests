@@ -19,4 +19,5 @@ test "the log has every change of name, whoever makes it" (people: List<Naming>,
   record(before, edit after, edit tx)
   entries = after.log.all().values().filter_map(stored => access.log_entry(tx.role, stored))
   expect entries.map(entry => (copy entry.person, copy entry.detail)).sorted() == expected.sorted()
+  expect after.log_bytes == after.log.all().values().sum(stored => access.log_entry_bytes(stored))
 }
