@@ -1,7 +1,7 @@
 # Notes
 
 ## Open questions for the owner
-- **Should there be a limit on accounts, or on calls from all of them together?** The log can no longer fill the memory, but a determined stranger's accounts still could. Stet also remembers each save for a day, in about 400 bytes, so some 200,000 in a day would fill a 256 MB server that has a full log. A large crew's check-out could then be refused.
+- **Should there be a limit on accounts, or on calls from all of them together?** The log can no longer fill the memory, but a determined stranger's accounts still could. Stet also remembers each save for a day, in about 400 bytes, so by that estimate 200,000 in a day would fill a 256 MB server that has a full log. A large crew's check-out could then be refused.
 - **Should someone who is disabled while they work get the alarm?** For now they don't, since disabling signs them out, and a visitor sees nothing (rule 6). Their page asks them to sign in again, and the coordinator is asked to see that their tool is down.
 
 ## Rules that always hold
