@@ -1,29 +1,29 @@
 # Notes
 
 ## Open questions for the owner
-- **Should there be a limit on accounts, or on calls from all of them together?** The log can no longer fill the memory, but a determined stranger's accounts still could. Stet also remembers each save for a day, in about 400 bytes, so by that estimate 200,000 in a day would fill a 256 MB server that has a full log. A large crew's check-out could then be refused.
-- **Should someone who is disabled while they work get the alarm?** For now they don't, since disabling signs them out, and a visitor sees nothing (rule 6). Their page asks them to sign in again, and the coordinator is asked to see that their tool is down.
+- **Should a leader's move get through when the server is short of memory?** For now it doesn't, so that the little that's kept back is left for check-outs and closings. The leader has to check out instead.
+- **Should "You're number 2 in line" count only the same area?** For now it counts everyone who is waiting for that tool, anywhere, since there's one line.
 
 ## Rules that always hold
 Supervision
 1. No leader ever watches more people than their limit, even when two volunteers ask at once.
-2. A pass is only covered by a leader who is checked in, and who may supervise its tool.
-3. Passes are covered in the order requested. One is paused only if no reshuffling can cover it without displacing an earlier pass.
-4. Nobody jumps the line. A new pass goes to the back, and a pass never changes its holder, its tool or its place.
+2. A pass is only covered if its area is open. Its leader is checked in, may supervise its tool, and is in that area or one in sight of it.
+3. Passes are covered in the order requested. One is paused only if no reshuffling among the leaders, where they stand, can cover it without displacing an earlier pass.
+4. Nobody jumps the line. A new pass goes to the back, and a pass never changes its holder, its tool, its area or its place.
 5. Nobody holds two passes, and a leader who is checked in holds none. So nobody watches themselves.
 
 Who may see and do what
 
 6. A visitor who isn't signed in sees nothing of the site.
 7. A **volunteer** sees the board, and requests and returns their own pass.
-8. A **leader** is anyone whom a coordinator has recorded as one. They also check themselves in and out, end a pass that they're watching, and confirm that anyone's tool is down.
-9. A **coordinator** may do all of that for anyone. Only coordinators change the tools and the leaders, close the day, and see the log or anyone's email address.
+8. A **leader** is anyone whom a coordinator has recorded as one. They also check themselves in and out, move to another area, end a pass that they're watching, and confirm that anyone's tool is down. While they're checked in, they can close any area.
+9. A **coordinator** may do all of that for anyone. Only coordinators change the tools, the leaders, the areas and what's in sight, reopen an area, close the day, and see the log or anyone's email address.
 10. An **admin** is a coordinator who also gives out roles.
-11. No entry in the log is ever changed. The log has a fixed size, and only its oldest entries go, only to make room. So its size never causes a check-out, the end of a pass, or word that a tool is down to be refused.
+11. No entry in the log is ever changed. The log has a fixed size, and only its oldest entries go, only to make room. So its size never causes a check-out, a closing, the end of a pass, or word that a tool is down to be refused.
 
 Stopping
 
-12. Someone who loses their cover is listed under "Tools down" until it's confirmed that their tool is down, they're covered again, or their pass ends.
+12. Someone who loses their cover is listed under "Tools down" until it's confirmed that their tool is down, they're covered again, or their pass ends. That goes for a move, a closing, a reopening and a change of sight too.
 13. A pass that's in use is only ended by a person, and never by the clock.
 14. If another person ends a pass that's covered or under "Tools down", its holder is told to put their tool down. That lasts until they dismiss it, they get a new pass, or an hour goes by.
 
@@ -31,29 +31,44 @@ Names
 
 15. Nobody can take another listed person's name, even when two ask at once. Names that were saved before this rule stay, and block nobody's work.
 
+Areas
+
+16. A site has from 1 to 20 areas. One can't be removed while a pass or a checked-in leader is in it.
+17. Sight goes both ways, and isn't passed along to a third area.
+18. A move is one step. Whoever stays covered is never stopped in between, and the shift's 12 hours don't restart. The board never sends anyone to another area by itself.
+
 ## Other rules that a user would notice
-- Anyone who confirms an email address becomes a volunteer. share/joining.stet switches to invitations only.
+- Anyone who confirms an email address becomes a volunteer, and there's no limit on accounts. share/joining.stet switches to invitations only.
 - A check-in that's forgotten ends after 12 hours. So does a pass, but never while it's covered, or within an hour of losing its cover.
 - A reshuffle moves as few people to another leader as it can.
-- Requesting a pass, returning one or checking in never stops anyone else's work.
+- Requesting a pass, returning one or checking in never stops anyone else's work. Closing an area stops nobody outside it.
 - When a leader checks out, the person who has to stop may be in another crew, if theirs is the later pass.
 - A paused pass keeps its place, and is covered again without anyone asking.
-- A press can be held up by a poor signal. So word that a tool is down is refused if there has been another stop since, and a check-in if the leader has checked out since. Dismissing the alarm for one pass doesn't dismiss a later pass's.
-- A check-out is never refused for the sake of those being watched. The leader is first shown whom it would stop or move.
-- In 24 hours, someone who isn't a coordinator can request a pass, check in or change their name 200 times in all. After that they have to ask a coordinator. Returning a pass, checking out and confirming that a tool is down are never limited.
-- A server that's short of memory refuses new work, but still saves the end of a pass, that a tool is down, and the check-out of a small crew.
+- A press can be held up by a poor signal. So word that a tool is down is refused if there has been another stop since, and a check-in if the leader has checked out since, or is in another area. Dismissing the alarm for one pass doesn't dismiss a later pass's.
+- For the same reason, a move is refused if the leader has moved or checked out since, a reopening if anyone has pressed Close since, and marking two areas as in sight if they've been marked as out of sight since.
+- A check-out or a move is never refused for the sake of those being watched. The leader is first shown whom it would stop or hand over, and a coordinator is shown the same before a reopening.
+- A new or upgraded site has one area, "Main site". While there's only one, nobody is asked to choose, and the board only names it when it's closed.
+- With several areas, a request or a check-in has to say which. None is chosen beforehand. A check-in or a move shows how many people would start and stop for each.
+- A tool's outlook and its count of people waiting are for the chosen area. A waiting person is told the first that applies: the area is closed, no leader for the tool is in sight, or those leaders are full.
+- A new area is open, and in sight of no other. A change of sight takes effect at once.
+- Passes in a closed area keep their places, and new requests there wait. A leader can check in or move to it, and covers the open areas in sight. Closing the day reopens nothing.
+- Someone under "Tools down" isn't also listed or counted as Paused. Their pass can be ended from there.
+- The wall display groups people by area, under the list of Tools down. A leader is listed where they stand, and also wherever they're watching someone.
+- In 24 hours, someone who isn't a coordinator can request a pass, check in, move or change their name 200 times in all. After that they have to ask a coordinator, or for a move are told to check out instead. Returning a pass, checking out, closing an area and confirming that a tool is down are never limited.
+- A server that's short of memory refuses new work, but still saves the end of a pass, that a tool is down, and a check-out or a closing that stops a small crew.
 - Changing a leader's tools or limit takes effect at once, even while they're checked in.
 - A limit is from 1 to 50 people.
-- Two tools can't share a name. A tool can't be removed while someone has a pass for it, and removing it takes it off every leader's list.
-- Disabling or removing someone ends their pass, checks them out, and takes them off the list of leaders.
+- Two tools can't share a name, and nor can two areas. A tool can't be removed while someone has a pass for it, and removing it takes it off every leader's list.
+- Disabling or removing someone ends their pass, checks them out, and takes them off the list of leaders. They're signed out, so they see no alarm.
 - A page that has lost touch with the server says so within 15 seconds, and stops telling its holder to work. Time that a phone spends asleep counts toward those. A pass only turns green again when the server says that it's covered.
 - Someone who must stop, or whose pass is ended for them, is told on the board or any other screen in the header, in the page's title, and by a buzz if their browser allows it. A locked phone gets nothing, so others are asked to go and tell them.
 - A coordinator can add a walk-in, who has a name but no account, and act for them.
 - Closing the day checks every leader out and ends every pass. The coordinator is first told who is still working.
 - A pass that ends leaves the board at once, so whoever ends someone else's is asked to see that the tool is down.
 - People's names count as the same if they differ only in case, in spaces at either end, in the length of a run of spaces, or in characters that can't be seen. Walk-ins, and people who are invited or disabled, are listed too.
-- A new name, of a person or a tool, needs a visible character. It can't have a line break or any other control character, which includes those that reverse the direction of text.
+- A new name, of a person, a tool or an area, needs a visible character. It can't have a line break or any other control character, which includes those that reverse the direction of text.
 - Someone who is joining only learns that a name is taken once they give the right code, and can then choose another.
 - An admin who is added at a start is called "Admin", or "Admin 2" and so on if that's taken.
-- Anyone can change their own name. Inviting someone again replaces their name and role. The log records each change of a person's name, but not of a tool's.
+- Anyone can change their own name. Inviting someone again replaces their name and role. The log records each change of a person's name, but not of a tool's or an area's.
+- The log records leaders' moves, closings, reopenings and changes of sight, and each new entry about a pass or a shift names its area. Pressing Close on an area that's already closed adds no entry.
 - A day of over 4,000 entries, or fewer with very long names, opens a part at a time. Searching, filtering and sorting then cover just that part.
