@@ -56,13 +56,15 @@ test "a check-out shows everyone who must stop, until each tool is confirmed dow
     desk.click("Check out Lena")
     desk.click("Check out now")
     expect becomes_true(2s, () => ann.texts(css(".tools-down strong")) == ["Bo", "Cy"])
-    expect ann.texts(css(".totals dd")) == ["1", "3", "1", "4"]
+    expect ann.texts(css(".totals dd")) == ["1", "1", "1", "4"]
+    expect ann.texts(css(".waiting strong")) == ["Di"]
     expect ann.texts(css(".reason span")).all(text => text == "No leader here for this tool")
     expect ann.count(css(".tools-down button, .crew button, .waiting button, .away button")) == 0
 
     desk.click("Bo's tool is down")
     expect desk.texts(css(".tools-down strong")) == ["Cy"]
-    expect desk.texts(css(".waiting strong")) == ["Bo", "Cy", "Di"]
+    expect desk.texts(css(".waiting strong")) == ["Bo", "Di"]
+    expect desk.texts(css(".totals dd")) == ["1", "2", "1", "4"]
 
     desk.click("End Cy's pass")
     desk.click("End pass")

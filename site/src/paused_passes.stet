@@ -26,6 +26,7 @@ pub view ToolsDown(site: Board) {
                 "Tool is down"
               </button>
             }
+            <EndButton pass={pass}/>
           </li>
         }
       </ul>
@@ -34,7 +35,7 @@ pub view ToolsDown(site: Board) {
 }
 
 pub view WaitingLine(site: Board) {
-  live waiting = site.passes.filter(pass => pass.status is not :covered(_))
+  live waiting = site.passes.filter(pass => pass.status is :paused)
 
   <section class="waiting">
     <h2>"Paused, in the order requested"</h2>
