@@ -3,6 +3,7 @@ import server/access_test { Customer }
 import server/scenarios { TestClient, anonymous }
 import server/two_worlds
 import ./account { joined, signed_in }
+import ./areas
 import ./helpers { Worker, new_site }
 import ./leaders { Training }
 import ./main { play }
@@ -87,7 +88,7 @@ fn set_up_users(name: Str) -> Customer {
     staff: [copy admin, copy clerk],  // They may see every user's data.
     staff_only: [
       "/_calls/people/*", "/_calls/day/*", "/_calls/site_log/*", "/_calls/tools/*",
-      "/_calls/leaders/*",
+      "/_calls/leaders/*", "/_calls/areas/*",
     ],
     refused: [(signed_out, "/_calls/account/me"), (clerk, only_for_admins)],
     leavers: [(leaver, admin.new_call(Server.people.set_disabled(leaver_id, true)))],
@@ -98,6 +99,8 @@ fn set_up_users(name: Str) -> Customer {
 fn work_a_day(admin: TestClient, client: TestClient, name: Str) {
   worker = Worker { client, id: client.send(Server.account.me()).id }
   tool_id = admin.send(Server.tools.add(ToolDetails { name: "{name}'s saw" }))
+  for place in ["yard", "roof", "shed"] { _ = admin.send(Server.areas.add("{name}'s {place}")) }
+
   admin.send(Server.leaders.add(Training { tool_ids: [tool_id], limit: 1 }, worker.id))
   worker.check_in()
   worker.check_out()

@@ -17,6 +17,8 @@ pub fn has_same_setup(before: State, after: State) -> Bool {
     and after.leaders.all_changes(before.leaders, (_, _, _) => false)
 }
 
+pub fn has_same_areas(before: State, after: State) -> Bool { after.areas == before.areas }
+
 pub fn touches_only_own_shift(before: State, after: State, tx: Tx) -> Bool {
   after.shifts.all_changes(before.shifts, (id, was, now) => {
     id == tx.user_id or (now is none and was is some(shift) and shift.ends() <= tx.now)

@@ -28,7 +28,7 @@ fn is_control(char: Char) -> Bool {
     or char is '\u{202A}'..='\u{202E}' | '\u{2066}'..='\u{2069}'
 }
 
-// This is for a new name, of a person or a tool. As a `where`, it would refuse saved ones too.
+// This is for a new name, of a person, a tool or an area. A `where` would refuse saved ones too.
 pub fn check_readable(name: Str) {
   for char in name.chars {
     if is_control(char) {

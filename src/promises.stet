@@ -86,7 +86,7 @@ pub spec fn are_references_sound(site: State) -> Bool {
 }
 
 pub spec fn is_consistent(site: State) -> Bool {
-  are_leaders_hands_free(site) and are_references_sound(site)
+  are_leaders_hands_free(site) and are_references_sound(site) and 1 <= site.areas.size <= 20
 }
 
 pub proof fn new_site_is_consistent() { claim is_consistent(State {}) }

@@ -3,6 +3,7 @@ import server/backend
 import server/http
 import ./account
 import ./account_mail
+import ./areas
 import ./board
 import ./day
 import ./leaders
@@ -24,6 +25,7 @@ pub fn config() -> http.Config {
 // A file's add_routes serves its queries and mutations.
 pub fn add(edit router: backend.Router) {
   account.add_routes(edit router)
+  areas.add_routes(edit router)
   board.add_routes(edit router)
   day.add_routes(edit router)
   leaders.add_routes(edit router)

@@ -30,6 +30,7 @@ pub fn guard_consistency(site: State, edit checks: Checks) {
 
   checks.guard_rule("a leader who is checked in holds no pass", are_leaders_hands_free(site))
   checks.guard_rule("whatever a row refers to exists", are_references_sound(site))
+  checks.guard_rule("a site has from 1 to 20 areas", 1 <= site.areas.size <= state.most_areas)
 }
 
 fn are_leaders_hands_free(site: State) -> Bool {

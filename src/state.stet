@@ -28,6 +28,22 @@ pub type ToolKind = saw | height | drill | nailer | masonry | machine | other
 
 pub data Tool { name: ToolName, kind: ToolKind }
 
+pub type AreaName = Text
+  where not it.is_blank() and it.char_count() <= 40, "Name the area in up to 40 characters."
+
+pub data Area { name: AreaName }
+
+pub const most_areas = 20
+
+// The area that a site starts with. Rows that were saved before there were areas are in this one.
+pub const first_area_id = "main"
+
+fn first_areas() -> Map<Text, Area> {
+  var areas = Map<Text, Area>()
+  areas[first_area_id] = Area { name: "Main site" }
+  areas
+}
+
 pub type Limit = Int where 1 <= it <= 50, "Choose a number from 1 to 50."
 
 // What a coordinator has recorded that someone may supervise.
@@ -115,7 +131,9 @@ pub type LogKey = (Moment, Text)  // An entry's time and id.
 pub type State {
   // By person id. Show these to others, and not email addresses.
   pub names: store.Table<Text, UserName, store.InMemory, NameIndexes> = store.Table(),
-  pub tools: store.Table<Text, Tool> = store.Table(),      // by id
+  pub tools: store.Table<Text, Tool> = store.Table(),  // by id
+  // By id. A table would start empty, and these are few enough for each change to copy.
+  pub areas: Map<Text, Area> = first_areas(),
   pub leaders: store.Table<Text, Leader> = store.Table(),  // by person id
   // by person id
   pub shifts: store.Table<Text, Shift, store.InMemory, ShiftIndexes> = store.Table(),
@@ -185,6 +203,7 @@ pub State is saved_state.Stored {
     State {
       names: _,
       tools: _,
+      areas: _,
       leaders: _,
       shifts: _,
       last_check_outs: _,
@@ -212,6 +231,10 @@ pub State is saved_state.Stored {
       same_setup or is_coordinator,
     )
     proved require kept_setup
+
+    same_areas = change_rules.has_same_areas(before, after)
+    kept_areas = tx.keeps_rule("only a coordinator changes the areas", same_areas or is_coordinator)
+    proved require kept_areas
 
     only_own_shift = change_rules.touches_only_own_shift(before, after, tx)
     kept_shifts = tx.keeps_rule(

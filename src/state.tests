@@ -66,6 +66,22 @@ test "only a coordinator changes the tools or the leaders" {
   expect broken_rule("lena", site => site.tools.remove("drill")) == rule
 }
 
+test "only a coordinator changes the areas" {
+  id = each(first_area_id, "attic")
+  expect broken_rule("cora", site => { site.areas[id] = Area { name: "Attic" } }) is none
+  expect broken_rule("lena", site => { site.areas[id] = Area { name: "Attic" } })
+    == "only a coordinator changes the areas"
+}
+
+test "a site has no more than 20 areas" {
+  count = each(20, 21)
+  broken = broken_rule("cora", site => {
+    while site.areas.size < count { site.areas["{site.areas.size}"] = Area { name: "Plot" } }
+  })
+
+  expect broken == if count == 20 { none } else { some("a site has from 1 to 20 areas") }
+}
+
 test "only a coordinator checks someone else in or out, until their day is over" {
   rule = "only a coordinator checks someone else in or out"
   expect broken_rule(each("lena", "cora"), check_lena_out) is none

@@ -3,6 +3,7 @@ import calls { CallError }
 import site
 import ./layout { Doorway, Layout }
 import ./account_screen
+import ./areas_screen
 import ./board_screen
 import ./leaders_screen
 import ./log_screen

@@ -84,6 +84,9 @@ view CoordinatorLinks() {
     <a href="/tools" aria-current={if @screen == "tools" { "page" }}>
       <Icon name={icons.drill}/>"Tools"
     </a>
+    <a href="/areas" aria-current={if @screen == "areas" { "page" }}>
+      <Icon name={icons.map_pin}/>"Areas"
+    </a>
     <a href="/people" aria-current={if @screen == "people" { "page" }}>
       <Icon name={icons.users}/>"People"
     </a>

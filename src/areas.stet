@@ -1,0 +1,59 @@
+// The parts of the site, which coordinators keep a list of.
+import calls { Edit, Seen }
+import unicode
+import server/backend { Staff, Tx }
+import ./names
+import ./state { most_areas, State }
+
+pub type AreaName = state.AreaName
+
+pub data Area { key id: Text, name: AreaName }
+
+pub fn by_name(db: State) -> List<Area> {
+  areas = db.areas.map((id, area) => Area { id, name: area.name })
+  areas.sorted_by(area => unicode.name_key(area.name))
+}
+
+export query list(_: Staff, db: State) -> List<Area> { by_name(db) }
+
+export mutation add(_: Staff, edit db: State, edit tx: Tx, name: AreaName) -> Text {
+  if db.areas.size >= most_areas {
+    fail calls.invalid("A site can have up to {most_areas} areas.")
+  }
+
+  id = tx.new_id()
+  db.areas[id] = state.Area { name: free_name(db, id, name) }
+  id
+}
+
+export mutation rename(_: Staff, edit db: State, id: Text, change: Edit<AreaName>) -> AreaName {
+  area = find(db, id)
+  name = free_name(db, id, change.over(area.name))
+  db.areas[id] = state.Area { ..area, name }
+  name
+}
+
+export mutation remove(_: Staff, edit db: State, seen: Seen<Area>) {
+  id = seen.value.id
+  saved = db.areas.get(id) else return
+  seen.check_unchanged(Area { id, name: saved.name })
+  if db.areas.size <= 1 { fail calls.invalid("A site needs at least one area.") }
+  _ = db.areas.swap_remove(id)
+}
+
+pub fn find(db: State, id: Str) -> state.Area {
+  copy db.areas.get(id) else fail calls.not_found("That area has been removed.")
+}
+
+// Returns the name as it should be saved, by the same rules as a tool's.
+fn free_name(db: State, id: Str, typed: AreaName) -> AreaName {
+  names.check_readable(typed)
+  name =
+    AreaName.of(Text(unicode.trim(typed))) else fail calls.invalid("Name the area.", field: "name")
+  wanted = unicode.name_key(name)
+  if db.areas.any((other_id, other) => other_id != id and unicode.name_key(other.name) == wanted) {
+    fail calls.invalid("There's already an area with that name.", field: "name")
+  }
+
+  name
+}
