@@ -46,6 +46,12 @@ dialog { text-align: start; white-space: normal }
 label [role=combobox] { width: 100% }
 form.card { align-content: start }
 
+.area-list > li { flex-wrap: wrap; overflow-wrap: anywhere }
+.sightlines { --gap: 0.4rem; flex-basis: 100%; max-width: none; margin: 0 }
+.sightlines button { white-space: normal }
+.sightlines [aria-pressed=false] { border-style: dashed; color: var(--muted-foreground) }
+.sightlines [aria-pressed=true] { background: #1d4f91; color: #fff }
+
 /* The board */
 .board-column { display: grid; grid-template-columns: minmax(0, 1fr); gap: 1.5rem }
 .board section { display: grid; grid-template-columns: minmax(0, 1fr); gap: 0.6rem }

@@ -2,6 +2,7 @@
 import calls { Edit, Seen }
 import unicode
 import server/backend { Staff, Tx }
+import server/store
 import ./names
 import ./state { most_areas, State }
 
@@ -38,7 +39,14 @@ export mutation remove(_: Staff, edit db: State, seen: Seen<Area>) {
   saved = db.areas.get(id) else return
   seen.check_unchanged(Area { id, name: saved.name })
   if db.areas.size <= 1 { fail calls.invalid("A site needs at least one area.") }
+  forget_sightlines(edit db.sightlines, id)
   _ = db.areas.swap_remove(id)
+}
+
+fn forget_sightlines(edit sightlines: store.Table<(Text, Text), state.Sightline>, id: Str) {
+  for key in sightlines.all().keys() {
+    if key.0 == id or key.1 == id { sightlines.remove(key) }
+  }
 }
 
 pub fn find(db: State, id: Str) -> state.Area {

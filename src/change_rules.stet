@@ -17,7 +17,9 @@ pub fn has_same_setup(before: State, after: State) -> Bool {
     and after.leaders.all_changes(before.leaders, (_, _, _) => false)
 }
 
-pub fn has_same_areas(before: State, after: State) -> Bool { after.areas == before.areas }
+pub fn has_same_areas(before: State, after: State) -> Bool {
+  after.areas == before.areas and after.sightlines.all_changes(before.sightlines, (_, _, _) => false)
+}
 
 pub fn touches_only_own_shift(before: State, after: State, tx: Tx) -> Bool {
   after.shifts.all_changes(before.shifts, (id, was, now) => {

@@ -1,10 +1,15 @@
 // A small site for scenes to start from.
+import calls { Edit }
 import server/scenarios { TestClient }
 import ./account { joined, signed_in }
+import ./areas
 import ./board
 import ./leaders { Training }
 import ./passes
 import ./shifts
+import ./sight
+import ./site_log
+import ./state
 import ./tools { ToolDetails }
 
 pub data Worker { client: TestClient, id: Text }
@@ -15,6 +20,18 @@ pub fn new_site() -> Site {
   saw = admin.send(Server.tools.add(ToolDetails { name: "Saw" }))
   scaffold = admin.send(Server.tools.add(ToolDetails { name: "Scaffold", kind: :height }))
   Site { admin, saw, scaffold }
+}
+
+pub data House { yard: Text, porch: Text, roof: Text }
+
+// Porch is in sight of each of the others, and Yard and Roof aren't in sight of each other.
+pub fn Site.lay_out_house(self) -> House {
+  yard = Text(state.first_area_id)
+  _ = @admin.send(Server.areas.rename(yard, Edit.of("Main site", "Yard")))
+  (porch, roof) = (@admin.send(Server.areas.add("Porch")), @admin.send(Server.areas.add("Roof")))
+  for other in [yard, roof] { @admin.send(Server.sight.mark_clear(porch, other, 0)) }
+
+  House { yard, porch, roof }
 }
 
 pub fn volunteer(name: Str) -> Worker {
@@ -63,4 +80,10 @@ pub fn Site.line(self) -> Text {
   })
 
   described.join(", ")
+}
+
+// The last hour's entries, oldest first, as in "Ann / Requested / Yard: Saw #1".
+pub fn Site.log(self) -> List<Text> {
+  part = @admin.send(Server.site_log.for_day(Clock.now() - 1h, Clock.now() + 1h))
+  part.entries.reversed().map(entry => "{entry.person} / {entry.event} / {entry.detail}")
 }

@@ -13,7 +13,7 @@ pub fn record(before: State, edit after: State, edit tx: Tx) {
 
   caused_by = after.names.get(tx.user_id) else "Time limit"
   happenings =
-    renamings(before, after) + leader_changes(before, after) + pass_changes(before, after)
+    renamings(before, after) + sight_changes(before, after, tx.user_id) + leader_changes(before, after) + pass_changes(before, after)
   for happening in happenings {
     person = after.names.get(happening.person_id) else before.name_of(happening.person_id)
     entry = LogEntry { person, event: happening.event, detail: happening.detail, caused_by }
@@ -31,6 +31,22 @@ fn renamings(before: State, after: State) -> List<Happening> {
   _ = after.names.all_changes(before.names, (person_id, old_name, new_name) => {
     if (old_name, new_name) is (some(was), some(_)) {
       found.push(Happening { person_id, event: :renamed, detail: "Was {was}" })
+    }
+
+    true
+  })
+
+  found
+}
+
+// An entry about an area goes under the name of whoever made the change.
+fn sight_changes(before: State, after: State, person_id: Str) -> List<Happening> {
+  var found = List<Happening>()
+  _ = after.sightlines.all_changes(before.sightlines, (key, was, now) => {
+    if now is some(line) and line.is_clear != (was?.is_clear else false) {
+      pair = [after.area_name(key.0), after.area_name(key.1)].sorted().join(" and ")
+      detail = if line.is_clear { "{pair}: in sight" } else { "{pair}: out of sight" }
+      found.push(Happening { person_id, event: :sight_changed, detail })
     }
 
     true

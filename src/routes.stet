@@ -11,6 +11,7 @@ import ./passes
 import ./people
 import ./reset
 import ./shifts
+import ./sight
 import ./site_log
 import ./state { database }
 import ./tools
@@ -33,6 +34,7 @@ pub fn add(edit router: backend.Router) {
   people.add_routes(edit router)
   reset.add_routes(edit router)
   shifts.add_routes(edit router)
+  sight.add_routes(edit router)
   site_log.add_routes(edit router)
   tools.add_routes(edit router)
   backend.add_sign_out(edit router, database)

@@ -30,6 +30,7 @@ table label(event: Event) -> Str {
   :stopped          => "Told to stop"
   :tool_down        => "Tool down"
   :ended            => "Pass ended"
+  :sight_changed    => "Sight changed"
 }
 
 // Where in a day to read. A part that's next to an entry stays put as others are added or dropped.

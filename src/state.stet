@@ -44,6 +44,14 @@ fn first_areas() -> Map<Text, Area> {
   areas
 }
 
+// Whether two areas are in sight of each other. With no row, they aren't.
+pub data Sightline { is_clear: Bool = false, times_blocked: Int = 0 }
+
+// Each pair has just one row, so sight goes both ways.
+pub fn sightline_key(one_id: Str, other_id: Str) -> (Text, Text) {
+  if one_id < other_id { (one_id, other_id) } else { (other_id, one_id) }
+}
+
 pub type Limit = Int where 1 <= it <= 50, "Choose a number from 1 to 50."
 
 // What a coordinator has recorded that someone may supervise.
@@ -122,6 +130,7 @@ pub type Event =
   | stopped
   | tool_down
   | ended
+  | sight_changed
 
 // An entry has names as they were at the time, so it outlasts a renaming or a removal.
 pub data LogEntry { person: Text, event: Event, detail: Text, caused_by: Text }
@@ -134,7 +143,8 @@ pub type State {
   pub tools: store.Table<Text, Tool> = store.Table(),  // by id
   // By id. A table would start empty, and these are few enough for each change to copy.
   pub areas: Map<Text, Area> = first_areas(),
-  pub leaders: store.Table<Text, Leader> = store.Table(),  // by person id
+  pub sightlines: store.Table<(Text, Text), Sightline> = store.Table(),  // by `sightline_key`
+  pub leaders: store.Table<Text, Leader> = store.Table(),                // by person id
   // by person id
   pub shifts: store.Table<Text, Shift, store.InMemory, ShiftIndexes> = store.Table(),
   pub last_check_outs: store.Table<Text, Moment> = store.Table(),  // by person id
@@ -157,6 +167,12 @@ pub State is store.Tables
 pub fn State.name_of(self, person_id: Str) -> Text { @names.get(person_id) else "" }
 
 pub fn State.tool_name(self, tool_id: Str) -> Text { @tools.get(tool_id)?.name else "" }
+
+pub fn State.area_name(self, area_id: Str) -> Text { @areas.get(area_id)?.name else "" }
+
+pub fn State.sightline(self, one_id: Str, other_id: Str) -> Sightline {
+  @sightlines.get(sightline_key(one_id, other_id)) else Sightline {}
+}
 
 pub fn State.pass_held_by(self, person_id: Str) -> Int? {
   @passes.find(it => it.holder, person_id).map(((number, _)) => number)
@@ -204,6 +220,7 @@ pub State is saved_state.Stored {
       names: _,
       tools: _,
       areas: _,
+      sightlines: _,
       leaders: _,
       shifts: _,
       last_check_outs: _,

@@ -73,6 +73,13 @@ test "only a coordinator changes the areas" {
     == "only a coordinator changes the areas"
 }
 
+test "only a coordinator changes what's in sight" {
+  (key, clear) = (sightline_key(first_area_id, "attic"), Sightline { is_clear: true })
+  expect broken_rule("cora", site => site.sightlines.put(key, clear)) is none
+  expect broken_rule("lena", site => site.sightlines.put(key, clear))
+    == "only a coordinator changes the areas"
+}
+
 test "a site has no more than 20 areas" {
   count = each(20, 21)
   broken = broken_rule("cora", site => {

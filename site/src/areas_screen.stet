@@ -1,27 +1,33 @@
 // The coordinators' list of the site's areas.
 import calls
 import editing { Draft }
+import icons { Icon }
 import widgets/dialog
 import ../../src/areas { Area }
+import ../../src/sight { Sightline }
 import ./layout { Field, Shell }
 
 view AreasScreen() at "/areas" in Shell {
   live all_areas = await Server.areas.list()
+  live sightlines = await Server.sight.list()
 
   <title>"Areas"</title>
   <hgroup>
     <h1>"Areas"</h1>
-    <p>"A leader watches passes in the area where they stand, and in those in sight of it."</p>
+    <p>
+      "A leader watches passes in the area where they stand, and in those in sight of it. "
+      "Sight goes both ways, and a change to it may stop someone's work at once."
+    </p>
   </hgroup>
   <div class="with-side">
     <ul class="list card area-list">
-      for area in @all_areas { <AreaRow area={area}/> }
+      for area in @all_areas { <AreaRow area={area} sightlines={@sightlines.filter(line => line.from.id == area.id)}/> }
     </ul>
     <NewAreaForm/>
   </div>
 }
 
-view AreaRow(area: Area) {
+view AreaRow(area: Area, sightlines: List<Sightline>) {
   live decision = calls.deciding_on(area)
   var is_editing = false
 
@@ -41,8 +47,31 @@ view AreaRow(area: Area) {
     >
       "Remove"
     </button>
+    if not sightlines.is_empty() {
+      <p class="row sightlines">
+        <span class="muted">"In sight:"</span>
+        for line in sightlines key line.to.id { <SightButton line={line}/> }
+      </p>
+    }
     if @is_editing { <AreaEditor area={area} on.close={@is_editing = false}/> }
   </li>
+}
+
+view SightButton(line: Sightline) {
+  <button
+    class="small"
+    aria-label="{line.to.name} is in sight of {line.from.name}"
+    aria-pressed={line.is_clear}
+    on.click={
+      if line.is_clear {
+        await Server.sight.mark_blocked(line.from.id, line.to.id)
+      } else {
+        await Server.sight.mark_clear(line.from.id, line.to.id, line.times_blocked)
+      }
+    }
+  >
+    <Icon name={if line.is_clear { icons.eye } else { icons.eye_off }}/>{line.to.name}
+  </button>
 }
 
 view NewAreaForm() {
