@@ -99,10 +99,9 @@ fn set_up_users(name: Str) -> Customer {
 fn work_a_day(admin: TestClient, client: TestClient, name: Str) {
   worker = Worker { client, id: client.send(Server.account.me()).id }
   tool_id = admin.send(Server.tools.add(ToolDetails { name: "{name}'s saw" }))
-  for place in ["yard", "roof", "shed"] { _ = admin.send(Server.areas.add("{name}'s {place}")) }
-
+  area_ids = ["yard", "roof", "shed"].map(place => admin.send(Server.areas.add("{name}'s {place}")))
   admin.send(Server.leaders.add(Training { tool_ids: [tool_id], limit: 1 }, worker.id))
-  worker.check_in()
+  worker.check_in(at: area_ids[0])
   worker.check_out()
-  worker.request(tool_id)
+  worker.request(tool_id, at: area_ids[0])
 }

@@ -39,6 +39,14 @@ export mutation remove(_: Staff, edit db: State, seen: Seen<Area>) {
   saved = db.areas.get(id) else return
   seen.check_unchanged(Area { id, name: saved.name })
   if db.areas.size <= 1 { fail calls.invalid("A site needs at least one area.") }
+  if db.passes.all().values().first_where(pass => pass.area_id == id) is some(pass) {
+    fail calls.invalid("{db.name_of(pass.holder_id)} still has a pass for this area.")
+  }
+
+  if db.shifts.all().keys().first_where(it => db.shifts.get(it)?.area_id == id) is some(leader_id) {
+    fail calls.invalid("{db.name_of(leader_id)} is still checked in there.")
+  }
+
   forget_sightlines(edit db.sightlines, id)
   _ = db.areas.swap_remove(id)
 }
@@ -51,6 +59,26 @@ fn forget_sightlines(edit sightlines: store.Table<(Text, Text), state.Sightline>
 
 pub fn find(db: State, id: Str) -> state.Area {
   copy db.areas.get(id) else fail calls.not_found("That area has been removed.")
+}
+
+// While there's only one area, nobody is asked to choose, and so a call may name none.
+pub fn chosen_id(db: State, choice: Text?) -> Text {
+  claim if succeeds {
+    db.areas.has(result) and (choice is none or choice == result)
+  }
+
+  if choice is some(id) {
+    _ = find(db, id)
+    return id
+  }
+
+  [only_id] = db.areas.keys() else fail calls.invalid("Choose an area.")
+  only_id
+}
+
+// The board only names areas when there are several.
+pub fn label(db: State, id: Str) -> Text? {
+  if db.areas.size > 1 { db.area_name(id) } else { none }
 }
 
 // Returns the name as it should be saved, by the same rules as a tool's.

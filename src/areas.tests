@@ -2,7 +2,9 @@ import tasks
 import test_tabs { css }
 import server/scenarios
 import ./account { signed_in }
+import ./helpers { holder, new_site, volunteer }
 import ./main { play }
+import ./passes
 
 with scenarios
 
@@ -74,5 +76,60 @@ test "a screen that's out of date can't overwrite or remove a renamed area" {
       and e.code == "changed_elsewhere"
     expect admin.send(Server.areas.remove(Seen.of(Area { id, name: "Roof" }))) fails e
       and e.code == "changed_elsewhere"
+  })
+}
+
+test "an area can't be removed while a pass or a checked-in leader is in it" {
+  play(() => {
+    site = new_site()
+    roof = site.lay_out_house().roof
+    removal = Server.areas.remove(Seen.of(Area { id: roof, name: "Roof" }))
+    (lena, ann) =
+      (site.leader("Lena", [site.saw], 1, at: roof), holder("Ann", site.scaffold, at: roof))
+    expect site.admin.send(removal) fails e and e.message == "Ann still has a pass for this area."
+    ann.client.send(Server.passes.end(1))
+    expect site.admin.send(removal) fails e and e.message == "Lena is still checked in there."
+    lena.check_out()
+    site.admin.send(removal)
+    expect lena.check_in(at: roof) fails e and e.message == "That area has been removed."
+    expect ann.request(site.saw, at: roof) fails e and e.message == "That area has been removed."
+  })
+}
+
+test "with several areas, a call has to say which, and a leader is only in one" {
+  play(() => {
+    site = new_site()
+    house = site.lay_out_house()
+    lena = site.leader("Lena", [site.saw], 1, at: house.yard)
+    lena.check_in(at: house.yard)
+    expect lena.check_in(at: house.porch) fails e
+      and e.message == "Lena is already checked in at Yard."
+    lena.check_out()
+    expect lena.check_in() fails e and e.message == "Choose an area."
+    expect volunteer("Ann").request(site.saw) fails e and e.message == "Choose an area."
+  })
+}
+
+test "a volunteer chooses an area, and sees each tool's outlook there" with test_tabs {
+  play(() => {
+    site = new_site()
+    house = site.lay_out_house()
+    _ = (
+      site.leader("Lena", [site.saw], 1, at: house.yard),
+      holder("Bo", site.saw, at: house.porch),
+    )
+    _ = (
+      site.leader("Mo", [site.scaffold], 1, at: house.roof),
+      holder("Cy", site.saw, at: house.roof),
+    )
+    tab = volunteer("Ann").client.open_tab("/")
+    expect tab.count(css(".tool-picker button")) == 0
+    tab.type("Where will you work?", "Yard")
+    expect tab.texts(css(".tool-picker small")) == ["Leaders full", "No leader in sight"]
+    tab.type("Where will you work?", "Roof")
+    expect tab.texts(css(".tool-picker small")) == ["No leader in sight, 1 waiting", "Ready now"]
+    tab.click(css(".tool-picker strong", text: "Scaffold"))
+    expect site.line() == "Bo with Lena, Cy paused, Ann with Mo"
+    expect site.log().last() == "Ann / Covered / Roof: Scaffold #3, with Mo"
   })
 }

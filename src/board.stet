@@ -2,8 +2,9 @@
 import unicode
 import server/backend { User }
 import ./access
-import ./state { State }
-import ./supervision
+import ./areas
+import ./state { State, Work }
+import ./supervision { Capacity }
 import ./tools
 import ./tools { ToolKind }
 
@@ -15,6 +16,8 @@ pub data Pass {
   tool_id: Text,
   tool: Text,
   kind: ToolKind,
+  area_id: Text,
+  area: Text?,  // Its name, if there are several.
   requested: Moment,
   status: PassStatus,
   moved_from: Text?,
@@ -30,6 +33,7 @@ pub data Leader {
   tools: List<Text>,
   limit: Int,
   is_checked_in: Bool,
+  area: Text?,  // The name of the one that they stand in, if there are several.
   last_check_out: Moment?,
   is_me: Bool,
   may_check_in_or_out: Bool,
@@ -38,20 +42,24 @@ pub data Leader {
 // What would become of a pass that was requested now.
 pub type Outlook = has_room | leaders_full | no_leader
 
-pub data Tool { key id: Text, name: Text, kind: ToolKind, outlook: Outlook, waiting: Int }
+pub data ToolInArea { area_id: Text, outlook: Outlook, waiting: Int }
+pub data Tool { key id: Text, name: Text, kind: ToolKind, by_area: List<ToolInArea> }
+
+pub data Area { key id: Text, name: Text }
 
 // The passes are in the order requested, and the rest are by name.
-pub data Board { passes: List<Pass>, leaders: List<Leader>, tools: List<Tool> }
+pub data Board { passes: List<Pass>, leaders: List<Leader>, tools: List<Tool>, areas: List<Area> }
 
 export query current(user: User, db: State) -> Board {
   claim if succeeds { shows_every_pass(db, user, result.passes) }
 
-  all_tools = tools.by_name(db)
+  (all_tools, capacity) = (tools.by_name(db), supervision.capacity(db))
   leaders = db.leaders.all().map(row => shown_leader(db, user, all_tools, row.key(), row.value()))
   Board {
     passes: db.passes.all().to_list().map(((number, pass)) => shown_pass(db, user, number, pass)),
     leaders: leaders.sorted_by(leader => unicode.name_key(leader.name)),
-    tools: all_tools.map(tool => shown_tool(db, tool)),
+    tools: all_tools.map(tool => shown_tool(db, capacity, tool)),
+    areas: areas.by_name(db).map(area => Area { id: area.id, name: area.name }),
   }
 }
 
@@ -61,6 +69,7 @@ spec fn shows_every_pass(db: State, user: User, shown: [Pass]) -> Bool {
     shown[place].number == entry.0
       and shown[place].status == entry.1.status
       and shown[place].tool_id == entry.1.tool_id
+      and shown[place].area_id == entry.1.area_id
       and shown[place].is_mine == (entry.1.holder_id == user.id)
   }
 }
@@ -73,6 +82,8 @@ fn shown_pass(db: State, user: User, number: Int, pass: state.Pass) -> Pass {
     tool_id: pass.tool_id,
     tool: tool.name,
     kind: tool.kind,
+    area_id: pass.area_id,
+    area: areas.label(db, pass.area_id),
     requested: pass.requested,
     status: pass.status,
     moved_from: pass.moved_from,
@@ -97,27 +108,27 @@ fn shown_leader(
     tools: their_tools.map(tool => Text(tool.details.name)),
     limit: leader.limit,
     is_checked_in: db.shifts.has(id),
+    area: if db.shifts.get(id) is some(shift) { areas.label(db, shift.area_id) } else { none },
     last_check_out: db.last_check_outs.get(id),
     is_me: id == user.id,
     may_check_in_or_out: access.may_act_for(user, id),
   }
 }
 
-fn shown_tool(db: State, tool: tools.Tool) -> Tool {
+fn shown_tool(db: State, capacity: Capacity, tool: tools.Tool) -> Tool {
   waiting = db.passes.all()
     .values()
-    .count(pass => pass.tool_id == tool.id and pass.status is not :covered(_))
-  Tool {
-    id: tool.id,
-    name: tool.details.name,
-    kind: tool.details.kind,
-    outlook: outlook(db, tool.id),
-    waiting,
-  }
+    .filter(pass => pass.tool_id == tool.id and pass.status is not :covered(_))
+  by_area = db.areas.keys().map(area_id => ToolInArea {
+    area_id,
+    outlook: outlook(capacity, Work { tool_id: tool.id, area_id }),
+    waiting: waiting.count(pass => pass.area_id == area_id),
+  })
+
+  Tool { id: tool.id, name: tool.details.name, kind: tool.details.kind, by_area }
 }
 
-fn outlook(db: State, tool_id: Str) -> Outlook {
-  if supervision.has_room_for(db, tool_id) { return :has_room }
-  has_leader = db.shifts.all().keys().any(id => db.leaders.get(id)?.tool_ids.has(tool_id) == true)
-  if has_leader { :leaders_full } else { :no_leader }
+fn outlook(capacity: Capacity, work: Work) -> Outlook {
+  if not capacity.has_leader_for(work) { return :no_leader }
+  if capacity.has_room_for(work) { :has_room } else { :leaders_full }
 }

@@ -18,7 +18,8 @@ pub fn has_same_setup(before: State, after: State) -> Bool {
 }
 
 pub fn has_same_areas(before: State, after: State) -> Bool {
-  after.areas == before.areas and after.sightlines.all_changes(before.sightlines, (_, _, _) => false)
+  after.areas == before.areas
+    and after.sightlines.all_changes(before.sightlines, (_, _, _) => false)
 }
 
 pub fn touches_only_own_shift(before: State, after: State, tx: Tx) -> Bool {
@@ -88,6 +89,7 @@ pub fn keeps_line_in_order(before: State, after: State) -> Bool {
         (none, some(_)) => before.last_pass_number < number <= after.last_pass_number
         (some(was), some(now)) => was.holder_id == now.holder_id
           and was.tool_id == now.tool_id
+          and was.area_id == now.area_id
           and was.requested == now.requested
         else => true
       },

@@ -8,13 +8,11 @@ pub spec fn load(plan: [Size?], leader: Int) -> Int {
   plan.count(watcher => watcher is some(at) and at == leader)
 }
 
-// Each covered pass has a leader who may supervise its tool, and no leader is over their limit.
+// Each covered pass has a leader who may watch it, and no leader is over their limit.
 pub spec fn is_safe(leaders: [Leader], passes: [Pass], plan: [Size?]) -> Bool {
   plan.size <= passes.size
     and (every pass in 0..plan.size {
-      if plan[pass] is some(at) {
-        at < leaders.size and leaders[at].tools.has(passes[pass].tool)
-      }
+      if plan[pass] is some(at) { at < leaders.size and leaders[at].may_watch(passes[pass]) }
     })
     and (every at in 0..leaders.size { load(plan, at) <= leaders[at].limit })
 }
@@ -48,19 +46,19 @@ spec fn is_movable(plan: [Size?], links: [Link?], pass: Int) -> Bool {
   0 <= pass < plan.size and (pass == plan.size - 1 or is_reached(links, plan[pass]))
 }
 
-// Each link sends a movable pass to a leader who may supervise it.
+// Each link sends a movable pass to a leader who may watch it.
 spec fn are_sound(leaders: [Leader], passes: [Pass], plan: [Size?], links: [Link?]) -> Bool {
   links.size == leaders.size and plan.size <= passes.size and every at in 0..links.size {
     if links[at] is some(link) {
-      is_movable(plan, links, link.pass) and leaders[at].tools.has(passes[link.pass].tool)
+      is_movable(plan, links, link.pass) and leaders[at].may_watch(passes[link.pass])
     }
   }
 }
 
-// Chains reach every leader who may supervise the tool.
+// Chains reach every leader who may watch the pass.
 spec fn reach_all_for(leaders: [Leader], links: [Link?], pass: Pass) -> Bool {
   links.size == leaders.size and every at in 0..leaders.size {
-    if leaders[at].tools.has(pass.tool) { links[at] is not none }
+    if leaders[at].may_watch(pass) { links[at] is not none }
   }
 }
 

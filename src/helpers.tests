@@ -40,28 +40,31 @@ pub fn volunteer(name: Str) -> Worker {
 }
 
 // Returns a new leader who has checked in.
-pub fn Site.leader(self, name: Str, tool_ids: List<Text>, limit: Int) -> Worker {
+pub fn Site.leader(self, name: Str, tool_ids: List<Text>, limit: Int, at: Text? = none) -> Worker {
   leader = volunteer(name)
   @admin.send(Server.leaders.add(Training { tool_ids, limit }, leader.id))
-  leader.check_in()
+  leader.check_in(at: at)
   leader
 }
 
 // Returns a new volunteer who has requested a pass.
-pub fn holder(name: Str, tool_id: Str) -> Worker {
+pub fn holder(name: Str, tool_id: Str, at: Text? = none) -> Worker {
   worker = volunteer(name)
-  worker.request(tool_id)
+  worker.request(tool_id, at: at)
   worker
 }
 
-pub fn Worker.check_in(self) {
+pub fn Worker.check_in(self, at: Text? = none) {
   shown = @client.send(Server.board.current())
   last_check_out = shown.leaders.first_where(leader => leader.id == @id)?.last_check_out
-  @client.send(Server.shifts.check_in(@id, last_check_out))
+  @client.send(Server.shifts.check_in(@id, last_check_out, at))
 }
 
 pub fn Worker.check_out(self) { @client.send(Server.shifts.check_out(@id)) }
-pub fn Worker.request(self, tool_id: Str) { _ = @client.send(Server.passes.request(@id, tool_id)) }
+
+pub fn Worker.request(self, tool_id: Str, at: Text? = none) {
+  _ = @client.send(Server.passes.request(@id, tool_id, at))
+}
 
 pub fn Worker.confirm_tool_down(self, number: Int) {
   shown = @client.send(Server.board.current())

@@ -12,8 +12,10 @@ pub fn record(before: State, edit after: State, edit tx: Tx) {
   }
 
   caused_by = after.names.get(tx.user_id) else "Time limit"
-  happenings =
-    renamings(before, after) + sight_changes(before, after, tx.user_id) + leader_changes(before, after) + pass_changes(before, after)
+  happenings = renamings(before, after)
+    + sight_changes(before, after, tx.user_id)
+    + leader_changes(before, after)
+    + pass_changes(before, after)
   for happening in happenings {
     person = after.names.get(happening.person_id) else before.name_of(happening.person_id)
     entry = LogEntry { person, event: happening.event, detail: happening.detail, caused_by }
@@ -58,9 +60,18 @@ fn sight_changes(before: State, after: State, person_id: Str) -> List<Happening>
 fn leader_changes(before: State, after: State) -> List<Happening> {
   var found = List<Happening>()
   for person_id in Set.of(before.leaders.all().keys() + after.leaders.all().keys()) {
-    if before.shifts.has(person_id) != after.shifts.has(person_id) {
-      event: Event = if after.shifts.has(person_id) { :checked_in } else { :checked_out }
-      found.push(Happening { person_id, event })
+    match (before.shifts.get(person_id), after.shifts.get(person_id)) {
+      (none, some(now)) => found.push(Happening {
+        person_id,
+        event: :checked_in,
+        detail: after.area_name(now.area_id),
+      })
+      (some(was), none) => found.push(Happening {
+        person_id,
+        event: :checked_out,
+        detail: before.area_name(was.area_id),
+      })
+      else => {}
     }
 
     if before.leaders.get(person_id) != after.leaders.get(person_id) {
@@ -108,7 +119,7 @@ fn status_event(was: state.PassStatus, now: state.PassStatus) -> Event? {
 }
 
 fn about_pass(site: State, number: Int, pass: Pass, event: Event) -> Happening {
-  var detail = "{site.tool_name(pass.tool_id)} #{number}"
+  var detail = "{site.area_name(pass.area_id)}: {site.tool_name(pass.tool_id)} #{number}"
   if event is :covered | :moved and pass.status is :covered(leader_id) {
     detail += ", with {site.name_of(leader_id)}"
   }

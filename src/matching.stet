@@ -6,10 +6,15 @@
 // each time gives the plan that disturbs the fewest overall, as in any minimum-cost matching.
 part fairness
 
-pub data Leader { tools: List<Text>, limit: Size }
+// `areas` are those whose passes they can cover from where they stand.
+pub data Leader { tools: List<Text>, areas: List<Text>, limit: Size }
 
 // `leader` is who has been watching the pass, if they're still checked in.
-pub data Pass { tool: Text, leader: Size? = none }
+pub data Pass { tool: Text, area: Text, leader: Size? = none }
+
+pub fn Leader.may_watch(self, pass: Pass) -> Bool {
+  @tools.has(pass.tool) and @areas.has(pass.area)
+}
 
 // Returns each pass's leader, or none for one that has to be paused.
 pub fn cover(leaders: [Leader], passes: [Pass]) -> List<Size?> {
@@ -23,11 +28,27 @@ pub fn cover(leaders: [Leader], passes: [Pass]) -> List<Size?> {
   plan
 }
 
-// Whether one more pass would be covered. The others' leaders have to be those that `cover` gave.
-pub fn has_room_for(leaders: [Leader], take passes: List<Pass>, tool: Str) -> Bool {
-  passes.push(Pass { tool })
-  plan = passes.map(pass => pass.leader)
-  best_opening(leaders, plan, find_chains(leaders, passes, plan)) is not none
+// Those who have room, or could make some by handing a pass to another of these. So one more pass
+// would be covered just if one of them may watch it. The passes' leaders have to be those that
+// `cover` gave.
+pub fn leaders_with_room(leaders: [Leader], passes: [Pass]) -> List<Leader> {
+  var found = List<Size>(), done = 0
+  for at, leader in leaders {
+    if passes.count(pass => pass.leader == some(at)) < leader.limit { found.push(at) }
+  }
+
+  while done < found.size {
+    taker = leaders[found[done]]
+    for pass in passes {
+      if pass.leader is some(giver) and not found.has(giver) and taker.may_watch(pass) {
+        found.push(giver)
+      }
+    }
+
+    done += 1
+  }
+
+  found.map(at => copy leaders[at])
 }
 
 // Extends the plan by one pass, and covers that if any reshuffling can.
@@ -102,7 +123,7 @@ fn extend_chains(
   for at, leader in leaders {
     moves = moves_so_far + moves_to(passes[pass], at)
     if links[at] is some(known) and known.moves <= moves { continue }
-    if not leader.tools.has(passes[pass].tool) { continue }
+    if not leader.may_watch(passes[pass]) { continue }
     links[at] = Link { pass, moves }
     has_improved = true
   }

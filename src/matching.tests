@@ -1,10 +1,12 @@
 import random
 
-fn leader(tools: Str, limit: Size) -> Leader {
-  Leader { tools: tools.words().list().map(tool => Text(tool)), limit }
+fn leader(tools: Str, limit: Size, area: Str = "yard") -> Leader {
+  Leader { tools: tools.words().list().map(tool => Text(tool)), areas: [area], limit }
 }
 
-fn pass(tool: Str, had: Size? = none) -> Pass { Pass { tool, leader: had } }
+fn pass(tool: Str, had: Size? = none, area: Str = "yard") -> Pass {
+  Pass { tool, area, leader: had }
+}
 
 // Writes a plan as one character for each pass: its leader, or a dash if it's paused.
 fn shown(plan: [Size?]) -> Text {
@@ -44,7 +46,8 @@ fn every_safe_plan(leaders: [Leader], passes: [Pass]) -> List<List<Size?>> {
       longer.push(plan + [none])
       for at, candidate in leaders {
         has_room = plan.count(watcher => watcher == some(at)) < candidate.limit
-        if has_room and candidate.tools.has(wanted.tool) { longer.push(plan + [some(at)]) }
+        is_able = candidate.tools.has(wanted.tool) and candidate.areas.has(wanted.area)
+        if has_room and is_able { longer.push(plan + [some(at)]) }
       }
     }
 
@@ -67,21 +70,26 @@ fn score(passes: [Pass], plan: [Size?]) -> (List<Bool>, Int) {
 }
 
 const tool_names: List<Text> = ["saw", "drill", "ladder", "nailer"]
+const area_names: List<Text> = ["yard", "porch"]
 
 fn random_site(edit dice: random.Rng) -> (List<Leader>, List<Pass>) {
   var leaders = List<Leader>(), passes = List<Pass>()
+  area_count = 1 + dice.below(2)
   for _ in 0..=dice.below(4) {
     var tools = List<Text>()
     for name in tool_names {
       if dice.below(2) == 0 { tools.push(name) }
     }
 
-    leaders.push(Leader { tools, limit: 1 + dice.below(2) })
+    var areas = copy area_names
+    if area_count > 1 and dice.below(2) == 0 { _ = areas.remove(dice.below(2)) }
+    leaders.push(Leader { tools, areas, limit: 1 + dice.below(2) })
   }
 
   for _ in 0..dice.below(8) {
     had = dice.below(leaders.size + 1)
-    passes.push(pass(tool_names[dice.below(4)], if had < leaders.size { Size(had) } else { none }))
+    (tool, area) = (tool_names[dice.below(4)], area_names[dice.below(area_count)])
+    passes.push(pass(tool, had: if had < leaders.size { Size(had) } else { none }, area: area))
   }
 
   (leaders, passes)
@@ -102,14 +110,15 @@ test "a request, a return or a check-in stops nobody, and room is foretold right
   var dice = random.new(seed)
   (leaders, unsettled) = random_site(edit dice)
   plan = cover(leaders, unsettled)
-  passes = List.filled_by(plan.size, at => pass(unsettled[at].tool, plan[at]))
+  passes = List.filled_by(plan.size, at => Pass { ..unsettled[at], leader: plan[at] })
   expect cover(leaders, passes) == plan
 
-  for tool in tool_names {
-    after_request = cover(leaders, passes + [pass(tool)])
+  with_room = leaders_with_room(leaders, passes)
+  for wanted in tool_names.flat_map(tool => area_names.map(area => pass(tool, area: area))) {
+    after_request = cover(leaders, passes + [copy wanted])
     expect stops_nobody(plan, after_request)
-    expect has_room_for(leaders, passes, tool) == (after_request[plan.size] is not none)
-    expect stops_nobody(plan, cover(leaders + [leader(tool, 1)], passes))
+    expect with_room.any(it => it.may_watch(wanted)) == (after_request[plan.size] is not none)
+    expect stops_nobody(plan, cover(leaders + [leader(wanted.tool, 1, area: wanted.area)], passes))
   }
 
   for returned in 0..passes.size {

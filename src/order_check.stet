@@ -1,25 +1,25 @@
-// Checks that the saved crews cover the passes in the order requested. It shares no code with the
-// reshuffle, and searches the other way: back from the leaders who have room, to a paused pass.
+// Checks that the saved crews cover the passes in the order requested. It doesn't use the matching,
+// and searches the other way: back from the leaders who have room, to a paused pass.
 part order_check_proofs
 
-import ./promises { crews, is_fair, is_safe, line, load, makes_room_for, may_watch }
-import ./state { Pass, State }
+import ./promises { crews, is_fair, is_safe, line, load, makes_room_for, may_watch, work_of }
+import ./state { Pass, State, Work }
 
 pub fn are_covered_in_order(site: State) -> Bool {
   claim if is_safe(site, crews(site)) { result == is_fair(site, crews(site)) }
 
   passes = site.passes.all().values()
-  var full_tools = List<Text>()  // If there's no room for one pass, there's none for a later one.
+  var full = List<Work>()  // If there's no room for one pass, there's none for a later one.
   for place, pass in passes {
     invariant every at in 0..place {
-      if crews(site)[at] is none { has_no_room(site, at, passes[at].tool_id) }
+      if crews(site)[at] is none { has_no_room(site, at, work_of(passes[at])) }
     }
 
-    invariant every tool_id in full_tools { has_no_room(site, place, tool_id) }
+    invariant every work in full { has_no_room(site, place, work) }
 
-    if pass.status is :covered(_) or full_tools.has(pass.tool_id) { continue }
+    if pass.status is :covered(_) or full.has(pass.work()) { continue }
     if could_cover(site, passes, place) { return false }
-    full_tools.push(pass.tool_id)
+    full.push(pass.work())
   }
 
   true
@@ -30,7 +30,7 @@ fn could_cover(site: State, passes: [Pass], place: Size) -> Bool {
   proved require identical(passes, line(site)) and passes.size <= longest_list
   proved require place < passes.size and crews(site)[place] is none
   claim if result and is_safe(site, crews(site)) { not is_fair(site, crews(site)) }
-  claim if not result { has_no_room(site, place, passes[place].tool_id) }
+  claim if not result { has_no_room(site, place, work_of(passes[place])) }
 
   // The leaders who have room, or could make some by handing a pass to another of these.
   var available = leaders_with_room(site, passes, place), done: Size = 0
@@ -38,13 +38,13 @@ fn could_cover(site: State, passes: [Pass], place: Size) -> Bool {
   while done < available.size {
     invariant if is_safe(site, crews(site)) { can_all_make_room(site, place, available) }
     invariant every at in 0..done {
-      not may_watch(site, available[at], passes[place].tool_id)
+      not may_watch(site, available[at], work_of(passes[place]))
         and relieves_only(site, place, available[at], available)
     }
 
     id = copy available[done]
-    tool_ids = tools_on_offer(site, id)
-    if tool_ids.has(passes[place].tool_id) {
+    offer = on_offer(site, id)
+    if offer.has(passes[place].work()) {
       proof room_makes_it_unfair(site, place, available, id)
       return true
     }
@@ -53,7 +53,7 @@ fn could_cover(site: State, passes: [Pass], place: Size) -> Bool {
     done += 1
   }
 
-  proof others_leave_no_room(site, place, passes[place].tool_id, available)
+  proof others_leave_no_room(site, place, work_of(passes[place]), available)
   false
 }
 
@@ -83,19 +83,27 @@ fn add_relieved(site: State, passes: [Pass], place: Size, id: Text, edit availab
     can_all_make_room(site, place, available)
   }
 
-  tool_ids = tools_on_offer(site, id)
+  offer = on_offer(site, id)
   for at in 0..place {
     :covered(watcher) = passes[at].status else continue
-    if tool_ids.has(passes[at].tool_id) and not available.has(watcher) {
+    if offer.has(passes[at].work()) and not available.has(watcher) {
       proof handover_makes_room(site, place, available, id, at, watcher)
       available.push(watcher)
     }
   }
 }
 
-// A leader who isn't checked in has none.
-fn tools_on_offer(site: State, id: Text) -> List<Text> {
-  claim every tool_id: Text { result.has(tool_id) == may_watch(site, id, tool_id) }
+// What one leader may watch, from where they stand.
+data Offer { tool_ids: List<Text> = [], area_ids: List<Text> = [] }
 
-  if site.shifts.has(id) and site.leaders.get(id) is some(leader) { leader.tool_ids } else { [] }
+fn Offer.has(self, work: Work) -> Bool {
+  @tool_ids.has(work.tool_id) and @area_ids.has(work.area_id)
+}
+
+fn on_offer(site: State, id: Text) -> Offer {
+  claim every work: Work { result.has(work) == may_watch(site, id, work) }
+
+  shift = site.shifts.get(id) else return Offer {}
+  leader = site.leaders.get(id) else return Offer {}
+  Offer { tool_ids: leader.tool_ids, area_ids: site.areas_in_view(shift.area_id) }
 }

@@ -58,7 +58,7 @@ proof fn handover_makes_room(
 ) {
   require 0 <= at < place <= line(site).size and crews(site)[at] == some(giver)
   require available.has(taker) and not available.has(giver)
-  require may_watch(site, taker, line(site)[at].tool_id)
+  require may_watch(site, taker, work_of(line(site)[at]))
   claim if can_all_make_room(site, place, available) {
     can_all_make_room(site, place, available + [giver])
   }
@@ -80,7 +80,7 @@ proof fn handover_makes_room(
 
 proof fn room_makes_it_unfair(site: State, place: Int, available: [Text], taker: Text) {
   require 0 <= place < line(site).size and crews(site)[place] is none
-  require available.has(taker) and may_watch(site, taker, line(site)[place].tool_id)
+  require available.has(taker) and may_watch(site, taker, work_of(line(site)[place]))
   claim if can_all_make_room(site, place, available) { not is_fair(site, crews(site)) }
 
   prove every other: List<Text?> {
@@ -97,11 +97,11 @@ proof fn room_makes_it_unfair(site: State, place: Int, available: [Text], taker:
 
 // ## If it finds none, there's no such plan
 
-// No safe plan covers a pass for this tool at `place` or later without displacing an earlier one.
-spec fn has_no_room(site: State, place: Int, tool_id: Text) -> Bool {
+// No safe plan covers a pass for this work at `place` or later without displacing an earlier one.
+spec fn has_no_room(site: State, place: Int, work: Work) -> Bool {
   every later in 0..line(site).size {
     every other: List<Text?> {
-      if later >= place and line(site)[later].tool_id == tool_id {
+      if later >= place and work_of(line(site)[later]) == work {
         not (is_safe(site, other) and makes_room_for(other, crews(site), later))
       }
     }
@@ -117,7 +117,7 @@ spec fn are_others_full(site: State, place: Int, available: [Text]) -> Bool {
 // Each covered pass before `place` that `taker` could watch is with an available leader.
 spec fn relieves_only(site: State, place: Int, taker: Text, available: [Text]) -> Bool {
   place <= line(site).size and every at in 0..place {
-    if crews(site)[at] is some(giver) and may_watch(site, taker, line(site)[at].tool_id) {
+    if crews(site)[at] is some(giver) and may_watch(site, taker, work_of(line(site)[at])) {
       available.has(giver)
     }
   }
@@ -157,14 +157,14 @@ proof fn same_passes_need_as_much(plan: [Text?], other: [Text?], ids: [Text], co
 }
 
 // The other leaders are full of earlier passes that no available leader could take. A plan that
-// gave them this tool's pass too would put one of them over their limit.
-proof fn others_leave_no_room(site: State, place: Int, tool_id: Text, available: [Text]) {
+// gave them a pass for this work too would put one of them over their limit.
+proof fn others_leave_no_room(site: State, place: Int, work: Work, available: [Text]) {
   require are_others_full(site, place, available)
   require every id in available {
-    not may_watch(site, id, tool_id) and relieves_only(site, place, id, available)
+    not may_watch(site, id, work) and relieves_only(site, place, id, available)
   }
 
-  claim has_no_room(site, place, tool_id)
+  claim has_no_room(site, place, work)
 
   full = site.leaders.contents().keys().filter(id => not available.has(id))
   prove every id: Text {
@@ -173,7 +173,7 @@ proof fn others_leave_no_room(site: State, place: Int, tool_id: Text, available:
 
   prove every later in place..line(site).size {
     every other: List<Text?> {
-      if line(site)[later].tool_id == tool_id and is_safe(site, other) {
+      if work_of(line(site)[later]) == work and is_safe(site, other) {
         not makes_room_for(other, crews(site), later)
       }
     }

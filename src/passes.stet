@@ -3,6 +3,7 @@
 import calls
 import server/backend { Tx, User }
 import ./access
+import ./areas
 import ./people
 import ./state { Pass, State }
 import ./tools
@@ -14,10 +15,12 @@ export mutation request(
   edit tx: Tx,
   person_id: Text,
   tool_id: Text,
+  area_id: Text? = none,
 ) -> Int {
   access.check_request(user, person_id)
   people.check_active(db, tx, person_id)
   _ = tools.find(db, tool_id)
+  chosen_id = areas.chosen_id(db, area_id)
   if db.pass_held_by(person_id) is some(number) {
     fail calls.invalid("{db.name_of(person_id)} already has pass #{number}. Return that one first.")
   }
@@ -28,7 +31,13 @@ export mutation request(
 
   db.alarms.remove(person_id)
   db.last_pass_number += 1
-  db.passes.insert(db.last_pass_number, Pass { holder_id: person_id, tool_id, requested: tx.now })
+  db.passes.insert(db.last_pass_number, Pass {
+    holder_id: person_id,
+    tool_id,
+    area_id: chosen_id,
+    requested: tx.now,
+  })
+
   db.last_pass_number
 }
 

@@ -1,8 +1,8 @@
-// Rules 1 to 3 and 5 of NOTES.md, said of the saved rows. Nothing here runs, and it calls nothing
-// that does, so a slip in the code can't change what's promised.
+// Rules 1 to 3, 5, 16 and 17 of NOTES.md, said of the saved rows. Nothing here runs, and it calls
+// nothing that does, so a slip in the code can't change what's promised.
 //
 // A plan has a leader's id for each place in the line, or none where that pass isn't covered.
-import ./state { Pass, State }
+import ./state { Pass, State, Work }
 
 // The open passes, in the order requested.
 pub spec fn line(site: State) -> [Pass] { site.passes.entries().map(entry => entry.1) }
@@ -16,10 +16,27 @@ pub spec fn crews(site: State) -> [Text?] { line(site).map(pass => watcher(pass)
 
 pub spec fn load(plan: [Text?], leader_id: Text) -> Int { plan.count(id => id == some(leader_id)) }
 
-pub spec fn may_watch(site: State, leader_id: Text, tool_id: Text) -> Bool {
-  site.shifts.row(leader_id) is not none
+pub spec fn work_of(pass: Pass) -> Work { Work { tool_id: pass.tool_id, area_id: pass.area_id } }
+
+// Only the pair's own row counts, so sight isn't passed along.
+pub spec fn are_in_sight(site: State, one_id: Text, other_id: Text) -> Bool {
+  key = if one_id < other_id { (one_id, other_id) } else { (other_id, one_id) }
+  one_id == other_id or (site.sightlines.row(key) is some(sightline) and sightline.is_clear)
+}
+
+pub proof fn sight_goes_both_ways(site: State, one_id: Text, other_id: Text) {
+  claim are_in_sight(site, one_id, other_id) == are_in_sight(site, other_id, one_id)
+}
+
+pub spec fn is_in_view(site: State, from_id: Text, area_id: Text) -> Bool {
+  site.areas.has(area_id) and are_in_sight(site, from_id, area_id)
+}
+
+pub spec fn may_watch(site: State, leader_id: Text, work: Work) -> Bool {
+  site.shifts.row(leader_id) is some(shift)
     and site.leaders.row(leader_id) is some(leader)
-    and leader.tool_ids.has(tool_id)
+    and leader.tool_ids.has(work.tool_id)
+    and is_in_view(site, shift.area_id, work.area_id)
 }
 
 // Rule 1.
@@ -34,7 +51,7 @@ pub spec fn is_within_limits(site: State, plan: [Text?]) -> Bool {
 pub spec fn is_qualified(site: State, plan: [Text?]) -> Bool {
   opaque
   plan.size == line(site).size and every place in 0..plan.size {
-    if plan[place] is some(id) { may_watch(site, id, line(site)[place].tool_id) }
+    if plan[place] is some(id) { may_watch(site, id, work_of(line(site)[place])) }
   }
 }
 
@@ -71,11 +88,15 @@ pub spec fn are_references_sound(site: State) -> Bool {
   opaque
   (every number: Int {
     if site.passes.row(number) is some(pass) {
-      site.names.row(pass.holder_id) is not none and site.tools.row(pass.tool_id) is not none
+      site.names.row(pass.holder_id) is not none
+        and site.tools.row(pass.tool_id) is not none
+        and site.areas.has(pass.area_id)
     }
   })
     and (every id: Text {
-      if site.shifts.row(id) is not none { site.leaders.row(id) is not none }
+      if site.shifts.row(id) is some(shift) {
+        site.leaders.row(id) is not none and site.areas.has(shift.area_id)
+      }
     })
     and (every id: Text {
       if site.leaders.row(id) is some(leader) {

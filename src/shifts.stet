@@ -2,6 +2,7 @@
 import calls
 import server/backend { Tx, User }
 import ./access
+import ./areas
 import ./state { Shift, State }
 import ./supervision
 
@@ -13,6 +14,7 @@ export mutation check_in(
   edit tx: Tx,
   id: Text,
   last_check_out: Moment?,
+  area_id: Text? = none,
 ) {
   access.check_shift(user, id)
   if not db.leaders.has(id) {
@@ -23,12 +25,17 @@ export mutation check_in(
     fail calls.invalid("{db.name_of(id)}'s own pass has to be returned first.")
   }
 
-  if db.shifts.has(id) { return }
+  chosen_id = areas.chosen_id(db, area_id)
+  if db.shifts.get(id) is some(shift) {
+    if shift.area_id == chosen_id { return }
+    fail calls.invalid("{db.name_of(id)} is already checked in at {db.area_name(shift.area_id)}.")
+  }
+
   if db.last_check_outs.get(id) != last_check_out {
     fail calls.invalid("{db.name_of(id)} has checked out since. Try again if they're back.")
   }
 
-  db.shifts.insert(id, Shift { started: tx.now })
+  db.shifts.insert(id, Shift { started: tx.now, area_id: chosen_id })
 }
 
 // This is never refused for the sake of those being watched. The leader is walking away whatever

@@ -28,17 +28,17 @@ test "the log tells the story of a pass, and only to coordinators" with test_tab
     tab = site.admin.open_tab("/log")
     expect rows(tab) == [
       "Lena / Training changed / Saw, limit 1 / Admin",
-      "Lena / Checked in /  / Lena",
-      "Ann / Requested / Saw #1 / Ann",
-      "Ann / Covered / Saw #1, with Lena / Ann",
+      "Lena / Checked in / Main site / Lena",
+      "Ann / Requested / Main site: Saw #1 / Ann",
+      "Ann / Covered / Main site: Saw #1, with Lena / Ann",
       "Max / Training changed / Saw, Scaffold, limit 2 / Admin",
-      "Max / Checked in /  / Max",
-      "Lena / Checked out /  / Lena",
-      "Ann / Moved / Saw #1, with Max / Lena",
-      "Max / Checked out /  / Max",
-      "Ann / Told to stop / Saw #1 / Max",
-      "Ann / Tool down / Saw #1 / Max",
-      "Ann / Pass ended / Saw #1 / Ann",
+      "Max / Checked in / Main site / Max",
+      "Lena / Checked out / Main site / Lena",
+      "Ann / Moved / Main site: Saw #1, with Max / Lena",
+      "Max / Checked out / Main site / Max",
+      "Ann / Told to stop / Main site: Saw #1 / Max",
+      "Ann / Tool down / Main site: Saw #1 / Max",
+      "Ann / Pass ended / Main site: Saw #1 / Ann",
     ]
 
     today = Server.site_log.for_day(Clock.now() - 1h, Clock.now() + 1h)
@@ -60,10 +60,10 @@ test "the log is divided into the reader's days" with test_tabs {
     tab.visit("/log")
     sign_in_by_form(tab, "admin", "a-password")
     expect tab.value("Day") == "2027-03-02"
-    expect rows(tab) == ["Ann / Pass ended / Saw #1 / Time limit"]
+    expect rows(tab) == ["Ann / Pass ended / Main site: Saw #1 / Time limit"]
     expect tab.texts(css("tbody td"))[0].starts_with("7:00")
     tab.type("Day", "2027-03-01")
-    expect rows(tab) == ["Ann / Requested / Saw #1 / Ann"]
+    expect rows(tab) == ["Ann / Requested / Main site: Saw #1 / Ann"]
     tab.type("Day", "2027-02-28")
     expect tab.is_visible("Nothing happened on this day.")
   })
@@ -77,7 +77,7 @@ test "a change of name shows on the board, and the log keeps the old one" with t
     tab.click("Change name")
     expect site.line() == "Ann B. paused"
     expect rows(site.admin.open_tab("/log"))
-      == ["Ann / Requested / Saw #1 / Ann", "Ann B. / Renamed / Was Ann / Ann B."]
+      == ["Ann / Requested / Main site: Saw #1 / Ann", "Ann B. / Renamed / Was Ann / Ann B."]
   })
 }
 

@@ -208,6 +208,7 @@ pub fn Model.log_since(self, before: Model) -> List<Line> {
       lines.push(Line {
         person,
         event: if @shifts.has(person) { "Checked in" } else { "Checked out" },
+        detail: "Main site",
       })
     }
 
@@ -225,7 +226,7 @@ pub fn Model.log_since(self, before: Model) -> List<Line> {
     was = before.passes.first_where(pass => pass.number == number)
     now = @passes.first_where(pass => pass.number == number)
     pass = now else was else continue
-    detail = "{pass.tool} #{number}"
+    detail = "Main site: {pass.tool} #{number}"
     if was is none {
       lines.push(Line { person: pass.holder, event: "Requested", detail })
     }

@@ -18,9 +18,10 @@ pub fn are_watchers_qualified(site: State) -> Bool {
 
   site.passes.all().values().all(pass => {
     :covered(id) = pass.status else return true
-    site.shifts.has(id)
+    site.shifts.get(id) is some(shift)
       and site.leaders.get(id) is some(leader)
       and leader.tool_ids.has(pass.tool_id)
+      and site.is_in_view(shift.area_id, pass.area_id)
   })
 }
 
@@ -44,8 +45,13 @@ fn are_references_sound(site: State) -> Bool {
 
   site.passes.all()
       .values()
-      .all(pass => site.names.has(pass.holder_id) and site.tools.has(pass.tool_id))
+      .all(
+        pass => site.names.has(pass.holder_id)
+          and site.tools.has(pass.tool_id)
+          and site.areas.has(pass.area_id)
+      )
     and site.shifts.all().keys().all(id => site.leaders.has(id))
+    and site.shifts.all().values().all(shift => site.areas.has(shift.area_id))
     and site.leaders.all().keys().all(id => site.names.has(id))
     and site.leaders.all().values().all(leader => leader.tool_ids.all(id => site.tools.has(id)))
 }

@@ -65,7 +65,7 @@ const working_day = 12h
 const time_to_stop = 1h
 
 // A leader has one of these for as long as they're checked in.
-pub data Shift { started: Moment }
+pub data Shift { started: Moment, area_id: Text = first_area_id }
 
 // The rules about ending a shift or a pass rest on each `ends`, so those have claims of their own.
 pub fn Shift.ends(self) -> Moment {
@@ -87,11 +87,17 @@ pub type PassStatus = covered(leader_id: Text) | must_stop | paused
 pub data Pass {
   holder_id: Text,
   tool_id: Text,
+  area_id: Text = first_area_id,
   requested: Moment,
   status: PassStatus = :paused,
   moved_from: Text? = none,      // The name of its last leader, if it came straight from them.
   last_stopped: Moment? = none,  // When it last lost its cover.
 }
+
+// What a pass is for, which is all that decides who may watch it.
+pub data Work { tool_id: Text, area_id: Text }
+
+pub fn Pass.work(self) -> Work { Work { tool_id: @tool_id, area_id: @area_id } }
 
 // A pass that's in use doesn't end by itself, since nobody would be told to stop its holder.
 pub fn Pass.ends(self) -> Moment? {
@@ -172,6 +178,19 @@ pub fn State.area_name(self, area_id: Str) -> Text { @areas.get(area_id)?.name e
 
 pub fn State.sightline(self, one_id: Str, other_id: Str) -> Sightline {
   @sightlines.get(sightline_key(one_id, other_id)) else Sightline {}
+}
+
+// Whether a leader who stands in one area can cover passes in the other.
+pub fn State.is_in_view(self, from_id: Str, area_id: Str) -> Bool {
+  claim result == promises.is_in_view(self, from_id, area_id)
+
+  @areas.has(area_id) and (from_id == area_id or @sightline(from_id, area_id).is_clear)
+}
+
+pub fn State.areas_in_view(self, from_id: Str) -> List<Text> {
+  claim every id: Text { result.has(id) == promises.is_in_view(self, from_id, id) }
+
+  @areas.keys().filter(id => @is_in_view(from_id, id))
 }
 
 pub fn State.pass_held_by(self, person_id: Str) -> Int? {
@@ -314,7 +333,7 @@ pub State is saved_state.Stored {
     proved require kept_limits
 
     kept_qualified = checks.keeps_rule(
-      "a pass is only covered by a qualified leader who is checked in",
+      "a pass is only covered by a qualified leader who is checked in and in sight",
       site_rules.are_watchers_qualified(after),
     )
     proved require kept_qualified

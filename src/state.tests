@@ -13,6 +13,7 @@ fn sample_site() -> State {
     site.leaders.insert(id, Leader { tool_ids: ["saw"], limit: 1 })
   }
 
+  site.areas["roof"] = Area { name: "Roof" }
   site.shifts.insert("lena", new_shift)
   site.passes.insert(2, pass_for("ann", status: :covered("lena")))
   site.passes.insert(3, pass_for("bo", status: :must_stop))
@@ -156,6 +157,8 @@ test "nobody jumps the line, even with a coordinator's help" {
   expect broken_rule("cora", site => site.passes.put(3, pass_for("bo", "drill"))) == rule
   redated = Pass { ..pass_for("bo"), requested: Moment.epoch() + 1h }
   expect broken_rule("cora", site => site.passes.put(3, redated)) == rule
+  on_roof = Pass { ..pass_for("bo"), area_id: "roof" }
+  expect broken_rule("cora", site => site.passes.put(3, on_roof)) == rule
   expect broken_rule("cora", site => { site.last_pass_number = 0 }) == rule
 }
 
@@ -184,6 +187,12 @@ test "a leader who is checked in holds no pass" {
 test "whatever a row refers to exists" {
   rule = "whatever a row refers to exists"
   expect broken_rule("cora", site => site.tools.remove("saw")) == rule
+  expect broken_rule("cora", site => { _ = site.areas.swap_remove(first_area_id) }) == rule
+  expect broken_rule("cora", site => site.shifts.put("max", Shift {
+    ..new_shift,
+    area_id: "attic",
+  })) == rule
+
   expect broken_rule("cora", site => site.names.remove(each("bo", "max"))) == rule
   expect broken_rule("cora", site => site.leaders.put("max", Leader {
     tool_ids: ["axe"],
@@ -209,6 +218,27 @@ test "a pass is only covered by a qualified leader who is checked in" {
   (tool_id, leader_id) = each(("drill", "lena"), ("saw", "max"), ("saw", "bo"))
   site.passes.put(2, pass_for("ann", tool_id, :covered(leader_id)))
   expect not site_rules.are_watchers_qualified(site)
+}
+
+test "a pass is only covered from its own area, or one that's marked as in sight of it" {
+  var site = sample_site()
+  site.areas["porch"] = Area { name: "Porch" }
+  site.shifts.put("lena", Shift { ..new_shift, area_id: "roof" })
+  for id in [first_area_id, "roof"] {
+    site.sightlines.put(sightline_key("porch", id), Sightline { is_clear: true })
+  }
+
+  expect not site_rules.are_watchers_qualified(site)
+  site.shifts.put("lena", Shift { ..new_shift, area_id: "porch" })
+  expect site_rules.are_watchers_qualified(site)
+}
+
+test "a pass isn't left paused when a leader in sight has room, though another area has none" {
+  var site = sample_site()
+  site.shifts.insert("max", Shift { ..new_shift, area_id: "roof" })
+  expect order_check.are_covered_in_order(site)
+  site.passes.insert(4, Pass { ..pass_for("cy"), area_id: "roof" })
+  expect not order_check.are_covered_in_order(site)
 }
 
 test "a pass isn't paused needlessly, or for a later one" {

@@ -2,8 +2,8 @@
 part supervision_proofs
 
 import ./matching
-import ./promises { crews, is_fair, is_safe, line }
-import ./state { Pass, PassStatus, State }
+import ./promises { crews, is_fair, is_safe, line, work_of }
+import ./state { Pass, PassStatus, State, Work }
 
 // Gives every pass the status that it should have now. `before` still has the names and shifts of
 // any leaders whom this change has removed.
@@ -35,7 +35,7 @@ pub fn reshuffle(before: State, edit site: State, now: Moment) {
 
     invariant every at in 0..place {
       site.passes.row(open[at].0) is some(saved)
-        and saved.tool_id == open[at].1.tool_id
+        and work_of(saved) == work_of(open[at].1)
         and promises.watcher(saved) == watchers[at]
     }
 
@@ -56,7 +56,7 @@ pub fn reshuffle(before: State, edit site: State, now: Moment) {
 
   // What's saved is the plan, and it's judged against the same line as before.
   prove crews(site) == watchers
-  prove every at in 0..open.size { line(site)[at].tool_id == line(old site)[at].tool_id }
+  prove every at in 0..open.size { work_of(line(site)[at]) == work_of(line(old site)[at]) }
   prove every other: List<Text?> { is_safe(site, other) == is_safe(old site, other) }
 }
 
@@ -64,6 +64,7 @@ spec fn is_same_request(before: Pass?, after: Pass?) -> Bool {
   match (before, after) {
     (some(was), some(now)) => was.holder_id == now.holder_id
       and was.tool_id == now.tool_id
+      and was.area_id == now.area_id
       and was.requested == now.requested
     (none, none) => true
     else => false
@@ -118,22 +119,34 @@ fn leaders_present(site: State, without: Str? = none) -> List<Text> {
   site.shifts.all().keys().filter(id => without != id)
 }
 
-// Whether a pass for this tool would be covered, if it were requested now.
-pub fn has_room_for(site: State, tool_id: Str) -> Bool {
-  leader_ids = site.shifts.all().keys()
-  matching.has_room_for(
-    leaders_to_match(site, leader_ids),
-    passes_to_match(site, leader_ids),
-    tool_id,
-  )
+// Says what would become of any one pass that was requested now.
+pub type Capacity { present: List<matching.Leader>, with_room: List<matching.Leader> }
+
+pub fn capacity(site: State) -> Capacity {
+  leader_ids = leaders_present(site)
+  present = leaders_to_match(site, leader_ids)
+  with_room = matching.leaders_with_room(present, passes_to_match(site, leader_ids))
+  Capacity { present, with_room }
+}
+
+pub fn Capacity.has_leader_for(self, work: Work) -> Bool { has_watcher(@present, work) }
+pub fn Capacity.has_room_for(self, work: Work) -> Bool { has_watcher(@with_room, work) }
+
+fn has_watcher(leaders: [matching.Leader], work: Work) -> Bool {
+  wanted = matching.Pass { tool: work.tool_id, area: work.area_id }
+  leaders.any(leader => leader.may_watch(wanted))
 }
 
 fn leaders_to_match(site: State, leader_ids: [Text]) -> List<matching.Leader> {
   claim are_same_leaders(site, leader_ids, result)
 
-  leader_ids.map(id => match site.leaders.get(id) {
-    some(leader) => matching.Leader { tools: leader.tool_ids, limit: leader.limit }
-    none => panic("only a leader is checked in")
+  leader_ids.map(id => match (site.leaders.get(id), site.shifts.get(id)) {
+    (some(leader), some(shift)) => matching.Leader {
+      tools: leader.tool_ids,
+      areas: site.areas_in_view(shift.area_id),
+      limit: leader.limit,
+    }
+    else => panic("only a leader is checked in")
   })
 }
 
@@ -142,6 +155,7 @@ fn passes_to_match(site: State, leader_ids: [Text]) -> List<matching.Pass> {
 
   site.passes.all().values().map(pass => matching.Pass {
     tool: pass.tool_id,
+    area: pass.area_id,
     leader: leader_ids.find_where(id => pass.is_watched_by(id)),
   })
 }

@@ -243,7 +243,7 @@ fn expect_same(model: Model, shown: Board) {
 
   in_use = model.passes.filter(pass => pass.status is :watched_by(_)).map(pass => copy pass.tool)
   for tool in shown.tools {
-    expect (tool.outlook is :has_room) == model.can_cover(in_use + [copy tool.name])
+    expect (tool.by_area[0].outlook is :has_room) == model.can_cover(in_use + [copy tool.name])
   }
 }
 

@@ -6,14 +6,20 @@ part of supervision
 spec fn are_same_leaders(site: State, ids: [Text], leaders: [matching.Leader]) -> Bool {
   leaders.size == ids.size and every at in 0..ids.size {
     site.leaders.row(ids[at]) is some(saved)
+      and site.shifts.row(ids[at]) is some(shift)
       and leaders[at].tools == saved.tool_ids
       and leaders[at].limit == saved.limit
+      and every id: Text {
+        leaders[at].areas.has(id) == promises.is_in_view(site, shift.area_id, id)
+      }
   }
 }
 
 spec fn are_same_passes(site: State, passes: [matching.Pass]) -> Bool {
-  passes.size == line(site).size
-    and every place in 0..passes.size { passes[place].tool == line(site)[place].tool_id }
+  passes.size == line(site).size and every place in 0..passes.size {
+    passes[place].tool == line(site)[place].tool_id
+      and passes[place].area == line(site)[place].area_id
+  }
 }
 
 spec fn are_distinct(ids: [Text]) -> Bool {

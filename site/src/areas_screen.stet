@@ -21,7 +21,9 @@ view AreasScreen() at "/areas" in Shell {
   </hgroup>
   <div class="with-side">
     <ul class="list card area-list">
-      for area in @all_areas { <AreaRow area={area} sightlines={@sightlines.filter(line => line.from.id == area.id)}/> }
+      for area in @all_areas {
+        <AreaRow area={area} sightlines={@sightlines.filter(line => line.from.id == area.id)}/>
+      }
     </ul>
     <NewAreaForm/>
   </div>

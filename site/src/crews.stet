@@ -67,7 +67,8 @@ pub view AwayLeaders(site: Board) {
 }
 
 view AwayLeader(site: Board, leader: Leader) {
-  live is_needed = site.tools.any(tool => tool.waiting > 0 and leader.tools.has(tool.name))
+  live is_needed =
+    site.tools.any(tool => leader.tools.has(tool.name) and tool.by_area.any(it => it.waiting > 0))
 
   <li>
     <div>

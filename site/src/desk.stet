@@ -7,6 +7,7 @@ import ../../src/board { Board, Pass }
 import ../../src/day
 import ../../src/passes
 import ../../src/people
+import ./pass_parts { AreaOptions }
 import ./person_picker { PersonPicker }
 
 pub view FirstSteps() {
@@ -67,6 +68,9 @@ view GivePassDialog(site: Board, on.close) {
           for tool in site.tools { <option value={tool.id}>{tool.name}</option> }
         </select>
       </label>
+      if site.areas.size > 1 {
+        <label>"Area" <select name="area_id" required><AreaOptions site={site}/></select></label>
+      }
       <p class="muted">
         "If they aren't listed, add them as a walk-in under " <a href="/people">"People"</a> "."
       </p>

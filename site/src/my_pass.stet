@@ -1,9 +1,10 @@
 // A volunteer's own pass, and the list of tools that they ask for one from.
 import icons { Icon }
 import widgets/dialog
-import ../../src/board { Board, Pass, Tool }
+import ../../src/board { Board, Pass, ToolInArea }
 import ../../src/passes
 import ./connection
+import ./pass_parts { AreaOptions }
 import ./paused_passes { why_paused }
 import ./tool_icon { ToolIcon }
 
@@ -88,29 +89,52 @@ fn place_in_line(site: Board, pass: Pass) -> Text {
 }
 
 pub view ToolPicker(site: Board, my_id: Text) {
+  var chosen_id = ""
+  live has_choice = site.areas.size > 1
+  live area = site.areas.first_where(it => it.id == @chosen_id or not @has_choice)
+
   <section class="tool-picker">
     <h2>"Request a pass"</h2>
     if site.tools.is_empty() {
       <p class="empty">"No tools have been listed yet."</p>
     } else {
       <p class="muted">"You have no pass right now."</p>
+      if @has_choice {
+        <label>
+          "Where will you work?"
+          <select value={edit @chosen_id}><AreaOptions site={site}/></select>
+        </label>
+      }
     }
     for tool in site.tools {
-      <button class="plain" on.click={_ = await Server.passes.request(my_id, tool.id)}>
+      here = tool.by_area.first_where(it => @area?.id == it.area_id) else continue
+      <button
+        class="plain"
+        on.click={
+          _ = await Server.passes.request(
+            my_id,
+            tool.id,
+            if @has_choice { @chosen_id } else { none },
+          )
+        }
+      >
         <ToolIcon kind={tool.kind}/>
-        <span class="pass-summary"><strong>{tool.name}</strong><ToolOutlook tool={tool}/></span>
+        <span class="pass-summary">
+          <strong>{tool.name}</strong><ToolOutlook tool={here} is_only_area={not @has_choice}/>
+        </span>
         <Icon name={icons.plus}/>
       </button>
     }
   </section>
 }
 
-view ToolOutlook(tool: Tool) {
+view ToolOutlook(tool: ToolInArea, is_only_area: Bool) {
   live line = if tool.waiting == 0 { "" } else { ", {tool.waiting} waiting" }
 
   match tool.outlook {
     :has_room => <small class="status success">"Ready now"</small>
     :leaders_full => <small class="status warning">"Leaders full{@line}"</small>
-    :no_leader => <small class="status">"No leader here{@line}"</small>
+    :no_leader if is_only_area => <small class="status">"No leader here{@line}"</small>
+    :no_leader => <small class="status">"No leader in sight{@line}"</small>
   }
 }

@@ -1,7 +1,7 @@
 // The pieces that each list of passes is made of.
 import icons { Icon }
 import widgets/dialog
-import ../../src/board { Pass }
+import ../../src/board { Board, Pass }
 import ../../src/passes
 import ./tool_icon { ToolIcon }
 
@@ -34,4 +34,10 @@ pub view EndButton(pass: Pass) {
       <Icon name={icons.x}/>
     </button>
   }
+}
+
+// None is chosen beforehand, since a pass for the wrong area would be green with nobody watching.
+pub view AreaOptions(site: Board) {
+  <option value="">"Choose an area"</option>
+  for area in site.areas { <option value={area.id}>{area.name}</option> }
 }

@@ -59,6 +59,10 @@ pub view WaitingLine(site: Board) {
 }
 
 pub fn why_paused(site: Board, pass: Pass) -> Text {
-  has_no_leader = site.tools.any(tool => tool.id == pass.tool_id and tool.outlook is :no_leader)
-  if has_no_leader { "No leader here for this tool" } else { "Its leaders are full" }
+  tool = site.tools.first_where(it => it.id == pass.tool_id)
+  match tool?.by_area.first_where(it => it.area_id == pass.area_id)?.outlook {
+    some(:no_leader) if pass.area is none => "No leader here for this tool"
+    some(:no_leader) => "No leader for this tool is in sight"
+    else => "Its leaders are full"
+  }
 }
