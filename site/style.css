@@ -70,6 +70,7 @@ main > .alert { max-width: none }
 .crew > header { display: flex; align-items: center; gap: 0.6rem }
 .crew > header > button { flex: none }
 .crew h3 { flex: 1; font-size: 1.1em; overflow-wrap: anywhere }
+.crew-area { display: flex; align-items: center; gap: 0.3em; font-weight: 700; overflow-wrap: anywhere }
 .crew-tools { font-size: 0.875em; color: var(--muted-foreground) }
 .load { display: flex; align-items: center; gap: 0.75rem; font-weight: 700; white-space: nowrap }
 .places { display: flex; flex: 1; gap: 2px }

@@ -1,6 +1,6 @@
 // These scenes read the board back from the page.
 import test_server
-import test_tabs { BrowserTab, css }
+import test_tabs { BrowserTab, css, role }
 import server/scenarios { becomes_true, consistently, move_clock, wait }
 import ./account { signed_in }
 import ./helpers { Site, Worker, holder, new_site, volunteer }
@@ -71,6 +71,38 @@ test "a check-out shows everyone who must stop, until each tool is confirmed dow
     desk.click("Check in Noor")
     expect crew(desk, "Noor") == ["Bo", "Di"]
     expect desk.texts(css(".away strong, .away .badge")) == ["Lena"]
+  })
+}
+
+test "with several areas, every pass, crew and Tools down entry names its own" with test_tabs {
+  play(() => {
+    site = new_site()
+    house = site.lay_out_house()
+    lena = site.leader("Lena", [site.saw], 2, at: house.yard)
+    (ann, _) = (holder("Ann", site.saw, at: house.porch), holder("Bo", site.saw, at: house.yard))
+    _ = (site.leader("Mo", [site.saw], 1, at: house.roof), volunteer("Cy"))
+    desk = site.admin.open_tab("/")
+    desk.click("Give a pass")
+    desk.type("Volunteer", "cy")
+    desk.click(role(:option, "Cy"))
+    desk.type("Tool", "Scaffold")
+    desk.type("Area", "Roof")
+    desk.click("Add to the line")
+    expect desk.texts(css(".crew-area")) == ["Yard", "Roof"]
+    expect desk.texts(css(".crew li small")) == ["Saw at Porch · #1", "Saw at Yard · #2"]
+    expect desk.texts(css(".waiting .pass-summary small")) == ["Scaffold at Roof · #3"]
+
+    tab = lena.client.open_tab("/")
+    expect tab.texts(css(".shift header strong, .shift p"))
+      == ["You're checked in at Yard", "Ann: Saw at Porch", "Bo: Saw at Yard"]
+    tab.click("Check out Lena")
+    expect tab.texts(css(".handovers small")) == ["Saw at Yard", "Saw at Porch"]
+    tab.click("Check out now")
+    expect tab.texts(css(".tools-down small")) == ["Saw at Yard · #2"]
+    expect ann.client.open_tab("/").texts(css(".ticket header strong, .ticket p")) == [
+      "Saw at Porch",
+      "You've been moved from Lena. Stay at Porch, and check that Mo can see you before you carry on.",
+    ]
   })
 }
 

@@ -48,7 +48,7 @@ export mutation check_out(user: User, edit db: State, edit tx: Tx, id: Text) {
 }
 
 // What would become of someone who is working. With no next leader, they would have to stop.
-pub data Handover { key number: Int, holder: Text, tool: Text, next_leader: Text? }
+pub data Handover { key number: Int, holder: Text, tool: Text, area: Text?, next_leader: Text? }
 
 export query preview_check_out(user: User, db: State, id: Text) -> List<Handover> {
   access.check_shift(user, id)
@@ -62,6 +62,7 @@ export query preview_check_out(user: User, db: State, id: Text) -> List<Handover
       number,
       holder: db.name_of(pass.holder_id),
       tool: db.tool_name(pass.tool_id),
+      area: areas.label(db, pass.area_id),
       next_leader: next_id.map(leader_id => db.name_of(leader_id)),
     })
   }

@@ -262,7 +262,7 @@ fn handovers(before: Model, after: Model) -> List<shifts.Handover> {
     now = try after.passes.first_where(pass => pass.number == was.number)
     if was.status is not :watched_by(_) or was.status == now.status { return none }
     next_leader = if now.status is :watched_by(name) { some(copy name) } else { none }
-    some(shifts.Handover { number: now.number, holder: now.holder, tool: now.tool, next_leader })
+    some(shifts.Handover { number: now.number, holder: now.holder, tool: now.tool, area: none, next_leader })
   })
 }
 

@@ -2,6 +2,7 @@
 import widgets/dialog
 import ../../src/board { Leader }
 import ../../src/shifts { Handover }
+import ./pass_parts { placed }
 
 pub view CheckOutButton(leader: Leader, ...button) {
   var is_asking = false
@@ -34,7 +35,7 @@ view Handovers(handovers: List<Handover>) {
   <ul class="list handovers">
     for handover in handovers.sorted_by(it => it.next_leader is not none) {
       <li>
-        <div><strong>{handover.holder}</strong><small>{handover.tool}</small></div>
+        <div><strong>{handover.holder}</strong><small>{placed(handover.tool, handover.area)}</small></div>
         match handover.next_leader {
           some(name) => <span class="badge primary">"Moves to {name}"</span>
           none => <span class="badge danger">"Has to stop"</span>

@@ -1,5 +1,6 @@
 // The leaders on the board, and whom each is watching.
 import avatar { Avatar }
+import icons { Icon }
 import ../../src/board { Board, Leader }
 import ../../src/shifts
 import ./check_out { CheckOutButton }
@@ -30,6 +31,7 @@ view Crew(site: Board, leader: Leader) {
         <CheckOutButton leader={leader} class="small" aria-label="Check out {leader.name}"/>
       }
     </header>
+    if leader.area is some(name) { <p class="crew-area"><Icon name={icons.map_pin}/>{name}</p> }
     <p class="crew-tools">{leader.tools.join(", ")}</p>
     <div class="load">
       <div class="places" aria-hidden="true">

@@ -4,7 +4,7 @@ import widgets/dialog
 import ../../src/board { Board, Pass, ToolInArea }
 import ../../src/passes
 import ./connection
-import ./pass_parts { AreaOptions }
+import ./pass_parts { AreaOptions, placed }
 import ./paused_passes { why_paused }
 import ./tool_icon { ToolIcon }
 
@@ -17,7 +17,7 @@ pub view MyPass(site: Board, pass: Pass) {
     aria-label="Your pass"
   >
     <header>
-      <ToolIcon kind={pass.kind}/><strong>{pass.tool}</strong><span>"#{pass.number}"</span>
+      <ToolIcon kind={pass.kind}/><strong>{placed(pass.tool, pass.area)}</strong><span>"#{pass.number}"</span>
     </header>
     <div role="status"><Instruction site={site} pass={pass}/></div>
     if pass.status is :must_stop {
@@ -60,7 +60,13 @@ view Instruction(site: Board, pass: Pass) {
       leader = site.leaders.first_where(it => it.id == leader_id) else return
       <h2><Icon name={icons.circle_check}/>"Work with {leader.name}"</h2>
       if pass.moved_from is some(last_leader) {
-        <p>"You've been moved from {last_leader}. Find {leader.name} before you carry on."</p>
+        // Their new leader may be in another area, and the pass isn't good there.
+        advice = match pass.area {
+          some(area) => "Stay at {area}, and check that {leader.name} can see you"
+          none => "Find {leader.name}"
+        }
+
+        <p>"You've been moved from {last_leader}. {advice} before you carry on."</p>
       } else {
         <p>"Stay where they can see you."</p>
       }

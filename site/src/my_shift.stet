@@ -3,6 +3,7 @@ import icons { Icon }
 import ../../src/board { Board, Leader }
 import ../../src/shifts
 import ./check_out { CheckOutButton }
+import ./pass_parts { placed }
 
 pub view MyShift(site: Board, leader: Leader) {
   live watched = site.passes.filter(pass => pass.status == :covered(leader.id))
@@ -11,7 +12,7 @@ pub view MyShift(site: Board, leader: Leader) {
     <header>
       <span class="tool-icon"><Icon name={icons.hard_hat}/></span>
       <strong>
-        if leader.is_checked_in { "You're checked in" } else { "You're checked out" }
+        if leader.is_checked_in { {placed("You're checked in", leader.area)} } else { "You're checked out" }
       </strong>
     </header>
     if leader.is_checked_in {
@@ -20,7 +21,7 @@ pub view MyShift(site: Board, leader: Leader) {
         for pass in @watched {
           <p>
             <strong>{pass.holder}</strong>
-            ": {pass.tool}"
+            ": {placed(pass.tool, pass.area)}"
             if pass.moved_from is some(name) { ", from {name}" }
           </p>
         }

@@ -5,6 +5,11 @@ import ../../src/board { Board, Pass }
 import ../../src/passes
 import ./tool_icon { ToolIcon }
 
+// As in "Saw at Yard", or just "Saw" on a site that has one area.
+pub fn placed(what: Str, area: Text?) -> Text {
+  if area is some(name) { "{what} at {name}" } else { what }
+}
+
 // `children` goes under the holder's name and tool.
 pub view PassSummary(pass: Pass, children: view()) {
   <ToolIcon kind={pass.kind}/>
@@ -12,7 +17,7 @@ pub view PassSummary(pass: Pass, children: view()) {
     <strong>
       {pass.holder} if pass.is_mine { " (you)" }
     </strong>
-    <small>"{pass.tool} · #{pass.number}"</small>
+    <small>"{placed(pass.tool, pass.area)} · #{pass.number}"</small>
     children()
   </div>
 }
