@@ -25,7 +25,7 @@ pub fn may_confirm(db: State, user: User, pass: Pass) -> Bool {
 
 pub fn check_shift(user: User, leader_id: Str) {
   if not may_act_for(user, leader_id) {
-    fail calls.forbidden("Only a coordinator can check someone else in or out.")
+    fail calls.forbidden("Only a coordinator can check someone else in or out, or move them.")
   }
 }
 

@@ -102,6 +102,7 @@ fn work_a_day(admin: TestClient, client: TestClient, name: Str) {
   area_ids = ["yard", "roof", "shed"].map(place => admin.send(Server.areas.add("{name}'s {place}")))
   admin.send(Server.leaders.add(Training { tool_ids: [tool_id], limit: 1 }, worker.id))
   worker.check_in(at: area_ids[0])
+  worker.move(area_ids[1])
   worker.check_out()
   worker.request(tool_id, at: area_ids[0])
 }

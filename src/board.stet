@@ -3,6 +3,8 @@ import unicode
 import server/backend { User }
 import ./access
 import ./areas
+import ./shifts
+import ./shifts { Post }
 import ./state { State, Work }
 import ./supervision { Capacity }
 import ./tools
@@ -33,6 +35,7 @@ pub data Leader {
   tools: List<Text>,
   limit: Int,
   is_checked_in: Bool,
+  post: Post?,
   area: Text?,  // The name of the one that they stand in, if there are several.
   last_check_out: Moment?,
   is_me: Bool,
@@ -108,6 +111,7 @@ fn shown_leader(
     tools: their_tools.map(tool => Text(tool.details.name)),
     limit: leader.limit,
     is_checked_in: db.shifts.has(id),
+    post: db.shifts.get(id).map(shift => shifts.post_of(shift)),
     area: if db.shifts.get(id) is some(shift) { areas.label(db, shift.area_id) } else { none },
     last_check_out: db.last_check_outs.get(id),
     is_me: id == user.id,

@@ -28,6 +28,12 @@ pub fn touches_only_own_shift(before: State, after: State, tx: Tx) -> Bool {
   })
 }
 
+pub fn keeps_shift_starts(before: State, after: State) -> Bool {
+  after.shifts.all_changes(before.shifts, (_, was, now) => {
+    was is none or now is none or was?.started == now?.started
+  })
+}
+
 pub fn touches_only_own_pass(before: State, after: State, tx: Tx) -> Bool {
   after.passes.all_changes(before.passes, (_, was, now) => match (was, now) {
     (none, some(pass)) => pass.holder_id == tx.user_id
@@ -105,6 +111,10 @@ pub fn only_makes_room_in_log(before: State, after: State) -> Bool {
         and oldest.all(kept => key < kept)
         and after.log_bytes >= log_limit.full_bytes)
   })
+}
+
+pub fn moves_a_leader(before: State, after: State) -> Bool {
+  not after.shifts.all_changes(before.shifts, (_, was, now) => was is none or now is none)
 }
 
 // Whether the change ends a shift or a pass, stops someone, or confirms that a tool is down.

@@ -60,6 +60,12 @@ pub fn Worker.check_in(self, at: Text? = none) {
   @client.send(Server.shifts.check_in(@id, last_check_out, at))
 }
 
+pub fn Worker.post(self) -> shifts.Post {
+  shown = @client.send(Server.board.current())
+  copy shown.leaders.first_where(leader => leader.id == @id)?.post else panic("not checked in")
+}
+
+pub fn Worker.move(self, area_id: Str) { @client.send(Server.shifts.move(@id, @post(), area_id)) }
 pub fn Worker.check_out(self) { @client.send(Server.shifts.check_out(@id)) }
 
 pub fn Worker.request(self, tool_id: Str, at: Text? = none) {

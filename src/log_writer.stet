@@ -71,6 +71,10 @@ fn leader_changes(before: State, after: State) -> List<Happening> {
         event: :checked_out,
         detail: before.area_name(was.area_id),
       })
+      (some(was), some(now)) if was.area_id != now.area_id => {
+        detail = "{before.area_name(was.area_id)} to {after.area_name(now.area_id)}"
+        found.push(Happening { person_id, event: :changed_area, detail })
+      }
       else => {}
     }
 

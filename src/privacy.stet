@@ -23,15 +23,17 @@ pub fn log_changes_no_reply(
 
   shown = outcome(() => board.current(user, db))
   preview = outcome(() => shifts.preview_check_out(user, db, leader_id))
+  choices = outcome(() => shifts.preview_areas(user, db, leader_id))
   me = outcome(() => account.me(user, db))
 
   db.log = copy other.log
   (db.log_bytes, db.log_dropped_through) = (other.log_bytes, other.log_dropped_through)
   shown_again = outcome(() => board.current(user, db))
   preview_again = outcome(() => shifts.preview_check_out(user, db, leader_id))
+  choices_again = outcome(() => shifts.preview_areas(user, db, leader_id))
   me_again = outcome(() => account.me(user, db))
 
   proof_only(
-    identical(shown, shown_again) and identical(preview, preview_again) and identical(me, me_again)
+    identical(shown, shown_again) and identical(preview, preview_again) and identical(choices, choices_again) and identical(me, me_again)
   )
 }

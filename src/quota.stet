@@ -9,16 +9,15 @@ const changes_per_day = 200
 // An account's day begins with its first change.
 pub data Tally { since: Moment, changes: Int = 0 }
 
+pub const ask_a_coordinator: Literal = "You've made too many changes today. Ask a coordinator."
+pub const check_out_instead: Literal = "You've made too many changes today. Check out instead."
+
 // Refuses the change if it's one too many.
-pub fn count_change(edit tallies: store.Table<Text, Tally>, edit tx: Tx) {
+pub fn count_change(edit tallies: store.Table<Text, Tally>, edit tx: Tx, refusal: Literal) {
   if tx.role >= Role.coordinator.rank() { return }
   var tally = Tally { since: tx.now }
   if tallies.get(tx.user_id) is some(saved) and tx.now < saved.since + 24h { tally = saved }
   tally.changes += 1
   tallies.put(tx.user_id, tally)
-  tx.guard_rule(
-    "no account floods the log",
-    tally.changes <= changes_per_day,
-    message: "You've made too many changes today. Ask a coordinator.",
-  )
+  tx.guard_rule("no account floods the log", tally.changes <= changes_per_day, message: refusal)
 }

@@ -2,13 +2,14 @@ import calls { Edit }
 import test_tabs { css }
 import server/scenarios { kill, move_clock, start, wait }
 import ./account
-import ./helpers { Site, Worker, new_site, volunteer }
+import ./helpers { Site, Worker, holder, new_site, volunteer }
 import ./leaders { Training }
 import ./main { play, play_after }
 import ./old_data { save_old_log }
 import ./passes
 import ./people { invited }
 import ./site_log
+import ./shifts
 
 with scenarios
 
@@ -92,6 +93,27 @@ test "changes still count when the log is full, and so has stopped growing" {
       expect not run_errand(site, eve, :rename)
     },
   )
+}
+
+test "moves count, even those that stop someone, and then the leader is told to check out" {
+  set_time_limit(2m)
+  play(() => {
+    site = new_site()
+    house = site.lay_out_house()
+    lena = site.leader("Lena", [site.saw], 1, at: house.yard)
+    _ = holder("Ann", site.saw, at: house.yard)
+    for count in 1..200 {
+      lena.move(if count % 2 == 1 { house.roof } else { house.yard })
+    }
+
+    expect lena.move(house.yard) fails e
+      and e.message == "You've made too many changes today. Check out instead."
+    site.admin.send(Server.shifts.move(lena.id, lena.post(), house.yard))
+    expect site.line() == "Ann with Lena"
+    expect lena.move(house.roof) fails e and e.message.ends_with("Check out instead.")
+    lena.check_out()
+    expect site.line() == "Ann must stop"
+  })
 }
 
 test "a coordinator, who may act for a whole site, isn't cut off" {

@@ -1,5 +1,6 @@
+import tasks
 import test_tabs { css }
-import server/scenarios { becomes_true, wait }
+import server/scenarios { becomes_true, move_clock, wait }
 import ./helpers { holder, new_site }
 import ./main { play }
 
@@ -71,5 +72,53 @@ test "a check-in that was held up doesn't bring back a leader who has since left
 
     desk.click("Check in Lena")
     expect site.line() == "Ann with Lena"
+  })
+}
+
+// ## Moving
+
+test "a move is refused if the leader has moved or checked out since, and restarts no clock" {
+  play(() => {
+    site = new_site()
+    house = site.lay_out_house()
+    lena = site.leader("Lena", [site.saw], 1, at: house.porch)
+    before_leaving = Server.shifts.move(lena.id, lena.post(), house.roof)
+    wait(1m)
+    lena.check_out()
+    expect lena.client.send(before_leaving) fails e and e.message == "Lena has checked out since."
+    lena.check_in(at: house.porch)
+    expect lena.client.send(before_leaving) fails e and e.kind is :invalid
+
+    before_moving = Server.shifts.move(lena.id, lena.post(), house.roof)
+    move_clock(6h)
+    lena.move(house.yard)
+    lena.move(house.porch)
+    expect lena.client.send(before_moving) fails e and e.kind is :invalid
+
+    _ = holder("Ann", site.saw, at: house.porch)
+    move_clock(6h - 1m)
+    wait(3s)
+    expect site.line() == "Ann with Lena"
+    wait(1m)
+    expect site.line() == "Ann must stop"
+  })
+}
+
+test "of two moves at once from the same place, just one is made" {
+  play(() => {
+    site = new_site()
+    house = site.lay_out_house()
+    lena = site.leader("Lena", [site.saw], 1, at: house.porch)
+    (from, _) = (lena.post(), holder("Ann", site.saw, at: house.porch))
+    simulate(only: [], () => {
+      _ = tasks.map_index(2, i => match i {
+        0 => lena.client.post_call(Server.shifts.move(lena.id, from, house.yard))
+        else => site.admin.post_call(Server.shifts.move(lena.id, from, house.roof))
+      })
+    })
+
+    expect site.line() == "Ann with Lena"
+    expect site.log().count(line => line.starts_with("Lena / Changed area / Porch to ")) == 1
+    expect not site.log().any(line => line.contains("Told to stop"))
   })
 }

@@ -22,6 +22,7 @@ pub Entry is fields.Fields
 table label(event: Event) -> Str {
   :checked_in       => "Checked in"
   :checked_out      => "Checked out"
+  :changed_area     => "Changed area"
   :training_changed => "Training changed"
   :renamed          => "Renamed"
   :requested        => "Requested"

@@ -65,7 +65,7 @@ const working_day = 12h
 const time_to_stop = 1h
 
 // A leader has one of these for as long as they're checked in.
-pub data Shift { started: Moment, area_id: Text = first_area_id }
+pub data Shift { started: Moment, area_id: Text = first_area_id, move_count: Int = 0 }
 
 // The rules about ending a shift or a pass rest on each `ends`, so those have claims of their own.
 pub fn Shift.ends(self) -> Moment {
@@ -137,6 +137,7 @@ pub type Event =
   | tool_down
   | ended
   | sight_changed
+  | changed_area
 
 // An entry has names as they were at the time, so it outlasts a renaming or a removal.
 pub data LogEntry { person: Text, event: Event, detail: Text, caused_by: Text }
@@ -222,11 +223,14 @@ pub State is saved_state.Stored {
     log_writer.record(before, edit after, edit tx)
     is_logged = after.log.size() > before.log.size()
     log_limit.shrink_to(edit after, log_limit.full_bytes)
-    if change_rules.winds_work_down(before, after) {
+    if change_rules.moves_a_leader(before, after) {
+      // A move may stop people, as a check-out does, but it can be made again and again.
+      quota.count_change(edit after.tallies, edit tx, quota.check_out_instead)
+    } else if change_rules.winds_work_down(before, after) {
       // A server that's short of memory keeps a little back, which is enough for a small change.
       tx.allow_when_full()
     } else if is_logged {
-      quota.count_change(edit after.tallies, edit tx)
+      quota.count_change(edit after.tallies, edit tx, quota.ask_a_coordinator)
     }
 
     proof promises.log_is_ignored(reshuffled, after)
@@ -274,10 +278,14 @@ pub State is saved_state.Stored {
 
     only_own_shift = change_rules.touches_only_own_shift(before, after, tx)
     kept_shifts = tx.keeps_rule(
-      "only a coordinator checks someone else in or out",
+      "only a coordinator checks someone else in or out, or moves them",
       only_own_shift or is_coordinator,
     )
     proved require kept_shifts
+
+    same_start = change_rules.keeps_shift_starts(before, after)
+    kept_start = tx.keeps_rule("a shift's 12 hours don't restart", same_start)
+    proved require kept_start
 
     only_own_pass = change_rules.touches_only_own_pass(before, after, tx)
     kept_passes =

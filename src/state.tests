@@ -91,11 +91,21 @@ test "a site has no more than 20 areas" {
 }
 
 test "only a coordinator checks someone else in or out, until their day is over" {
-  rule = "only a coordinator checks someone else in or out"
+  rule = "only a coordinator checks someone else in or out, or moves them"
   expect broken_rule(each("lena", "cora"), check_lena_out) is none
   expect broken_rule(each("max", ""), later: 11h, check_lena_out) == rule
   expect broken_rule("", later: 12h, check_lena_out) is none
   expect broken_rule("lena", site => site.shifts.put("max", new_shift)) == rule
+
+  moved = Shift { ..new_shift, area_id: "roof" }
+  expect broken_rule(each("lena", "cora"), site => site.shifts.put("lena", moved)) is none
+  expect broken_rule("max", site => site.shifts.put("lena", moved)) == rule
+}
+
+test "a shift's 12 hours don't restart" {
+  restarted = Shift { started: Moment.epoch() + 1h }
+  expect broken_rule(each("lena", "cora"), site => site.shifts.put("lena", restarted))
+    == "a shift's 12 hours don't restart"
 }
 
 fn check_lena_out(edit site: State) {

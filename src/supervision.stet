@@ -86,12 +86,12 @@ fn end_of_cover(before: State, leader_id: Str, now: Moment) -> Moment {
   min(shift.ends(), now)
 }
 
-// Who should watch each open pass, in the order requested. `without` names a leader to leave out.
-pub fn plan(site: State, without: Str? = none) -> List<Text?> {
+// Who should watch each open pass, in the order requested.
+pub fn plan(site: State) -> List<Text?> {
   claim is_safe(site, result)
-  claim if without is none { is_fair(site, result) }
+  claim is_fair(site, result)
 
-  leader_ids = leaders_present(site, without)
+  leader_ids = leaders_present(site)
   (leaders, passes) = (leaders_to_match(site, leader_ids), passes_to_match(site, leader_ids))
   numbered = matching.cover(leaders, passes)
   named = numbered.map(watcher => watcher.map(at => copy leader_ids[at]))
@@ -99,7 +99,7 @@ pub fn plan(site: State, without: Str? = none) -> List<Text?> {
   proof safety_carries_over(site, leader_ids, leaders, passes, numbered, named)
   prove every place in 0..named.size {
     every other: List<Text?> {
-      if without is none and is_safe(site, other) and promises.makes_room_for(other, named, place) {
+      if is_safe(site, other) and promises.makes_room_for(other, named, place) {
         named[place] is not none
       }
     }
@@ -110,13 +110,13 @@ pub fn plan(site: State, without: Str? = none) -> List<Text?> {
   named
 }
 
-fn leaders_present(site: State, without: Str? = none) -> List<Text> {
+fn leaders_present(site: State) -> List<Text> {
   claim are_distinct(result)
   claim every id: Text {
-    result.has(id) == (site.shifts.row(id) is not none and without != id)
+    result.has(id) == (site.shifts.row(id) is not none)
   }
 
-  site.shifts.all().keys().filter(id => without != id)
+  site.shifts.all().keys()
 }
 
 // Says what would become of any one pass that was requested now.

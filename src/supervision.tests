@@ -5,6 +5,7 @@ import server/scenarios { TestClient, move_clock, wait }
 import ./account { signed_in }
 import ./board { Board }
 import ./day
+import ./forecast { Handover }
 import ./helpers { volunteer }
 import ./leaders { Training }
 import ./main { play }
@@ -257,12 +258,12 @@ fn expect_same_alarms(site: Site, before: Model, model: Model) {
 }
 
 // Those who have been stopped or moved, as a check-out's preview would list them.
-fn handovers(before: Model, after: Model) -> List<shifts.Handover> {
+fn handovers(before: Model, after: Model) -> List<Handover> {
   before.passes.filter_map(was => {
     now = try after.passes.first_where(pass => pass.number == was.number)
     if was.status is not :watched_by(_) or was.status == now.status { return none }
     next_leader = if now.status is :watched_by(name) { some(copy name) } else { none }
-    some(shifts.Handover { number: now.number, holder: now.holder, tool: now.tool, area: none, next_leader })
+    some(Handover { number: now.number, holder: now.holder, tool: now.tool, area: none, next_leader })
   })
 }
 
@@ -271,7 +272,7 @@ fn take_step(edit site: Site, edit model: Model, actor: Str, step: Step) -> List
   wait(1s)  // So that the log's times tell one step from the next.
   (before, start) = (copy model, Clock.now() - 500ms)
   is_allowed = model.allows(actor, step)
-  var foretold = List<shifts.Handover>()
+  var foretold = List<Handover>()
   if is_allowed and step is :check_out(name) {
     foretold = site.clients[actor].send(Server.shifts.preview_check_out(site.ids[name]))
   }

@@ -1,7 +1,8 @@
 // Checking a leader out, after showing what that would do to everyone else.
 import widgets/dialog
 import ../../src/board { Leader }
-import ../../src/shifts { Handover }
+import ../../src/forecast { Handover }
+import ../../src/shifts
 import ./pass_parts { placed }
 
 pub view CheckOutButton(leader: Leader, ...button) {
