@@ -70,7 +70,8 @@ main > .alert { max-width: none }
 .crew > header { display: flex; align-items: center; gap: 0.6rem }
 .crew > header > button { flex: none }
 .crew h3 { flex: 1; font-size: 1.1em; overflow-wrap: anywhere }
-.crew-area { display: flex; align-items: center; gap: 0.3em; font-weight: 700; overflow-wrap: anywhere }
+.crew-area { display: flex; align-items: center; gap: 0.3em }
+.crew-area > p { flex: 1; margin: 0; font-weight: 700; overflow-wrap: anywhere }
 .crew-tools { font-size: 0.875em; color: var(--muted-foreground) }
 .load { display: flex; align-items: center; gap: 0.75rem; font-weight: 700; white-space: nowrap }
 .places { display: flex; flex: 1; gap: 2px }
@@ -128,6 +129,11 @@ main:has(.ticket.stop) .stop-alarm { display: none }
 .ticket p + p { margin-top: 0.25rem }
 .ticket p { margin-bottom: 0 }
 .ticket > button { min-height: 3rem; margin-top: 0.4rem; border: 0; background: #fff; color: var(--ink); font-weight: 700 }
+
+.area-choices { display: grid; gap: 0.4rem; max-height: 40dvh; overflow-y: auto }
+.area-choices button { display: flex; flex-wrap: wrap; align-items: center; gap: 0 0.75rem; min-height: 3rem; padding: 0.5rem 0.9rem; border: 2px solid var(--border); border-radius: var(--radius); font-weight: 400 }
+.area-choices strong { flex: 1 1 auto; overflow-wrap: anywhere }
+.area-choices [aria-pressed=true] { border-color: var(--primary); background: var(--muted) }
 
 .tool-picker button { display: flex; align-items: center; gap: 0.75rem; padding: 0.6rem 0.9rem; border: 1px solid var(--border); border-radius: var(--radius); background: var(--card) }
 .tool-picker button:hover { border-color: var(--primary) }

@@ -88,7 +88,7 @@ test "with several areas, every pass, crew and Tools down entry names its own" w
     desk.type("Tool", "Scaffold")
     desk.type("Area", "Roof")
     desk.click("Add to the line")
-    expect desk.texts(css(".crew-area")) == ["Yard", "Roof"]
+    expect desk.texts(css(".crew-area p")) == ["Yard", "Roof"]
     expect desk.texts(css(".crew li small")) == ["Saw at Porch · #1", "Saw at Yard · #2"]
     expect desk.texts(css(".waiting .pass-summary small")) == ["Scaffold at Roof · #3"]
 

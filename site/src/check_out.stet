@@ -31,7 +31,7 @@ view CheckOutDialog(leader: Leader, on.close) {
   </dialog.Dialog>
 }
 
-view Handovers(handovers: List<Handover>) {
+pub view Handovers(handovers: List<Handover>) {
   if handovers.is_empty() { <p>"Nobody has to stop or move."</p> }
   <ul class="list handovers">
     for handover in handovers.sorted_by(it => it.next_leader is not none) {

@@ -2,7 +2,7 @@
 import avatar { Avatar }
 import icons { Icon }
 import ../../src/board { Board, Leader }
-import ../../src/shifts
+import ./area_choice { CheckInButton, MoveButton }
 import ./check_out { CheckOutButton }
 import ./pass_parts { EndButton, PassSummary }
 
@@ -31,7 +31,15 @@ view Crew(site: Board, leader: Leader) {
         <CheckOutButton leader={leader} class="small" aria-label="Check out {leader.name}"/>
       }
     </header>
-    if leader.area is some(name) { <p class="crew-area"><Icon name={icons.map_pin}/>{name}</p> }
+    if leader.area is some(name) {
+      <div class="crew-area">
+        <Icon name={icons.map_pin}/>
+        <p>{name}</p>
+        if leader.may_check_in_or_out {
+          <MoveButton site={site} leader={leader} class="small" aria-label="Move {leader.name}"/>
+        }
+      </div>
+    }
     <p class="crew-tools">{leader.tools.join(", ")}</p>
     <div class="load">
       <div class="places" aria-hidden="true">
@@ -79,13 +87,7 @@ view AwayLeader(site: Board, leader: Leader) {
       <small>{leader.tools.join(", ")}</small>
     </div>
     if leader.may_check_in_or_out {
-      <button
-        class="small"
-        aria-label="Check in {leader.name}"
-        on.click={await Server.shifts.check_in(leader.id, leader.last_check_out)}
-      >
-        "Check in"
-      </button>
+      <CheckInButton site={site} leader={leader} class="small" aria-label="Check in {leader.name}"/>
     }
   </li>
 }

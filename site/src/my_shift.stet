@@ -1,7 +1,7 @@
-// A leader's own card, from which they check in and out.
+// A leader's own card, from which they check in, move and check out.
 import icons { Icon }
 import ../../src/board { Board, Leader }
-import ../../src/shifts
+import ./area_choice { CheckInButton, MoveButton }
 import ./check_out { CheckOutButton }
 import ./pass_parts { placed }
 
@@ -26,14 +26,13 @@ pub view MyShift(site: Board, leader: Leader) {
           </p>
         }
       </div>
+      <MoveButton site={site} leader={leader}/>
       <CheckOutButton leader={leader}/>
     } else {
       <p>
         "Check in when you're ready to watch up to {leader.limit.with_noun("person", "people")}."
       </p>
-      <button on.click={await Server.shifts.check_in(leader.id, leader.last_check_out)}>
-        "Check in"
-      </button>
+      <CheckInButton site={site} leader={leader}/>
     }
   </section>
 }

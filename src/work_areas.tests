@@ -1,0 +1,125 @@
+// One day on a site with three areas, as its people see it. Each stage starts from the one before.
+import test_tabs { BrowserTab, css }
+import server/scenarios { becomes_true, wait }
+import ./helpers { House, Site, Worker, holder, new_site, volunteer }
+import ./leaders { Training }
+import ./main { play }
+import ./passes
+
+with scenarios
+
+data Day { site: Site, house: House, lena: Worker, mo: Worker, ann: Worker, bo: Worker, cy: Worker }
+
+fn away_leader(site: Site, name: Str, tool_ids: List<Text>, limit: Int) -> Worker {
+  leader = volunteer(name)
+  site.admin.send(Server.leaders.add(Training { tool_ids, limit }, leader.id))
+  leader
+}
+
+fn choose(tab: BrowserTab, area: Str) { tab.click(css(".area-choices strong", text: area)) }
+fn choices(tab: BrowserTab) -> List<Text> { tab.texts(css(".area-choices :is(strong, small)")) }
+fn handovers(tab: BrowserTab) -> List<Text> { tab.texts(css(".handovers :is(strong, .badge)")) }
+fn advice(worker: Worker) -> Text { worker.client.open_tab("/").texts(css(".ticket p"))[0] }
+
+fn start_day() -> Day {
+  site = new_site()
+  house = site.lay_out_house()
+  (lena, mo) = (
+    away_leader(site, "Lena", [site.saw, site.scaffold], 2),
+    away_leader(site, "Mo", [site.saw], 1),
+  )
+  lena.check_in(at: house.yard)
+  ann = holder("Ann", site.scaffold, at: house.roof)
+  (bo, cy) = (holder("Bo", site.saw, at: house.yard), holder("Cy", site.saw, at: house.yard))
+  expect site.line() == "Ann paused, Bo with Lena, Cy with Lena"
+  expect advice(ann) == "No leader for this tool is in sight. You're first in line for it."
+  Day { site, house, lena, mo, ann, bo, cy }
+}
+
+fn Day.lena_moves_to_porch(self) {
+  (tab, entry_count) = (@lena.client.open_tab("/"), @site.log().size)
+  tab.click(css(".shift > button", text: "Move"))
+  expect choices(tab)
+    == ["Porch", "1 would start, 1 would stop", "Roof", "1 would start, 2 would stop"]
+  expect tab.is_disabled("Move to …")
+  choose(tab, "Porch")
+  expect handovers(tab) == ["Cy", "Has to stop"]
+  tab.click("Move to Porch")
+  expect tab.count(css("dialog")) == 0
+  expect @site.line() == "Ann with Lena, Bo with Lena, Cy must stop"
+  expect tab.texts(css(".tools-down :is(strong, small)")) == ["Cy", "Saw at Yard · #3"]
+  expect tab.texts(css(".totals dd")) == ["2", "0", "1", "0"]
+  expect @site.log()[entry_count..] == [
+    "Lena / Changed area / Yard to Porch",
+    "Ann / Covered / Roof: Scaffold #1, with Lena",
+    "Cy / Told to stop / Yard: Saw #3",
+  ]
+}
+
+fn Day.mo_arrives(self) {
+  tab = @site.admin.open_tab("/")
+  tab.click("Check in Mo")
+  expect choices(tab) == [
+    "Porch",
+    "1 would start, 0 would stop",
+    "Roof",
+    "0 would start, 0 would stop",
+    "Yard",
+    "1 would start, 0 would stop",
+  ]
+  choose(tab, "Roof")
+  tab.click("Check in at Roof")
+  expect @site.line() == "Ann with Lena, Bo with Lena, Cy must stop"
+
+  tab.click("Move Mo")
+  choose(tab, "Yard")
+  expect tab.has_text(css("dialog"), "Nobody has to stop or move.")
+  tab.click("Move to Yard")
+  expect @site.line() == "Ann with Lena, Bo with Lena, Cy with Mo"
+}
+
+fn Day.di_and_ed_ask(self) {
+  @cy.client.send(Server.passes.end(3))
+  entry_count = @site.log().size
+  _ = holder("Di", @site.saw, at: @house.roof)
+  expect @site.log()[entry_count..] == [
+    "Bo / Moved / Yard: Saw #2, with Mo",
+    "Di / Requested / Roof: Saw #4",
+    "Di / Covered / Roof: Saw #4, with Lena",
+  ]
+
+  expect advice(holder("Ed", @site.saw, at: @house.porch)).starts_with("Its leaders are full.")
+  expect @site.line() == "Ann with Lena, Bo with Mo, Di with Lena, Ed paused"
+}
+
+test "a leader watches only what they can see, all day" with test_tabs {
+  set_time_limit(3m)
+  play(() => {
+    day = start_day()
+    day.lena_moves_to_porch()
+    day.mo_arrives()
+    day.di_and_ed_ask()
+  })
+}
+
+test "a move that was held up is refused, though the leader is back where she was" with test_tabs {
+  play(() => {
+    site = new_site()
+    house = site.lay_out_house()
+    lena = site.leader("Lena", [site.saw], 1, at: house.porch)
+    tab = lena.client.open_tab("/")
+    tab.click("Move Lena")
+    choose(tab, "Roof")
+    tab.set_network(:offline)
+    tab.click("Move to Roof")
+    lena.move(house.yard)
+    lena.move(house.porch)
+    tab.set_network(:ok)
+    wait(20s)
+    expect tab.has_text(css("dialog"), "Lena has moved or checked out since.")
+    expect lena.post().area_id == house.porch
+
+    tab.click("Move to Roof")
+    expect lena.post().area_id == house.roof
+  })
+}
