@@ -117,6 +117,19 @@ main:has(.ticket.stop) .stop-alarm { display: none }
 .tools-down ul { display: grid; grid-template-columns: repeat(auto-fit, minmax(min(19em, 100%), 1fr)); gap: 0.5rem }
 .tools-down li { padding-inline: 0.75em; border-radius: var(--radius); background: var(--card); color: var(--foreground) }
 
+.closed-area {
+  display: flex;
+  align-items: center;
+  gap: 0.6em;
+  padding: 0.8em 1em 0.8em 2em;
+  border-radius: var(--radius);
+  background: repeating-linear-gradient(135deg, var(--stop) 0 10px, #fff 10px 20px) left / 1em 100% no-repeat, var(--hold);
+  color: var(--ink);
+}
+.closed-area strong { flex: 1; font-size: 1.3em; font-weight: 800; overflow-wrap: anywhere }
+.closed-area svg { flex: none; width: 1.5em; height: 1.5em }
+.open-areas strong { overflow-wrap: anywhere }
+
 /* What's the viewer's own */
 .ticket { padding: 1rem; border-radius: calc(var(--radius) * 2); background: var(--hold); color: var(--ink); overflow-wrap: anywhere }
 .ticket.go { background: var(--go); color: #fff }
@@ -142,7 +155,7 @@ main:has(.ticket.stop) .stop-alarm { display: none }
 @media (width < 60rem) {
   .board-column { display: contents }
   .ticket { order: -3 }
-  .tools-down { order: -2 }
+  .tools-down, .closed-area { order: -2 }
   .board:not(.coordinating) .tool-picker { order: -1 }
 }
 

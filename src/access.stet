@@ -9,7 +9,7 @@ import ./state { LogEntry, Pass, State }
 pub fn is_coordinator(user: User) -> Bool { user.role >= Role.coordinator.rank() }
 pub fn is_admin(user: User) -> Bool { user.role >= Role.admin.rank() }
 
-// The board asks these three too, so it offers only what the server would allow.
+// The board asks these four too, so it offers only what the server would allow.
 pub fn may_act_for(user: User, person_id: Str) -> Bool {
   person_id == user.id or is_coordinator(user)
 }
@@ -21,6 +21,14 @@ pub fn may_end(user: User, pass: Pass) -> Bool {
 // A leader needn't be checked in for this, since it's often the last thing they do before leaving.
 pub fn may_confirm(db: State, user: User, pass: Pass) -> Bool {
   may_act_for(user, pass.holder_id) or db.leaders.has(user.id)
+}
+
+pub fn may_close(db: State, user: User) -> Bool { is_coordinator(user) or db.shifts.has(user.id) }
+
+pub fn check_close(db: State, user: User) {
+  if not may_close(db, user) {
+    fail calls.forbidden("Only a leader who is checked in or a coordinator can close an area.")
+  }
 }
 
 pub fn check_shift(user: User, leader_id: Str) {

@@ -4,6 +4,7 @@ import server/scenarios { TestClient, anonymous }
 import server/two_worlds
 import ./account { joined, signed_in }
 import ./areas
+import ./closures
 import ./helpers { Worker, new_site }
 import ./leaders { Training }
 import ./main { play }
@@ -89,6 +90,7 @@ fn set_up_users(name: Str) -> Customer {
     staff_only: [
       "/_calls/people/*", "/_calls/day/*", "/_calls/site_log/*", "/_calls/tools/*",
       "/_calls/leaders/*", "/_calls/areas/*", "/_calls/sight/*",
+      "/_calls/closures/reopen", "/_calls/closures/preview_reopening",
     ],
     refused: [(signed_out, "/_calls/account/me"), (clerk, only_for_admins)],
     leavers: [(leaver, admin.new_call(Server.people.set_disabled(leaver_id, true)))],
@@ -99,10 +101,15 @@ fn set_up_users(name: Str) -> Customer {
 fn work_a_day(admin: TestClient, client: TestClient, name: Str) {
   worker = Worker { client, id: client.send(Server.account.me()).id }
   tool_id = admin.send(Server.tools.add(ToolDetails { name: "{name}'s saw" }))
-  area_ids = ["yard", "roof", "shed"].map(place => admin.send(Server.areas.add("{name}'s {place}")))
+
+  // These may be refused, since the test adds areas too, and a site can only have 20.
+  for place in ["yard", "roof"] { _ = admin.post_call(Server.areas.add("{name}'s {place}")) }
+
+  area_ids = admin.send(Server.areas.list()).map(area => copy area.id)
   admin.send(Server.leaders.add(Training { tool_ids: [tool_id], limit: 1 }, worker.id))
   worker.check_in(at: area_ids[0])
   worker.move(area_ids[1])
+  client.send(Server.closures.close(area_ids[1]))
   worker.check_out()
   worker.request(tool_id, at: area_ids[0])
 }

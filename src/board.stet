@@ -43,15 +43,22 @@ pub data Leader {
 }
 
 // What would become of a pass that was requested now.
-pub type Outlook = has_room | leaders_full | no_leader
+pub type Outlook = has_room | leaders_full | no_leader | area_closed
 
 pub data ToolInArea { area_id: Text, outlook: Outlook, waiting: Int }
 pub data Tool { key id: Text, name: Text, kind: ToolKind, by_area: List<ToolInArea> }
 
-pub data Area { key id: Text, name: Text }
+pub data Area { key id: Text, name: Text, is_closed: Bool, close_count: Int }
 
 // The passes are in the order requested, and the rest are by name.
-pub data Board { passes: List<Pass>, leaders: List<Leader>, tools: List<Tool>, areas: List<Area> }
+pub data Board {
+  passes: List<Pass>,
+  leaders: List<Leader>,
+  tools: List<Tool>,
+  areas: List<Area>,
+  may_close: Bool,
+  may_reopen: Bool,
+}
 
 export query current(user: User, db: State) -> Board {
   claim if succeeds { shows_every_pass(db, user, result.passes) }
@@ -62,7 +69,9 @@ export query current(user: User, db: State) -> Board {
     passes: db.passes.all().to_list().map(((number, pass)) => shown_pass(db, user, number, pass)),
     leaders: leaders.sorted_by(leader => unicode.name_key(leader.name)),
     tools: all_tools.map(tool => shown_tool(db, capacity, tool)),
-    areas: areas.by_name(db).map(area => Area { id: area.id, name: area.name }),
+    areas: areas.by_name(db).map(area => shown_area(db, area.id)),
+    may_close: access.may_close(db, user),
+    may_reopen: access.is_coordinator(user),
   }
 }
 
@@ -119,20 +128,26 @@ fn shown_leader(
   }
 }
 
+fn shown_area(db: State, id: Str) -> Area {
+  saved = db.areas.get(id) else panic("that's one of the site's areas")
+  Area { id, name: saved.name, is_closed: saved.is_closed, close_count: saved.close_count }
+}
+
 fn shown_tool(db: State, capacity: Capacity, tool: tools.Tool) -> Tool {
   waiting = db.passes.all()
     .values()
     .filter(pass => pass.tool_id == tool.id and pass.status is not :covered(_))
   by_area = db.areas.keys().map(area_id => ToolInArea {
     area_id,
-    outlook: outlook(capacity, Work { tool_id: tool.id, area_id }),
+    outlook: outlook(db, capacity, Work { tool_id: tool.id, area_id }),
     waiting: waiting.count(pass => pass.area_id == area_id),
   })
 
   Tool { id: tool.id, name: tool.details.name, kind: tool.details.kind, by_area }
 }
 
-fn outlook(capacity: Capacity, work: Work) -> Outlook {
+fn outlook(db: State, capacity: Capacity, work: Work) -> Outlook {
+  if not db.is_open(work.area_id) { return :area_closed }
   if not capacity.has_leader_for(work) { return :no_leader }
   if capacity.has_room_for(work) { :has_room } else { :leaders_full }
 }

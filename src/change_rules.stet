@@ -17,9 +17,15 @@ pub fn has_same_setup(before: State, after: State) -> Bool {
     and after.leaders.all_changes(before.leaders, (_, _, _) => false)
 }
 
-pub fn has_same_areas(before: State, after: State) -> Bool {
-  after.areas == before.areas
-    and after.sightlines.all_changes(before.sightlines, (_, _, _) => false)
+pub fn at_most_closes_areas(before: State, after: State, tx: Tx) -> Bool {
+  may_close = before.shifts.has(tx.user_id)
+  after.sightlines.all_changes(before.sightlines, (_, _, _) => false)
+    and after.areas.size == before.areas.size
+    and before.areas.all((id, was) => {
+      now = after.areas.get(id) else return false
+      now == was
+        or (may_close and now.name == was.name and now.is_closed and now.close_count > was.close_count)
+    })
 }
 
 pub fn touches_only_own_shift(before: State, after: State, tx: Tx) -> Bool {
@@ -117,11 +123,13 @@ pub fn moves_a_leader(before: State, after: State) -> Bool {
   not after.shifts.all_changes(before.shifts, (_, was, now) => was is none or now is none)
 }
 
-// Whether the change ends a shift or a pass, stops someone, or confirms that a tool is down.
+// Whether the change closes an area, ends a shift or a pass, stops someone, or confirms that a tool
+// is down.
 pub fn winds_work_down(before: State, after: State) -> Bool {
-  not (after.shifts.all_changes(before.shifts, (_, _, now) => now is not none)
-    and after.passes.all_changes(
-      before.passes,
-      (_, was, now) => was is none or now?.status is some(:covered(_)),
-    ))
+  after.areas.any((id, area) => area.close_count > (before.areas.get(id)?.close_count else 0))
+    or not (after.shifts.all_changes(before.shifts, (_, _, now) => now is not none)
+      and after.passes.all_changes(
+        before.passes,
+        (_, was, now) => was is none or now?.status is some(:covered(_)),
+      ))
 }

@@ -13,7 +13,7 @@ pub fn record(before: State, edit after: State, edit tx: Tx) {
 
   caused_by = after.names.get(tx.user_id) else "Time limit"
   happenings = renamings(before, after)
-    + sight_changes(before, after, tx.user_id)
+    + area_changes(before, after, tx.user_id)
     + leader_changes(before, after)
     + pass_changes(before, after)
   for happening in happenings {
@@ -42,8 +42,14 @@ fn renamings(before: State, after: State) -> List<Happening> {
 }
 
 // An entry about an area goes under the name of whoever made the change.
-fn sight_changes(before: State, after: State, person_id: Str) -> List<Happening> {
+fn area_changes(before: State, after: State, person_id: Str) -> List<Happening> {
   var found = List<Happening>()
+  for id, area in after.areas {
+    if area.is_closed == (before.areas.get(id)?.is_closed else false) { continue }
+    event: Event = if area.is_closed { :area_closed } else { :area_reopened }
+    found.push(Happening { person_id, event, detail: area.name })
+  }
+
   _ = after.sightlines.all_changes(before.sightlines, (key, was, now) => {
     if now is some(line) and line.is_clear != (was?.is_clear else false) {
       pair = [after.area_name(key.0), after.area_name(key.1)].sorted().join(" and ")

@@ -29,7 +29,7 @@ pub proof fn sight_goes_both_ways(site: State, one_id: Text, other_id: Text) {
 }
 
 pub spec fn is_in_view(site: State, from_id: Text, area_id: Text) -> Bool {
-  site.areas.has(area_id) and are_in_sight(site, from_id, area_id)
+  site.areas.get(area_id) is some(area) and not area.is_closed and are_in_sight(site, from_id, area_id)
 }
 
 pub spec fn may_watch(site: State, leader_id: Text, work: Work) -> Bool {
@@ -74,6 +74,17 @@ pub spec fn is_fair(site: State, plan: [Text?]) -> Bool {
       if is_safe(site, other) and makes_room_for(other, plan, place) { plan[place] is not none }
     }
   }
+}
+
+// The harm that areas are there to prevent, said without `may_watch`.
+pub proof fn nobody_works_unseen(site: State, place: Int, leader_id: Text) {
+  require is_safe(site, crews(site)) and 0 <= place < line(site).size
+  require line(site)[place].status == :covered(leader_id)
+  claim site.areas.get(line(site)[place].area_id)?.is_closed == false
+  claim site.shifts.row(leader_id) is some(shift)
+    and (shift.area_id == line(site)[place].area_id
+      or site.sightlines.row((shift.area_id, line(site)[place].area_id))?.is_clear == true
+      or site.sightlines.row((line(site)[place].area_id, shift.area_id))?.is_clear == true)
 }
 
 // Rule 5, apart from the index that gives each person one pass.

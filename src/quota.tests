@@ -2,6 +2,7 @@ import calls { Edit }
 import test_tabs { css }
 import server/scenarios { kill, move_clock, start, wait }
 import ./account
+import ./closures
 import ./helpers { Site, Worker, holder, new_site, volunteer }
 import ./leaders { Training }
 import ./main { play, play_after }
@@ -95,7 +96,7 @@ test "changes still count when the log is full, and so has stopped growing" {
   )
 }
 
-test "moves count, even those that stop someone, and then the leader is told to check out" {
+test "moves count, even those that stop someone, but a closing and a check-out never do" {
   set_time_limit(2m)
   play(() => {
     site = new_site()
@@ -111,6 +112,10 @@ test "moves count, even those that stop someone, and then the leader is told to 
     site.admin.send(Server.shifts.move(lena.id, lena.post(), house.yard))
     expect site.line() == "Ann with Lena"
     expect lena.move(house.roof) fails e and e.message.ends_with("Check out instead.")
+
+    // Nobody is working on the roof, so its closing stops nobody.
+    for _ in 0..2 { lena.client.send(Server.closures.close(house.roof)) }
+
     lena.check_out()
     expect site.line() == "Ann must stop"
   })

@@ -5,6 +5,7 @@ import ./account
 import ./account_mail
 import ./areas
 import ./board
+import ./closures
 import ./day
 import ./leaders
 import ./passes
@@ -28,6 +29,7 @@ pub fn add(edit router: backend.Router) {
   account.add_routes(edit router)
   areas.add_routes(edit router)
   board.add_routes(edit router)
+  closures.add_routes(edit router)
   day.add_routes(edit router)
   leaders.add_routes(edit router)
   passes.add_routes(edit router)

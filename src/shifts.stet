@@ -83,6 +83,7 @@ export mutation check_out(user: User, edit db: State, edit tx: Tx, id: Text) {
 export query preview_check_out(user: User, db: State, id: Text) -> List<Handover> {
   access.check_shift(user, id)
   var trial = copy db
+  // allow(lost-edit): This is only a preview.
   trial.shifts.remove(id)
   forecast.of(trial).handovers
 }
@@ -96,6 +97,7 @@ export query preview_areas(user: User, db: State, id: Text) -> Map<Text, Forecas
 
 fn forecast_from(db: State, id: Str, area_id: Str) -> Forecast {
   var trial = copy db
+  // allow(lost-edit): This is only a preview.
   trial.shifts.put(id, Shift { started: Moment.epoch(), area_id })  // No plan looks at the time.
   forecast.of(trial)
 }

@@ -31,6 +31,8 @@ table label(event: Event) -> Str {
   :stopped          => "Told to stop"
   :tool_down        => "Tool down"
   :ended            => "Pass ended"
+  :area_closed      => "Area closed"
+  :area_reopened    => "Area reopened"
   :sight_changed    => "Sight changed"
 }
 

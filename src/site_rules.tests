@@ -82,7 +82,7 @@ test "it won't start on a crew that's over its limit" {
 test "it won't start on a crew whose leader is away" {
   expect_no_start(
     [:covered("max")],
-    "a pass is only covered by a qualified leader who is checked in and in sight",
+    "a pass is only covered in an open area, by a qualified leader who is in sight",
   )
 }
 

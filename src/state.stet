@@ -31,7 +31,8 @@ pub data Tool { name: ToolName, kind: ToolKind }
 pub type AreaName = Text
   where not it.is_blank() and it.char_count() <= 40, "Name the area in up to 40 characters."
 
-pub data Area { name: AreaName }
+// `close_count` is how often anyone has pressed Close, even while it was closed.
+pub data Area { name: AreaName, is_closed: Bool = false, close_count: Int = 0 }
 
 pub const most_areas = 20
 
@@ -138,6 +139,8 @@ pub type Event =
   | ended
   | sight_changed
   | changed_area
+  | area_closed
+  | area_reopened
 
 // An entry has names as they were at the time, so it outlasts a renaming or a removal.
 pub data LogEntry { person: Text, event: Event, detail: Text, caused_by: Text }
@@ -181,11 +184,13 @@ pub fn State.sightline(self, one_id: Str, other_id: Str) -> Sightline {
   @sightlines.get(sightline_key(one_id, other_id)) else Sightline {}
 }
 
+pub fn State.is_open(self, area_id: Str) -> Bool { @areas.get(area_id)?.is_closed == false }
+
 // Whether a leader who stands in one area can cover passes in the other.
 pub fn State.is_in_view(self, from_id: Str, area_id: Str) -> Bool {
   claim result == promises.is_in_view(self, from_id, area_id)
 
-  @areas.has(area_id) and (from_id == area_id or @sightline(from_id, area_id).is_clear)
+  @is_open(area_id) and (from_id == area_id or @sightline(from_id, area_id).is_clear)
 }
 
 pub fn State.areas_in_view(self, from_id: Str) -> List<Text> {
@@ -272,8 +277,11 @@ pub State is saved_state.Stored {
     )
     proved require kept_setup
 
-    same_areas = change_rules.has_same_areas(before, after)
-    kept_areas = tx.keeps_rule("only a coordinator changes the areas", same_areas or is_coordinator)
+    only_closes = change_rules.at_most_closes_areas(before, after, tx)
+    kept_areas = tx.keeps_rule(
+      "only a coordinator changes the areas, but a checked-in leader may close one",
+      only_closes or is_coordinator,
+    )
     proved require kept_areas
 
     only_own_shift = change_rules.touches_only_own_shift(before, after, tx)
@@ -341,7 +349,7 @@ pub State is saved_state.Stored {
     proved require kept_limits
 
     kept_qualified = checks.keeps_rule(
-      "a pass is only covered by a qualified leader who is checked in and in sight",
+      "a pass is only covered in an open area, by a qualified leader who is in sight",
       site_rules.are_watchers_qualified(after),
     )
     proved require kept_qualified

@@ -67,18 +67,31 @@ test "only a coordinator changes the tools or the leaders" {
   expect broken_rule("lena", site => site.tools.remove("drill")) == rule
 }
 
+const rule_for_areas = "only a coordinator changes the areas, but a checked-in leader may close one"
+
+test "only a checked-in leader or a coordinator closes an area, and only a coordinator reopens it" {
+  closed = Area { name: "Roof", is_closed: true, close_count: 1 }
+  expect broken_rule(each("lena", "cora"), site => { site.areas["roof"] = closed }) is none
+  expect broken_rule(each("max", "ann"), site => { site.areas["roof"] = closed }) == rule_for_areas
+
+  var before = sample_site()
+  before.areas["roof"] = closed
+  var after = copy before
+  after.areas["roof"] = Area { ..closed, is_closed: false, close_count: each(1, 2) }
+  tx = saved_state.fake_tx("lena", Moment.epoch())
+  expect not change_rules.at_most_closes_areas(before, after, tx)
+}
+
 test "only a coordinator changes the areas" {
   id = each(first_area_id, "attic")
   expect broken_rule("cora", site => { site.areas[id] = Area { name: "Attic" } }) is none
-  expect broken_rule("lena", site => { site.areas[id] = Area { name: "Attic" } })
-    == "only a coordinator changes the areas"
+  expect broken_rule("lena", site => { site.areas[id] = Area { name: "Attic" } }) == rule_for_areas
 }
 
 test "only a coordinator changes what's in sight" {
   (key, clear) = (sightline_key(first_area_id, "attic"), Sightline { is_clear: true })
   expect broken_rule("cora", site => site.sightlines.put(key, clear)) is none
-  expect broken_rule("lena", site => site.sightlines.put(key, clear))
-    == "only a coordinator changes the areas"
+  expect broken_rule("lena", site => site.sightlines.put(key, clear)) == rule_for_areas
 }
 
 test "a site has no more than 20 areas" {
@@ -230,7 +243,7 @@ test "a pass is only covered by a qualified leader who is checked in" {
   expect not site_rules.are_watchers_qualified(site)
 }
 
-test "a pass is only covered from its own area, or one that's marked as in sight of it" {
+test "a pass is only covered if its area is open, from there or from one in sight of it" {
   var site = sample_site()
   site.areas["porch"] = Area { name: "Porch" }
   site.shifts.put("lena", Shift { ..new_shift, area_id: "roof" })
@@ -241,6 +254,8 @@ test "a pass is only covered from its own area, or one that's marked as in sight
   expect not site_rules.are_watchers_qualified(site)
   site.shifts.put("lena", Shift { ..new_shift, area_id: "porch" })
   expect site_rules.are_watchers_qualified(site)
+  site.areas[first_area_id] = Area { name: "Main site", is_closed: true }
+  expect not site_rules.are_watchers_qualified(site)
 }
 
 test "a pass isn't left paused when a leader in sight has room, though another area has none" {

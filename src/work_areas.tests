@@ -1,10 +1,15 @@
 // One day on a site with three areas, as its people see it. Each stage starts from the one before.
+import calls { Seen }
 import test_tabs { BrowserTab, css }
-import server/scenarios { becomes_true, wait }
+import server/scenarios { kill, start, wait }
+import ./areas
+import ./closures
 import ./helpers { House, Site, Worker, holder, new_site, volunteer }
 import ./leaders { Training }
 import ./main { play }
 import ./passes
+import ./sight
+import ./account
 
 with scenarios
 
@@ -92,6 +97,38 @@ fn Day.di_and_ed_ask(self) {
   expect @site.line() == "Ann with Lena, Bo with Mo, Di with Lena, Ed paused"
 }
 
+fn Day.roof_is_closed_and_reopened(self) {
+  expect @bo.client.send(Server.closures.close(@house.roof)) fails e and e.kind is :forbidden
+  expect @bo.client.open_tab("/").count(css(".open-areas")) == 0
+  tab = @mo.client.open_tab("/")
+  tab.click("Close Roof")
+  tab.click("Close now")
+  expect @site.line() == "Ann must stop, Bo with Mo, Di must stop, Ed with Lena"
+
+  kill()
+  start([])
+  tab.reload()
+  expect tab.texts(css(".closed-area")) == ["Roof is closed"] and not tab.is_visible("Reopen Roof")
+  expect @mo.client.send(Server.closures.reopen(@house.roof, 1)) fails e and e.kind is :forbidden
+
+  desk = @site.admin.open_tab("/")
+  desk.click("Reopen Roof")
+  expect handovers(desk) == ["Ed", "Has to stop"]
+  desk.click("Reopen now")
+  expect @site.line() == "Ann with Lena, Bo with Mo, Di with Lena, Ed must stop"
+  expect @site.log().filter(line => line.contains("/ Area "))
+    == ["Mo / Area closed / Roof", "Admin / Area reopened / Roof"]
+}
+
+fn Day.roof_goes_out_of_sight(self) {
+  @site.admin.send(Server.sight.mark_blocked(@house.porch, @house.roof))
+  expect @site.line() == "Ann must stop, Bo with Mo, Di must stop, Ed with Lena"
+  expect @ann.client.send(Server.account.me()).must_stop
+  roof = areas.Area { id: @house.roof, name: "Roof" }
+  expect @site.admin.send(Server.areas.remove(Seen.of(roof))) fails e and e.kind is :invalid
+  expect @site.admin.send(Server.areas.add(" yard ")) fails e and e.kind is :invalid
+}
+
 test "a leader watches only what they can see, all day" with test_tabs {
   set_time_limit(3m)
   play(() => {
@@ -99,6 +136,8 @@ test "a leader watches only what they can see, all day" with test_tabs {
     day.lena_moves_to_porch()
     day.mo_arrives()
     day.di_and_ed_ask()
+    day.roof_is_closed_and_reopened()
+    day.roof_goes_out_of_sight()
   })
 }
 

@@ -59,6 +59,7 @@ view AreaDialog(site: Board, leader: Leader, on.close) {
             on.click={@chosen_id = area.id}
           >
             <strong>{area.name}</strong>
+            if area.is_closed { <span class="badge danger">"Closed"</span> }
             if @forecasts?.get(area.id) is some(found) { <Counts forecast={found}/> }
           </button>
         }

@@ -1,6 +1,7 @@
 // The first screen, which everyone on the site shares.
 import ../../src/account { Me }
 import ../../src/board { Board, Pass }
+import ./closed_areas { ClosedAreas, OpenAreas }
 import ./crews { AwayLeaders, Crews }
 import ./desk { DeskButtons, FirstSteps }
 import ./layout { Shell }
@@ -24,6 +25,7 @@ view BoardScreen() at "/" in Shell {
   <div class="with-side board" class.coordinating={@me.is_coordinator}>
     <div class="board-column">
       <ToolsDown site={@site}/>
+      <ClosedAreas site={@site}/>
       <Totals site={@site}/>
       <Crews site={@site}/>
       <WaitingLine site={@site}/>
@@ -31,6 +33,7 @@ view BoardScreen() at "/" in Shell {
     <div class="board-column">
       <Mine site={@site} me={@me}/>
       <AwayLeaders site={@site}/>
+      <OpenAreas site={@site}/>
     </div>
   </div>
 }

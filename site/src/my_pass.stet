@@ -73,7 +73,9 @@ view Instruction(site: Board, pass: Pass) {
     }
     :must_stop => {
       <h2><Icon name={icons.octagon_alert}/>"Put your tool down"</h2>
-      <p>"No leader can watch you now. You keep your place in line."</p>
+      is_closed = site.areas.any(area => area.id == pass.area_id and area.is_closed)
+      reason = if is_closed { "This area is closed" } else { "No leader can watch you now" }
+      <p>"{reason}. You keep your place in line."</p>
     }
     :paused => {
       <h2><Icon name={icons.hourglass}/>"Please wait"</h2>
@@ -140,6 +142,7 @@ view ToolOutlook(tool: ToolInArea, is_only_area: Bool) {
   match tool.outlook {
     :has_room => <small class="status success">"Ready now"</small>
     :leaders_full => <small class="status warning">"Leaders full{@line}"</small>
+    :area_closed => <small class="status danger">"Area closed{@line}"</small>
     :no_leader if is_only_area => <small class="status">"No leader here{@line}"</small>
     :no_leader => <small class="status">"No leader in sight{@line}"</small>
   }

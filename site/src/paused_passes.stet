@@ -59,8 +59,9 @@ pub view WaitingLine(site: Board) {
 }
 
 pub fn why_paused(site: Board, pass: Pass) -> Text {
-  tool = site.tools.first_where(it => it.id == pass.tool_id)
-  match tool?.by_area.first_where(it => it.area_id == pass.area_id)?.outlook {
+  tool = site.tools.first_where(it => it.id == pass.tool_id) else panic("a pass's tool is listed")
+  match tool.by_area.first_where(it => it.area_id == pass.area_id)?.outlook {
+    some(:area_closed) => "This area is closed"
     some(:no_leader) if pass.area is none => "No leader here for this tool"
     some(:no_leader) => "No leader for this tool is in sight"
     else => "Its leaders are full"

@@ -2,6 +2,7 @@
 import icons { Icon }
 import ../../src/board { Board }
 import ./board_screen { Totals }
+import ./closed_areas { ClosedAreas }
 import ./connection { ConnectionWarning }
 import ./crews { Crews }
 import ./layout { Layout }
@@ -21,6 +22,7 @@ view WallScreen() at "/wall" in Layout {
     </header>
     <ConnectionWarning/>
     <ToolsDown site={@site}/>
+    <ClosedAreas site={@site}/>
     <div class="with-side">
       <Crews site={@site}/>
       <WaitingLine site={@site}/>
@@ -36,5 +38,6 @@ fn for_onlookers(take site: Board) -> Board {
 
   for edit leader in site.leaders { leader.may_check_in_or_out = false }
 
+  site.may_reopen = false
   site
 }
