@@ -3,11 +3,12 @@
 
 pub type Status = watched_by(Text) | must_stop | paused
 
-// People and tools are known by name, and times are whole hours since the start.
+// People, tools and areas are known by name, and times are whole hours since the start.
 pub data Pass {
   number: Int,
   holder: Text,
   tool: Text,
+  area: Text,
   hour: Int,
   status: Status = :paused,
   last_watched: Int? = none,
@@ -16,9 +17,17 @@ pub data Pass {
 
 pub data Leader { tools: List<Text>, limit: Int }
 
+pub data Job { tool: Text, area: Text }
+
+pub fn Pass.job(self) -> Job { Job { tool: @tool, area: @area } }
+
 pub data Model {
+  areas: List<Text>,
+  closed: Set<Text> = Set(),
+  in_sight: Set<(Text, Text)> = Set(),  // Has each pair both ways round.
   leaders: Map<Text, Leader> = Map(),
   shifts: Map<Text, Int> = Map(),  // When each began.
+  stands: Map<Text, Text> = Map(),  // Where each leader last checked in or moved to.
   have_checked_out: Set<Text> = Set(),
   passes: List<Pass> = [],
   alarms: Map<Text, Int> = Map(),  // The number of the pass that was ended.
@@ -29,10 +38,16 @@ pub data Model {
 pub const coordinator = "Cora"
 
 pub type Step =
-  | check_in(Text)
-  | late_check_in(Text)  // It was sent before their last check-out.
+  | check_in(name: Text, area: Text)
+  | late_check_in(name: Text, area: Text)  // It was sent before their last check-out.
+  | move(name: Text, area: Text)
+  | late_move(name: Text, area: Text)  // It was sent before their last move or check-out.
+  | close(Text)
+  | reopen(Text)
+  | late_reopen(Text)  // It was sent before the last press of Close.
+  | mark_sight(one: Text, other: Text, is_clear: Bool)
   | check_out(Text)
-  | request(holder: Text, tool: Text)
+  | request(holder: Text, job: Job)
   | end(Pass)
   | confirm(Pass)  // The pass as it was seen, which may have been at an earlier stop.
   | dismiss(holder: Text, number: Int)
@@ -45,9 +60,14 @@ pub type Step =
 pub fn Model.allows(self, actor: Str, step: Step) -> Bool {
   is_coordinator = actor == coordinator
   match step {
-    :check_in(name) =>
+    :check_in(name, area) if @shifts.has(name) and @stands[name] != area => false
+    :check_in(name, _) =>
       (is_coordinator or actor == name) and @leaders.has(name) and not @has_pass(name)
-    :late_check_in(name) => @allows(actor, :check_in(name)) and @shifts.has(name)
+    :late_check_in(name, area) => @allows(actor, :check_in(name, area)) and @shifts.has(name)
+    :move(name, _) => (is_coordinator or actor == name) and @shifts.has(name)
+    :late_move(_, _) | :late_reopen(_) => false
+    :close(_) => is_coordinator or @shifts.has(actor)
+    :reopen(_) | :mark_sight(_, _, _) => is_coordinator
     :check_out(name) => is_coordinator or actor == name
     :request(name, _) =>
       (is_coordinator or actor == name) and not @shifts.has(name) and not @has_pass(name)
@@ -84,12 +104,23 @@ pub fn Model.apply(edit self, actor: Str, step: Step) {
 
 fn Model.change_board(edit self, step: Step) {
   match step {
-    :check_in(name) => if not @shifts.has(name) { @shifts[name] = @hour }
-    :late_check_in(_) | :dismiss(_, _) => {}
+    :check_in(name, area) => {
+      if not @shifts.has(name) { @shifts[name] = @hour }
+      @stands[name] = area
+    }
+    :move(name, area) => @stands[name] = area
+    :close(area) => _ = @closed.add(area)
+    :reopen(area) => _ = @closed.swap_remove(area)
+    :mark_sight(one, other, is_clear) => {
+      for pair in [(one, other), (other, one)] {
+        if is_clear { _ = @in_sight.add(pair) } else { _ = @in_sight.swap_remove(pair) }
+      }
+    }
+    :late_check_in(_, _) | :late_move(_, _) | :late_reopen(_) | :dismiss(_, _) => {}
     :check_out(name) => if @shifts.swap_remove(name) is not none { _ = @have_checked_out.add(name) }
-    :request(holder, tool) => {
+    :request(holder, Job { tool, area }) => {
       @last_number += 1
-      @passes.push(Pass { number: @last_number, holder, tool, hour: @hour })
+      @passes.push(Pass { number: @last_number, holder, tool, area, hour: @hour })
     }
     :end(ended) => @passes.retain(pass => pass != ended)
     :confirm(confirmed) => {
@@ -128,12 +159,12 @@ pub fn Model.end_forgotten_passes(edit self) {
 // Several reshuffles may be as good as each other. So this takes the one that the server chose, as
 // each pass's leader, and expects it to keep the rules.
 pub fn Model.reshuffle_as(edit self, watchers: [Text?]) {
-  var covered = List<Text>()
+  var covered = List<Job>()
   for place, pass in @passes {
-    expect (watchers[place] is not none) == @can_cover(covered + [copy pass.tool])
+    expect (watchers[place] is not none) == @can_cover(covered + [pass.job()])
     name = watchers[place] else continue
-    covered.push(pass.tool)
-    expect @shifts.has(name) and @leaders[name].tools.has(pass.tool)
+    covered.push(pass.job())
+    expect @may_watch(name, pass.job())
     expect watchers.count(watcher => watcher == name) <= @leaders[name].limit
   }
 
@@ -156,18 +187,29 @@ pub fn Model.reshuffle_as(edit self, watchers: [Text?]) {
   }
 }
 
-// By Hall's theorem, some passes can all be covered just if no set of tools has more of them than
-// there are places with its leaders.
-pub fn Model.can_cover(self, wanted: [Text]) -> Bool {
-  var tool_sets: List<List<Text>> = [[]]
-  for tool in Set.of(wanted) { tool_sets += tool_sets.map(set => set + [copy tool]) }
+pub fn Model.may_watch(self, name: Str, job: Job) -> Bool {
+  @shifts.has(name)
+    and @leaders[name].tools.has(job.tool)
+    and not @closed.has(job.area)
+    and (@stands[name] == job.area or @in_sight.has((@stands[name], job.area)))
+}
 
-  present = @shifts.keys().map(name => copy @leaders[name])
-  tool_sets.all(set => {
-    places =
-      present.sum(leader => if leader.tools.any(tool => set.has(tool)) { leader.limit } else { 0 })
-    wanted.count(tool => set.has(tool)) <= places
-  })
+// By Hall's theorem, some passes can all be covered just if every group of leaders has enough places
+// for those that nobody else may watch. Each leader is one bit of a group.
+pub fn Model.can_cover(self, wanted: [Job]) -> Bool {
+  present = @shifts.keys()
+  bits = List.filled_by(present.size, at => (1 << at, copy present[at]))
+  able = wanted.map(job => bits.sum(((bit, name)) => if @may_watch(name, job) { bit } else { 0 }))
+  for group in 0..(1 << present.size) {
+    places = bits.sum(((bit, name)) => if (group & bit) != 0 { @leaders[name].limit } else { 0 })
+    if able.count(leaders => (leaders | group) == group) > places { return false }
+  }
+
+  true
+}
+
+pub fn Model.jobs_in_use(self) -> List<Job> {
+  @passes.filter(pass => pass.status is :watched_by(_)).map(pass => pass.job())
 }
 
 fn Pass.moves_to(self, name: Str) -> Int {
@@ -183,7 +225,7 @@ fn Model.fewest_moves(self, watchers: [Text?]) -> Int? {
     if watchers[place] is none { continue }
     for room, moves_so_far in replace(edit fewest, Map()) {
       for at, name in present {
-        if room[at] == 0 or not @leaders[name].tools.has(pass.tool) { continue }
+        if room[at] == 0 or not @may_watch(name, pass.job()) { continue }
         var left = copy room
         left[at] -= 1
         moves = moves_so_far + pass.moves_to(name)
@@ -201,15 +243,33 @@ pub data Line { person: Text, event: Text, detail: Text = "" }
 
 pub Line is Ordered
 
-pub fn Model.log_since(self, before: Model) -> List<Line> {
+pub fn Model.log_since(self, before: Model, actor: Str) -> List<Line> {
   var lines = List<Line>()
+  for area in @areas {
+    if @closed.has(area) != before.closed.has(area) {
+      event = if @closed.has(area) { "Area closed" } else { "Area reopened" }
+      lines.push(Line { person: actor, event, detail: area })
+    }
+
+    for other in @areas {
+      is_clear = @in_sight.has((area, other))
+      if area < other and is_clear != before.in_sight.has((area, other)) {
+        detail = "{area} and {other}: {if is_clear { "in" } else { "out of" }} sight"
+        lines.push(Line { person: actor, event: "Sight changed", detail })
+      }
+    }
+  }
+
   for person in Set.of(before.leaders.keys() + @leaders.keys()) {
     if @shifts.has(person) != before.shifts.has(person) {
       lines.push(Line {
         person,
         event: if @shifts.has(person) { "Checked in" } else { "Checked out" },
-        detail: "Main site",
+        detail: @stands[person],
       })
+    } else if @stands.get(person) != before.stands.get(person) {
+      detail = "{before.stands[person]} to {@stands[person]}"
+      lines.push(Line { person, event: "Changed area", detail })
     }
 
     if @leaders.get(person) != before.leaders.get(person) {
@@ -226,7 +286,7 @@ pub fn Model.log_since(self, before: Model) -> List<Line> {
     was = before.passes.first_where(pass => pass.number == number)
     now = @passes.first_where(pass => pass.number == number)
     pass = now else was else continue
-    detail = "Main site: {pass.tool} #{number}"
+    detail = "{pass.area}: {pass.tool} #{number}"
     if was is none {
       lines.push(Line { person: pass.holder, event: "Requested", detail })
     }

@@ -112,9 +112,7 @@ pub fn plan(site: State) -> List<Text?> {
 
 fn leaders_present(site: State) -> List<Text> {
   claim are_distinct(result)
-  claim every id: Text {
-    result.has(id) == (site.shifts.row(id) is not none)
-  }
+  claim every id: Text { result.has(id) == (site.shifts.row(id) is not none) }
 
   site.shifts.all().keys()
 }

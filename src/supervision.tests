@@ -3,17 +3,20 @@ import calls { Edit, Seen }
 import random { Rng }
 import server/scenarios { TestClient, move_clock, wait }
 import ./account { signed_in }
+import ./areas
 import ./board { Board }
+import ./closures
 import ./day
-import ./forecast { Handover }
+import ./forecast { Forecast, Handover }
 import ./helpers { volunteer }
 import ./leaders { Training }
 import ./main { play }
 import ./passes
 import ./people { invited }
 import ./shifts
+import ./sight
 import ./site_log
-import ./site_model { Line, Model, Status, Step, coordinator }
+import ./site_model { Line, Model, Status, Step, Job, coordinator }
 import ./tools
 
 // Any of these may hold a pass, and the first five may be made leaders.
@@ -26,20 +29,25 @@ fn is_walk_in(name: Str) -> Bool { name.starts_with("W") }
 
 // ## The server's side
 
-// People and tools are by name.
+// People, tools and areas are by name.
 data Site {
   clients: Map<Text, TestClient>,
   ids: Map<Text, Text> = Map(),
   tool_ids: Map<Text, Text>,
+  area_ids: Map<Text, Text>,
+  posts: Map<Text, List<shifts.Post>> = Map(),   // Each that the board has shown for a leader.
   check_outs: Map<Text, List<Moment?>> = Map(),  // Each `last_check_out` that the board has shown.
   stop_times: Map<(Int, Int), Moment?> = Map(),  // By a pass's number and its count of stops.
 }
 
-fn open_site() -> Site {
+fn open_site(more_areas: [areas.AreaName]) -> Site {
   (desk, _) = invited(coordinator, :coordinator)
   desk.send(Server.tools.add_usual())
   tool_ids = Map.of(desk.send(Server.tools.list()), tool => (Text(tool.details.name), copy tool.id))
-  var site = Site { clients: Map(), tool_ids }
+  for name in more_areas { _ = desk.send(Server.areas.add(name)) }
+
+  area_ids = Map.of(desk.send(Server.areas.list()), area => (Text(area.name), copy area.id))
+  var site = Site { clients: Map(), tool_ids, area_ids }
   site.clients[coordinator] = desk
   for name in cast { site.admit(name) }
 
@@ -65,13 +73,31 @@ fn Site.admit(edit self, name: Str) {
 fn Site.send(self, actor: Str, step: Step) {
   client = @clients[actor]
   match step {
-    :check_in(name) | :late_check_in(name) => {
+    :check_in(name, area) | :late_check_in(name, area) => {
       shown = (@check_outs.get(name) else [none]).reversed()
-      age = if step is :late_check_in(_) { 1 } else { 0 }
-      client.send(Server.shifts.check_in(@ids[name], shown[age]))
+      age = if step is :late_check_in(_, _) { 1 } else { 0 }
+      client.send(Server.shifts.check_in(@ids[name], shown[age], @area_ids[area]))
+    }
+    :move(name, area) | :late_move(name, area) => {
+      age = if step is :late_move(_, _) { 1 } else { 0 }
+      client.send(Server.shifts.move(@ids[name], @posts[name].reversed()[age], @area_ids[area]))
+    }
+    :close(area) => client.send(Server.closures.close(@area_ids[area]))
+    :reopen(area) | :late_reopen(area) => {
+      shown = client.send(Server.board.current()).areas.filter(it => it.name == area)[0]
+      age = if step is :late_reopen(_) { 1 } else { 0 }
+      client.send(Server.closures.reopen(shown.id, shown.close_count - age))
+    }
+    :mark_sight(one, other, false) =>
+      client.send(Server.sight.mark_blocked(@area_ids[one], @area_ids[other]))
+    :mark_sight(one, other, true) => {
+      lines = @desk().send(Server.sight.list())
+      line = lines.filter(it => it.from.name == one and it.to.name == other)[0]
+      client.send(Server.sight.mark_clear(line.from.id, line.to.id, line.times_blocked))
     }
     :check_out(name) => client.send(Server.shifts.check_out(@ids[name]))
-    :request(name, tool) => _ = client.send(Server.passes.request(@ids[name], @tool_ids[tool]))
+    :request(name, Job { tool, area }) =>
+      _ = client.send(Server.passes.request(@ids[name], @tool_ids[tool], @area_ids[area]))
     :end(pass) => client.send(Server.passes.end(pass.number))
     :confirm(pass) => {
       last_stopped = @stop_times[(pass.number, pass.stop_count)]
@@ -125,6 +151,9 @@ fn Site.note_times(edit self, model: Model, shown: Board) {
   for leader in shown.leaders {
     edit times = @check_outs.get_or_insert(leader.name, [none])
     if times[times.size - 1] != leader.last_check_out { times.push(leader.last_check_out) }
+    post = leader.post else continue
+    edit posts = @posts.get_or_insert(leader.name, [])
+    if posts.last() != post { posts.push(post) }
   }
 }
 
@@ -159,16 +188,33 @@ fn random_training(tools: [Text], edit dice: Rng) -> site_model.Leader {
 }
 
 // Those that can only be covered by moving someone, which a random request seldom asks for.
-fn tight_tools(model: Model, tools: [Text]) -> List<Text> {
-  in_use = model.passes.filter(pass => pass.status is :watched_by(_)).map(pass => copy pass.tool)
+fn tight_jobs(model: Model, all_jobs: [Job]) -> List<Job> {
   with_room = model.shifts.keys().filter(name => {
     model.passes.count(pass => pass.status == :watched_by(name)) < model.leaders[name].limit
   })
 
-  tools.filter(tool => {
-    not with_room.any(name => model.leaders[name].tools.has(tool))
-      and model.can_cover(in_use + [copy tool])
+  all_jobs.filter(job => {
+    not with_room.any(name => model.may_watch(name, job))
+      and model.can_cover(model.jobs_in_use() + [copy job])
   })
+}
+
+// Areas are mostly open and in sight of each other, so that there's work to be stopped.
+fn random_area_step(site: Site, model: Model, edit dice: Rng) -> Step {
+  area = pick(model.areas, edit dice)
+  others = model.areas.filter(other => other != area)
+  closed = model.areas.filter(it => model.closed.has(it))
+  leader = pick(model.shifts.keys() + [pick(cast[..5], edit dice)], edit dice)
+  post_count = site.posts.get(leader)?.size else 0
+  match dice.below(20) {
+    0 if post_count > 1 => :late_move(leader, area)
+    0..=7 if post_count > 0 => :move(leader, area)
+    8..=9 => :close(area)
+    10 => :late_reopen(pick(closed + [copy area], edit dice))
+    11..=15 if not closed.is_empty() => :reopen(pick(closed, edit dice))
+    _ if not others.is_empty() => :mark_sight(area, pick(others, edit dice), dice.below(3) > 0)
+    else => :reopen(area)
+  }
 }
 
 fn random_step(model: Model, tools: [Text], edit dice: Rng) -> Step {
@@ -181,12 +227,13 @@ fn random_step(model: Model, tools: [Text], edit dice: Rng) -> Step {
 
   busy_leader = pick(watchers + [copy leader], edit dice)
   stopped = model.passes.filter(pass => pass.status is :must_stop)
-  tight = tight_tools(model, tools)
+  all_jobs = tools.flat_map(tool => model.areas.map(area => Job { tool, area }))
+  (tight, job) = (tight_jobs(model, all_jobs), pick(all_jobs, edit dice))
   alarmed = model.alarms.keys().filter(name => not is_walk_in(name))
   match dice.below(100) {
     0..=29 if not model.leaders.has(leader) => :train(leader, random_training(tools, edit dice))
-    0..=4 if model.have_checked_out.has(leader) => :late_check_in(leader)
-    0..=29 => :check_in(leader)
+    0..=4 if model.have_checked_out.has(leader) => :late_check_in(leader, job.area)
+    0..=29 => :check_in(leader, job.area)
     30..=35 => :check_out(busy_leader)
     36..=41 => :train(busy_leader, random_training(tools, edit dice))
     42..=45 if model.leaders.has(busy_leader) => :remove_leader(busy_leader)
@@ -197,7 +244,7 @@ fn random_step(model: Model, tools: [Text], edit dice: Rng) -> Step {
     60..=65 if not stopped.is_empty() => :confirm(pick(stopped, edit dice))
     66..=69 => :let_hours_pass(1 + dice.below(8))
     70 => :close_day
-    71..=72 => :request(leader, pick(tools, edit dice))
+    71..=72 => :request(leader, job)
     73..=76 if not stopped.is_empty() => {
       pass = pick(stopped, edit dice)
       :confirm(site_model.Pass { ..pass, stop_count: dice.below(pass.stop_count) })
@@ -207,7 +254,7 @@ fn random_step(model: Model, tools: [Text], edit dice: Rng) -> Step {
       name = pick(alarmed, edit dice)
       :dismiss(name, model.alarms[name])
     }
-    else => :request(pick(cast[5..], edit dice), pick(tools, edit dice))
+    else => :request(pick(cast[5..], edit dice), job)
   }
 }
 
@@ -215,11 +262,9 @@ fn random_step(model: Model, tools: [Text], edit dice: Rng) -> Step {
 fn random_actor(step: Step, edit dice: Rng) -> Text {
   if step is :dismiss(name, _) { return name }
   concerned: List<Text> = match step {
-    :check_in(name) | :late_check_in(name) | :check_out(name) | :request(name, _) => [
-      name,
-      name,
-      name,
-    ]
+    :check_in(name, _) | :late_check_in(name, _) | :check_out(name) => [name, name, name]
+    :move(name, _) | :late_move(name, _) | :request(name, _) => [name, name, name]
+    :close(_) => List.filled_by(3, _ => pick(cast[..5], edit dice))
     :end(pass) if pass.status is :watched_by(name) => [pass.holder, name, name]
     :end(pass) | :confirm(pass) => [pass.holder, pass.holder, pick(cast[..5], edit dice)]
     else => [coordinator, coordinator, coordinator]
@@ -232,6 +277,10 @@ fn random_actor(step: Step, edit dice: Rng) -> Text {
 // ## Comparing
 
 fn expect_same(model: Model, shown: Board) {
+  area_names = Map.of(shown.areas, area => (copy area.id, copy area.name))
+  expect shown.areas.all(area => area.is_closed == model.closed.has(area.name))
+  expect shown.passes.map(pass => copy area_names[pass.area_id])
+    == model.passes.map(pass => copy pass.area)
   expect shown.passes.map(
     pass => (pass.number, copy pass.holder, copy pass.tool, status_on(shown, pass))
   ) == model.passes.map(pass => (pass.number, copy pass.holder, copy pass.tool, copy pass.status))
@@ -240,12 +289,24 @@ fn expect_same(model: Model, shown: Board) {
     expect model.leaders.get(leader.name)
       == site_model.Leader { tools: leader.tools, limit: leader.limit }
     expect leader.is_checked_in == model.shifts.has(leader.name)
+    if leader.post is some(post) { expect area_names[post.area_id] == model.stands[leader.name] }
   }
 
-  in_use = model.passes.filter(pass => pass.status is :watched_by(_)).map(pass => copy pass.tool)
   for tool in shown.tools {
-    expect (tool.by_area[0].outlook is :has_room) == model.can_cover(in_use + [copy tool.name])
+    expect tool.by_area.size == model.areas.size
+    for here in tool.by_area {
+      job = Job { tool: tool.name, area: area_names[here.area_id] }
+      expect here.outlook == outlook(model, job)
+      expect here.waiting
+        == model.passes.count(pass => pass.job() == job and pass.status is not :watched_by(_))
+    }
   }
+}
+
+fn outlook(model: Model, job: Job) -> board.Outlook {
+  if model.closed.has(job.area) { return :area_closed }
+  if not model.shifts.keys().any(name => model.may_watch(name, job)) { return :no_leader }
+  if model.can_cover(model.jobs_in_use() + [copy job]) { :has_room } else { :leaders_full }
 }
 
 // To save time, this only asks those who had an alarm, or whose pass has changed.
@@ -257,13 +318,37 @@ fn expect_same_alarms(site: Site, before: Model, model: Model) {
   }
 }
 
-// Those who have been stopped or moved, as a check-out's preview would list them.
+// Those who have been stopped or moved, as a preview would list them.
 fn handovers(before: Model, after: Model) -> List<Handover> {
   before.passes.filter_map(was => {
     now = try after.passes.first_where(pass => pass.number == was.number)
     if was.status is not :watched_by(_) or was.status == now.status { return none }
     next_leader = if now.status is :watched_by(name) { some(copy name) } else { none }
-    some(Handover { number: now.number, holder: now.holder, tool: now.tool, area: none, next_leader })
+    area = if after.areas.size > 1 { some(copy now.area) } else { none }
+    some(Handover { number: now.number, holder: now.holder, tool: now.tool, area, next_leader })
+  })
+}
+
+// What whoever takes the step is shown first. Only the choice of an area says how many would start.
+fn Site.preview(self, actor: Str, step: Step) -> Forecast? {
+  client = @clients[actor]
+  match step {
+    :check_in(name, area) | :move(name, area) =>
+      copy client.send(Server.shifts.preview_areas(@ids[name]))[@area_ids[area]]
+    :check_out(name) => Forecast {
+      handovers: client.send(Server.shifts.preview_check_out(@ids[name])),
+    }
+    :reopen(area) => Forecast {
+      handovers: client.send(Server.closures.preview_reopening(@area_ids[area])),
+    }
+    else => none
+  }
+}
+
+fn start_count(before: Model, after: Model) -> Int {
+  before.passes.count(was => {
+    was.status is not :watched_by(_)
+      and after.passes.any(now => now.number == was.number and now.status is :watched_by(_))
   })
 }
 
@@ -272,11 +357,7 @@ fn take_step(edit site: Site, edit model: Model, actor: Str, step: Step) -> List
   wait(1s)  // So that the log's times tell one step from the next.
   (before, start) = (copy model, Clock.now() - 500ms)
   is_allowed = model.allows(actor, step)
-  var foretold = List<Handover>()
-  if is_allowed and step is :check_out(name) {
-    foretold = site.clients[actor].send(Server.shifts.preview_check_out(site.ids[name]))
-  }
-
+  foretold = if is_allowed { site.preview(actor, step) } else { none }
   expect site.accepts(actor, step) == is_allowed
   if is_allowed { model.apply(actor, step) }
   if is_allowed and step is :remove_person(name) { site.admit(name) }
@@ -288,14 +369,26 @@ fn take_step(edit site: Site, edit model: Model, actor: Str, step: Step) -> List
   expect_same(model, shown)
   expect_same_alarms(site, before, model)
   site.note_times(model, shown)
-  if step is :check_out(_) { expect handovers(before, model) == foretold }
-  if step is :request(_, _) | :end(_) | :confirm(_) | :check_in(_) {
+  if foretold is some(forecast) {
+    expect forecast.handovers == handovers(before, model)
+    if step is :check_in(_, _) | :move(_, _) {
+      expect forecast.start_count == start_count(before, model)
+    }
+  }
+
+  if step is :close(area) {
+    expect handovers(before, model)
+      .all(it => it.next_leader is not none or (it.area else area) == area)
+  }
+
+  if step is :request(_, _) | :end(_) | :confirm(_) | :check_in(_, _) {
     expect handovers(before, model).all(handover => handover.next_leader is not none)
   }
 
   entries = site.desk().send(Server.site_log.for_day(start, start + 24h)).entries
   lines = entries.map(it => Line { person: it.person, event: it.event, detail: it.detail })
-  expect lines.sorted() == (reshuffled.log_since(before) + model.log_since(reshuffled)).sorted()
+  expect lines.sorted()
+    == (reshuffled.log_since(before, actor) + model.log_since(reshuffled, actor)).sorted()
   cause = if step is :let_hours_pass(_) { "Time limit" } else { actor }
   expect entries.all(entry => entry.caused_by == cause)
   lines
@@ -314,26 +407,46 @@ type Sighting =
   | late_confirmation
   | late_check_in
   | day_closed
+  | stop_by_closing
+  | late_move
+  | late_reopening
+  | stop_by_move
+  | handover_by_move
+  | stop_by_reopening
+  | stop_by_lost_sight
+  | stop_by_gained_sight
+
+const only_with_several_areas: List<Sighting> = [
+  :stop_by_move, :handover_by_move, :stop_by_reopening, :stop_by_lost_sight, :stop_by_gained_sight,
+]
 
 table sighting(step: Step, event: Str) -> Sighting? {
-  :check_out(_)      | "Told to stop" => :stop_by_check_out
-  :train(_, _)       | "Told to stop" => :stop_by_new_training
-  :remove_leader(_)  | "Told to stop" => :stop_by_removed_leader
-  :remove_person(_)  | "Told to stop" => :stop_by_removed_person
-  :let_hours_pass(_) | "Told to stop" => :stop_by_time_limit
-  :let_hours_pass(_) | "Pass ended"   => :pass_ended_by_time_limit
-  :request(_, _)     | "Moved"        => :move_to_make_room
-  :confirm(_)        | "Tool down"    => :tool_down
-  :close_day         | "Pass ended"   => :day_closed
-  _                  | _              => none
+  :check_out(_)            | "Told to stop" => :stop_by_check_out
+  :train(_, _)             | "Told to stop" => :stop_by_new_training
+  :remove_leader(_)        | "Told to stop" => :stop_by_removed_leader
+  :remove_person(_)        | "Told to stop" => :stop_by_removed_person
+  :let_hours_pass(_)       | "Told to stop" => :stop_by_time_limit
+  :let_hours_pass(_)       | "Pass ended"   => :pass_ended_by_time_limit
+  :request(_, _)           | "Moved"        => :move_to_make_room
+  :confirm(_)              | "Tool down"    => :tool_down
+  :close_day               | "Pass ended"   => :day_closed
+  :close(_)                | "Told to stop" => :stop_by_closing
+  :move(_, _)              | "Told to stop" => :stop_by_move
+  :move(_, _)              | "Moved"        => :handover_by_move
+  :reopen(_)               | "Told to stop" => :stop_by_reopening
+  :mark_sight(_, _, false) | "Told to stop" => :stop_by_lost_sight
+  :mark_sight(_, _, true)  | "Told to stop" => :stop_by_gained_sight
+  _                        | _              => none
 }
 
 // These are refused, so they leave nothing in the log.
 fn late_arrival(model: Model, step: Step) -> Sighting? {
   match step {
     :confirm(pass) if model.has_stopped_since(pass) and pass.stop_count > 0 => :late_confirmation
-    :late_check_in(name) if model.allows(name, :check_in(name)) and not model.shifts.has(name) =>
-      :late_check_in
+    :late_check_in(name, area)
+      if model.allows(name, :check_in(name, area)) and not model.shifts.has(name) => :late_check_in
+    :late_move(name, _) if model.shifts.has(name) => :late_move
+    :late_reopen(area) if model.closed.has(area) => :late_reopening
     else => none
   }
 }
@@ -341,12 +454,20 @@ fn late_arrival(model: Model, step: Step) -> Sighting? {
 test "all day the board and the log agree with the model" with scenarios {
   set_time_limit(5m)
   seed: u64 = each(1, 2, 3, 4)
+  more_areas: List<areas.AreaName> = each([], ["Porch", "Roof"])
   play(() => {
-    var dice = random.new(seed), site = open_site(), model = Model {}
-    var unseen = Set.of(Sighting.all)
-    for count in 0..2000 {
-      if count >= 400 and unseen.size == 0 { break }
-      step = random_step(model, site.tool_ids.keys(), edit dice)
+    var dice = random.new(seed), site = open_site(more_areas)
+    var model = Model { areas: site.area_ids.keys() }
+    var unseen =
+      Set.of(Sighting.all.filter(it => model.areas.size > 1 or not only_with_several_areas.has(it)))
+    for count in 0..3000 {
+      if count >= 500 and unseen.size == 0 { break }
+      step = if dice.below(5) == 0 {
+        random_area_step(site, model, edit dice)
+      } else {
+        random_step(model, site.tool_ids.keys(), edit dice)
+      }
+
       if late_arrival(model, step) is some(seen) { _ = unseen.swap_remove(seen) }
       for line in take_step(edit site, edit model, random_actor(step, edit dice), step) {
         if sighting(step, line.event) is some(seen) { _ = unseen.swap_remove(seen) }
