@@ -159,13 +159,46 @@ main:has(.ticket.stop) .stop-alarm { display: none }
   .board:not(.coordinating) .tool-picker { order: -1 }
 }
 
-/* The wall display grows with its screen, so that it can be read from across a room. */
-.wall { display: grid; gap: 1em; padding: 1.25em; font-size: max(1rem, 1.1vw) }
-.wall > header { display: flex; flex-wrap: wrap; align-items: center; justify-content: space-between; gap: 1em }
-.wall h1 { margin: 0; font-size: 1.8em }
+/* The wall display grows with its screen, so that it can be read from across a site. A name is
+   just over 32 pixels on one that's 1920 wide, and a person needs only the height of their name. */
+.wall { --name-size: max(1.25rem, 1.7vw); display: flex; flex-direction: column; gap: 0.4em; min-height: 100dvh; padding: 0.5em 0.75em; font-size: max(1rem, 1.1vw); line-height: 1.15 }
+.wall > * { margin: 0 }
+.wall > header { display: flex; flex-wrap: wrap; align-items: center; justify-content: space-between; gap: 0.5em 1em }
+.wall h1 { margin: 0; font-size: 1.5em }
 .wall h1 a { text-decoration: none }
-.wall .with-side h2 { font-size: 1.2em }
-.wall small, .wall .badge { font-size: 0.85em }
-.wall .totals { flex: 0 1 36em }
-.wall .tools-down { padding: 1.75em 1em 1em }
-@media (min-width: 60rem) { .wall .with-side { grid-template-columns: minmax(0, 1fr) 26em } }
+.wall :is(h2, h3, strong) { margin: 0; font-size: var(--name-size); font-weight: 700; line-height: 1.15; overflow-wrap: anywhere }
+.wall .totals { flex: 0 1 44em; padding-block: 0.25em }
+.wall .totals div { display: flex; flex-wrap: wrap; align-items: baseline; justify-content: center; gap: 0 0.5em }
+
+.wall .tools-down { gap: 0.2em 1em; padding: 1em 0.75em 0.4em }
+.wall .tools-down > p { font-size: 0.8em }
+.wall .tools-down li { padding-block: 0.2em; border: 0 }
+.wall .tools-down small { font-size: 1em; color: inherit }
+.wall .pass-summary { line-height: 1.15 }
+
+.wall .wall-area { gap: 0; overflow: hidden; border: 1px solid var(--border); border-radius: var(--radius); background: var(--card) }
+.wall-area > div { display: grid; grid-template-columns: minmax(0, 1fr) }
+.wall-area > h2 { display: flex; align-items: center; padding: 0.15em 0.4em; background: #292524; color: #fff }
+.wall-area.closed { border-color: var(--stop); box-shadow: 0 0 0 3px var(--stop) }
+.wall-area.closed > h2 {
+  padding-inline-start: 0.9em;
+  background: repeating-linear-gradient(135deg, var(--stop) 0 10px, #fff 10px 20px) left / 0.6em 100% no-repeat, var(--hold);
+  color: var(--ink);
+}
+.wall-row { display: flex; flex-wrap: wrap; align-items: center; gap: 0 1em; padding: 0.1em 0.6em }
+.wall-row + .wall-row { border-top: 1px solid var(--border) }
+.wall-row > header { min-width: min(21em, 100%) }
+.wall-row > header h3 { display: flex; align-items: center; gap: 0.2em; color: light-dark(#1d4f91, #93c5fd) }
+.wall-row > :is(ul, ol) { display: flex; flex: 1 1 20em; flex-wrap: wrap; align-content: space-evenly; align-self: stretch; gap: 0.1em 1.2em; min-width: 0; margin: 0; padding: 0; list-style: none }
+.wall-row.paused { background: color-mix(in srgb, var(--hold) 25%, transparent) }
+.wall-row.paused > h3 { font-weight: 400 }
+.tag { display: grid; grid-auto-flow: column; grid-template-rows: auto auto; align-items: center; justify-content: start; gap: 0 0.4em; margin: 0 }
+.tag > :first-child, .tag > small:nth-child(2):last-child { grid-row: span 2 }
+.tag small { max-width: 17em; overflow: hidden; font-size: 0.75em; text-overflow: ellipsis; white-space: nowrap }
+.wall-row > header small { max-width: 11em }
+
+@media (min-width: 60rem) {
+  .wall .tools-down { grid-template-columns: 19em minmax(0, 1fr) }
+  .wall .tools-down ul { grid-area: 1 / 2 / span 2 }
+  .wall .wall-area:has(> h2) { grid-template-columns: 12em minmax(0, 1fr) }
+}

@@ -1,12 +1,11 @@
 // The board at a size for a shared screen, with nothing to press.
 import icons { Icon }
-import ../../src/board { Board }
+import widgets/relative_time { RelativeTime }
+import ../../src/board { Area, Board, Leader, Pass }
 import ./board_screen { Totals }
-import ./closed_areas { ClosedAreas }
 import ./connection { ConnectionWarning }
-import ./crews { Crews }
 import ./layout { Layout }
-import ./paused_passes { ToolsDown, WaitingLine }
+import ./paused_passes { ToolsDown, why_paused }
 
 view WallScreen() at "/wall" in Layout {
   live current = await Server.board.current()
@@ -21,12 +20,11 @@ view WallScreen() at "/wall" in Layout {
       <Totals site={@site}/>
     </header>
     <ConnectionWarning/>
-    <ToolsDown site={@site}/>
-    <ClosedAreas site={@site}/>
-    <div class="with-side">
-      <Crews site={@site}/>
-      <WaitingLine site={@site}/>
-    </div>
+    <ToolsDown site={in_area_order(@site)}/>
+    if not @site.leaders.any(leader => leader.is_checked_in) {
+      <p class="empty">"No leader is checked in, so no pass can be used."</p>
+    }
+    for area in @site.areas { <WallArea site={@site} area={area}/> }
   </main>
 }
 
@@ -36,8 +34,81 @@ fn for_onlookers(take site: Board) -> Board {
     (pass.is_mine, pass.may_end, pass.may_confirm) = (false, false, false)
   }
 
-  for edit leader in site.leaders { leader.may_check_in_or_out = false }
-
-  site.may_reopen = false
   site
+}
+
+fn in_area_order(take site: Board) -> Board {
+  site.passes.sort_by(pass => site.areas.find_where(area => area.id == pass.area_id) else 0)
+  site
+}
+
+// An open area with nobody to list is left out, to keep the others on the screen.
+view WallArea(site: Board, area: Area) {
+  live passes = site.passes.filter(pass => pass.area_id == area.id)
+  live paused = @passes.filter(pass => pass.status is :paused)
+  live leaders = site.leaders.filter(leader => {
+    leader.post?.area_id == area.id or @passes.any(pass => pass.status == :covered(leader.id))
+  })
+
+  if area.is_closed or not @leaders.is_empty() or not @paused.is_empty() {
+    // Each row takes a tenth of whatever height is left over.
+    <section
+      class="wall-area"
+      class.closed={area.is_closed}
+      style.flex-grow="{F64(@leaders.size + @paused.size.ceil_div(3)) / 10.0}"
+      aria-label={area.name}
+    >
+      if area.is_closed {
+        <h2>"{area.name} is closed"</h2>
+      } else if site.areas.size > 1 {
+        <h2>{area.name}</h2>
+      }
+      <div>
+        for leader in @leaders { <WallCrew site={site} area={area} leader={leader}/> }
+        if not @paused.is_empty() { <WallLine site={site} paused={@paused}/> }
+      </div>
+    </section>
+  }
+}
+
+// The part of a leader's crew that's in one area.
+view WallCrew(site: Board, area: Area, leader: Leader) {
+  live watched = site.passes.filter(pass => pass.status == :covered(leader.id))
+  live elsewhere = if leader.post?.area_id == area.id { none } else { copy leader.area }
+
+  <article class="wall-row" aria-label="{leader.name}'s crew">
+    <header class="tag">
+      <h3><Icon name={icons.hard_hat}/>{leader.name}</h3>
+      <small>
+        "{@watched.size} of {leader.limit}" if @elsewhere is some(name) { ", stands at {name}" }
+      </small>
+      <small>{leader.tools.join(", ")}</small>
+    </header>
+    <ul>
+      for pass in @watched if pass.area_id == area.id {
+        <li class="tag">
+          <strong>{pass.holder}</strong>
+          <small>"{pass.tool} · #{pass.number}"</small>
+          if pass.moved_from is not none { <small class="primary">"Moved to this leader"</small> }
+        </li>
+      }
+    </ul>
+  </article>
+}
+
+view WallLine(site: Board, paused: List<Pass>) {
+  <article class="wall-row paused">
+    <h3>"Paused"</h3>
+    <ol>
+      for pass in paused {
+        <li class="tag">
+          <strong>{pass.holder}</strong>
+          <small>
+            "{pass.tool} · #{pass.number} · " <RelativeTime at={pass.requested} is_past={true}/>
+          </small>
+          <small>{why_paused(site, pass)}</small>
+        </li>
+      }
+    </ol>
+  </article>
 }
