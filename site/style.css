@@ -114,7 +114,7 @@ main:has(.ticket.stop) .stop-alarm { display: none }
   color: #fff;
 }
 .tools-down h2 { display: flex; align-items: center; gap: 0.4em; font-size: 1.6em; font-weight: 800; text-transform: uppercase }
-.tools-down ul { display: grid; grid-template-columns: repeat(auto-fit, minmax(min(19em, 100%), 1fr)); gap: 0.5rem }
+.tools-down ul { display: grid; grid-template-columns: repeat(auto-fit, minmax(min(23em, 100%), 1fr)); gap: 0.5rem }
 .tools-down li { padding-inline: 0.75em; border-radius: var(--radius); background: var(--card); color: var(--foreground) }
 
 .closed-area {
@@ -144,7 +144,7 @@ main:has(.ticket.stop) .stop-alarm { display: none }
 .ticket > button { min-height: 3rem; margin-top: 0.4rem; border: 0; background: #fff; color: var(--ink); font-weight: 700 }
 
 .area-choices { display: grid; gap: 0.4rem; max-height: 40dvh; overflow-y: auto }
-.area-choices button { display: flex; flex-wrap: wrap; align-items: center; gap: 0 0.75rem; min-height: 3rem; padding: 0.5rem 0.9rem; border: 2px solid var(--border); border-radius: var(--radius); font-weight: 400 }
+.area-choices button { display: flex; flex-wrap: wrap; align-items: center; justify-content: start; gap: 0 0.75rem; min-height: 3rem; padding: 0.5rem 0.9rem; border: 2px solid var(--border); border-radius: var(--radius); font-weight: 400 }
 .area-choices strong { flex: 1 1 auto; overflow-wrap: anywhere }
 .area-choices [aria-pressed=true] { border-color: var(--primary); background: var(--muted) }
 
@@ -156,7 +156,7 @@ main:has(.ticket.stop) .stop-alarm { display: none }
   .board-column { display: contents }
   .ticket { order: -3 }
   .tools-down, .closed-area { order: -2 }
-  .board:not(.coordinating) .tool-picker { order: -1 }
+  .board:not(.coordinating) :is(.tool-picker, .open-areas) { order: -1 }
 }
 
 /* The wall display grows with its screen, so that it can be read from across a site. A name is
@@ -171,6 +171,7 @@ main:has(.ticket.stop) .stop-alarm { display: none }
 .wall .totals div { display: flex; flex-wrap: wrap; align-items: baseline; justify-content: center; gap: 0 0.5em }
 
 .wall .tools-down { gap: 0.2em 1em; padding: 1em 0.75em 0.4em }
+.wall .tools-down ul { grid-template-columns: repeat(auto-fit, minmax(min(19em, 100%), 1fr)) }
 .wall .tools-down > p { font-size: 0.8em }
 .wall .tools-down li { padding-block: 0.2em; border: 0 }
 .wall .tools-down small { font-size: 1em; color: inherit }
