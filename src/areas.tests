@@ -1,10 +1,12 @@
 import tasks
 import test_tabs { css }
-import server/scenarios
+import server/scenarios { start }
 import ./account { signed_in }
-import ./helpers { holder, new_site, volunteer }
-import ./main { play }
+import ./helpers { Site, holder, new_site, volunteer }
+import ./main { play, play_after }
+import ./old_data { save_old_crew }
 import ./passes
+import ./board
 
 with scenarios
 
@@ -132,4 +134,29 @@ test "a volunteer chooses an area, and sees each tool's outlook there" with test
     expect site.line() == "Bo with Lena, Cy paused, Ann with Mo"
     expect site.log().last() == "Ann / Covered / Roof: Scaffold #3, with Mo"
   })
+}
+
+test "data from before there were areas opens as it was, all at Main site" with test_tabs {
+  play_after(
+    () => save_old_crew(),
+    () => {
+      start([])
+      site = Site { admin: signed_in("admin"), saw: "saw", scaffold: "" }
+      expect site.line() == "Ann with Lena, Bo with Lena, Cy paused"
+      expect site.log() == ["Lena / Checked in / "]
+      [main_site] = site.admin.send(Server.areas.list()) else panic("there should be one area")
+      expect main_site.name == "Main site"
+      expect site.admin.send(Server.areas.remove(Seen.of(main_site))) fails e and e.kind is :invalid
+
+      tab = volunteer("Di").client.open_tab("/")
+      expect tab.count(css("select")) == 0
+      tab.click(css(".tool-picker strong", text: "Saw"))
+      expect site.line() == "Ann with Lena, Bo with Lena, Cy paused, Di paused"
+
+      _ = site.admin.send(Server.areas.add("Roof"))
+      shown = site.admin.send(Server.board.current())
+      expect shown.passes.all(pass => pass.area == "Main site")
+        and shown.leaders[0].area == "Main site"
+    },
+  )
 }
