@@ -37,6 +37,19 @@ pub spec fn is_fair(leaders: [Leader], passes: [Pass], plan: [Size?]) -> Bool {
 
 // ## Chains
 
+// `able` has just the leaders who may watch the pass.
+spec fn are_all_able(leaders: [Leader], pass: Pass, able: [Size]) -> Bool {
+  (every at in able { at < leaders.size and leaders[at].may_watch(pass) })
+    and every at in 0..leaders.size {
+      if leaders[at].may_watch(pass) { able.has(at) }
+    }
+}
+
+spec fn are_able_for_each(leaders: [Leader], passes: [Pass], able: [List<Size>]) -> Bool {
+  able.size == passes.size
+    and every pass in 0..passes.size { are_all_able(leaders, passes[pass], able[pass]) }
+}
+
 spec fn is_reached(links: [Link?], watcher: Size?) -> Bool {
   watcher is some(at) and at < links.size and links[at] is not none
 }

@@ -22,10 +22,23 @@ pub fn cover(leaders: [Leader], passes: [Pass]) -> List<Size?> {
   claim is_safe(leaders, passes, result)
   claim is_fair(leaders, passes, result)
 
+  able = passes.map(pass => able_leaders(leaders, pass))
   var plan = List<Size?>()
-  while plan.size < passes.size { add_next(leaders, passes, edit plan) }
+  while plan.size < passes.size { add_next(leaders, passes, able, edit plan) }
 
   plan
+}
+
+// The search goes over each pass many times, and only a few leaders may watch any one.
+fn able_leaders(leaders: [Leader], pass: Pass) -> List<Size> {
+  claim are_all_able(leaders, pass, result)
+
+  var found = List<Size>()
+  for at, leader in leaders {
+    if leader.may_watch(pass) { found.push(at) }
+  }
+
+  found
 }
 
 // Those who have room, or could make some by handing a pass to another of these. So one more pass
@@ -52,7 +65,8 @@ pub fn leaders_with_room(leaders: [Leader], passes: [Pass]) -> List<Leader> {
 }
 
 // Extends the plan by one pass, and covers that if any reshuffling can.
-fn add_next(leaders: [Leader], passes: [Pass], edit plan: List<Size?>) {
+fn add_next(leaders: [Leader], passes: [Pass], able: [List<Size>], edit plan: List<Size?>) {
+  proved require are_able_for_each(leaders, passes, able)
   proved require plan.size < passes.size
   proved require is_safe(leaders, passes, plan) and is_fair(leaders, passes, plan)
   claim plan.size == (old plan).size + 1
@@ -60,7 +74,7 @@ fn add_next(leaders: [Leader], passes: [Pass], edit plan: List<Size?>) {
   claim is_fair(leaders, passes, plan)
 
   plan.push(none)
-  links = find_chains(leaders, passes, plan)
+  links = find_chains(leaders, passes, able, plan)
   if best_opening(leaders, plan, links) is some(opening) {
     return shift_along(leaders, passes, links, opening, edit plan)
   }
@@ -78,7 +92,13 @@ data Link { pass: Size, moves: Int }
 
 // Finds the cheapest chain from the plan's newest pass to each leader, by Bellman and Ford's
 // method.
-fn find_chains(leaders: [Leader], passes: [Pass], plan: [Size?]) -> List<Link?> {
+fn find_chains(
+  leaders: [Leader],
+  passes: [Pass],
+  able: [List<Size>],
+  plan: [Size?],
+) -> List<Link?> {
+  proved require are_able_for_each(leaders, passes, able)
   proved require 0 < plan.size <= passes.size and plan[plan.size - 1] is none
   claim are_sound(leaders, passes, plan, result)
   claim every pass in 0..plan.size {
@@ -89,23 +109,25 @@ fn find_chains(leaders: [Leader], passes: [Pass], plan: [Size?]) -> List<Link?> 
   loop {
     var has_improved = false
     for pass in reverse 0..plan.size {
-      if extend_chains(leaders, passes, plan, pass, edit links) { has_improved = true }
+      if extend_chains(leaders, passes, plan, pass, able[pass], edit links) { has_improved = true }
     }
 
     if not has_improved { return links }
   }
 }
 
-// Tries sending one pass to each leader, and returns whether that gave a new or cheaper chain.
+// Tries sending one pass to each able leader, and says whether that gave a new or cheaper chain.
 fn extend_chains(
   leaders: [Leader],
   passes: [Pass],
   plan: [Size?],
   pass: Size,
+  able: [Size],
   edit links: List<Link?>,
 ) -> Bool {
   proved require pass < plan.size and plan[plan.size - 1] is none
   proved require are_sound(leaders, passes, plan, links)
+    and are_all_able(leaders, passes[pass], able)
   claim are_sound(leaders, passes, plan, links)
   claim result or identical(links, old links)
   claim if is_movable(plan, old links, pass) { reach_all_for(leaders, links, passes[pass]) }
@@ -120,10 +142,9 @@ fn extend_chains(
   }
 
   var has_improved = false
-  for at, leader in leaders {
+  for at in able {
     moves = moves_so_far + moves_to(passes[pass], at)
     if links[at] is some(known) and known.moves <= moves { continue }
-    if not leader.may_watch(passes[pass]) { continue }
     links[at] = Link { pass, moves }
     has_improved = true
   }
