@@ -1,5 +1,6 @@
 // Fills the memory of a server that's too small for a full log. New work is then refused, but a
 // leader with a crew of ten can still check out, and their crew can still put their tools down.
+// Another leader can still close the area.
 import assert from "node:assert/strict";
 import { join, mailSettings } from "./mail.mjs";
 import { admin, atOnce, newCaller, withServer } from "./server.mjs";
@@ -39,6 +40,7 @@ async function runFullDay() {
   await desk("account/sign_in", admin);
   const [lena, ann] = await startCrew(desk, "lena", 10, " Surname");
   const [max] = await startCrew(desk, "max", 50, longSuffix);
+  const [noor] = await startCrew(desk, "noor", 5, " Surname");
   const { training } = (await desk("leaders/list")).find((it) => it.id === max.id);
   await max.call("shifts/check_out", { id: max.id });
   const shown = async (number) =>
@@ -51,6 +53,8 @@ async function runFullDay() {
   const { last_stopped } = await shown(1);
   await lena.call("passes/confirm_tool_down", { number: 1, last_stopped });
   assert.equal(await statusOf(1), "paused");
+  await noor.call("closures/close", { id: "main" });
+  assert.equal(await statusOf(61), "must_stop");
   await ann.call("passes/end", { number: 1 });
   assert.equal(await statusOf(1), undefined);
 }

@@ -5,7 +5,7 @@ import { admin, atOnce, newCaller, withServer } from "./server.mjs";
 
 const { filler, entryCount, leastKept } = {
   longest: { filler: "🔨".repeat(100), entryCount: 160_000, leastKept: 50_000 },
-  ordinary: { filler: "x".repeat(30), entryCount: 1_000_000, leastKept: 320_000 },
+  ordinary: { filler: "x".repeat(30), entryCount: 1_000_000, leastKept: 300_000 },
   shortest: { filler: "", entryCount: 2_000_000, leastKept: 320_000 },
 }[process.argv[3]];
 const [crewSize, busyCrewCount, checkInsPerDay] = [50, 4, 200];
@@ -87,11 +87,14 @@ async function expectNewestEntries(lena, veryFirst) {
 }
 
 // Leaves the board empty.
-async function doEveryKindOfWork(lena, [first, second]) {
+async function doEveryKindOfWork(lena, area, [first, second]) {
   const { number, last_stopped, tool_id } = first;
   await lena.call("passes/confirm_tool_down", { number, last_stopped });
   await checkIn(lena);
   await lena.call("passes/end", { number: second.number });
+  await lena.call("shifts/preview_areas", { id: lena.id });
+  await lena.call("closures/close", { id: area });
+  await desk("closures/reopen", { id: area, close_count: 1 });
 
   const ann = await join(padded("Ann"));
   const request = () => ann.call("passes/request", { person_id: ann.id, tool_id });
@@ -106,6 +109,8 @@ async function doEveryKindOfWork(lena, [first, second]) {
 
 async function runLongDay(restart) {
   await desk("account/sign_in", admin);
+  const area = await desk("areas/add", { name: padded("Yard", Math.min(40, [...filler].length)) });
+  await desk("areas/remove", { seen: { id: "main", name: "Main site" } });
   const saw = await addCrew("saw");
   const lena = await addLeader("Lena", saw);
   await checkIn(lena);
@@ -119,7 +124,7 @@ async function runLongDay(restart) {
 
   await restart();
   await expectNewestEntries(lena, veryFirst);
-  await doEveryKindOfWork(lena, crew);
+  await doEveryKindOfWork(lena, area, crew);
 }
 
 await withServer(process.argv[2], { ...mailSettings, STET_MEMORY: "256M" }, runLongDay);
