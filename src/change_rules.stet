@@ -24,7 +24,10 @@ pub fn at_most_closes_areas(before: State, after: State, tx: Tx) -> Bool {
     and before.areas.all((id, was) => {
       now = after.areas.get(id) else return false
       now == was
-        or (may_close and now.name == was.name and now.is_closed and now.close_count > was.close_count)
+        or (may_close
+          and now.name == was.name
+          and now.is_closed
+          and now.close_count > was.close_count)
     })
 }
 

@@ -34,6 +34,9 @@ pub fn log_changes_no_reply(
   me_again = outcome(() => account.me(user, db))
 
   proof_only(
-    identical(shown, shown_again) and identical(preview, preview_again) and identical(choices, choices_again) and identical(me, me_again)
+    identical(shown, shown_again)
+      and identical(preview, preview_again)
+      and identical(choices, choices_again)
+      and identical(me, me_again)
   )
 }

@@ -29,7 +29,9 @@ pub proof fn sight_goes_both_ways(site: State, one_id: Text, other_id: Text) {
 }
 
 pub spec fn is_in_view(site: State, from_id: Text, area_id: Text) -> Bool {
-  site.areas.get(area_id) is some(area) and not area.is_closed and are_in_sight(site, from_id, area_id)
+  site.areas.get(area_id) is some(area)
+    and not area.is_closed
+    and are_in_sight(site, from_id, area_id)
 }
 
 pub spec fn may_watch(site: State, leader_id: Text, work: Work) -> Bool {

@@ -83,20 +83,24 @@ export mutation check_out(user: User, edit db: State, edit tx: Tx, id: Text) {
 export query preview_check_out(user: User, db: State, id: Text) -> List<Handover> {
   access.check_shift(user, id)
   var trial = copy db
+
   // allow(lost-edit): This is only a preview.
   trial.shifts.remove(id)
   forecast.of(trial).handovers
 }
 
-// What checking in to each area, or moving there, would do. It's by the area's id.
-export query preview_areas(user: User, db: State, id: Text) -> Map<Text, Forecast> {
+pub data Choice { area_id: Text, forecast: Forecast }
+
+// What checking in to each area, or moving there, would do.
+export query preview_areas(user: User, db: State, id: Text) -> List<Choice> {
   access.check_shift(user, id)
   check_is_leader(db, id)
-  Map.of(db.areas.keys(), area_id => (copy area_id, forecast_from(db, id, area_id)))
+  db.areas.keys().map(area_id => Choice { area_id, forecast: forecast_from(db, id, area_id) })
 }
 
 fn forecast_from(db: State, id: Str, area_id: Str) -> Forecast {
   var trial = copy db
+
   // allow(lost-edit): This is only a preview.
   trial.shifts.put(id, Shift { started: Moment.epoch(), area_id })  // No plan looks at the time.
   forecast.of(trial)

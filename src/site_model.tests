@@ -26,7 +26,7 @@ pub data Model {
   closed: Set<Text> = Set(),
   in_sight: Set<(Text, Text)> = Set(),  // Has each pair both ways round.
   leaders: Map<Text, Leader> = Map(),
-  shifts: Map<Text, Int> = Map(),  // When each began.
+  shifts: Map<Text, Int> = Map(),   // When each began.
   stands: Map<Text, Text> = Map(),  // Where each leader last checked in or moved to.
   have_checked_out: Set<Text> = Set(),
   passes: List<Pass> = [],
@@ -194,8 +194,8 @@ pub fn Model.may_watch(self, name: Str, job: Job) -> Bool {
     and (@stands[name] == job.area or @in_sight.has((@stands[name], job.area)))
 }
 
-// By Hall's theorem, some passes can all be covered just if every group of leaders has enough places
-// for those that nobody else may watch. Each leader is one bit of a group.
+// By Hall's theorem, some passes can all be covered just if every group of leaders has enough
+// places for those that nobody else may watch. Each leader is one bit of a group.
 pub fn Model.can_cover(self, wanted: [Job]) -> Bool {
   present = @shifts.keys()
   bits = List.filled_by(present.size, at => (1 << at, copy present[at]))

@@ -333,8 +333,10 @@ fn handovers(before: Model, after: Model) -> List<Handover> {
 fn Site.preview(self, actor: Str, step: Step) -> Forecast? {
   client = @clients[actor]
   match step {
-    :check_in(name, area) | :move(name, area) =>
-      copy client.send(Server.shifts.preview_areas(@ids[name]))[@area_ids[area]]
+    :check_in(name, area) | :move(name, area) => {
+      choices = client.send(Server.shifts.preview_areas(@ids[name]))
+      copy choices.filter(choice => choice.area_id == @area_ids[area])[0].forecast
+    }
     :check_out(name) => Forecast {
       handovers: client.send(Server.shifts.preview_check_out(@ids[name])),
     }

@@ -20,19 +20,24 @@ pub view CheckInButton(site: Board, leader: Leader, ...button) {
   >
     "Check in"
   </button>
-  if @is_asking { <AreaDialog site={site} leader={leader} on.close={@is_asking = false}/> }
+  if @is_asking {
+    <AreaDialog site={site} leader={leader} on.close={@is_asking = false}/>
+  }
 }
 
 pub view MoveButton(site: Board, leader: Leader, ...button) {
   var is_asking = false
 
   if site.areas.size > 1 { <button on.click={@is_asking = true} ...>"Move"</button> }
-  if @is_asking { <AreaDialog site={site} leader={leader} on.close={@is_asking = false}/> }
+  if @is_asking {
+    <AreaDialog site={site} leader={leader} on.close={@is_asking = false}/>
+  }
 }
 
 view AreaDialog(site: Board, leader: Leader, on.close) {
   var chosen_id = ""
-  live forecasts = Server.shifts.preview_areas(leader.id)
+  live preview = Server.shifts.preview_areas(leader.id)
+  live forecasts = @preview.map(all => Map.of(all, it => (copy it.area_id, copy it.forecast)))
   live choices = site.areas.filter(area => leader.post?.area_id != area.id)
   live chosen = @choices.first_where(area => area.id == @chosen_id)
   live forecast = @forecasts?.get(try @chosen?.id)
@@ -49,7 +54,9 @@ view AreaDialog(site: Board, leader: Leader, on.close) {
 
   <dialog.Dialog aria-label="Choose an area" on.close={on.close()}>
     <form on.submit={await save()}>
-      <h2>if leader.is_me { "Where will you stand?" } else { "Where will {leader.name} stand?" }</h2>
+      <h2>
+        if leader.is_me { "Where will you stand?" } else { "Where will {leader.name} stand?" }
+      </h2>
       <div class="area-choices" role="group" aria-label="Areas">
         for area in @choices {
           <button

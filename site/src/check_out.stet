@@ -36,7 +36,9 @@ pub view Handovers(handovers: List<Handover>) {
   <ul class="list handovers">
     for handover in handovers.sorted_by(it => it.next_leader is not none) {
       <li>
-        <div><strong>{handover.holder}</strong><small>{placed(handover.tool, handover.area)}</small></div>
+        <div>
+          <strong>{handover.holder}</strong><small>{placed(handover.tool, handover.area)}</small>
+        </div>
         match handover.next_leader {
           some(name) => <span class="badge primary">"Moves to {name}"</span>
           none => <span class="badge danger">"Has to stop"</span>

@@ -6,7 +6,9 @@ import ../../src/closures
 import ./check_out { Handovers }
 
 pub view ClosedAreas(site: Board) {
-  for area in site.areas if area.is_closed { <ClosedArea area={area} may_reopen={site.may_reopen}/> }
+  for area in site.areas if area.is_closed {
+    <ClosedArea area={area} may_reopen={site.may_reopen}/>
+  }
 }
 
 view ClosedArea(area: Area, may_reopen: Bool) {
@@ -19,7 +21,9 @@ view ClosedArea(area: Area, may_reopen: Bool) {
       <button aria-label="Reopen {area.name}" on.click={@is_asking = true}>"Reopen"</button>
     }
   </div>
-  if @is_asking { <ReopenDialog area={area} on.close={@is_asking = false}/> }
+  if @is_asking {
+    <ReopenDialog area={area} on.close={@is_asking = false}/>
+  }
 }
 
 view ReopenDialog(area: Area, on.close) {

@@ -77,8 +77,10 @@ pub view AwayLeaders(site: Board) {
 }
 
 view AwayLeader(site: Board, leader: Leader) {
-  live is_needed =
-    site.tools.any(tool => leader.tools.has(tool.name) and tool.by_area.any(it => it.waiting > 0 and it.outlook != :area_closed))
+  live is_needed = site.tools.any(
+    tool => leader.tools.has(tool.name)
+      and tool.by_area.any(it => it.waiting > 0 and it.outlook != :area_closed)
+  )
 
   <li>
     <div>

@@ -17,7 +17,9 @@ pub view MyPass(site: Board, pass: Pass) {
     aria-label="Your pass"
   >
     <header>
-      <ToolIcon kind={pass.kind}/><strong>{placed(pass.tool, pass.area)}</strong><span>"#{pass.number}"</span>
+      <ToolIcon kind={pass.kind}/>
+      <strong>{placed(pass.tool, pass.area)}</strong>
+      <span>"#{pass.number}"</span>
     </header>
     <div role="status"><Instruction site={site} pass={pass}/></div>
     if pass.status is :must_stop {

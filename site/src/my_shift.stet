@@ -12,7 +12,11 @@ pub view MyShift(site: Board, leader: Leader) {
     <header>
       <span class="tool-icon"><Icon name={icons.hard_hat}/></span>
       <strong>
-        if leader.is_checked_in { {placed("You're checked in", leader.area)} } else { "You're checked out" }
+        if leader.is_checked_in {
+          {placed("You're checked in", leader.area)}
+        } else {
+          "You're checked out"
+        }
       </strong>
     </header>
     if leader.is_checked_in {

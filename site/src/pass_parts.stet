@@ -44,5 +44,9 @@ pub view EndButton(pass: Pass) {
 // None is chosen beforehand, since a pass for the wrong area would be green with nobody watching.
 pub view AreaOptions(site: Board) {
   <option value="">"Choose an area"</option>
-  for area in site.areas { <option value={area.id}>{area.name} if area.is_closed { " (closed)" }</option> }
+  for area in site.areas {
+    <option value={area.id}>
+      {area.name} if area.is_closed { " (closed)" }
+    </option>
+  }
 }

@@ -87,7 +87,7 @@ async function runSpreadOutDay() {
 
   const { leaders } = await timed("the board", () => expectCrewsInSight(areas));
   const choices = await timed("a move's preview", () => call("shifts/preview_areas", { id: leaders[0].id }));
-  assert.equal(Object.keys(choices).length, areaCount);
+  assert.equal(choices.length, areaCount);
   await timed("moving half of the leaders, and closing two areas", () =>
     Promise.all([
       atOnce(leaderCount / 2, (i) => {
