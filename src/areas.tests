@@ -1,6 +1,6 @@
 import tasks
 import test_tabs { css }
-import server/scenarios { start }
+import server/scenarios { becomes_true, start }
 import ./account { signed_in }
 import ./helpers { Site, holder, new_site, volunteer }
 import ./main { play, play_after }
@@ -66,6 +66,17 @@ test "a site has no more than 20 areas, even when several are added at once" {
     expect admin.send(Server.areas.list()).size == 20
     expect admin.send(Server.areas.add("Roof")) fails e
       and e.message == "A site can have up to 20 areas."
+  })
+}
+
+test "an open board offers a new area at once" with test_tabs {
+  play(() => {
+    (site, tab) = (new_site(), volunteer("Ann").client.open_tab("/"))
+    _ = site.admin.send(Server.areas.add("Roof"))
+    expect becomes_true(
+      2s,
+      () => tab.texts(css("option")) == ["Choose an area", "Main site", "Roof"],
+    )
   })
 }
 
