@@ -3,7 +3,7 @@ import server/rules
 import ./access { log_entry_bytes }
 import ./state { database, LogKey, State }
 
-// That's at least 300,000 ordinary entries. With the longest names, it takes half of a 256 MB server.
+// That's 300,000 ordinary entries. With the longest names, it takes half of a 256 MB server.
 pub const full_bytes = 80_000_000
 
 // This keeps a change small, and the next one drops the rest.
