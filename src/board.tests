@@ -169,6 +169,20 @@ test "a volunteer sees what's ready, and their place in that tool's line" with t
   })
 }
 
+test "a place in line counts only those waiting in the same area, and names it" with test_tabs {
+  play(() => {
+    site = new_site()
+    house = site.lay_out_house()
+    ann = holder("Ann", site.saw, at: house.roof)
+    (bo, cy) = (holder("Bo", site.saw, at: house.yard), holder("Cy", site.saw, at: house.yard))
+    expect [ann, bo, cy].map(worker => copy instruction(worker.client.open_tab("/"))[1]) == [
+      "No leader for this tool is in sight. You're first in line for it at Roof.",
+      "No leader for this tool is in sight. You're first in line for it at Yard.",
+      "No leader for this tool is in sight. You're number 2 in line for it at Yard.",
+    ]
+  })
+}
+
 test "a volunteer is told when they're moved, stopped and covered again" with test_tabs {
   set_time_limit(2m)
   play(() => {

@@ -37,7 +37,7 @@ fn start_day() -> Day {
   ann = holder("Ann", site.scaffold, at: house.roof)
   (bo, cy) = (holder("Bo", site.saw, at: house.yard), holder("Cy", site.saw, at: house.yard))
   expect site.line() == "Ann paused, Bo with Lena, Cy with Lena"
-  expect advice(ann) == "No leader for this tool is in sight. You're first in line for it."
+  expect advice(ann) == "No leader for this tool is in sight. You're first in line for it at Roof."
   Day { site, house, lena, mo, ann, bo, cy }
 }
 

@@ -88,14 +88,13 @@ view Instruction(site: Board, pass: Pass) {
 
 fn place_in_line(site: Board, pass: Pass) -> Text {
   ahead = site.passes.count(other => {
-    other.number < pass.number and other.tool_id == pass.tool_id and other.status is not :covered(_)
+    other.number < pass.number
+      and (other.tool_id, other.area_id) == (pass.tool_id, pass.area_id)
+      and other.status is not :covered(_)
   })
 
-  if ahead == 0 {
-    "You're first in line for it."
-  } else {
-    "You're number {ahead + 1} in line for it."
-  }
+  place = if ahead == 0 { "first" } else { "number {ahead + 1}" }
+  "You're {place} in line for {placed("it", pass.area)}."
 }
 
 pub view ToolPicker(site: Board, my_id: Text) {
