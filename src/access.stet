@@ -8,6 +8,7 @@ import ./state { LogEntry, Pass, State }
 
 pub fn is_coordinator(user: User) -> Bool { user.role >= Role.coordinator.rank() }
 pub fn is_admin(user: User) -> Bool { user.role >= Role.admin.rank() }
+pub fn holds(user: User, pass: Pass) -> Bool { pass.holder_id == user.id }
 
 // The board asks these four too, so it offers only what the server would allow.
 pub fn may_act_for(user: User, person_id: Str) -> Bool {
@@ -40,6 +41,12 @@ pub fn check_shift(user: User, leader_id: Str) {
 pub fn check_request(user: User, holder_id: Str) {
   if not may_act_for(user, holder_id) {
     fail calls.forbidden("Only a coordinator can request a pass for someone else.")
+  }
+}
+
+pub fn check_switch(user: User, pass: Pass) {
+  if not may_act_for(user, pass.holder_id) {
+    fail calls.forbidden("Only a coordinator can switch someone else's pass.")
   }
 }
 

@@ -111,5 +111,6 @@ fn work_a_day(admin: TestClient, client: TestClient, name: Str) {
   worker.move(area_ids[1])
   client.send(Server.closures.close(area_ids[1]))
   worker.check_out()
-  worker.request(tool_id, at: area_ids[0])
+  number = client.send(Server.passes.request(worker.id, tool_id, area_ids[1]))
+  worker.switch(number, tool_id, area_ids[0])
 }

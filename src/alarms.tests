@@ -6,6 +6,7 @@ import ./day
 import ./helpers { Worker, holder, new_site }
 import ./main { play }
 import ./passes
+import ./state
 
 with scenarios
 
@@ -39,6 +40,21 @@ test "nobody else can dismiss an alarm, and nor can a press that was meant for a
     site.admin.send(Server.passes.dismiss_alarm(2))
     expect ended_pass(ann) == 2
     ann.client.send(Server.passes.dismiss_alarm(2))
+    expect ended_pass(ann) is none
+  })
+}
+
+test "a coordinator's switch raises an alarm, which their next one doesn't silence" {
+  play(() => {
+    (site, area_id) = (new_site(), state.first_area_id)
+    _ = site.leader("Lena", [site.saw], 1)
+    (ann, bo) = (holder("Ann", site.saw), holder("Bo", site.scaffold))
+    site.admin.send(Server.passes.switch(1, site.scaffold, area_id))
+    site.admin.send(Server.passes.switch(2, site.saw, area_id))
+    expect ended_pass(ann) == 1 and ended_pass(bo) is none  // Bo was only waiting.
+    site.admin.send(Server.passes.switch(3, site.saw, area_id))
+    expect ended_pass(ann) == 1
+    ann.switch(5, site.scaffold, area_id)
     expect ended_pass(ann) is none
   })
 }

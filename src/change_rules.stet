@@ -96,6 +96,17 @@ pub fn has_witness_for_tools_down(before: State, after: State, tx: Tx) -> Bool {
   })
 }
 
+// A new pass would take its holder off "Tools down" with the tool still in their hands.
+pub fn switches_nobody_who_must_stop(before: State, after: State) -> Bool {
+  not gives_a_pass(before, after) or after.passes.all_changes(before.passes, (_, was, now) => {
+    was?.status != :must_stop or now is not none
+  })
+}
+
+fn gives_a_pass(before: State, after: State) -> Bool {
+  after.last_pass_number > before.last_pass_number
+}
+
 pub fn keeps_line_in_order(before: State, after: State) -> Bool {
   after.last_pass_number >= before.last_pass_number
     and after.passes.all_changes(
@@ -127,8 +138,9 @@ pub fn moves_a_leader(before: State, after: State) -> Bool {
 }
 
 // Whether the change closes an area, ends a shift or a pass, stops someone, or confirms that a tool
-// is down.
+// is down. A switch ends a pass too, but it's new work.
 pub fn winds_work_down(before: State, after: State) -> Bool {
+  if gives_a_pass(before, after) { return false }
   after.areas.any((id, area) => area.close_count > (before.areas.get(id)?.close_count else 0))
     or not (after.shifts.all_changes(before.shifts, (_, _, now) => now is not none)
       and after.passes.all_changes(

@@ -72,6 +72,10 @@ pub fn Worker.request(self, tool_id: Str, at: Text? = none) {
   _ = @client.send(Server.passes.request(@id, tool_id, at))
 }
 
+pub fn Worker.switch(self, number: Int, tool_id: Str, area_id: Str) {
+  @client.send(Server.passes.switch(number, tool_id, area_id))
+}
+
 pub fn Worker.confirm_tool_down(self, number: Int) {
   shown = @client.send(Server.board.current())
   last_stopped = shown.passes.first_where(pass => pass.number == number)?.last_stopped
@@ -89,6 +93,13 @@ pub fn Site.line(self) -> Text {
   })
 
   described.join(", ")
+}
+
+// What each open pass is for, in order, as in "Saw at Yard #1".
+pub fn Site.work(self) -> List<Text> {
+  now = @admin.send(Server.board.current())
+  names = Map.of(now.areas, area => (copy area.id, copy area.name))
+  now.passes.map(pass => "{pass.tool} at {names[pass.area_id]} #{pass.number}")
 }
 
 // The last hour's entries, oldest first, as in "Ann / Requested / Yard: Saw #1".

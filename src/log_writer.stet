@@ -105,18 +105,33 @@ fn training(site: State, person_id: Str) -> Text {
 fn pass_changes(before: State, after: State) -> List<Happening> {
   var found = List<Happening>()
   for number, pass in before.passes.all().to_map() {
-    if not after.passes.has(number) { found.push(about_pass(before, number, pass, :ended)) }
+    if after.passes.has(number) { continue }
+    found.push(match after.passes.find(it => it.holder, pass.holder_id) {
+      some((new_number, new_pass)) => Happening {
+        person_id: pass.holder_id,
+        event: :switched,
+        detail: "{described(before, number, pass)} to {described(after, new_number, new_pass)}",
+      }
+      none => about_pass(before, number, pass, :ended)
+    })
   }
 
   for number, pass in after.passes.all().to_map() {
     earlier = before.passes.get(number)?.status
-    if earlier is none { found.push(about_pass(after, number, pass, :requested)) }
+    if before.pass_held_by(pass.holder_id) is none {
+      found.push(about_pass(after, number, pass, :requested))
+    }
+
     if status_event(earlier else :paused, pass.status) is some(event) {
       found.push(about_pass(after, number, pass, event))
     }
   }
 
   found
+}
+
+fn described(site: State, number: Int, pass: Pass) -> Text {
+  "{site.tool_name(pass.tool_id)} at {site.area_name(pass.area_id)} #{number}"
 }
 
 fn status_event(was: state.PassStatus, now: state.PassStatus) -> Event? {

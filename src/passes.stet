@@ -1,11 +1,11 @@
-// Requesting and returning passes. Who then watches whom is decided at the end of each change, by
-// supervision.stet.
+// Requesting, switching and returning passes. Who then watches whom is decided at the end of each
+// change, by supervision.stet.
 import calls
 import server/backend { Tx, User }
 import ./access
 import ./areas
 import ./people
-import ./state { Pass, State }
+import ./state { Pass, State, Work }
 import ./tools
 
 // Returns the new pass's number.
@@ -30,15 +30,39 @@ export mutation request(
   }
 
   db.alarms.remove(person_id)
-  db.last_pass_number += 1
-  db.passes.insert(db.last_pass_number, Pass {
-    holder_id: person_id,
-    tool_id,
-    area_id: chosen_id,
-    requested: tx.now,
-  })
-
+  join_line(edit db, Pass { holder_id: person_id, tool_id, area_id: chosen_id, requested: tx.now })
   db.last_pass_number
+}
+
+fn join_line(edit db: State, take pass: Pass) {
+  db.last_pass_number += 1
+  db.passes.insert(db.last_pass_number, pass)
+}
+
+// The new pass has a number of its own, so a second switch that was held up finds nothing to switch.
+export mutation switch(
+  user: User,
+  edit db: State,
+  edit tx: Tx,
+  number: Int,
+  tool_id: Text,
+  area_id: Text,
+) {
+  pass = db.passes.get(number)
+    else fail calls.invalid("That pass has ended or been switched since. Check the board.")
+  access.check_switch(user, pass)
+  if pass.status is :must_stop {
+    fail calls.invalid("{db.name_of(pass.holder_id)}'s tool has to be confirmed down first.")
+  }
+
+  _ = tools.find(db, tool_id)
+  _ = areas.find(db, area_id)
+  if pass.work() == (Work { tool_id, area_id }) { return }
+
+  // Anyone else's switch leaves an alarm on, since its holder may still be using the first tool.
+  if access.holds(user, pass) { db.alarms.remove(pass.holder_id) }
+  db.passes.remove(number)
+  join_line(edit db, Pass { holder_id: pass.holder_id, tool_id, area_id, requested: tx.now })
 }
 
 export mutation end(user: User, edit db: State, number: Int) {

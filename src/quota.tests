@@ -11,6 +11,7 @@ import ./passes
 import ./people { invited }
 import ./site_log
 import ./shifts
+import ./state
 
 with scenarios
 
@@ -118,6 +119,28 @@ test "moves count, even those that stop someone, but a closing and a check-out n
 
     lena.check_out()
     expect site.line() == "Ann must stop"
+  })
+}
+
+test "a switch counts once, whether or not it's covered, and one that changes nothing doesn't" {
+  set_time_limit(2m)
+  play(() => {
+    (site, area_id) = (new_site(), state.first_area_id)
+    _ = site.leader("Lena", [site.scaffold], 2)
+    ann = holder("Ann", site.saw)
+    ann.switch(1, site.saw, area_id)
+    for number in 1..200 {
+      ann.switch(number, if number % 2 == 1 { site.scaffold } else { site.saw }, area_id)
+    }
+
+    log = site.log()
+    expect ann.switch(200, site.saw, area_id) fails e
+      and e.message == "You've made too many changes today. Ask a coordinator."
+    expect site.line() == "Ann with Lena" and site.work() == ["Scaffold at Main site #200"]
+    expect site.log() == log
+    site.admin.send(Server.passes.switch(200, site.saw, area_id))
+    ann.client.send(Server.passes.end(201))
+    expect site.line() == ""
   })
 }
 

@@ -26,6 +26,7 @@ table label(event: Event) -> Str {
   :training_changed => "Training changed"
   :renamed          => "Renamed"
   :requested        => "Requested"
+  :switched         => "Switched"
   :covered          => "Covered"
   :moved            => "Moved"
   :stopped          => "Told to stop"

@@ -141,6 +141,7 @@ pub type Event =
   | changed_area
   | area_closed
   | area_reopened
+  | switched
 
 // An entry has names as they were at the time, so it outlasts a renaming or a removal.
 pub data LogEntry { person: Text, event: Event, detail: Text, caused_by: Text }
@@ -318,6 +319,10 @@ pub State is saved_state.Stored {
     alarms_last = change_rules.keeps_alarms(before, after, tx)
     kept_alarms = tx.keeps_rule("nobody silences someone else's alarm", alarms_last)
     proved require kept_alarms
+
+    stay_listed = change_rules.switches_nobody_who_must_stop(before, after)
+    kept_listed = tx.keeps_rule("nobody under Tools down is switched", stay_listed)
+    proved require kept_listed
 
     has_witness = change_rules.has_witness_for_tools_down(before, after, tx)
     kept_witness = tx.keeps_rule(

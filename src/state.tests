@@ -174,6 +174,24 @@ test "a volunteer can't say that another's tool is down" {
   expect broken_rule("ann", site => site.passes.put(3, pass_for("bo"))) == rule
 }
 
+test "nobody under Tools down is switched, even by a coordinator" {
+  expect broken_rule(each("bo", "cora"), site => {
+    site.passes.remove(3)
+    join_line(edit site, "bo")
+  }) == "nobody under Tools down is switched"
+}
+
+test "the leader who is watching a pass may end it, but not switch it" {
+  actor = each("ann", "cora", "lena")
+  broken = broken_rule(actor, site => {
+    site.passes.remove(2)
+    join_line(edit site, "ann")
+  })
+
+  expect broken
+    == if actor == "lena" { some("nobody meddles with someone else's pass") } else { none }
+}
+
 test "nobody jumps the line, even with a coordinator's help" {
   rule = "nobody jumps the line"
   expect broken_rule("cora", site => site.passes.put(each(1, 3), pass_for("cy"))) == rule
