@@ -59,7 +59,7 @@ Switching
 - A tool's outlook and its count of people waiting are for the chosen area. A waiting person is told the first that applies: the area is closed, no leader for the tool is in sight, or those leaders are full.
 - "You're number 2 in line" counts those waiting for the same tool in the same area. With several areas, it names the area.
 - A switch offers the same choice as a request, starting from the pass's own area. Picking a tool switches at once, and the new pass has its own number and its own 12 hours. Picking what they already have changes nothing, and is "Ready now" just if they're working.
-- A switch's outlooks and counts of people waiting are as they'd be once the old pass had gone. For someone who has reached the daily limit, the other tools say "Ask a coordinator" instead.
+- A switch's outlooks and counts of people waiting are as they'd be once the old pass had gone. For someone who has reached the daily limit, the other tools say to ask a coordinator instead.
 - A new area is open, and in sight of no other. A change of sight takes effect at once.
 - Passes in a closed area keep their places, and new requests there wait. A leader can check in or move to it, and covers the open areas in sight. Closing the day reopens nothing.
 - Someone under "Tools down" isn't also listed or counted as Paused. Their pass can be ended from there.

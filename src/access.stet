@@ -3,6 +3,7 @@
 import calls
 import server/backend { User }
 import server/private_rows { Private }
+import ./quota
 import ./roles { Role }
 import ./state { LogEntry, Pass, State }
 
@@ -25,6 +26,10 @@ pub fn may_confirm(db: State, user: User, pass: Pass) -> Bool {
 }
 
 pub fn may_close(db: State, user: User) -> Bool { is_coordinator(user) or db.shifts.has(user.id) }
+
+pub fn has_used_up_changes(db: State, user: User, now: Moment) -> Bool {
+  not is_coordinator(user) and quota.is_used_up(db.tallies, user.id, now)
+}
 
 pub fn check_close(db: State, user: User) {
   if not may_close(db, user) {

@@ -1,6 +1,6 @@
 // The board, which shows everyone who is signed in the whole site as it is now.
 import unicode
-import server/backend { User }
+import server/backend { Now, User }
 import ./access
 import ./areas
 import ./shifts
@@ -42,8 +42,8 @@ pub data Leader {
   may_check_in_or_out: Bool,
 }
 
-// What would become of a pass that was requested now.
-pub type Outlook = has_room | leaders_full | no_leader | area_closed
+// What would become of a pass that was requested now. Only a switch's preview gives the last.
+pub type Outlook = has_room | leaders_full | no_leader | area_closed | too_many_changes
 
 pub data ToolInArea { area_id: Text, outlook: Outlook, waiting: Int }
 pub data Tool { key id: Text, name: Text, kind: ToolKind, by_area: List<ToolInArea> }
@@ -73,6 +73,34 @@ export query current(user: User, db: State) -> Board {
     may_close: access.may_close(db, user),
     may_reopen: access.is_coordinator(user),
   }
+}
+
+// Each tool as it would be for the holder of this pass, if they switched to it. There are none if
+// the pass can't be switched.
+export query preview_switch(user: User, db: State, now: Now, number: Int) -> List<Tool> {
+  pass = db.passes.get(number) else return []
+  access.check_switch(user, pass)
+  if pass.status is :must_stop { return [] }
+
+  // The new pass would go to the back, so the place that it leaves is offered to the line first.
+  var trial = copy db
+  trial.passes.remove(number)
+  supervision.reshuffle(db, edit trial, now)
+  capacity = supervision.capacity(trial)
+  is_cut_off = access.has_used_up_changes(db, user, now)
+  var offers = tools.by_name(db).map(tool => shown_tool(trial, capacity, tool))
+  for edit tool in offers {
+    for edit here in tool.by_area {
+      if (tool.id, here.area_id) == (pass.tool_id, pass.area_id) {
+        // Picking what they already have changes nothing.
+        if pass.status is :covered(_) { here.outlook = :has_room }
+      } else if is_cut_off {
+        here.outlook = :too_many_changes
+      }
+    }
+  }
+
+  offers
 }
 
 // They're in order and have their saved statuses, so whoever has to stop is sent word of it.

@@ -15,9 +15,17 @@ pub const check_out_instead: Literal = "You've made too many changes today. Chec
 // Refuses the change if it's one too many.
 pub fn count_change(edit tallies: store.Table<Text, Tally>, edit tx: Tx, refusal: Literal) {
   if tx.role >= Role.coordinator.rank() { return }
-  var tally = Tally { since: tx.now }
-  if tallies.get(tx.user_id) is some(saved) and tx.now < saved.since + 24h { tally = saved }
+  var tally = current(tallies, tx.user_id, tx.now)
   tally.changes += 1
   tallies.put(tx.user_id, tally)
   tx.guard_rule("no account floods the log", tally.changes <= changes_per_day, message: refusal)
+}
+
+pub fn is_used_up(tallies: store.Table<Text, Tally>, person_id: Str, now: Moment) -> Bool {
+  current(tallies, person_id, now).changes >= changes_per_day
+}
+
+fn current(tallies: store.Table<Text, Tally>, person_id: Str, now: Moment) -> Tally {
+  if tallies.get(person_id) is some(saved) and now < saved.since + 24h { return saved }
+  Tally { since: now }
 }

@@ -144,6 +144,7 @@ view ToolOutlook(tool: ToolInArea, is_only_area: Bool) {
     :has_room => <small class="status success">"Ready now"</small>
     :leaders_full => <small class="status warning">"Leaders full{@line}"</small>
     :area_closed => <small class="status danger">"Area closed{@line}"</small>
+    :too_many_changes => <small class="status danger">"Too many changes today. Ask a coordinator."</small>
     :no_leader if is_only_area => <small class="status">"No leader here{@line}"</small>
     :no_leader => <small class="status">"No leader in sight{@line}"</small>
   }
