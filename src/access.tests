@@ -13,6 +13,7 @@ import ./tools { ToolDetails }
 import ./day
 import ./site_log
 import ./passes
+import ./board
 
 // This fails if a user can see or change what's another's, or use what's only for staff. It finds
 // each export by itself, so only what everyone is meant to share is listed here.
@@ -22,6 +23,10 @@ test "each route keeps users apart" with scenarios {
     :shared("/_calls/account/join"),
     :shared("/_calls/reset/*"),
     :shared("/_calls/board/current"),
+    :shared_reply("/_calls/board/preview_switch"),  // It lists the board's tools.
+
+    // Each switch renumbers the pass, which this test can't follow. switching.tests tries it.
+    :untested("/_calls/passes/switch"),
   ])
 }
 
@@ -112,5 +117,6 @@ fn work_a_day(admin: TestClient, client: TestClient, name: Str) {
   client.send(Server.closures.close(area_ids[1]))
   worker.check_out()
   number = client.send(Server.passes.request(worker.id, tool_id, area_ids[1]))
+  _ = client.send(Server.board.preview_switch(number))
   worker.switch(number, tool_id, area_ids[0])
 }

@@ -1,7 +1,7 @@
 // Switching a pass to another tool or area. These scenes call the server directly.
 import calls { Seen }
 import tasks
-import server/scenarios { kill, start }
+import server/scenarios { anonymous, kill, start }
 import ./account
 import ./areas
 import ./board
@@ -63,6 +63,8 @@ test "only a coordinator switches someone else's pass, and the log names them" {
         and e.kind is :forbidden
     }
 
+    expect anonymous().send(Server.passes.switch(1, site.scaffold, house.yard)) fails e
+      and e.kind is :signed_out
     expect site.work() == ["Saw at Yard #1"]
     site.admin.send(Server.passes.switch(1, site.scaffold, house.yard))
     expect site.line() == "Di with Lena" and site.work() == ["Scaffold at Yard #2"]
