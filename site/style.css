@@ -148,8 +148,9 @@ main:has(.ticket.stop) .stop-alarm { display: none }
 .area-choices strong { flex: 1 1 auto; overflow-wrap: anywhere }
 .area-choices [aria-pressed=true] { border-color: var(--primary); background: var(--muted) }
 
-.tool-picker button { display: flex; align-items: center; gap: 0.75rem; padding: 0.6rem 0.9rem; border: 1px solid var(--border); border-radius: var(--radius); background: var(--card) }
-.tool-picker button:hover { border-color: var(--primary) }
+.tool-choice { display: flex; align-items: center; gap: 0.75rem; padding: 0.6rem 0.9rem; border: 1px solid var(--border); border-radius: var(--radius); background: var(--card) }
+.tool-choice:hover { border-color: var(--primary) }
+.switching { --gap: 0.6rem; overflow-wrap: anywhere }
 
 /* In one column, what someone has to act on comes first. */
 @media (width < 60rem) {

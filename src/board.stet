@@ -25,6 +25,7 @@ pub data Pass {
   moved_from: Text?,
   last_stopped: Moment?,
   is_mine: Bool,
+  may_switch: Bool,
   may_end: Bool,
   may_confirm: Bool,
 }
@@ -84,6 +85,8 @@ export query preview_switch(user: User, db: State, now: Now, number: Int) -> Lis
 
   // The new pass would go to the back, so the place that it leaves is offered to the line first.
   var trial = copy db
+
+  // allow(lost-edit): This is only a preview.
   trial.passes.remove(number)
   supervision.reshuffle(db, edit trial, now)
   capacity = supervision.capacity(trial)
@@ -129,6 +132,7 @@ fn shown_pass(db: State, user: User, number: Int, pass: state.Pass) -> Pass {
     moved_from: pass.moved_from,
     last_stopped: pass.last_stopped,
     is_mine: pass.holder_id == user.id,
+    may_switch: access.may_act_for(user, pass.holder_id) and pass.status is not :must_stop,
     may_end: access.may_end(user, pass),
     may_confirm: access.may_confirm(db, user, pass),
   }

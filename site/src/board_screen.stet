@@ -8,6 +8,7 @@ import ./layout { Shell }
 import ./my_pass { EndedPass, MyPass, ToolPicker }
 import ./my_shift { MyShift }
 import ./paused_passes { ToolsDown, WaitingLine }
+import ./switching { SwitchDialog }
 
 view BoardScreen() at "/" in Shell {
   live site = await Server.board.current()
@@ -36,6 +37,9 @@ view BoardScreen() at "/" in Shell {
       <OpenAreas site={@site}/>
     </div>
   </div>
+
+  // The key closes it when the viewer gets an alarm, which it would hide.
+  <SwitchDialog key={(@me.must_stop, @me.ended_pass else 0)} site={@site}/>
 }
 
 // Nobody leads and holds a pass at once, so each hides the way to the other.

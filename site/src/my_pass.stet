@@ -1,11 +1,13 @@
 // A volunteer's own pass, and the list of tools that they ask for one from.
 import icons { Icon }
 import widgets/dialog
-import ../../src/board { Board, Pass, ToolInArea }
+import ../../src/board { Board, Pass }
 import ../../src/passes
 import ./connection
-import ./pass_parts { AreaOptions, placed }
+import ./pass_parts { placed }
 import ./paused_passes { why_paused }
+import ./switching { SwitchButton }
+import ./tool_choices { ToolChoices }
 import ./tool_icon { ToolIcon }
 
 // This is meant to be read at arm's length, so its color and its heading each say whether to work.
@@ -27,6 +29,7 @@ pub view MyPass(site: Board, pass: Pass) {
         "My tool is down"
       </button>
     } else {
+      <SwitchButton pass={pass}/>
       <button on.click={await return_pass(pass)}>"Return my pass"</button>
     }
   </section>
@@ -98,54 +101,20 @@ fn place_in_line(site: Board, pass: Pass) -> Text {
 }
 
 pub view ToolPicker(site: Board, my_id: Text) {
-  var chosen_id = ""
-  live has_choice = site.areas.size > 1
-  live area = site.areas.first_where(it => it.id == @chosen_id or not @has_choice)
-
   <section class="tool-picker">
     <h2>"Request a pass"</h2>
     if site.tools.is_empty() {
       <p class="empty">"No tools have been listed yet."</p>
     } else {
       <p class="muted">"You have no pass right now."</p>
-      if @has_choice {
-        <label>
-          "Where will you work?"
-          <select value={edit @chosen_id}><AreaOptions site={site}/></select>
-        </label>
-      }
-    }
-    for tool in site.tools {
-      here = tool.by_area.first_where(it => @area?.id == it.area_id) else continue
-      <button
-        class="plain"
-        on.click={
-          _ = await Server.passes.request(
-            my_id,
-            tool.id,
-            if @has_choice { @chosen_id } else { none },
-          )
+      <ToolChoices
+        site={site}
+        tools={site.tools}
+        on.pick={
+          area_id = if site.areas.size > 1 { some(value.area_id) } else { none }
+          _ = await Server.passes.request(my_id, value.tool_id, area_id)
         }
-      >
-        <ToolIcon kind={tool.kind}/>
-        <span class="pass-summary">
-          <strong>{tool.name}</strong><ToolOutlook tool={here} is_only_area={not @has_choice}/>
-        </span>
-        <Icon name={icons.plus}/>
-      </button>
+      />
     }
   </section>
-}
-
-view ToolOutlook(tool: ToolInArea, is_only_area: Bool) {
-  live line = if tool.waiting == 0 { "" } else { ", {tool.waiting} waiting" }
-
-  match tool.outlook {
-    :has_room => <small class="status success">"Ready now"</small>
-    :leaders_full => <small class="status warning">"Leaders full{@line}"</small>
-    :area_closed => <small class="status danger">"Area closed{@line}"</small>
-    :too_many_changes => <small class="status danger">"Too many changes today. Ask a coordinator."</small>
-    :no_leader if is_only_area => <small class="status">"No leader here{@line}"</small>
-    :no_leader => <small class="status">"No leader in sight{@line}"</small>
-  }
 }
