@@ -86,6 +86,11 @@ main > .alert { max-width: none }
 .pass-summary { display: grid; flex: 1; justify-items: start; min-width: 0; line-height: 1.35; overflow-wrap: anywhere }
 .pass-summary .badge { margin-top: 0.2em; white-space: normal }
 .reason { display: grid; flex: 1; font-size: 0.9em; line-height: 1.35; text-align: end }
+/* A phone has no room for the reason beside a coordinator's two buttons. */
+@media (width < 36rem) {
+  .coordinating .waiting li { flex-wrap: wrap; row-gap: 0.2em }
+  .coordinating .reason { order: 1; flex-basis: 100%; padding-inline-start: 3.33em; text-align: start }
+}
 .waiting .tool-icon { background: var(--hold); color: var(--ink) }
 
 .stop-alarm {
@@ -148,7 +153,8 @@ main:has(.ticket.stop) .stop-alarm { display: none }
 .area-choices strong { flex: 1 1 auto; overflow-wrap: anywhere }
 .area-choices [aria-pressed=true] { border-color: var(--primary); background: var(--muted) }
 
-.tool-choice { display: flex; align-items: center; gap: 0.75rem; padding: 0.6rem 0.9rem; border: 1px solid var(--border); border-radius: var(--radius); background: var(--card) }
+.tool-choice { display: flex; align-items: center; gap: 0.75rem; width: 100%; padding: 0.6rem 0.9rem; border: 1px solid var(--border); border-radius: var(--radius); background: var(--card) }
+.tool-choice .status { white-space: normal }
 .tool-choice:hover { border-color: var(--primary) }
 .switching { --gap: 0.6rem; overflow-wrap: anywhere }
 

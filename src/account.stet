@@ -14,9 +14,11 @@ pub data Me {
   name: UserName,
   is_coordinator: Bool,
   is_admin: Bool,
+  pass_number: Int?,
   watched_by: Text?,  // A leader's id.
   must_stop: Bool,
-  ended_pass: Int?,  // The number of a pass that was ended for them, while its alarm lasts.
+  // The number of a pass that was ended or switched for them, while its alarm lasts.
+  ended_pass: Int?,
 }
 
 export query me(user: User, db: State) -> Me {
@@ -26,6 +28,7 @@ export query me(user: User, db: State) -> Me {
     name: own_name(db, user),
     is_coordinator: access.is_coordinator(user),
     is_admin: access.is_admin(user),
+    pass_number: db.pass_held_by(user.id),
     watched_by: if status is some(:covered(id)) { some(id) } else { none },
     must_stop: status == :must_stop,
     ended_pass: db.alarms.get(user.id)?.pass_number,

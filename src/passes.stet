@@ -39,7 +39,8 @@ fn join_line(edit db: State, take pass: Pass) {
   db.passes.insert(db.last_pass_number, pass)
 }
 
-// The new pass has a number of its own, so a second switch that was held up finds nothing to switch.
+// The new pass has a number of its own, so a second switch that was held up finds nothing to
+// switch.
 export mutation switch(
   user: User,
   edit db: State,

@@ -4,7 +4,6 @@ import ./board
 import ./board { Outlook }
 import ./helpers { Worker, holder, new_site, volunteer }
 import ./main { play }
-import ./passes
 import ./state
 import ./switching { house_with_lena }
 

@@ -1,12 +1,12 @@
 // These scenes switch a pass from the page, and read back what it shows.
 import calls { Seen }
-import test_server
 import test_tabs { BrowserTab, css }
 import server/scenarios { becomes_true, wait }
 import ./areas
 import ./helpers { holder, new_site, volunteer }
 import ./main { play }
 import ./passes
+import ./people
 import ./state
 import ./switching { house_with_lena }
 
@@ -174,5 +174,73 @@ test "with one area only the tool is asked for, up to the daily limit" with test
     expect ticket(tab) == ["Scaffold", "Work with Lena"]
     tab.click("Return my pass")
     expect site.line() == ""
+  })
+}
+
+// ## Someone else's pass
+
+test "a coordinator switches a walk-in from the board, and nobody else is offered that"
+    with test_tabs {
+  play(() => {
+    (site, house, lena) = house_with_lena(limit: 1)
+    di = site.admin.send(Server.people.add_walk_in("Di"))
+    _ = site.admin.send(Server.passes.request(di, site.saw, house.yard))
+    for other in [lena, volunteer("Bo")] {
+      expect not other.client.open_tab("/").has_text(css("main"), "Switch")
+    }
+
+    desk = site.admin.open_tab("/")
+    desk.click("Switch Di's pass")
+    expect desk.texts(css("dialog :is(h2, p)")) == [
+      "Switch Di from Saw at Yard",
+      "The new pass goes to the back of the line. Make sure that they've put the tool down.",
+    ]
+    expect desk.value("Where will Di work?") == house.yard
+    expect offers(desk) == ["Saw", "Ready now", "Current pass", "Scaffold", "Ready now"]
+    pick(desk, "Scaffold")
+    expect site.line() == "Di with Lena" and not is_open(desk)
+    expect desk.texts(css(".crew li small")) == ["Scaffold at Yard · #2"]
+
+    lena.check_out()
+    expect becomes_true(2s, () => desk.texts(css(".tools-down strong")) == ["Di"])
+    expect not desk.has_text(css("main"), "Switch")
+  })
+}
+
+test "a coordinator's choice stays open when a reshuffle moves that pass" with test_tabs {
+  play(() => {
+    site = new_site()
+    _ = holder("Ann", site.saw)
+    desk = site.admin.open_tab("/")
+    desk.click("Switch Ann's pass")
+    _ = site.leader("Lena", [site.saw, site.scaffold], 1)
+    expect becomes_true(2s, () => offers(desk)[3..] == ["Scaffold", "Ready now"])
+    wait(1s)
+    pick(desk, "Scaffold")
+    expect site.work() == ["Scaffold at Main site #2"]
+  })
+}
+
+test "someone whose pass is switched for them is told to put the old tool down" with test_tabs {
+  set_time_limit(2m)
+  play(() => {
+    (site, house, _) = house_with_lena()
+    ann = holder("Ann", site.saw, at: house.yard)
+    (tab, elsewhere) = (ann.client.open_tab("/"), ann.client.open_tab("/account"))
+    site.admin.send(Server.passes.switch(1, site.scaffold, house.roof))
+    expect becomes_true(
+      2s,
+      () => tab.texts(css(".ticket :is(h2, p)")) == [
+        "Put your tool down",
+        "A coordinator switched your pass.",
+        "It's now for Scaffold at Roof.",
+      ],
+    )
+    expect tab.title() == "Put your tool down" and tab.count(css(".tool-picker")) == 0
+    expect becomes_true(6s, () => elsewhere.is_visible("A coordinator switched your pass."))
+
+    wait(1s)
+    tab.click(css(".ticket button", text: "Dismiss"))
+    expect ticket(tab) == ["Scaffold at Roof", "Work with Lena"]
   })
 }

@@ -4,7 +4,6 @@ import tasks
 import server/scenarios { anonymous, kill, start }
 import ./account
 import ./areas
-import ./board
 import ./helpers { House, Site, Worker, holder, new_site, volunteer }
 import ./main { play }
 import ./passes

@@ -8,6 +8,7 @@ import ./layout { Shell }
 import ./my_pass { EndedPass, MyPass, ToolPicker }
 import ./my_shift { MyShift }
 import ./paused_passes { ToolsDown, WaitingLine }
+import ./stop_alarm { was_switched }
 import ./switching { SwitchDialog }
 
 view BoardScreen() at "/" in Shell {
@@ -47,11 +48,11 @@ view Mine(site: Board, me: Me) {
   live as_leader = site.leaders.first_where(leader => leader.is_me)
 
   // Back shows the board as it was left, so `me` may have later news.
-  if me.ended_pass is some(number) { <EndedPass number={number}/> }
+  if me.ended_pass is some(number) { <EndedPass site={site} me={me} number={number}/> }
   if me.ended_pass is none and site.passes.first_where(it => it.is_mine) is some(pass) {
     status = if me.must_stop { :must_stop } else { pass.status }
     <MyPass site={site} pass={Pass { ..pass, status }}/>
-  } else {
+  } else if not was_switched(me) {
     if @as_leader is some(leader) { <MyShift site={site} leader={leader}/> }
     if @as_leader?.is_checked_in != true { <ToolPicker site={site} my_id={me.id}/> }
   }

@@ -5,6 +5,7 @@ import ../../src/board { Board, Leader }
 import ./area_choice { CheckInButton, MoveButton }
 import ./check_out { CheckOutButton }
 import ./pass_parts { EndButton, PassSummary }
+import ./switching { SwitchOtherButton }
 
 pub view Crews(site: Board) {
   live present = site.leaders.filter(leader => leader.is_checked_in)
@@ -56,6 +57,7 @@ view Crew(site: Board, leader: Leader) {
               <span class="badge primary">"Moved from {name}"</span>
             }
           </PassSummary>
+          <SwitchOtherButton pass={pass}/>
           <EndButton pass={pass}/>
         </li>
       }

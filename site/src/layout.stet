@@ -63,7 +63,7 @@ pub view Shell(children: view()) in Layout {
     <main class="flow">
       <ConnectionWarning/>
       children()
-      if @me.must_stop or @me.ended_pass is not none { <StopAlarm ended_pass={@me.ended_pass}/> }
+      if @me.must_stop or @me.ended_pass is not none { <StopAlarm me={@me}/> }
     </main>
   </div>
   <dialog.ConfirmDialog/>

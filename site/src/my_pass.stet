@@ -1,11 +1,13 @@
 // A volunteer's own pass, and the list of tools that they ask for one from.
 import icons { Icon }
 import widgets/dialog
+import ../../src/account { Me }
 import ../../src/board { Board, Pass }
 import ../../src/passes
 import ./connection
 import ./pass_parts { placed }
 import ./paused_passes { why_paused }
+import ./stop_alarm { why_ended }
 import ./switching { SwitchButton }
 import ./tool_choices { ToolChoices }
 import ./tool_icon { ToolIcon }
@@ -35,11 +37,14 @@ pub view MyPass(site: Board, pass: Pass) {
   </section>
 }
 
-pub view EndedPass(number: Int) {
+pub view EndedPass(site: Board, me: Me, number: Int) {
   <section class="ticket stop" aria-label="Your pass">
     <div role="status">
       <h2><Icon name={icons.octagon_alert}/>"Put your tool down"</h2>
-      <p>"Your pass was ended."</p>
+      <p>{why_ended(me)}</p>
+      if site.passes.first_where(it => me.pass_number == it.number) is some(pass) {
+        <p>"It's now for {placed(pass.tool, pass.area)}."</p>
+      }
     </div>
     <button on.click={await Server.passes.dismiss_alarm(number)}>"Dismiss"</button>
   </section>

@@ -4,6 +4,7 @@ import widgets/relative_time { RelativeTime }
 import ../../src/board { Board, Pass }
 import ../../src/passes
 import ./pass_parts { EndButton, PassSummary }
+import ./switching { SwitchOtherButton }
 
 pub view ToolsDown(site: Board) {
   live stopping = site.passes.filter(pass => pass.status is :must_stop)
@@ -50,6 +51,7 @@ pub view WaitingLine(site: Board) {
               <span>{why_paused(site, pass)}</span>
               <small>"Asked " <RelativeTime at={pass.requested} is_past={true}/></small>
             </p>
+            <SwitchOtherButton pass={pass}/>
             <EndButton pass={pass}/>
           </li>
         }

@@ -1,10 +1,18 @@
 // Tells someone to put their tool down, whichever screen they have open.
 import browser
 import icons { Icon }
+import ../../src/account { Me }
 import ../../src/passes
 
+// A request ends an alarm, so only a switch leaves someone with both that and a pass.
+pub fn was_switched(me: Me) -> Bool { me.ended_pass is not none and me.pass_number is not none }
+
+pub fn why_ended(me: Me) -> Text {
+  if was_switched(me) { "A coordinator switched your pass." } else { "Your pass was ended." }
+}
+
 // The last title wins, so draw this after the screen.
-pub view StopAlarm(ended_pass: Int?) {
+pub view StopAlarm(me: Me) {
   task buzz {
     loop {
       _ = browser.window.navigator.vibrate(600) catch _ { return }  // Not every device can.
@@ -16,8 +24,8 @@ pub view StopAlarm(ended_pass: Int?) {
   <p class="stop-alarm" role="alert">
     <Icon name={icons.octagon_alert}/>
     <strong>"Put your tool down"</strong>
-    if ended_pass is some(number) {
-      <span>"Your pass was ended."</span>
+    if me.ended_pass is some(number) {
+      <span>{why_ended(me)}</span>
       <button on.click={await Server.passes.dismiss_alarm(number)}>"Dismiss"</button>
     } else {
       <a href="/">"See your pass"</a>

@@ -10,7 +10,16 @@ import ./tool_choices { ToolChoices }
 var open_number: Int? = none
 
 pub view SwitchButton(pass: Pass, ...button) {
-  if pass.may_switch { <button on.click={@open_number = pass.number} ...>"Switch"</button> }
+  if pass.may_switch {
+    <button on.click={@open_number = pass.number} ...>"Switch"</button>
+  }
+}
+
+// For a row of the board. The viewer's own pass has its button on their ticket.
+pub view SwitchOtherButton(pass: Pass) {
+  if not pass.is_mine {
+    <SwitchButton pass={pass} class="small" aria-label="Switch {pass.holder}'s pass"/>
+  }
 }
 
 // Draw this once. It closes if the pass ends, is switched, or has to stop.
@@ -36,8 +45,15 @@ view Offers(site: Board, pass: Pass, on.close) {
 
   <dialog.Dialog aria-label="Switch tool or area" on.close={on.close()}>
     <div class="stack switching">
-      <h2>"Switch from {placed(pass.tool, pass.area)}"</h2>
-      <p class="muted">"The new pass goes to the back of the line."</p>
+      <h2>
+        "Switch " if not pass.is_mine { "{pass.holder} " } "from {placed(pass.tool, pass.area)}"
+      </h2>
+      <p class="muted">
+        "The new pass goes to the back of the line."
+        if pass.status is :covered(_) and not pass.is_mine {
+          " Make sure that they've put the tool down."
+        }
+      </p>
       <ToolChoices
         site={site}
         tools={@tools else []}
@@ -47,7 +63,7 @@ view Offers(site: Board, pass: Pass, on.close) {
           await on.close()
         }
       />
-      <footer><button on.click={on.close()}>"Cancel"</button></footer>
+      <footer class="row"><button class="end" on.click={on.close()}>"Cancel"</button></footer>
     </div>
   </dialog.Dialog>
 }

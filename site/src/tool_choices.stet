@@ -19,7 +19,9 @@ pub view ToolChoices(site: Board, tools: List<Tool>, current: Pass? = none, on.p
       } else {
         "Where will you work?"
       }
-      <select value={@area?.id else ""} on.change={@chosen_id = value}><AreaOptions site={site}/></select>
+      <select value={@area?.id else ""} on.change={@chosen_id = value}>
+        <AreaOptions site={site}/>
+      </select>
     </label>
   }
   for tool in tools {
@@ -31,13 +33,11 @@ pub view ToolChoices(site: Board, tools: List<Tool>, current: Pass? = none, on.p
       <ToolIcon kind={tool.kind}/>
       <span class="pass-summary">
         <strong>{tool.name}</strong><ToolOutlook tool={here} is_only_area={not @has_choice}/>
-      </span>
-      match current {
-        none => <Icon name={icons.plus}/>
-        some(pass) if (pass.tool_id, pass.area_id) == (tool.id, here.area_id) =>
+        if current is some(pass) and (pass.tool_id, pass.area_id) == (tool.id, here.area_id) {
           <span class="badge">"Current pass"</span>
-        some(_) => <Icon name={icons.arrow_right}/>
-      }
+        }
+      </span>
+      <Icon name={if current is none { icons.plus } else { icons.arrow_right }}/>
     </button>
   }
 }
@@ -49,7 +49,9 @@ view ToolOutlook(tool: ToolInArea, is_only_area: Bool) {
     :has_room => <small class="status success">"Ready now"</small>
     :leaders_full => <small class="status warning">"Leaders full{@line}"</small>
     :area_closed => <small class="status danger">"Area closed{@line}"</small>
-    :too_many_changes => <small class="status danger">"Too many changes today. Ask a coordinator."</small>
+    :too_many_changes => <small class="status danger">
+      "Too many changes today. Ask a coordinator."
+    </small>
     :no_leader if is_only_area => <small class="status">"No leader here{@line}"</small>
     :no_leader => <small class="status">"No leader in sight{@line}"</small>
   }

@@ -31,7 +31,7 @@ view WallScreen() at "/wall" in Layout {
 // Whoever signed the screen in isn't the one who is reading it.
 fn for_onlookers(take site: Board) -> Board {
   for edit pass in site.passes {
-    (pass.is_mine, pass.may_end, pass.may_confirm) = (false, false, false)
+    (pass.is_mine, pass.may_switch, pass.may_end, pass.may_confirm) = (false, false, false, false)
   }
 
   site
