@@ -1,7 +1,8 @@
 // These scenes switch a pass from the page, and read back what it shows.
 import calls { Seen }
+import test_server
 import test_tabs { BrowserTab, css }
-import server/scenarios { becomes_true, wait }
+import server/scenarios { becomes_true, consistently, wait }
 import ./areas
 import ./helpers { holder, new_site, volunteer }
 import ./main { play }
@@ -145,6 +146,25 @@ test "a switch is made once, whatever the network does" with test_tabs {
     wait(45s)
     expect site.work() == ["Scaffold at Main site #2"] and ticket(tab)[0] == "Scaffold"
     expect not tab.has_text(css("body"), "switched since")
+  })
+}
+
+test "the old pass doesn't stay green if only small replies get through" with test_tabs {
+  play(() => {
+    (site, house, _) = house_with_lena()
+    ann = holder("Ann", site.saw, at: house.yard)
+    tab = ann.client.open_tab("/")
+    tab.hide()
+    wait(1m)
+    tab.set_network(:offline)
+    ann.switch(1, site.scaffold, house.roof)  // Lena is still her leader.
+    tab.set_network(:lost_reply(test_server.every_time), only: "board/current")
+    wait(15s)
+    tab.show()
+    expect consistently(10s, () => {
+      if tab.is_visible("Dismiss") { tab.click("Dismiss") }
+      ticket(tab) == ["Saw at Yard", "Check with a leader"] and tab.count(css(".ticket.go")) == 0
+    })
   })
 }
 

@@ -18,8 +18,10 @@ pub live is_behind =
 pub fn hear(news: Me) { @latest_news = news }
 
 // A small reply may get through where the board's doesn't, so the two have to agree.
-pub fn confirms_cover_by(leader_id: Str) -> Bool {
-  not @is_behind and (@latest_news is none or @latest_news?.watched_by == leader_id)
+pub fn confirms_cover(pass_number: Int, leader_id: Str) -> Bool {
+  if @is_behind { return false }
+  news = @latest_news else return true
+  news.pass_number == pass_number and news.watched_by == leader_id
 }
 
 pub view ConnectionWarning() {

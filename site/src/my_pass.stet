@@ -16,7 +16,7 @@ import ./tool_icon { ToolIcon }
 pub view MyPass(site: Board, pass: Pass) {
   <section
     class="ticket"
-    class.go={pass.status is :covered(id) and connection.confirms_cover_by(id)}
+    class.go={pass.status is :covered(id) and connection.confirms_cover(pass.number, id)}
     class.stop={pass.status is :must_stop}
     aria-label="Your pass"
   >
@@ -62,7 +62,7 @@ fn return_pass(take pass: Pass) {
 
 view Instruction(site: Board, pass: Pass) {
   match pass.status {
-    :covered(leader_id) if not connection.confirms_cover_by(leader_id) => {
+    :covered(leader_id) if not connection.confirms_cover(pass.number, leader_id) => {
       <h2><Icon name={icons.wifi_off}/>"Check with a leader"</h2>
       <p>"This device can't tell whether you're still being watched."</p>
     }
