@@ -48,6 +48,7 @@ pub type Step =
   | mark_sight(one: Text, other: Text, is_clear: Bool)
   | check_out(Text)
   | request(holder: Text, job: Job)
+  | switch(pass: Pass, job: Job)  // The pass may have ended or been switched since.
   | end(Pass)
   | confirm(Pass)  // The pass as it was seen, which may have been at an earlier stop.
   | dismiss(holder: Text, number: Int)
@@ -71,6 +72,8 @@ pub fn Model.allows(self, actor: Str, step: Step) -> Bool {
     :check_out(name) => is_coordinator or actor == name
     :request(name, _) =>
       (is_coordinator or actor == name) and not @shifts.has(name) and not @has_pass(name)
+    :switch(seen, _) => (is_coordinator or actor == seen.holder)
+      and @passes.any(pass => pass.number == seen.number and pass.status is not :must_stop)
     :end(pass) => is_coordinator or actor == pass.holder or pass.status == :watched_by(actor)
     :confirm(pass) if @has_stopped_since(pass) => false
     :confirm(pass) => is_coordinator or actor == pass.holder or @leaders.has(actor)
@@ -92,8 +95,12 @@ pub fn Model.apply(edit self, actor: Str, step: Step) {
   held = copy @passes
   @change_board(step)
   if step is :request(name, _) | :dismiss(name, _) { _ = @alarms.swap_remove(name) }
+  if step is :switch(pass, job) and job != pass.job() and actor == pass.holder {
+    _ = @alarms.swap_remove(actor)
+  }
+
   for pass in held {
-    is_ended = not @has_pass(pass.holder)
+    is_ended = not @passes.any(it => it.number == pass.number)
     if is_ended and pass.holder != actor and pass.status is :watched_by(_) | :must_stop {
       @alarms[pass.holder] = pass.number
     }
@@ -121,6 +128,10 @@ fn Model.change_board(edit self, step: Step) {
     :request(holder, Job { tool, area }) => {
       @last_number += 1
       @passes.push(Pass { number: @last_number, holder, tool, area, hour: @hour })
+    }
+    :switch(pass, job) => if job != pass.job() {
+      @passes.retain(it => it.holder != pass.holder)
+      @change_board(:request(pass.holder, job))
     }
     :end(ended) => @passes.retain(pass => pass != ended)
     :confirm(confirmed) => {
@@ -208,6 +219,18 @@ pub fn Model.can_cover(self, wanted: [Job]) -> Bool {
   true
 }
 
+// Which passes are covered once each has had its turn.
+pub fn Model.would_cover(self) -> List<Bool> {
+  var jobs = List<Job>(), covered = List<Bool>()
+  for pass in @passes {
+    fits = @can_cover(jobs + [pass.job()])
+    if fits { jobs.push(pass.job()) }
+    covered.push(fits)
+  }
+
+  covered
+}
+
 pub fn Model.jobs_in_use(self) -> List<Job> {
   @passes.filter(pass => pass.status is :watched_by(_)).map(pass => pass.job())
 }
@@ -287,7 +310,13 @@ pub fn Model.log_since(self, before: Model, actor: Str) -> List<Line> {
     now = @passes.first_where(pass => pass.number == number)
     pass = now else was else continue
     detail = "{pass.area}: {pass.tool} #{number}"
-    if was is none {
+    if now is none and @passes.first_where(it => it.holder == pass.holder) is some(next) {
+      change = "{pass.tool} at {pass.area} #{number} to {next.tool} at {next.area} #{next.number}"
+      lines.push(Line { person: pass.holder, event: "Switched", detail: change })
+      continue
+    }
+
+    if not before.has_pass(pass.holder) {
       lines.push(Line { person: pass.holder, event: "Requested", detail })
     }
 

@@ -98,6 +98,8 @@ fn Site.send(self, actor: Str, step: Step) {
     :check_out(name) => client.send(Server.shifts.check_out(@ids[name]))
     :request(name, Job { tool, area }) =>
       _ = client.send(Server.passes.request(@ids[name], @tool_ids[tool], @area_ids[area]))
+    :switch(pass, Job { tool, area }) =>
+      client.send(Server.passes.switch(pass.number, @tool_ids[tool], @area_ids[area]))
     :end(pass) => client.send(Server.passes.end(pass.number))
     :confirm(pass) => {
       last_stopped = @stop_times[(pass.number, pass.stop_count)]
@@ -217,6 +219,15 @@ fn random_area_step(site: Site, model: Model, edit dice: Rng) -> Step {
   }
 }
 
+// `known` has passes that have ended too. Most switches are to something that a leader can watch.
+fn random_switch(model: Model, known: [site_model.Pass], tools: [Text], edit dice: Rng) -> Step {
+  is_late = model.passes.is_empty() or dice.below(6) == 0
+  pass = if is_late { pick(known, edit dice) } else { pick(model.passes, edit dice) }
+  all_jobs = tools.flat_map(tool => model.areas.map(area => Job { tool, area }))
+  watched = all_jobs.filter(job => model.shifts.keys().any(name => model.may_watch(name, job)))
+  :switch(pass, pick(watched + [pass.job(), pick(all_jobs, edit dice)], edit dice))
+}
+
 fn random_step(model: Model, tools: [Text], edit dice: Rng) -> Step {
   leader = pick(cast[..5], edit dice)
   watchers = model.passes.filter_map(pass => if pass.status is :watched_by(name) {
@@ -266,6 +277,7 @@ fn random_actor(step: Step, edit dice: Rng) -> Text {
     :move(name, _) | :late_move(name, _) | :request(name, _) => [name, name, name]
     :close(_) => List.filled_by(3, _ => pick(cast[..5], edit dice))
     :end(pass) if pass.status is :watched_by(name) => [pass.holder, name, name]
+    :switch(pass, _) => [pass.holder, pass.holder, pass.holder, pick(cast[..5], edit dice)]
     :end(pass) | :confirm(pass) => [pass.holder, pass.holder, pick(cast[..5], edit dice)]
     else => [coordinator, coordinator, coordinator]
   }
@@ -307,6 +319,38 @@ fn outlook(model: Model, job: Job) -> board.Outlook {
   if model.closed.has(job.area) { return :area_closed }
   if not model.shifts.keys().any(name => model.may_watch(name, job)) { return :no_leader }
   if model.can_cover(model.jobs_in_use() + [copy job]) { :has_room } else { :leaders_full }
+}
+
+// Tries every switch that the pass could make, on the model.
+fn expect_same_offers(site: Site, model: Model, pass: site_model.Pass, offers: [board.Tool]) {
+  expect offers.size == site.tool_ids.size
+  for tool in offers {
+    expect tool.by_area.size == model.areas.size
+    for area in model.areas {
+      here = tool.by_area.filter(it => it.area_id == site.area_ids[area])[0]
+      job = Job { tool: tool.name, area }
+      var switched = copy model
+      switched.apply(pass.holder, :switch(pass, job))
+      covered = switched.would_cover()
+      var is_working = false, others_waiting = 0
+      for place, it in switched.passes {
+        if it.holder == pass.holder {
+          is_working = covered[place]
+        } else if it.job() == job and not covered[place] {
+          others_waiting += 1
+        }
+      }
+
+      expect (here.outlook is :has_room) == is_working
+      if outlook(model, job) is :area_closed | :no_leader {
+        expect here.outlook == outlook(model, job)
+      } else {
+        expect here.outlook is :has_room | :leaders_full
+      }
+
+      if job != pass.job() { expect here.waiting == others_waiting }
+    }
+  }
 }
 
 // To save time, this only asks those who had an alarm, or whose pass has changed.
@@ -360,6 +404,11 @@ fn take_step(edit site: Site, edit model: Model, actor: Str, step: Step) -> List
   (before, start) = (copy model, Clock.now() - 500ms)
   is_allowed = model.allows(actor, step)
   foretold = if is_allowed { site.preview(actor, step) } else { none }
+  if is_allowed and step is :switch(pass, _) {
+    offers = site.clients[actor].send(Server.board.preview_switch(pass.number))
+    expect_same_offers(site, model, pass, offers)
+  }
+
   expect site.accepts(actor, step) == is_allowed
   if is_allowed { model.apply(actor, step) }
   if is_allowed and step is :remove_person(name) { site.admit(name) }
@@ -383,7 +432,7 @@ fn take_step(edit site: Site, edit model: Model, actor: Str, step: Step) -> List
       .all(it => it.next_leader is not none or (it.area else area) == area)
   }
 
-  if step is :request(_, _) | :end(_) | :confirm(_) | :check_in(_, _) {
+  if step is :request(_, _) | :switch(_, _) | :end(_) | :confirm(_) | :check_in(_, _) {
     expect handovers(before, model).all(handover => handover.next_leader is not none)
   }
 
@@ -412,6 +461,9 @@ type Sighting =
   | stop_by_closing
   | late_move
   | late_reopening
+  | switch_made
+  | late_switch
+  | switch_under_tools_down
   | stop_by_move
   | handover_by_move
   | stop_by_reopening
@@ -430,6 +482,7 @@ table sighting(step: Step, event: Str) -> Sighting? {
   :let_hours_pass(_)       | "Told to stop" => :stop_by_time_limit
   :let_hours_pass(_)       | "Pass ended"   => :pass_ended_by_time_limit
   :request(_, _)           | "Moved"        => :move_to_make_room
+  :switch(_, _)            | "Switched"     => :switch_made
   :confirm(_)              | "Tool down"    => :tool_down
   :close_day               | "Pass ended"   => :day_closed
   :close(_)                | "Told to stop" => :stop_by_closing
@@ -447,6 +500,9 @@ fn late_arrival(model: Model, step: Step) -> Sighting? {
     :confirm(pass) if model.has_stopped_since(pass) and pass.stop_count > 0 => :late_confirmation
     :late_check_in(name, area)
       if model.allows(name, :check_in(name, area)) and not model.shifts.has(name) => :late_check_in
+    :switch(pass, _) if not model.passes.any(it => it.number == pass.number) => :late_switch
+    :switch(pass, _) if model.passes.has(pass) and pass.status is :must_stop =>
+      :switch_under_tools_down
     :late_move(name, _) if model.shifts.has(name) => :late_move
     :late_reopen(area) if model.closed.has(area) => :late_reopening
     else => none
@@ -462,9 +518,13 @@ test "all day the board and the log agree with the model" with scenarios {
     var model = Model { areas: site.area_ids.keys() }
     var unseen =
       Set.of(Sighting.all.filter(it => model.areas.size > 1 or not only_with_several_areas.has(it)))
+    var known = List<site_model.Pass>()
     for count in 0..3000 {
-      if count >= 500 and unseen.size == 0 { break }
-      step = if dice.below(5) == 0 {
+      if count >= 560 and unseen.size == 0 { break }
+      known.extend(model.passes.filter(pass => not known.any(it => it.number == pass.number)))
+      step = if dice.below(10) == 0 and not known.is_empty() {
+        random_switch(model, known, site.tool_ids.keys(), edit dice)
+      } else if dice.below(5) == 0 {
         random_area_step(site, model, edit dice)
       } else {
         random_step(model, site.tool_ids.keys(), edit dice)
