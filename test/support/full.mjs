@@ -1,6 +1,6 @@
 // Fills the memory of a server that's too small for a full log. New work is then refused, but a
 // leader with a crew of ten can still check out, and their crew can still put their tools down.
-// Another leader can still close the area.
+// Another leader can still close an area that has a small crew.
 import assert from "node:assert/strict";
 import { join, mailSettings } from "./mail.mjs";
 import { admin, atOnce, newCaller, withServer } from "./server.mjs";
@@ -8,15 +8,15 @@ import { admin, atOnce, newCaller, withServer } from "./server.mjs";
 const longSuffix = "🔨".repeat(90); // Long names fill the log sooner.
 
 // Returns a leader who is watching a full crew, and its first member. The others are walk-ins.
-async function startCrew(desk, name, limit, suffix) {
+async function startCrew(desk, name, limit, suffix, area_id = "main") {
   const tool_id = await desk("tools/add", { details: { name } });
   const [leader, first] = [await join(name + suffix), await join(`${name}0${suffix}`)];
   await desk("leaders/add", { person_id: leader.id, training: { tool_ids: [tool_id], limit } });
-  await leader.call("shifts/check_in", { id: leader.id });
-  await first.call("passes/request", { person_id: first.id, tool_id });
+  await leader.call("shifts/check_in", { id: leader.id, area_id });
+  await first.call("passes/request", { person_id: first.id, tool_id, area_id });
   await atOnce(limit - 1, async (i) => {
     const person_id = await desk("people/add_walk_in", { name: `${name}${i + 1}${suffix}` });
-    await desk("passes/request", { person_id, tool_id });
+    await desk("passes/request", { person_id, tool_id, area_id });
   });
   return [leader, first];
 }
@@ -29,7 +29,7 @@ async function fillLog(desk, training) {
     await desk("leaders/add", { person_id: id, training });
     for (let round = 0; round < 200; round++) {
       const { last_check_out } = (await call("board/current")).leaders.find((it) => it.id === id);
-      await call("shifts/check_in", { id, last_check_out });
+      await call("shifts/check_in", { id, last_check_out, area_id: "main" });
       await call("shifts/check_out", { id });
     }
   }
@@ -40,7 +40,9 @@ async function runFullDay() {
   await desk("account/sign_in", admin);
   const [lena, ann] = await startCrew(desk, "lena", 10, " Surname");
   const [max] = await startCrew(desk, "max", 50, longSuffix);
-  const [noor] = await startCrew(desk, "noor", 5, " Surname");
+  // Memory may run out with Max's 50 at work, so the small crew has an area to itself.
+  const roof = await desk("areas/add", { name: "Roof" });
+  const [noor] = await startCrew(desk, "noor", 5, " Surname", roof);
   const { training } = (await desk("leaders/list")).find((it) => it.id === max.id);
   await max.call("shifts/check_out", { id: max.id });
   const shown = async (number) =>
@@ -53,7 +55,7 @@ async function runFullDay() {
   const { last_stopped } = await shown(1);
   await lena.call("passes/confirm_tool_down", { number: 1, last_stopped });
   assert.equal(await statusOf(1), "paused");
-  await noor.call("closures/close", { id: "main" });
+  await noor.call("closures/close", { id: roof });
   assert.equal(await statusOf(61), "must_stop");
   await ann.call("passes/end", { number: 1 });
   assert.equal(await statusOf(1), undefined);

@@ -4,8 +4,8 @@ import { createServer } from "node:net";
 import { createInterface } from "node:readline";
 import { admin, newCaller, origin } from "./server.mjs";
 
-// A mail relay that accepts everything, and announces the first line of each message's body.
-const relay = createServer(async (socket) => {
+// The mail relay accepts everything, and announces the first line of each message's body.
+async function takeMail(socket) {
   let message = null;
   socket.write("220 ready\r\n");
   for await (const line of createInterface({ input: socket, crlfDelay: Infinity })) {
@@ -20,7 +20,14 @@ const relay = createServer(async (socket) => {
       socket.write("250 ok\r\n");
     }
   }
-});
+}
+
+// The server may hang up without reading the last reply. If a mail were lost, `join` would time out.
+const relay = createServer((socket) =>
+  takeMail(socket).catch((error) => {
+    if (error.code !== "ECONNRESET") throw error;
+  }),
+);
 await once(relay.listen(0, "127.0.0.1").unref(), "listening");
 
 export const mailSettings = {
