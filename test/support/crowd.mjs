@@ -1,5 +1,6 @@
 // Sends requests 20 at a time to the real server, which has several cores taking them, and then
-// checks half of the leaders out at once. It then does a day of moves and closings in 20 areas.
+// checks half of the leaders out at once. It then does a day of moves, closings and switches
+// in 20 areas.
 import assert from "node:assert/strict";
 import { admin, atOnce, newCaller, withServer } from "./server.mjs";
 
@@ -105,6 +106,36 @@ async function runSpreadOutDay() {
   for (const { number, next_leader } of foretold) {
     assert.equal(passes.find((pass) => pass.number === number).status === "must_stop", !next_leader);
   }
+  await switchPasses(areas);
+}
+
+// Each of the first switches picks a tool that's ready, or one that isn't, and has to end as foretold.
+async function switchPasses(areas) {
+  const switchable = async () => (await call("board/current")).passes.filter((it) => it.may_switch);
+  const [first] = await switchable();
+  await timed("a switch's preview", () => call("board/preview_switch", { number: first.number }));
+  for (let turn = 0; turn < 20; turn++) {
+    const { number, holder } = (await switchable())[turn * 13];
+    const offers = (await call("board/preview_switch", { number })).flatMap((tool) =>
+      tool.by_area.map((here) => ({ tool_id: tool.id, ...here })),
+    );
+    const wantsRoom = turn % 2 === 0;
+    const { tool_id, area_id, outlook } =
+      offers.findLast((it) => (it.outlook === "has_room") === wantsRoom) ?? offers[turn];
+    await call("passes/switch", { number, tool_id, area_id });
+    const pass = (await call("board/current")).passes.find((it) => it.holder === holder);
+    assert.deepEqual([pass.tool_id, pass.area_id], [tool_id, area_id]);
+    assert.equal(pass.status !== "paused", outlook === "has_room");
+  }
+
+  const crowd = await switchable();
+  await timed("switching 20 passes at once", () =>
+    atOnce(batchSize, (i) => {
+      const { number, tool_id } = crowd[i];
+      return call("passes/switch", { number, tool_id, area_id: areas[(i * 3) % areaCount] });
+    }),
+  );
+  assert.equal((await expectCrewsInSight(areas)).passes.length, volunteerCount);
 }
 
 await withServer(process.argv[2], {}, async () => {

@@ -99,7 +99,8 @@ async function doEveryKindOfWork(lena, area, [first, second]) {
   const ann = await join(padded("Ann"));
   const request = () => ann.call("passes/request", { person_id: ann.id, tool_id });
   await ann.call("passes/end", { number: await request() });
-  await request();
+  const other_id = (await desk("board/current")).tools.find((tool) => tool.id !== tool_id).id;
+  await ann.call("passes/switch", { number: await request(), tool_id: other_id, area_id: area });
   await desk("people/set_disabled", { id: ann.id, is_disabled: true });
 
   const working = (await desk("board/current")).passes.filter((pass) => pass.status !== "paused");
