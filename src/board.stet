@@ -88,22 +88,22 @@ export query preview_switch(user: User, db: State, now: Now, number: Int) -> Lis
 
   // allow(lost-edit): This is only a preview.
   trial.passes.remove(number)
-  supervision.reshuffle(db, edit trial, now)
-  capacity = supervision.capacity(trial)
+  capacity = supervision.capacity_after_reshuffle(trial)
   is_cut_off = access.has_used_up_changes(db, user, now)
-  var offers = tools.by_name(db).map(tool => shown_tool(trial, capacity, tool))
-  for edit tool in offers {
-    for edit here in tool.by_area {
-      if (tool.id, here.area_id) == (pass.tool_id, pass.area_id) {
-        // Picking what they already have changes nothing.
-        if pass.status is :covered(_) { here.outlook = :has_room }
-      } else if is_cut_off {
-        here.outlook = :too_many_changes
-      }
+  tools.by_name(db).map(tool => as_offer(shown_tool(db, capacity, tool), pass, is_cut_off))
+}
+
+fn as_offer(take tool: Tool, pass: state.Pass, is_cut_off: Bool) -> Tool {
+  for edit here in tool.by_area {
+    if (tool.id, here.area_id) == (pass.tool_id, pass.area_id) {
+      // Picking what they already have changes nothing.
+      if pass.status is :covered(_) { here.outlook = :has_room }
+    } else if is_cut_off {
+      here.outlook = :too_many_changes
     }
   }
 
-  offers
+  tool
 }
 
 // They're in order and have their saved statuses, so whoever has to stop is sent word of it.
@@ -166,13 +166,10 @@ fn shown_area(db: State, id: Str) -> Area {
 }
 
 fn shown_tool(db: State, capacity: Capacity, tool: tools.Tool) -> Tool {
-  waiting = db.passes.all()
-    .values()
-    .filter(pass => pass.tool_id == tool.id and pass.status is not :covered(_))
   by_area = db.areas.keys().map(area_id => ToolInArea {
     area_id,
     outlook: outlook(db, capacity, Work { tool_id: tool.id, area_id }),
-    waiting: waiting.count(pass => pass.area_id == area_id),
+    waiting: capacity.waiting_for(Work { tool_id: tool.id, area_id }),
   })
 
   Tool { id: tool.id, name: tool.details.name, kind: tool.details.kind, by_area }

@@ -5,6 +5,7 @@ import server/backend { Tx, User }
 import ./access
 import ./areas
 import ./people
+import ./roles { Role }
 import ./state { Pass, State, Work }
 import ./tools
 
@@ -49,6 +50,30 @@ export mutation switch(
   tool_id: Text,
   area_id: Text,
 ) {
+  claim succeeds
+    == ((old db).passes.row(number) is some(was)
+      and (was.holder_id == user.id or user.role >= Role.coordinator.rank())
+      and was.status is not :must_stop
+      and (old db).tools.row(tool_id) is not none
+      and (old db).areas.has(area_id))
+  claim if fails { identical(db, old db) }
+  claim if succeeds and (old db).passes.row(number) is some(was) {
+    if (was.tool_id, was.area_id) == (tool_id, area_id) {
+      identical(db, old db)
+    } else {
+      db.passes.row(number) is none
+        and db.passes.row((old db).last_pass_number + 1) is some(now)
+        and (now.holder_id, now.tool_id, now.area_id) == (was.holder_id, tool_id, area_id)
+    }
+  }
+
+  // Nobody else loses their pass or their place.
+  claim every other: Int {
+    if other != number and (old db).passes.row(other) is not none {
+      identical(db.passes.row(other), (old db).passes.row(other))
+    }
+  }
+
   pass = db.passes.get(number)
     else fail calls.invalid("That pass has ended or been switched since. Check the board.")
   access.check_switch(user, pass)
@@ -59,6 +84,8 @@ export mutation switch(
   _ = tools.find(db, tool_id)
   _ = areas.find(db, area_id)
   if pass.work() == (Work { tool_id, area_id }) { return }
+
+  if number > db.last_pass_number { panic("no pass is numbered above the last") }
 
   // Anyone else's switch leaves an alarm on, since its holder may still be using the first tool.
   if access.holds(user, pass) { db.alarms.remove(pass.holder_id) }

@@ -118,13 +118,34 @@ fn leaders_present(site: State) -> List<Text> {
 }
 
 // Says what would become of any one pass that was requested now.
-pub type Capacity { present: List<matching.Leader>, with_room: List<matching.Leader> }
+pub type Capacity {
+  present: List<matching.Leader>,
+  with_room: List<matching.Leader>,
+  waiting: List<matching.Pass>,
+}
 
 pub fn capacity(site: State) -> Capacity {
   leader_ids = leaders_present(site)
-  present = leaders_to_match(site, leader_ids)
-  with_room = matching.leaders_with_room(present, passes_to_match(site, leader_ids))
-  Capacity { present, with_room }
+  capacity_with(leaders_to_match(site, leader_ids), passes_to_match(site, leader_ids))
+}
+
+// `trial` is a copy of the site that has had a change, but not its reshuffle.
+pub fn capacity_after_reshuffle(trial: State) -> Capacity {
+  leader_ids = leaders_present(trial)
+  present = leaders_to_match(trial, leader_ids)
+  var passes = passes_to_match(trial, leader_ids)
+  for place, leader in matching.cover(present, passes) { passes[place].leader = leader }
+
+  capacity_with(present, passes)
+}
+
+fn capacity_with(present: List<matching.Leader>, passes: [matching.Pass]) -> Capacity {
+  with_room = matching.leaders_with_room(present, passes)
+  Capacity { present, with_room, waiting: passes.filter(pass => pass.leader is none) }
+}
+
+pub fn Capacity.waiting_for(self, work: Work) -> Int {
+  @waiting.count(pass => pass.tool == work.tool_id and pass.area == work.area_id)
 }
 
 pub fn Capacity.has_leader_for(self, work: Work) -> Bool { has_watcher(@present, work) }
