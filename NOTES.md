@@ -65,7 +65,7 @@ Switching
 - Someone under "Tools down" isn't also listed or counted as Paused. Their pass can be ended from there.
 - The wall display groups people by area, under the list of Tools down. A leader is listed where they stand, and also wherever they're watching someone.
 - In 24 hours, someone who isn't a coordinator can request or switch a pass, check in, move or change their name 200 times in all. After that they have to ask a coordinator, or for a move are told to check out instead. Returning a pass, checking out, closing an area and confirming that a tool is down are never limited.
-- A server that's short of memory refuses new work, which includes a switch and a leader's move, but still saves the end of a pass, that a tool is down, and a check-out or a closing that stops a small crew.
+- A server that's short of memory refuses new work, which includes a leader's move, but still saves the end of a pass, that a tool is down, and a check-out or a closing that stops a small crew. Switches get through for a little longer than requests, and are then refused, whatever their outlook said.
 - Changing a leader's tools or limit takes effect at once, even while they're checked in.
 - A limit is from 1 to 50 people.
 - Two tools can't share a name, and nor can two areas. A tool can't be removed while someone has a pass for it, and removing it takes it off every leader's list.

@@ -2,9 +2,9 @@
 
 A building site's board, which gives volunteers tool passes only while a qualified leader can see them, and reshuffles the crews when a leader steps away.
 
-- **Volunteers** request a pass for a tool in an area, from their phone. It tells them whom to work with, to wait, or to put their tool down.
+- **Volunteers** request a pass for a tool in an area, from their phone. It tells them whom to work with, to wait, or to put their tool down. They can switch it to another tool or area in one step.
 - **Leaders** check in to an area, move and check out, and see first whom that would stop or hand over. They can close an area, as for rain.
-- **Coordinators** record the tools, the leaders, the areas and which are in sight of each other. They also act for people who have no phone, reopen areas, close the day, and read the log.
+- **Coordinators** record the tools, the leaders, the areas and which are in sight of each other. They also act for people who have no phone, switch anyone's pass, reopen areas, close the day, and read the log.
 - **A shared screen** can show /wall, which groups people by area. Sign it in as a volunteer, since passers-by can use its account.
 
 NOTES.md has the rules.
@@ -29,16 +29,21 @@ To check a change, run `stet prove --thorough` and `stet test --thorough --scrip
 - In the saved crews, no leader is over their limit, and each covered pass is in an open area. Its leader is checked in, may supervise its tool, and is in that area or one that's marked as in sight of it. Sight goes both ways.
 - A pass is paused only if no such crews at all, with the leaders where they stand, could cover it along with the earlier passes that are covered.
 - A pass that loses its cover, and hasn't ended, is marked to stop, whether that's by a check-out, a move, a closing, a reopening or a change of sight. Only a change by its holder, a leader or a coordinator can make it merely paused.
-- Nobody jumps the line, and a pass never changes its holder, tool or area. A shift keeps its start when its leader moves.
-- If someone else ends a pass that's covered or marked to stop, an alarm is saved for its holder. Only they, a new pass of theirs or the end of its hour can remove it. That those do remove it is only tested.
+- Nobody jumps the line, and a pass never changes its holder, tool or area, so a switch goes to the back. No change both ends a pass that's marked to stop and gives out a new one. A shift keeps its start when its leader moves.
+- If someone else ends or switches a pass that's covered or marked to stop, an alarm is saved for its holder. Only they, a new pass of theirs or the end of its hour can remove it. That those do remove it is only tested.
 - No entry of the log is ever changed. One only goes if it's older than all that stay, and the saved count of the log's size is still 80 MB. Keeping that count, and dropping enough, are only tested.
 - Nobody is given a name that counts as the same as another listed person's. Which names count as the same is only tested.
 - A leader who is checked in holds no pass, and no pass, shift or leader's record names a person, a tool or an area that's gone. There are from 1 to 20 areas.
-- Only a coordinator can change the tools or the leaders, request a pass for someone else, or check someone else in or move them. Until its 12 hours are up, a shift can only be ended by its leader or a coordinator.
+- Only a coordinator can change the tools or the leaders, request or switch a pass for someone else, or check someone else in or move them. Until its 12 hours are up, a shift can only be ended by its leader or a coordinator.
 - Only a coordinator can change the areas or what's in sight, or reopen an area. The only other person who can close one is a leader who is checked in.
 - Only its holder, its leader or a coordinator can end a pass that's covered, under 12 hours old, or within an hour of the time that's saved for its last stop. Saving the right time is only tested.
 
 The server still checks all of that on every change, and it's proved that none of those checks refuses one. The checks of the rows are also proved to say just what their rules do, and the server won't start on rows from another release that fail them.
+
+**Proved of a switch**
+- It's accepted just if that pass is still open and not marked to stop, the caller is its holder or a coordinator, and the tool and the area still exist. The daily limit is checked after that, on every change.
+- One that's refused for those reasons, or is to what they already have, changes nothing. Any other removes the pass, gives its holder one for the chosen tool and area, and leaves everyone else's as it was until the reshuffle.
+- That "Ready now" is shown exactly when a switch would have the person working is only tested, as are its log entry and its count toward the daily limit.
 
 **Proved of late calls**
 - A move is only accepted if it brings back the shift's start and its count of moves, and going to another area raises that count.
@@ -46,7 +51,7 @@ The server still checks all of that on every change, and it's proved that none o
 
 **Proved of what's sent**
 - The board's query gives every open pass, in order and with its saved status and area.
-- The log makes no difference to the four queries that a volunteer or a leader can use, or to their refusals. Only the coordinators' query can read an entry, though other code can ask for its size.
+- The log makes no difference to the five queries that a volunteer or a leader can use, or to their refusals. Only the coordinators' query can read an entry, though other code can ask for its size.
 
 **Where the proofs stop**
 - They're about calls that finish. That the matching always does, with no panic, is only tested.
@@ -59,8 +64,8 @@ The server still checks all of that on every change, and it's proved that none o
 
 **Only tested**
 - That the matching moves as few people as it can, against a model that tries every plan.
-- Random days against a model of the whole site, with one area and with three. People check in and out, move, close areas, request, end and confirm passes, and dismiss alarms, while a coordinator changes and removes leaders, changes what's in sight, reopens areas, removes people and closes the day, and the 12 hours run out. Some check-ins, moves, reopenings and confirmations arrive late. Each step has to be accepted or refused as the rules say. The board, the number of moves, the log, the alarms, each preview and each tool's outlook in each area then have to agree with the model.
-- Requests at the same moment, lost replies, crashes, restarts, a site of 400 volunteers in 20 areas, and a small crew's check-out and a closing when memory is full.
+- Random days against a model of the whole site, with one area and with three. People check in and out, move, close areas, request, switch, end and confirm passes, and dismiss alarms, while a coordinator changes and removes leaders, changes what's in sight, reopens areas, removes people and closes the day, and the 12 hours run out. Some check-ins, moves, reopenings, switches and confirmations arrive late. Each step has to be accepted or refused as the rules say. The board, the number of moves, the log, the alarms, each preview and each tool's outlook in each area, for a request and before each switch, then have to agree with the model.
+- Requests and switches at the same moment, lost replies, crashes, restarts, a site of 400 volunteers in 20 areas, and a small crew's check-out and a closing when memory is full.
 - That moves count toward the daily limit and closings don't, and that a late mark of "in sight" is refused.
 - That a server with 256 MB refuses no work while its log is filled twice over, and that all of the log can then be read.
 - That a new name can be read, that two areas can't share one, and that names, crews and logs from earlier releases still open.
@@ -83,4 +88,4 @@ For a hosting service, run `stet release --verify --target x86_64-linux-gnu` and
 - ADMIN_EMAIL and ADMIN_PASSWORD add an admin. Use an address that's yours, since its mail can reset the password. If no admin can sign in, a new address adds another.
 - SMTP is the mail relay's HOST:PORT, and SMTP_LOGIN is user:password@HOST if it needs a login. MAIL_FROM is the sender's address, and SITE_URL is where a mail's links lead.
 
-**Back up before an upgrade,** since a start cuts an earlier release's log to 80 MB, and a release from before there were areas refuses the new data. A new release's first start also tests the saved rows, which takes about 300 MB more for each million entries. If the machine hasn't that much, copy the `skip-invariants:` line that the server prints into DATA/state.through, and remove it once the server has started.
+**Back up before an upgrade,** since a start cuts an earlier release's log to 80 MB, and a release from before there were switches refuses the new data. A new release's first start also tests the saved rows, which takes about 300 MB more for each million entries. If the machine hasn't that much, copy the `skip-invariants:` line that the server prints into DATA/state.through, and remove it once the server has started.
