@@ -28,26 +28,32 @@ To check a change, run `stet prove --thorough` and `stet test --thorough --scrip
 **Proved of every change,** whichever call or job makes it
 - In the saved crews, no leader is over their limit, and each covered pass is in an open area. Its leader is checked in, may supervise its tool, and is in that area or one that's marked as in sight of it. Sight goes both ways.
 - A pass is paused only if no such crews at all, with the leaders where they stand, could cover it along with the earlier passes that are covered.
-- A pass that loses its cover, and hasn't ended, is marked to stop, whether that's by a check-out, a move, a closing, a reopening or a change of sight. Only a change by its holder, a leader or a coordinator can make it merely paused.
-- Nobody jumps the line, and a pass never changes its holder, tool or area, so a switch goes to the back. No change both ends a pass that's marked to stop and gives out a new one. A shift keeps its start when its leader moves.
-- If someone else ends or switches a pass that's covered or marked to stop, an alarm is saved for its holder. Only they, a new pass of theirs or the end of its hour can remove it. That those do remove it is only tested.
-- No entry of the log is ever changed. One only goes if it's older than all that stay, and the saved count of the log's size is still 80 MB. Keeping that count, and dropping enough, are only tested.
+- A pass that loses its cover goes under "Tools down", unless it has been ended or switched. Only its holder, a leader or a coordinator can confirm that the tool is down. A pass can't be switched while it's listed there.
+- If another person ends or switches a pass that's covered or under "Tools down", an alarm is saved for its holder. A walk-in has no phone to show it on.
+- An alarm stays for an hour, unless its holder removes it or gets a new pass. That a coordinator's later switch leaves it on is only tested, as is removing it.
+- Nobody jumps the line. A pass never changes its holder, tool or area, and a new one goes to the back, even after a switch.
+- A move doesn't restart a shift's 12 hours.
+- No entry of the log is ever changed. Only the oldest go, and only while the log is counted as holding 80 MB. That the right entries are written, that the count is right, and that enough are dropped are only tested.
 - Nobody is given a name that counts as the same as another listed person's. Which names count as the same is only tested.
 - A leader who is checked in holds no pass, and no pass, shift or leader's record names a person, a tool or an area that's gone. There are from 1 to 20 areas.
 - Only a coordinator can change the tools or the leaders, request or switch a pass for someone else, or check someone else in or move them. Until its 12 hours are up, a shift can only be ended by its leader or a coordinator.
 - Only a coordinator can change the areas or what's in sight, or reopen an area. The only other person who can close one is a leader who is checked in.
-- Only its holder, its leader or a coordinator can end a pass that's covered, under 12 hours old, or within an hour of the time that's saved for its last stop. Saving the right time is only tested.
+- Only its holder, its leader or a coordinator can end a pass that's covered, under 12 hours old, or within an hour of its last stop.
+
+Those hours run from the times that are saved for a check-in, a request, a switch or a stop. That the right times are saved is only tested.
 
 The server still checks all of that on every change, and it's proved that none of those checks refuses one. The checks of the rows are also proved to say just what their rules do, and the server won't start on rows from another release that fail them.
 
 **Proved of a switch**
-- It's accepted just if that pass is still open and not marked to stop, the caller is its holder or a coordinator, and the tool and the area still exist. The daily limit is checked after that, on every change.
-- One that's refused for those reasons, or is to what they already have, changes nothing. Any other removes the pass, gives its holder one for the chosen tool and area, and leaves everyone else's as it was until the reshuffle.
-- That "Ready now" is shown exactly when a switch would have the person working is only tested, as are its log entry and its count toward the daily limit.
+- It's refused, and changes nothing, if the pass has ended or is under "Tools down", the caller is neither its holder nor a coordinator, or the tool or the area has been removed. Otherwise it's accepted, unless the caller has reached the daily limit or the server is short of room.
+- An accepted switch replaces the pass with one for the chosen tool and area, and nobody else loses their pass or their place in line. Picking what they already have keeps the pass.
+- The rest is only tested: that "Ready now" is shown exactly when the person would be working at once, that nobody else has to stop, that a crash or the daily limit leaves no half-made switch, and the log entry.
 
 **Proved of late calls**
-- A move is only accepted if it brings back the shift's start and its count of moves, and going to another area raises that count.
-- A reopening is only accepted if it brings back the area's count of presses of Close, and each accepted press closes the area and raises that count. That the page brings back what it showed is only tested, for both.
+- Each move to another area is counted. A move is refused unless it names the shift's start and its latest count.
+- Each accepted press of Close closes the area, and is counted. A reopening is refused unless it names the latest count.
+- Those are how a move or a reopening that was held up gets refused. That the page sends the counts that it showed, and that nothing resets them, are only tested.
+- Nothing is proved about a late check-in, a return that arrives after a switch, or a switch that arrives after its holder has started work. REVIEWS.md has a bug in each of those.
 
 **Proved of what's sent**
 - The board's query gives every open pass, in order and with its saved status and area.
@@ -56,7 +62,7 @@ The server still checks all of that on every change, and it's proved that none o
 **Where the proofs stop**
 - They're about calls that finish. That the matching always does, with no panic, is only tested.
 - They take the store's word for its tables, and the server library's for who is calling.
-- They don't cover memory or the disk. A server that has run short of either can refuse a check-out or a closing. The log can't fill 256 MB, but a flood of accounts could, as could an estimated 200,000 saves in a day, which Stet remembers for retries.
+- They don't cover memory or the disk. A server that has run short of either can refuse any change, even a check-out or a closing. The log can't fill 256 MB, but a flood of accounts could, as could an estimated 200,000 saves in a day, which Stet remembers for retries.
 - They end at the server's reply, so what the page draws is only tested.
 
 **Only checked on every change,** which isn't saved if the check fails
