@@ -54,6 +54,14 @@ pub fn holder(name: Str, tool_id: Str, at: Text? = none) -> Worker {
   worker
 }
 
+// Ann works on Saw #1 with Lena, who has room for two more and may supervise Scaffold too.
+pub fn lena_and_ann() -> (Site, Worker, Worker) {
+  site = new_site()
+  lena = site.leader("Lena", [site.saw, site.scaffold], 3)
+  ann = holder("Ann", site.saw)
+  (site, lena, ann)
+}
+
 pub fn Worker.check_in(self, at: Text? = none) {
   shown = @client.send(Server.board.current())
   last_check_out = shown.leaders.first_where(leader => leader.id == @id)?.last_check_out
