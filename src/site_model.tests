@@ -31,6 +31,7 @@ pub data Model {
   have_checked_out: Set<Text> = Set(),
   passes: List<Pass> = [],
   alarms: Map<Text, Int> = Map(),  // The number of the pass that was ended.
+  switched_to: Map<Int, Int> = Map(),  // For each pass that was switched, the new one's number.
   last_number: Int = 0,
   hour: Int = 0,
 }
@@ -50,6 +51,7 @@ pub type Step =
   | request(holder: Text, job: Job)
   | switch(pass: Pass, job: Job)  // The pass may have ended or been switched since.
   | end(Pass)
+  | late_end(Pass)  // The pass has ended or been switched since.
   | confirm(Pass)  // The pass as it was seen, which may have been at an earlier stop.
   | dismiss(holder: Text, number: Int)
   | train(Text, Leader)
@@ -75,6 +77,7 @@ pub fn Model.allows(self, actor: Str, step: Step) -> Bool {
     :switch(seen, _) => (is_coordinator or actor == seen.holder)
       and @passes.any(pass => pass.number == seen.number and pass.status is not :must_stop)
     :end(pass) => is_coordinator or actor == pass.holder or pass.status == :watched_by(actor)
+    :late_end(pass) => not @lives_on(pass.number)
     :confirm(pass) if @has_stopped_since(pass) => false
     :confirm(pass) => is_coordinator or actor == pass.holder or @leaders.has(actor)
     :train(_, _) | :remove_leader(_) | :remove_person(_) | :close_day => is_coordinator
@@ -83,6 +86,12 @@ pub fn Model.allows(self, actor: Str, step: Step) -> Bool {
 }
 
 fn Model.has_pass(self, name: Str) -> Bool { @passes.any(pass => pass.holder == name) }
+
+// Whether this pass is open, or else the one that it has become by any number of switches.
+pub fn Model.lives_on(self, number: Int) -> Bool {
+  if @switched_to.get(number) is some(next) { return @lives_on(next) }
+  @passes.any(pass => pass.number == number)
+}
 
 pub fn Model.has_stopped_since(self, seen: Pass) -> Bool {
   @passes.any(pass => {
@@ -123,7 +132,8 @@ fn Model.change_board(edit self, step: Step) {
         if is_clear { _ = @in_sight.add(pair) } else { _ = @in_sight.swap_remove(pair) }
       }
     }
-    :late_check_in(_, _) | :late_move(_, _) | :late_reopen(_) | :dismiss(_, _) => {}
+    :late_check_in(_, _) | :late_move(_, _) | :late_reopen(_) | :late_end(_) => {}
+    :dismiss(_, _) => {}
     :check_out(name) => if @shifts.swap_remove(name) is not none { _ = @have_checked_out.add(name) }
     :request(holder, Job { tool, area }) => {
       @last_number += 1
@@ -132,6 +142,7 @@ fn Model.change_board(edit self, step: Step) {
     :switch(pass, job) => if job != pass.job() {
       @passes.retain(it => it.holder != pass.holder)
       @change_board(:request(pass.holder, job))
+      @switched_to[pass.number] = @last_number
     }
     :end(ended) => @passes.retain(pass => pass != ended)
     :confirm(confirmed) => {

@@ -100,7 +100,7 @@ fn Site.send(self, actor: Str, step: Step) {
       _ = client.send(Server.passes.request(@ids[name], @tool_ids[tool], @area_ids[area]))
     :switch(pass, Job { tool, area }) =>
       client.send(Server.passes.switch(pass.number, @tool_ids[tool], @area_ids[area]))
-    :end(pass) => client.send(Server.passes.end(pass.number))
+    :end(pass) | :late_end(pass) => client.send(Server.passes.end(pass.number))
     :confirm(pass) => {
       last_stopped = @stop_times[(pass.number, pass.stop_count)]
       client.send(Server.passes.confirm_tool_down(pass.number, last_stopped))
@@ -228,6 +228,14 @@ fn random_switch(model: Model, known: [site_model.Pass], tools: [Text], edit dic
   :switch(pass, pick(watched + [pass.job(), pick(all_jobs, edit dice)], edit dice))
 }
 
+// Most are for a pass that was switched, whatever has become of its holder since.
+fn random_late_end(model: Model, gone: [site_model.Pass], edit dice: Rng) -> Step {
+  switched = gone.filter(pass => model.switched_to.has(pass.number))
+  living = switched.filter(pass => model.lives_on(pass.number))
+  kinds = [gone.map(pass => copy pass), switched, living].filter(kind => not kind.is_empty())
+  :late_end(pick(pick(kinds, edit dice), edit dice))
+}
+
 fn random_step(model: Model, tools: [Text], edit dice: Rng) -> Step {
   leader = pick(cast[..5], edit dice)
   watchers = model.passes.filter_map(pass => if pass.status is :watched_by(name) {
@@ -278,7 +286,11 @@ fn random_actor(step: Step, edit dice: Rng) -> Text {
     :close(_) => List.filled_by(3, _ => pick(cast[..5], edit dice))
     :end(pass) if pass.status is :watched_by(name) => [pass.holder, name, name]
     :switch(pass, _) => [pass.holder, pass.holder, pass.holder, pick(cast[..5], edit dice)]
-    :end(pass) | :confirm(pass) => [pass.holder, pass.holder, pick(cast[..5], edit dice)]
+    :end(pass) | :late_end(pass) | :confirm(pass) => [
+      pass.holder,
+      pass.holder,
+      pick(cast[..5], edit dice),
+    ]
     else => [coordinator, coordinator, coordinator]
   }
 
@@ -463,6 +475,9 @@ type Sighting =
   | late_reopening
   | switch_made
   | late_switch
+  | late_end_after_one_switch
+  | late_end_after_more_switches
+  | late_end_after_new_request
   | switch_under_tools_down
   | stop_by_move
   | handover_by_move
@@ -494,7 +509,7 @@ table sighting(step: Step, event: Str) -> Sighting? {
   _                        | _              => none
 }
 
-// These are refused, so they leave nothing in the log.
+// These change nothing, so they leave nothing in the log.
 fn late_arrival(model: Model, step: Step) -> Sighting? {
   match step {
     :confirm(pass) if model.has_stopped_since(pass) and pass.stop_count > 0 => :late_confirmation
@@ -503,6 +518,15 @@ fn late_arrival(model: Model, step: Step) -> Sighting? {
     :switch(pass, _) if not model.passes.any(it => it.number == pass.number) => :late_switch
     :switch(pass, _) if model.passes.has(pass) and pass.status is :must_stop =>
       :switch_under_tools_down
+    :late_end(pass) if model.switched_to.get(pass.number) is some(next) => {
+      if model.passes.any(it => it.number == next) { return :late_end_after_one_switch }
+      if model.lives_on(next) { return :late_end_after_more_switches }
+      if model.passes.any(it => it.holder == pass.holder) {
+        :late_end_after_new_request
+      } else {
+        none
+      }
+    }
     :late_move(name, _) if model.shifts.has(name) => :late_move
     :late_reopen(area) if model.closed.has(area) => :late_reopening
     else => none
@@ -522,8 +546,11 @@ test "all day the board and the log agree with the model" with scenarios {
     for count in 0..3000 {
       if count >= 560 and unseen.size == 0 { break }
       known.extend(model.passes.filter(pass => not known.any(it => it.number == pass.number)))
+      gone = known.filter(pass => not model.passes.any(it => it.number == pass.number))
       step = if dice.below(10) == 0 and not known.is_empty() {
         random_switch(model, known, site.tool_ids.keys(), edit dice)
+      } else if dice.below(20) == 0 and not gone.is_empty() {
+        random_late_end(model, gone, edit dice)
       } else if dice.below(5) == 0 {
         random_area_step(site, model, edit dice)
       } else {
