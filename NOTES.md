@@ -1,8 +1,7 @@
 # Notes
 
 ## Open questions for the owner
-- **Should a switch keep the person's place in line?** For now it goes to the back, by rule 4. So the place that they leave goes first to anyone who is already waiting for it, and the outlooks allow for that.
-- **Should someone who is working get an alarm when a coordinator switches their pass?** For now they do, by rule 14, even if the new tool is ready. They may still be using the old one, which nobody is watching any more.
+None.
 
 ## Rules that always hold
 Supervision
@@ -71,7 +70,8 @@ Switching
 - Two tools can't share a name, and nor can two areas. A tool can't be removed while someone has a pass for it, and removing it takes it off every leader's list.
 - Disabling or removing someone ends their pass, checks them out, and takes them off the list of leaders. They're signed out, so they see no alarm.
 - A page that has lost touch with the server says so within 15 seconds, and stops telling its holder to work. Time that a phone spends asleep counts toward those. A pass only turns green again when the server says that it's covered.
-- Someone who must stop, or whose pass is ended or switched for them, is told on the board or any other screen in the header, in the page's title, and by a buzz if their browser allows it. A locked phone gets nothing, so others are asked to go and tell them.
+- Someone who must stop, or who has an alarm by rule 14, is told on the board or any other screen in the header, in the page's title, and by a buzz if their browser allows it. A locked phone gets nothing, so others are asked to go and tell them.
+- Someone who is working gets the alarm when a coordinator switches their pass, even if the new tool is ready. Someone who is only waiting gets none when their pass is switched or ended.
 - A coordinator can add a walk-in, who has a name but no account, and act for them.
 - Closing the day checks every leader out and ends every pass. The coordinator is first told who is still working.
 - A pass that ends leaves the board at once, so whoever ends someone else's, or switches one that's in use, is asked to see that the tool is down.
