@@ -41,6 +41,7 @@ Switching
 19. A switch ends a pass and gives its holder a new one, at the back of the line. It's saved whole or not at all, and one that's refused leaves the pass as it was.
 20. Someone under "Tools down" can't be switched until their tool is confirmed down.
 21. If nothing else changes meanwhile, a tool shows "Ready now" exactly when switching to it would have the person working at once.
+22. A late End or Return never ends a different pass, and is never silently lost to a switch.
 
 ## Other rules that a user would notice
 - Anyone who confirms an email address becomes a volunteer, and there's no limit on accounts. share/joining.stet switches to invitations only.
@@ -52,6 +53,7 @@ Switching
 - A press can be held up by a poor signal. So word that a tool is down is refused if there has been another stop since, and a check-in if the leader has checked out since, or is in another area. Dismissing the alarm for one pass doesn't dismiss a later pass's.
 - For the same reason, a move is refused if the leader has moved or checked out since, a reopening if anyone has pressed Close since, and marking two areas as in sight if they've been marked as out of sight since.
 - A switch is refused if that pass has ended or been switched since, or if the tool or the area has been removed.
+- An End or a Return of a pass that has been switched is refused, with a message, while its holder still has the pass that one or more switches gave them. Once that has ended too, the press does nothing and says nothing, even if they've requested another.
 - A check-out or a move is never refused for the sake of those being watched. The leader is first shown whom it would stop or hand over, and a coordinator is shown the same before a reopening.
 - A new or upgraded site has one area, "Main site". While there's only one, nobody is asked to choose, and the board only names it when it's closed.
 - With several areas, a request or a check-in has to say which. None is chosen beforehand. A check-in or a move shows how many people would start and stop for each.

@@ -117,6 +117,7 @@ pub fn keeps_line_in_order(before: State, after: State) -> Bool {
           and was.tool_id == now.tool_id
           and was.area_id == now.area_id
           and was.requested == now.requested
+          and was.switched_from == now.switched_from
         else => true
       },
     )

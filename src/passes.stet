@@ -64,6 +64,7 @@ export mutation switch(
       db.passes.row(number) is none
         and db.passes.row((old db).last_pass_number + 1) is some(now)
         and (now.holder_id, now.tool_id, now.area_id) == (was.holder_id, tool_id, area_id)
+        and now.switched_from == was.switched_from + [number]
     }
   }
 
@@ -90,13 +91,32 @@ export mutation switch(
   // Anyone else's switch leaves an alarm on, since its holder may still be using the first tool.
   if access.holds(user, pass) { db.alarms.remove(pass.holder_id) }
   db.passes.remove(number)
-  join_line(edit db, Pass { holder_id: pass.holder_id, tool_id, area_id, requested: tx.now })
+  (holder_id, switched_from) = (copy pass.holder_id, pass.switched_from + [number])
+  join_line(edit db, Pass { holder_id, tool_id, area_id, requested: tx.now, switched_from })
 }
 
+// If this call was held up, the pass may have been switched, and its holder may still be working.
 export mutation end(user: User, edit db: State, number: Int) {
-  pass = db.passes.get(number) else return
-  access.check_end(user, pass)
-  db.passes.remove(number)
+  claim if (old db).passes.row(number) is none {
+    identical(db, old db) and fails == lives_on(old db, number)
+  }
+
+  claim if succeeds { db.passes.row(number) is none }
+  claim every other: Int {
+    if other != number { identical(db.passes.row(other), (old db).passes.row(other)) }
+  }
+
+  if db.passes.get(number) is some(pass) {
+    access.check_end(user, pass)
+    db.passes.remove(number)
+  } else if db.passes.all().values().first_where(it => it.switched_from.has(number)) is some(next) {
+    holder = db.name_of(next.holder_id)
+    fail calls.invalid("{holder}'s pass was switched and hasn't been ended. Check the board.")
+  }
+}
+
+spec fn lives_on(db: State, number: Int) -> Bool {
+  any entry in db.passes.entries() { entry.1.switched_from.has(number) }
 }
 
 // `number` is the ended pass that the page showed. If this call was held up, there may be a new

@@ -30,7 +30,7 @@ pub data Model {
   stands: Map<Text, Text> = Map(),  // Where each leader last checked in or moved to.
   have_checked_out: Set<Text> = Set(),
   passes: List<Pass> = [],
-  alarms: Map<Text, Int> = Map(),  // The number of the pass that was ended.
+  alarms: Map<Text, Int> = Map(),      // The number of the pass that was ended.
   switched_to: Map<Int, Int> = Map(),  // For each pass that was switched, the new one's number.
   last_number: Int = 0,
   hour: Int = 0,
@@ -52,7 +52,7 @@ pub type Step =
   | switch(pass: Pass, job: Job)  // The pass may have ended or been switched since.
   | end(Pass)
   | late_end(Pass)  // The pass has ended or been switched since.
-  | confirm(Pass)  // The pass as it was seen, which may have been at an earlier stop.
+  | confirm(Pass)   // The pass as it was seen, which may have been at an earlier stop.
   | dismiss(holder: Text, number: Int)
   | train(Text, Leader)
   | remove_leader(Text)

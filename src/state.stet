@@ -93,6 +93,8 @@ pub data Pass {
   status: PassStatus = :paused,
   moved_from: Text? = none,      // The name of its last leader, if it came straight from them.
   last_stopped: Moment? = none,  // When it last lost its cover.
+  // The numbers of the passes that led to it, by switch after switch.
+  switched_from: List<Int> = [],
 }
 
 // What a pass is for, which is all that decides who may watch it.

@@ -66,6 +66,7 @@ spec fn is_same_request(before: Pass?, after: Pass?) -> Bool {
       and was.tool_id == now.tool_id
       and was.area_id == now.area_id
       and was.requested == now.requested
+      and was.switched_from == now.switched_from
     (none, none) => true
     else => false
   }
