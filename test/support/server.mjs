@@ -31,7 +31,7 @@ async function waitForServer() {
 // Returns a function that makes one person's calls, and keeps their cookie. A refusal is thrown.
 export function newCaller() {
   let cookie = "";
-  return async (name, args = {}) => {
+  const call = async (name, args = {}) => {
     const headers = { origin, cookie, "content-type": "application/json" };
     headers["idempotency-key"] = randomUUID(); // The server keeps these in memory for a day.
     const body = JSON.stringify(args);
@@ -41,6 +41,8 @@ export function newCaller() {
     cookie ||= reply.headers.getSetCookie().map((line) => line.split(";")[0]).join("; ");
     return text && JSON.parse(text);
   };
+  call.cookies = () => cookie.split("; ").map((pair) => pair.split(/=(.*)/));
+  return call;
 }
 
 export const atOnce = (count, work) =>
