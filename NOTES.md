@@ -43,6 +43,10 @@ Switching
 21. If nothing else changes meanwhile, a tool shows "Ready now" exactly when switching to it would have the person working at once.
 22. A late End or Return never ends a different pass, and is never silently lost to a switch.
 
+Screens
+
+23. Once a screen has shown that someone must stop, older news never takes that back.
+
 ## Other rules that a user would notice
 - Anyone who confirms an email address becomes a volunteer, and there's no limit on accounts. share/joining.stet switches to invitations only.
 - A check-in that's forgotten ends after 12 hours. So does a pass, but never while it's covered, or within an hour of losing its cover.
@@ -72,6 +76,7 @@ Switching
 - Two tools can't share a name, and nor can two areas. A tool can't be removed while someone has a pass for it, and removing it takes it off every leader's list.
 - Disabling or removing someone ends their pass, checks them out, and takes them off the list of leaders. They're signed out, so they see no alarm.
 - A page that has lost touch with the server says so within 15 seconds, and stops telling its holder to work. Time that a phone spends asleep counts toward those. A pass only turns green again when the server says that it's covered.
+- If the server goes back to a backup, an open page follows it within a few seconds, though its news is older.
 - Someone who must stop, or who has an alarm by rule 14, is told on the board or any other screen in the header, in the page's title, and by a buzz if their browser allows it. A locked phone gets nothing, so others are asked to go and tell them.
 - Someone who is working gets the alarm when a coordinator switches their pass, even if the new tool is ready. Someone who is only waiting gets none when their pass is switched or ended.
 - A coordinator can add a walk-in, who has a name but no account, and act for them.

@@ -10,6 +10,7 @@ import ./state { database, State }
 pub type UserName = state.UserName
 
 pub data Me {
+  revision: Int,  // It's higher in a reply that has later news of their pass or alarm.
   id: Text,
   name: UserName,
   is_coordinator: Bool,
@@ -24,6 +25,7 @@ pub data Me {
 export query me(user: User, db: State) -> Me {
   status = db.passes.find(it => it.holder, user.id).map(((_, pass)) => copy pass.status)
   Me {
+    revision: db.revision_for(user.id),
     id: user.id,
     name: own_name(db, user),
     is_coordinator: access.is_coordinator(user),

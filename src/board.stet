@@ -53,6 +53,7 @@ pub data Area { key id: Text, name: Text, is_closed: Bool, close_count: Int }
 
 // The passes are in the order requested, and the rest are by name.
 pub data Board {
+  revision: Int,  // It's higher in a reply that has later news of any pass.
   passes: List<Pass>,
   leaders: List<Leader>,
   tools: List<Tool>,
@@ -67,6 +68,7 @@ export query current(user: User, db: State) -> Board {
   (all_tools, capacity) = (tools.by_name(db), supervision.capacity(db))
   leaders = db.leaders.all().map(row => shown_leader(db, user, all_tools, row.key(), row.value()))
   Board {
+    revision: db.board_revision,
     passes: db.passes.all().to_list().map(((number, pass)) => shown_pass(db, user, number, pass)),
     leaders: leaders.sorted_by(leader => unicode.name_key(leader.name)),
     tools: all_tools.map(tool => shown_tool(db, capacity, tool)),

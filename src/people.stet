@@ -101,6 +101,7 @@ export mutation remove(staff: Staff, edit db: State, edit tx: Tx, id: Text) {
 
   send_home(edit db, id)
   db.names.remove(id)
+  db.own_revisions.remove(id)
 }
 
 export mutation set_role(staff: Staff, edit _db: State, edit tx: Tx, id: Text, role: Role) {

@@ -125,10 +125,12 @@ pub spec fn is_consistent(site: State) -> Bool {
 
 pub proof fn new_site_is_consistent() { claim is_consistent(State {}) }
 
-// The log and its tallies are written after the reshuffle, and this says that they spoil nothing.
+// The revisions, the log and its tallies are written after the reshuffle, and spoil nothing.
 pub proof fn log_is_ignored(site: State, logged: State) {
   require identical(logged, State {
     ..site,
+    board_revision: logged.board_revision,
+    own_revisions: logged.own_revisions,
     log: logged.log,
     log_bytes: logged.log_bytes,
     log_dropped_through: logged.log_dropped_through,

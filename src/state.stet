@@ -12,6 +12,7 @@ import ./names { NameIndexes }
 import ./order_check
 import ./promises { is_consistent }
 import ./quota
+import ./revisions
 import ./roles { Role }
 import ./site_rules
 import ./supervision
@@ -168,6 +169,9 @@ pub type State {
   pub last_pass_number: Int = 0,
   // by person id
   pub alarms: store.Table<Text, Alarm, store.InMemory, AlarmIndexes> = store.Table(),
+  pub board_revision: Int = 0,  // Counts the changes to any pass.
+  // By person id. Each counts the changes to that person's pass or alarm.
+  pub own_revisions: store.Table<Text, Int> = store.Table(),
 
   pub log: store.Table<LogKey, Private<LogEntry>> = store.Table(),
   pub log_bytes: Int = 0,  // The total of `access.log_entry_bytes`.
@@ -178,6 +182,8 @@ pub type State {
 pub State is store.Tables
 
 pub fn State.name_of(self, person_id: Str) -> Text { @names.get(person_id) else "" }
+
+pub fn State.revision_for(self, person_id: Str) -> Int { @own_revisions.get(person_id) else 0 }
 
 pub fn State.tool_name(self, tool_id: Str) -> Text { @tools.get(tool_id)?.name else "" }
 
@@ -228,6 +234,7 @@ pub State is saved_state.Stored {
     alarms.raise(before, edit after, tx)
     supervision.reshuffle(before, edit after, tx.now)
     spec reshuffled = after
+    revisions.count_change(before, edit after)
     log_writer.record(before, edit after, edit tx)
     is_logged = after.log.size() > before.log.size()
     log_limit.shrink_to(edit after, log_limit.full_bytes)
@@ -258,6 +265,8 @@ pub State is saved_state.Stored {
       passes: _,
       last_pass_number: _,
       alarms: _,
+      board_revision: _,
+      own_revisions: _,
       log: _,
       log_bytes: _,
       log_dropped_through: _,

@@ -2,7 +2,7 @@
 import calls { Edit, Seen }
 import random { Rng }
 import server/scenarios { TestClient, move_clock, wait }
-import ./account { signed_in }
+import ./account { Me, signed_in }
 import ./areas
 import ./board { Board }
 import ./closures
@@ -38,6 +38,8 @@ data Site {
   posts: Map<Text, List<shifts.Post>> = Map(),   // Each that the board has shown for a leader.
   check_outs: Map<Text, List<Moment?>> = Map(),  // Each `last_check_out` that the board has shown.
   stop_times: Map<(Int, Int), Moment?> = Map(),  // By a pass's number and its count of stops.
+  last_board: Board? = none,
+  last_news: Map<Text, Me> = Map(),
 }
 
 fn open_site(more_areas: [areas.AreaName]) -> Site {
@@ -366,11 +368,23 @@ fn expect_same_offers(site: Site, model: Model, pass: site_model.Pass, offers: [
 }
 
 // To save time, this only asks those who had an alarm, or whose pass has changed.
-fn expect_same_alarms(site: Site, before: Model, model: Model) {
+fn expect_same_alarms(edit site: Site, before: Model, model: Model) {
   changed = before.passes.filter(pass => not model.passes.has(pass)).map(pass => copy pass.holder)
   for name in before.alarms.keys() + changed {
     client = site.clients.get(name) else continue
-    expect client.send(Server.account.me()).ended_pass == model.alarms.get(name)
+    me = client.send(Server.account.me())
+    expect me.ended_pass == model.alarms.get(name)
+    if site.last_news.get(name) is some(last) { expect me == last or me.revision > last.revision }
+    site.last_news[name] = me
+  }
+}
+
+// A page goes by the revision to tell which of two boards is newer.
+fn expect_in_order(earlier: Board, later: Board) {
+  expect later.revision >= earlier.revision
+  if later.revision == earlier.revision {
+    expect later.passes.map(pass => (pass.number, copy pass.status))
+      == earlier.passes.map(pass => (pass.number, copy pass.status))
   }
 }
 
@@ -430,7 +444,9 @@ fn take_step(edit site: Site, edit model: Model, actor: Str, step: Step) -> List
   reshuffled = copy model
   model.end_forgotten_passes()  // If hours have passed, some stops are already old.
   expect_same(model, shown)
-  expect_same_alarms(site, before, model)
+  expect_same_alarms(edit site, before, model)
+  if site.last_board is some(earlier) { expect_in_order(earlier, shown) }
+  site.last_board = shown
   site.note_times(model, shown)
   if foretold is some(forecast) {
     expect forecast.handovers == handovers(before, model)

@@ -7,13 +7,18 @@ import ./desk { DeskButtons, FirstSteps }
 import ./layout { Shell }
 import ./my_pass { EndedPass, MyPass, ToolPicker }
 import ./my_shift { MyShift }
+import ./news
 import ./paused_passes { ToolsDown, WaitingLine }
 import ./stop_alarm { was_switched }
 import ./switching { SwitchDialog }
 
 view BoardScreen() at "/" in Shell {
-  live site = await Server.board.current()
-  live me = await Server.account.me()
+  live sent_board = await Server.board.current()
+  live sent_me = await Server.account.me()
+  live newest_board = news.newest_board(@sent_board)
+  live newest_me = news.newest_me(@sent_me)
+  live site = @newest_board.value
+  live me = @newest_me.value
 
   <title>"Site board"</title>
   <header>

@@ -2,26 +2,22 @@
 // it's safe to work.
 import icons { Icon }
 import notices
-import ../../src/account { Me }
+import ./news
 
 // Stet's own notice can be dismissed while the line is still dead, so this doesn't rest on it
 // alone.
 var is_cut_off = false
 
 var last_heard = Clock.now()
-var latest_news: Me? = none
 
 pub live is_behind =
   @is_cut_off or notices.all.any(notice => notice.kind is :out_of_date | :saved_but_out_of_date)
 
-// This is for a change that the server sends, which comes sooner than the next answer would.
-pub fn hear(news: Me) { @latest_news = news }
-
 // A small reply may get through where the board's doesn't, so the two have to agree.
 pub fn confirms_cover(pass_number: Int, leader_id: Str) -> Bool {
   if @is_behind { return false }
-  news = @latest_news else return true
-  news.pass_number == pass_number and news.watched_by == leader_id
+  me = news.kept_me else return true
+  me.pass_number == pass_number and me.watched_by == leader_id
 }
 
 pub view ConnectionWarning() {
@@ -62,7 +58,7 @@ pub view ConnectionWarning() {
 // An answer is dated from when it was asked for, since the phone may have slept in between.
 fn server_answers() -> Bool {
   asked = Clock.now()
-  @latest_news = await Server.account.me() catch _ { return false }
+  await news.ask_about_me() catch _ { return false }
   @last_heard = asked
   is_recent(asked)
 }

@@ -7,6 +7,7 @@ import widgets/toasts
 import widgets/tooltips
 import ../../src/account
 import ./connection { ConnectionWarning }
+import ./news
 import ./sign_in { SignInAgain }
 import ./stop_alarm { StopAlarm }
 
@@ -38,15 +39,11 @@ pub view Doorway(children: view()) {
 
 // Goes around the screens of someone who is signed in.
 pub view Shell(children: view()) in Layout {
-  live me = await Server.account.me()
+  live sent_me = await Server.account.me()
+  live newest_me = news.newest_me(@sent_me)
+  live me = @newest_me.value
 
   task live { await Server.follow_changes() }
-
-  task pass_on_news {
-    restart on @me
-
-    connection.hear(@me)
-  }
 
   <div class="shell">
     <header>

@@ -5,11 +5,13 @@ import ../../src/board { Area, Board, Leader, Pass }
 import ./board_screen { Totals }
 import ./connection { ConnectionWarning }
 import ./layout { Layout }
+import ./news
 import ./paused_passes { ToolsDown, why_paused }
 
 view WallScreen() at "/wall" in Layout {
-  live current = await Server.board.current()
-  live site = for_onlookers(@current)
+  live sent_board = await Server.board.current()
+  live newest_board = news.newest_board(@sent_board)
+  live site = for_onlookers(@newest_board.value)
 
   task live { await Server.follow_changes() }
 

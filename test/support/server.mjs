@@ -48,14 +48,16 @@ export function newCaller() {
 export const atOnce = (count, work) =>
   Promise.all(Array.from({ length: count }, (_, i) => work(i)));
 
-// `work` is given a function that kills the server, and starts it again on the same data.
+// `work` is given a function that kills the server, and starts it again on the same data. That may
+// be passed a function to run on the data's folder in between.
 export async function withServer(program, settings, work) {
   const data = mkdtempSync(`${tmpdir()}/passes-`);
   const env = { PORT: port, DATA: data, ADMIN_EMAIL: admin.email, ADMIN_PASSWORD: admin.password };
   const options = { env: { ...env, ...settings }, stdio: "ignore", timeout: 600_000 };
   let kill = () => {};
-  const restart = async () => {
+  const restart = async (meanwhile) => {
     await kill();
+    meanwhile?.(data);
     const server = spawn(program, [], options);
     const exited = once(server, "exit");
     kill = () => (server.kill("SIGKILL"), exited);
