@@ -46,6 +46,7 @@ Switching
 Screens
 
 23. Once a screen has shown that someone must stop, older news never takes that back.
+24. A page that hasn't heard from the server for 15 seconds shows no green pass, even if half loaded.
 
 ## Other rules that a user would notice
 - Anyone who confirms an email address becomes a volunteer, and there's no limit on accounts. share/joining.stet switches to invitations only.
@@ -76,6 +77,7 @@ Screens
 - Two tools can't share a name, and nor can two areas. A tool can't be removed while someone has a pass for it, and removing it takes it off every leader's list.
 - Disabling or removing someone ends their pass, checks them out, and takes them off the list of leaders. They're signed out, so they see no alarm.
 - A page that has lost touch with the server says so within 15 seconds, and stops telling its holder to work. Time that a phone spends asleep counts toward those. A pass only turns green again when the server says that it's covered.
+- While a page is loading, a covered pass says "Checking your pass", and isn't green. If loading takes over 3 seconds, the page also says that it may be out of date.
 - If the server goes back to a backup, an open page follows it within a few seconds, though its news is older.
 - Someone who must stop, or who has an alarm by rule 14, is told on the board or any other screen in the header, in the page's title, and by a buzz if their browser allows it. A locked phone gets nothing, so others are asked to go and tell them.
 - Someone who is working gets the alarm when a coordinator switches their pass, even if the new tool is ready. Someone who is only waiting gets none when their pass is switched or ended.

@@ -59,6 +59,10 @@ form.card { align-content: start }
 .board .empty { max-width: none; padding-block: 1.5rem; border: 1px dashed var(--border); border-radius: var(--radius) }
 main > .alert { max-width: none }
 
+/* This gives a page time to load before it's warned about, and needs no script. */
+.connection-warning.loading { animation: held-back 3s }
+@keyframes held-back { from, to { visibility: hidden; position: absolute } }
+
 .totals { display: grid; grid-template-columns: repeat(4, 1fr); gap: 0; margin: 0; padding-block: 0.8rem; border-radius: var(--radius); background: #292524; color: #fff }
 .totals div { display: grid; justify-items: center }
 .totals div + div { border-inline-start: 1px solid #fff3 }

@@ -3,7 +3,7 @@ import test_server
 import test_tabs { BrowserTab, css, role }
 import server/scenarios { becomes_true, consistently, move_clock, wait }
 import ./account { signed_in }
-import ./helpers { Site, Worker, holder, new_site, volunteer }
+import ./helpers { Site, Worker, holder, lena_and_ann, new_site, volunteer }
 import ./main { play }
 
 with scenarios
@@ -222,6 +222,16 @@ test "a request is made once, whatever the network does" with test_tabs {
     wait(45s)
     expect site.line() == "Ann paused" and instruction(tab)[0] == "Please wait"
     expect not tab.has_text(css("body"), "already has")
+  })
+}
+
+test "on a good line a pass is green, with no warning, and stays so" with test_tabs {
+  play(() => {
+    (_, _, ann) = lena_and_ann()
+    tab = ann.client.open_tab("/")
+    expect consistently(1m, () => {
+      tab.count(css(".ticket.go")) == 1 and tab.count(css(".connection-warning")) == 0
+    })
   })
 }
 

@@ -5,19 +5,20 @@ import notices
 import ./news
 
 // Stet's own notice can be dismissed while the line is still dead, so this doesn't rest on it
-// alone.
-var is_cut_off = false
+// alone. It starts true, since what the server draws stays as it is if the scripts never come.
+var is_cut_off = true
 
-var last_heard = Clock.now()
+var last_heard: Moment? = none
+
+pub live is_loading = @last_heard is none
 
 pub live is_behind =
   @is_cut_off or notices.all.any(notice => notice.kind is :out_of_date | :saved_but_out_of_date)
 
 // A small reply may get through where the board's doesn't, so the two have to agree.
 pub fn confirms_cover(pass_number: Int, leader_id: Str) -> Bool {
-  if @is_behind { return false }
-  me = news.kept_me else return true
-  me.pass_number == pass_number and me.watched_by == leader_id
+  me = news.kept_me else return false
+  not @is_behind and me.pass_number == pass_number and me.watched_by == leader_id
 }
 
 pub view ConnectionWarning() {
@@ -43,12 +44,12 @@ pub view ConnectionWarning() {
   task watch_clock {
     loop {
       await sleep(500ms)
-      if not is_recent(@last_heard) { @is_cut_off = true }
+      if @last_heard is some(heard) and not is_recent(heard) { @is_cut_off = true }
     }
   }
 
   if @is_behind {
-    <p class="alert danger connection-warning" role="alert">
+    <p class="alert danger connection-warning" class.loading={@is_loading} role="alert">
       <Icon name={icons.wifi_off}/>
       "This page may be out of date. Ask a leader before you use a tool."
     </p>

@@ -62,6 +62,10 @@ fn return_pass(take pass: Pass) {
 
 view Instruction(site: Board, pass: Pass) {
   match pass.status {
+    :covered(_) if connection.is_loading => {
+      <h2><Icon name={icons.hourglass}/>"Checking your pass"</h2>
+      <p>"Don't start until it's green."</p>
+    }
     :covered(leader_id) if not connection.confirms_cover(pass.number, leader_id) => {
       <h2><Icon name={icons.wifi_off}/>"Check with a leader"</h2>
       <p>"This device can't tell whether you're still being watched."</p>
