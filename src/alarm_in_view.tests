@@ -1,7 +1,8 @@
 // "Put your tool down" has to be where someone is looking. These scenes need a browser's layout.
 import test_tabs { BrowserTab, css }
 import server/scenarios { wait }
-import ./helpers { Site, lena_and_ann }
+import ./account
+import ./helpers { Site, Worker, lena_and_ann, new_site }
 import ./leaders { Training }
 import ./main { play }
 import ./passes
@@ -47,5 +48,46 @@ test "someone at the foot of the board sees the alarm, until they answer it" wit
 
     tab.click(if is_ended { "Dismiss" } else { "My tool is down" })
     expect not tab.has_text(css("body"), alarm)
+  })
+}
+
+// The places, in the page's order, of the controls that the alarm's bar now lies over.
+fn controls_under_bar(tab: BrowserTab) -> List<Int> {
+  if not tab.is_visible(css(".stop-alarm")) { return [] }
+  bar = tab.bounding_box(css(".stop-alarm"))
+  var covered = List<Int>()
+  for place, box in tab.bounding_boxes(css(":is(a, button, input, select):not(.stop-alarm *)")) {
+    if box.y < bar.y + bar.height and bar.y < box.y + box.height { covered.push(place) }
+  }
+
+  covered
+}
+
+// A coordinator has every screen, and on a phone their links are along the foot of it.
+test "on any screen, scrolled anywhere, the alarm is in view and hides no control" with test_tabs {
+  set_time_limit(10m)
+  (width, height) = each((390, 664), (664, 390), (1280, 600))
+  is_ended = each(false, true)
+  play(() => {
+    site = new_site()
+    site.add_leaders_who_are_away()
+    lena = site.leader("Lena", [site.saw], 1)
+    Worker { client: site.admin, id: site.admin.send(Server.account.me()).id }.request(site.saw)
+    tab = site.admin.open_tab("/")
+    tab.resize(width, height)
+    if is_ended { lena.client.send(Server.passes.end(1)) } else { lena.check_out() }
+    wait(2s)
+    for link in tab.texts(css("header nav a")) + ["Your account"] {
+      tab.click(link)
+      var out_of_reach = controls_under_bar(tab)
+      for pixels in [150.0, 250.0, 5000.0, -5000.0] {
+        scroll(tab, pixels)
+        expect is_alarm_in_view(tab, height)
+        covered = controls_under_bar(tab)
+        out_of_reach.retain(place => covered.has(place))
+      }
+
+      expect out_of_reach == []
+    }
   })
 }
