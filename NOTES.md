@@ -79,7 +79,7 @@ Screens
 - A page that has lost touch with the server says so within 15 seconds, and stops telling its holder to work. Time that a phone spends asleep counts toward those. A pass only turns green again when the server says that it's covered.
 - While a page is loading, a covered pass says "Checking your pass", and isn't green. If loading takes over 3 seconds, the page also says that it may be out of date.
 - If the server goes back to a backup, an open page follows it within a few seconds, though its news is older.
-- Someone who must stop, or who has an alarm by rule 14, is told on the board or any other screen in the header, in the page's title, and by a buzz if their browser allows it. A locked phone gets nothing, so others are asked to go and tell them.
+- Someone who must stop, or who has an alarm by rule 14, is told on the board or any other screen in the header, in the page's title, and by a buzz if their browser allows it. "Put your tool down" stays at the top of the screen, however far they scroll. A locked phone gets nothing, so others are asked to go and tell them.
 - Someone who is working gets the alarm when a coordinator switches their pass, even if the new tool is ready. Someone who is only waiting gets none when their pass is switched or ended.
 - A coordinator can add a walk-in, who has a name but no account, and act for them.
 - Closing the day checks every leader out and ends every pass. The coordinator is first told who is still working.

@@ -97,23 +97,28 @@ main > .alert { max-width: none }
 }
 .waiting .tool-icon { background: var(--hold); color: var(--ink) }
 
+/* It's at the top, since the foot of a phone has a coordinator's links and Stet's notices. */
 .stop-alarm {
-  position: fixed;
-  inset: auto 0 0;
-  z-index: 10;
+  position: sticky;
+  top: 0;
+  z-index: 9;
   display: flex;
   flex-wrap: wrap;
   align-items: center;
   gap: 0.5rem;
   max-width: none;
-  margin: 0;
-  padding: 1.25rem 1rem;
+  padding: 0.75rem 1rem;
+  border-radius: var(--radius);
+  box-shadow: 0 0 0 3px var(--background);
   background: var(--stop);
   color: #fff;
 }
 .stop-alarm strong { flex: 1 0 auto; font-size: 1.3rem; font-weight: 800 }
-/* On the board, their pass says it. The address can't decide, since Back changes that first. */
-main:has(.ticket.stop) .stop-alarm { display: none }
+/* The header scrolls away to leave it the top, and a control that takes the focus clears it. */
+.shell:has(.stop-alarm) > header { position: relative }
+html:has(.stop-alarm) { scroll-padding-top: 8rem }
+/* On the board, their pass says the rest. The address can't decide, since Back changes that first. */
+main:has(.ticket.stop) .stop-alarm > :not(svg, strong) { display: none }
 .stop-alarm a { color: inherit; font-weight: 700; text-decoration: underline }
 
 .tools-down {

@@ -98,7 +98,7 @@ test "closing the day turns a pass red, even on a board that Back brings up" wit
       wait(1s)
     }
 
-    expect not tab.is_visible(css(".stop-alarm"))
+    expect tab.texts(css(".stop-alarm")) == ["Put your tool down"]
     expect tab.texts(css(".ticket h2, .ticket.stop p"))
       == ["Put your tool down", "Your pass was ended."]
 

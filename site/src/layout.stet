@@ -42,6 +42,7 @@ pub view Shell(children: view()) in Layout {
   live sent_me = await Server.account.me()
   live newest_me = news.newest_me(@sent_me)
   live me = @newest_me.value
+  live has_alarm = @me.must_stop or @me.ended_pass is not none
 
   task live { await Server.follow_changes() }
 
@@ -58,9 +59,12 @@ pub view Shell(children: view()) in Layout {
       </div>
     </header>
     <main class="flow">
+      if @has_alarm { <StopAlarm me={@me}/> }
       <ConnectionWarning/>
       children()
-      if @me.must_stop or @me.ended_pass is not none { <StopAlarm me={@me}/> }
+
+      // The last title wins, so this comes after the screen's.
+      if @has_alarm { <title>"Put your tool down"</title> }
     </main>
   </div>
   <dialog.ConfirmDialog/>

@@ -11,7 +11,7 @@ pub fn why_ended(me: Me) -> Text {
   if was_switched(me) { "A coordinator switched your pass." } else { "Your pass was ended." }
 }
 
-// The last title wins, so draw this after the screen.
+// Draw this above the screen. It then stays in view however far that's scrolled.
 pub view StopAlarm(me: Me) {
   task buzz {
     loop {
@@ -20,7 +20,6 @@ pub view StopAlarm(me: Me) {
     }
   }
 
-  <title>"Put your tool down"</title>
   <p class="stop-alarm" role="alert">
     <Icon name={icons.octagon_alert}/>
     <strong>"Put your tool down"</strong>
