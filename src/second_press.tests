@@ -2,8 +2,9 @@
 import test_tabs { BrowserTab, css }
 import server/scenarios { wait }
 import ./account
-import ./helpers { holder, lena_and_ann }
+import ./helpers { Site, Worker, holder, lena_and_ann, new_site }
 import ./main { play }
+import ./passes
 
 with scenarios
 
@@ -36,5 +37,68 @@ test "a second press in the same spot doesn't confirm the next person" with test
     wait(3s)
     tab.click("Bo's tool is down")
     expect site.line() == "Ann paused, Bo paused"
+  })
+}
+
+// ## Any name, however it leaves
+
+type Leaving = by_own_press | by_holders_word | by_ending
+
+const names: List<Text> = ["Ann", "Bo", "Cy", "Di"]
+
+fn button_of(name: Str) -> Text { "{name}'s tool is down" }
+
+// Returns Lena's tab, and the four people whom her check-out has stopped.
+fn four_under_tools_down(site: Site, width: Int) -> (BrowserTab, List<Worker>) {
+  lena = site.leader("Lena", [site.saw], 4)
+  workers = names.map(name => holder(name, site.saw))
+  lena.check_out()
+  tab = lena.client.open_tab("/")
+  tab.resize(width, 900)
+  (tab, workers)
+}
+
+test "for two seconds, a press where a name's button was confirms nobody, and says so"
+    with test_tabs {
+  set_time_limit(10m)
+  (width, place) = each((390, 0), (390, 2), (1280, 1))
+  (leaving, delay) = (each(Leaving.all), each(100ms, 1900ms))
+  play(() => {
+    site = new_site()
+    (tab, workers) = four_under_tools_down(site, width)
+    tab.hover(button_of(names[place]))
+    match leaving {
+      :by_own_press => press(tab)
+      :by_holders_word => workers[place].confirm_tool_down(place + 1)
+      :by_ending => site.admin.send(Server.passes.end(place + 1))
+    }
+
+    for _ in 0..100 {
+      if tab.count(css(".tools-down li")) == 4 { wait(10ms) }
+    }
+
+    line = site.line()
+    wait(delay)
+    press(tab)
+    expect site.line() == line and tab.count(css(".tools-down li")) == 3
+    expect tab.has_text(css("body"), not_counted)
+
+    wait(2100ms - delay)
+    press(tab)
+    expect tab.count(css(".tools-down li")) == 2 and not tab.has_text(css("body"), not_counted)
+  })
+}
+
+test "meanwhile a press anywhere else confirms at once" with test_tabs {
+  set_time_limit(2m)
+  play(() => {
+    site = new_site()
+    (tab, _) = four_under_tools_down(site, 390)
+    for name in ["Bo", "Di", "Ann"] {
+      tab.click(button_of(name))
+      wait(600ms)
+    }
+
+    expect site.line() == "Ann paused, Bo paused, Cy must stop, Di paused"
   })
 }
