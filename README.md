@@ -13,6 +13,7 @@ NOTES.md has the rules.
 
 - **The log keeps 80 MB,** not counting its oldest entry. That's 300,000 ordinary entries with names of up to 30 letters, or about 50,000 with the longest names in emoji, which take about half of a 256 MB server. Beyond that the oldest go, and the Log screen says from when it's complete. Each account has a daily limit, but **a flood from many accounts can push old entries out.**
 - **The wall display doesn't scroll by itself.** At 1920 by 1080 it has room for about 20 rows, each of which is a leader or the paused people in one area.
+- **For two seconds after a name leaves "Tools down",** a press where its button was confirms nobody else, and the board says that it didn't count. Buttons elsewhere still work at once.
 - **Names are compared letter by letter,** so a look-alike from another alphabet isn't caught. "Ann" with a Cyrillic А counts as a different name.
 
 ## Starting it

@@ -130,6 +130,9 @@ main:has(.ticket.stop) .stop-alarm > :not(svg, strong) { display: none }
 .tools-down h2 { display: flex; align-items: center; gap: 0.4em; font-size: 1.6em; font-weight: 800; text-transform: uppercase }
 .tools-down ul { display: grid; grid-template-columns: repeat(auto-fit, minmax(min(23em, 100%), 1fr)); gap: 0.5rem }
 .tools-down li { padding-inline: 0.75em; border-radius: var(--radius); background: var(--card); color: var(--foreground) }
+/* This takes a line of its own, so the button stays where it is. */
+.ignored-press { order: 1; flex-basis: 100%; max-width: none; padding: 0.4em 0.6em; border-radius: var(--radius); background: var(--hold); color: var(--ink); font-weight: 700 }
+.tools-down li:has(.ignored-press) { flex-wrap: wrap; box-shadow: 0 0 0 4px var(--hold) }
 
 .closed-area {
   display: flex;

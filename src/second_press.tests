@@ -81,11 +81,35 @@ test "for two seconds, a press where a name's button was confirms nobody, and sa
     wait(delay)
     press(tab)
     expect site.line() == line and tab.count(css(".tools-down li")) == 3
-    expect tab.has_text(css("body"), not_counted)
+
+    // Just after a live change, Stet drops the press itself, and has its own words for that.
+    is_dropped = leaving is not :by_own_press and delay < 700ms
+    message = if is_dropped { "so nothing was done" } else { not_counted }
+    expect tab.has_text(css("body"), message)
 
     wait(2100ms - delay)
     press(tab)
-    expect tab.count(css(".tools-down li")) == 2 and not tab.has_text(css("body"), not_counted)
+    expect tab.count(css(".tools-down li")) == 2 and not tab.has_text(css("body"), message)
+  })
+}
+
+test "the spot is where it was seen, though the viewer's own alarm goes too" with test_tabs {
+  set_time_limit(2m)
+  (width, is_own_press) = (each(390, 1000), each(true, false))
+  play(() => {
+    site = new_site()
+    lena = site.leader("Lena", [site.saw], 4)
+    Worker { client: site.admin, id: site.admin.send(Server.account.me()).id }.request(site.saw)
+    for name in names[..2] { _ = holder(name, site.saw) }
+    lena.check_out()
+    tab = site.admin.open_tab("/")
+    tab.resize(width, 900)
+    tab.hover(button_of("Admin"))
+    if is_own_press { press(tab) } else { lena.confirm_tool_down(1) }
+    wait(1500ms)
+    press(tab)
+    expect site.line() == "Admin paused, Ann must stop, Bo must stop"
+    expect tab.has_text(css(".tools-down"), not_counted)
   })
 }
 

@@ -6,6 +6,7 @@ import widgets/dialog
 import widgets/toasts
 import widgets/tooltips
 import ../../src/account
+import ./confirming { watch_for_leavers }
 import ./connection { ConnectionWarning }
 import ./news
 import ./sign_in { SignInAgain }
@@ -43,6 +44,9 @@ pub view Shell(children: view()) in Layout {
   live newest_me = news.newest_me(@sent_me)
   live me = @newest_me.value
   live has_alarm = @me.must_stop or @me.ended_pass is not none
+
+  // When the viewer's own name leaves Tools down, the alarm goes first, and that moves the list.
+  live _leavers = watch_for_leavers(if @me.must_stop and @me.pass_number is some(it) { [it] } else { [] })
 
   task live { await Server.follow_changes() }
 

@@ -2,12 +2,13 @@
 import icons { Icon }
 import widgets/relative_time { RelativeTime }
 import ../../src/board { Board, Pass }
-import ../../src/passes
+import ./confirming { ConfirmButton, watch_for_leavers }
 import ./pass_parts { EndButton, PassSummary }
 import ./switching { SwitchOtherButton }
 
 pub view ToolsDown(site: Board) {
   live stopping = site.passes.filter(pass => pass.status is :must_stop)
+  live _leavers = watch_for_leavers(@stopping.filter(it => it.may_confirm).map(it => it.number))
 
   if not @stopping.is_empty() {
     <section class="tools-down" role="alert">
@@ -19,14 +20,7 @@ pub view ToolsDown(site: Board) {
         for pass in @stopping {
           <li>
             <PassSummary pass={pass}/>
-            if pass.may_confirm {
-              <button
-                aria-label="{pass.holder}'s tool is down"
-                on.click={await Server.passes.confirm_tool_down(pass.number, pass.last_stopped)}
-              >
-                "Tool is down"
-              </button>
-            }
+            if pass.may_confirm { <ConfirmButton pass={pass}/> }
             <EndButton pass={pass}/>
           </li>
         }
