@@ -22,7 +22,7 @@ NOTES.md has the rules.
 
 Open http://127.0.0.1:8081, sign in, and list the tools, the leaders and any areas. Others join with a mailed code, which `stet run` prints. The server also starts with no settings, but has no admin until it's given those two. Admins give out roles, and can demote or disable each other.
 
-To check a change, run `stet prove --thorough` and `stet test --thorough --scripts`. The tests need Node 22.15 or later, and Chromium. If you've changed the log, also run `stet build` and slow/full_log.sh.
+To check a change, run `stet prove --thorough` and `stet test --thorough --scripts`. The tests need Node 22.15 or later, and Chromium, as `chromium` on the PATH or in CHROME_PATH. If you've changed the log, also run `stet build` and slow/full_log.sh.
 
 ## How sure the rules are
 
@@ -54,7 +54,8 @@ The server still checks all of that on every change, and it's proved that none o
 - Each move to another area is counted. A move is refused unless it names the shift's start and its latest count.
 - Each accepted press of Close closes the area, and is counted. A reopening is refused unless it names the latest count.
 - Those are how a move or a reopening that was held up gets refused. That the page sends the counts that it showed, and that nothing resets them, are only tested.
-- Nothing is proved about a late check-in, a return that arrives after a switch, or a switch that arrives after its holder has started work. REVIEWS.md has a bug in each of those.
+- An End or a Return never ends a pass other than the one that it names. If that one has gone, it changes nothing, and is refused exactly when an open pass is recorded as having been switched from it. Each switch carries that record on, with the old number added, and no change edits it. That a request starts with none is only tested.
+- Nothing is proved about a late check-in, or a switch that arrives after its holder has started work. REVIEWS.md has a bug in each of those.
 
 **Proved of what's sent**
 - The board's query gives every open pass, in order and with its saved status and area.
@@ -71,19 +72,21 @@ The server still checks all of that on every change, and it's proved that none o
 
 **Only tested**
 - That the matching moves as few people as it can, against a model that tries every plan.
-- Random days against a model of the whole site, with one area and with three. People check in and out, move, close areas, request, switch, end and confirm passes, and dismiss alarms, while a coordinator changes and removes leaders, changes what's in sight, reopens areas, removes people and closes the day, and the 12 hours run out. Some check-ins, moves, reopenings, switches and confirmations arrive late. Each step has to be accepted or refused as the rules say. The board, the number of moves, the log, the alarms, each preview and each tool's outlook in each area, for a request and before each switch, then have to agree with the model.
+- Random days against a model of the whole site, with one area and with three. People check in and out, move, close areas, request, switch, end and confirm passes, and dismiss alarms, while a coordinator changes and removes leaders, changes what's in sight, reopens areas, removes people and closes the day, and the 12 hours run out. Some check-ins, moves, reopenings, switches, ends and confirmations arrive late. Each step has to be accepted or refused as the rules say. The board, the number of moves, the log, the alarms, each preview and each tool's outlook in each area, for a request and before each switch, then have to agree with the model. Later news of a pass or an alarm has to come with a higher revision.
 - Requests and switches at the same moment, lost replies, crashes, restarts, a site of 400 volunteers in 20 areas, and a small crew's check-out and a closing when memory is full.
 - That moves count toward the daily limit and closings don't, and that a late mark of "in sight" is refused.
 - That a server with 256 MB refuses no work while its log is filled twice over, and that all of the log can then be read.
 - That a new name can be read, that two areas can't share one, and that names, crews and logs from earlier releases still open.
 - That a visitor sees nothing, that only admins give out roles, and that no reply to anyone but a coordinator gives away an email address, nor a mutation's the log.
-- All that the page shows, including that a busy site fits the wall display, and the answer from the server that sets off its title and its buzz. Neither the buzz nor waking from sleep has been tried on a real phone.
+- That a slow reply never takes back a stop, that a half-loaded page is never green, and that open pages follow a server that has restarted or gone back to a backup. Scripts try those in Chromium, on the built server.
+- That the alarm is in view wherever a screen is scrolled to, and hides no control, and the two seconds after a name leaves "Tools down". No browser but Chromium has been tried.
+- All else that the page shows, including that a busy site fits the wall display, and the answer from the server that sets off its title and its buzz. Neither the buzz nor waking from sleep has been tried on a real phone.
 
 ## Reading the code
 
-Start at src/state.stet, which has the data and its rules. src/promises.stet says what has to be true of the saved crews. src/matching.stet decides who watches whom, src/supervision.stet applies that after every change, and src/site_rules.stet and src/order_check.stet check the result without it. src/forecast.stet tries a change on a copy, for the previews. src/access.stet says who may do what, and src/log_limit.stet keeps the log to its size. The screens are in site/src/.
+Start at src/state.stet, which has the data and its rules. src/promises.stet says what has to be true of the saved crews. src/matching.stet decides who watches whom, src/supervision.stet applies that after every change, and src/site_rules.stet and src/order_check.stet check the result without it. src/forecast.stet tries a change on a copy, for the previews. src/access.stet says who may do what, and src/log_limit.stet keeps the log to its size. The screens are in site/src/, where news.stet keeps the newest reply, by the counts in src/revisions.stet, and connection.stet decides whether a pass may be green.
 
-The page uses Stet's look, data tables, dialogs, menus, comboboxes, toasts, tooltips and icons. It leaves out extra/sortable, since nobody may reorder the line or the crews by hand; tabs and panes, since each screen has an address and has to fit a phone; and shortcuts, since most people here have no keyboard.
+The page uses Stet's look, data tables, dialogs, menus, comboboxes, toasts, tooltips and icons. It leaves out extra/sortable, since nobody may reorder the line or the crews by hand; tabs and panes, since each screen has an address and has to fit a phone; and shortcuts, since most people here have no keyboard. A press that didn't count is told in its row, since a toast could cover the button.
 
 ## Putting it online
 Stet's pages are experimental, and `stet doc KNOWN.pages` lists their known bugs.
@@ -95,4 +98,4 @@ For a hosting service, run `stet release --verify --target x86_64-linux-gnu` and
 - ADMIN_EMAIL and ADMIN_PASSWORD add an admin. Use an address that's yours, since its mail can reset the password. If no admin can sign in, a new address adds another.
 - SMTP is the mail relay's HOST:PORT, and SMTP_LOGIN is user:password@HOST if it needs a login. MAIL_FROM is the sender's address, and SITE_URL is where a mail's links lead.
 
-**Back up before an upgrade,** since a start cuts an earlier release's log to 80 MB, and a release from before there were switches refuses the new data. A new release's first start also tests the saved rows, which takes about 300 MB more for each million entries. If the machine hasn't that much, copy the `skip-invariants:` line that the server prints into DATA/state.through, and remove it once the server has started.
+**Back up before an upgrade,** since a start cuts an earlier release's log to 80 MB, and an earlier release refuses the new data. A new release's first start also tests the saved rows, which takes about 300 MB more for each million entries. If the machine hasn't that much, copy the `skip-invariants:` line that the server prints into DATA/state.through, and remove it once the server has started.

@@ -1,5 +1,7 @@
 # Reviews
 
+Fixed since these were written: the first review's bug 3, the second's bugs 1 to 3, and the second press of "Tool is down". The owner has decided that someone who is only waiting gets no alarm. The rest are open.
+
 ## 2027-01-08, after switching was added
 
 **Tried, and found right**

@@ -34,7 +34,7 @@ test "a leader is told if switches got to a pass before she could end it" with t
     ann.switch(2, site.saw, state.first_area_id)
     log = site.log()
     let_press_arrive(tab)
-    expect tab.has_text(css("body"), refusal)
+    expect tab.has_text(css("[role=alert]"), refusal)
     expect site.line() == "Ann with Lena" and site.work() == ["Saw at Main site #3"]
     expect site.log() == log and alarm(ann) is none
 
