@@ -52,6 +52,8 @@ pub view ConfirmButton(pass: Pass) {
     "Tool is down"
   </button>
   if @was_ignored {
-    <p class="ignored-press" role="alert">"That press didn't count. Check this tool, and press again."</p>
+    <p class="ignored-press" role="alert">
+      "That press didn't count. Check this tool, and press again."
+    </p>
   }
 }

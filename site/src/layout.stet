@@ -46,7 +46,8 @@ pub view Shell(children: view()) in Layout {
   live has_alarm = @me.must_stop or @me.ended_pass is not none
 
   // When the viewer's own name leaves Tools down, the alarm goes first, and that moves the list.
-  live _leavers = watch_for_leavers(if @me.must_stop and @me.pass_number is some(it) { [it] } else { [] })
+  live own_stop: List<Int> = if @me.must_stop and @me.pass_number is some(it) { [it] } else { [] }
+  live _leavers = watch_for_leavers(@own_stop)
 
   task live { await Server.follow_changes() }
 

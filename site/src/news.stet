@@ -18,6 +18,8 @@ pub helper newest_board(sent: Board) {
     restart on sent
 
     @kept_board = @value
+
+    // Only asking again tells a slow reply from a server that has gone back.
     while @is_old {
       @kept_board = await Server.board.current() catch _ {
         await sleep(5s)
