@@ -11,10 +11,27 @@ NOTES.md has the rules.
 
 ## Limits
 
-- **The log keeps 80 MB,** not counting its oldest entry. That's 300,000 ordinary entries with names of up to 30 letters, or about 50,000 with the longest names in emoji, which take about half of a 256 MB server. Beyond that the oldest go, and the Log screen says from when it's complete. Each account has a daily limit, but **a flood from many accounts can push old entries out.**
-- **The wall display doesn't scroll by itself.** At 1920 by 1080 it has room for about 20 rows, each of which is a leader or the paused people in one area.
-- **For two seconds after a name leaves "Tools down",** a press where its button was confirms nobody else, and the board says that it didn't count. Buttons elsewhere still work at once.
-- **Names are compared letter by letter,** so a look-alike from another alphabet isn't caught. "Ann" with a Cyrillic А counts as a different name.
+**Someone may not be told to stop.**
+- A page gets no news while its own press is unanswered, so a pass can stay green for about 11 seconds.
+- A switch that's held up by a poor signal still goes through if its holder has started work meanwhile. A walk-in then loses their cover, and nobody is told to stop them.
+- A check-in or a request that's held up still goes through after the day is closed. A leader who has gone home can then cover passes.
+- A new pass, even from a request that was held up, silences an alarm that may not have been seen.
+- Someone who is disabled while working is only told that their session has ended, and isn't listed under "Tools down".
+- A leader gets no warning that their 12 hours are ending. An hour after their crew is stopped, a pass that's as old leaves "Tools down", though nobody has confirmed that the tool is down.
+- A press of Close on an area that's already closed leaves no trace on the board or in the log, so a coordinator may go on to reopen it.
+- The wall display gives no alarm to whoever has signed it in, and doesn't scroll by itself. At 1920 by 1080 it has room for about 20 rows, each of which is a leader or the paused people in one area, or for 36 names under "Tools down".
+- For two seconds after a name leaves "Tools down", a press where its button was confirms nobody else, and the board says that it didn't count. Buttons elsewhere still work at once.
+
+**Names can mislead.**
+- Two people can have names that look alike, such as "Ann" with a Latin A and with a Cyrillic А, or "O'Neil" and "O’Neil". So can two whose Turkish names differ only in case, such as "Işık" and "IŞIK".
+- Two areas, or two tools, can have names that differ only by a doubled, no-break or zero-width space.
+- Someone can join as "Time limit", and the log then gives their doings the same cause as the clock's.
+
+**The log and the server's memory can fall short.**
+- Sorted oldest first, the Log screen tells each change backward, so "Covered" comes before "Requested".
+- The log keeps 80 MB, not counting its oldest entry. That's 300,000 ordinary entries with names of up to 30 letters, or about 50,000 with the longest names in emoji, which take about half of a 256 MB server. Beyond that the oldest go, and the Log screen says from when it's complete. Each account has a daily limit, but a flood from many accounts can push old entries out.
+- Anyone can join, and can then use up memory with calls that change nothing, since the daily limit doesn't count those. Seven accounts ran a 256 MB server short in about two minutes.
+- A server that's short of memory lets nobody sign in, and refuses a check-out or a closing that would stop a large crew, whose passes then stay covered. It stopped a crew of 10, but not one of 50.
 
 ## Starting it
 
@@ -55,7 +72,7 @@ The server still checks all of that on every change, and it's proved that none o
 - Each accepted press of Close closes the area, and is counted. A reopening is refused unless it names the latest count.
 - Those are how a move or a reopening that was held up gets refused. That the page sends the counts that it showed, and that nothing resets them, are only tested.
 - An End or a Return never ends a pass other than the one that it names. If that one has gone, it changes nothing, and is refused exactly when an open pass is recorded as having been switched from it. Each switch carries that record on, with the old number added, and no change edits it. That a request starts with none is only tested.
-- Nothing is proved about a late check-in, or a switch that arrives after its holder has started work. REVIEWS.md has a bug in each of those.
+- Nothing is proved about a late check-in, or a switch that arrives after its holder has started work. Limits has a bug in each of those.
 
 **Proved of what's sent**
 - The board's query gives every open pass, in order and with its saved status and area.
