@@ -46,7 +46,9 @@ pub view ConfirmButton(pass: Pass) {
     aria-label="{pass.holder}'s tool is down"
     on.click={
       @was_ignored = is_in_anothers_spot(pass.number)
-      if not @was_ignored { await Server.passes.confirm_tool_down(pass.number, pass.last_stopped) }
+      if not @was_ignored {
+        await Server.passes.confirm_tool_down(pass.number, pass.last_stopped)
+      }
     }
   >
     "Tool is down"
