@@ -3,7 +3,7 @@ import test_tabs { css }
 import server/scenarios { becomes_true, kill, start, wait }
 import ./account
 import ./day
-import ./helpers { Worker, holder, new_site }
+import ./helpers { Worker, holder, lena_and_ann, new_site }
 import ./main { play }
 import ./passes
 import ./state
@@ -106,5 +106,53 @@ test "closing the day turns a pass red, even on a board that Back brings up" wit
     wait(5s)
     tab.click(css(".ticket button", text: "Dismiss"))
     expect tab.count(css(".ticket")) == 0 and tab.title() == "Site board"
+  })
+}
+
+// ## An alarm beside other news
+
+test "dismissing a switch's alarm doesn't hide a stop that came after it" with test_tabs {
+  set_time_limit(2m)
+  play(() => {
+    (site, lena, ann) = lena_and_ann()
+    site.admin.send(Server.passes.switch(1, site.scaffold, state.first_area_id))
+    lena.check_out()
+    tab = ann.client.open_tab("/")
+    expect tab.texts(css(".ticket :is(h2, p)"))
+      == ["Put your tool down", "A coordinator switched your pass.", "It's now for Scaffold."]
+
+    tab.click(css(".ticket button", text: "Dismiss"))
+    expect tab.texts(css(".ticket :is(h2, p)"))
+      == ["Put your tool down", "No leader can watch you now. You keep your place in line."]
+    expect tab.title() == "Put your tool down"
+    expect tab.texts(css(".tools-down strong")) == ["Ann (you)"]
+
+    tab.click("My tool is down")
+    expect tab.texts(css(".ticket h2")) == ["Please wait"] and tab.title() == "Site board"
+  })
+}
+
+test "a leader whose own pass was ended can check in, and keeps the alarm" with test_tabs {
+  set_time_limit(2m)
+  play(() => {
+    (site, lena, _) = lena_and_ann()
+    mo = site.leader("Mo", [site.saw], 2)
+    mo.check_out()
+    mo.request(site.saw)
+    tab = mo.client.open_tab("/")
+    expect tab.count(css(".ticket.go")) == 1 and tab.count(css(".shift")) == 0
+
+    lena.client.send(Server.passes.end(2))
+    wait(2s)
+    expect tab.has_text(css(".ticket.stop"), "Your pass was ended.")
+    expect tab.is_visible("You're checked out") and tab.is_visible("Request a pass")
+
+    tab.click(css(".shift > button"))
+    expect tab.is_visible("Watching 0 of 2") and not tab.is_visible("Request a pass")
+    expect tab.has_text(css(".ticket.stop"), "Your pass was ended.")
+    expect tab.title() == "Put your tool down"
+
+    tab.click(css(".ticket.stop button"))
+    expect tab.count(css(".ticket.stop")) == 0 and tab.title() == "Site board"
   })
 }

@@ -1,6 +1,6 @@
 // "End pass" and "Return my pass", when a poor signal holds them up until after a switch.
 import test_tabs { BrowserTab, css }
-import server/scenarios { wait }
+import server/scenarios { kill, start, wait }
 import ./account
 import ./helpers { Site, Worker, lena_and_ann }
 import ./main { play }
@@ -73,5 +73,18 @@ test "a late end is quiet once the switched pass has been returned" with test_ta
     let_press_arrive(tab)
     expect tab.count(css("[role=alert]")) == 0 and alarm(ann) is none
     expect site.log() == log and site.work() == work
+  })
+}
+
+test "a switch is remembered through a stop and a restart" {
+  play(() => {
+    (site, lena, ann) = lena_and_ann()
+    ann.switch(1, site.scaffold, state.first_area_id)
+    lena.check_out()
+    kill()
+    start([])
+    expect lena.client.send(Server.passes.end(1)) fails e
+      and e.message == "Ann's pass was switched and hasn't been ended. Check the board."
+    expect site.line() == "Ann must stop"
   })
 }

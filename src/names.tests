@@ -3,6 +3,7 @@ import tasks
 import test_tabs { BrowserTab, css, open_tab }
 import server/scenarios { TestClient, anonymous, checkpoint, start }
 import ./account { joined, mailed_code, signed_in }
+import ./areas
 import ./helpers { Worker, new_site }
 import ./main { play, play_after }
 import ./old_data { save_old_names }
@@ -98,6 +99,23 @@ test "each form gives its reason beside the name" with scenarios, test_tabs {
     tab.type("Name", "\u{3164}")
     tab.click("Save")
     expect reason_beside(tab, "Name") == invisible
+  })
+}
+
+test "a person, a tool and an area may share a name, but two tools or two areas can't"
+    with scenarios {
+  play(() => {
+    admin = new_site().admin
+    _ = admin.send(Server.areas.add("Roof"))
+    id = admin.send(Server.tools.add(ToolDetails { name: " Roof " }))
+    _ = admin.send(Server.people.add_walk_in("Roof"))
+    renaming = Edit.of(ToolDetails { name: "Roof" }, ToolDetails { name: " ROOF " })
+    expect admin.send(Server.tools.update(id, renaming)).name == "ROOF"
+    expect admin.send(Server.tools.list())[0].details.name == "ROOF"
+    expect admin.send(Server.tools.add(ToolDetails { name: "roof" })) fails e
+      and (e.message, e.field) == ("There's already a tool with that name.", "name")
+    expect admin.send(Server.areas.add("roof")) fails e
+      and (e.message, e.field) == ("There's already an area with that name.", "name")
   })
 }
 

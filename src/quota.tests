@@ -3,7 +3,7 @@ import test_tabs { css }
 import server/scenarios { kill, move_clock, start, wait }
 import ./account
 import ./closures
-import ./helpers { Site, Worker, holder, new_site, volunteer }
+import ./helpers { Site, Worker, holder, lena_and_ann, new_site, volunteer }
 import ./leaders { Training }
 import ./main { play, play_after }
 import ./old_data { save_old_log }
@@ -141,6 +141,28 @@ test "a switch counts once, whether or not it's covered, and one that changes no
     site.admin.send(Server.passes.switch(200, site.saw, area_id))
     ann.client.send(Server.passes.end(201))
     expect site.line() == ""
+  })
+}
+
+test "someone at the limit can still put their tool down, and dismiss an alarm" {
+  set_time_limit(2m)
+  play(() => {
+    (site, lena, ann) = lena_and_ann()
+    for number in 1..200 {
+      ann.client.send(Server.passes.end(number))
+      ann.request(site.saw)
+    }
+
+    lena.check_out()
+    ann.confirm_tool_down(200)
+    expect site.line() == "Ann paused"
+    lena.check_in()
+    lena.client.send(Server.passes.end(200))
+    expect ann.request(site.saw) fails e
+      and e.message == "You've made too many changes today. Ask a coordinator."
+    expect ann.client.send(Server.account.me()).ended_pass == 200
+    ann.client.send(Server.passes.dismiss_alarm(200))
+    expect ann.client.send(Server.account.me()).ended_pass is none
   })
 }
 

@@ -2,7 +2,7 @@ import test_tabs { BrowserTab, css, open_blank_tab }
 import time
 import server/scenarios { kill, start, wait }
 import ./account { sign_in_by_form, signed_in }
-import ./helpers { holder, new_site }
+import ./helpers { holder, lena_and_ann, new_site }
 import ./main { play, play_after }
 import ./old_data { save_old_log }
 import ./passes
@@ -43,6 +43,19 @@ test "the log tells the story of a pass, and only to coordinators" with test_tab
 
     today = Server.site_log.for_day(Clock.now() - 1h, Clock.now() + 1h)
     expect lena.client.send(today) fails e and e.kind is :forbidden
+  })
+}
+
+test "disabling a leader is logged with all that follows from it" with test_tabs {
+  play(() => {
+    (site, lena, _) = lena_and_ann()
+    entry_count = site.log().size
+    site.admin.send(Server.people.set_disabled(lena.id, true))
+    expect rows(site.admin.open_tab("/log"))[entry_count..] == [
+      "Lena / Checked out / Main site / Admin",
+      "Lena / Training changed / No longer a leader / Admin",
+      "Ann / Told to stop / Main site: Saw #1 / Admin",
+    ]
   })
 }
 

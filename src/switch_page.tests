@@ -241,6 +241,32 @@ test "a coordinator's choice stays open when a reshuffle moves that pass" with t
   })
 }
 
+test "a coordinator's choice closes at each new reason for them to stop" with test_tabs {
+  set_time_limit(2m)
+  play(() => {
+    site = new_site()
+    (lena, _) = (site.leader("Lena", [site.saw], 1), holder("Ann", site.scaffold))
+    (cora, cora_id) = people.invited("Cora", :coordinator)
+    _ = cora.send(Server.passes.request(cora_id, site.saw))
+    desk = cora.open_tab("/")
+    desk.click("Switch Ann's pass")
+    site.admin.send(Server.passes.end(2))
+    expect becomes_true(2s, () => not is_open(desk))
+
+    // Now she has a switch's alarm already when she loses her cover.
+    _ = cora.send(Server.passes.request(cora_id, site.saw))
+    for (number, tool_id) in [(3, site.scaffold), (4, site.saw)] {
+      site.admin.send(Server.passes.switch(number, tool_id, state.first_area_id))
+    }
+
+    wait(2s)
+    desk.click("Switch Ann's pass")
+    expect is_open(desk) and desk.title() == "Put your tool down"
+    lena.check_out()
+    expect becomes_true(2s, () => not is_open(desk))
+  })
+}
+
 test "someone whose pass is switched for them is told to put the old tool down" with test_tabs {
   set_time_limit(2m)
   play(() => {

@@ -1,7 +1,7 @@
 import test_tabs { BrowserTab, css }
 import server/scenarios { becomes_true }
 import ./closures
-import ./helpers { Site, holder, new_site }
+import ./helpers { Site, holder, lena_and_ann, new_site }
 import ./leaders { Training }
 import ./main { play }
 import ./passes
@@ -40,6 +40,22 @@ test "the wall display groups people by area, and marks one that's closed" with 
     expect wall.texts(css(".wall-area h2")) == ["Roof is closed", "Yard"]
     expect wall.texts(css(".totals dd")) == ["0", "1", "0", "0"]
       and wall.count(css("main button")) == 0
+  })
+}
+
+test "the wall display shows whoever signed it in as it would anyone" with test_tabs {
+  play(() => {
+    (site, lena, ann) = lena_and_ann()
+    (mo, wall) = (site.leader("Mo", [site.saw], 2), ann.client.open_tab("/wall"))
+    lena.check_out()
+    in_crew = css("[aria-label=\"Mo's crew\"] li :is(strong, small)")
+    expect becomes_true(
+      2s,
+      () => wall.texts(in_crew) == ["Ann", "Saw · #1", "Moved to this leader"],
+    )
+    mo.check_out()
+    expect becomes_true(2s, () => wall.texts(css(".tools-down strong")) == ["Ann"])
+    expect wall.count(css("main button")) == 0
   })
 }
 
