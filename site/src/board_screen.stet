@@ -1,15 +1,14 @@
 // The first screen, which everyone on the site shares.
-import ../../src/account { Me }
-import ../../src/board { Board, Pass }
+import ../../src/account
+import ../../src/board { Board }
 import ./closed_areas { ClosedAreas, OpenAreas }
 import ./crews { AwayLeaders, Crews }
 import ./desk { DeskButtons, FirstSteps }
 import ./layout { Shell }
-import ./my_pass { EndedPass, MyPass, ToolPicker }
-import ./my_shift { MyShift }
+import ./my_pass { MyCards }
 import ./news
+import ./own_status
 import ./paused_passes { ToolsDown, WaitingLine }
-import ./stop_alarm { was_switched }
 import ./switching { SwitchDialog }
 
 view BoardScreen() at "/" in Shell {
@@ -38,29 +37,14 @@ view BoardScreen() at "/" in Shell {
       <WaitingLine site={@site}/>
     </div>
     <div class="board-column">
-      <Mine site={@site} me={@me}/>
+      <MyCards site={@site} me={@me}/>
       <AwayLeaders site={@site}/>
       <OpenAreas site={@site}/>
     </div>
   </div>
 
   // The key closes it when the viewer gets an alarm, which it would hide.
-  <SwitchDialog key={(@me.must_stop, @me.ended_pass else 0)} site={@site}/>
-}
-
-// Nobody leads and holds a pass at once, so each hides the way to the other.
-view Mine(site: Board, me: Me) {
-  live as_leader = site.leaders.first_where(leader => leader.is_me)
-
-  // Back shows the board as it was left, so `me` may have later news.
-  if me.ended_pass is some(number) { <EndedPass site={site} me={me} number={number}/> }
-  if me.ended_pass is none and site.passes.first_where(it => it.is_mine) is some(pass) {
-    status = if me.must_stop { :must_stop } else { pass.status }
-    <MyPass site={site} pass={Pass { ..pass, status }}/>
-  } else if not was_switched(me) {
-    if @as_leader is some(leader) { <MyShift site={site} leader={leader}/> }
-    if @as_leader?.is_checked_in != true { <ToolPicker site={site} my_id={me.id}/> }
-  }
+  <SwitchDialog key={own_status.alarm(@me)} site={@site}/>
 }
 
 pub view Totals(site: Board) {

@@ -15,12 +15,6 @@ pub live is_loading = @last_heard is none
 pub live is_behind =
   @is_cut_off or notices.all.any(notice => notice.kind is :out_of_date | :saved_but_out_of_date)
 
-// A small reply may get through where the board's doesn't, so the two have to agree.
-pub fn confirms_cover(pass_number: Int, leader_id: Str) -> Bool {
-  me = news.kept_me else return false
-  not @is_behind and me.pass_number == pass_number and me.watched_by == leader_id
-}
-
 pub view ConnectionWarning() {
   // Following changes takes 40 seconds to notice a dead line, and rests while the tab is hidden.
   task keep_asking {

@@ -9,6 +9,7 @@ import ../../src/account
 import ./confirming { watch_for_leavers }
 import ./connection { ConnectionWarning }
 import ./news
+import ./own_status
 import ./sign_in { SignInAgain }
 import ./stop_alarm { StopAlarm }
 
@@ -43,7 +44,7 @@ pub view Shell(children: view()) in Layout {
   live sent_me = await Server.account.me()
   live newest_me = news.newest_me(@sent_me)
   live me = @newest_me.value
-  live has_alarm = @me.must_stop or @me.ended_pass is not none
+  live has_alarm = own_status.alarm(@me).is_on()
 
   // When the viewer's own name leaves Tools down, the alarm goes first, and that moves the list.
   live own_stop: List<Int> = if @me.must_stop and @me.pass_number is some(it) { [it] } else { [] }

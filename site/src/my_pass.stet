@@ -1,23 +1,35 @@
-// A volunteer's own pass, and the list of tools that they ask for one from.
+// Draws the viewer's own pass, and the list of tools that they ask for one from. own_status.stet
+// decides what's shown.
 import icons { Icon }
 import widgets/dialog
 import ../../src/account { Me }
 import ../../src/board { Board, Pass }
 import ../../src/passes
-import ./connection
+import ./my_shift { MyShift }
+import ./own_status { Signal, why_ended }
 import ./pass_parts { placed }
 import ./paused_passes { why_paused }
-import ./stop_alarm { why_ended }
 import ./switching { SwitchButton }
 import ./tool_choices { ToolChoices }
 import ./tool_icon { ToolIcon }
 
+pub view MyCards(site: Board, me: Me) {
+  live cards = own_status.cards(site, me)
+
+  if @cards.ended_pass is some(number) { <EndedPass site={site} me={me} number={number}/> }
+  if @cards.pass is some(pass) {
+    <MyPass site={site} pass={pass} signal={own_status.signal(pass, me)}/>
+  }
+  if @cards.shift is some(leader) { <MyShift site={site} leader={leader}/> }
+  if @cards.has_tool_picker { <ToolPicker site={site} my_id={me.id}/> }
+}
+
 // This is meant to be read at arm's length, so its color and its heading each say whether to work.
-pub view MyPass(site: Board, pass: Pass) {
+view MyPass(site: Board, pass: Pass, signal: Signal) {
   <section
     class="ticket"
-    class.go={pass.status is :covered(id) and connection.confirms_cover(pass.number, id)}
-    class.stop={pass.status is :must_stop}
+    class.go={signal is :go(_)}
+    class.stop={signal is :stop}
     aria-label="Your pass"
   >
     <header>
@@ -25,8 +37,8 @@ pub view MyPass(site: Board, pass: Pass) {
       <strong>{placed(pass.tool, pass.area)}</strong>
       <span>"#{pass.number}"</span>
     </header>
-    <div role="status"><Instruction site={site} pass={pass}/></div>
-    if pass.status is :must_stop {
+    <div role="status"><Instruction site={site} pass={pass} signal={signal}/></div>
+    if signal is :stop {
       <button on.click={await Server.passes.confirm_tool_down(pass.number, pass.last_stopped)}>
         "My tool is down"
       </button>
@@ -37,7 +49,7 @@ pub view MyPass(site: Board, pass: Pass) {
   </section>
 }
 
-pub view EndedPass(site: Board, me: Me, number: Int) {
+view EndedPass(site: Board, me: Me, number: Int) {
   <section class="ticket stop" aria-label="Your pass">
     <div role="status">
       <h2><Icon name={icons.octagon_alert}/>"Put your tool down"</h2>
@@ -60,17 +72,17 @@ fn return_pass(take pass: Pass) {
   await Server.passes.end(pass.number)
 }
 
-view Instruction(site: Board, pass: Pass) {
-  match pass.status {
-    :covered(_) if connection.is_loading => {
+view Instruction(site: Board, pass: Pass, signal: Signal) {
+  match signal {
+    :checking => {
       <h2><Icon name={icons.hourglass}/>"Checking your pass"</h2>
       <p>"Don't start until it's green."</p>
     }
-    :covered(leader_id) if not connection.confirms_cover(pass.number, leader_id) => {
+    :unconfirmed => {
       <h2><Icon name={icons.wifi_off}/>"Check with a leader"</h2>
       <p>"This device can't tell whether you're still being watched."</p>
     }
-    :covered(leader_id) => {
+    :go(leader_id) => {
       leader = site.leaders.first_where(it => it.id == leader_id) else return
       <h2><Icon name={icons.circle_check}/>"Work with {leader.name}"</h2>
       if pass.moved_from is some(last_leader) {
@@ -85,13 +97,13 @@ view Instruction(site: Board, pass: Pass) {
         <p>"Stay where they can see you."</p>
       }
     }
-    :must_stop => {
+    :stop => {
       <h2><Icon name={icons.octagon_alert}/>"Put your tool down"</h2>
       is_closed = site.areas.any(area => area.id == pass.area_id and area.is_closed)
       reason = if is_closed { "This area is closed" } else { "No leader can watch you now" }
       <p>"{reason}. You keep your place in line."</p>
     }
-    :paused => {
+    :wait => {
       <h2><Icon name={icons.hourglass}/>"Please wait"</h2>
       <p>"{why_paused(site, pass)}. {place_in_line(site, pass)}"</p>
     }
@@ -109,7 +121,7 @@ fn place_in_line(site: Board, pass: Pass) -> Text {
   "You're {place} in line for {placed("it", pass.area)}."
 }
 
-pub view ToolPicker(site: Board, my_id: Text) {
+view ToolPicker(site: Board, my_id: Text) {
   <section class="tool-picker">
     <h2>"Request a pass"</h2>
     if site.tools.is_empty() {

@@ -3,13 +3,7 @@ import browser
 import icons { Icon }
 import ../../src/account { Me }
 import ../../src/passes
-
-// A request ends an alarm, so only a switch leaves someone with both that and a pass.
-pub fn was_switched(me: Me) -> Bool { me.ended_pass is not none and me.pass_number is not none }
-
-pub fn why_ended(me: Me) -> Text {
-  if was_switched(me) { "A coordinator switched your pass." } else { "Your pass was ended." }
-}
+import ./own_status { why_ended }
 
 // Draw this above the screen. It then stays in view however far that's scrolled.
 pub view StopAlarm(me: Me) {
