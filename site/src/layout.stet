@@ -5,7 +5,7 @@ import router
 import widgets/dialog
 import widgets/toasts
 import widgets/tooltips
-import ../../src/account
+import ../../src/account { Me }
 import ./confirming { watch_for_leavers }
 import ./connection { ConnectionWarning }
 import ./news
@@ -42,30 +42,34 @@ pub view Doorway(children: view()) {
 // Goes around the screens of someone who is signed in.
 pub view Shell(children: view()) in Layout {
   live sent_me = await Server.account.me()
-  live newest_me = news.newest_me(@sent_me)
-  live me = @newest_me.value
-  live has_alarm = own_status.alarm(@me).is_on()
-
-  // When the viewer's own name leaves Tools down, the alarm goes first, and that moves the list.
-  live own_stop: List<Int> = if @me.must_stop and @me.pass_number is some(it) { [it] } else { [] }
-  live _leavers = watch_for_leavers(@own_stop)
+  live my_news = news.follow_me(@sent_me)
 
   task live { await Server.follow_changes() }
+
+  <Frame me={@my_news.newest}>children()</Frame>
+}
+
+view Frame(me: Me, children: view()) {
+  live has_alarm = own_status.alarm(me).is_on()
+
+  // When the viewer's own name leaves Tools down, the alarm goes first, and that moves the list.
+  live own_stop: List<Int> = if me.must_stop and me.pass_number is some(it) { [it] } else { [] }
+  live _leavers = watch_for_leavers(@own_stop)
 
   <div class="shell">
     <header>
       <a class="brand wordmark" href="/"><Icon name={icons.hard_hat}/>"Tool Passes"</a>
-      if @me.is_coordinator { <CoordinatorLinks/> }
+      if me.is_coordinator { <CoordinatorLinks/> }
       <div class="row end">
         <a class="account-link" href="/account" aria-label="Your account">
-          <Avatar name={@me.name}/>
-          <span class="wide-only">{@me.name}</span>
+          <Avatar name={me.name}/>
+          <span class="wide-only">{me.name}</span>
         </a>
         <button class="ghost small" on.click={Server.sign_out("/")}>"Sign out"</button>
       </div>
     </header>
     <main class="flow">
-      if @has_alarm { <StopAlarm me={@me}/> }
+      if @has_alarm { <StopAlarm me={me}/> }
       <ConnectionWarning/>
       children()
 

@@ -71,6 +71,6 @@ pub fn signal(pass: Pass, me: Me) -> Signal {
 // A small reply may get through where the board's doesn't, so this asks the one that keeps the page
 // in touch.
 fn is_confirmed(pass_number: Int, leader_id: Str) -> Bool {
-  heard = news.kept_me else return false
+  heard = news.last_word_on_me else return false
   not connection.is_behind and heard.pass_number == pass_number and heard.watched_by == leader_id
 }

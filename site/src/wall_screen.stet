@@ -10,8 +10,8 @@ import ./paused_passes { ToolsDown, why_paused }
 
 view WallScreen() at "/wall" in Layout {
   live sent_board = await Server.board.current()
-  live newest_board = news.newest_board(@sent_board)
-  live site = for_onlookers(@newest_board.value)
+  live board_news = news.follow_board(@sent_board)
+  live site = for_onlookers(@board_news.newest)
 
   task live { await Server.follow_changes() }
 
