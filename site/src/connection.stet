@@ -1,8 +1,20 @@
 // Signal is poor on a building site, and a board that has fallen behind mustn't tell anyone that
-// it's safe to work.
+// it's safe to work. So the page keeps asking the server, and no pass is green while it's behind.
 import icons { Icon }
 import notices
 import ./news
+
+// These keep rule 23 of NOTES.md, that a page stops trusting the server's word within 15 seconds.
+// An answer only counts for 14 seconds from when it was asked for, and the page sees that they're
+// up within half a second. That's enough by itself, even if the phone has slept.
+const answer_lasts = 14s
+const between_looks_at_clock = 500ms
+
+// The page asks again 5 seconds after each try, and gives up on a try after 8. Their sum is under
+// 14, so a quick answer lasts until the next try has succeeded or failed, and a dead line is
+// usually noticed within 13 seconds.
+const between_tries = 5s
+const longest_try = 8s
 
 // Stet's own notice can be dismissed while the line is still dead, so this doesn't rest on it
 // alone. It starts true, since what the server draws stays as it is if the scripts never come.
@@ -15,38 +27,32 @@ pub live is_loading = @last_heard is none
 pub live is_behind =
   @is_cut_off or notices.all.any(notice => notice.kind is :out_of_date | :saved_but_out_of_date)
 
-pub view ConnectionWarning() {
+// This draws nothing. Every screen that shows a pass needs it, since it alone sets `is_cut_off`.
+pub view KeepInTouch() {
   // Following changes takes 40 seconds to notice a dead line, and rests while the tab is hidden.
   task keep_asking {
     restart on @is_cut_off
 
-    if not @is_cut_off { await sleep(5s) }
+    if not @is_cut_off { await sleep(between_tries) }
     loop {
       Server.refresh()
       @is_cut_off = not await race(
         () => await server_answers(),
         () => {
-          await sleep(8s)
+          await sleep(longest_try)
           false
         },
       )
-      await sleep(5s)
+      await sleep(between_tries)
     }
   }
 
   // Timers stand still while a phone sleeps, so only the date shows how old an answer is.
   task watch_clock {
     loop {
-      await sleep(500ms)
+      await sleep(between_looks_at_clock)
       if @last_heard is some(heard) and not is_recent(heard) { @is_cut_off = true }
     }
-  }
-
-  if @is_behind {
-    <p class="alert danger connection-warning" class.loading={@is_loading} role="alert">
-      <Icon name={icons.wifi_off}/>
-      "This page may be out of date. Ask a leader before you use a tool."
-    </p>
   }
 }
 
@@ -59,4 +65,13 @@ fn server_answers() -> Bool {
 }
 
 // If the clock has been set back, there's no telling.
-fn is_recent(moment: Moment) -> Bool { 0s <= Clock.now() - moment < 14s }
+fn is_recent(moment: Moment) -> Bool { 0s <= Clock.now() - moment < answer_lasts }
+
+pub view OutOfDateWarning() {
+  if @is_behind {
+    <p class="alert danger connection-warning" class.loading={@is_loading} role="alert">
+      <Icon name={icons.wifi_off}/>
+      "This page may be out of date. Ask a leader before you use a tool."
+    </p>
+  }
+}

@@ -7,7 +7,7 @@ import widgets/toasts
 import widgets/tooltips
 import ../../src/account { Me }
 import ./confirming { watch_for_leavers }
-import ./connection { ConnectionWarning }
+import ./connection { KeepInTouch, OutOfDateWarning }
 import ./news
 import ./own_status
 import ./sign_in { SignInAgain }
@@ -46,6 +46,7 @@ pub view Shell(children: view()) in Layout {
 
   task live { await Server.follow_changes() }
 
+  <KeepInTouch/>
   <Frame me={@my_news.newest}>children()</Frame>
 }
 
@@ -70,7 +71,7 @@ view Frame(me: Me, children: view()) {
     </header>
     <main class="flow">
       if @has_alarm { <StopAlarm me={me}/> }
-      <ConnectionWarning/>
+      <OutOfDateWarning/>
       children()
 
       // The last title wins, so this comes after the screen's.

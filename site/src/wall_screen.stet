@@ -3,7 +3,7 @@ import icons { Icon }
 import widgets/relative_time { RelativeTime }
 import ../../src/board { Area, Board, Leader, Pass }
 import ./board_screen { Totals }
-import ./connection { ConnectionWarning }
+import ./connection { KeepInTouch, OutOfDateWarning }
 import ./layout { Layout }
 import ./news
 import ./paused_passes { ToolsDown, why_paused }
@@ -15,13 +15,14 @@ view WallScreen() at "/wall" in Layout {
 
   task live { await Server.follow_changes() }
 
+  <KeepInTouch/>
   <title>"Wall display"</title>
   <main class="board wall">
     <header>
       <h1><a class="wordmark" href="/"><Icon name={icons.hard_hat}/>"Tool Passes"</a></h1>
       <Totals site={@site}/>
     </header>
-    <ConnectionWarning/>
+    <OutOfDateWarning/>
     <ToolsDown site={in_area_order(@site)}/>
     if not @site.leaders.any(leader => leader.is_checked_in) {
       <p class="empty">"No leader is checked in, so no pass can be used."</p>
