@@ -133,19 +133,3 @@ pub fn only_makes_room_in_log(before: State, after: State) -> Bool {
         and after.log_bytes >= log_limit.full_bytes)
   })
 }
-
-pub fn moves_a_leader(before: State, after: State) -> Bool {
-  not after.shifts.all_changes(before.shifts, (_, was, now) => was is none or now is none)
-}
-
-// Whether the change closes an area, ends a shift or a pass, stops someone, or confirms that a tool
-// is down. A switch ends a pass too, but it's new work.
-pub fn winds_work_down(before: State, after: State) -> Bool {
-  if gives_a_pass(before, after) { return false }
-  after.areas.any((id, area) => area.close_count > (before.areas.get(id)?.close_count else 0))
-    or not (after.shifts.all_changes(before.shifts, (_, _, now) => now is not none)
-      and after.passes.all_changes(
-        before.passes,
-        (_, was, now) => was is none or now?.status is some(:covered(_)),
-      ))
-}

@@ -125,20 +125,20 @@ pub spec fn is_consistent(site: State) -> Bool {
 
 pub proof fn new_site_is_consistent() { claim is_consistent(State {}) }
 
-// The revisions, the log and its tallies are written after the reshuffle, and spoil nothing.
-pub proof fn log_is_ignored(site: State, logged: State) {
-  require identical(logged, State {
+// The revisions, the log and the daily tallies are written after the reshuffle.
+pub proof fn bookkeeping_spoils_no_crew(site: State, finished: State) {
+  require identical(finished, State {
     ..site,
-    board_revision: logged.board_revision,
-    own_revisions: logged.own_revisions,
-    log: logged.log,
-    log_bytes: logged.log_bytes,
-    log_dropped_through: logged.log_dropped_through,
-    tallies: logged.tallies,
+    board_revision: finished.board_revision,
+    own_revisions: finished.own_revisions,
+    log: finished.log,
+    log_bytes: finished.log_bytes,
+    log_dropped_through: finished.log_dropped_through,
+    tallies: finished.tallies,
   })
 
   require is_safe(site, crews(site)) and is_fair(site, crews(site))
-  claim is_safe(logged, crews(logged)) and is_fair(logged, crews(logged))
+  claim is_safe(finished, crews(finished)) and is_fair(finished, crews(finished))
 
-  prove every other: List<Text?> { is_safe(logged, other) == is_safe(site, other) }
+  prove every other: List<Text?> { is_safe(finished, other) == is_safe(site, other) }
 }

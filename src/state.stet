@@ -6,16 +6,13 @@ import server/saved_state
 import server/store
 import ./alarms { Alarm, AlarmIndexes }
 import ./change_rules
-import ./log_limit
-import ./log_writer
+import ./every_change
 import ./names { NameIndexes }
 import ./order_check
 import ./promises { is_consistent }
 import ./quota
-import ./revisions
 import ./roles { Role }
 import ./site_rules
-import ./supervision
 
 // A form shows the message that follows each `where`.
 pub type UserName = Text
@@ -229,26 +226,8 @@ pub State is saved_state.Stored {
   keeps_jobs = true
   staff_role = Role.coordinator.rank()  // The lowest rank for an export that takes `Staff`.
 
-  // No mutation has to remember to raise an alarm, reshuffle or log, since every change ends here.
   fn add_to_change(before: State, edit after: State, edit tx: saved_state.Tx) {
-    alarms.raise(before, edit after, tx)
-    supervision.reshuffle(before, edit after, tx.now)
-    spec reshuffled = after
-    revisions.count_change(before, edit after)
-    log_writer.record(before, edit after, edit tx)
-    is_logged = after.log.size() > before.log.size()
-    log_limit.shrink_to(edit after, log_limit.full_bytes)
-    if change_rules.moves_a_leader(before, after) {
-      // A move may stop people, as a check-out does, but it can be made again and again.
-      quota.count_change(edit after.tallies, edit tx, quota.check_out_instead)
-    } else if change_rules.winds_work_down(before, after) {
-      // A server that's short of memory keeps a little back, which is enough for a small change.
-      tx.allow_when_full()
-    } else if is_logged {
-      quota.count_change(edit after.tallies, edit tx, quota.ask_a_coordinator)
-    }
-
-    proof promises.log_is_ignored(reshuffled, after)
+    every_change.finish(before, edit after, edit tx)
   }
 
   // These say who may change what. If one is broken, nothing is saved.
