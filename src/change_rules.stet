@@ -1,4 +1,4 @@
-// Who may change which rows, and how. `State.rules` refuses any change that breaks one of these,
+// Who may change which rows, and how. enforcement.stet refuses any change that breaks one of these,
 // and says which of them a coordinator is let off.
 import server/saved_state { Tx }
 import ./log_limit

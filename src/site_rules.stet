@@ -1,4 +1,4 @@
-// What has to be true of the saved rows. `State.invariants` refuses any change that would leave one
+// What has to be true of the saved rows. enforcement.stet refuses any change that would leave one
 // of these false.
 import server/saved_state { Checks }
 import ./promises { crews }
