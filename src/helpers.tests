@@ -62,6 +62,17 @@ pub fn lena_and_ann() -> (Site, Worker, Worker) {
   (site, lena, ann)
 }
 
+// Lena watches Bo and Cy, and Max has taken Ann from her to make room. Di waits for the scaffold,
+// and Noor is away.
+pub fn busy_site() -> Site {
+  site = new_site()
+  site.leader("Noor", [site.scaffold], 4).check_out()
+  _ = site.leader("Lena", [site.saw, site.scaffold], 2)
+  _ = (holder("Ann", site.saw), holder("Bo", site.scaffold), site.leader("Max", [site.saw], 5))
+  _ = (holder("Cy", site.scaffold), holder("Di", site.scaffold))
+  site
+}
+
 pub fn Worker.check_in(self, at: Text? = none) {
   shown = @client.send(Server.board.current())
   last_check_out = shown.leaders.first_where(leader => leader.id == @id)?.last_check_out

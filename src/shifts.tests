@@ -3,6 +3,7 @@ import test_tabs { css }
 import server/scenarios { becomes_true, move_clock, wait }
 import ./helpers { holder, new_site }
 import ./main { play }
+import ./page_helpers { choose_area }
 
 with scenarios
 
@@ -101,6 +102,28 @@ test "a move is refused if the leader has moved or checked out since, and restar
     expect site.line() == "Ann with Lena"
     wait(1m)
     expect site.line() == "Ann must stop"
+  })
+}
+
+test "a move that was held up is refused, though the leader is back where she was" with test_tabs {
+  play(() => {
+    site = new_site()
+    house = site.lay_out_house()
+    lena = site.leader("Lena", [site.saw], 1, at: house.porch)
+    tab = lena.client.open_tab("/")
+    tab.click("Move Lena")
+    choose_area(tab, "Roof")
+    tab.set_network(:offline)
+    tab.click("Move to Roof")
+    lena.move(house.yard)
+    lena.move(house.porch)
+    tab.set_network(:ok)
+    wait(20s)
+    expect tab.has_text(css("dialog"), "Lena has moved or checked out since.")
+    expect lena.post().area_id == house.porch
+
+    tab.click("Move to Roof")
+    expect lena.post().area_id == house.roof
   })
 }
 

@@ -1,9 +1,11 @@
+// The wall display.
 import test_tabs { BrowserTab, css }
 import server/scenarios { becomes_true }
 import ./closures
 import ./helpers { Site, holder, lena_and_ann, new_site }
 import ./leaders { Training }
 import ./main { play }
+import ./page_helpers { crew }
 import ./passes
 import ./people
 import ./shifts
@@ -16,6 +18,18 @@ with scenarios
 
 fn names_in(wall: BrowserTab, area: Str) -> List<Text> {
   wall.texts(css("[aria-label=\"{area}\"] :is(h2, h3, strong)"))
+}
+
+test "the wall display follows the site, and has no buttons" with test_tabs {
+  play(() => {
+    site = new_site()
+    (lena, _) = (site.leader("Lena", [site.saw], 1), holder("Ann", site.saw))
+    wall = site.admin.open_tab("/wall")
+    expect crew(wall, "Lena") == ["Ann"] and wall.count(css("main button")) == 0
+    lena.check_out()
+    expect becomes_true(2s, () => wall.texts(css(".tools-down strong")) == ["Ann"])
+    expect wall.count(css("main button")) == 0
+  })
 }
 
 test "the wall display groups people by area, and marks one that's closed" with test_tabs {

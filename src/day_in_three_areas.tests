@@ -1,12 +1,13 @@
 // One day on a site with three areas, as its people see it. Each stage starts from the one before.
 import calls { Seen }
 import test_tabs { BrowserTab, css }
-import server/scenarios { kill, start, wait }
+import server/scenarios { kill, start }
 import ./areas
 import ./closures
 import ./helpers { House, Site, Worker, holder, new_site, volunteer }
 import ./leaders { Training }
 import ./main { play }
+import ./page_helpers { choose_area }
 import ./passes
 import ./sight
 import ./account
@@ -21,7 +22,6 @@ fn away_leader(site: Site, name: Str, tool_ids: List<Text>, limit: Int) -> Worke
   leader
 }
 
-fn choose(tab: BrowserTab, area: Str) { tab.click(css(".area-choices strong", text: area)) }
 fn choices(tab: BrowserTab) -> List<Text> { tab.texts(css(".area-choices :is(strong, small)")) }
 fn handovers(tab: BrowserTab) -> List<Text> { tab.texts(css(".handovers :is(strong, .badge)")) }
 fn advice(worker: Worker) -> Text { worker.client.open_tab("/").texts(css(".ticket p"))[0] }
@@ -47,7 +47,7 @@ fn Day.lena_moves_to_porch(self) {
   expect choices(tab)
     == ["Porch", "1 would start, 1 would stop", "Roof", "1 would start, 2 would stop"]
   expect tab.is_disabled("Move to …")
-  choose(tab, "Porch")
+  choose_area(tab, "Porch")
   expect handovers(tab) == ["Cy", "Has to stop"]
   tab.click("Move to Porch")
   expect tab.count(css("dialog")) == 0
@@ -72,12 +72,12 @@ fn Day.mo_arrives(self) {
     "Yard",
     "1 would start, 0 would stop",
   ]
-  choose(tab, "Roof")
+  choose_area(tab, "Roof")
   tab.click("Check in at Roof")
   expect @site.line() == "Ann with Lena, Bo with Lena, Cy must stop"
 
   tab.click("Move Mo")
-  choose(tab, "Yard")
+  choose_area(tab, "Yard")
   expect tab.has_text(css("dialog"), "Nobody has to stop or move.")
   tab.click("Move to Yard")
   expect @site.line() == "Ann with Lena, Bo with Lena, Cy with Mo"
@@ -138,27 +138,5 @@ test "a leader watches only what they can see, all day" with test_tabs {
     day.di_and_ed_ask()
     day.roof_is_closed_and_reopened()
     day.roof_goes_out_of_sight()
-  })
-}
-
-test "a move that was held up is refused, though the leader is back where she was" with test_tabs {
-  play(() => {
-    site = new_site()
-    house = site.lay_out_house()
-    lena = site.leader("Lena", [site.saw], 1, at: house.porch)
-    tab = lena.client.open_tab("/")
-    tab.click("Move Lena")
-    choose(tab, "Roof")
-    tab.set_network(:offline)
-    tab.click("Move to Roof")
-    lena.move(house.yard)
-    lena.move(house.porch)
-    tab.set_network(:ok)
-    wait(20s)
-    expect tab.has_text(css("dialog"), "Lena has moved or checked out since.")
-    expect lena.post().area_id == house.porch
-
-    tab.click("Move to Roof")
-    expect lena.post().area_id == house.roof
   })
 }
