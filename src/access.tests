@@ -5,7 +5,7 @@ import server/two_worlds
 import ./account { joined, signed_in }
 import ./areas
 import ./closures
-import ./helpers { Worker, new_site }
+import ./helpers { as_worker, new_site }
 import ./leaders { Training }
 import ./main { play }
 import ./people { invited }
@@ -104,7 +104,7 @@ fn set_up_users(name: Str) -> Customer {
 
 // Has someone lead for a while and then take a pass, so that each route has something to act on.
 fn work_a_day(admin: TestClient, client: TestClient, name: Str) {
-  worker = Worker { client, id: client.send(Server.account.me()).id }
+  worker = as_worker(client)
   tool_id = admin.send(Server.tools.add(ToolDetails { name: "{name}'s saw" }))
 
   // These may be refused, since the test adds areas too, and a site can only have 20.

@@ -2,12 +2,11 @@
 import calls
 import test_tabs { BrowserTab, css }
 import server/scenarios { becomes_true, wait }
-import ./account
-import ./alarms { ended_pass }
 import ./day
-import ./helpers { Site, Worker, holder, lena_and_ann, new_site }
+import ./helpers { Site, as_worker, holder, lena_and_ann, new_site }
 import ./leaders { Training }
 import ./main { play }
+import ./page_helpers { instruction, is_green, tools_down }
 import ./passes
 import ./people
 import ./state
@@ -48,7 +47,7 @@ test "every screen in the header tells its reader to stop" with test_tabs {
   play(() => {
     site = new_site()
     lena = site.leader("Lena", [site.saw], 1)
-    Worker { client: site.admin, id: site.admin.send(Server.account.me()).id }.request(site.saw)
+    as_worker(site.admin).request(site.saw)
     tab = site.admin.open_tab("/")
     for link in tab.texts(css("header nav a")) + ["Your account"] {
       tab.click(link)
@@ -69,20 +68,20 @@ test "someone whose pass is ended for them is told, until they dismiss it" with 
     (_, ann, bo) =
       (site.leader("Lena", [site.saw], 1), holder("Ann", site.saw), holder("Bo", site.saw))
     tab = ann.client.open_tab("/account")
-    for number in [2, 1] { site.admin.send(Server.passes.end(number)) }
+    for number in [2, 1] { site.end_pass(number) }
 
     expect becomes_true(2s, () => tab.title() == "Put your tool down")
     tab.reload()
     expect tab.is_visible("Put your tool down") and tab.is_visible("Your pass was ended.")
-    expect ended_pass(bo) is none and site.line() == ""
+    expect bo.ended_pass() is none and site.line() == ""
 
     tab.click("Dismiss")
     expect tab.title() == "Your account"
     tab.reload()
     expect not tab.is_visible("Put your tool down")
     ann.request(site.saw)
-    ann.client.send(Server.passes.end(3))
-    expect ended_pass(ann) is none
+    ann.end_pass(3)
+    expect ann.ended_pass() is none
   })
 }
 
@@ -97,7 +96,7 @@ test "closing the day turns a pass red, even on a board that Back brings up" wit
     tab.set_network(:offline)
     tab.back()
     for _ in 0..5 {
-      expect tab.is_visible("Put your tool down") and tab.count(css(".ticket.go")) == 0
+      expect tab.is_visible("Put your tool down") and not is_green(tab)
       wait(1s)
     }
 
@@ -121,14 +120,14 @@ test "dismissing a switch's alarm doesn't hide a stop that came after it" with t
     site.admin.send(Server.passes.switch(1, site.scaffold, state.first_area_id))
     lena.check_out()
     tab = ann.client.open_tab("/")
-    expect tab.texts(css(".ticket :is(h2, p)"))
+    expect instruction(tab)
       == ["Put your tool down", "A coordinator switched your pass.", "It's now for Scaffold."]
 
     tab.click(css(".ticket button", text: "Dismiss"))
-    expect tab.texts(css(".ticket :is(h2, p)"))
+    expect instruction(tab)
       == ["Put your tool down", "No leader can watch you now. You keep your place in line."]
     expect tab.title() == "Put your tool down"
-    expect tab.texts(css(".tools-down strong")) == ["Ann (you)"]
+    expect tools_down(tab) == ["Ann (you)"]
 
     tab.click("My tool is down")
     expect tab.texts(css(".ticket h2")) == ["Please wait"] and tab.title() == "Site board"
@@ -143,9 +142,9 @@ test "a leader whose own pass was ended can check in, and keeps the alarm" with 
     mo.check_out()
     mo.request(site.saw)
     tab = mo.client.open_tab("/")
-    expect tab.count(css(".ticket.go")) == 1 and tab.count(css(".shift")) == 0
+    expect is_green(tab) and tab.count(css(".shift")) == 0
 
-    lena.client.send(Server.passes.end(2))
+    lena.end_pass(2)
     wait(2s)
     expect tab.has_text(css(".ticket.stop"), "Your pass was ended.")
     expect tab.is_visible("You're checked out") and tab.is_visible("Request a pass")
@@ -192,7 +191,7 @@ test "someone at the foot of the board sees the alarm, until they answer it" wit
     tab.resize(390, 664)
     scroll(tab, 5000.0)
     expect tab.bounding_box(css(".ticket h2")).y < 0.0
-    if is_ended { lena.client.send(Server.passes.end(1)) } else { lena.check_out() }
+    if is_ended { lena.end_pass(1) } else { lena.check_out() }
     wait(2s)
     expect is_alarm_in_view(tab, 664)
 
@@ -222,10 +221,10 @@ test "on any screen, scrolled anywhere, the alarm is in view and hides no contro
     site = new_site()
     site.add_leaders_who_are_away()
     lena = site.leader("Lena", [site.saw], 1)
-    Worker { client: site.admin, id: site.admin.send(Server.account.me()).id }.request(site.saw)
+    as_worker(site.admin).request(site.saw)
     tab = site.admin.open_tab("/")
     tab.resize(width, height)
-    if is_ended { lena.client.send(Server.passes.end(1)) } else { lena.check_out() }
+    if is_ended { lena.end_pass(1) } else { lena.check_out() }
     wait(2s)
     for link in tab.texts(css("header nav a")) + ["Your account"] {
       tab.click(link)

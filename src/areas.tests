@@ -5,7 +5,7 @@ import ./account { signed_in }
 import ./helpers { Site, holder, new_site, volunteer }
 import ./main { play, play_after }
 import ./old_data { save_old_crew }
-import ./passes
+import ./page_helpers { request_tool }
 import ./board
 
 with scenarios
@@ -100,7 +100,7 @@ test "an area can't be removed while a pass or a checked-in leader is in it" {
     (lena, ann) =
       (site.leader("Lena", [site.saw], 1, at: roof), holder("Ann", site.scaffold, at: roof))
     expect site.admin.send(removal) fails e and e.message == "Ann still has a pass for this area."
-    ann.client.send(Server.passes.end(1))
+    ann.end_pass(1)
     expect site.admin.send(removal) fails e and e.message == "Lena is still checked in there."
     lena.check_out()
     site.admin.send(removal)
@@ -141,7 +141,7 @@ test "a volunteer chooses an area, and sees each tool's outlook there" with test
     expect tab.texts(css(".tool-picker small")) == ["Leaders full", "No leader in sight"]
     tab.type("Where will you work?", "Roof")
     expect tab.texts(css(".tool-picker small")) == ["No leader in sight, 1 waiting", "Ready now"]
-    tab.click(css(".tool-picker strong", text: "Scaffold"))
+    request_tool(tab, "Scaffold")
     expect site.line() == "Bo with Lena, Cy paused, Ann with Mo"
     expect site.log().last() == "Ann / Covered / Roof: Scaffold #3, with Mo"
   })
@@ -161,7 +161,7 @@ test "data from before there were areas opens as it was, all at Main site" with 
 
       tab = volunteer("Di").client.open_tab("/")
       expect tab.count(css("select")) == 0
-      tab.click(css(".tool-picker strong", text: "Saw"))
+      request_tool(tab, "Saw")
       expect site.line() == "Ann with Lena, Bo with Lena, Cy paused, Di paused"
 
       _ = site.admin.send(Server.areas.add("Roof"))

@@ -4,7 +4,7 @@ import server/scenarios { becomes_true, wait }
 import ./account { signed_in }
 import ./helpers { busy_site, holder, new_site, volunteer }
 import ./main { play }
-import ./page_helpers { crew }
+import ./page_helpers { crew, tools_down }
 
 with scenarios
 
@@ -40,14 +40,14 @@ test "a check-out shows everyone who must stop, until each tool is confirmed dow
     (desk, ann) = (busy_site().admin.open_tab("/"), signed_in("Ann").open_tab("/"))
     desk.click("Check out Lena")
     desk.click("Check out now")
-    expect becomes_true(2s, () => ann.texts(css(".tools-down strong")) == ["Bo", "Cy"])
+    expect becomes_true(2s, () => tools_down(ann) == ["Bo", "Cy"])
     expect ann.texts(css(".totals dd")) == ["1", "1", "1", "4"]
     expect ann.texts(css(".waiting strong")) == ["Di"]
     expect ann.texts(css(".reason span")).all(text => text == "No leader here for this tool")
     expect ann.count(css(".tools-down button, .crew button, .waiting button, .away button")) == 0
 
     desk.click("Bo's tool is down")
-    expect desk.texts(css(".tools-down strong")) == ["Cy"]
+    expect tools_down(desk) == ["Cy"]
     expect desk.texts(css(".waiting strong")) == ["Bo", "Di"]
     expect desk.texts(css(".totals dd")) == ["1", "2", "1", "4"]
 

@@ -4,35 +4,23 @@ import test_tabs { BrowserTab, css }
 import server/scenarios { kill, start }
 import ./areas
 import ./closures
-import ./helpers { House, Site, Worker, holder, new_site, volunteer }
-import ./leaders { Training }
+import ./helpers { House, Site, Worker, holder, new_site }
 import ./main { play }
-import ./page_helpers { choose_area }
-import ./passes
+import ./page_helpers { choose_area, handovers }
 import ./sight
-import ./account
 
 with scenarios
 
 data Day { site: Site, house: House, lena: Worker, mo: Worker, ann: Worker, bo: Worker, cy: Worker }
 
-fn away_leader(site: Site, name: Str, tool_ids: List<Text>, limit: Int) -> Worker {
-  leader = volunteer(name)
-  site.admin.send(Server.leaders.add(Training { tool_ids, limit }, leader.id))
-  leader
-}
-
 fn choices(tab: BrowserTab) -> List<Text> { tab.texts(css(".area-choices :is(strong, small)")) }
-fn handovers(tab: BrowserTab) -> List<Text> { tab.texts(css(".handovers :is(strong, .badge)")) }
 fn advice(worker: Worker) -> Text { worker.client.open_tab("/").texts(css(".ticket p"))[0] }
 
 fn start_day() -> Day {
   site = new_site()
   house = site.lay_out_house()
-  (lena, mo) = (
-    away_leader(site, "Lena", [site.saw, site.scaffold], 2),
-    away_leader(site, "Mo", [site.saw], 1),
-  )
+  (lena, mo) =
+    (site.away_leader("Lena", [site.saw, site.scaffold], 2), site.away_leader("Mo", [site.saw], 1))
   lena.check_in(at: house.yard)
   ann = holder("Ann", site.scaffold, at: house.roof)
   (bo, cy) = (holder("Bo", site.saw, at: house.yard), holder("Cy", site.saw, at: house.yard))
@@ -84,7 +72,7 @@ fn Day.mo_arrives(self) {
 }
 
 fn Day.di_and_ed_ask(self) {
-  @cy.client.send(Server.passes.end(3))
+  @cy.end_pass(3)
   entry_count = @site.log().size
   _ = holder("Di", @site.saw, at: @house.roof)
   expect @site.log()[entry_count..] == [
@@ -123,7 +111,7 @@ fn Day.roof_is_closed_and_reopened(self) {
 fn Day.roof_goes_out_of_sight(self) {
   @site.admin.send(Server.sight.mark_blocked(@house.porch, @house.roof))
   expect @site.line() == "Ann must stop, Bo with Mo, Di must stop, Ed with Lena"
-  expect @ann.client.send(Server.account.me()).must_stop
+  expect @ann.me().must_stop
   roof = areas.Area { id: @house.roof, name: "Roof" }
   expect @site.admin.send(Server.areas.remove(Seen.of(roof))) fails e and e.kind is :invalid
   expect @site.admin.send(Server.areas.add(" yard ")) fails e and e.kind is :invalid

@@ -1,7 +1,7 @@
 // A small site for scenes to start from.
 import calls { Edit }
 import server/scenarios { TestClient }
-import ./account { joined, signed_in }
+import ./account { Me, joined, signed_in }
 import ./areas
 import ./board
 import ./leaders { Training }
@@ -34,15 +34,22 @@ pub fn Site.lay_out_house(self) -> House {
   House { yard, porch, roof }
 }
 
-pub fn volunteer(name: Str) -> Worker {
-  client = joined(name)
+pub fn as_worker(client: TestClient) -> Worker {
   Worker { id: client.send(Server.account.me()).id, client }
+}
+
+pub fn volunteer(name: Str) -> Worker { as_worker(joined(name)) }
+
+// Returns a new leader who hasn't checked in.
+pub fn Site.away_leader(self, name: Str, tool_ids: List<Text>, limit: Int) -> Worker {
+  leader = volunteer(name)
+  @admin.send(Server.leaders.add(Training { tool_ids, limit }, leader.id))
+  leader
 }
 
 // Returns a new leader who has checked in.
 pub fn Site.leader(self, name: Str, tool_ids: List<Text>, limit: Int, at: Text? = none) -> Worker {
-  leader = volunteer(name)
-  @admin.send(Server.leaders.add(Training { tool_ids, limit }, leader.id))
+  leader = @away_leader(name, tool_ids, limit)
   leader.check_in(at: at)
   leader
 }
@@ -73,6 +80,11 @@ pub fn busy_site() -> Site {
   site
 }
 
+pub fn Worker.me(self) -> Me { @client.send(Server.account.me()) }
+
+// The number of the pass that they have an alarm for.
+pub fn Worker.ended_pass(self) -> Int? { @me().ended_pass }
+
 pub fn Worker.check_in(self, at: Text? = none) {
   shown = @client.send(Server.board.current())
   last_check_out = shown.leaders.first_where(leader => leader.id == @id)?.last_check_out
@@ -94,6 +106,11 @@ pub fn Worker.request(self, tool_id: Str, at: Text? = none) {
 pub fn Worker.switch(self, number: Int, tool_id: Str, area_id: Str) {
   @client.send(Server.passes.switch(number, tool_id, area_id))
 }
+
+pub fn Worker.end_pass(self, number: Int) { @client.send(Server.passes.end(number)) }
+
+// The admin ends it.
+pub fn Site.end_pass(self, number: Int) { @admin.send(Server.passes.end(number)) }
 
 pub fn Worker.confirm_tool_down(self, number: Int) {
   shown = @client.send(Server.board.current())

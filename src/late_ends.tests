@@ -1,8 +1,7 @@
 // "End pass" and "Return my pass", when a poor signal holds them up until after a switch.
 import test_tabs { BrowserTab, css }
 import server/scenarios { kill, start, wait }
-import ./account
-import ./helpers { Site, Worker, lena_and_ann }
+import ./helpers { lena_and_ann }
 import ./main { play }
 import ./passes
 import ./state
@@ -10,8 +9,6 @@ import ./state
 with scenarios
 
 const refusal = "pass was switched and hasn't been ended."
-
-fn alarm(worker: Worker) -> Int? { worker.client.send(Server.account.me()).ended_pass }
 
 fn end_anns_pass(tab: BrowserTab) {
   tab.click("End Ann's pass")
@@ -36,10 +33,10 @@ test "a leader is told if switches got to a pass before she could end it" with t
     let_press_arrive(tab)
     expect tab.has_text(css("[role=alert]"), refusal)
     expect site.line() == "Ann with Lena" and site.work() == ["Saw at Main site #3"]
-    expect site.log() == log and alarm(ann) is none
+    expect site.log() == log and ann.ended_pass() is none
 
     end_anns_pass(tab)
-    expect site.line() == "" and alarm(ann) == 3
+    expect site.line() == "" and ann.ended_pass() == 3
   })
 }
 
@@ -54,7 +51,7 @@ test "a holder is told if a switch got to a pass before she could return it" wit
     let_press_arrive(tab)
     expect tab.has_text(css("body"), refusal)
     expect site.work() == ["Scaffold at Main site #2"]
-    expect alarm(ann) == 1 and tab.title() == "Put your tool down"
+    expect ann.ended_pass() == 1 and tab.title() == "Put your tool down"
   })
 }
 
@@ -67,11 +64,11 @@ test "a late end is quiet once the switched pass has been returned" with test_ta
     tab.set_network(:offline)
     end_anns_pass(tab)
     ann.switch(1, site.scaffold, state.first_area_id)
-    ann.client.send(Server.passes.end(2))
+    ann.end_pass(2)
     if has_asked_again { ann.request(site.saw) }
     (log, work) = (site.log(), site.work())
     let_press_arrive(tab)
-    expect tab.count(css("[role=alert]")) == 0 and alarm(ann) is none
+    expect tab.count(css("[role=alert]")) == 0 and ann.ended_pass() is none
     expect site.log() == log and site.work() == work
   })
 }
@@ -83,7 +80,7 @@ test "a switch is remembered through a stop and a restart" {
     lena.check_out()
     kill()
     start([])
-    expect lena.client.send(Server.passes.end(1)) fails e
+    expect lena.end_pass(1) fails e
       and e.message == "Ann's pass was switched and hasn't been ended. Check the board."
     expect site.line() == "Ann must stop"
   })

@@ -4,7 +4,7 @@ import test_tabs { BrowserTab, css }
 import server/scenarios { becomes_true, consistently, move_clock, wait }
 import ./helpers { holder, lena_and_ann, new_site, volunteer }
 import ./main { play }
-import ./page_helpers { instruction }
+import ./page_helpers { instruction, is_green, is_warned }
 
 with scenarios
 
@@ -12,9 +12,7 @@ test "on a good line a pass is green, with no warning, and stays so" with test_t
   play(() => {
     (_, _, ann) = lena_and_ann()
     tab = ann.client.open_tab("/")
-    expect consistently(1m, () => {
-      tab.count(css(".ticket.go")) == 1 and tab.count(css(".connection-warning")) == 0
-    })
+    expect consistently(1m, () => { is_green(tab) and not is_warned(tab) })
   })
 }
 
@@ -23,17 +21,17 @@ test "a phone that has lost its signal stops saying that it's safe to work" with
   play(() => {
     site = new_site()
     (lena, tab) = (site.leader("Lena", [site.saw], 1), holder("Ann", site.saw).client.open_tab("/"))
-    expect tab.count(css(".ticket.go")) == 1 and tab.count(css(".connection-warning")) == 0
+    expect is_green(tab) and not is_warned(tab)
     tab.set_network(:offline)
     lena.check_out()
     wait(15s)
     expect instruction(tab)[0] == "Check with a leader"
-    expect tab.count(css(".ticket.go")) == 0 and tab.count(css(".connection-warning")) == 1
+    expect not is_green(tab) and is_warned(tab)
     tab.click("Dismiss")
     expect instruction(tab)[0] == "Check with a leader"
 
     tab.set_network(:ok)
-    expect becomes_true(15s, () => tab.count(css(".connection-warning")) == 0)
+    expect becomes_true(15s, () => not is_warned(tab))
     expect becomes_true(10s, () => instruction(tab)[0] == "Put your tool down")
   })
 }
@@ -80,7 +78,7 @@ test "no outage leaves a pass green for 15 seconds, wherever its holder is" with
     if whereabouts is :hidden { tab.show() }
     for _ in 0..20 {
       if tab.is_visible("Dismiss") { tab.click("Dismiss") }
-      expect tab.count(css(".ticket")) == 1 and tab.count(css(".ticket.go")) == 0
+      expect tab.count(css(".ticket")) == 1 and not is_green(tab)
       wait(1s)
     }
   })
@@ -120,7 +118,7 @@ test "time asleep counts toward the 15 seconds, whatever gets through afterward"
     wait(max(15s - asleep, 1s))
     expect consistently(20s, () => {
       if tab.is_visible("Dismiss") { tab.click("Dismiss") }
-      tab.count(css(".ticket")) == 1 and tab.count(css(".ticket.go")) == 0
+      tab.count(css(".ticket")) == 1 and not is_green(tab)
     })
   })
 }
@@ -135,7 +133,7 @@ test "an answer from before the sleep doesn't count" with test_tabs {
     tab.set_network(:lost_reply(test_server.every_time), only: "/_calls/")
     sleep_for(10m)
     wait(1s)
-    expect consistently(10s, () => tab.count(css(".connection-warning")) == 1)
+    expect consistently(10s, () => is_warned(tab))
   })
 }
 

@@ -4,7 +4,7 @@ import test_tabs { BrowserTab, css, open_tab }
 import server/scenarios { TestClient, anonymous, checkpoint, start }
 import ./account { joined, mailed_code, signed_in }
 import ./areas
-import ./helpers { Worker, new_site }
+import ./helpers { as_worker, new_site }
 import ./main { play, play_after }
 import ./old_data { save_old_names }
 import ./passes
@@ -134,8 +134,8 @@ test "names from an earlier release stay, and block nobody's work" with scenario
       admin = signed_in("admin")
       tool = copy admin.send(Server.tools.list())[0]
       for client in [signed_in("first"), signed_in("second")] {
-        number = client.send(Server.passes.request(client.send(Server.account.me()).id, tool.id))
-        client.send(Server.passes.end(number))
+        ann = as_worker(client)
+        ann.end_pass(client.send(Server.passes.request(ann.id, tool.id)))
         expect client.send(Server.account.rename(Edit.of("Ann", "Ann"))) == "Ann"
       }
 

@@ -6,15 +6,13 @@ import ./closures
 import ./day
 import ./helpers { lena_and_ann }
 import ./main { play }
+import ./page_helpers { is_green, tools_down }
 import ./passes
 import ./state
 
 with scenarios
 
 const alarm = "Put your tool down"
-
-fn is_green(tab: BrowserTab) -> Bool { tab.count(css(".ticket.go")) > 0 }
-fn tools_down(tab: BrowserTab) -> List<Text> { tab.texts(css(".tools-down strong")) }
 
 // A page refreshes every 5 seconds. Only one reply can be held, and for less than the 2 seconds
 // after which the page asks again.
@@ -61,7 +59,7 @@ test "a slow reply doesn't bring back a pass that was ended" with test_tabs {
     (site, lena, ann) = lena_and_ann()
     (tab, wall) = (ann.client.open_tab("/"), site.admin.open_tab("/wall"))
     begin_slow_refresh([tab, wall], query)
-    lena.client.send(Server.passes.end(1))
+    lena.end_pass(1)
     expect becomes_true(300ms, () => tab.title() == alarm and not wall.has_text(css("main"), "#1"))
     expect_throughout(20s, () => {
       tab.title() == alarm and [tab, wall].all(it => not it.has_text(css("main"), "#1"))
@@ -100,7 +98,7 @@ test "no screen takes back any sign of a stop while the site stays as it is" wit
     match stop {
       :check_out => lena.check_out()
       :closed_area => lena.client.send(Server.closures.close(state.first_area_id))
-      :ended_pass => lena.client.send(Server.passes.end(1))
+      :ended_pass => lena.end_pass(1)
       :switched_pass => site.admin.send(Server.passes.switch(1, site.scaffold, state.first_area_id))
       :closed_day => site.admin.send(Server.day.close(calls.Seen.of([1])))
     }

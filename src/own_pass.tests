@@ -1,14 +1,12 @@
 // What a volunteer is told about their own pass.
-import test_tabs { BrowserTab, css }
+import test_tabs { css }
 import server/scenarios { becomes_true, wait }
 import ./helpers { busy_site, holder, new_site, volunteer }
 import ./main { play }
-import ./page_helpers { crew, instruction }
+import ./page_helpers { crew, instruction, is_green, request_tool }
 import ./tools
 
 with scenarios
-
-fn request(tab: BrowserTab, tool: Str) { tab.click(css(".tool-picker strong", text: tool)) }
 
 test "a volunteer sees what's ready, and their place in that tool's line" with test_tabs {
   play(() => {
@@ -19,14 +17,14 @@ test "a volunteer sees what's ready, and their place in that tool's line" with t
     expect tab.texts(css(".tool-picker small"))
       == ["No leader here, 1 waiting", "Ready now", "Leaders full, 1 waiting"]
 
-    request(tab, "Scaffold")
+    request_tool(tab, "Scaffold")
     expect instruction(tab)
       == ["Please wait", "Its leaders are full. You're number 2 in line for it."]
     expect tab.has_text(css(".ticket header"), "Scaffold")
       and tab.has_text(css(".ticket header"), "#6")
     tab.click("Return my pass")
     tab.click("Give it up")
-    request(tab, "Saw")
+    request_tool(tab, "Saw")
     expect instruction(tab) == ["Work with Max", "Stay where they can see you."]
     expect crew(tab, "Max") == ["Ann", "Flo (you)"]
     tab.click("Return my pass")
@@ -65,11 +63,11 @@ test "a volunteer is told when they're moved, stopped and covered again" with te
     max.check_out()
     wait(2s)
     expect instruction(tab)[0] == "Put your tool down" and tab.title() == "Put your tool down"
-    expect (tab.count(css(".ticket.stop")), tab.count(css(".ticket.go"))) == (1, 0)
+    expect tab.count(css(".ticket.stop")) == 1 and not is_green(tab)
     tab.click("My tool is down")
     expect instruction(tab)
       == ["Please wait", "No leader here for this tool. You're first in line for it."]
-    expect tab.count(css(".ticket.stop, .ticket.go")) == 0
+    expect tab.count(css(".ticket.stop")) == 0 and not is_green(tab)
 
     lena.check_in()
     expect becomes_true(
@@ -83,7 +81,7 @@ test "a request is made once, whatever the network does" with test_tabs {
   play(() => {
     (site, tab) = (new_site(), volunteer("Ann").client.open_tab("/"))
     tab.set_network(each(:lost_request(1), :lost_reply(1), :repeat(5s)))
-    request(tab, "Saw")
+    request_tool(tab, "Saw")
     wait(45s)
     expect site.line() == "Ann paused" and instruction(tab)[0] == "Please wait"
     expect not tab.has_text(css("body"), "already has")

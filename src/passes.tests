@@ -22,7 +22,7 @@ test "people move to make room, and a returned pass's place goes to the next in 
     _ = (holder("Bo", site.scaffold), holder("Cy", site.scaffold), holder("Di", site.saw))
     expect site.line() == "Ann with Max, Bo with Lena, Cy paused, Di paused"
 
-    ann.client.send(Server.passes.end(1))
+    ann.end_pass(1)
     ann.request(site.saw)
     expect site.line() == "Bo with Lena, Cy paused, Di with Max, Ann paused"
   })
@@ -69,7 +69,7 @@ test "a tool stays while it has a pass, and then leaves its leaders' lists" {
     (_, ann) = (site.leader("Lena", [site.saw, site.scaffold], 2), holder("Ann", site.saw))
     removal = Server.tools.remove(Seen.of(site.admin.send(Server.tools.list())[0]))
     expect site.admin.send(removal) fails e and e.message == "Ann still has a pass for this tool."
-    ann.client.send(Server.passes.end(1))
+    ann.end_pass(1)
     site.admin.send(removal)
     expect site.admin.send(Server.leaders.list())[0].training.tool_ids == [site.scaffold]
     expect ann.request(site.saw) fails e and e.message == "That tool has been taken off the list."
@@ -131,9 +131,9 @@ test "a late call about an old pass or an old stop changes nothing" {
   play(() => {
     site = new_site()
     (_, ann) = (site.leader("Lena", [site.saw], 1), holder("Ann", site.saw))
-    ann.client.send(Server.passes.end(1))
+    ann.end_pass(1)
     ann.request(site.saw)
-    site.admin.send(Server.passes.end(1))
+    site.end_pass(1)
     site.admin.send(Server.passes.confirm_tool_down(2, none))
     expect site.line() == "Ann with Lena"
   })

@@ -4,9 +4,9 @@ import server/scenarios { kill, move_clock, start, wait }
 import ./account
 import ./closures
 import ./helpers { Site, Worker, holder, lena_and_ann, new_site, volunteer }
-import ./leaders { Training }
 import ./main { play, play_after }
 import ./old_data { save_old_log }
+import ./page_helpers { request_tool }
 import ./passes
 import ./people { invited }
 import ./site_log
@@ -25,11 +25,11 @@ test "a volunteer can't request and return passes without end" with test_tabs {
     (site, eve) = (new_site(), volunteer("Eve"))
     for number in 1..=200 {
       eve.request(site.saw)
-      eve.client.send(Server.passes.end(number))
+      eve.end_pass(number)
     }
 
     tab = eve.client.open_tab("/")
-    tab.click(css(".tool-picker strong", text: "Saw"))
+    request_tool(tab, "Saw")
     expect log_size(site) == 400
     expect tab.has_text(css("body"), "You've made too many changes today. Ask a coordinator.")
 
@@ -47,14 +47,14 @@ fn run_errand(site: Site, worker: Worker, errand: Errand) -> Bool {
     :take_pass => {
       request = Server.passes.request(worker.id, site.saw)
       number = worker.client.send(request) catch _ { return false }
-      worker.client.send(Server.passes.end(number))
+      worker.end_pass(number)
     }
     :lead => {
       worker.check_in() catch _ { return false }
       worker.check_out()
     }
     :rename => {
-      name = worker.client.send(Server.account.me()).name
+      name = worker.me().name
       renaming = Server.account.rename(Edit.of(name, if name == "Eve" { "Eva" } else { "Eve" }))
       _ = worker.client.send(renaming) catch _ { return false }
     }
@@ -68,8 +68,7 @@ test "any mix of changes is cut off at 200 a day, even by way of a restart" {
   mix: List<Errand> = each([:take_pass], [:lead], [:rename], [:lead, :take_pass, :rename])
   play(() => {
     site = new_site()
-    eve = volunteer("Eve")
-    site.admin.send(Server.leaders.add(Training { tool_ids: [site.saw] }, eve.id))
+    eve = site.away_leader("Eve", [site.saw], 3)
     for count in 0..200 { expect run_errand(site, eve, mix[count % mix.size]) }
 
     kill()
@@ -139,7 +138,7 @@ test "a switch counts once, whether or not it's covered, and one that changes no
     expect site.line() == "Ann with Lena" and site.work() == ["Scaffold at Main site #200"]
     expect site.log() == log
     site.admin.send(Server.passes.switch(200, site.saw, area_id))
-    ann.client.send(Server.passes.end(201))
+    ann.end_pass(201)
     expect site.line() == ""
   })
 }
@@ -149,7 +148,7 @@ test "someone at the limit can still put their tool down, and dismiss an alarm" 
   play(() => {
     (site, lena, ann) = lena_and_ann()
     for number in 1..200 {
-      ann.client.send(Server.passes.end(number))
+      ann.end_pass(number)
       ann.request(site.saw)
     }
 
@@ -157,12 +156,12 @@ test "someone at the limit can still put their tool down, and dismiss an alarm" 
     ann.confirm_tool_down(200)
     expect site.line() == "Ann paused"
     lena.check_in()
-    lena.client.send(Server.passes.end(200))
+    lena.end_pass(200)
     expect ann.request(site.saw) fails e
       and e.message == "You've made too many changes today. Ask a coordinator."
-    expect ann.client.send(Server.account.me()).ended_pass == 200
+    expect ann.ended_pass() == 200
     ann.client.send(Server.passes.dismiss_alarm(200))
-    expect ann.client.send(Server.account.me()).ended_pass is none
+    expect ann.ended_pass() is none
   })
 }
 

@@ -1,10 +1,9 @@
 // When a name leaves Tools down, another's button may take its place under the finger.
 import test_tabs { BrowserTab, css }
 import server/scenarios { wait }
-import ./account
-import ./helpers { Site, Worker, holder, lena_and_ann, new_site }
+import ./helpers { Site, Worker, as_worker, holder, lena_and_ann, new_site }
 import ./main { play }
-import ./passes
+import ./page_helpers { tools_down }
 
 with scenarios
 
@@ -29,9 +28,9 @@ test "a second press in the same spot doesn't confirm the next person" with test
     wait(600ms)
     press(tab)
     expect site.line() == "Ann paused, Bo must stop"
-    expect tab.texts(css(".tools-down strong")) == ["Bo"]
+    expect tools_down(tab) == ["Bo"]
     expect tab.has_text(css(".tools-down li"), not_counted)
-    expect bo.client.send(Server.account.me()).must_stop
+    expect bo.me().must_stop
     expect not site.log().any(line => line.starts_with("Bo / Tool down"))
 
     wait(3s)
@@ -70,7 +69,7 @@ test "for two seconds, a press where a name's button was confirms nobody, and sa
     match leaving {
       :by_own_press => press(tab)
       :by_holders_word => workers[place].confirm_tool_down(place + 1)
-      :by_ending => site.admin.send(Server.passes.end(place + 1))
+      :by_ending => site.end_pass(place + 1)
     }
 
     for _ in 0..100 {
@@ -99,7 +98,7 @@ test "the spot is where it was seen, though the viewer's own alarm goes too" wit
   play(() => {
     site = new_site()
     lena = site.leader("Lena", [site.saw], 4)
-    Worker { client: site.admin, id: site.admin.send(Server.account.me()).id }.request(site.saw)
+    as_worker(site.admin).request(site.saw)
     for name in names[..2] { _ = holder(name, site.saw) }
     lena.check_out()
     tab = site.admin.open_tab("/")

@@ -3,7 +3,7 @@ import test_tabs { css }
 import server/scenarios { becomes_true, move_clock, wait }
 import ./helpers { holder, new_site }
 import ./main { play }
-import ./page_helpers { choose_area }
+import ./page_helpers { choose_area, handovers }
 
 with scenarios
 
@@ -18,15 +18,11 @@ test "a leader sees whom leaving would stop or move, and that's what happens" wi
     expect bo.client.send(Server.shifts.preview_check_out(lena.id)) fails e and e.kind is :forbidden
 
     tab.click(css(".shift > button"))
-    preview = css(".handovers strong, .handovers .badge")
-    expect tab.texts(preview) == ["Ann", "Moves to Max"]
+    expect handovers(tab) == ["Ann", "Moves to Max"]
 
     // Max's last place is taken while she's deciding, and Di joins the line.
     _ = (holder("Cy", site.scaffold), holder("Di", site.saw))
-    expect becomes_true(
-      2s,
-      () => tab.texts(preview) == ["Cy", "Has to stop", "Ann", "Moves to Max"],
-    )
+    expect becomes_true(2s, () => handovers(tab) == ["Cy", "Has to stop", "Ann", "Moves to Max"])
     wait(1s)
     tab.click("Check out now")
     expect site.line() == "Ann with Max, Bo with Max, Cy must stop, Di paused"

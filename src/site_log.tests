@@ -5,7 +5,6 @@ import ./account { sign_in_by_form, signed_in }
 import ./helpers { holder, lena_and_ann, new_site }
 import ./main { play, play_after }
 import ./old_data { save_old_log }
-import ./passes
 import ./people
 
 with scenarios
@@ -24,7 +23,7 @@ test "the log tells the story of a pass, and only to coordinators" with test_tab
     lena.check_out()
     max.check_out()
     max.confirm_tool_down(1)
-    ann.client.send(Server.passes.end(1))
+    ann.end_pass(1)
     tab = site.admin.open_tab("/log")
     expect rows(tab) == [
       "Lena / Training changed / Saw, limit 1 / Admin",

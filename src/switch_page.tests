@@ -6,6 +6,7 @@ import server/scenarios { becomes_true, consistently, wait }
 import ./areas
 import ./helpers { holder, new_site, volunteer }
 import ./main { play }
+import ./page_helpers { instruction, is_green, tools_down }
 import ./passes
 import ./people
 import ./state
@@ -31,7 +32,7 @@ test "a volunteer switches tool and area, starting from their own area" with tes
     expect offers(tab) == ["Saw", "Ready now", "Scaffold", "Ready now"]
     pick(tab, "Scaffold")
     expect ticket(tab) == ["Scaffold at Roof", "Work with Lena"] and not is_open(tab)
-    expect tab.count(css(".ticket.go")) == 1 and tab.title() == "Site board"
+    expect is_green(tab) and tab.title() == "Site board"
     expect site.work() == ["Scaffold at Roof #2"]
     tab.click("Switch")
     expect tab.value(area_field) == house.roof
@@ -127,7 +128,7 @@ test "a switch that's held up is refused if the area or the pass has gone" with 
     tab.type(area_field, "Yard")
     tab.set_network(:offline)
     pick(tab, "Scaffold")
-    ann.client.send(Server.passes.end(1))
+    ann.end_pass(1)
     ann.request(site.saw, at: house.porch)
     tab.set_network(:ok)
     wait(20s)
@@ -163,7 +164,7 @@ test "the old pass doesn't stay green if only small replies get through" with te
     tab.show()
     expect consistently(10s, () => {
       if tab.is_visible("Dismiss") { tab.click("Dismiss") }
-      ticket(tab) == ["Saw at Yard", "Check with a leader"] and tab.count(css(".ticket.go")) == 0
+      ticket(tab) == ["Saw at Yard", "Check with a leader"] and not is_green(tab)
     })
   })
 }
@@ -222,7 +223,7 @@ test "a coordinator switches a walk-in from the board, and nobody else is offere
     expect desk.texts(css(".crew li small")) == ["Scaffold at Yard · #2"]
 
     lena.check_out()
-    expect becomes_true(2s, () => desk.texts(css(".tools-down strong")) == ["Di"])
+    expect becomes_true(2s, () => tools_down(desk) == ["Di"])
     expect not desk.has_text(css("main"), "Switch")
   })
 }
@@ -250,7 +251,7 @@ test "a coordinator's choice closes at each new reason for them to stop" with te
     _ = cora.send(Server.passes.request(cora_id, site.saw))
     desk = cora.open_tab("/")
     desk.click("Switch Ann's pass")
-    site.admin.send(Server.passes.end(2))
+    site.end_pass(2)
     expect becomes_true(2s, () => not is_open(desk))
 
     // Now she has a switch's alarm already when she loses her cover.
@@ -276,7 +277,7 @@ test "someone whose pass is switched for them is told to put the old tool down" 
     site.admin.send(Server.passes.switch(1, site.scaffold, house.roof))
     expect becomes_true(
       2s,
-      () => tab.texts(css(".ticket :is(h2, p)")) == [
+      () => instruction(tab) == [
         "Put your tool down",
         "A coordinator switched your pass.",
         "It's now for Scaffold at Roof.",

@@ -2,7 +2,6 @@
 import calls { Seen }
 import tasks
 import server/scenarios { anonymous, kill, start }
-import ./account
 import ./areas
 import ./helpers { House, Site, Worker, holder, new_site, volunteer }
 import ./main { play }
@@ -28,7 +27,7 @@ test "a switch leaves one pass, for the new tool and area, and no alarm" {
     entry_count = site.log().size
     ann.switch(1, site.scaffold, house.roof)
     expect site.line() == "Ann with Lena" and site.work() == ["Scaffold at Roof #2"]
-    expect ann.client.send(Server.account.me()).ended_pass is none
+    expect ann.ended_pass() is none
     expect site.log()[entry_count..] == [
       "Ann / Switched / Saw at Yard #1 to Scaffold at Roof #2",
       "Ann / Covered / Roof: Scaffold #2, with Lena",
@@ -91,7 +90,7 @@ test "a held-up switch is refused if that pass has ended or been switched since"
   play(() => {
     (site, house, _) = house_with_lena()
     ann = holder("Ann", site.saw, at: house.yard)
-    ann.client.send(Server.passes.end(1))
+    ann.end_pass(1)
     ann.request(site.saw, at: house.porch)
     ann.switch(2, site.saw, house.roof)
     ann.switch(3, site.saw, house.porch)

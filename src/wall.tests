@@ -5,7 +5,7 @@ import ./closures
 import ./helpers { Site, holder, lena_and_ann, new_site }
 import ./leaders { Training }
 import ./main { play }
-import ./page_helpers { crew }
+import ./page_helpers { crew, tools_down }
 import ./passes
 import ./people
 import ./shifts
@@ -27,7 +27,7 @@ test "the wall display follows the site, and has no buttons" with test_tabs {
     wall = site.admin.open_tab("/wall")
     expect crew(wall, "Lena") == ["Ann"] and wall.count(css("main button")) == 0
     lena.check_out()
-    expect becomes_true(2s, () => wall.texts(css(".tools-down strong")) == ["Ann"])
+    expect becomes_true(2s, () => tools_down(wall) == ["Ann"])
     expect wall.count(css("main button")) == 0
   })
 }
@@ -49,7 +49,7 @@ test "the wall display groups people by area, and marks one that's closed" with 
 
     lena.client.send(Server.closures.close(house.roof))
     lena.check_out()
-    expect becomes_true(2s, () => wall.texts(css(".tools-down strong")) == ["Bo", "Ann"])
+    expect becomes_true(2s, () => tools_down(wall) == ["Bo", "Ann"])
     expect wall.texts(css(".tools-down small")) == ["Saw at Roof · #2", "Saw at Yard · #1"]
     expect wall.texts(css(".wall-area h2")) == ["Roof is closed", "Yard"]
     expect wall.texts(css(".totals dd")) == ["0", "1", "0", "0"]
@@ -68,7 +68,7 @@ test "the wall display shows whoever signed it in as it would anyone" with test_
       () => wall.texts(in_crew) == ["Ann", "Saw · #1", "Moved to this leader"],
     )
     mo.check_out()
-    expect becomes_true(2s, () => wall.texts(css(".tools-down strong")) == ["Ann"])
+    expect becomes_true(2s, () => tools_down(wall) == ["Ann"])
     expect wall.count(css("main button")) == 0
   })
 }
@@ -129,7 +129,7 @@ test "a busy site fits a 1920 by 1080 wall, with names of 32 pixels" with test_t
     wall = crowded_site(spread, filler).admin.open_tab("/wall")
     wall.resize(1920, 1080)
     expect wall.texts(css(".totals dd")) == ["12", "6", "4", "0"]
-    expect wall.count(css("main strong")) == 20 and wall.count(css(".tools-down strong")) == 2
+    expect wall.count(css("main strong")) == 20 and tools_down(wall).size == 2
     screen = wall.bounding_box(css("main"))
     expect screen.y + screen.height <= 1080.0 and not wall.overflows_horizontally(css("html"))
 
