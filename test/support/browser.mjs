@@ -7,8 +7,7 @@ import { createServer, request } from "node:http";
 import { tmpdir } from "node:os";
 import { pipeline } from "node:stream";
 import { setTimeout as sleep } from "node:timers/promises";
-import { join } from "./mail.mjs";
-import { admin, newCaller, origin } from "./server.mjs";
+import { origin } from "./server.mjs";
 
 // A proxy. For each new request, `fate` gives its reply's delay in milliseconds, "hang" or "fail".
 async function openLine(fate) {
@@ -104,16 +103,4 @@ export async function stays(page, seconds, isRight) {
     const seen = await page.look();
     assert.ok(isRight(seen), `not always ${isRight}, in ${JSON.stringify(seen)}`);
   }
-}
-
-// Ann works with Lena on Saw #1.
-export async function lenaAndAnn() {
-  const desk = newCaller();
-  await desk("account/sign_in", admin);
-  const tool_id = await desk("tools/add", { details: { name: "Saw" } });
-  const [lena, ann] = [await join("Lena"), await join("Ann")];
-  await desk("leaders/add", { person_id: lena.id, training: { tool_ids: [tool_id], limit: 3 } });
-  await lena.call("shifts/check_in", { id: lena.id });
-  await ann.call("passes/request", { person_id: ann.id, tool_id });
-  return { desk, lena, ann };
 }

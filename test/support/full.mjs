@@ -4,6 +4,7 @@
 import assert from "node:assert/strict";
 import { join, mailSettings } from "./mail.mjs";
 import { admin, atOnce, newCaller, withServer } from "./server.mjs";
+import { checkIn } from "./site.mjs";
 
 const longSuffix = "🔨".repeat(90); // Long names fill the log sooner.
 
@@ -12,7 +13,7 @@ async function startCrew(desk, name, limit, suffix, area_id = "main") {
   const tool_id = await desk("tools/add", { details: { name } });
   const [leader, first] = [await join(name + suffix), await join(`${name}0${suffix}`)];
   await desk("leaders/add", { person_id: leader.id, training: { tool_ids: [tool_id], limit } });
-  await leader.call("shifts/check_in", { id: leader.id, area_id });
+  await checkIn(leader, area_id);
   await first.call("passes/request", { person_id: first.id, tool_id, area_id });
   await atOnce(limit - 1, async (i) => {
     const person_id = await desk("people/add_walk_in", { name: `${name}${i + 1}${suffix}` });
@@ -25,12 +26,11 @@ async function startCrew(desk, name, limit, suffix, area_id = "main") {
 // such limit, but Stet would let them use up the reserve that's being tested.
 async function fillLog(desk, training) {
   for (let turn = 0; turn < 50; turn++) {
-    const { call, id } = await join(`relief${turn}${longSuffix}`);
-    await desk("leaders/add", { person_id: id, training });
+    const leader = await join(`relief${turn}${longSuffix}`);
+    await desk("leaders/add", { person_id: leader.id, training });
     for (let round = 0; round < 200; round++) {
-      const { last_check_out } = (await call("board/current")).leaders.find((it) => it.id === id);
-      await call("shifts/check_in", { id, last_check_out, area_id: "main" });
-      await call("shifts/check_out", { id });
+      await checkIn(leader, "main");
+      await leader.call("shifts/check_out", { id: leader.id });
     }
   }
 }

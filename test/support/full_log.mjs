@@ -2,6 +2,7 @@
 import assert from "node:assert/strict";
 import { join, mailSettings } from "./mail.mjs";
 import { admin, atOnce, newCaller, withServer } from "./server.mjs";
+import { checkIn } from "./site.mjs";
 
 const { filler, entryCount, leastKept } = {
   longest: { filler: "🔨".repeat(100), entryCount: 160_000, leastKept: 50_000 },
@@ -29,11 +30,6 @@ async function addLeader(name, tool_id) {
   const training = { tool_ids: [tool_id], limit: crewSize };
   await desk("leaders/add", { person_id: leader.id, training });
   return leader;
-}
-
-async function checkIn({ call, id }) {
-  const { last_check_out } = (await call("board/current")).leaders.find((it) => it.id === id);
-  await call("shifts/check_in", { id, last_check_out });
 }
 
 // Leaders take turns with each crew, since each may only check in so often.

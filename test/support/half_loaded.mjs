@@ -2,9 +2,10 @@
 // Lena checks out, and 15 seconds later each page has to show that, or else a warning.
 import assert from "node:assert/strict";
 import { setTimeout as sleep } from "node:timers/promises";
-import { becomes, lenaAndAnn, stays, withBrowser } from "./browser.mjs";
+import { becomes, stays, withBrowser } from "./browser.mjs";
 import { mailSettings } from "./mail.mjs";
 import { withServer } from "./server.mjs";
+import { lenaAndAnn } from "./site.mjs";
 
 const isWarned = (seen) => seen.text.includes("may be out of date");
 const saysToWork = (seen) => seen.isGreen || seen.text.includes("Work with Lena");

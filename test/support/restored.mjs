@@ -2,16 +2,16 @@
 // she's covered. Its news is older than theirs, and they still have to follow it.
 import { cpSync, mkdtempSync, rmSync } from "node:fs";
 import { tmpdir } from "node:os";
-import { becomes, lenaAndAnn, withBrowser } from "./browser.mjs";
+import { becomes, withBrowser } from "./browser.mjs";
 import { mailSettings } from "./mail.mjs";
 import { withServer } from "./server.mjs";
+import { checkIn, lenaAndAnn } from "./site.mjs";
 
 async function restoreUnderOpenPages(restart, openPage, backup) {
   const { desk, lena, ann } = await lenaAndAnn();
   await lena.call("shifts/check_out", { id: lena.id });
   await restart((data) => cpSync(data, backup, { recursive: true }));
-  const [{ last_check_out }] = (await desk("board/current")).leaders;
-  await lena.call("shifts/check_in", { id: lena.id, last_check_out });
+  await checkIn(lena);
   const [phone, wall] = [await openPage(ann.call, "/"), await openPage(desk, "/wall")];
   await becomes(phone, 60, (seen) => seen.isGreen);
   await becomes(wall, 60, (seen) => seen.text.includes("1 of 3") && !seen.text.includes("out of"));

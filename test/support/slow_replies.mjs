@@ -2,9 +2,10 @@
 // stop overtakes them, over the connection that's already open.
 import { EventEmitter, once } from "node:events";
 import { setTimeout as sleep } from "node:timers/promises";
-import { becomes, lenaAndAnn, stays, withBrowser } from "./browser.mjs";
+import { becomes, stays, withBrowser } from "./browser.mjs";
 import { mailSettings } from "./mail.mjs";
 import { withServer } from "./server.mjs";
+import { checkIn, lenaAndAnn } from "./site.mjs";
 
 const [program, kindOfStop] = process.argv.slice(2);
 const hasAlarm = (seen) => seen.title === "Put your tool down" && !seen.isGreen;
@@ -51,8 +52,7 @@ async function stopDuringRefresh(restart, openPage) {
   if (isEnded) return;
 
   await restart();
-  const [{ last_check_out }] = (await desk("board/current")).leaders;
-  await lena.call("shifts/check_in", { id: lena.id, last_check_out });
+  await checkIn(lena);
   await becomes(phone, 60, (seen) => seen.isGreen && seen.title === "Site board");
   await becomes(wall, 60, (seen) => !listsAnn(seen));
 }
