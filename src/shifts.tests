@@ -123,6 +123,25 @@ test "a move that was held up is refused, though the leader is back where she wa
   })
 }
 
+test "a choice of area for a check-in never turns into one for a move, or back" with test_tabs {
+  play(() => {
+    site = new_site()
+    house = site.lay_out_house()
+    lena = site.away_leader("Lena", [site.saw], 1)
+    tab = lena.client.open_tab("/")
+    tab.click(css(".shift > button", text: "Check in"))
+    choose_area(tab, "Roof")
+    lena.check_in(at: house.yard)
+    expect becomes_true(2s, () => tab.count(css("dialog")) == 0)
+
+    wait(1s)
+    tab.click(css(".shift > button", text: "Move"))
+    choose_area(tab, "Roof")
+    lena.check_out()
+    expect becomes_true(2s, () => tab.count(css("dialog")) == 0)
+  })
+}
+
 test "of two moves at once from the same place, just one is made" {
   play(() => {
     site = new_site()

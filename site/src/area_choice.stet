@@ -3,32 +3,28 @@ import widgets/dialog
 import ../../src/board { Board, Leader }
 import ../../src/forecast { Forecast }
 import ../../src/shifts
-import ./check_out { Handovers }
+import ./board_facts { has_several_areas }
+import ./handovers { Handovers }
 
-pub view CheckInButton(site: Board, leader: Leader, ...button) {
+// This is "Check in" for a leader who is away, and "Move" for one who has somewhere to move to.
+pub view CheckInOrMoveButton(site: Board, leader: Leader, ...button) {
   var is_asking = false
+  live has_choice = has_several_areas(site)
 
-  <button
-    on.click={
-      if site.areas.size > 1 {
-        @is_asking = true
-      } else {
-        await Server.shifts.check_in(leader.id, leader.last_check_out)
+  if @has_choice or not leader.is_checked_in {
+    <button
+      on.click={
+        if @has_choice {
+          @is_asking = true
+        } else {
+          await Server.shifts.check_in(leader.id, leader.last_check_out)
+        }
       }
-    }
-    ...
-  >
-    "Check in"
-  </button>
-  if @is_asking {
-    <AreaDialog site={site} leader={leader} on.close={@is_asking = false}/>
+      ...
+    >
+      {if leader.is_checked_in { "Move" } else { "Check in" }}
+    </button>
   }
-}
-
-pub view MoveButton(site: Board, leader: Leader, ...button) {
-  var is_asking = false
-
-  if site.areas.size > 1 { <button on.click={@is_asking = true} ...>"Move"</button> }
   if @is_asking {
     <AreaDialog site={site} leader={leader} on.close={@is_asking = false}/>
   }

@@ -10,6 +10,7 @@ import ./news
 import ./own_status
 import ./paused_passes { ToolsDown, WaitingLine }
 import ./switching { SwitchDialog }
+import ./totals { Totals }
 
 view BoardScreen() at "/" in Shell {
   live sent_board = await Server.board.current()
@@ -47,17 +48,4 @@ view SiteBoard(site: Board, me: Me) {
 
   // The key closes it when the viewer gets an alarm, which it would hide.
   <SwitchDialog key={own_status.alarm(me)} site={site}/>
-}
-
-pub view Totals(site: Board) {
-  live working = site.passes.count(pass => pass.status is :covered(_))
-  live paused = site.passes.count(pass => pass.status is :paused)
-  live present = site.leaders.filter(leader => leader.is_checked_in)
-
-  <dl class="totals">
-    <div><dt>"Working"</dt><dd>"{@working}"</dd></div>
-    <div><dt>"Paused"</dt><dd>"{@paused}"</dd></div>
-    <div><dt>"Leaders in"</dt><dd>"{@present.size}"</dd></div>
-    <div><dt>"Free places"</dt><dd>"{@present.sum(leader => leader.limit) - @working}"</dd></div>
-  </dl>
 }

@@ -1,9 +1,8 @@
 // Checking a leader out, after showing what that would do to everyone else.
 import widgets/dialog
 import ../../src/board { Leader }
-import ../../src/forecast { Handover }
 import ../../src/shifts
-import ./pass_parts { placed }
+import ./handovers { Handovers }
 
 pub view CheckOutButton(leader: Leader, ...button) {
   var is_asking = false
@@ -29,21 +28,4 @@ view CheckOutDialog(leader: Leader, on.close) {
       </footer>
     </form>
   </dialog.Dialog>
-}
-
-pub view Handovers(handovers: List<Handover>) {
-  if handovers.is_empty() { <p>"Nobody has to stop or move."</p> }
-  <ul class="list handovers">
-    for handover in handovers.sorted_by(it => it.next_leader is not none) {
-      <li>
-        <div>
-          <strong>{handover.holder}</strong><small>{placed(handover.tool, handover.area)}</small>
-        </div>
-        match handover.next_leader {
-          some(name) => <span class="badge primary">"Moves to {name}"</span>
-          none => <span class="badge danger">"Has to stop"</span>
-        }
-      </li>
-    }
-  </ul>
 }

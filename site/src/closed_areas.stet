@@ -3,7 +3,7 @@ import icons { Icon }
 import widgets/dialog
 import ../../src/board { Area, Board }
 import ../../src/closures
-import ./check_out { Handovers }
+import ./handovers { Handovers }
 
 pub view ClosedAreas(site: Board) {
   for area in site.areas if area.is_closed {

@@ -2,7 +2,8 @@
 import avatar { Avatar }
 import icons { Icon }
 import ../../src/board { Board, Leader }
-import ./area_choice { CheckInButton, MoveButton }
+import ./area_choice { CheckInOrMoveButton }
+import ./board_facts { crew_of }
 import ./check_out { CheckOutButton }
 import ./pass_parts { EndButton, PassSummary }
 import ./switching { SwitchOtherButton }
@@ -22,7 +23,7 @@ pub view Crews(site: Board) {
 }
 
 view Crew(site: Board, leader: Leader) {
-  live watched = site.passes.filter(pass => pass.status == :covered(leader.id))
+  live watched = crew_of(site, leader)
 
   <article class="card crew" aria-label="{leader.name}'s crew">
     <header>
@@ -37,7 +38,12 @@ view Crew(site: Board, leader: Leader) {
         <Icon name={icons.map_pin}/>
         <p>{name}</p>
         if leader.may_check_in_or_out {
-          <MoveButton site={site} leader={leader} class="small" aria-label="Move {leader.name}"/>
+          <CheckInOrMoveButton
+            site={site}
+            leader={leader}
+            class="small"
+            aria-label="Move {leader.name}"
+          />
         }
       </div>
     }
@@ -91,7 +97,12 @@ view AwayLeader(site: Board, leader: Leader) {
       <small>{leader.tools.join(", ")}</small>
     </div>
     if leader.may_check_in_or_out {
-      <CheckInButton site={site} leader={leader} class="small" aria-label="Check in {leader.name}"/>
+      <CheckInOrMoveButton
+        site={site}
+        leader={leader}
+        class="small"
+        aria-label="Check in {leader.name}"
+      />
     }
   </li>
 }

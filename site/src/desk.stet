@@ -7,6 +7,7 @@ import ../../src/board { Board, Pass }
 import ../../src/day
 import ../../src/passes
 import ../../src/people
+import ./board_facts { has_several_areas }
 import ./pass_parts { AreaOptions }
 import ./person_picker { PersonPicker }
 
@@ -68,7 +69,7 @@ view GivePassDialog(site: Board, on.close) {
           for tool in site.tools { <option value={tool.id}>{tool.name}</option> }
         </select>
       </label>
-      if site.areas.size > 1 {
+      if has_several_areas(site) {
         <label>"Area" <select name="area_id" required><AreaOptions site={site}/></select></label>
       }
       <p class="muted">

@@ -5,6 +5,7 @@ import widgets/dialog
 import ../../src/account { Me }
 import ../../src/board { Board, Pass }
 import ../../src/passes
+import ./board_facts { has_several_areas }
 import ./my_shift { MyShift }
 import ./own_status { Signal, why_ended }
 import ./pass_parts { placed }
@@ -132,7 +133,7 @@ view ToolPicker(site: Board, my_id: Text) {
         site={site}
         tools={site.tools}
         on.pick={
-          area_id = if site.areas.size > 1 { some(value.area_id) } else { none }
+          area_id = if has_several_areas(site) { some(value.area_id) } else { none }
           _ = await Server.passes.request(my_id, value.tool_id, area_id)
         }
       />

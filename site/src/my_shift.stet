@@ -1,12 +1,13 @@
 // A leader's own card, from which they check in, move and check out.
 import icons { Icon }
 import ../../src/board { Board, Leader }
-import ./area_choice { CheckInButton, MoveButton }
+import ./area_choice { CheckInOrMoveButton }
+import ./board_facts { crew_of }
 import ./check_out { CheckOutButton }
 import ./pass_parts { placed }
 
 pub view MyShift(site: Board, leader: Leader) {
-  live watched = site.passes.filter(pass => pass.status == :covered(leader.id))
+  live watched = crew_of(site, leader)
 
   <section class="ticket shift" aria-label="Your shift">
     <header>
@@ -30,13 +31,13 @@ pub view MyShift(site: Board, leader: Leader) {
           </p>
         }
       </div>
-      <MoveButton site={site} leader={leader}/>
+      <CheckInOrMoveButton site={site} leader={leader}/>
       <CheckOutButton leader={leader}/>
     } else {
       <p>
         "Check in when you're ready to watch up to {leader.limit.with_noun("person", "people")}."
       </p>
-      <CheckInButton site={site} leader={leader}/>
+      <CheckInOrMoveButton site={site} leader={leader}/>
     }
   </section>
 }

@@ -1,6 +1,7 @@
 // The choice of an area and a tool, for a request or a switch.
 import icons { Icon }
 import ../../src/board { Board, Pass, Tool, ToolInArea }
+import ./board_facts { has_several_areas }
 import ./pass_parts { AreaOptions }
 import ./tool_icon { ToolIcon }
 
@@ -9,7 +10,7 @@ pub data Pick { tool_id: Text, area_id: Text }
 // `tools` have the outlooks to show, and `current` is the pass that a switch starts from.
 pub view ToolChoices(site: Board, tools: List<Tool>, current: Pass? = none, on.pick: Pick) {
   var chosen_id = current?.area_id else ""
-  live has_choice = site.areas.size > 1
+  live has_choice = has_several_areas(site)
   live area = site.areas.first_where(it => it.id == @chosen_id or not @has_choice)
 
   if @has_choice {

@@ -2,11 +2,12 @@
 import icons { Icon }
 import widgets/relative_time { RelativeTime }
 import ../../src/board { Area, Board, Leader, Pass }
-import ./board_screen { Totals }
+import ./board_facts { crew_of, has_several_areas, is_in_crew }
 import ./connection { KeepInTouch, OutOfDateWarning }
 import ./layout { Layout }
 import ./news
 import ./paused_passes { ToolsDown, why_paused }
+import ./totals { Totals }
 
 view WallScreen() at "/wall" in Layout {
   live sent_board = await Server.board.current()
@@ -50,7 +51,7 @@ view WallArea(site: Board, area: Area) {
   live passes = site.passes.filter(pass => pass.area_id == area.id)
   live paused = @passes.filter(pass => pass.status is :paused)
   live leaders = site.leaders.filter(leader => {
-    leader.post?.area_id == area.id or @passes.any(pass => pass.status == :covered(leader.id))
+    leader.post?.area_id == area.id or @passes.any(pass => is_in_crew(pass, leader))
   })
 
   if area.is_closed or not @leaders.is_empty() or not @paused.is_empty() {
@@ -63,7 +64,7 @@ view WallArea(site: Board, area: Area) {
     >
       if area.is_closed {
         <h2>"{area.name} is closed"</h2>
-      } else if site.areas.size > 1 {
+      } else if has_several_areas(site) {
         <h2>{area.name}</h2>
       }
       <div>
@@ -76,7 +77,7 @@ view WallArea(site: Board, area: Area) {
 
 // The part of a leader's crew that's in one area.
 view WallCrew(site: Board, area: Area, leader: Leader) {
-  live watched = site.passes.filter(pass => pass.status == :covered(leader.id))
+  live watched = crew_of(site, leader)
   live elsewhere = if leader.post?.area_id == area.id { none } else { copy leader.area }
 
   <article class="wall-row" aria-label="{leader.name}'s crew">
