@@ -23,13 +23,13 @@ export mutation add(_: Staff, edit db: State, edit tx: Tx, name: AreaName) -> Te
   }
 
   id = tx.new_id()
-  db.areas[id] = state.Area { name: free_name(db, id, name) }
+  db.areas[id] = state.Area { name: name_to_save(db, id, name) }
   id
 }
 
 export mutation rename(_: Staff, edit db: State, id: Text, change: Edit<AreaName>) -> AreaName {
   area = find(db, id)
-  name = free_name(db, id, change.over(area.name))
+  name = name_to_save(db, id, change.over(area.name))
   db.areas[id] = state.Area { ..area, name }
   name
 }
@@ -81,15 +81,8 @@ pub fn label(db: State, id: Str) -> Text? {
   if db.areas.size > 1 { db.area_name(id) } else { none }
 }
 
-// Returns the name as it should be saved, by the same rules as a tool's.
-fn free_name(db: State, id: Str, typed: AreaName) -> AreaName {
+fn name_to_save(db: State, id: Str, typed: AreaName) -> AreaName {
   names.check_readable(typed)
-  name =
-    AreaName.of(Text(unicode.trim(typed))) else fail calls.invalid("Name the area.", field: "name")
-  wanted = unicode.name_key(name)
-  if db.areas.any((other_id, other) => other_id != id and unicode.name_key(other.name) == wanted) {
-    fail calls.invalid("There's already an area with that name.", field: "name")
-  }
-
-  name
+  others = db.areas.keys().filter(other => other != id).map(other => db.area_name(other))
+  names.free_name(:area, typed, others)
 }

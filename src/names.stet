@@ -1,4 +1,6 @@
-// The board and the log know people only by name, so each name has to point to one person.
+// The board and the log know people, tools and areas only by name, so each name has to point to
+// just one.
+import calls
 import error
 import unicode
 import server/store
@@ -39,6 +41,8 @@ pub fn check_readable(name: Str) {
   if as_seen(name).is_blank() { fail refusal("A name needs at least one visible character.") }
 }
 
+// ## People
+
 // Two people's names count as the same if they have the same key.
 pub fn key_of(name: Str) -> Text { unicode.name_key(unicode.words(as_seen(name)).join(" ")) }
 
@@ -76,5 +80,26 @@ pub fn for_new_admin(site: State) -> UserName {
     name = UserName.of("Admin {number}") else panic("that's short enough")
   }
 
+  name
+}
+
+// ## Tools and areas
+
+pub table Thing | if_blank: Literal | if_taken: Literal {
+  tool          | "Name the tool."  | "There's already a tool with that name."
+  area          | "Name the area."  | "There's already an area with that name."
+}
+
+// Unlike people's names, these are saved trimmed, and are compared by `unicode.name_key` alone.
+pub fn is_among(name: Str, others: [Text]) -> Bool {
+  wanted = unicode.name_key(name)
+  others.any(other => unicode.name_key(other) == wanted)
+}
+
+// Returns the name as it should be saved. `others` are those of the rest of its kind.
+pub fn free_name(thing: Thing, typed: Str, others: [Text]) -> Text {
+  name = Text(unicode.trim(typed))
+  if name.is_blank() { fail calls.invalid(thing.if_blank, field: "name") }
+  if is_among(name, others) { fail calls.invalid(thing.if_taken, field: "name") }
   name
 }

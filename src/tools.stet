@@ -39,7 +39,7 @@ const usual_tools: List<ToolDetails> = [
 // Gives a new site a list to start from.
 export mutation add_usual(_: Staff, edit db: State, edit tx: Tx) {
   for details in usual_tools {
-    if id_for_name(db, details.name) is none { _ = save(edit db, tx.new_id(), details) }
+    if not names.is_among(details.name, tool_names(db)) { _ = save(edit db, tx.new_id(), details) }
   }
 }
 
@@ -98,19 +98,14 @@ pub fn find(db: State, id: Str) -> state.Tool {
   db.tools.get(id) else fail calls.not_found("That tool has been taken off the list.")
 }
 
-fn id_for_name(db: State, name: Str) -> Text? {
-  wanted = unicode.name_key(name)
-  by_name(db).first_where(tool => unicode.name_key(tool.details.name) == wanted)?.id
+fn tool_names(db: State, except_id: Str = "") -> List<Text> {
+  db.tools.all().keys().filter(id => id != except_id).map(id => db.tool_name(id))
 }
 
 fn save(edit db: State, id: Str, details: ToolDetails) -> ToolDetails {
+  // A tool may keep an unreadable name that an earlier release saved.
   if db.tools.get(id)?.name != details.name { names.check_readable(details.name) }
-  name = state.ToolName.of(Text(unicode.trim(details.name)))
-    else fail calls.invalid("Name the tool.", field: "name")
-  if id_for_name(db, name) is some(other_id) and other_id != id {
-    fail calls.invalid("There's already a tool with that name.", field: "name")
-  }
-
+  name = names.free_name(:tool, details.name, tool_names(db, except_id: id))
   db.tools.put(id, state.Tool { name, kind: details.kind })
   ToolDetails { name, kind: details.kind }
 }
