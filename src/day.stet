@@ -2,6 +2,7 @@
 import calls { Seen }
 import server/backend { Staff, Tx }
 import server/jobs
+import server/store
 import ./state { database, State }
 
 // `working` has the numbers of the passes whose holders may still have a tool in their hands. The
@@ -18,29 +19,13 @@ export mutation close(_: Staff, edit db: State, working: Seen<List<Int>>) {
 }
 
 pub fn add_jobs(edit router: backend.Router) {
-  router.background(() => {
-    jobs.when_due(
-      database,
-      db => db.shifts.times(it => it.ends),
-      (db, tx, _) => end_overdue(edit db, tx),
-    )
-  })
+  router.background(() => end_when_due(db => db.shifts.times(it => it.ends)))
+  router.background(() => end_when_due(db => db.passes.times(it => it.ends)))
+  router.background(() => end_when_due(db => db.alarms.times(it => it.ends)))
+}
 
-  router.background(() => {
-    jobs.when_due(
-      database,
-      db => db.passes.times(it => it.ends),
-      (db, tx, _) => end_overdue(edit db, tx),
-    )
-  })
-
-  router.background(() => {
-    jobs.when_due(
-      database,
-      db => db.alarms.times(it => it.ends),
-      (db, tx, _) => end_overdue(edit db, tx),
-    )
-  })
+fn end_when_due<K: store.SavedKey>(times: pure fn(State) -> store.Times<K>) {
+  jobs.when_due(database, times, (db, tx, _) => end_overdue(edit db, tx))
 }
 
 // This ends them all in one change. Otherwise a server that was off overnight would hand
