@@ -40,7 +40,7 @@ pub data Leader {
   area: Text?,  // The name of the one that they stand in, if there are several.
   last_check_out: Moment?,
   is_me: Bool,
-  may_check_in_or_out: Bool,
+  may_check_in_or_out: Bool,  // It also says whether the viewer may move them.
 }
 
 // What would become of a pass that was requested now. Only a switch's preview gives the last.
@@ -91,16 +91,16 @@ export query preview_switch(user: User, db: State, now: Now, number: Int) -> Lis
   // allow(lost-edit): This is only a preview.
   trial.passes.remove(number)
   capacity = supervision.capacity_after_reshuffle(trial)
-  is_cut_off = access.has_used_up_changes(db, user, now)
-  tools.by_name(db).map(tool => as_offer(shown_tool(db, capacity, tool), pass, is_cut_off))
+  is_at_daily_limit = access.has_used_up_changes(db, user, now)
+  tools.by_name(db).map(tool => as_offer(shown_tool(db, capacity, tool), pass, is_at_daily_limit))
 }
 
-fn as_offer(take tool: Tool, pass: state.Pass, is_cut_off: Bool) -> Tool {
+fn as_offer(take tool: Tool, pass: state.Pass, is_at_daily_limit: Bool) -> Tool {
   for edit here in tool.by_area {
     if (tool.id, here.area_id) == (pass.tool_id, pass.area_id) {
       // Picking what they already have changes nothing.
       if pass.status is :covered(_) { here.outlook = :has_room }
-    } else if is_cut_off {
+    } else if is_at_daily_limit {
       here.outlook = :too_many_changes
     }
   }

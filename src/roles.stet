@@ -5,7 +5,7 @@ import calls
 
 pub type Role = volunteer | coordinator | admin
 
-// The gap is for roles that you add later, since a saved rank can't change its meaning.
+// Accounts are saved with these numbers, so they can't change. Those in the gap are unused.
 pub table Role.rank(self) -> Int {
   :volunteer   => 0
   :coordinator => 1

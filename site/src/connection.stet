@@ -18,25 +18,25 @@ const longest_try = 8s
 
 // Stet's own notice can be dismissed while the line is still dead, so this doesn't rest on it
 // alone. It starts true, since what the server draws stays as it is if the scripts never come.
-var is_cut_off = true
+var is_out_of_touch = true
 
 var last_heard: Moment? = none
 
 pub live is_loading = @last_heard is none
 
-pub live is_behind =
-  @is_cut_off or notices.all.any(notice => notice.kind is :out_of_date | :saved_but_out_of_date)
+pub live is_behind = @is_out_of_touch
+  or notices.all.any(notice => notice.kind is :out_of_date | :saved_but_out_of_date)
 
-// This draws nothing. Every screen that shows a pass needs it, since it alone sets `is_cut_off`.
+// This draws nothing. Every screen that shows a pass needs it, since it does all the asking.
 pub view KeepInTouch() {
   // Following changes takes 40 seconds to notice a dead line, and rests while the tab is hidden.
   task keep_asking {
-    restart on @is_cut_off
+    restart on @is_out_of_touch
 
-    if not @is_cut_off { await sleep(between_tries) }
+    if not @is_out_of_touch { await sleep(between_tries) }
     loop {
       Server.refresh()
-      @is_cut_off = not await race(
+      @is_out_of_touch = not await race(
         () => await server_answers(),
         () => {
           await sleep(longest_try)
@@ -51,7 +51,7 @@ pub view KeepInTouch() {
   task watch_clock {
     loop {
       await sleep(between_looks_at_clock)
-      if @last_heard is some(heard) and not is_recent(heard) { @is_cut_off = true }
+      if @last_heard is some(heard) and not is_recent(heard) { @is_out_of_touch = true }
     }
   }
 }
