@@ -26,7 +26,7 @@ Stopping
 
 12. Someone who loses their cover, for any reason, is listed under "Tools down" until it's confirmed that their tool is down, they're covered again, or their pass ends.
 13. A covered pass is only ended by a person, and never by the clock.
-14. If another person ends or switches a pass that's covered or under "Tools down", its holder gets an alarm, even if the new tool is ready. Someone who is only waiting gets none. It lasts until they dismiss it, they get a new pass other than by another person's switch, or an hour goes by.
+14. If another person ends or switches a pass that's covered or under "Tools down", an alarm is saved for its holder, even if the new tool is ready. Someone who is only waiting gets none. It lasts until they dismiss it, they get a new pass other than by another person's switch, or an hour goes by.
 
 Names
 
@@ -60,8 +60,9 @@ Crews
 - Closing the day checks every leader out and ends every pass. The coordinator is first told who is still working.
 
 Stopping
-- Someone who is under "Tools down", or has an alarm, sees "Put your tool down" at the top of the board and of every other screen in the header, however far they scroll. It's also the page's title, and the phone buzzes if its browser allows that. A locked phone gets nothing, so others are asked to go and tell them.
+- Once a signed-in page hears that its reader is under "Tools down" or has an alarm, it shows "Put your tool down" at the top of the board and of every other screen in the header, however far that's scrolled. It's also the page's title, and the phone buzzes if its browser allows that. A locked phone or a walk-in gets nothing, so others are asked to go and tell them.
 - A pass that ends leaves the board at once. So whoever ends someone else's, or switches one that their page shows as in use, is asked to see that the tool is down.
+- For two seconds after a name leaves "Tools down", a press where its button was confirms nobody else, and the board says that it didn't count. Buttons elsewhere still work at once.
 - Someone under "Tools down" isn't also listed or counted as Paused. Their pass can be ended from there.
 
 Areas and tools

@@ -1,17 +1,34 @@
 # Tool Passes
 
-A building site's board, which gives volunteers tool passes only while a qualified leader can see them, and reshuffles the crews when a leader steps away.
+At a house building charity, beginners may only use saws and scaffolds while a trained leader watches them. Tool Passes is a web app that gives a volunteer a pass only while such a leader can see them. When a leader steps away, it reshuffles the crews, and lists whoever is left unwatched under "Tools down".
 
 - **Volunteers** request a pass for a tool in an area, from their phone. It tells them whom to work with, to wait, or to put their tool down. They can switch it to another tool or area in one step.
 - **Leaders** check in to an area, move and check out, and see first whom that would stop or hand over. They can close an area, as for rain.
-- **Coordinators** record the tools, the leaders, the areas and which are in sight of each other. They also act for people who have no phone, switch anyone's pass, reopen areas, close the day, and read the log.
+- **Coordinators** record the tools, the leaders, the areas and which are in sight of each other. They also switch anyone's pass, reopen areas, close the day and read the log. They can add a walk-in, who has a name but no account, and act for them.
 - **A shared screen** can show /wall, which groups people by area. Sign it in as a volunteer, since passers-by can use its account.
 
 NOTES.md has the rules.
 
+## Trying it
+
+In a fresh checkout, this starts an empty site with one admin, and saves its data in data/.
+
+    ADMIN_EMAIL=admin@example.com ADMIN_PASSWORD=try-the-saw-today stet run --watch
+
+1. Open http://127.0.0.1:8081, and sign in with that address and password.
+2. Under **Tools**, press "Start with the usual five".
+3. Under **People**, use "Add a walk-in" to add Lena, and then Ann.
+4. Under **Leaders**, press "Add a leader". Choose Lena and the Circular saw, and press "Save".
+5. On the **Board**, press "Check in" beside Lena.
+6. Press "Give a pass". Choose Ann and the Circular saw, and press "Add to the line". Her pass is covered, so she appears in Lena's crew.
+7. Press "Check out" on Lena's crew. It warns that Ann has to stop. Press "Check out now", and Ann is listed under **Tools down**.
+8. Press "Tool is down". Ann's pass is now paused, and is covered again when Lena next checks in.
+
+Anyone else can press "Create an account", and joins as a volunteer by giving a mailed code, which `stet run` prints. Admins give out roles, and can demote or disable each other. The server also starts with no settings, but has no admin until it's given those two.
+
 ## Limits
 
-**Someone may not be told to stop.**
+**Work may go on when it should stop.**
 - A page gets no news while its own press is unanswered, so a pass can stay green for about 11 seconds.
 - A switch that's held up by a poor signal still goes through if its holder has started work meanwhile. A walk-in then loses their cover, and nobody is told to stop them.
 - A check-in or a request that's held up still goes through after the day is closed. A leader who has gone home can then cover passes.
@@ -20,7 +37,6 @@ NOTES.md has the rules.
 - A leader gets no warning that their 12 hours are ending. An hour after their crew is stopped, a pass that's as old leaves "Tools down", though nobody has confirmed that the tool is down.
 - A press of Close on an area that's already closed leaves no trace on the board or in the log, so a coordinator may go on to reopen it.
 - The wall display gives no alarm to whoever has signed it in, and doesn't scroll by itself. At 1920 by 1080 it has room for about 20 rows, each of which is a leader or the paused people in one area, or for 36 names under "Tools down".
-- For two seconds after a name leaves "Tools down", a press where its button was confirms nobody else, and the board says that it didn't count. Buttons elsewhere still work at once.
 
 **Names can mislead.**
 - Two people can have names that look alike, such as "Ann" with a Latin A and with a Cyrillic А, or "O'Neil" and "O’Neil". So can two whose Turkish names differ only in case, such as "Işık" and "IŞIK".
@@ -33,75 +49,49 @@ NOTES.md has the rules.
 - Anyone can join, and can then use up memory with calls that change nothing, since the daily limit doesn't count those. Seven accounts ran a 256 MB server short in about two minutes.
 - A server that's short of memory lets nobody sign in, and refuses a check-out or a closing that would stop a large crew, whose passes then stay covered. It stopped a crew of 10, but not one of 50.
 
-## Starting it
-
-    ADMIN_EMAIL=you@example.com ADMIN_PASSWORD=… stet run --watch
-
-Open http://127.0.0.1:8081, sign in, and list the tools, the leaders and any areas. Others join with a mailed code, which `stet run` prints. The server also starts with no settings, but has no admin until it's given those two. Admins give out roles, and can demote or disable each other.
+## What's proved, and what's only tested
 
 To check a change, run `stet prove --thorough` and `stet test --thorough --scripts`. The tests need Node 22.15 or later, and Chromium, as `chromium` on the PATH or in CHROME_PATH. If you've changed the log, also run `stet build` and slow/full_log.sh.
 
-## How sure the rules are
+**These are proved of every change that's saved,** whichever call or job makes it.
+- No leader is over their limit. Each covered pass is in an open area, and its leader is checked in, may supervise its tool, and stands in that area or one in sight of it.
+- A pass is paused only if no such crews could cover it along with the earlier passes that are covered. Nobody jumps the line, and a pass never changes its holder, tool or area.
+- An open pass that loses its cover goes under "Tools down", and can't be switched from there. Only its holder, a leader or a coordinator can confirm that the tool is down.
+- If another person ends or switches a pass that's covered or under "Tools down", an alarm is saved for its holder. It stays for an hour, unless they remove it or get a new pass.
+- Only a coordinator changes the tools, the leaders, the areas or what's in sight, though a leader who is checked in may close an area. Only a coordinator gives someone else a pass, checks them in or moves them.
+- Only its leader or a coordinator can end a shift within its 12 hours, which a move doesn't restart. Only its holder, its leader or a coordinator can end a pass that's covered, under 12 hours old, or within an hour of its last stop.
+- A leader who is checked in holds no pass. No pass, shift or leader's record names something that's gone, and there are from 1 to 20 areas.
+- Nobody is given a name that counts as the same as another listed person's.
+- No entry of the log is changed. Only the oldest go, and only while the log is counted as holding 80 MB.
 
-**Proved of every change,** whichever call or job makes it
-- In the saved crews, no leader is over their limit, and each covered pass is in an open area. Its leader is checked in, may supervise its tool, and is in that area or one that's marked as in sight of it. Sight goes both ways.
-- A pass is paused only if no such crews at all, with the leaders where they stand, could cover it along with the earlier passes that are covered.
-- A pass that loses its cover goes under "Tools down", unless it has been ended or switched. Only its holder, a leader or a coordinator can confirm that the tool is down. A pass can't be switched while it's listed there.
-- If another person ends or switches a pass that's covered or under "Tools down", an alarm is saved for its holder. A walk-in has no phone to show it on.
-- An alarm stays for an hour, unless its holder removes it or gets a new pass. That a coordinator's later switch leaves it on is only tested, as is removing it.
-- Nobody jumps the line. A pass never changes its holder, tool or area, and a new one goes to the back, even after a switch.
-- A move doesn't restart a shift's 12 hours.
-- No entry of the log is ever changed. Only the oldest go, and only while the log is counted as holding 80 MB. That the right entries are written, that the count is right, and that enough are dropped are only tested.
-- Nobody is given a name that counts as the same as another listed person's. Which names count as the same is only tested.
-- A leader who is checked in holds no pass, and no pass, shift or leader's record names a person, a tool or an area that's gone. There are from 1 to 20 areas.
-- Only a coordinator can change the tools or the leaders, request or switch a pass for someone else, or check someone else in or move them. Until its 12 hours are up, a shift can only be ended by its leader or a coordinator.
-- Only a coordinator can change the areas or what's in sight, or reopen an area. The only other person who can close one is a leader who is checked in.
-- Only its holder, its leader or a coordinator can end a pass that's covered, under 12 hours old, or within an hour of its last stop.
+**These are proved of particular calls.**
+- A switch is accepted just when the pass is open and isn't under "Tools down", the caller is its holder or a coordinator, and the tool and the area exist, though the daily limit or a shortage of room may still refuse it. It gives the chosen tool and area, and costs nobody else their pass or their place.
+- An End or a Return only ends the pass that it names. If that has gone, it's refused just when an open pass is recorded as having been switched from it.
+- Each move to another area and each accepted press of Close is counted, and a move or a reopening is refused unless it names the latest count.
+- The board's query gives every open pass, in order and with its saved status.
+- The log makes no difference to the five queries that a volunteer or a leader can use, and only the coordinators' query can read an entry.
 
-Those hours run from the times that are saved for a check-in, a request, a switch or a stop. That the right times are saved is only tested.
+The proofs are about calls that finish, and end at the server's reply. They take Stet's word for its store and for who is calling. They don't cover memory or the disk, and a server that has run short of either can refuse any change. The log can't fill 256 MB, but a flood of accounts could, as could an estimated 200,000 saves in a day, which Stet remembers for retries.
 
-The server still checks all of that on every change, and it's proved that none of those checks refuses one. The checks of the rows are also proved to say just what their rules do, and the server won't start on rows from another release that fail them.
+**Three rules are only checked on every change,** which isn't saved if it breaks one. Nobody holds two passes, only a coordinator sets someone else's name, and an account keeps to its daily limit.
 
-**Proved of a switch**
-- It's refused, and changes nothing, if the pass has ended or is under "Tools down", the caller is neither its holder nor a coordinator, or the tool or the area has been removed. Otherwise it's accepted, unless the caller has reached the daily limit or the server is short of room.
-- An accepted switch replaces the pass with one for the chosen tool and area, and nobody else loses their pass or their place in line. Picking what they already have keeps the pass.
-- The rest is only tested: that "Ready now" is shown exactly when the person would be working at once, that nobody else has to stop, that a crash or the daily limit leaves no half-made switch, and the log entry.
-
-**Proved of late calls**
-- Each move to another area is counted. A move is refused unless it names the shift's start and its latest count.
-- Each accepted press of Close closes the area, and is counted. A reopening is refused unless it names the latest count.
-- Those are how a move or a reopening that was held up gets refused. That the page sends the counts that it showed, and that nothing resets them, are only tested.
-- An End or a Return never ends a pass other than the one that it names. If that one has gone, it changes nothing, and is refused exactly when an open pass is recorded as having been switched from it. Each switch carries that record on, with the old number added, and no change edits it. That a request starts with none is only tested.
-- Nothing is proved about a late check-in, or a switch that arrives after its holder has started work. Limits has a bug in each of those.
-
-**Proved of what's sent**
-- The board's query gives every open pass, in order and with its saved status and area.
-- The log makes no difference to the five queries that a volunteer or a leader can use, or to their refusals. Only the coordinators' query can read an entry, though other code can ask for its size.
-
-**Where the proofs stop**
-- They're about calls that finish. That the matching always does, with no panic, is only tested.
-- They take the store's word for its tables, and the server library's for who is calling.
-- They don't cover memory or the disk. A server that has run short of either can refuse any change, even a check-out or a closing. The log can't fill 256 MB, but a flood of accounts could, as could an estimated 200,000 saves in a day, which Stet remembers for retries.
-- They end at the server's reply, so what the page draws is only tested.
-
-**Only checked on every change,** which isn't saved if the check fails
-- Nobody holds two passes, only a coordinator sets someone else's name, and an account keeps to its daily limit of changes.
-
-**Only tested**
-- That the matching moves as few people as it can, against a model that tries every plan.
-- Random days against a model of the whole site, with one area and with three. People check in and out, move, close areas, request, switch, end and confirm passes, and dismiss alarms, while a coordinator changes and removes leaders, changes what's in sight, reopens areas, removes people and closes the day, and the 12 hours run out. Some check-ins, moves, reopenings, switches, ends and confirmations arrive late. Each step has to be accepted or refused as the rules say. The board, the number of moves, the log, the alarms, each preview and each tool's outlook in each area, for a request and before each switch, then have to agree with the model. Later news of a pass or an alarm has to come with a higher revision.
-- Requests and switches at the same moment, lost replies, crashes, restarts, a site of 400 volunteers in 20 areas, and a small crew's check-out and a closing when memory is full.
-- That moves count toward the daily limit and closings don't, and that a late mark of "in sight" is refused.
-- That a server with 256 MB refuses no work while its log is filled twice over, and that all of the log can then be read.
-- That a new name can be read, that two areas can't share one, and that names, crews and logs from earlier releases still open.
-- That a visitor sees nothing, that only admins give out roles, and that no reply to anyone but a coordinator gives away an email address, nor a mutation's the log.
-- That a slow reply never takes back a stop, that a half-loaded page is never green, and that open pages follow a server that has restarted or gone back to a backup. Scripts try those in Chromium, on the built server.
-- That the alarm is in view wherever a screen is scrolled to, and hides no control, and the two seconds after a name leaves "Tools down". No browser but Chromium has been tried.
-- All else that the page shows, including that a busy site fits the wall display, and the answer from the server that sets off its title and its buzz. Neither the buzz nor waking from sleep has been tried on a real phone.
+**All the rest is only tested.**
+- The proofs rest on some jobs that are only tested. Those are saving the right times and counts, deciding which names count as the same, and writing, measuring and trimming the log.
+- The matching is compared with a model that tries every plan, to see that it finishes and moves as few people as it can.
+- Random days, with one area and with three, are compared with a model of the whole site after every step. That covers who is refused, calls that arrive late, the crews, the alarms, the log, the previews and "Ready now".
+- Other tests try calls at the same moment, lost replies, crashes, data from earlier releases, a site of 400 volunteers, a full log and full memory. They also check that a visitor sees nothing, that only admins give out roles, and that only coordinators see an email address.
+- Everything that the page shows is only tested, including when a pass is green or red, on a slow or dead line, and after a restored backup. No browser but Chromium has been tried, and neither the buzz nor waking from sleep has been tried on a real phone.
 
 ## Reading the code
 
-Start at src/state.stet, which has the data and its rules. src/promises.stet says what has to be true of the saved crews. src/matching.stet decides who watches whom, src/supervision.stet applies that after every change, and src/site_rules.stet and src/order_check.stet check the result without it. src/forecast.stet tries a change on a copy, for the previews. src/access.stet says who may do what, and src/log_limit.stet keeps the log to its size. The screens are in site/src/, where news.stet keeps the newest reply, by the counts in src/revisions.stet, and connection.stet decides whether a pass may be green.
+The server is in src/. Start at state.stet, which has the data.
+- every_change.stet has the steps that end each change. One of them is supervision.stet's reshuffle, for which matching.stet decides who watches whom.
+- enforcement.stet then applies the rules, which are written apart from that code, in change_rules.stet, site_rules.stet and order_check.stet. promises.stet says what has to be true of the saved crews.
+- access.stet says who may do what, and forecast.stet tries a change on a copy, for the previews.
+
+The page is in site/src/. There own_status.stet decides what someone is told about their own pass, including when it's green or red. It relies on news.stet to keep the newest reply, and on connection.stet to keep asking the server.
+
+The tests are the .tests files in src/, each named for its subject. src/random_days/ plays the random days against site_model.tests, and the scripts in test/ run the built server.
 
 The page uses Stet's look, data tables, dialogs, menus, comboboxes, toasts, tooltips and icons. It leaves out extra/sortable, since nobody may reorder the line or the crews by hand; tabs and panes, since each screen has an address and has to fit a phone; and shortcuts, since most people here have no keyboard. A press that didn't count is told in its row, since a toast could cover the button.
 
